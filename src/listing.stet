@@ -1,0 +1,35 @@
+// What the services charge, and when each of them has each episode.
+import time { Date }
+import ./money { Amount }
+import ./names { Name }
+import ./numbering { Code }
+
+pub data Listing { services: List<Service> = [], shows: List<Show> = [] }
+
+pub data Service { name: Name, price: Amount, changes: List<PriceChange> = [] }
+pub data PriceChange { first: Date, price: Amount }
+
+pub data Show { title: Name, episodes: List<Episode> }
+  where every i in 1..episodes.size { episodes[i - 1].code < episodes[i].code }
+
+pub type Minutes = Int where 1 <= it <= 24 * 60
+pub data Episode { code: Code, minutes: Minutes, offers: List<Offer> }
+
+// A service has an episode from `first` through `last`, or for good if there's no `last`.
+pub data Offer { service: Name, first: Date, last: Date? }
+
+pub fn Offer.is_over_by(self, day: Date) -> Bool { @last is some(last) and last < day }
+
+pub fn Offer.is_open(self, day: Date) -> Bool { @first <= day and not @is_over_by(day) }
+
+pub fn Service.price_on(self, day: Date) -> Amount {
+  @changes.filter(change => change.first <= day).max_by(change => change.first)?.price else @price
+}
+
+pub fn Listing.service(self, name: Str) -> read Service? {
+  @services.first_where(service => names.is_same(service.name, name))
+}
+
+pub fn Listing.show(self, title: Str) -> read Show? {
+  @shows.first_where(show => names.is_same(show.title, title))
+}
