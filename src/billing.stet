@@ -1,0 +1,41 @@
+// How a service charges: a month at a time, in advance, on the same day of each month.
+import time { Date }
+import ./dates { days_after, months_after }
+import ./listing { Service }
+import ./money { Amount }
+import ./names { Name }
+
+// A charge on the day `first`, which pays for the days through `last`.
+pub data Payment {
+  service: Name,
+  first: Date,
+  last: Date,
+  billing_day: time.Day,  // It stays 31 through a shorter month, which is charged on its last day.
+  price: Amount,
+} where first <= last
+
+pub fn first_payment(service: Service, day: Date) -> Payment { payment(service, day, day.day) }
+
+// The payment that was made a month before this renewal date.
+pub fn payment_before(service: Service, renewal: Date) -> Payment {
+  payment(service, months_after(renewal, -1), renewal.day)
+}
+
+pub fn Payment.renewal_date(self) -> Date { days_after(@last, 1) }
+
+pub fn Payment.renewal(self, service: Service) -> Payment {
+  payment(service, @renewal_date(), @billing_day)
+}
+
+pub fn Payment.covers(self, service: Str, day: Date) -> Bool {
+  @first <= day <= @last and @service == service
+}
+
+pub fn Payment.overlaps(self, other: Payment) -> Bool {
+  @first <= other.last and other.first <= @last and @service == other.service
+}
+
+fn payment(service: Service, first: Date, billing_day: time.Day) -> Payment {
+  last = days_after(months_after(first, 1).with_day(billing_day), -1)
+  Payment { service: service.name, first, last, billing_day, price: service.price_on(first) }
+}

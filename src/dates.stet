@@ -1,0 +1,10 @@
+// Arithmetic on the dates around today, which is never near either end of the calendar.
+import time { Date }
+
+pub fn days_after(day: Date, count: Int) -> Date {
+  day.plus_days(count) else panic("the date is far from the calendar's ends")
+}
+
+pub fn months_after(day: Date, count: Int) -> Date {
+  day.plus_months(count) else panic("the date is far from the calendar's ends")
+}
