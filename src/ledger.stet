@@ -1,0 +1,88 @@
+// The payments that have been made and those that are planned, kept within the budget.
+import time { Date, YearMonth }
+import ./billing { Payment }
+import ./money { Amount, Money }
+
+pub type Ledger {
+  pub readonly budget: Amount,
+  pub readonly paid: List<Payment>,
+  pub readonly planned: List<Payment>,
+}
+  // A month's planned spending fits in whatever the budget has left after the payments made.
+  claim every month: YearMonth {
+    cents_in(@planned, month) <= max(@budget.units - cents_in(@paid, month), 0)
+  }
+  // No day of a service is paid for twice.
+  claim every payment in @planned {
+    every made in @paid { not payment.overlaps(made) }
+  }
+  claim every i in 0..@planned.size {
+    every j in 0..i { not @planned[i].overlaps(@planned[j]) }
+  }
+
+spec fn cents_in(payments: [Payment], month: YearMonth) -> Int {
+  payments.sum(payment => if payment.first.year_month() == month { payment.price.units } else { 0 })
+}
+
+pub proof fn never_exceeds_the_budget(ledger: Ledger, month: YearMonth) {
+  claim cents_in(ledger.planned, month) <= ledger.budget.units
+}
+
+pub proof fn never_pays_twice(ledger: Ledger, service: Str, day: Date) {
+  claim every i, payment in ledger.planned {
+    if payment.covers(service, day) {
+      not ledger.paid.any(other => other.covers(service, day))
+        and not ledger.planned[..i].any(other => other.covers(service, day))
+    }
+  }
+}
+
+pub fn total_in(payments: [Payment], month: YearMonth) -> Money {
+  claim result.units == cents_in(payments, month)
+
+  var total: Money = 0
+  for payment in payments {
+    if payment.first.year_month() == month { total += payment.price }
+  }
+
+  total
+}
+
+pub fn Ledger.new(budget: Amount, take paid: List<Payment>) -> Ledger {
+  Ledger { budget, paid, planned: [] }
+}
+
+pub fn Ledger.spending_in(self, month: YearMonth) -> Money {
+  total_in(@paid, month) + total_in(@planned, month)
+}
+
+// A free service is affordable even in a month that's already over its budget.
+pub fn Ledger.can_afford(self, payment: Payment) -> Bool {
+  payment.price == 0 or @spending_in(payment.first.year_month()) + payment.price <= @budget
+}
+
+pub fn Ledger.can_add(self, payment: Payment) -> Bool {
+  @can_afford(payment)
+    and not @paid.any(other => payment.overlaps(other))
+    and not @planned.any(other => payment.overlaps(other))
+}
+
+pub fn Ledger.add(edit self, payment: Payment) {
+  proved require @can_add(payment)
+  claim @planned == old @planned + [payment]
+
+  @planned.push(payment)
+}
+
+// The last day of the payment that covers this day, or none if the service isn't paid for then.
+pub fn Ledger.paid_through(self, service: Str, day: Date) -> Date? {
+  claim (result is not none) == @covers(service, day)
+
+  @paid.first_where(payment => payment.covers(service, day))?.last
+    else @planned.first_where(payment => payment.covers(service, day))?.last
+}
+
+pub spec fn Ledger.covers(self, service: Str, day: Date) -> Bool {
+  (any paid in @paid { paid.service == service and paid.first <= day <= paid.last })
+    or (any due in @planned { due.service == service and due.first <= day <= due.last })
+}
