@@ -1,0 +1,95 @@
+// A plan, and the rules that every plan obeys. A planner can only change one through this module,
+// so its choices can be poor but never against the rules.
+import time { Date }
+import ./billing { Payment }
+import ./ledger { Ledger }
+import ./listing { Episode, Offer }
+import ./names { Name }
+import ./numbering { Code, Place }
+
+// A show that the household wants to see, with the episodes that come after its place.
+pub data Wish { title: Name, is_favorite: Bool, place: Place, episodes: List<Episode> }
+
+pub fn Wish.place_before(self, index: Size) -> Place {
+  if index == 0 { @place } else { :after(@episodes[index - 1].code) }
+}
+
+// Whether there's an episode at this index, with none missing from the list just before it.
+pub fn Wish.continues_at(self, index: Size) -> Bool {
+  index < @episodes.size and @place_before(index).leads_to(@episodes[index].code)
+}
+
+// When and where one episode is to be watched.
+pub data Sitting { day: Date, service: Name }
+
+// The plan for one wish. `sittings[i]` is for `wish.episodes[i]`, and later ones aren't planned.
+pub type Track { pub readonly wish: Frozen<Wish>, pub readonly sittings: List<Sitting> }
+  claim @sittings.size <= @wish.episodes.size
+  // Episodes are planned in order, from the household's place, and none is skipped.
+  claim if @sittings.size > 0 { @wish.place.leads_to(@wish.episodes[0].code) }
+  claim every i in 1..@sittings.size {
+    are_consecutive(@wish.episodes[i - 1].code, @wish.episodes[i].code)
+      and @sittings[i - 1].day <= @sittings[i].day
+  }
+  // Each is planned on a service that has released it, and that it hasn't left.
+  claim every i, sitting in @sittings { is_on_offer(@wish.episodes[i], sitting) }
+
+spec fn are_consecutive(a: Code, b: Code) -> Bool {
+  (b.season == a.season and b.episode == a.episode + 1)
+    or (b.season == a.season + 1 and b.episode == 1)
+}
+
+spec fn is_on_offer(episode: Episode, sitting: Sitting) -> Bool {
+  any offer in episode.offers {
+    offer.service == sitting.service
+      and offer.first <= sitting.day
+      and (if offer.last is some(last) { sitting.day <= last } else { true })
+  }
+}
+
+pub fn Track.next_episode(self) -> read Episode? {
+  if not @wish.continues_at(@sittings.size) { return none }
+  @wish.episodes[@sittings.size]
+}
+
+// The offers of the next episode, if the earlier ones are planned by this day.
+pub fn Track.offers_by(self, day: Date) -> [Offer] {
+  if @sittings.last() is some(previous) and day < previous.day { return [] }
+  episode = @next_episode() else return []
+  episode.offers
+}
+
+pub spec fn Track.can_watch(self, offer: Offer, day: Date) -> Bool {
+  @offers_by(day).has(offer) and offer.is_open(day)
+}
+
+fn Track.book(edit self, offer: Offer, day: Date) {
+  proved require @can_watch(offer, day)
+  claim @sittings == old @sittings + [Sitting { day, service: offer.service }]
+
+  @sittings.push(Sitting { day, service: offer.service })
+}
+
+pub type Plan { pub readonly ledger: Ledger, pub readonly tracks: List<Track> }
+  // Each episode is planned on a day when its service is paid for.
+  claim every track in @tracks {
+    every sitting in track.sittings { @ledger.covers(sitting.service, sitting.day) }
+  }
+
+pub fn Plan.new(take ledger: Ledger, wishes: [Frozen<Wish>]) -> Plan {
+  Plan { ledger, tracks: wishes.map(wish => Track { wish, sittings: [] }) }
+}
+
+pub fn Plan.pay(edit self, payment: Payment) {
+  proved require @ledger.can_add(payment)
+
+  @ledger.add(payment)
+}
+
+// Plans the next episode of the wish at this index.
+pub fn Plan.book(edit self, wish: Size, offer: Offer, day: Date) {
+  require wish < @tracks.size
+  proved require @tracks[wish].can_watch(offer, day) and @ledger.covers(offer.service, day)
+
+  @tracks[wish].book(offer, day)
+}
