@@ -1,0 +1,42 @@
+// Shares the household's weekly hours evenly among the days, and tracks how much of each is free.
+// An episode may run past its day's share, and then it uses up the following days'.
+import time { Date }
+import ./listing { Minutes }
+
+// Time is counted in sevenths of a minute, so that a day's share is exactly `weekly_minutes`.
+pub type ViewingTime { first_day: Date, weekly_minutes: Size, free: List<Int> }
+
+pub fn ViewingTime.new(first_day: Date, last_day: Date, weekly_minutes: Size) -> ViewingTime {
+  days = time.days_between(first_day, last_day) + 1
+  ViewingTime { first_day, weekly_minutes, free: List.filled(days, Int(weekly_minutes)) }
+}
+
+pub fn ViewingTime.is_full(self, day: Date) -> Bool { @free[@index_of(day)] == 0 }
+
+// Whether an episode can start on this day without running into time that's already taken.
+pub fn ViewingTime.has_room(self, day: Date, minutes: Minutes) -> Bool {
+  if @is_full(day) { return false }
+  var needed = minutes * 7
+  for offset, free in @free[@index_of(day)..] {
+    if needed <= free { break }
+    if offset > 0 and free < @weekly_minutes { return false }
+    needed -= free
+  }
+
+  true
+}
+
+pub fn ViewingTime.spend(edit self, day: Date, minutes: Minutes) {
+  require @has_room(day, minutes)
+
+  start = @index_of(day)
+  var needed = minutes * 7
+  for edit free in @free[start..] {
+    used = min(needed, free)
+    free -= used
+    needed -= used
+    if needed == 0 { break }
+  }
+}
+
+fn ViewingTime.index_of(self, day: Date) -> Int { time.days_between(@first_day, day) }
