@@ -1,0 +1,113 @@
+// Drafts a plan a day at a time. It uses up what's paid for before it pays for anything else.
+import time { Date }
+import ./billing { Payment }
+import ./ledger { Ledger }
+import ./listing { Offer }
+import ./plan { Plan }
+import ./situation { Situation }
+import ./viewing_time { ViewingTime }
+
+// Canceling and restarting isn't worth the trouble for a shorter break than this.
+const shortest_break_days = 7
+
+type Draft { plan: Plan, hours: ViewingTime }
+
+pub fn make(situation: Situation) -> Plan {
+  var draft = Draft {
+    plan: Plan(Ledger(situation.budget, situation.paid), situation.wishes),
+    hours: ViewingTime(situation.today, situation.last_day(), situation.weekly_minutes),
+  }
+
+  days = situation.today.through(situation.last_day())
+  for day in days { draft.fill(situation, day) }
+
+  draft.plan
+}
+
+fn Draft.fill(edit self, situation: Situation, day: Date) {
+  while not @hours.is_full(day) {
+    is_added = if @most_pressing(day) is some(wish) {
+      @watch(wish, day)
+    } else {
+      @start_next_wish(situation, day)
+    }
+
+    if not is_added { break }
+  }
+}
+
+// Of the wishes whose next episode is paid for, finds the one that stops being so soonest. The more
+// important one wins a tie.
+fn Draft.most_pressing(self, day: Date) -> Size? {
+  var chances = List<(Date, Size)>()
+  for wish, track in @plan.tracks {
+    for offer in track.offers_by(day) {
+      if not offer.is_open(day) { continue }
+      paid_through = @plan.ledger.paid_through(offer.service, day) else continue
+      chances.push((min(paid_through, offer.last else paid_through), wish))
+    }
+  }
+
+  chances.min().map(((_, wish)) => wish)
+}
+
+// Plans the wish's next episode for this day, if it's paid for and there's time for it.
+fn Draft.watch(edit self, wish: Size, day: Date) -> Bool {
+  minutes = @plan.tracks[wish].next_episode()?.minutes else return false
+  if not @hours.has_room(day, minutes) { return false }
+  offer = @plan.tracks[wish].offers_by(day).first_where(
+    offer => offer.is_open(day) and @plan.ledger.paid_through(offer.service, day) is not none
+  ) else return false
+
+  @plan.book(wish, offer, day)
+  @hours.spend(day, minutes)
+  true
+}
+
+// Pays for the most important wish that's ready, and gives it first call on that month's time.
+fn Draft.start_next_wish(edit self, situation: Situation, day: Date) -> Bool {
+  for wish in 0..@plan.tracks.size {
+    payment = @cheapest_payment(situation, wish, day) else continue
+    @plan.pay(payment)
+    for paid_day in day.through(min(payment.last, situation.last_day())) {
+      while @watch(wish, paid_day) {}
+    }
+
+    return true
+  }
+
+  false
+}
+
+// The cheapest payment that would let the wish's next episode be watched on this day.
+fn Draft.cheapest_payment(self, situation: Situation, wish: Size, day: Date) -> Payment? {
+  track = @plan.tracks[wish]
+  episode = try track.next_episode()
+  if not @hours.has_room(day, episode.minutes) { return none }
+  track.offers_by(day)
+    .filter_map(offer => payment_for(@plan.ledger, situation, offer, day))
+    .min_by(payment => payment.price)
+}
+
+fn payment_for(ledger: Ledger, situation: Situation, offer: Offer, day: Date) -> Payment? {
+  claim if result is some(payment) { ledger.can_add(payment) }
+
+  if not offer.is_open(day) { return none }
+  service = situation.service(offer.service)
+  if recently_ended(ledger, service.name, day) is some(ended) and situation.renews_after(ended) {
+    renewal = ended.renewal(service)
+    if ledger.can_add(renewal) { return renewal }
+  }
+
+  restart = billing.first_payment(service, day)
+  if ledger.can_add(restart) { restart } else { none }
+}
+
+fn recently_ended(ledger: Ledger, service: Str, day: Date) -> Payment? {
+  ledger.planned.first_where(payment => has_just_ended(payment, service, day))
+    else ledger.paid.first_where(payment => has_just_ended(payment, service, day))
+}
+
+fn has_just_ended(payment: Payment, service: Str, day: Date) -> Bool {
+  payment.service == service and 0 < time.days_between(payment.last, day) <= shortest_break_days
+}

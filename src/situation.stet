@@ -1,0 +1,38 @@
+// Everything that a plan is made from.
+import time { Date }
+import ./billing { Payment }
+import ./dates { months_after }
+import ./listing { Service }
+import ./money { Amount }
+import ./names { Name }
+import ./plan { Wish }
+
+// A plan always looks this far ahead, so that its advice doesn't depend on how much is printed.
+pub const planned_months = 12
+
+pub data Situation {
+  today: Date,
+  budget: Amount,
+  weekly_minutes: Size,
+  services: List<Service>,
+  paid: List<Payment>,
+  renewing: List<Name>,        // the services that will charge again unless they're canceled
+  wishes: List<Frozen<Wish>>,  // in order of importance, so the favorites are first
+}
+
+// The last day of the calendar month that's this many months from now.
+pub fn Situation.end_of_month(self, months: Int) -> Date {
+  months_after(@today, months).year_month().last_day()
+}
+
+pub fn Situation.last_day(self) -> Date { @end_of_month(planned_months) }
+
+pub fn Situation.service(self, name: Str) -> read Service {
+  @services.first_where(service => service.name == name) else panic("an offer's service is listed")
+}
+
+// Whether the service will charge again when this payment runs out, unless it's canceled.
+pub fn Situation.renews_after(self, payment: Payment) -> Bool {
+  is_planned = not @paid.has(payment)
+  is_planned or (payment.last >= @today and @renewing.has(payment.service))
+}
