@@ -3,6 +3,7 @@ import time { Date }
 import ./billing { Payment }
 import ./ledger { Ledger }
 import ./listing { Offer }
+import ./patience
 import ./plan { Plan }
 import ./situation { Situation }
 import ./viewing_time { ViewingTime }
@@ -68,6 +69,7 @@ fn Draft.watch(edit self, wish: Size, day: Date) -> Bool {
 fn Draft.start_next_wish(edit self, situation: Situation, day: Date) -> Bool {
   for wish in 0..@plan.tracks.size {
     payment = @cheapest_payment(situation, wish, day) else continue
+    if patience.is_premature(payment, @plan.tracks, wish, situation.weekly_minutes) { continue }
     @plan.pay(payment)
     for paid_day in day.through(min(payment.last, situation.last_day())) {
       while @watch(wish, paid_day) {}

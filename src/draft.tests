@@ -43,3 +43,28 @@ test "a price rise beyond the budget stops a show" {
   list = "service Flix, 10\nprice 10.01 from 2027-02-01\nshow A\nS1E1-40 60m from 2026-01-01"
   expect spans(make(scene(list, 10.00))) == ["A: 31, 2027-01-10 to 2027-02-09"]
 }
+
+// Its finale is on March 14.
+const weekly_show = "service Flix, 10\nshow A\nS1E1-10 60m from 2027-01-10 weekly"
+
+test "a weekly season is saved up for one month" {
+  plan = make(scene(weekly_show, 50.00))
+  expect payments(plan) == ["Flix 2027-02-15"]
+  expect spans(plan) == ["A: 10, 2027-02-15 to 2027-03-14"]
+}
+
+test "a lesser wish waits to share that month" {
+  list = weekly_show + "\nshow B\nS1E1-3 60m from 2026-01-01"
+  expect payments(make(scene(list, 50.00))) == ["Flix 2027-02-15"]
+}
+
+test "a weekly season is watched as it comes out if the service is well used anyway, or free" {
+  list =
+    each(weekly_show + "\nshow B\nS1E1-80 60m from 2026-01-01", weekly_show.replace(", 10", ", 0"))
+  expect spans(make(scene(list, 50.00)))[0] == "A: 10, 2027-01-10 to 2027-03-14"
+}
+
+test "a season in two parts gets a month with time for the second" {
+  list = "service Flix, 10\nshow A\nS1E1-4 60m from 2027-01-01\nS1E5-8 60m from 2027-03-10"
+  expect payments(make(scene(list, 50.00))) == ["Flix 2027-02-14"]
+}

@@ -1,0 +1,64 @@
+// Decides when a season that's still coming out should be saved up for one well-used month.
+import time { Date }
+import ./billing { Payment }
+import ./listing { Episode }
+import ./plan { Track }
+
+// A payment for this wish is premature if the month would have time to spare, and yet would end too
+// soon for a season on that service, of this wish or of a more important one.
+pub fn is_premature(payment: Payment, tracks: [Track], wish: Size, weekly_minutes: Size) -> Bool {
+  payment.price > 0
+    and tracks[..wish + 1].any(track => outlasts(track, payment, weekly_minutes))
+    and fits(
+      tracks.sum(track => backlog(track, payment)),
+      payment.first,
+      payment.last,
+      weekly_minutes,
+    )
+}
+
+// Whether a season starts by the end of the paid month, but comes out too late to be finished in
+// it.
+pub fn outlasts(track: Track, payment: Payment, weekly_minutes: Size) -> Bool {
+  next = track.next_episode() else return false
+  if not is_out_during(next, payment) { return false }
+
+  unplanned = track.wish.episodes[track.sittings.size..]
+  season = unplanned[..unplanned.partition_point(later => later.code.season == next.code.season)]
+  var minutes_left = 0
+  for episode in reverse season {
+    released = release(episode, payment) else continue
+    minutes_left += episode.minutes
+    if released > payment.first and not fits(minutes_left, released, payment.last, weekly_minutes) {
+      return true
+    }
+  }
+
+  false
+}
+
+// The minutes of a wish that the payment would give access to.
+fn backlog(track: Track, payment: Payment) -> Int {
+  var minutes = 0, index = track.sittings.size
+  while track.wish.continues_at(index) and is_out_during(track.wish.episodes[index], payment) {
+    minutes += track.wish.episodes[index].minutes
+    index += 1
+  }
+
+  minutes
+}
+
+fn is_out_during(episode: Episode, payment: Payment) -> Bool {
+  release(episode, payment) is some(day) and day <= payment.last
+}
+
+// The day when the episode comes to the payment's service, unless it has left by the payment.
+fn release(episode: Episode, payment: Payment) -> Date? {
+  episode.offers
+    .filter(offer => offer.service == payment.service and not offer.is_over_by(payment.first))
+    .min_by(offer => offer.first)?.first
+}
+
+fn fits(minutes: Int, first: Date, last: Date, weekly_minutes: Size) -> Bool {
+  minutes * 7 <= (time.days_between(first, last) + 1) * weekly_minutes
+}
