@@ -13,16 +13,30 @@ const shortest_break_days = 7
 
 type Draft { plan: Plan, hours: ViewingTime }
 
-pub fn make(situation: Situation) -> Plan {
+// A wish whose first `episodes` are planned as early as they can be, ahead of everything else.
+pub data Rush { wish: Size, episodes: Size, deadline: Date }
+
+pub fn make(situation: Situation, rushes: [Rush] = []) -> Plan {
   var draft = Draft {
     plan: Plan(Ledger(situation.budget, situation.paid), situation.wishes),
     hours: ViewingTime(situation.today, situation.last_day(), situation.weekly_minutes),
   }
 
   days = situation.today.through(situation.last_day())
+  for rush in rushes { draft.rush(situation, rush, days) }
   for day in days { draft.fill(situation, day) }
 
   draft.plan
+}
+
+fn Draft.rush(edit self, situation: Situation, rush: Rush, days: [Date]) {
+  for day in days {
+    while @plan.tracks[rush.wish].sittings.size < rush.episodes {
+      if @watch(rush.wish, day) { continue }
+      payment = @cheapest_payment(situation, rush.wish, day) else break
+      @plan.pay(payment)
+    }
+  }
 }
 
 fn Draft.fill(edit self, situation: Situation, day: Date) {

@@ -1,0 +1,54 @@
+import ./scenes { payments, scene, spans }
+
+// Each show has a service of its own, which costs 10.00. A run is like "S1E1-5 until 2027-01-31".
+fn list_of(runs: [Str]) -> Text {
+  var list = ""
+  for index, run in runs {
+    name = ["A", "B", "C"][index]
+    (codes, ending) = run.cut(' ')
+    list += "service {name}, 10\nshow {name}\n{codes} 60m from 2026-01-01 {ending else ""}\n"
+  }
+
+  list
+}
+
+test "a wish that's leaving goes ahead of a favorite that can wait" {
+  plan = make_plan(scene(list_of(["S1E1-5", "S1E1-5 until 2027-01-31"]), 10.00, favorites: 1))
+  expect payments(plan) == ["B 2027-01-10", "A 2027-02-01"]
+}
+
+test "a wish that leaves much later keeps its turn" {
+  plan = make_plan(scene(list_of(["S1E1-5", "S1E1-5 until 2027-06-30"]), 10.00))
+  expect payments(plan) == ["A 2027-01-10", "B 2027-02-01"]
+}
+
+test "when only one can be saved, it's the more important" {
+  list = list_of(["S1E1-15 until 2027-01-31", "S1E1-10 until 2027-01-20"])
+  plan = make_plan(scene(list, 20.00, favorites: each(0, 1, 2)))
+  expect spans(plan) == ["A: 15, 2027-01-10 to 2027-01-24", "B: none"]
+}
+
+test "three shows are saved by watching them in order of departure" {
+  list = list_of(["S1E1-5 until 2027-01-24", "S1E1-5 until 2027-01-19", "S1E1-5 until 2027-01-14"])
+  expect spans(make_plan(scene(list, 30.00))) == [
+    "A: 5, 2027-01-20 to 2027-01-24",
+    "B: 5, 2027-01-15 to 2027-01-19",
+    "C: 5, 2027-01-10 to 2027-01-14",
+  ]
+}
+
+test "a favorite that can't be finished doesn't take another down with it" {
+  list = list_of(["S1E1-50 until 2027-01-20", "S1E1-5 until 2027-01-21"])
+  expect spans(make_plan(scene(list, 20.00, favorites: 2)))
+    == ["A: 6, 2027-01-15 to 2027-01-20", "B: 5, 2027-01-10 to 2027-01-14"]
+}
+
+test "a weekly season isn't saved up if its first episode would leave" {
+  list = """
+    service Flix, 10
+    show A
+    S1E1 60m from 2027-01-03 until 2027-01-17
+    S1E2-10 60m from 2027-01-10 weekly
+    """
+  expect spans(make_plan(scene(list, 10.00))) == ["A: 10, 2027-01-10 to 2027-03-07"]
+}
