@@ -1,0 +1,133 @@
+// Tries the whole planner on generated households, and judges it with plain code of its own.
+import random
+import time { Date }
+import ./advice
+import ./billing { Payment }
+import ./helpers { date, payment }
+import ./money { Money }
+import ./plan { Plan }
+import ./planner
+import ./scenes { scene }
+import ./situation { Situation }
+
+const services = ["Flix", "Max", "Oak"]
+
+fn in_days(count: Int) -> Date {
+  date("2027-01-10").plus_days(count) else panic("it's near 2027")
+}
+
+fn world(seed: u64) -> Situation {
+  var rng = random.new(seed), list = "", paid = List<Payment>()
+  for service in services {
+    price = Money.units(rng.below(4) * 499)
+    list += "service {service}, {price}\nprice {rng.below(16)} from {in_days(rng.below(300))}\n"
+    if rng.below(2) == 0 {
+      paid.push(payment(service, price, "{in_days(-rng.below(40))}"))
+    }
+
+    for _ in 0..rng.below(5) { list += random_season(edit rng) }
+  }
+
+  var situation = scene(list, Money.units(rng.below(7) * 499), rng.below(4), paid)
+  situation.weekly_minutes = [0, 45, 200, 420, 1500][rng.below(5)]
+  situation.renewing.truncate(rng.below(4))
+  situation
+}
+
+fn random_season(edit rng: random.Rng) -> Text {
+  show = rng.below(5)
+  (count, first, is_weekly) = (1 + rng.below(25), rng.below(200) - 120, rng.below(3) == 0)
+  var text =
+    "show {show}\nS{1 + rng.below(3) / 2}E1-{count} {22 + show * 25}m from {in_days(first)}"
+  if is_weekly { text += " weekly" }
+  finale = if is_weekly { first + count * 7 } else { first }
+  if rng.below(2) == 0 { text += " until {in_days(max(finale, -5) + rng.below(90))}" }
+  text + "\n"
+}
+
+test "every planned payment is used, and costs the price of its day" (seed: u64) {
+  situation = world(seed)
+  plan = planner.make_plan(situation)
+  sittings = plan.tracks.flat_map(track => track.sittings)
+  for due in plan.ledger.planned {
+    expect due.first >= situation.today
+    expect sittings.any(used => used.service == due.service and due.first <= used.day <= due.last)
+    service = situation.service(due.service)
+    change = service.changes[0]
+    expect due.price == if due.first >= change.first { change.price } else { service.price }
+  }
+}
+
+test "no span of days is overfilled by more than its last episode" (seed: u64) {
+  situation = world(seed)
+  var episodes = List<(Date, Int)>()
+  for track in planner.make_plan(situation).tracks {
+    for i, sitting in track.sittings {
+      episodes.push((sitting.day, track.wish.episodes[i].minutes))
+    }
+  }
+
+  episodes.sort()
+  for start, (first, _) in episodes {
+    expect first >= situation.today
+    var before = 0
+    for (day, minutes) in episodes[start..] {
+      expect before * 7 < (time.days_between(first, day) + 1) * situation.weekly_minutes
+      before += minutes
+    }
+  }
+}
+
+// Plays a service's part: it charges monthly from the day that it was started until it's canceled.
+// Returns the charges from today on, for a household that does just as it's told.
+fn charges(situation: Situation, plan: Plan, service: Str) -> List<Date> {
+  told = advice.decisions(situation, plan.ledger).filter(decision => decision.service == service)
+  current = situation.paid.first_where(paid => paid.covers(service, situation.today))
+  var started = if situation.renewing.any(name => name == service) { current?.first } else { none }
+  var months = 1, charged = List<Date>()
+  for day in situation.today.through(in_days(500)) {
+    if started is some(start) and start.plus_months(months) == day {
+      charged.push(day)
+      months += 1
+    }
+
+    for decision in told.filter(decision => decision.day == day) {
+      expect (started is none) == (decision.action is :start(_) | :restart(_))
+      match decision.action {
+        :keep(_) => { expect charged.last() == day }
+        :cancel => started = none
+        :start(_) | :restart(_) => {
+          (started, months) = (day, 1)
+          charged.push(day)
+        }
+      }
+    }
+  }
+
+  charged
+}
+
+test "a household that follows the advice is charged just as planned" (seed: u64) {
+  situation = world(seed)
+  plan = planner.make_plan(situation)
+  for service in services {
+    planned = plan.ledger.planned.filter(due => due.service == service).map(due => due.first)
+    expect charges(situation, plan, service) == planned.sorted()
+  }
+}
+
+type Few = Int where 1 <= it <= 70
+
+test "the first favorite is finished whenever there's time and money for it" (
+  seed: u64,
+  episodes: Few,
+  days: Few,
+) {
+  run = "S1E1-{episodes} 60m from 2026-01-01 until {in_days(days - 1)}"
+  var situation = scene("service Own, 10\nshow First\n{run}", 15.00, favorites: 1)
+  rivals = world(seed)
+  situation.services += rivals.services
+  situation.wishes += rivals.wishes
+  planned = planner.make_plan(situation).tracks[0].sittings.size
+  expect (planned == episodes) == (episodes <= days)
+}
