@@ -1,0 +1,15 @@
+// The pieces that the printed pages share.
+import unicode
+
+// A section with no lines is left out.
+pub fn section(heading: Str, lines: [Text]) -> List<Text> {
+  if lines.is_empty() { return [] }
+  top: List<Text> = ["", heading]
+  top + lines.map(line => indented(line))
+}
+
+pub fn indented(line: Str) -> Text { "  {line}" }
+
+pub fn columns(rows: [List<Text>], alignments: [unicode.Align] = []) -> List<Text> {
+  unicode.format_table(rows, alignments).lines().map(line => "{line.trim_end()}")
+}
