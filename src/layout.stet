@@ -13,3 +13,10 @@ pub fn indented(line: Str) -> Text { "  {line}" }
 pub fn columns(rows: [List<Text>], alignments: [unicode.Align] = []) -> List<Text> {
   unicode.format_table(rows, alignments).lines().map(line => "{line.trim_end()}")
 }
+
+pub fn duration(minutes: Int) -> Text {
+  if minutes < 60 { return "{minutes}m" }
+  if minutes % 60 == 0 { "{minutes / 60}h" } else { "{minutes / 60}h {minutes % 60}m" }
+}
+
+expect [45, 120, 125].map(minutes => duration(minutes)) == ["45m", "2h", "2h 5m"]

@@ -33,3 +33,9 @@ pub fn Listing.service(self, name: Str) -> read Service? {
 pub fn Listing.show(self, title: Str) -> read Show? {
   @shows.first_where(show => names.is_same(show.title, title))
 }
+
+// A show that isn't listed has no episodes yet.
+pub fn Listing.episodes_of(self, title: Str) -> [Episode] {
+  show = @show(title) else return []
+  show.episodes
+}

@@ -9,6 +9,8 @@ import ./commands
 import ./listing { Listing }
 import ./listing_file
 import ./money { Amount }
+import ./names { Name }
+import ./numbering { Code }
 import ./refusal { Refusal }
 import ./status
 import ./storage
@@ -21,9 +23,18 @@ data Options {
 }
 
 type Command =
-  | budget(amount: Amount)        // set the most to spend in a calendar month
-  | update(file: cli.FileOrDash)  // read a new list of releases, departures and prices
-  | status                        // print what's remembered
+  | budget(amount: Amount)              // set the most to spend in a calendar month
+  | update(file: cli.FileOrDash)        // read a new list of releases, departures and prices
+  | wish(show: Name, Rank)              // add a show to the plan
+  | favorite(show: Name, Rank)          // add one that matters more, and be warned if it leaves
+  | drop(show: Name)                    // stop planning a show, but keep your place in it
+  | watched(show: Name, episode: Code)  // note that you've seen a show through this episode
+  | resume(show: Name, episode: Code)   // set the next episode, without adding any hours
+  | status                              // print what's remembered
+
+data Rank {
+  first: Bool,  // put it ahead of the others
+}
 
 // This leaves room to look back and ahead without running off the calendar.
 type Today = Date where 1000 <= it.year <= 9000, "has to be in the years 1000 to 9000"
@@ -57,6 +68,15 @@ fn run(options: Options) -> Text {
       listing = read_listing(file)
       storage.change(folder, (edit home) => commands.update(edit home, listing, today))
     }
+    :wish(show, rank) =>
+      storage.change(folder, (edit home) => commands.wish(edit home, show, :wish, rank.first))
+    :favorite(show, rank) =>
+      storage.change(folder, (edit home) => commands.wish(edit home, show, :favorite, rank.first))
+    :drop(show) => storage.change(folder, (edit home) => commands.drop(edit home, show))
+    :watched(show, last) =>
+      storage.change(folder, (edit home) => commands.watched(edit home, show, last, today))
+    :resume(show, next) =>
+      storage.change(folder, (edit home) => commands.resume(edit home, show, next))
     :status => status.lines(storage.load(folder), today).join("\n")
   }
 }

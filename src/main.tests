@@ -75,10 +75,15 @@ test "a damaged file is reported and left alone" with scenarios {
   })
 }
 
-table Use | arguments: Str {
-  budget  | "budget 5"
-  update  | "update list --date 2028-01-09"
-  status  | "status"
+table Use  | arguments: Str {
+  wish     | "wish Orbit"
+  favorite | "favorite Harbor --first"
+  drop     | "drop Harbor"
+  watched  | "watched Harbor S1E3"
+  resume   | "resume Harbor S1E2"
+  budget   | "budget 5"
+  update   | "update list --date 2028-01-09"
+  status   | "status"
 }
 
 test "two commands at once act as if one ran after the other" (first: Use, second: Use)
@@ -88,4 +93,33 @@ test "two commands at once act as if one ran after the other" (first: Use, secon
 
 test "whatever fails, what's remembered is all old or all new" with scenarios {
   with_tool(() => check_all_or_nothing("budget 5", reads: ["status"]))
+}
+
+test "noting an episode notes the ones before it, once" with scenarios {
+  with_tool(() => {
+    expect says("resume harbor S1E7") == "Your next episode of Harbor is S1E7."
+    expect says("watched harbor s2e1") == "Noted 3 episodes (3h) of Harbor, through S2E1."
+    expect says("watched Harbor S1E8") == "You had already seen Harbor S1E8."
+    expect refusal("watched Harbor S2E9") == "the list has no S2E9 of Harbor"
+    expect refusal("watched Harbour S1E1") == "the list has no show Harbour"
+    expect says("status").ends_with("Harbor  wish  seen through S2E1  7 left")
+  })
+}
+
+test "favorites come first, and a dropped show keeps its place" with scenarios {
+  with_tool(() => {
+    _ = says("watched Harbor S1E2")
+    expect says("drop Harbor") == "Harbor won't be planned. Your place in it is kept."
+    expect refusal("drop Orbit") == "you aren't following Orbit"
+    expect says("wish Moss") == "Moss is a wish. It isn't in the list, so check the spelling."
+    expect says("favorite orbit") == "Orbit is a favorite."
+    _ = says("wish Fern --first")
+    expect says("status").ends_with("""
+      Shows
+        Orbit   favorite   starting at S1E1   10 left
+        Fern    wish       starting at S1E1   0 left
+        Moss    wish       starting at S1E1   0 left
+        Harbor  unplanned  seen through S1E2  14 left
+      """)
+  })
 }

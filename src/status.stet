@@ -2,13 +2,14 @@
 import time { Date }
 import ./household { Household }
 import ./layout { section }
+import ./numbering { Place }
 
 pub fn lines(home: Household, today: Date) -> List<Text> {
   summary: List<Text> = [
     if home.budget is some(amount) { "Budget: {amount} a month" } else { "Budget: not set" },
     if home.listed_on is some(day) { "List: updated on {day}" } else { "List: none yet" },
   ]
-  summary + section("Services", services(home, today))
+  summary + section("Services", services(home, today)) + section("Shows", shows(home))
 }
 
 fn services(home: Household, today: Date) -> List<Text> {
@@ -16,4 +17,18 @@ fn services(home: Household, today: Date) -> List<Text> {
     home.listing.services.map(service => ["{service.name}", "{service.price_on(today)}"]),
     [:left, :right],
   )
+}
+
+fn shows(home: Household) -> List<Text> {
+  layout.columns(home.shows_by_importance().map(show => {
+    left = show.unseen(home.listing.episodes_of(show.title)).size
+    ["{show.title}", "{show.interest.name}", describe(show.place), "{left} left"]
+  }))
+}
+
+fn describe(place: Place) -> Text {
+  match place {
+    :before(next) => "starting at {next}"
+    :after(last) => "seen through {last}"
+  }
 }

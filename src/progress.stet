@@ -1,0 +1,39 @@
+// A household's progress through one show.
+import time { Date }
+import ./listing { Episode, Minutes }
+import ./names { Name }
+import ./numbering { Code, Place }
+
+pub type Interest = favorite | wish | unplanned
+
+pub data Progress { title: Name, interest: Interest, place: Place, viewings: List<Viewing> = [] }
+
+pub data Viewing { noted_on: Date, code: Code, minutes: Minutes }
+
+pub fn Progress.unseen(self, episodes: [Episode]) -> List<Episode> {
+  claim every episode in episodes { result.has(episode) == not @place.has_seen(episode.code) }
+
+  episodes.filter(episode => not @place.has_seen(episode.code))
+}
+
+// Notes every unseen episode through `last`, and returns them. Noting one again changes nothing.
+pub fn Progress.watch_through(
+  edit self,
+  episodes: [Episode],
+  last: Code,
+  today: Date,
+) -> List<Viewing> {
+  if @place.has_seen(last) { return [] }
+  seen = @unseen(episodes)
+    .filter(episode => episode.code <= last)
+    .map(episode => Viewing { noted_on: today, code: episode.code, minutes: episode.minutes })
+  @place = :after(last)
+  @viewings.extend(seen)
+  seen
+}
+
+// Moves the place without adding any hours. Moving it back undoes the notes from there on.
+pub fn Progress.resume_at(edit self, next: Code) {
+  @place = :before(next)
+  @viewings.retain(viewing => viewing.code < next)
+}
