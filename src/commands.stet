@@ -1,5 +1,8 @@
 // The commands that change what's remembered. Each returns a message that says what it did.
 import time { Date }
+import ./billing
+import ./dates
+import ./subscription { Subscription }
 import ./household { Household }
 import ./listing { Listing }
 import ./layout
@@ -62,4 +65,37 @@ fn if_unlisted(home: Household, title: Str) -> Text {
   } else {
     ""
   }
+}
+
+pub fn subscribed(edit home: Household, name: Name, renews: Date?, today: Date) -> Text {
+  service = home.listing.service(name)
+    else fail Refusal { message: "the list has no service {name}" }
+  index = home.find_subscription(name) else home.subscriptions.size
+  if index == home.subscriptions.size {
+    home.subscriptions.push(Subscription { service: service.name, is_renewing: true, payments: [] })
+  }
+
+  edit subscription = home.subscriptions[index]
+  payment = if renews is some(renewal) {
+    if renewal <= today or dates.months_after(renewal, -1) > today {
+      fail Refusal { message: "the next renewal has to be after {today}, by a month at most" }
+    }
+
+    billing.payment_before(service, renewal)
+  } else {
+    subscription.payment_on(today) else billing.first_payment(service, today)
+  }
+
+  subscription.start(payment, today)
+  next = payment.renewal_date()
+  "{service.name} charged {payment.price} on {payment.first}, and renews on {next}."
+}
+
+pub fn canceled(edit home: Household, name: Name, today: Date) -> Text {
+  index = home.find_subscription(name)
+    else fail Refusal { message: "you haven't subscribed to {name}" }
+  edit subscription = home.subscriptions[index]
+  subscription.cancel(today)
+  payment = subscription.payment_on(today) else return "{subscription.service} is canceled."
+  "{subscription.service} is canceled, and is paid through {payment.last}."
 }

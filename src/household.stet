@@ -6,17 +6,28 @@ import ./money { Amount }
 import ./names { Name }
 import ./numbering
 import ./progress { Progress }
+import ./subscription { Subscription }
 
 pub data Household {
   budget: Amount? = none,
   listed_on: Date? = none,
   listing: Listing = Listing {},
   shows: List<Progress> = [],
+  subscriptions: List<Subscription> = [],
 }
 
 pub Household is Json { is_saved = true }
 
 pub fn Household.update(edit self, take listing: Listing, today: Date) {
+  previous_list = @listed_on else today
+  for edit subscription in @subscriptions {
+    if listing.service(subscription.service) is some(service) {
+      subscription.relist(service, previous_list)
+    } else if subscription.is_renewing and @listing.service(subscription.service) is some(known) {
+      listing.services.push(known)  // It goes on charging, though the new list leaves it out.
+    }
+  }
+
   @listing = listing
   @listed_on = today
 }
@@ -40,4 +51,16 @@ pub fn Household.find_show(self, title: Str) -> Size? {
 // The favorites, then the other wishes, and then the shows that were dropped.
 pub fn Household.shows_by_importance(self) -> List<Progress> {
   @shows.sorted_by(show => Int(show.interest))
+}
+
+pub fn Household.find_subscription(self, service: Str) -> Size? {
+  @subscriptions.find_where(subscription => names.is_same(subscription.service, service))
+}
+
+pub fn Household.catch_up(edit self, today: Date) {
+  for edit subscription in @subscriptions {
+    if @listing.service(subscription.service) is some(service) {
+      subscription.catch_up(service, today)
+    }
+  }
 }

@@ -25,12 +25,18 @@ data Options {
 type Command =
   | budget(amount: Amount)              // set the most to spend in a calendar month
   | update(file: cli.FileOrDash)        // read a new list of releases, departures and prices
+  | subscribed(service: Name, Renewal)  // note that you pay for a service
+  | canceled(service: Name)             // note that you've canceled a service
   | wish(show: Name, Rank)              // add a show to the plan
   | favorite(show: Name, Rank)          // add one that matters more, and be warned if it leaves
   | drop(show: Name)                    // stop planning a show, but keep your place in it
   | watched(show: Name, episode: Code)  // note that you've seen a show through this episode
   | resume(show: Name, episode: Code)   // set the next episode, without adding any hours
   | status                              // print what's remembered
+
+data Renewal {
+  renews: Date?,  // its next renewal, if it didn't start today
+}
 
 data Rank {
   first: Bool,  // put it ahead of the others
@@ -42,6 +48,8 @@ type Today = Date where 1000 <= it.year <= 9000, "has to be in the years 1000 to
 Options is cli.Cli {
   data as "--data FOLDER", date as "--date DATE", command as "COMMAND"
 }
+
+Renewal is cli.Cli { renews as "--renews DATE" }
 
 fn main() -> u8 {
   options = cli.read<Options>("rotate") catch e { return cli.report(e) }
@@ -62,22 +70,25 @@ fn run(options: Options) -> Text {
     else settings.path("HOME/.local/share/rotate")
     else fail settings.invalid("HOME", "it isn't set, so pass --data")
   today = choose_today(options)
+  store = storage.Store { folder, today }
   match options.command {
-    :budget(amount) => storage.change(folder, (edit home) => commands.budget(edit home, amount))
+    :budget(amount) => store.change((edit home) => commands.budget(edit home, amount))
     :update(file) => {
       listing = read_listing(file)
-      storage.change(folder, (edit home) => commands.update(edit home, listing, today))
+      store.change((edit home) => commands.update(edit home, listing, today))
     }
+    :subscribed(service, next) =>
+      store.change((edit home) => commands.subscribed(edit home, service, next.renews, today))
+    :canceled(service) => store.change((edit home) => commands.canceled(edit home, service, today))
     :wish(show, rank) =>
-      storage.change(folder, (edit home) => commands.wish(edit home, show, :wish, rank.first))
+      store.change((edit home) => commands.wish(edit home, show, :wish, rank.first))
     :favorite(show, rank) =>
-      storage.change(folder, (edit home) => commands.wish(edit home, show, :favorite, rank.first))
-    :drop(show) => storage.change(folder, (edit home) => commands.drop(edit home, show))
+      store.change((edit home) => commands.wish(edit home, show, :favorite, rank.first))
+    :drop(show) => store.change((edit home) => commands.drop(edit home, show))
     :watched(show, last) =>
-      storage.change(folder, (edit home) => commands.watched(edit home, show, last, today))
-    :resume(show, next) =>
-      storage.change(folder, (edit home) => commands.resume(edit home, show, next))
-    :status => status.lines(storage.load(folder), today).join("\n")
+      store.change((edit home) => commands.watched(edit home, show, last, today))
+    :resume(show, next) => store.change((edit home) => commands.resume(edit home, show, next))
+    :status => status.lines(store.load(), today).join("\n")
   }
 }
 

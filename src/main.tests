@@ -75,15 +75,17 @@ test "a damaged file is reported and left alone" with scenarios {
   })
 }
 
-table Use  | arguments: Str {
-  wish     | "wish Orbit"
-  favorite | "favorite Harbor --first"
-  drop     | "drop Harbor"
-  watched  | "watched Harbor S1E3"
-  resume   | "resume Harbor S1E2"
-  budget   | "budget 5"
-  update   | "update list --date 2028-01-09"
-  status   | "status"
+table Use    | arguments: Str {
+  subscribed | "subscribed Flix"
+  canceled   | "canceled Flix"
+  wish       | "wish Orbit"
+  favorite   | "favorite Harbor --first"
+  drop       | "drop Harbor"
+  watched    | "watched Harbor S1E3"
+  resume     | "resume Harbor S1E2"
+  budget     | "budget 5"
+  update     | "update list --date 2028-01-09"
+  status     | "status"
 }
 
 test "two commands at once act as if one ran after the other" (first: Use, second: Use)
@@ -121,5 +123,45 @@ test "favorites come first, and a dropped show keeps its place" with scenarios {
         Moss    wish       starting at S1E1   0 left
         Harbor  unplanned  seen through S1E2  14 left
       """)
+  })
+}
+
+test "a subscription renews by itself until it's canceled" with scenarios {
+  with_tool(() => {
+    expect says("subscribed flix --renews 2028-01-31")
+      == "Flix charged 10.00 on 2027-12-31, and renews on 2028-01-31."
+    wait_until("2028-02-29")
+    expect says("status").contains("Flix  10.00  renews on 2028-03-31")
+    expect says("canceled Flix") == "Flix is canceled, and is paid through 2028-03-30."
+    expect says("status --date 2028-03-31").contains("Flix  10.00  not subscribed")
+  })
+}
+
+test "restarting within a paid month charges nothing more" with scenarios {
+  with_tool(() => {
+    started = says("subscribed Max --date 2028-01-02")
+    _ = says("canceled Max")
+    expect says("subscribed Max") == started
+  })
+}
+
+test "a cancellation that's noted late undoes the renewal after it" with scenarios {
+  with_tool(() => {
+    _ = says("subscribed Max --date 2027-12-08")
+    _ = says("update list")
+    expect says("canceled Max --date 2028-01-07")
+      == "Max is canceled, and is paid through 2028-01-07."
+    expect says("status").contains("Max    8.00  not subscribed")
+  })
+}
+
+test "an unknown service or an impossible renewal is refused" with scenarios {
+  with_tool(() => {
+    expect refusal("subscribed Oak") == "the list has no service Oak"
+    expect refusal("canceled Max") == "you haven't subscribed to Max"
+    for day in ["0000-01-01", "2028-01-10", "2028-02-11", "9999-12-31"] {
+      expect refusal("subscribed Max --renews {day}")
+        == "the next renewal has to be after 2028-01-10, by a month at most"
+    }
   })
 }

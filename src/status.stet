@@ -13,10 +13,20 @@ pub fn lines(home: Household, today: Date) -> List<Text> {
 }
 
 fn services(home: Household, today: Date) -> List<Text> {
-  layout.columns(
-    home.listing.services.map(service => ["{service.name}", "{service.price_on(today)}"]),
-    [:left, :right],
-  )
+  var rows = List<List<Text>>()
+  for service in home.listing.services {
+    rows.push([service.name, "{service.price_on(today)}", standing(home, service.name, today)])
+  }
+
+  layout.columns(rows, [:left, :right])
+}
+
+fn standing(home: Household, service: Str, today: Date) -> Text {
+  index = home.find_subscription(service) else return "not subscribed"
+  subscription = home.subscriptions[index]
+  payment = subscription.payment_on(today) else return "not subscribed"
+  if subscription.is_renewing { return "renews on {payment.renewal_date()}" }
+  "canceled, paid through {payment.last}"
 }
 
 fn shows(home: Household) -> List<Text> {

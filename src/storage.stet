@@ -1,20 +1,24 @@
 // Keeps the household in one file, which each change replaces whole.
 import io
 import json
+import time { Date }
 import ./household { Household }
 import ./refusal { Refusal }
 
-pub fn load(folder: Path) -> Household {
-  saved = io.read(file_in(folder)) catch io.Error { reason: :missing, .. } { return Household {} }
-  decode(saved, folder)
+// Gives the household as it stands today, with any renewals since it was saved.
+pub data Store { folder: Path, today: Date }
+
+pub fn Store.load(self) -> Household {
+  saved = io.read(@file()) catch io.Error { reason: :missing, .. } { return Household {} }
+  @decode(saved)
 }
 
 // Saves a change, while other runs wait their turn, and returns the change's message.
-pub fn change(folder: Path, apply: readonly fn(edit Household) -> Text fails Refusal) -> Text {
-  io.make_private_folders(folder)
+pub fn Store.change(self, apply: readonly fn(edit Household) -> Text fails Refusal) -> Text {
+  io.make_private_folders(@folder)
   var message = ""
-  io.update(file_in(folder), contents => {
-    var household = if contents is some(saved) { decode(saved, folder) } else { Household {} }
+  io.update(@file(), contents => {
+    var household = if contents is some(saved) { @decode(saved) } else { Household {} }
     message = apply(edit household)
     (json.encode(household) + "\n").into_bytes()
   })
@@ -22,10 +26,13 @@ pub fn change(folder: Path, apply: readonly fn(edit Household) -> Text fails Ref
   message
 }
 
-fn file_in(folder: Path) -> Path { "{folder}/household.json" }
+fn Store.file(self) -> Path { "{@folder}/household.json" }
 
-fn decode(saved: [u8], folder: Path) -> Household {
-  json.decode_saved<Household>(saved) catch e {
-    fail Refusal { message: "{file_in(folder)} is damaged: {e}" }
+fn Store.decode(self, saved: [u8]) -> Household {
+  var household = json.decode_saved<Household>(saved) catch e {
+    fail Refusal { message: "{@file()} is damaged: {e}" }
   }
+
+  household.catch_up(@today)
+  household
 }

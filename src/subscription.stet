@@ -1,0 +1,44 @@
+// What a household has paid one service, and whether it will be charged again.
+import time { Date }
+import ./billing { Payment }
+import ./listing { Service }
+import ./names { Name }
+
+// The payments are in order of date.
+pub data Subscription { service: Name, is_renewing: Bool, payments: List<Payment> }
+
+// Adds the renewals that the service has charged by itself, up to and including today's.
+pub fn Subscription.catch_up(edit self, service: Service, today: Date) {
+  while @is_renewing and @payments.last() is some(latest) and latest.last < today {
+    @payments.push(latest.renewal(service))
+  }
+}
+
+pub fn Subscription.payment_on(self, day: Date) -> Payment? {
+  @payments.last_where(payment => payment.covers(@service, day))
+}
+
+// Makes this the payment that covers today, in place of any that was thought to.
+pub fn Subscription.start(edit self, payment: Payment, today: Date) {
+  @payments.retain(earlier => earlier.last < today)
+  @payments.push(payment)
+  @is_renewing = true
+}
+
+// If a cancellation is noted late, the renewals that were assumed since then didn't happen.
+pub fn Subscription.cancel(edit self, day: Date) {
+  @payments.retain(payment => payment.first <= day)
+  @is_renewing = false
+}
+
+// Takes a service's spelling and prices from a new list. A rise may have come at any time since the
+// previous list, so the payments since then count at the higher price.
+pub fn Subscription.relist(edit self, service: Service, previous_list: Date) {
+  @service = service.name
+  for edit payment in @payments {
+    payment.service = service.name
+    if payment.first >= previous_list {
+      payment.price = max(payment.price, service.price_on(payment.first))
+    }
+  }
+}
