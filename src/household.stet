@@ -28,6 +28,10 @@ pub fn Household.update(edit self, take listing: Listing, today: Date) {
     }
   }
 
+  for show in @shows {
+    if @listing.show(show.title) is some(known) { listing.remember(known) }
+  }
+
   @listing = listing
   @listed_on = today
 }

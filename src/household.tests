@@ -31,3 +31,18 @@ test "a service that drops off the list goes on charging" {
   home.catch_up(date("2027-01-05"))
   expect home.charges() == ["Flix 10.00", "Flix 10.00"]
 }
+
+// The episodes of a wish after S1E1-3 is listed and then `runs` is, with how many offers each has.
+fn relisted(runs: Str) -> Text {
+  var home = Household {}
+  home.supply("service Flix, 1\nshow A\nS1E1-3 9m from 2026-01-01", "2027-01-01")
+  _ = home.follow("A")
+  home.supply("service Flix, 1\nshow a\n{runs} 9m from 2026-01-01", "2027-01-08")
+  home.listing.episodes_of("A").map(episode => "{episode.code}:{episode.offers.size}").join(" ")
+}
+
+test "episodes that drop off the list are remembered, unless their season got shorter" {
+  expect relisted("S2E1") == "S1E1:0 S1E2:0 S1E3:0 S2E1:1"
+  expect relisted("S1E3-4") == "S1E1:0 S1E2:0 S1E3:1 S1E4:1"
+  expect relisted("S1E1-2") == "S1E1:1 S1E2:1"
+}

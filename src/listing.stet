@@ -39,3 +39,21 @@ pub fn Listing.episodes_of(self, title: Str) -> [Episode] {
   show = @show(title) else return []
   show.episodes
 }
+
+// Carries over the episodes of a show that this newer list leaves out, as ones that nobody offers.
+// Otherwise the rest of a season that has left would be skipped unnoticed. A season that's listed
+// with an earlier end is taken to be corrected.
+pub fn Listing.remember(edit self, known: Show) {
+  var episodes = copy @episodes_of(known.title)
+  listed = Set.of(episodes.map(episode => episode.code))
+  finales = Map.of(episodes, episode => (episode.code.season, episode.code))
+  for episode in known.episodes {
+    is_corrected = finales.get(episode.code.season) is some(finale) and finale < episode.code
+    if listed.has(episode.code) or is_corrected { continue }
+    episodes.push(Episode { ..episode, offers: [] })
+  }
+
+  episodes.sort_by(episode => episode.code)
+  @shows.retain(show => not names.is_same(show.title, known.title))
+  @shows.push(Show { title: known.title, episodes })
+}
