@@ -9,12 +9,22 @@ import ./layout
 import ./money { Amount }
 import ./names { Name }
 import ./numbering { Code }
+import ./pace { Guess }
 import ./progress { Interest }
 import ./refusal { Refusal }
 
 pub fn budget(edit home: Household, amount: Amount) -> Text {
   home.budget = amount
   "The budget is {amount} a month."
+}
+
+pub type Hours = Decimal(1)
+pub type WeeklyHours = Hours where 0 <= it <= 168
+
+pub fn hours(edit home: Household, weekly: WeeklyHours, today: Date) -> Text {
+  weekly_minutes = weekly.units * 6  // A unit is a tenth of an hour.
+  home.guess = Guess { weekly_minutes, made_on: today }
+  "Starting from {layout.duration(weekly_minutes)} a week, and learning from your notes."
 }
 
 pub fn update(edit home: Household, listing: Listing, today: Date) -> Text {

@@ -5,11 +5,13 @@ import ./listing { Listing }
 import ./money { Amount }
 import ./names { Name }
 import ./numbering
+import ./pace { Guess, Pace }
 import ./progress { Progress }
 import ./subscription { Subscription }
 
 pub data Household {
   budget: Amount? = none,
+  guess: Guess = Guess {},
   listed_on: Date? = none,
   listing: Listing = Listing {},
   shows: List<Progress> = [],
@@ -67,4 +69,8 @@ pub fn Household.catch_up(edit self, today: Date) {
       subscription.catch_up(service, today)
     }
   }
+}
+
+pub fn Household.pace_on(self, today: Date) -> Pace {
+  pace.learn(@guess, @shows.flat_map(show => show.viewings), today)
 }

@@ -23,16 +23,17 @@ data Options {
 }
 
 type Command =
-  | budget(amount: Amount)              // set the most to spend in a calendar month
-  | update(file: cli.FileOrDash)        // read a new list of releases, departures and prices
-  | subscribed(service: Name, Renewal)  // note that you pay for a service
-  | canceled(service: Name)             // note that you've canceled a service
-  | wish(show: Name, Rank)              // add a show to the plan
-  | favorite(show: Name, Rank)          // add one that matters more, and be warned if it leaves
-  | drop(show: Name)                    // stop planning a show, but keep your place in it
-  | watched(show: Name, episode: Code)  // note that you've seen a show through this episode
-  | resume(show: Name, episode: Code)   // set the next episode, without adding any hours
-  | status                              // print what's remembered
+  | budget(amount: Amount)               // set the most to spend in a calendar month
+  | hours(weekly: commands.WeeklyHours)  // guess the hours that you watch in a week
+  | update(file: cli.FileOrDash)         // read a new list of releases, departures and prices
+  | subscribed(service: Name, Renewal)   // note that you pay for a service
+  | canceled(service: Name)              // note that you've canceled a service
+  | wish(show: Name, Rank)               // add a show to the plan
+  | favorite(show: Name, Rank)           // add one that matters more, and be warned if it leaves
+  | drop(show: Name)                     // stop planning a show, but keep your place in it
+  | watched(show: Name, episode: Code)   // note that you've seen a show through this episode
+  | resume(show: Name, episode: Code)    // set the next episode, without adding any hours
+  | status                               // print what's remembered
 
 data Renewal {
   renews: Date?,  // its next renewal, if it didn't start today
@@ -73,6 +74,7 @@ fn run(options: Options) -> Text {
   store = storage.Store { folder, today }
   match options.command {
     :budget(amount) => store.change((edit home) => commands.budget(edit home, amount))
+    :hours(weekly) => store.change((edit home) => commands.hours(edit home, weekly, today))
     :update(file) => {
       listing = read_listing(file)
       store.change((edit home) => commands.update(edit home, listing, today))

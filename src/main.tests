@@ -45,11 +45,13 @@ fn refusal(arguments: Str, input: Str = "") -> Text {
 }
 
 test "the budget and the list are remembered" with scenarios {
+  guessed = "Viewing: 7h a week (a guess)"
   with_tool(() => {
     expect says("budget 25.5") == "The budget is 25.50 a month."
-    expect says("status").starts_with("Budget: 25.50 a month\nList: updated on 2028-01-10\n")
+    expect says("status")
+      .starts_with("Budget: 25.50 a month\n{guessed}\nList: updated on 2028-01-10\n")
     expect says("status").contains("Max    8.00")
-    expect says("--data other status").starts_with("Budget: not set\nList: none yet")
+    expect says("--data other status").starts_with("Budget: not set\n{guessed}\nList: none yet")
   })
 }
 
@@ -76,6 +78,7 @@ test "a damaged file is reported and left alone" with scenarios {
 }
 
 table Use    | arguments: Str {
+  hours      | "hours 3"
   subscribed | "subscribed Flix"
   canceled   | "canceled Flix"
   wish       | "wish Orbit"
@@ -163,5 +166,17 @@ test "an unknown service or an impossible renewal is refused" with scenarios {
       expect refusal("subscribed Max --renews {day}")
         == "the next renewal has to be after 2028-01-10, by a month at most"
     }
+  })
+}
+
+test "hours are learned from what's watched, and going back undoes a note" with scenarios {
+  with_tool(() => {
+    expect says("hours 2.5") == "Starting from 2h 30m a week, and learning from your notes."
+    _ = says("resume Harbor S2E1")
+    expect says("status").contains("Viewing: 2h 30m a week (a guess)")
+    _ = says("watched Harbor S2E8")
+    expect says("status").contains("Viewing: 3h 52m a week (from a guess and 7 days of notes)")
+    _ = says("resume Harbor S2E2")
+    expect says("status").contains("Viewing: 2h 7m a week")
   })
 }

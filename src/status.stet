@@ -7,6 +7,7 @@ import ./numbering { Place }
 pub fn lines(home: Household, today: Date) -> List<Text> {
   summary: List<Text> = [
     if home.budget is some(amount) { "Budget: {amount} a month" } else { "Budget: not set" },
+    "Viewing: {home.pace_on(today)}",
     if home.listed_on is some(day) { "List: updated on {day}" } else { "List: none yet" },
   ]
   summary + section("Services", services(home, today)) + section("Shows", shows(home))

@@ -1,0 +1,55 @@
+// Learns how much the household really watches.
+import time { Date }
+import ./dates { days_after }
+import ./layout
+import ./progress { Viewing }
+
+pub type WeeklyMinutes = Int where 0 <= it <= 7 * 24 * 60
+
+// The household's own estimate. Notes from before it was made don't count.
+pub data Guess { weekly_minutes: WeeklyMinutes = 7 * 60, made_on: Date? = none }
+
+pub data Pace { weekly_minutes: Size, days_observed: Size }
+
+// Habits change, so older notes are left out.
+const longest_memory_days = 56
+
+// Until the notes cover this long, the guess stands in for the missing days.
+const shortest_sample_days = 28
+
+pub fn learn(guess: Guess, viewings: [Viewing], today: Date) -> Pace {
+  notes = viewings.filter(viewing => counts(viewing.noted_on, guess, today))
+  days = notes.map(note => note.noted_on)
+  (some(first_note), some(last_note)) = (days.min(), days.max())
+    else return Pace { weekly_minutes: guess.weekly_minutes, days_observed: 0 }
+
+  // A note covers the week that ends with it. The days since the last one may not have been noted
+  // yet, so they only count as idle once they're a week old.
+  end = max(last_note, days_after(today, -7))
+  start = max(days_after(first_note, -6), days_after(end, 1 - longest_memory_days))
+  days_observed = time.days_between(start, end) + 1
+  days_guessed = max(shortest_sample_days - days_observed, 0)
+  minutes = notes.filter(note => note.noted_on >= start).sum(note => note.minutes)
+  weekly_minutes =
+    (minutes * 7 + guess.weekly_minutes * days_guessed) / (days_observed + days_guessed)
+  Pace { weekly_minutes, days_observed }
+}
+
+fn counts(noted_on: Date, guess: Guess, today: Date) -> Bool {
+  is_superseded = guess.made_on is some(made_on) and noted_on < made_on
+  noted_on <= today and not is_superseded
+}
+
+pub Pace is Shown {
+  fn text(self) -> Text {
+    source = if @days_observed == 0 {
+      "a guess"
+    } else if @days_observed < shortest_sample_days {
+      "from a guess and {@days_observed} days of notes"
+    } else {
+      "from {@days_observed} days of notes"
+    }
+
+    "{layout.duration(@weekly_minutes)} a week ({source})"
+  }
+}
