@@ -1,4 +1,5 @@
 // The pieces that the printed pages share.
+import time { Date, YearMonth }
 import unicode
 
 // A section with no lines is left out.
@@ -13,6 +14,12 @@ pub fn indented(line: Str) -> Text { "  {line}" }
 pub fn columns(rows: [List<Text>], alignments: [unicode.Align] = []) -> List<Text> {
   unicode.format_table(rows, alignments).lines().map(line => "{line.trim_end()}")
 }
+
+const weekdays = ["Mon", "Tue", "Wed", "Thu", "Fri", "Sat", "Sun"]
+
+pub fn with_weekday(day: Date) -> Text { "{weekdays[day.weekday() - 1]} {day}" }
+
+pub fn month_name(month: YearMonth) -> Str { time.month_names[month.month - 1] }
 
 pub fn duration(minutes: Int) -> Text {
   if minutes < 60 { return "{minutes}m" }

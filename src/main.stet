@@ -11,7 +11,9 @@ import ./listing_file
 import ./money { Amount }
 import ./names { Name }
 import ./numbering { Code }
+import ./outlook
 import ./refusal { Refusal }
+import ./situation
 import ./status
 import ./storage
 
@@ -33,6 +35,7 @@ type Command =
   | drop(show: Name)                     // stop planning a show, but keep your place in it
   | watched(show: Name, episode: Code)   // note that you've seen a show through this episode
   | resume(show: Name, episode: Code)    // set the next episode, without adding any hours
+  | plan(Span)                           // print what to watch, what to cancel and what has to wait
   | status                               // print what's remembered
 
 data Renewal {
@@ -42,6 +45,12 @@ data Renewal {
 data Rank {
   first: Bool,  // put it ahead of the others
 }
+
+data Span {
+  months: Months = 3,  // how many months to sketch after this one
+}
+
+type Months = Int where 1 <= it <= situation.planned_months
 
 // This leaves room to look back and ahead without running off the calendar.
 type Today = Date where 1000 <= it.year <= 9000, "has to be in the years 1000 to 9000"
@@ -90,6 +99,7 @@ fn run(options: Options) -> Text {
     :watched(show, last) =>
       store.change((edit home) => commands.watched(edit home, show, last, today))
     :resume(show, next) => store.change((edit home) => commands.resume(edit home, show, next))
+    :plan(span) => outlook.lines(store.load(), today, span.months).join("\n")
     :status => status.lines(store.load(), today).join("\n")
   }
 }
@@ -97,7 +107,7 @@ fn run(options: Options) -> Text {
 fn choose_today(options: Options) -> Date {
   now = zone.local(system.time_zone()).to_local(Clock.now()).date
   chosen = options.date else return now
-  if chosen > now and options.command is not :status {
+  if chosen > now and options.command is not :status | :plan(_) {
     fail Refusal { message: "nothing can be noted for {chosen}, which is still to come" }
   }
 

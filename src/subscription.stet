@@ -18,6 +18,13 @@ pub fn Subscription.payment_on(self, day: Date) -> Payment? {
   @payments.last_where(payment => payment.covers(@service, day))
 }
 
+// The payments that matter to a plan: this month's so far, or else the latest one.
+pub fn Subscription.recent_payments(self, today: Date) -> List<Payment> {
+  made = @payments.filter(payment => payment.first <= today)
+  this_month = made.filter(payment => payment.first.year_month() == today.year_month())
+  if this_month.is_empty() { copy made.last_items(1) } else { this_month }
+}
+
 // Makes this the payment that covers today, in place of any that was thought to.
 pub fn Subscription.start(edit self, payment: Payment, today: Date) {
   @payments.retain(earlier => earlier.last < today)
