@@ -21,15 +21,15 @@ pub fn lines(situation: Situation, plan: Plan, months: Int) -> List<Text> {
     }
   }
 
-  var page = List<Text>()
-  for track in plan.tracks {
-    if not track.wish.is_favorite { continue }
-    for departure in departures.too_soon(track, situation.today) {
-      page.push(warning(track, departure))
-    }
-  }
+  warnings(plan.tracks, situation.today) + schedule(situation, plan, situation.end_of_month(months))
+}
 
-  page + schedule(situation, plan, situation.end_of_month(months))
+fn warnings(tracks: [Track], today: Date) -> List<Text> {
+  tracks
+    .filter(track => track.wish.is_favorite)
+    .flat_map(
+      track => departures.too_soon(track, today).map(departure => warning(track, departure))
+    )
 }
 
 fn warning(track: Track, departure: Departure) -> Text {
