@@ -223,6 +223,10 @@ test "a whole plan" with scenarios {
         Cancel   Max   by 2028-02-02  or it charges 8.00 the next day
         Cancel   Flix  by 2028-02-29  or it charges 10.00 the next day
 
+      Has to wait
+        Orbit S1E7 isn't planned: it leaves Max after 2028-01-12.
+        Harbor S2E2 waits until 2028-02-01: January's budget has no room for Flix.
+
       January 2028: 8.00 paid and 0.00 planned, of 10.00
         Orbit   S1E1 to S1E6  3h  Max
         Harbor  S1E8 to S2E1  2h  Flix

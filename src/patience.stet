@@ -2,13 +2,15 @@
 import time { Date }
 import ./billing { Payment }
 import ./listing { Episode }
-import ./plan { Track }
+import ./plan { Track, Wish }
 
 // A payment for this wish is premature if the month would have time to spare, and yet would end too
 // soon for a season on that service, of this wish or of a more important one.
 pub fn is_premature(payment: Payment, tracks: [Track], wish: Size, weekly_minutes: Size) -> Bool {
   payment.price > 0
-    and tracks[..wish + 1].any(track => outlasts(track, payment, weekly_minutes))
+    and tracks[..wish + 1].any(
+      track => outlasts(track.wish, track.sittings.size, payment, weekly_minutes)
+    )
     and fits(
       tracks.sum(track => backlog(track, payment)),
       payment.first,
@@ -17,13 +19,14 @@ pub fn is_premature(payment: Payment, tracks: [Track], wish: Size, weekly_minute
     )
 }
 
-// Whether a season starts by the end of the paid month, but comes out too late to be finished in
-// it.
-pub fn outlasts(track: Track, payment: Payment, weekly_minutes: Size) -> Bool {
-  next = track.next_episode() else return false
+// Whether the episode at `start` is out by the end of the paid month, but the rest of its season
+// comes out too late to be finished in it.
+pub fn outlasts(wish: Wish, start: Size, payment: Payment, weekly_minutes: Size) -> Bool {
+  if not wish.continues_at(start) { return false }
+  next = wish.episodes[start]
   if not is_out_during(next, payment) { return false }
 
-  unplanned = track.wish.episodes[track.sittings.size..]
+  unplanned = wish.episodes[start..]
   season = unplanned[..unplanned.partition_point(later => later.code.season == next.code.season)]
   var minutes_left = 0
   for episode in reverse season {

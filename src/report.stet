@@ -9,6 +9,7 @@ import ./ledger { Ledger, total_in }
 import ./numbering { Code }
 import ./plan { Plan, Track }
 import ./situation { Situation }
+import ./waiting
 
 // Covers the rest of this month and `months` more. The warnings aren't limited to those.
 pub fn lines(situation: Situation, plan: Plan, months: Int) -> List<Text> {
@@ -76,6 +77,7 @@ fn schedule(situation: Situation, plan: Plan, last_day: Date) -> List<Text> {
       "Subscriptions",
       columns(decisions.map(decision => decision_row(situation, decision, entries))),
     )
+    + section("Has to wait", waiting.lines(situation, plan))
     + months.flat_map(
       month => section(month_heading(plan.ledger, month), month_lines(entries, month))
     )

@@ -7,6 +7,7 @@ import ./helpers { date, payment }
 import ./money { Money }
 import ./plan { Plan }
 import ./planner
+import ./report
 import ./scenes { scene }
 import ./situation { Situation }
 
@@ -130,4 +131,17 @@ test "the first favorite is finished whenever there's time and money for it" (
   situation.wishes += rivals.wishes
   planned = planner.make_plan(situation).tracks[0].sittings.size
   expect (planned == episodes) == (episodes <= days)
+}
+
+test "every wish that the plan leaves unfinished is explained" (seed: u64) {
+  situation = world(seed)
+  plan = planner.make_plan(situation)
+  page = report.lines(situation, plan, 12)
+  for track in plan.tracks {
+    is_explained = page.any(
+      line => line.starts_with("  {track.wish.title} ")
+        and (line.contains("isn't planned") or line.contains("stops after"))
+    )
+    expect is_explained == (track.sittings.size < track.wish.episodes.size)
+  }
 }

@@ -1,0 +1,110 @@
+// Says which wishes have to wait, and why.
+import time { Date }
+import ./billing
+import ./dates { days_after }
+import ./layout
+import ./listing { Offer }
+import ./names { Name }
+import ./patience
+import ./plan { Plan, Track }
+import ./situation { Situation }
+
+// A shorter wait than this is just the usual rhythm of watching.
+const usual_gap_days = 7
+
+type Reason =
+  | not_offered
+  | leaves(service: Name, last_day: Date)
+  | unreleased(Date)
+  | too_expensive(Name)
+  | budget_spent(service: Name, day: Date)
+  | saving_up
+  | no_time
+
+// For each wish, its first long wait, and the episode at which the plan stops short, if it does.
+pub fn lines(situation: Situation, plan: Plan) -> List<Text> {
+  var found = List<Text>()
+  for track in plan.tracks {
+    if first_pause(situation, plan, track) is some(line) { found.push(line) }
+    if shortfall(situation, plan, track) is some(line) { found.push(line) }
+  }
+
+  found
+}
+
+fn first_pause(situation: Situation, plan: Plan, track: Track) -> Text? {
+  for index, sitting in track.sittings {
+    if time.days_between(turn_of(track, index, situation.today), sitting.day) >= usual_gap_days {
+      why = explain(reason(situation, plan, track, index))
+      return "{track.wish.title} {track.wish.episodes[index].code} waits until {sitting.day}: {why}."
+    }
+  }
+
+  none
+}
+
+fn shortfall(situation: Situation, plan: Plan, track: Track) -> Text? {
+  (wish, index) = (track.wish, track.sittings.size)
+  if not wish.continues_at(index) {
+    return match wish.place_before(index) {
+      :before(next) => "{wish.title} {next} isn't planned: it isn't in the list."
+      :after(_) if index == wish.episodes.size => none
+      :after(last) =>
+        "{wish.title} stops after {last}: the list skips to {wish.episodes[index].code}."
+    }
+  }
+
+  why = explain(reason(situation, plan, track, index))
+  "{wish.title} {wish.episodes[index].code} isn't planned: {why}."
+}
+
+// An episode's turn comes on the day after the previous one is watched.
+fn turn_of(track: Track, index: Size, today: Date) -> Date {
+  if index == 0 { today } else { days_after(track.sittings[index - 1].day, 1) }
+}
+
+// What stands in the way of an episode when its turn comes.
+fn reason(situation: Situation, plan: Plan, track: Track, index: Size) -> Reason {
+  since = turn_of(track, index, situation.today)
+  until = track.sittings.get(index)?.day else situation.last_day()
+  offer = likeliest_offer(situation, track, index, until) else return :not_offered
+  ready = max(since, offer.first)
+  if time.days_between(ready, until) < usual_gap_days and offer.first > since {
+    return :unreleased(offer.first)
+  }
+
+  payment = billing.first_payment(situation.service(offer.service), ready)
+  is_paid = plan.ledger.paid_through(offer.service, ready) is not none
+  if offer.last is some(last_day) and last_day < until { return :leaves(offer.service, last_day) }
+  if is_paid { return :no_time }
+  if payment.price > situation.budget { return :too_expensive(offer.service) }
+  if patience.outlasts(track.wish, index, payment, situation.weekly_minutes) { return :saving_up }
+  if plan.ledger.can_afford(payment) { :no_time } else { :budget_spent(offer.service, ready) }
+}
+
+// The offer that the plan uses, or else the cheapest that lasts, or else the last to leave.
+fn likeliest_offer(situation: Situation, track: Track, index: Size, until: Date) -> Offer? {
+  offers = track.wish.episodes[index].offers.filter(offer => not offer.is_over_by(situation.today))
+  if track.sittings.get(index) is some(sitting) {
+    return offers.first_where(
+      offer => offer.service == sitting.service and offer.is_open(sitting.day)
+    )
+  }
+
+  lasting = offers.filter(offer => not offer.is_over_by(until))
+  lasting.min_by(offer => situation.service(offer.service).price_on(until))
+    else offers.max_by(offer => offer.last else until)
+}
+
+fn explain(why: Reason) -> Text {
+  match why {
+    :not_offered => "no service has it any more"
+    :leaves(service, last_day) => "it leaves {service} after {last_day}"
+    :unreleased(day) => "it comes out on {day}"
+    :too_expensive(service) => "{service} costs more than the budget"
+    :budget_spent(service, day) =>
+      "{layout.month_name(day.year_month())}'s budget has no room for {service}"
+    :saving_up => "it's cheaper to let the season pile up first"
+    :no_time => "your viewing hours don't reach it sooner"
+  }
+}
