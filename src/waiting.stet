@@ -20,6 +20,7 @@ type Reason =
   | budget_spent(service: Name, day: Date)
   | saving_up
   | no_time
+  | later_month(Name)
 
 // For each wish, its first long wait, and the episode at which the plan stops short, if it does.
 pub fn lines(situation: Situation, plan: Plan) -> List<Text> {
@@ -79,7 +80,20 @@ fn reason(situation: Situation, plan: Plan, track: Track, index: Size) -> Reason
   if is_paid { return :no_time }
   if payment.price > situation.budget { return :too_expensive(offer.service) }
   if patience.outlasts(track.wish, index, payment, situation.weekly_minutes) { return :saving_up }
-  if plan.ledger.can_afford(payment) { :no_time } else { :budget_spent(offer.service, ready) }
+  if not plan.ledger.can_afford(payment) { return :budget_spent(offer.service, ready) }
+  if is_busy(situation, plan, ready, until) { :no_time } else { :later_month(offer.service) }
+}
+
+// Whether the plan fills at least half of the viewing time from `first` through `last`.
+fn is_busy(situation: Situation, plan: Plan, first: Date, last: Date) -> Bool {
+  var minutes = 0
+  for track in plan.tracks {
+    for index, sitting in track.sittings {
+      if first <= sitting.day <= last { minutes += track.wish.episodes[index].minutes }
+    }
+  }
+
+  2 * minutes * 7 >= (time.days_between(first, last) + 1) * situation.weekly_minutes
 }
 
 // The offer that the plan uses, or else the cheapest that lasts, or else the last to leave.
@@ -106,5 +120,6 @@ fn explain(why: Reason) -> Text {
       "{layout.month_name(day.year_month())}'s budget has no room for {service}"
     :saving_up => "it's cheaper to let the season pile up first"
     :no_time => "your viewing hours don't reach it sooner"
+    :later_month(service) => "it's left for a later month of {service}"
   }
 }

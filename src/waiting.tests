@@ -33,3 +33,8 @@ test "a show that stops short says where and why" {
   expect waits("{long_show}\nS3E1 60m from 2026-01-01")
     == ["A stops after S1E40: the list skips to S3E1."]
 }
+
+test "a wish that waits to share a month isn't blamed on hours that are free" {
+  expect waits("S1E1-10 60m from 2027-01-10 weekly\nshow B\nS1E1 60m from 2026-01-01")[1]
+    == "B S1E1 waits until 2027-02-22: it's left for a later month of Flix."
+}
