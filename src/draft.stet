@@ -17,6 +17,8 @@ type Draft { plan: Plan, hours: ViewingTime }
 pub data Rush { wish: Size, episodes: Size, deadline: Date }
 
 pub fn make(situation: Situation, rushes: [Rush] = []) -> Plan {
+  claim situation.is_basis_of(result)
+
   var draft = Draft {
     plan: Plan(Ledger(situation.budget, situation.paid), situation.wishes),
     hours: ViewingTime(situation.today, situation.last_day(), situation.weekly_minutes),

@@ -21,6 +21,20 @@ pub fn lines(home: Household, today: Date, months: Int) -> List<Text> {
 }
 
 pub fn situation_of(home: Household, today: Date) -> Situation {
+  claim fails == (home.budget is none)
+  claim if succeeds { home.budget == result.budget }
+
+  // No favorite is left out of the plan.
+  claim if succeeds {
+    every show in home.shows {
+      if show.interest == :favorite {
+        any wish in result.wishes {
+          wish.title == show.title and wish.is_favorite and wish.place == show.place
+        }
+      }
+    }
+  }
+
   budget = home.budget else fail Refusal { message: "set a budget first: rotate budget AMOUNT" }
   wanted = home.shows_by_importance().filter(show => show.interest != :unplanned)
   Situation {

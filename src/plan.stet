@@ -26,13 +26,20 @@ pub data Sitting { day: Date, service: Name }
 pub type Track { pub readonly wish: Frozen<Wish>, pub readonly sittings: List<Sitting> }
   claim @sittings.size <= @wish.episodes.size
   // Episodes are planned in order, from the household's place, and none is skipped.
-  claim if @sittings.size > 0 { @wish.place.leads_to(@wish.episodes[0].code) }
+  claim if @sittings.size > 0 { is_next_from(@wish.place, @wish.episodes[0].code) }
   claim every i in 1..@sittings.size {
     are_consecutive(@wish.episodes[i - 1].code, @wish.episodes[i].code)
       and @sittings[i - 1].day <= @sittings[i].day
   }
   // Each is planned on a service that has released it, and that it hasn't left.
   claim every i, sitting in @sittings { is_on_offer(@wish.episodes[i], sitting) }
+
+spec fn is_next_from(place: Place, code: Code) -> Bool {
+  match place {
+    :before(next) => code == next
+    :after(last) => are_consecutive(last, code)
+  }
+}
 
 spec fn are_consecutive(a: Code, b: Code) -> Bool {
   (b.season == a.season and b.episode == a.episode + 1)

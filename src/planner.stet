@@ -5,6 +5,8 @@ import ./plan { Plan }
 import ./situation { Situation }
 
 pub fn make_plan(situation: Situation) -> Plan {
+  claim situation.is_basis_of(result)
+
   leaving = possible_rushes(situation)
   var best = attempt(situation, [])
 

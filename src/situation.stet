@@ -5,7 +5,7 @@ import ./dates { months_after }
 import ./listing { Service }
 import ./money { Amount }
 import ./names { Name }
-import ./plan { Wish }
+import ./plan { Plan, Wish }
 
 // A plan always looks this far ahead, so that its advice doesn't depend on how much is printed.
 pub const planned_months = 12
@@ -35,4 +35,12 @@ pub fn Situation.service(self, name: Str) -> read Service {
 pub fn Situation.renews_after(self, payment: Payment) -> Bool {
   is_planned = not @paid.has(payment)
   is_planned or (payment.last >= @today and @renewing.has(payment.service))
+}
+
+// Whether a plan's rules are about this situation's own budget, payments and wishes.
+pub spec fn Situation.is_basis_of(self, plan: Plan) -> Bool {
+  plan.ledger.budget == @budget
+    and plan.ledger.paid == @paid
+    and plan.tracks.size == @wishes.size
+    and every index, track in plan.tracks { track.wish == @wishes[index] }
 }
