@@ -246,3 +246,22 @@ test "a month that's already over budget is pointed out, and a dropped show isn'
     expect not says("plan").contains("Orbit")
   })
 }
+
+test "a favorite that leaves after the plan's end is still pointed out" with scenarios {
+  with_tool(() => {
+    move_in()
+    _ = says(
+      "update -",
+      "service Max, 8\nshow Orbit\nS1E1-999 60m from 2026-01-01 until 2029-06-30",
+    )
+    expect says("plan --months 1").contains("WARNING: Orbit leaves Max after 2029-06-30, perhaps")
+  })
+}
+
+test "a favorite that vanishes from the list is still mentioned" with scenarios {
+  with_tool(() => {
+    move_in()
+    _ = says("update -", "service Flix, 10")
+    expect says("plan").contains("Orbit S1E1 isn't planned: no service has it any more.")
+  })
+}

@@ -38,7 +38,7 @@ fn attempt(situation: Situation, rushes: [Rush]) -> Attempt {
   Attempt { rushes, plan: draft.make(situation, rushes) }
 }
 
-// For each wish with episodes that will leave a service, the rush that reaches the last of them.
+// For each wish with episodes that leave during the plan, the rush that reaches the last of them.
 fn possible_rushes(situation: Situation) -> List<Rush> {
   last_day = situation.last_day()
   var rushes = List<Rush>()
@@ -47,7 +47,7 @@ fn possible_rushes(situation: Situation) -> List<Rush> {
     for index, episode in wanted.episodes {
       for offer in episode.offers {
         leaves = offer.last else continue
-        if leaves < situation.today or offer.first > last_day { continue }
+        if not (situation.today <= leaves <= last_day) { continue }
         rush = Rush { wish, episodes: index + 1, deadline: min(leaves, rush?.deadline else leaves) }
       }
     }

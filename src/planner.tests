@@ -52,3 +52,8 @@ test "a weekly season isn't saved up if its first episode would leave" {
     """
   expect spans(make_plan(scene(list, 10.00))) == ["A: 10, 2027-01-10 to 2027-03-07"]
 }
+
+test "a distant departure isn't a reason to pay every month for a trickle" {
+  list = "service Flix, 10\nshow A\nS1E1-99 10m from 2027-01-10 weekly until 9999-12-31"
+  expect payments(make_plan(scene(list, 10.00, favorites: 1))).is_empty()
+}

@@ -17,23 +17,25 @@ pub fn lines(situation: Situation, plan: Plan, months: Int) -> List<Text> {
   claim every track in plan.tracks {
     if track.wish.is_favorite {
       every departure in departures.too_soon(track, situation.today) {
-        result.has(warning(track, departure))
+        result.has(warning(track, departure, situation.last_day()))
       }
     }
   }
 
-  warnings(plan.tracks, situation.today) + schedule(situation, plan, situation.end_of_month(months))
+  warnings(plan.tracks, situation.today, situation.last_day())
+    + schedule(situation, plan, situation.end_of_month(months))
 }
 
-fn warnings(tracks: [Track], today: Date) -> List<Text> {
+fn warnings(tracks: [Track], today: Date, plan_ends: Date) -> List<Text> {
   tracks
     .filter(track => track.wish.is_favorite)
     .flat_map(
-      track => departures.too_soon(track, today).map(departure => warning(track, departure))
+      track => departures.too_soon(track, today)
+        .map(departure => warning(track, departure, plan_ends))
     )
 }
 
-fn warning(track: Track, departure: Departure) -> Text {
+fn warning(track: Track, departure: Departure, plan_ends: Date) -> Text {
   left = track.wish.episodes.size
   in_time = track.sittings.count(sitting => sitting.day <= departure.day)
   ending = if track.sittings.get(left - 1) is some(last) {
@@ -42,8 +44,13 @@ fn warning(track: Track, departure: Departure) -> Text {
     ""
   }
 
-  "\nWARNING: {track.wish.title} leaves {departure.service} after {departure.day}, before you finish it."
-    + "\n  By then the plan covers {in_time} of the {left} left{ending}."
+  heading = "\nWARNING: {track.wish.title} leaves {departure.service} after {departure.day}"
+  covered = "the plan covers {in_time} of the {left} left{ending}"
+  if departure.day > plan_ends {
+    return "{heading}, perhaps before you finish it.\n  Up to its end on {plan_ends}, {covered}."
+  }
+
+  "{heading}, before you finish it.\n  By then {covered}."
 }
 
 // One planned episode.
