@@ -77,7 +77,7 @@ fn reason(situation: Situation, plan: Plan, track: Track, index: Size) -> Reason
   payment = billing.first_payment(situation.service(offer.service), ready)
   is_paid = plan.ledger.paid_through(offer.service, ready) is not none
   if offer.last is some(last_day) and last_day < until { return :leaves(offer.service, last_day) }
-  if is_paid { return :no_time }
+  if is_paid or situation.weekly_minutes == 0 { return :no_time }
   if payment.price > situation.budget { return :too_expensive(offer.service) }
   if patience.outlasts(track.wish, index, payment, situation.weekly_minutes) { return :saving_up }
   if not plan.ledger.can_afford(payment) { return :budget_spent(offer.service, ready) }

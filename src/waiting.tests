@@ -38,3 +38,10 @@ test "a wish that waits to share a month isn't blamed on hours that are free" {
   expect waits("S1E1-10 60m from 2027-01-10 weekly\nshow B\nS1E1 60m from 2026-01-01")[1]
     == "B S1E1 waits until 2027-02-22: it's left for a later month of Flix."
 }
+
+test "with no hours at all, nothing is being saved up" {
+  var situation = scene("service Flix, 10\nshow A\nS1E1-9 60m from 2027-01-10 weekly", 10.00)
+  situation.weekly_minutes = 0
+  expect lines(situation, planner.make_plan(situation))
+    == ["A S1E1 isn't planned: your viewing hours don't reach it sooner."]
+}
