@@ -29,3 +29,4 @@
 - A show that leaves during the plan goes ahead of others if that saves it, but never at the cost of a more important one. A show that can't be finished is still planned as far as it goes.
 - A service isn't canceled for a break of less than a week, if the budget has room for its renewal.
 - The plan always covers this month and twelve more. `--months` limits only the months and the subscription advice that are printed.
+- A damaged saved file is refused by every command, with exit code 1, and is never overwritten.

@@ -8,3 +8,6 @@ pub fn days_after(day: Date, count: Int) -> Date {
 pub fn months_after(day: Date, count: Int) -> Date {
   day.plus_months(count) else panic("the date is far from the calendar's ends")
 }
+
+// Whether a date is too near an end of the calendar for this arithmetic.
+pub fn is_extreme(day: Date) -> Bool { day.year == 0 or day.year == 9999 }

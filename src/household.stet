@@ -1,6 +1,7 @@
 // All that's remembered between runs, and the ways to change it.
 import json { Json }
 import time { Date }
+import ./dates
 import ./listing { Listing }
 import ./money { Amount }
 import ./names { Name }
@@ -73,4 +74,33 @@ pub fn Household.catch_up(edit self, today: Date) {
 
 pub fn Household.pace_on(self, today: Date) -> Pace {
   pace.learn(@guess, @shows.flat_map(show => show.viewings), today)
+}
+
+// No command makes parts disagree, but a file that was damaged or edited by hand can.
+pub fn Household.contradiction(self) -> Text? {
+  services = Set.of(@listing.services.map(service => service.name))
+  for show in @listing.shows {
+    if show.episodes.any(episode => episode.offers.any(offer => not services.has(offer.service))) {
+      return "{show.title} is on a service that isn't listed"
+    }
+  }
+
+  for subscription in @subscriptions {
+    name = subscription.service
+    if subscription.is_renewing and not services.has(name) {
+      return "{name} renews, but isn't listed"
+    }
+
+    if subscription.payments.any(paid => paid.service != name or dates.is_extreme(paid.last)) {
+      return "{name} has an impossible payment"
+    }
+  }
+
+  for show in @shows {
+    if show.viewings.any(viewing => dates.is_extreme(viewing.noted_on)) {
+      return "{show.title} was noted on an impossible date"
+    }
+  }
+
+  none
 }

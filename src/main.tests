@@ -265,3 +265,19 @@ test "a favorite that vanishes from the list is still mentioned" with scenarios 
     expect says("plan").contains("Orbit S1E1 isn't planned: no service has it any more.")
   })
 }
+
+test "a saved file whose parts disagree is reported as damaged" with scenarios {
+  (good, bad, problem) = each(
+    (`"offers":[{"service":"Flix"`, `"offers":[{"service":"F"`, "a service that isn't listed"),
+    (`"Max","is_renewing"`, `"M","is_renewing"`, "M renews, but isn't listed"),
+    ("2028-02-02", "9999-12-31", "Max has an impossible payment"),
+    (`"noted_on":"2028-01-10"`, `"noted_on":"0000-01-01"`, "noted on an impossible date"),
+  )
+  with_tool(() => {
+    move_in()
+    _ = says("watched Orbit S1E1")
+    saved = read_file(saved_file) else panic("it was just saved")
+    write_file(saved_file, saved.replace(good, bad))
+    expect refusal("plan").ends_with(problem)
+  })
+}

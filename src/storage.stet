@@ -29,10 +29,13 @@ pub fn Store.change(self, apply: readonly fn(edit Household) -> Text fails Refus
 fn Store.file(self) -> Path { "{@folder}/household.json" }
 
 fn Store.decode(self, saved: [u8]) -> Household {
-  var household = json.decode_saved<Household>(saved) catch e {
-    fail Refusal { message: "{@file()} is damaged: {e}" }
-  }
+  var household = json.decode_saved<Household>(saved) catch e { fail @damaged("{e}") }
 
+  if household.contradiction() is some(problem) { fail @damaged(problem) }
   household.catch_up(@today)
   household
+}
+
+fn Store.damaged(self, problem: Str) -> Refusal {
+  Refusal { message: "{@file()} is damaged: {problem}" }
 }

@@ -37,7 +37,8 @@ fn first_pause(situation: Situation, plan: Plan, track: Track) -> Text? {
   for index, sitting in track.sittings {
     if time.days_between(turn_of(track, index, situation.today), sitting.day) >= usual_gap_days {
       why = explain(reason(situation, plan, track, index))
-      return "{track.wish.title} {track.wish.episodes[index].code} waits until {sitting.day}: {why}."
+      code = track.wish.episodes[index].code
+      return "{track.wish.title} {code} waits until {sitting.day}: {why}."
     }
   }
 

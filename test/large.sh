@@ -10,7 +10,8 @@ awk 'BEGIN {
     for (show = service; show < 2000; show += 20) {
       printf "show Show %d\n", show
       for (season = 1; season <= 1 + show % 9; season++) {
-        printf "S%dE1-10 %dm from 2024-01-01 until 2025-%02d-28\n", season, 20 + show % 41, 1 + show % 12
+        printf "S%dE1-10 %dm from 2024-01-01 until 2025-%02d-28\n",
+          season, 20 + show % 41, 1 + show % 12
       }
     }
   }
