@@ -281,3 +281,141 @@ test "a saved file whose parts disagree is reported as damaged" with scenarios {
     expect refusal("plan").ends_with(problem)
   })
 }
+
+fn ledger_list(ending: Str) -> Text {
+  """
+    service Summit, 12.99
+    show Ledger
+    S1E1-6 60m from 2026-08-14 {ending}
+    S2E1-6 60m from 2027-02-08 weekly
+    show Film
+    S1E1 120m from 2026-01-01
+    """
+}
+
+fn says_in_2027(arguments: Str, input: Str = "") -> Text {
+  says("--data other --date 2027-01-08 {arguments}", input)
+}
+
+fn resume_ledger(ending: Str = "") {
+  expect says_in_2027("update -", ledger_list(ending)) == "The list has 1 service and 2 shows."
+  expect says_in_2027("budget 25") == "The budget is 25.00 a month."
+  expect says_in_2027("resume Ledger S1E6") == "Your next episode of Ledger is S1E6."
+}
+
+test "a leftover episode waits for the next season's month" with scenarios {
+  with_tool(() => {
+    resume_ledger()
+    expect says_in_2027("plan --months 2") == """
+      Plan for Fri 2027-01-08, from the list of 2027-01-08
+      Viewing: 7h a week (a guess)
+
+      Watch next
+        Tue 2027-02-16  Ledger S1E6  1h  Summit
+        Wed 2027-02-17  Ledger S2E1  1h  Summit
+        Thu 2027-02-18  Ledger S2E2  1h  Summit
+        Mon 2027-02-22  Ledger S2E3  1h  Summit
+
+      Subscriptions
+        Start   Summit  on 2027-02-16  12.99 for 7h of Ledger
+        Cancel  Summit  by 2027-03-15  or it charges 12.99 the next day
+
+      Has to wait
+        Ledger S1E6 waits until 2027-02-16: it's left for a later month of Summit.
+
+      January 2027: 0.00 planned, of 25.00
+        Nothing to watch.
+
+      February 2027: 12.99 planned, of 25.00
+        Ledger  S1E6 to S2E3  4h  Summit
+
+      March 2027: 0.00 planned, of 25.00
+        Ledger  S2E4 to S2E6  3h  Summit
+      """
+  })
+}
+
+test "a film shares that month too" with scenarios {
+  with_tool(() => {
+    resume_ledger()
+    expect says_in_2027("wish Film") == "Film is a wish."
+    expect says_in_2027("plan --months 2") == """
+      Plan for Fri 2027-01-08, from the list of 2027-01-08
+      Viewing: 7h a week (a guess)
+
+      Watch next
+        Tue 2027-02-16  Ledger S1E6  1h  Summit
+        Wed 2027-02-17  Ledger S2E1  1h  Summit
+        Thu 2027-02-18  Ledger S2E2  1h  Summit
+        Fri 2027-02-19  Film S1E1    2h  Summit
+        Mon 2027-02-22  Ledger S2E3  1h  Summit
+
+      Subscriptions
+        Start   Summit  on 2027-02-16  12.99 for 9h of Ledger, Film
+        Cancel  Summit  by 2027-03-15  or it charges 12.99 the next day
+
+      Has to wait
+        Ledger S1E6 waits until 2027-02-16: it's left for a later month of Summit.
+        Film S1E1 waits until 2027-02-19: it's left for a later month of Summit.
+
+      January 2027: 0.00 planned, of 25.00
+        Nothing to watch.
+
+      February 2027: 12.99 planned, of 25.00
+        Ledger  S1E6 to S2E3  4h  Summit
+        Film    S1E1          2h  Summit
+
+      March 2027: 0.00 planned, of 25.00
+        Ledger  S2E4 to S2E6  3h  Summit
+      """
+  })
+}
+
+test "an episode that would leave first keeps a month of its own" with scenarios {
+  with_tool(() => {
+    resume_ledger("until 2027-01-31")
+    _ = says_in_2027("wish Film")
+    expect says_in_2027("plan --months 2") == """
+      Plan for Fri 2027-01-08, from the list of 2027-01-08
+      Viewing: 7h a week (a guess)
+
+      Watch next
+        Fri 2027-01-08  Ledger S1E6  1h  Summit
+        Sat 2027-01-09  Film S1E1    2h  Summit
+
+      Subscriptions
+        Start    Summit  on 2027-01-08  12.99 for 3h of Ledger, Film
+        Cancel   Summit  by 2027-02-07  or it charges 12.99 the next day
+        Restart  Summit  on 2027-02-16  12.99 for 6h of Ledger
+        Cancel   Summit  by 2027-03-15  or it charges 12.99 the next day
+
+      Has to wait
+        Ledger S2E1 waits until 2027-02-16: it's cheaper to let the season pile up first.
+
+      January 2027: 12.99 planned, of 25.00
+        Ledger  S1E6  1h  Summit
+        Film    S1E1  2h  Summit
+
+      February 2027: 12.99 planned, of 25.00
+        Ledger  S2E1 to S2E3  3h  Summit
+
+      March 2027: 0.00 planned, of 25.00
+        Ledger  S2E4 to S2E6  3h  Summit
+      """
+  })
+}
+
+test "a subscription isn't kept for a leftover episode" with scenarios {
+  with_tool(() => {
+    resume_ledger()
+    _ = says_in_2027("hours 3.5")
+    _ = says_in_2027("resume Ledger S1E5")
+    _ = says_in_2027("subscribed Summit --renews 2027-01-09")
+    expect says_in_2027("plan").contains("""
+      Subscriptions
+        Cancel   Summit  by 2027-01-08  or it charges 12.99 the next day
+        Restart  Summit  on 2027-02-17  12.99 for 7h of Ledger
+        Cancel   Summit  by 2027-03-16  or it charges 12.99 the next day
+      """)
+  })
+}
