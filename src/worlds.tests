@@ -10,6 +10,7 @@ import ./planner
 import ./report
 import ./scenes { scene }
 import ./situation { Situation }
+import ./thrift
 
 const services = ["Flix", "Max", "Oak"]
 
@@ -44,6 +45,47 @@ fn random_season(edit rng: random.Rng) -> Text {
   finale = if is_weekly { first + count * 7 } else { first }
   if rng.below(2) == 0 { text += " until {in_days(max(finale, -5) + rng.below(90))}" }
   text + "\n"
+}
+
+// A few short seasons and films that come out weeks apart, so that months can often be shared.
+fn small_world(seed: u64) -> Situation {
+  var rng = random.new(seed), list = "", paid = List<Payment>()
+  for service in services[..1 + rng.below(3)] {
+    price = Money.units(min(rng.below(8), 2) * 499)
+    list += "service {service}, {price}\nprice {rng.below(16)} from {in_days(rng.below(300))}\n"
+    if rng.below(3) == 0 {
+      paid.push(payment(service, price, "{in_days(-rng.below(40))}"))
+    }
+
+    for _ in 0..1 + rng.below(3) { list += short_show(edit rng) }
+  }
+
+  var situation = scene(list, Money.units((2 + rng.below(4)) * 499), rng.below(4), paid)
+  situation.weekly_minutes = [60, 120, 200, 420][rng.below(4)]
+  situation
+}
+
+fn short_show(edit rng: random.Rng) -> Text {
+  show = rng.below(4)
+  var text = "show {show}\n", first = rng.below(50) - 25
+  for season in 1..=1 + rng.below(2) {
+    count = 1 + rng.below([5, 4, 3, 1][show])
+    text += "S{season}E1-{count} {[25, 60, 45, 150][show]}m from {in_days(first)}"
+    if rng.below(2) == 0 { text += " weekly" }
+    if rng.below(4) == 0 {
+      text += " until {in_days(first + count * 7 + rng.below(70))}"
+    }
+
+    text += "\n"
+    first += 20 + rng.below(50)
+  }
+
+  text
+}
+
+test "no month is paid for that the service's next month makes needless" (seed: u64) {
+  situation = small_world(seed)
+  expect thrift.needless_months(situation, planner.make_plan(situation)) == []
 }
 
 test "every planned payment is used, and costs the price of its day" (seed: u64) {

@@ -1,0 +1,84 @@
+// Judges whether a plan pays for a needless month, by trying every order of its episodes.
+import time { Date }
+import ./billing { Payment }
+import ./departures
+import ./plan { Plan, Track }
+import ./situation { Situation }
+
+pub fn needless_months(situation: Situation, plan: Plan) -> List<Text> {
+  plan.ledger.planned
+    .filter(month => is_needless(situation, plan, month))
+    .map(month => "{month.service} {month.first}")
+}
+
+fn is_needless(situation: Situation, plan: Plan, month: Payment) -> Bool {
+  var next = plan.ledger.planned
+    .filter(due => due.service == month.service and due.first > month.first)
+    .min_by(due => due.first) else return false
+  if month.price == 0 or time.days_between(month.last, next.first) > 31 { return false }
+
+  // It's no longer a renewal, so it's billed from its own first day.
+  others = plan.ledger.planned.filter(due => due != month and due != next)
+  next.last = next.first.plus_months(1)?.plus_days(-1) else panic("it's near 2027")
+  payments = plan.ledger.paid + others + [next]
+
+  var shows = List<List<Slot>>()
+  for track in plan.tracks {
+    shows.push(List.filled_by(track.sittings.size, index => {
+      sitting = track.sittings[index]
+      is_moved = sitting.service == month.service and month.first <= sitting.day <= month.last
+      slot(situation, track, index, if is_moved { [next] } else { payments })
+    }))
+  }
+
+  can_watch_all(shows, situation.weekly_minutes)
+}
+
+// An episode's length, and the days on which it may start, counted from today.
+type Slot { minutes: Int, days: List<Int> }
+
+fn slot(situation: Situation, track: Track, index: Size, payments: [Payment]) -> Slot {
+  episode = track.wish.episodes[index]
+  warned = departures.too_soon(track, situation.today)
+  var days = List<Int>()
+  for offer in episode.offers {
+    for payment in payments.filter(payment => payment.service == offer.service) {
+      for day in payment.first.through(payment.last) {
+        is_offered = offer.first <= day <= (offer.last else day)
+        needs_warning = track.wish.is_favorite and episode.offers.any(
+          other => other.last is some(last) and situation.today <= last < day
+            and not warned.any(known => known.service == other.service and known.day <= last)
+        )
+        if is_offered and not needs_warning and situation.today <= day <= situation.last_day() {
+          days.push(time.days_between(situation.today, day))
+        }
+      }
+    }
+  }
+
+  Slot { minutes: episode.minutes, days: days.sorted() }
+}
+
+// After each round, `reached` has every way to have seen one more episode, as a count for each
+// show, with the soonest that it can be done. The clock counts sevenths of a minute.
+fn can_watch_all(shows: [List<Slot>], day_length: Int) -> Bool {
+  var reached = Map<List<Int>, Int>()
+  reached[List.filled(shows.size, 0)] = 0
+  for _ in 0..shows.sum(show => show.size) {
+    var further = Map<List<Int>, Int>()
+    for seen, clock in reached {
+      for index, show in shows {
+        episode = show.get(seen[index]) else continue
+        day = episode.days.first_where(day => day >= clock / day_length) else continue
+        end = max(clock, day * day_length) + episode.minutes * 7
+        var more = copy seen
+        more[index] += 1
+        further[more] = min(end, further.get(more) else end)
+      }
+    }
+
+    reached = further
+  }
+
+  not reached.is_empty()
+}
