@@ -3,25 +3,52 @@ import time { Date }
 import ./billing { Payment }
 import ./ledger { Ledger }
 import ./listing { Offer }
+import ./names { Name }
 import ./patience
-import ./plan { Plan }
+import ./plan { Plan, Sitting }
 import ./situation { Situation }
 import ./viewing_time { ViewingTime }
 
 // Canceling and restarting isn't worth the trouble for a shorter break than this.
 const shortest_break_days = 7
 
-type Draft { plan: Plan, hours: ViewingTime }
+type Draft {
+  plan: Plan,
+  hours: ViewingTime,
+  settled: List<Name>,      // the services that get no more payments
+  unopened: List<Payment>,  // the given payments whose time no wish has had first call on
+}
 
 // A wish whose first `episodes` are planned as early as they can be, ahead of everything else.
 pub data Rush { wish: Size, episodes: Size, deadline: Date }
 
-pub fn make(situation: Situation, rushes: [Rush] = []) -> Plan {
+// What's decided before a draft begins. These services get these payments and no others, and the
+// bookings, each for its wish's next episode, go ahead of everything else.
+pub data Given {
+  services: List<Name> = [],
+  payments: List<Payment> = [],
+  bookings: List<Booking> = [],
+}
+
+pub data Booking { wish: Size, sitting: Sitting }
+
+// A given payment or booking that's against the rules is left out.
+pub fn make(situation: Situation, rushes: [Rush] = [], given: Given = Given {}) -> Plan {
   claim situation.is_basis_of(result)
 
   var draft = Draft {
     plan: Plan(Ledger(situation.budget, situation.paid), situation.wishes),
     hours: ViewingTime(situation.today, situation.last_day(), situation.weekly_minutes),
+    settled: given.services,
+    unopened: given.payments,
+  }
+
+  for payment in given.payments {
+    if draft.plan.ledger.can_add(payment) { draft.plan.pay(payment) }
+  }
+
+  for booking in given.bookings {
+    _ = draft.watch(booking.wish, booking.sitting.day, booking.sitting.service)
   }
 
   days = situation.today.through(situation.last_day())
@@ -44,7 +71,7 @@ fn Draft.rush(edit self, situation: Situation, rush: Rush, days: [Date]) {
 fn Draft.fill(edit self, situation: Situation, day: Date) {
   while not @hours.is_full(day) {
     is_added = if @most_pressing(day) is some(wish) {
-      @watch(wish, day)
+      @continue_wish(situation, wish, day)
     } else {
       @start_next_wish(situation, day)
     }
@@ -69,15 +96,30 @@ fn Draft.most_pressing(self, day: Date) -> Size? {
 }
 
 // Plans the wish's next episode for this day, if it's paid for and there's time for it.
-fn Draft.watch(edit self, wish: Size, day: Date) -> Bool {
+fn Draft.watch(edit self, wish: Size, day: Date, only_on: Name? = none) -> Bool {
   minutes = @plan.tracks[wish].next_episode()?.minutes else return false
   if not @hours.has_room(day, minutes) { return false }
   offer = @plan.tracks[wish].offers_by(day).first_where(
-    offer => offer.is_open(day) and @plan.ledger.paid_through(offer.service, day) is not none
+    offer => offer.is_open(day)
+      and (only_on is none or only_on == offer.service)
+      and @plan.ledger.paid_through(offer.service, day) is not none
   ) else return false
 
   @plan.book(wish, offer, day)
   @hours.spend(day, minutes)
+  true
+}
+
+// The first wish to use a given payment gets first call on it, as if it were paid for that wish.
+fn Draft.continue_wish(edit self, situation: Situation, wish: Size, day: Date) -> Bool {
+  index = @plan.tracks[wish].sittings.size
+  if not @watch(wish, day) { return false }
+  service = @plan.tracks[wish].sittings[index].service
+  if @unopened.find_where(payment => payment.covers(service, day)) is some(found) {
+    payment = @unopened.remove(found)
+    @give_first_call(situation, wish, payment, day)
+  }
+
   true
 }
 
@@ -87,14 +129,17 @@ fn Draft.start_next_wish(edit self, situation: Situation, day: Date) -> Bool {
     payment = @cheapest_payment(situation, wish, day) else continue
     if patience.is_premature(payment, @plan.tracks, wish, situation.weekly_minutes) { continue }
     @plan.pay(payment)
-    for paid_day in day.through(min(payment.last, situation.last_day())) {
-      while @watch(wish, paid_day) {}
-    }
-
+    @give_first_call(situation, wish, payment, day)
     return true
   }
 
   false
+}
+
+fn Draft.give_first_call(edit self, situation: Situation, wish: Size, payment: Payment, day: Date) {
+  for paid_day in day.through(min(payment.last, situation.last_day())) {
+    while @watch(wish, paid_day) {}
+  }
 }
 
 // The cheapest payment that would let the wish's next episode be watched on this day.
@@ -103,7 +148,10 @@ fn Draft.cheapest_payment(self, situation: Situation, wish: Size, day: Date) -> 
   episode = try track.next_episode()
   if not @hours.has_room(day, episode.minutes) { return none }
   track.offers_by(day)
-    .filter_map(offer => payment_for(@plan.ledger, situation, offer, day))
+    .filter_map(offer => {
+      if @settled.has(offer.service) { return none }
+      payment_for(@plan.ledger, situation, offer, day)
+    })
     .min_by(payment => payment.price)
 }
 

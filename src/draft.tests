@@ -1,4 +1,4 @@
-import ./helpers { payment }
+import ./helpers { date, payment }
 import ./scenes { payments, scene, spans }
 
 const two_services = """
@@ -67,4 +67,33 @@ test "a weekly season is watched as it comes out if the service is well used any
 test "a season in two parts gets a month with time for the second" {
   list = "service Flix, 10\nshow A\nS1E1-4 60m from 2027-01-01\nS1E5-8 60m from 2027-03-10"
   expect payments(make(scene(list, 50.00))) == ["Flix 2027-02-14"]
+}
+
+fn only_flix_from(day: Str) -> Given {
+  Given { services: ["Flix"], payments: [payment("Flix", 10.00, day)] }
+}
+
+test "a service whose payments are given gets no others, and they have their share of the budget" {
+  plan = make(scene(two_services, 10.00), given: only_flix_from("2027-01-25"))
+  expect payments(plan) == ["Flix 2027-01-25", "Max 2027-02-01"]
+}
+
+test "a given payment that's over the budget is left out" {
+  plan = make(scene(two_services, 9.00), given: only_flix_from("2027-01-25"))
+  expect payments(plan) == ["Max 2027-01-10"]
+}
+
+test "the most important wish has first call on a given month" {
+  list = weekly_show + "\nshow B\nS1E1 420m from 2026-01-01"
+  plan = make(scene(list, 10.00), given: only_flix_from("2027-02-15"))
+  expect spans(plan) == ["A: 10, 2027-02-15 to 2027-03-14", "B: none"]
+}
+
+test "a given booking goes first, on its own service" {
+  list = two_services.replace("show B", "show A")
+  paid = [payment("Flix", 10.00, "2027-01-05"), payment("Max", 8.00, "2027-01-05")]
+  booked = Sitting { day: date("2027-01-20"), service: "Max" }
+  given = Given { bookings: [Booking { wish: 0, sitting: booked }] }
+  expect make(scene(list, 20.00, paid: paid), given: given).tracks[0].sittings[..2]
+    == [booked, Sitting { day: date("2027-01-21"), service: "Flix" }]
 }
