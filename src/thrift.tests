@@ -35,7 +35,7 @@ fn is_needless(situation: Situation, plan: Plan, month: Payment) -> Bool {
 }
 
 // An episode's length, and the days on which it may start, counted from today.
-type Slot { minutes: Int, days: List<Int> }
+pub data Slot { minutes: Int, days: List<Int> }
 
 fn slot(situation: Situation, track: Track, index: Size, payments: [Payment]) -> Slot {
   episode = track.wish.episodes[index]
@@ -61,7 +61,7 @@ fn slot(situation: Situation, track: Track, index: Size, payments: [Payment]) ->
 
 // After each round, `reached` has every way to have seen one more episode, as a count for each
 // show, with the soonest that it can be done. The clock counts sevenths of a minute.
-fn can_watch_all(shows: [List<Slot>], day_length: Int) -> Bool {
+pub fn can_watch_all(shows: [List<Slot>], day_length: Int) -> Bool {
   var reached = Map<List<Int>, Int>()
   reached[List.filled(shows.size, 0)] = 0
   for _ in 0..shows.sum(show => show.size) {
