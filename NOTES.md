@@ -1,9 +1,8 @@
 # Notes
 
 ## Open questions about the spec
-- **What is a month of the budget?** We take it as a calendar month. A payment counts in full in the month when it's charged, and what was already charged that month counts too. If that alone is over the budget, the plan says so and adds no spending to that month.
-- **Is a favorite pointed out if it leaves one service but can be finished on another?** We say yes, since the spec says "always".
-- **Can a service be canceled on its renewal date?** We assume that it has charged by then, so the advice is to cancel by the day before.
+- **May the later month start sooner, to catch an episode that leaves before it?** We take "that later month" to be the one that's planned, so a shared month always keeps its start date, and both months are paid for.
+- **May other services move up into the time and money that a shared month frees?** We say yes, if that loses nothing and costs no more. Otherwise each week's plan would put them off again, behind a month that's never paid for.
 
 ## Rules that must always hold
 1. We're never told to watch an episode before the ones that lead up to it, or one that we've seen.
@@ -13,8 +12,13 @@
 5. If a favorite will leave a service before we've finished it, we're told.
 6. We're never told to pay for a month that we won't use, or twice for the same day.
 7. What we've noted is never lost, even in a crash or when two of us note things at once.
+8. We're never told to pay for a month that the same service's next month makes needless. It does if it starts at most 31 days after the first one ends, and all of that one's episodes could be watched in it, in order and within our hours, with no planned episode lost, no payment added and no new warning about a favorite.
+9. Sharing a month never costs us an episode, or raises the plan's total.
 
 ## Other rules
+- The budget is for a calendar month. A payment counts in full in the month when it's charged, and what was already charged that month counts too. If that alone is over the budget, the plan says so and adds no spending to that month.
+- A favorite that leaves one service is pointed out even if it can be finished on another.
+- Canceling is due the day before a renewal.
 - A service charges monthly in advance, on the same day of the month, or on the last day of a shorter one. After it's canceled, it can be watched until its month is over.
 - A renewal between two lists counts at the higher of their prices. `subscribed --renews` replaces the current payment, which corrects its date or price.
 - A service that drops off the list keeps its last known prices while it's still renewing.
@@ -27,6 +31,9 @@
 - What's paid for is used up first, starting with what ends soonest. Only then is a service started, for the most important wish that's ready.
 - A season that's still coming out is saved up for one month, unless the service is free or would be fully used anyway.
 - A show that leaves during the plan goes ahead of others if that saves it, but never at the cost of a more important one. A show that can't be finished is still planned as far as it goes.
-- A service isn't canceled for a break of less than a week, if the budget has room for its renewal.
+- A service isn't canceled for a break of less than a week, if the budget has room for its renewal. The one exception is after a shared month that starts on the last day of a short month, and so ends up to three days sooner than the renewal that it replaces. The next payment keeps its date if moving it up would lose an episode or cost more.
+- A needless month's episodes wait for the shared month, favorites too, and may push that month's own into later ones. They're watched in the usual order, except where that would lose one. The earliest needless month is left out first, and the shared month may then be left out in its turn.
+- A month that's free or already paid for is never shared away. When others move up, a service keeps its dates if it has a free month, or one in which episodes come out. A month that's left with nothing to watch is dropped.
+- A warning is new if it names another service than before, or an earlier day.
 - The plan always covers this month and twelve more. `--months` limits only the months and the subscription advice that are printed.
 - A damaged saved file is refused by every command, with exit code 1, and is never overwritten.

@@ -2,11 +2,17 @@
 // may miss the best plan.
 import ./draft { Rush }
 import ./plan { Plan }
+import ./sharing
 import ./situation { Situation }
 
 pub fn make_plan(situation: Situation) -> Plan {
   claim situation.is_basis_of(result)
 
+  best = best_attempt(situation)
+  sharing.share_months(situation, best.rushes, best.plan)
+}
+
+fn best_attempt(situation: Situation) -> Attempt {
   leaving = possible_rushes(situation)
   var best = attempt(situation, [])
 
@@ -29,7 +35,7 @@ pub fn make_plan(situation: Situation) -> Plan {
     if score(other.plan, leaving) >= score(best.plan, leaving) { best = other }
   }
 
-  best.plan
+  best
 }
 
 type Attempt { rushes: List<Rush>, plan: Plan }

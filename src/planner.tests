@@ -1,4 +1,7 @@
+import ./departures
 import ./scenes { payments, scene, spans }
+import ./thrift
+import ./worlds { small_world, world }
 
 // Each show has a service of its own, which costs 10.00. A run is like "S1E1-5 until 2027-01-31".
 fn list_of(runs: [Str]) -> Text {
@@ -56,4 +59,36 @@ test "a weekly season isn't saved up if its first episode would leave" {
 test "a distant departure isn't a reason to pay every month for a trickle" {
   list = "service Flix, 10\nshow A\nS1E1-99 10m from 2027-01-10 weekly until 9999-12-31"
   expect payments(make_plan(scene(list, 10.00, favorites: 1))).is_empty()
+}
+
+test "sharing months loses no episode, and adds no payment, cost or warning" (seed: u64) {
+  situation = each(world(seed), small_world(seed))
+  (before, after) = (best_attempt(situation).plan, make_plan(situation))
+  (planned, replanned) = (before.ledger.planned, after.ledger.planned)
+  expect replanned.sum(due => due.price) <= planned.sum(due => due.price)
+  for service in situation.services {
+    expect replanned.count(due => due.service == service.name)
+      <= planned.count(due => due.service == service.name)
+  }
+
+  for wish, track in before.tracks {
+    expect after.tracks[wish].sittings.size >= track.sittings.size
+    if not track.wish.is_favorite { continue }
+    warned = departures.too_soon(track, situation.today)
+    for now in departures.too_soon(after.tracks[wish], situation.today) {
+      expect warned.any(was => was.service == now.service and was.day <= now.day)
+    }
+  }
+}
+
+// With more services, a month can also be needless because another one can move out of the way.
+test "a plan for one service changes only if it has a needless month" (seed: u64) {
+  situation = small_world(seed, most_services: 1)
+  (before, after) = (best_attempt(situation).plan, make_plan(situation))
+
+  // The judge doesn't know that renewals can move after a short month. sharing.tests has that case.
+  if before.ledger.planned.any(due => due.billing_day != due.first.day) { return }
+  is_same = after.ledger.planned == before.ledger.planned
+    and after.tracks.map(track => track.sittings) == before.tracks.map(track => track.sittings)
+  expect is_same == thrift.needless_months(situation, before).is_empty()
 }

@@ -13,8 +13,9 @@ pub fn needless_months(situation: Situation, plan: Plan) -> List<Text> {
 
 fn is_needless(situation: Situation, plan: Plan, month: Payment) -> Bool {
   var next = plan.ledger.planned
-    .filter(due => due.service == month.service and due.first > month.first)
-    .min_by(due => due.first) else return false
+      .filter(due => due.service == month.service and due.first > month.first)
+      .min_by(due => due.first)
+    else return false
   if month.price == 0 or time.days_between(month.last, next.first) > 31 { return false }
 
   // It's no longer a renewal, so it's billed from its own first day.
@@ -45,10 +46,12 @@ fn slot(situation: Situation, track: Track, index: Size, payments: [Payment]) ->
     for payment in payments.filter(payment => payment.service == offer.service) {
       for day in payment.first.through(payment.last) {
         is_offered = offer.first <= day <= (offer.last else day)
-        needs_warning = track.wish.is_favorite and episode.offers.any(
-          other => other.last is some(last) and situation.today <= last < day
-            and not warned.any(known => known.service == other.service and known.day <= last)
-        )
+        needs_warning = track.wish.is_favorite
+          and episode.offers.any(
+            other => other.last is some(last)
+              and situation.today <= last < day
+              and not warned.any(known => known.service == other.service and known.day <= last)
+          )
         if is_offered and not needs_warning and situation.today <= day <= situation.last_day() {
           days.push(time.days_between(situation.today, day))
         }

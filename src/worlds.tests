@@ -18,7 +18,7 @@ fn in_days(count: Int) -> Date {
   date("2027-01-10").plus_days(count) else panic("it's near 2027")
 }
 
-fn world(seed: u64) -> Situation {
+pub fn world(seed: u64) -> Situation {
   var rng = random.new(seed), list = "", paid = List<Payment>()
   for service in services {
     price = Money.units(rng.below(4) * 499)
@@ -48,9 +48,9 @@ fn random_season(edit rng: random.Rng) -> Text {
 }
 
 // A few short seasons and films that come out weeks apart, so that months can often be shared.
-fn small_world(seed: u64) -> Situation {
+pub fn small_world(seed: u64, most_services: Int = 3) -> Situation {
   var rng = random.new(seed), list = "", paid = List<Payment>()
-  for service in services[..1 + rng.below(3)] {
+  for service in services[..1 + rng.below(most_services)] {
     price = Money.units(min(rng.below(8), 2) * 499)
     list += "service {service}, {price}\nprice {rng.below(16)} from {in_days(rng.below(300))}\n"
     if rng.below(3) == 0 {
@@ -89,7 +89,7 @@ test "no month is paid for that the service's next month makes needless" (seed: 
 }
 
 test "every planned payment is used, and costs the price of its day" (seed: u64) {
-  situation = world(seed)
+  situation = each(world(seed), small_world(seed))
   plan = planner.make_plan(situation)
   sittings = plan.tracks.flat_map(track => track.sittings)
   for due in plan.ledger.planned {
@@ -102,7 +102,7 @@ test "every planned payment is used, and costs the price of its day" (seed: u64)
 }
 
 test "no span of days is overfilled by more than its last episode" (seed: u64) {
-  situation = world(seed)
+  situation = each(world(seed), small_world(seed))
   var episodes = List<(Date, Int)>()
   for track in planner.make_plan(situation).tracks {
     for i, sitting in track.sittings {
@@ -151,7 +151,7 @@ fn charges(situation: Situation, plan: Plan, service: Str) -> List<Date> {
 }
 
 test "a household that follows the advice is charged just as planned" (seed: u64) {
-  situation = world(seed)
+  situation = each(world(seed), small_world(seed))
   plan = planner.make_plan(situation)
   for service in services {
     planned = plan.ledger.planned.filter(due => due.service == service).map(due => due.first)
@@ -176,7 +176,7 @@ test "the first favorite is finished whenever there's time and money for it" (
 }
 
 test "every wish that the plan leaves unfinished is explained" (seed: u64) {
-  situation = world(seed)
+  situation = each(world(seed), small_world(seed))
   plan = planner.make_plan(situation)
   page = report.lines(situation, plan, 12)
   for track in plan.tracks {

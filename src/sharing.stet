@@ -1,0 +1,219 @@
+// Leaves out a month whose episodes can wait for the same service's next month.
+import time { Date }
+import ./billing { Payment }
+import ./departures { Departure }
+import ./draft { Given, Rush }
+import ./listing { Episode }
+import ./money { Money }
+import ./names { Name }
+import ./packing { Task, Window }
+import ./plan { Plan, Track }
+import ./situation { Situation }
+
+// Episodes don't wait for a month that starts longer than this after their own has ended.
+const longest_gap_days = 31
+
+// The episodes of `dropped` are to be watched in `shared`.
+type Sharing { dropped: Payment, shared: Payment }
+
+pub fn share_months(situation: Situation, rushes: [Rush], take plan: Plan) -> Plan {
+  // A shared month may in turn be made needless by the one after it.
+  while without_a_month(situation, rushes, plan) is some(cheaper) { plan = cheaper }
+  plan
+}
+
+// Leaves out the first month that's needless, if there is one.
+fn without_a_month(situation: Situation, rushes: [Rush], plan: Plan) -> Plan? {
+  months = plan.ledger.planned.sorted_by(month => month.first)
+  for index, dropped in months {
+    next = months[index + 1..].first_where(later => later.service == dropped.service) else continue
+    if dropped.price == 0 or time.days_between(dropped.last, next.first) > longest_gap_days {
+      continue
+    }
+
+    shared = billing.first_payment(situation.service(next.service), next.first)
+    sharing = Sharing { dropped, shared }
+    for payments in ways_to_drop(situation, months, dropped) {
+      if replan(situation, rushes, plan, payments, sharing) is some(cheaper) { return cheaper }
+    }
+  }
+
+  none
+}
+
+// A renewal on February 28 may stand for the 31st, but a restart on that day ends on March 27. The
+// renewals after it then come sooner, or if that won't do, they keep their dates.
+fn ways_to_drop(situation: Situation, months: [Payment], dropped: Payment) -> List<List<Payment>> {
+  var ways: List<List<Payment>> = [without(situation, months, dropped, moves_renewals: true)]
+  ways.push_unique(without(situation, months, dropped, moves_renewals: false))
+  ways
+}
+
+// The other months, as they'd be billed if this one weren't paid for. They're in order of date.
+fn without(
+  situation: Situation,
+  months: [Payment],
+  dropped: Payment,
+  moves_renewals: Bool,
+) -> List<Payment> {
+  service = situation.service(dropped.service)
+  var kept = months.filter(month => month != dropped)
+  var renewed = dropped, renewal: Payment? = none
+  for edit month in kept {
+    if month.service != service.name or month.first != renewed.renewal_date() { continue }
+    renewed = month
+    month = if renewal is some(next) and (moves_renewals or next.first == month.first) {
+      next
+    } else {
+      billing.first_payment(service, month.first)
+    }
+
+    renewal = month.renewal(service)
+  }
+
+  kept
+}
+
+// Tries the usual draft, in which other services may move up into the time and money that are
+// freed. Failing that, it searches for an order of episodes that fits the payments as they are.
+fn replan(
+  situation: Situation,
+  rushes: [Rush],
+  plan: Plan,
+  payments: [Payment],
+  sharing: Sharing,
+) -> Plan? {
+  settled = services_that_stay(plan) + [sharing.shared.service]
+  usual = redraft(situation, rushes, Given {
+    services: settled,
+    payments: payments.filter(payment => settled.has(payment.service)),
+  })
+
+  if is_fair(plan, usual, sharing, situation.today) { return usual }
+
+  tasks = plan.tracks.map(track => tasks_of(situation, track, payments, sharing))
+  packed = redraft(situation, rushes, Given {
+    services: situation.services.map(service => service.name),
+    payments,
+    bookings: try packing.fit(tasks, situation.today, situation.weekly_minutes),
+  })
+
+  if is_fair(plan, packed, sharing, situation.today) { packed } else { none }
+}
+
+// The services with a month that's free, or in which a season is still coming out.
+fn services_that_stay(plan: Plan) -> List<Name> {
+  plan.ledger.planned
+    .filter(month => month.price == 0 or plan.tracks.any(track => has_release_in(track, month)))
+    .map(month => month.service)
+}
+
+fn has_release_in(track: Track, month: Payment) -> Bool {
+  track.wish.episodes[..track.sittings.size].any(
+    episode => episode.offers.any(
+      offer => offer.service == month.service and month.first < offer.first <= month.last
+    )
+  )
+}
+
+// With its episodes watched sooner, another month may go unused. That's left out as well.
+fn redraft(situation: Situation, rushes: [Rush], take given: Given) -> Plan {
+  loop {
+    plan = draft.make(situation, rushes, given)
+    unused = given.payments.first_where(month => not is_used(plan, month)) else return plan
+    given.payments = without(situation, given.payments, unused, moves_renewals: true)
+  }
+}
+
+fn is_used(plan: Plan, month: Payment) -> Bool {
+  plan.tracks.any(track => track.sittings.any(each => month.covers(each.service, each.day)))
+}
+
+// The days that these payments leave for each of a wish's planned episodes.
+fn tasks_of(
+  situation: Situation,
+  track: Track,
+  payments: [Payment],
+  sharing: Sharing,
+) -> List<Task> {
+  warned = departures.too_soon(track, situation.today)
+  any_month = situation.paid + payments
+  var tasks = List<Task>()
+  for index, sitting in track.sittings {
+    episode = track.wish.episodes[index]
+    var deadline = situation.last_day()
+    for offer in episode.offers {
+      day = offer.last else continue
+      is_news =
+        day >= situation.today and not is_known(Departure { service: offer.service, day }, warned)
+      if track.wish.is_favorite and is_news { deadline = min(deadline, day) }
+    }
+
+    windows = if sharing.dropped.covers(sitting.service, sitting.day) {
+      windows_of(episode, [sharing.shared], deadline)
+    } else {
+      windows_of(episode, any_month, deadline)
+    }
+
+    tasks.push(Task { minutes: episode.minutes, windows })
+  }
+
+  tasks
+}
+
+fn windows_of(episode: Episode, months: [Payment], deadline: Date) -> List<Window> {
+  var windows = List<Window>()
+  for offer in episode.offers {
+    for month in months {
+      if month.service != offer.service { continue }
+      first = max(offer.first, month.first)
+      last = min(offer.last else deadline, min(month.last, deadline))
+      if first <= last { windows.push(Window { service: offer.service, first, last }) }
+    }
+  }
+
+  windows
+}
+
+// Whether the new plan saves the dropped month's whole price, and gives up nothing for it.
+fn is_fair(before: Plan, after: Plan, sharing: Sharing, today: Date) -> Bool {
+  (planned, replanned) = (before.ledger.planned, after.ledger.planned)
+  if total(replanned) + sharing.dropped.price > total(planned) { return false }
+  if replanned.any(
+    month => months_of(replanned, month.service) > months_of(planned, month.service)
+  ) {
+    return false
+  }
+
+  for wish, track in before.tracks {
+    if not is_fair_to(track, after.tracks[wish], sharing, today) { return false }
+  }
+
+  true
+}
+
+fn is_fair_to(before: Track, after: Track, sharing: Sharing, today: Date) -> Bool {
+  if after.sittings.size < before.sittings.size { return false }
+  for index, was in before.sittings {
+    now = after.sittings[index]
+    if sharing.dropped.covers(was.service, was.day)
+        and not sharing.shared.covers(now.service, now.day) {
+      return false
+    }
+  }
+
+  if not before.wish.is_favorite { return true }
+  warned = departures.too_soon(before, today)
+  departures.too_soon(after, today).all(departure => is_known(departure, warned))
+}
+
+// Whether there's already a warning about that service, for that day or an earlier one.
+fn is_known(departure: Departure, warned: [Departure]) -> Bool {
+  warned.any(known => known.service == departure.service and known.day <= departure.day)
+}
+
+fn total(months: [Payment]) -> Money { months.sum(month => month.price) }
+
+fn months_of(months: [Payment], service: Str) -> Int {
+  months.count(month => month.service == service)
+}

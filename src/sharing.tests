@@ -1,0 +1,86 @@
+import ./helpers { date, payment }
+import ./planner
+import ./scenes { payments, scene, spans }
+
+// Alone, the film would get a month from January 10 through February 9.
+const film = "service Flix, 10\nshow Film\nS1E1 120m from 2026-01-01"
+
+fn with_season(episodes: Int, day: Str) -> Text { "{film}\nshow A\nS1E1-{episodes} 60m from {day}" }
+
+fn plan_for(list: Str, favorites: Int = 0) -> Plan {
+  planner.make_plan(scene(list, 20.00, favorites))
+}
+
+test "a film waits for a month that starts up to 31 days after its own would end" {
+  expect payments(plan_for(with_season(5, "2027-03-12"))) == ["Flix 2027-03-12"]
+  expect payments(plan_for(with_season(5, "2027-03-13"))) == ["Flix 2027-01-10", "Flix 2027-03-13"]
+}
+
+test "a favorite waits too, and still goes first" {
+  expect spans(plan_for(with_season(5, "2027-03-01"), favorites: 1))
+    == ["Film: 1, 2027-03-01 to 2027-03-01", "A: 5, 2027-03-03 to 2027-03-07"]
+}
+
+test "a month is only shared if the hours are enough" {
+  expect payments(plan_for(with_season(29, "2027-03-01"))) == ["Flix 2027-03-01"]
+  expect payments(plan_for(with_season(31, "2027-03-01"))) == ["Flix 2027-01-10", "Flix 2027-03-01"]
+}
+
+test "the usual order gives way if it would lose an episode" {
+  expect spans(plan_for(with_season(30, "2027-03-01")))
+    == ["Film: 1, 2027-03-31 to 2027-03-31", "A: 30, 2027-03-01 to 2027-03-30"]
+}
+
+test "the shared month's own episodes may run on into the month after it" {
+  plan = plan_for(with_season(40, "2027-03-01"))
+  expect payments(plan) == ["Flix 2027-03-01", "Flix 2027-04-01"]
+  expect spans(plan) == ["Film: 1, 2027-03-01 to 2027-03-01", "A: 40, 2027-03-03 to 2027-04-11"]
+}
+
+test "three months can become one" {
+  list = with_season(5, "2027-03-01") + "\nshow B\nS1E1 60m from 2027-04-20"
+  expect payments(plan_for(list)) == ["Flix 2027-04-20"]
+}
+
+test "a favorite doesn't wait if it would then need a warning" {
+  list = with_season(5, "2027-03-01")
+    + "\nservice Max, 99\nshow Film\nS1E1 120m from 2026-01-01 until 2027-02-28"
+  expect payments(plan_for(list)) == ["Flix 2027-03-01"]
+  expect payments(plan_for(list, favorites: 1)) == ["Flix 2027-01-10", "Flix 2027-03-01"]
+}
+
+test "a warning that's there anyway doesn't stop a favorite from waiting" {
+  list = with_season(5, "2027-03-01").replace("show A\nS1", "S2")
+    + "\nservice Max, 99\nshow Film\nS2E1 60m from 2026-01-01 until 2027-01-10"
+  expect payments(plan_for(list, favorites: 1)) == ["Flix 2027-03-01"]
+}
+
+test "a month that's free or already paid for is still used" {
+  list = with_season(5, "2027-03-01")
+  situation = each(
+    scene(list.replace("Flix, 10", "Flix, 0\nprice 10 from 2027-02-01"), 20.00),
+    scene(list, 20.00, paid: [payment("Flix", 10.00, "2027-01-05")]),
+  )
+  expect spans(planner.make_plan(situation))[0] == "Film: 1, 2027-01-10 to 2027-01-10"
+}
+
+test "another service moves up into the time and money that are freed" {
+  list = with_season(5, "2027-03-01") + "\nservice Max, 15\nshow B\nS1E1-5 60m from 2026-01-01"
+  expect payments(plan_for(list)) == ["Max 2027-01-10", "Flix 2027-03-01"]
+}
+
+test "a service doesn't move up if it's free, or if that would cost more" {
+  (price, start) = each(("0", "2027-01-12"), ("16\nprice 15 from 2027-02-01", "2027-02-01"))
+  list = with_season(5, "2027-03-01") + "\nservice Max, {price}\nshow B\nS1E1-5 60m from 2026-01-01"
+  expect payments(plan_for(list)) == ["Max {start}", "Flix 2027-03-01"]
+}
+
+test "a renewal that becomes a restart is billed from its own day" {
+  (finale, last_payment) = each(("2027-04-27", "2027-03-28"), ("2027-04-29", "2027-03-31"))
+  list = with_season(35, "2027-02-28") + "\nS1E36 60m from {finale}"
+  var situation = scene(list, 20.00)
+  situation.today = date("2027-01-31")
+  plan = planner.make_plan(situation)
+  expect payments(plan) == ["Flix 2027-02-28", "Flix {last_payment}"]
+  expect plan.ledger.planned[0].last == date("2027-03-27")
+}
