@@ -1,5 +1,6 @@
 // Finds an order in which a fixed set of episodes all fit the viewing hours. It keeps to the usual
 // order, except where that would lose one of them.
+import random
 import time { Date }
 import ./dates { days_after }
 import ./draft { Booking }
@@ -7,9 +8,11 @@ import ./listing { Minutes }
 import ./names { Name }
 import ./plan { Sitting }
 
-// There can be far too many orders to try them all, so the search gives up after this many of its
-// steps have led nowhere.
-const most_dead_ends = 20_000
+// There can be far too many orders to try them all, so a search gives up after this many of its
+// steps have led nowhere. A few short searches then start from other orders.
+const usual_dead_ends = 20_000
+const shuffled_dead_ends = 300
+const shuffles = 40
 
 // An episode, and where and when it may be started.
 pub data Task { minutes: Minutes, windows: List<Window> }
@@ -23,19 +26,49 @@ type Span { service: Name, first: Int, last: Int }
 type Job { wish: Size, index: Size, length: Int, spans: List<Span>, earliest: Int, due: Int }
 
 // One more episode, after `depth` others. `closes` is the end of its span.
-type Step { depth: Size, wish: Size, service: Name, start: Int, end: Int, closes: Int }
+type Step { depth: Size, wish: Size, index: Size, service: Name, start: Int, end: Int, closes: Int }
+
+type Outcome = found(List<Step>) | impossible | gave_up
 
 // Each list is one wish's episodes in order, and the lists are in order of importance.
 pub fn fit(wishes: [List<Task>], today: Date, weekly_minutes: Size) -> List<Booking>? {
-  var jobs = List<Job>()
-  for wish, tasks in wishes { jobs.append(try jobs_of(wish, tasks, today, weekly_minutes)) }
-  jobs.sort_by(job => job.due)
-  if is_overloaded(jobs, wishes.size) { return none }
-
-  (try search(jobs, wishes.size)).map(step => Booking {
+  var shows = List<List<Job>>()
+  for wish, tasks in wishes { shows.push(try jobs_of(wish, tasks, today, weekly_minutes)) }
+  (try order_of(shows)).map(step => Booking {
     wish: step.wish,
     sitting: Sitting { day: days_after(today, step.start / weekly_minutes), service: step.service },
   })
+}
+
+fn order_of(take shows: List<List<Job>>) -> List<Step>? {
+  jobs = by_due(shows)
+  if is_overloaded(jobs, shows.size) { return none }
+  unranked = List.filled(shows.size, 0)
+  match search(jobs, unranked, usual_dead_ends) {
+    :found(path) => return path
+    :impossible => return none
+    :gave_up => {}
+  }
+
+  // The wrong choice may have been made months before it shows. Once it's known how long each
+  // episode may be put off, the usual order can nearly always be restored.
+  shuffled = try search_shuffled(jobs, shows.size)
+  for step in shuffled {
+    shows[step.wish][step.index].spans.retain(span => span.first <= step.start)
+  }
+
+  if search(by_due(shows), unranked, usual_dead_ends) is :found(path) { path } else { shuffled }
+}
+
+// The seed is fixed, so that a household always gets the same plan.
+fn search_shuffled(jobs: [Job], wishes: Size) -> List<Step>? {
+  var rng = random.new(0), ranks = List.filled_by(wishes, wish => Int(wish))
+  for _ in 0..shuffles {
+    rng.shuffle(edit ranks)
+    if search(jobs, ranks, shuffled_dead_ends) is :found(path) { return path }
+  }
+
+  none
 }
 
 // This is none if the wish couldn't be finished even with all the time to itself.
@@ -53,15 +86,22 @@ fn jobs_of(wish: Size, tasks: [Task], today: Date, day_length: Size) -> List<Job
     earliest += task.minutes * 7
   }
 
-  var latest = Int.max_value()
-  for edit job in reverse jobs {
-    limit = latest - job.length
-    latest =
-      try job.spans.filter(span => span.first <= limit).map(span => min(span.last, limit)).max()
-    job.due = latest + job.length
+  jobs
+}
+
+// Works out when each job is due, and sorts them by that.
+fn by_due(take shows: List<List<Job>>) -> List<Job> {
+  for edit show in shows {
+    var latest = Int.max_value()
+    for edit job in reverse show {
+      limit = latest - job.length
+      starts = job.spans.filter(span => span.first <= limit).map(span => min(span.last, limit))
+      latest = starts.max() else panic("each show can be finished by itself")
+      job.due = latest + job.length
+    }
   }
 
-  jobs
+  shows.flat_map(show => show).sorted_by(job => job.due)
 }
 
 fn first_chance(spans: [Span], clock: Int) -> Span? {
@@ -85,32 +125,38 @@ fn is_overloaded(jobs: [Job], wishes: Size) -> Bool {
   false
 }
 
-// A depth-first search. `done` counts each wish's episodes along the path, and `failed` has the
-// earliest time from which those counts are known to lead nowhere.
-fn search(jobs: [Job], wishes: Size) -> List<Step>? {
-  var path = List<Step>(), done = List.filled(wishes, 0)
+// A depth-first search, which tries the wishes of lower rank first, and otherwise the usual order.
+// `done` counts each wish's episodes along the path, and `failed` has the earliest time from which
+// such counts are known to lead nowhere.
+fn search(jobs: [Job], ranks: [Int], most_dead_ends: Int) -> Outcome {
+  var path = List<Step>(), pending = List<Step>(), done = List.filled(ranks.size, 0)
   var failed = Map<List<Int>, Int>(), dead_ends = 0
-  var pending = next_steps(jobs, done, 0).reversed()
   while path.size < jobs.size {
-    step = try pending.pop()
+    clock = path.last()?.end else 0
+    if not (failed.get(done) is some(since) and since <= clock) {
+      pending.append(
+        next_steps(jobs, done, clock)
+          .sorted_by(step => (step.start, ranks[step.wish], step.closes, step.wish))
+          .reversed()
+      )
+    }
+
+    step = pending.pop() else return :impossible
     while path.size > step.depth and path.pop() is some(undone) {
       failed[done] = min(undone.end, failed.get(done) else undone.end)
       done[undone.wish] -= 1
       dead_ends += 1
     }
 
-    if dead_ends > most_dead_ends { return none }
+    if dead_ends > most_dead_ends { return :gave_up }
     path.push(step)
     done[step.wish] += 1
-    if failed.get(done) is some(since) and since <= step.end { continue }
-    pending.append(next_steps(jobs, done, step.end).reversed())
   }
 
-  path
+  :found(path)
 }
 
-// The episodes that could come next without making others late, best first. The jobs are in order
-// of when they're due.
+// The episodes that could come next without making others late. The jobs are sorted by `due`.
 fn next_steps(jobs: [Job], done: [Int], clock: Int) -> List<Step> {
   depth = done.sum()
   var steps = List<Step>(), finish = clock, spare = Int.max_value()
@@ -125,6 +171,7 @@ fn next_steps(jobs: [Job], done: [Int], clock: Int) -> List<Step> {
         steps.push(Step {
           depth,
           wish: job.wish,
+          index: job.index,
           service: span.service,
           start,
           end,
@@ -138,6 +185,5 @@ fn next_steps(jobs: [Job], done: [Int], clock: Int) -> List<Step> {
 
   // It never helps to sit idle for so long that another episode would have fit.
   soonest_end = steps.map(step => step.end).min() else return []
-  steps.retain(step => step.start < soonest_end)
-  steps.sorted_by(step => (step.start, step.closes, step.wish))
+  steps.filter(step => step.start < soonest_end)
 }

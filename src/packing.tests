@@ -31,6 +31,17 @@ test "a film isn't started if it would run over a finale" {
   expect order([[task(120, [(0, 2)])], [task(60, [(1, 1)])]]) == [(1, 1), (0, 2)]
 }
 
+test "a wrong choice is undone even if there are millions of orders before it shows" {
+  var wishes: List<List<Task>> = [
+    [task(60, [(0, 0), (100, 100)])],
+    [task(60, [(0, 0), (60, 60)])],
+    [task(60, [(60, 60)])],
+  ]
+  wishes.grow_by(10, List.filled(4, task(60, [(1, 50)])))
+  in_usual_order = List.filled_by(40, i => (3 + i / 4, 1 + i))
+  expect order(wishes) == [(1, 0)] + in_usual_order + [(2, 60), (0, 100)]
+}
+
 test "episodes that can't all fit have no order" {
   expect order([[task(120, [(0, 1)])], [task(120, [(0, 1)])]]) is none
   expect order([[task(60, [(5, 6)]), task(60, [(0, 4)])]]) is none
