@@ -32,7 +32,7 @@
 - A season that's still coming out is saved up for one month, unless the service is free or would be fully used anyway.
 - A show that leaves during the plan goes ahead of others if that saves it, but never at the cost of a more important one. A show that can't be finished is still planned as far as it goes.
 - A service isn't canceled for a break of less than a week, if the budget has room for its renewal. The one exception is after a shared month that starts on the last day of a short month, and so ends up to three days sooner than the renewal that it replaces. The next payment keeps its date if moving it up would lose an episode or cost more.
-- A needless month's episodes wait for the shared month, favorites too, and may push that month's own into later ones. They're watched in the usual order, except where that would lose one. The earliest needless month is left out first, and the shared month may then be left out in its turn.
+- A needless month's episodes wait for the shared month, favorites too, and may push that month's own into later ones. They're watched in the usual order, except where that would lose one. Months are tried in order of date, and a shared month may be left out in its turn.
 - A month that's free or already paid for is never shared away. When others move up, a service keeps its dates if it has a free month, or one in which episodes come out. A month that's left with nothing to watch is dropped.
 - A warning is new if it names another service than before, or an earlier day.
 - The plan always covers this month and twelve more. `--months` limits only the months and the subscription advice that are printed.

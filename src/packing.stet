@@ -22,7 +22,7 @@ pub data Window { service: Name, first: Date, last: Date } where first <= last
 // from the start of today, and a span includes its `last`.
 type Span { service: Name, first: Int, last: Int }
 
-// `due` is the latest end that leaves time for the show's later episodes.
+// The spans are sorted by `first`. `due` is the latest end that leaves time for the later episodes.
 type Job { wish: Size, index: Size, length: Int, spans: List<Span>, earliest: Int, due: Int }
 
 // One more episode, after `depth` others. `closes` is the end of its span.
@@ -75,7 +75,7 @@ fn search_shuffled(jobs: [Job], wishes: Size) -> List<Step>? {
 fn jobs_of(wish: Size, tasks: [Task], today: Date, day_length: Size) -> List<Job>? {
   var jobs = List<Job>(), earliest = 0
   for index, task in tasks {
-    spans = task.windows.map(window => Span {
+    spans = task.windows.sorted_by(window => window.first).map(window => Span {
       service: window.service,
       first: time.days_between(today, window.first) * day_length,
       last: (time.days_between(today, window.last) + 1) * day_length - 1,
@@ -104,8 +104,8 @@ fn by_due(take shows: List<List<Job>>) -> List<Job> {
   shows.flat_map(show => show).sorted_by(job => job.due)
 }
 
-fn first_chance(spans: [Span], clock: Int) -> Span? {
-  spans.filter(span => span.last >= clock).min_by(span => (max(span.first, clock), span.last))
+fn first_chance(spans: [Span], clock: Int) -> read Span? {
+  spans.first_where(span => span.last >= clock)
 }
 
 // Whether there's a time from which too much is still to come. The search would find that out only

@@ -17,25 +17,31 @@ const longest_gap_days = 31
 type Sharing { dropped: Payment, shared: Payment }
 
 pub fn share_months(situation: Situation, rushes: [Rush], take plan: Plan) -> Plan {
-  // A shared month may in turn be made needless by the one after it.
-  while without_a_month(situation, rushes, plan) is some(cheaper) { plan = cheaper }
-  plan
+  // Leaving out one month can make another needless, so go on until a whole pass changes nothing.
+  loop {
+    var is_changed = false
+    for month in plan.ledger.planned.sorted_by(month => month.first) {
+      plan = leave_out(situation, rushes, plan, month) else continue
+      is_changed = true
+    }
+
+    if not is_changed { return plan }
+  }
 }
 
-// Leaves out the first month that's needless, if there is one.
-fn without_a_month(situation: Situation, rushes: [Rush], plan: Plan) -> Plan? {
+// The plan without this month, if it still has it and it's needless.
+fn leave_out(situation: Situation, rushes: [Rush], plan: Plan, dropped: Payment) -> Plan? {
   months = plan.ledger.planned.sorted_by(month => month.first)
-  for index, dropped in months {
-    next = months[index + 1..].first_where(later => later.service == dropped.service) else continue
-    if dropped.price == 0 or time.days_between(dropped.last, next.first) > longest_gap_days {
-      continue
-    }
+  index = try months.find(dropped)
+  next = try months[index + 1..].first_where(later => later.service == dropped.service)
+  if dropped.price == 0 or time.days_between(dropped.last, next.first) > longest_gap_days {
+    return none
+  }
 
-    shared = billing.first_payment(situation.service(next.service), next.first)
-    sharing = Sharing { dropped, shared }
-    for payments in ways_to_drop(situation, months, dropped) {
-      if replan(situation, rushes, plan, payments, sharing) is some(cheaper) { return cheaper }
-    }
+  shared = billing.first_payment(situation.service(next.service), next.first)
+  for payments in ways_to_drop(situation, months, dropped) {
+    cheaper = replan(situation, rushes, plan, payments, Sharing { dropped, shared }) else continue
+    return cheaper
   }
 
   none
