@@ -8,11 +8,16 @@ import ./situation { Situation }
 pub fn make_plan(situation: Situation) -> Plan {
   claim situation.is_basis_of(result)
 
+  // Sharing months never costs an episode, or raises the plan's total.
+  claim sharing.is_no_worse(result, than: best_attempt(situation).plan)
+
   best = best_attempt(situation)
   sharing.share_months(situation, best.rushes, best.plan)
 }
 
 fn best_attempt(situation: Situation) -> Attempt {
+  claim situation.is_basis_of(result.plan)
+
   leaving = possible_rushes(situation)
   var best = attempt(situation, [])
 

@@ -16,11 +16,27 @@ const longest_gap_days = 31
 // The episodes of `dropped` are to be watched in `shared`.
 type Sharing { dropped: Payment, shared: Payment }
 
+// No wish has fewer episodes planned, and the payments don't add up to more.
+pub spec fn is_no_worse(plan: Plan, than: Plan) -> Bool {
+  plan.tracks.size == than.tracks.size
+    and cents(plan.ledger.planned) <= cents(than.ledger.planned)
+    and every wish, track in than.tracks { plan.tracks[wish].sittings.size >= track.sittings.size }
+}
+
+spec fn cents(months: [Payment]) -> Int { months.sum(month => month.price.units) }
+
 pub fn share_months(situation: Situation, rushes: [Rush], take plan: Plan) -> Plan {
+  proved require situation.is_basis_of(plan)
+  claim situation.is_basis_of(result) and is_no_worse(result, than: old plan)
+
   // Leaving out one month can make another needless, so go on until a whole pass changes nothing.
   loop {
+    invariant situation.is_basis_of(plan) and is_no_worse(plan, than: old plan)
+
     var is_changed = false
     for month in plan.ledger.planned.sorted_by(month => month.first) {
+      invariant situation.is_basis_of(plan) and is_no_worse(plan, than: old plan)
+
       plan = leave_out(situation, rushes, plan, month) else continue
       is_changed = true
     }
@@ -31,6 +47,9 @@ pub fn share_months(situation: Situation, rushes: [Rush], take plan: Plan) -> Pl
 
 // The plan without this month, if it still has it and it's needless.
 fn leave_out(situation: Situation, rushes: [Rush], plan: Plan, dropped: Payment) -> Plan? {
+  proved require situation.is_basis_of(plan)
+  claim if result is some(new) { situation.is_basis_of(new) and is_no_worse(new, than: plan) }
+
   months = plan.ledger.planned.sorted_by(month => month.first)
   index = try months.find(dropped)
   next = try months[index + 1..].first_where(later => later.service == dropped.service)
@@ -89,6 +108,9 @@ fn replan(
   payments: [Payment],
   sharing: Sharing,
 ) -> Plan? {
+  proved require situation.is_basis_of(plan)
+  claim if result is some(new) { situation.is_basis_of(new) and is_no_worse(new, than: plan) }
+
   settled = services_that_stay(plan) + [sharing.shared.service]
   usual = redraft(situation, rushes, Given {
     services: settled,
@@ -124,6 +146,8 @@ fn has_release_in(track: Track, month: Payment) -> Bool {
 
 // With its episodes watched sooner, another month may go unused. That's left out as well.
 fn redraft(situation: Situation, rushes: [Rush], take given: Given) -> Plan {
+  claim situation.is_basis_of(result)
+
   loop {
     plan = draft.make(situation, rushes, given)
     unused = given.payments.first_where(month => not is_used(plan, month)) else return plan
@@ -183,6 +207,9 @@ fn windows_of(episode: Episode, months: [Payment], deadline: Date) -> List<Windo
 
 // Whether the new plan saves the dropped month's whole price, and gives up nothing for it.
 fn is_fair(before: Plan, after: Plan, sharing: Sharing, today: Date) -> Bool {
+  require after.tracks.size == before.tracks.size
+  claim if result { is_no_worse(after, than: before) }
+
   (planned, replanned) = (before.ledger.planned, after.ledger.planned)
   if total(replanned) + sharing.dropped.price > total(planned) { return false }
   if replanned.any(
@@ -218,7 +245,11 @@ fn is_known(departure: Departure, warned: [Departure]) -> Bool {
   warned.any(known => known.service == departure.service and known.day <= departure.day)
 }
 
-fn total(months: [Payment]) -> Money { months.sum(month => month.price) }
+fn total(months: [Payment]) -> Money {
+  claim result.units == cents(months)
+
+  months.sum(month => month.price)
+}
 
 fn months_of(months: [Payment], service: Str) -> Int {
   months.count(month => month.service == service)
