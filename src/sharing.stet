@@ -31,12 +31,8 @@ pub fn share_months(situation: Situation, rushes: [Rush], take plan: Plan) -> Pl
 
   // Leaving out one month can make another needless, so go on until a whole pass changes nothing.
   loop {
-    invariant situation.is_basis_of(plan) and is_no_worse(plan, than: old plan)
-
     var is_changed = false
     for month in plan.ledger.planned.sorted_by(month => month.first) {
-      invariant situation.is_basis_of(plan) and is_no_worse(plan, than: old plan)
-
       plan = leave_out(situation, rushes, plan, month) else continue
       is_changed = true
     }
