@@ -1,8 +1,9 @@
 # Notes
 
 ## Open questions about the spec
-- **May the later month start sooner, to catch an episode that leaves before it?** We take "that later month" to be the one that's planned, so a shared month always keeps its start date, and both months are paid for.
+- **May the later month start sooner, to catch an episode that leaves before it?** We take "that later month" to be the one that's planned, so its start isn't moved for that, and both months are paid for.
 - **May other services move up into the time and money that a shared month frees?** We say yes, if that loses nothing and costs no more. Otherwise each week's plan would put them off again, behind a month that's never paid for.
+- **How hard must we look for a needless month (rule 8)?** Trying every order of the episodes could take longer than anyone would wait, so the search has a limit. If it finds no order by then, the month stays. That takes many shows at once and a tight fit.
 
 ## Rules that must always hold
 1. We're never told to watch an episode before the ones that lead up to it, or one that we've seen.

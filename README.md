@@ -60,6 +60,10 @@ The plan looks like this:
     March 2027: 11.99 planned, of 25.00
       The Cartographer  S1E1 to S1E9  8h 15m  Maple+
 
+A month isn't paid for if its episodes can all wait for the same service's next month, and that one
+starts at most 31 days after it would end. They're listed under "Has to wait", favorites too. A month
+is never shared if that would lose an episode, add a payment or bring a new warning.
+
 Each week, note what you've `watched`, `update` the list, and read the `plan`. When you act on it,
 say so with `canceled SERVICE` or `subscribed SERVICE`, since a subscription is taken to renew until
 you do. `drop SHOW` stops planning a show, `--first` puts a wish or a favorite ahead of the others,
@@ -96,8 +100,13 @@ Proved, for every plan:
 - No planned payment covers a day that another payment to that service covers.
 - Every favorite is considered. If one of its remaining episodes leaves a service, today or later,
   before the plan reaches it, the report has a warning for that show and service.
+- Sharing months leaves every show with at least as many episodes planned, and never raises the
+  plan's total. This is checked on every call: a shared plan that fails the check isn't used.
 
 Only tested:
+- That no needless month is left, and that sharing adds no payment or warning. Small households are
+  compared with a search of every order of their episodes. The planner's own search has a limit, so
+  with many shows at once and a tight fit, it can miss a month that could be shared.
 - Reading the list, keeping your place, and passing the right episodes and past payments to the
   planner.
 - Each payment's dates and price, and that following the advice leads to just the planned charges.
