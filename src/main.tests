@@ -419,3 +419,80 @@ test "a subscription isn't kept for a leftover episode" with scenarios {
       """)
   })
 }
+
+fn says_on(day: Str, arguments: Str, input: Str = "") -> Text {
+  says("--data other --date {day} {arguments}", input)
+}
+
+// Watches the first season in a week, and cancels until the second comes out.
+fn finish_first_season() {
+  seasons = """
+    service Summit, 12.99
+    show Ledger
+    S1E1-7 60m from 2026-01-01
+    S2E1-4 60m from 2027-01-08 until 2027-03-31
+    """
+  expect says_on("2026-10-01", "update -", seasons) == "The list has 1 service and 1 show."
+  expect says_on("2026-10-01", "budget 25") == "The budget is 25.00 a month."
+  expect says_on("2026-10-01", "subscribed Summit")
+    == "Summit charged 12.99 on 2026-10-01, and renews on 2026-11-01."
+  expect says_on("2026-10-07", "watched Ledger S1E7")
+    == "Noted 7 episodes (7h) of Ledger, through S1E7."
+  expect says_on("2026-10-07", "canceled Summit")
+    == "Summit is canceled, and is paid through 2026-10-31."
+}
+
+test "after a wait for the next season, the plan still says to restart" with scenarios {
+  with_tool(() => {
+    finish_first_season()
+    expect says_on("2027-01-08", "plan --months 1") == """
+      Plan for Fri 2027-01-08, from the list of 2026-10-01
+      Viewing: 7h a week (from a guess and 7 days of notes)
+
+      Watch next
+        Fri 2027-01-08  Ledger S2E1  1h  Summit
+        Sat 2027-01-09  Ledger S2E2  1h  Summit
+        Sun 2027-01-10  Ledger S2E3  1h  Summit
+        Mon 2027-01-11  Ledger S2E4  1h  Summit
+
+      Subscriptions
+        Restart  Summit  on 2027-01-08  12.99 for 4h of Ledger
+        Cancel   Summit  by 2027-02-07  or it charges 12.99 the next day
+
+      January 2027: 12.99 planned, of 25.00
+        Ledger  S2E1 to S2E4  4h  Summit
+
+      February 2027: 0.00 planned, of 25.00
+        Nothing to watch.
+      """
+  })
+}
+
+test "a short wait or a very long one leaves the hours alone" with scenarios {
+  day = each("2026-10-15", "2026-11-20", "9000-12-31")
+  with_tool(() => {
+    finish_first_season()
+    expect says_on(day, "status").contains("Viewing: 7h a week (from a guess and 7 days of notes)")
+  })
+}
+
+test "once the season is out and paid for, days without a note are idle" with scenarios {
+  with_tool(() => {
+    finish_first_season()
+    expect says_on("2027-01-08", "subscribed Summit")
+      == "Summit charged 12.99 on 2027-01-08, and renews on 2027-02-08."
+    viewing = "Viewing: 3h 15m a week (from a guess and 22 days of notes)"
+    expect says_on("2027-01-29", "plan").contains(viewing)
+    expect says_on("2027-01-29", "status") == """
+      Budget: 25.00 a month
+      {viewing}
+      List: updated on 2026-10-01
+
+      Services
+        Summit  12.99  renews on 2027-02-08
+
+      Shows
+        Ledger  wish  seen through S1E7  4 left
+      """
+  })
+}
