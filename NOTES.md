@@ -15,6 +15,8 @@
 7. What we've noted is never lost, even in a crash or when two of us note things at once.
 8. We're never told to pay for a month that the same service's next month makes needless. It does if it starts at most 31 days after the first one ends, and all of that one's episodes could be watched in it, in order and within our hours, with no planned episode lost, no payment added and no new warning about a favorite.
 9. Sharing a month never costs us an episode, or raises the plan's total.
+10. Waiting with nothing to watch never lowers our hours, however long it lasts.
+11. Days when we had something to watch and noted nothing count as idle.
 
 ## Other rules
 - The budget is for a calendar month. A payment counts in full in the month when it's charged, and what was already charged that month counts too. If that alone is over the budget, the plan says so and adds no spending to that month.
@@ -27,7 +29,8 @@
 - A list with any mistake, or with no service, is refused whole. Names match whatever their case.
 - `watched` and `resume` make a new show a wish. `wish` turns a favorite back into a wish.
 - Nothing can be noted for a future date, but `plan` and `status` can look at one.
-- Weekly hours are the average of up to eight weeks of notes. The guess, at first 7 hours, fills in until there are four weeks. Days without a note count as idle once they're a week old. `hours` starts the learning again.
+- Weekly hours are the average of the last 56 days that count, from the first note's week on. The guess, at first 7 hours, fills in until there are 28. Days since the last note count only once they're a week old. `hours` starts the learning again.
+- An episode is unseen until the day it's noted, and one that `resume` skipped is never the next. A show that's stopped by a gap in the list has nothing to watch. A dropped show's notes still count.
 - Hours are spread evenly over the days. An episode may run over into the next days' time, and unused time isn't saved up.
 - What's paid for is used up first, starting with what ends soonest. Only then is a service started, for the most important wish that's ready.
 - A season that's still coming out is saved up for one month, unless the service is free or would be fully used anyway.

@@ -70,6 +70,12 @@ you do. `drop SHOW` stops planning a show, `--first` puts a wish or a favorite a
 and `status` prints what's remembered. To undo a wrong `watched`, `resume` at the first episode that
 you haven't seen.
 
+Your hours are learned from the last 56 days that count. A day counts if a note covers it, which is
+the note's day and the six before, or if you had something to watch: a wish's or a favorite's next
+episode, on a service that was paid for that day. That's judged by your present list and wishes, so
+changing them can change your hours. Waiting with nothing to watch doesn't lower them, but a week with
+only a little to watch still looks like a light week. `hours` starts the learning afresh.
+
 Without `--date`, it's today. Without `--data`, everything is kept in $XDG_DATA_HOME/rotate, or else
 ~/.local/share/rotate. The exit code is 1 for a command that's refused, and 2 for a wrong command
 line or a file that can't be read or written.

@@ -11,3 +11,11 @@ pub fn months_after(day: Date, count: Int) -> Date {
 
 // Whether a date is too near an end of the calendar for this arithmetic.
 pub fn is_extreme(day: Date) -> Bool { day.year == 0 or day.year == 9999 }
+
+// The days from `first` through `last`. There are none if `last` is the earlier.
+pub data Period { first: Date, last: Date }
+
+pub fn Period.overlap(self, other: Period) -> Period? {
+  both = Period { first: max(@first, other.first), last: min(@last, other.last) }
+  if both.first <= both.last { both } else { none }
+}

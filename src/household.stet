@@ -1,6 +1,7 @@
 // All that's remembered between runs, and the ways to change it.
 import json { Json }
 import time { Date }
+import ./chances
 import ./dates
 import ./listing { Listing }
 import ./money { Amount }
@@ -73,7 +74,8 @@ pub fn Household.catch_up(edit self, today: Date) {
 }
 
 pub fn Household.pace_on(self, today: Date) -> Pace {
-  pace.learn(@guess, @shows.flat_map(show => show.viewings), today)
+  viewings = @shows.flat_map(show => show.viewings)
+  pace.learn(@guess, viewings, chances.to_watch(@shows, @listing, @subscriptions, today), today)
 }
 
 // No command makes parts disagree, but a file that was damaged or edited by hand can.

@@ -1,6 +1,6 @@
 // Learns how much the household really watches.
 import time { Date }
-import ./dates { days_after }
+import ./dates { Period, days_after }
 import ./layout
 import ./progress { Viewing }
 
@@ -11,13 +11,14 @@ pub data Guess { weekly_minutes: WeeklyMinutes = 7 * 60, made_on: Date? = none }
 
 pub data Pace { weekly_minutes: Size, days_observed: Size }
 
-// Habits change, so older notes are left out.
+// Habits change, so only this many of the days that count are remembered.
 const longest_memory_days = 56
 
 // Until the notes cover this long, the guess stands in for the missing days.
 const shortest_sample_days = 28
 
-pub fn learn(guess: Guess, viewings: [Viewing], today: Date) -> Pace {
+// A day counts if a note covers it, or if it's in `chances`, when there was something to watch.
+pub fn learn(guess: Guess, viewings: [Viewing], chances: [Period], today: Date) -> Pace {
   notes = viewings.filter(viewing => counts(viewing.noted_on, guess, today))
   days = notes.map(note => note.noted_on)
   (some(first_note), some(last_note)) = (days.min(), days.max())
@@ -25,14 +26,30 @@ pub fn learn(guess: Guess, viewings: [Viewing], today: Date) -> Pace {
 
   // A note covers the week that ends with it. The days since the last one may not have been noted
   // yet, so they only count as idle once they're a week old.
-  end = max(last_note, days_after(today, -7))
-  start = max(days_after(first_note, -6), days_after(end, 1 - longest_memory_days))
-  days_observed = time.days_between(start, end) + 1
+  known = Period { first: week_to(first_note).first, last: max(last_note, days_after(today, -7)) }
+  counted = latest_days(days.map(day => week_to(day)) + chances, known)
+  days_observed = counted.size
   days_guessed = max(shortest_sample_days - days_observed, 0)
-  minutes = notes.filter(note => note.noted_on >= start).sum(note => note.minutes)
+  minutes = notes.filter(note => counted.has(note.noted_on)).sum(note => note.minutes)
   weekly_minutes =
     (minutes * 7 + guess.weekly_minutes * days_guessed) / (days_observed + days_guessed)
   Pace { weekly_minutes, days_observed }
+}
+
+fn week_to(last: Date) -> Period { Period { first: days_after(last, -6), last } }
+
+// As many days as are remembered, going back through those of `known` that are in any period.
+fn latest_days(periods: [Period], known: Period) -> List<Date> {
+  var days = List<Date>(), day = known.last
+  for period in reverse periods.sorted_by(period => period.last) {
+    day = min(day, period.last)
+    while day >= max(period.first, known.first) and days.size < longest_memory_days {
+      days.push(day)
+      day = days_after(day, -1)
+    }
+  }
+
+  days
 }
 
 fn counts(noted_on: Date, guess: Guess, today: Date) -> Bool {

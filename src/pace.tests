@@ -1,6 +1,7 @@
 import ./helpers { code, date }
 
-// Each note is a number of days ago, and the minutes that were noted then.
+// Each note is a number of days ago, and the minutes that were noted then. There was always
+// something to watch.
 fn learned(notes: [(Int, Int)], guess: Guess = Guess {}) -> Int {
   today = date("2027-06-01")
   viewings = notes.map(((ago, minutes)) => Viewing {
@@ -9,7 +10,7 @@ fn learned(notes: [(Int, Int)], guess: Guess = Guess {}) -> Int {
     minutes,
   })
 
-  learn(guess, viewings, today).weekly_minutes
+  learn(guess, viewings, [Period { first: date("2026-01-01"), last: today }], today).weekly_minutes
 }
 
 test "the guess gives way to the notes over four weeks" {

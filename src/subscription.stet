@@ -1,6 +1,7 @@
 // What a household has paid one service, and whether it will be charged again.
 import time { Date }
 import ./billing { Payment }
+import ./dates { Period }
 import ./listing { Service }
 import ./names { Name }
 
@@ -16,6 +17,20 @@ pub fn Subscription.catch_up(edit self, service: Service, today: Date) {
 
 pub fn Subscription.payment_on(self, day: Date) -> Payment? {
   @payments.last_where(payment => payment.covers(@service, day))
+}
+
+// All the days that were paid for. A run of renewals is one period, however long it is.
+pub fn Subscription.paid_periods(self) -> List<Period> {
+  var periods = List<Period>()
+  for payment in @payments {
+    if edit periods.last() is some(run) and time.days_between(run.last, payment.first) == 1 {
+      run.last = payment.last
+    } else {
+      periods.push(Period { first: payment.first, last: payment.last })
+    }
+  }
+
+  periods
 }
 
 // The payments that matter to a plan: this month's so far, or else the latest one.
