@@ -75,12 +75,36 @@ test "a service doesn't move up if it's free, or if that would cost more" {
   expect payments(plan_for(list)) == ["Max {start}", "Flix 2027-03-01"]
 }
 
-test "a renewal that becomes a restart is billed from its own day" {
-  (finale, last_payment) = each(("2027-04-27", "2027-03-28"), ("2027-04-29", "2027-03-31"))
-  list = with_season(35, "2027-02-28") + "\nS1E36 60m from {finale}"
-  var situation = scene(list, 20.00)
+// Unshared, Flix is billed on January 31, February 28 and March 31.
+fn plan_from_january_31(finale: Str) -> Plan {
+  var situation = scene(with_season(35, "2027-02-28") + "\nS1E36 60m from {finale}", 20.00)
   situation.today = date("2027-01-31")
-  plan = planner.make_plan(situation)
-  expect payments(plan) == ["Flix 2027-02-28", "Flix {last_payment}"]
+  planner.make_plan(situation)
+}
+
+test "a renewal that becomes a restart is billed from its own day" {
+  plan = plan_from_january_31(finale: "2027-04-27")
+  expect payments(plan) == ["Flix 2027-02-28", "Flix 2027-03-28"]
   expect plan.ledger.planned[0].last == date("2027-03-27")
+}
+
+test "both months are kept if the restart would end a few days short of the next payment" {
+  expect payments(plan_from_january_31(finale: "2027-04-29"))
+    == ["Flix 2027-01-31", "Flix 2027-02-28", "Flix 2027-03-31"]
+}
+
+// Unshared, the film takes January's budget, so Max stops on January 27 until February 1.
+fn plan_with_max(finale: Str) -> Plan {
+  list = with_season(5, "2027-03-01")
+    + "\nservice Max, 10\nshow B\nS1E1 60m from 2027-01-28\nS1E2 60m from {finale}"
+  planner.make_plan(scene(list, 10.00, paid: [payment("Max", 10.00, "2026-12-28")]))
+}
+
+test "a service renews in place of a short break, once sharing frees the money" {
+  expect payments(plan_with_max(finale: "2027-02-27")) == ["Max 2027-01-28", "Flix 2027-03-01"]
+}
+
+test "both months are kept if that renewal would lose an episode" {
+  expect payments(plan_with_max(finale: "2027-02-28"))
+    == ["Flix 2027-01-10", "Max 2027-02-01", "Flix 2027-03-01"]
 }
