@@ -1,7 +1,7 @@
 import ./departures
 import ./scenes { payments, scene, spans }
 import ./thrift
-import ./worlds { small_world, world }
+import ./worlds { month_end_world, small_world, world }
 
 // Each show has a service of its own, which costs 10.00. A run is like "S1E1-5 until 2027-01-31".
 fn list_of(runs: [Str]) -> Text {
@@ -79,6 +79,13 @@ test "sharing months loses no episode, and adds no payment, cost or warning" (se
       expect warned.any(was => was.service == now.service and was.day <= now.day)
     }
   }
+}
+
+test "sharing months never has a service canceled for less than a week" (seed: u64) {
+  situation = each(world(seed), small_world(seed), month_end_world(seed))
+  before = thrift.short_breaks(situation, best_attempt(situation).plan.ledger.planned)
+  after = thrift.short_breaks(situation, make_plan(situation).ledger.planned)
+  expect after.filter(found => not before.has(found)) == []
 }
 
 // With more services, a month can also be needless because another one can move out of the way.

@@ -35,6 +35,29 @@ fn is_needless(situation: Situation, plan: Plan, month: Payment) -> Bool {
   can_watch_all(shows, situation.weekly_minutes)
 }
 
+// Each time that a service is canceled for less than a week, though its renewal is affordable.
+pub fn short_breaks(situation: Situation, planned: [Payment]) -> List<Text> {
+  payments = situation.paid + planned
+  var found = List<Text>()
+  for ended in payments.filter(payment => situation.renews_after(payment)) {
+    restart = planned
+        .filter(due => due.service == ended.service and due.first > ended.last)
+        .min_by(due => due.first)
+      else continue
+    day = ended.renewal_date()
+    price = situation.service(ended.service).price_on(day)
+    spent = payments
+      .filter(other => other != restart and other.first.year_month() == day.year_month())
+      .sum(other => other.price)
+    if 0 < time.days_between(day, restart.first) < 7
+        and (price == 0 or spent + price <= situation.budget) {
+      found.push("{ended.service} from {day} to {restart.first}")
+    }
+  }
+
+  found
+}
+
 // An episode's length, and the days on which it may start, counted from today.
 pub data Slot { minutes: Int, days: List<Int> }
 

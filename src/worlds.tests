@@ -83,6 +83,29 @@ fn short_show(edit rng: random.Rng) -> Text {
   text
 }
 
+// Late in January, with little money, and seasons that begin and end near the turn of a month. So
+// renewals are often cut short by February, or held up for a few days by the budget.
+pub fn month_end_world(seed: u64) -> Situation {
+  var rng = random.new(seed)
+  (today, count) = (in_days(21 - rng.below(2) * rng.below(12)), 25 + rng.below(15))
+  list = """
+    service Flix, 10
+    show Film
+    S1E1 120m from 2026-01-01
+    show A
+    S1E1-{count} 60m from {in_days(47 + rng.below(4))}
+    S1E{count + 1} 60m from {in_days(105 + rng.below(6))}
+    service Max, 10
+    show B
+    S1E1 60m from {in_days(20 + rng.below(4))}
+    S1E2 60m from {in_days(45 + rng.below(8))}
+    """
+  paid = payment("Max", 10.00, "{in_days(-10 - rng.below(8))}")
+  var situation = scene(list, Money.units(1000 + rng.below(2) * 1000), rng.below(2), [paid])
+  situation.today = today
+  situation
+}
+
 test "no month is paid for that the service's next month makes needless" (seed: u64) {
   situation = small_world(seed)
   expect thrift.needless_months(situation, planner.make_plan(situation)) == []
