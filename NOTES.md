@@ -1,9 +1,7 @@
 # Notes
 
 ## Open questions about the spec
-- **May the later month start sooner, to catch an episode that leaves before it?** We take "that later month" to be the one that's planned, so its start isn't moved for that, and both months are paid for.
-- **May other services move up into the time and money that a shared month frees?** We say yes, if that loses nothing and costs no more. Otherwise each week's plan would put them off again, behind a month that's never paid for.
-- **How hard must we look for a needless month (rule 8)?** Trying every order of the episodes could take longer than anyone would wait, so the search has a limit. If it finds no order by then, the month stays. That takes many shows at once and a tight fit.
+- **Should "no break under a week" outrank a rush?** A show that's leaving has its month fixed first, and an earlier month of the same service can then end a few days before it. We keep that break, as we always have, since closing it would move the month that saves the show. About 1 in 800 generated plans has one.
 
 ## Rules that must always hold
 1. We're never told to watch an episode before the ones that lead up to it, or one that we've seen.
@@ -13,7 +11,7 @@
 5. If a favorite will leave a service before we've finished it, we're told.
 6. We're never told to pay for a month that we won't use, or twice for the same day.
 7. What we've noted is never lost, even in a crash or when two of us note things at once.
-8. We're never told to pay for a month that the same service's next month makes needless. It does if it starts at most 31 days after the first one ends, and all of that one's episodes could be watched in it, in order and within our hours, with no planned episode lost, no payment added and no new warning about a favorite.
+8. We're never told to pay for a month that the same service's next month makes needless. It does if it starts at most 31 days after the first one ends, and all of that one's episodes could be watched in it, in order and within our hours, with no planned episode lost, no payment added, no new warning about a favorite and no new break of less than a week (see below).
 9. Sharing a month never costs us an episode, or raises the plan's total.
 10. Waiting with nothing to watch never lowers our hours, however long it lasts.
 11. Days when we had something to watch and noted nothing count as idle.
@@ -35,9 +33,11 @@
 - What's paid for is used up first, starting with what ends soonest. Only then is a service started, for the most important wish that's ready.
 - A season that's still coming out is saved up for one month, unless the service is free or would be fully used anyway.
 - A show that leaves during the plan goes ahead of others if that saves it, but never at the cost of a more important one. A show that can't be finished is still planned as far as it goes.
-- A service isn't canceled for a break of less than a week, if the budget has room for its renewal. The one exception is after a shared month that starts on the last day of a short month, and so ends up to three days sooner than the renewal that it replaces. The next payment keeps its date if moving it up would lose an episode or cost more.
+- A service isn't canceled for a break of less than a week, if the budget has room for its renewal. Where sharing would leave such a break, by ending a month sooner or by freeing the money for a renewal, the payment after it moves up. If that would lose an episode or cost more, both months are kept.
 - A needless month's episodes wait for the shared month, favorites too, and may push that month's own into later ones. They're watched in the usual order, except where that would lose one. Months are tried in order of date, and a shared month may be left out in its turn.
-- A month that's free or already paid for is never shared away. When others move up, a service keeps its dates if it has a free month, or one in which episodes come out. A month that's left with nothing to watch is dropped.
+- The shared month never starts sooner, even to catch an episode that leaves before it.
+- The search for an order that lets a month be shared has a limit. If it finds none by then, the month stays, despite rule 8.
+- A month that's free or already paid for is never shared away. Other services move up into the time and money that are freed, if that loses nothing and costs no more. One that has a free month, or one in which episodes come out, moves only to close a short break. A month that's left with nothing to watch is dropped.
 - A warning is new if it names another service than before, or an earlier day.
 - The plan always covers this month and twelve more. `--months` limits only the months and the subscription advice that are printed.
 - A damaged saved file is refused by every command, with exit code 1, and is never overwritten.

@@ -62,7 +62,8 @@ The plan looks like this:
 
 A month isn't paid for if its episodes can all wait for the same service's next month, and that one
 starts at most 31 days after it would end. They're listed under "Has to wait", favorites too. A month
-is never shared if that would lose an episode, add a payment or bring a new warning.
+is never shared if that would lose an episode, add a payment, bring a new warning, or have you cancel
+for less than a week when the budget has room to renew.
 
 Each week, note what you've `watched`, `update` the list, and read the `plan`. When you act on it,
 say so with `canceled SERVICE` or `subscribed SERVICE`, since a subscription is taken to renew until
@@ -110,13 +111,16 @@ Proved, for every plan:
   plan's total. This is checked on every call: a shared plan that fails the check isn't used.
 
 Only tested:
-- That no needless month is left, and that sharing adds no payment or warning. Small households are
-  compared with a search of every order of their episodes. The planner's own search has a limit, so
-  with many shows at once and a tight fit, it can miss a month that could be shared.
+- That no needless month is left, and that sharing adds no payment, warning or break of less than a
+  week. Small households are compared with a search of every order of their episodes. The planner's
+  own search has a limit, so with many shows at once and a tight fit, it can miss a month that could
+  be shared.
 - Reading the list, keeping your place, and passing the right episodes and past payments to the
   planner.
 - Each payment's dates and price, and that following the advice leads to just the planned charges.
 - That every month that's planned to be paid for is used, and that the plan fits your hours.
-- Learning your hours, the reasons for waiting, and the words and figures that are printed.
+- Learning your hours: that waiting never lowers them, and that idle days do count. Generated
+  histories are compared with a slow count of every day.
+- The reasons for waiting, and the words and figures that are printed.
 - That what you've noted survives crashes and commands that run at once.
 - How good the plan is. The planner follows rules of thumb, so a cheaper or fuller plan may exist.

@@ -15,13 +15,13 @@ pub fn decisions(situation: Situation, ledger: Ledger) -> List<Decision> {
   renewing = payments.filter(payment => situation.renews_after(payment))
   var decided = List<Decision>()
   for payment in renewing {
-    if not ledger.planned.any(next => follows(next, payment)) {
+    if not ledger.planned.any(next => next.follows(payment)) {
       decided.push(Decision { day: payment.last, service: payment.service, action: :cancel })
     }
   }
 
   for payment in ledger.planned {
-    action: Action = if renewing.any(earlier => follows(payment, earlier)) {
+    action: Action = if renewing.any(earlier => payment.follows(earlier)) {
       :keep(payment)
     } else if payments.any(
       other => other.service == payment.service and other.last < payment.first
@@ -35,8 +35,4 @@ pub fn decisions(situation: Situation, ledger: Ledger) -> List<Decision> {
   }
 
   decided.sorted_by(decision => decision.day)
-}
-
-fn follows(next: Payment, earlier: Payment) -> Bool {
-  next.service == earlier.service and next.first == earlier.renewal_date()
 }

@@ -27,6 +27,10 @@ pub fn Payment.renewal(self, service: Service) -> Payment {
   payment(service, @renewal_date(), @billing_day)
 }
 
+pub fn Payment.follows(self, earlier: Payment) -> Bool {
+  @service == earlier.service and @first == earlier.renewal_date()
+}
+
 pub fn Payment.covers(self, service: Str, day: Date) -> Bool {
   @first <= day <= @last and @service == service
 }

@@ -1,6 +1,7 @@
 // Drafts a plan a day at a time. It uses up what's paid for before it pays for anything else.
 import time { Date }
 import ./billing { Payment }
+import ./breaks
 import ./ledger { Ledger }
 import ./listing { Offer }
 import ./names { Name }
@@ -8,9 +9,6 @@ import ./patience
 import ./plan { Plan, Sitting }
 import ./situation { Situation }
 import ./viewing_time { ViewingTime }
-
-// Canceling and restarting isn't worth the trouble for a shorter break than this.
-const shortest_break_days = 7
 
 type Draft {
   plan: Plan,
@@ -175,5 +173,5 @@ fn recently_ended(ledger: Ledger, service: Str, day: Date) -> Payment? {
 }
 
 fn has_just_ended(payment: Payment, service: Str, day: Date) -> Bool {
-  payment.service == service and 0 < time.days_between(payment.last, day) <= shortest_break_days
+  payment.service == service and 0 < time.days_between(payment.last, day) <= breaks.shortest_days
 }

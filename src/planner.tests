@@ -62,7 +62,7 @@ test "a distant departure isn't a reason to pay every month for a trickle" {
 }
 
 test "sharing months loses no episode, and adds no payment, cost or warning" (seed: u64) {
-  situation = each(world(seed), small_world(seed))
+  situation = each(world(seed), small_world(seed), month_end_world(seed))
   (before, after) = (best_attempt(situation).plan, make_plan(situation))
   (planned, replanned) = (before.ledger.planned, after.ledger.planned)
   expect replanned.sum(due => due.price) <= planned.sum(due => due.price)
@@ -92,9 +92,6 @@ test "sharing months never has a service canceled for less than a week" (seed: u
 test "a plan for one service changes only if it has a needless month" (seed: u64) {
   situation = small_world(seed, most_services: 1)
   (before, after) = (best_attempt(situation).plan, make_plan(situation))
-
-  // The judge doesn't know that renewals can move after a short month. sharing.tests has that case.
-  if before.ledger.planned.any(due => due.billing_day != due.first.day) { return }
   is_same = after.ledger.planned == before.ledger.planned
     and after.tracks.map(track => track.sittings) == before.tracks.map(track => track.sittings)
   expect is_same == thrift.needless_months(situation, before).is_empty()

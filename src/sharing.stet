@@ -1,6 +1,7 @@
 // Leaves out a month whose episodes can wait for the same service's next month.
 import time { Date }
 import ./billing { Payment }
+import ./breaks
 import ./departures { Departure }
 import ./draft { Given, Rush }
 import ./listing { Episode }
@@ -62,37 +63,38 @@ fn leave_out(situation: Situation, rushes: [Rush], plan: Plan, dropped: Payment)
   none
 }
 
-// A renewal on February 28 may stand for the 31st, but a restart on that day ends on March 27. The
-// renewals after it then come sooner, or if that won't do, they keep their dates.
+// The money that's freed may pay for a renewal that was put off for a few days. Unless something
+// else takes that money, the service has to renew.
 fn ways_to_drop(situation: Situation, months: [Payment], dropped: Payment) -> List<List<Payment>> {
-  var ways: List<List<Payment>> = [without(situation, months, dropped, moves_renewals: true)]
-  ways.push_unique(without(situation, months, dropped, moves_renewals: false))
+  var kept = without(situation, months, dropped)
+  var ways: List<List<Payment>> = [kept]
+  while breaks.first_added(situation, kept, earlier: months) is some(short) {
+    kept = rebilled(situation, kept, was: short.restart, now: short.renewal)
+  }
+
+  ways.push_unique(kept)
   ways
 }
 
-// The other months, as they'd be billed if this one weren't paid for. They're in order of date.
-fn without(
-  situation: Situation,
-  months: [Payment],
-  dropped: Payment,
-  moves_renewals: Bool,
-) -> List<Payment> {
-  service = situation.service(dropped.service)
-  var kept = months.filter(month => month != dropped)
-  var renewed = dropped, renewal: Payment? = none
-  for edit month in kept {
-    if month.service != service.name or month.first != renewed.renewal_date() { continue }
-    renewed = month
-    month = if renewal is some(next) and (moves_renewals or next.first == month.first) {
-      next
-    } else {
-      billing.first_payment(service, month.first)
-    }
+// The other months, as they'd be billed if this one weren't paid for. A renewal on February 28 may
+// stand for the 31st, but a restart on that day ends on March 27, so its renewals come sooner.
+fn without(situation: Situation, months: [Payment], dropped: Payment) -> List<Payment> {
+  kept = months.filter(month => month != dropped)
+  next = kept.first_where(month => month.follows(dropped)) else return kept
+  restart = billing.first_payment(situation.service(next.service), next.first)
+  rebilled(situation, kept, was: next, now: restart)
+}
 
-    renewal = month.renewal(service)
+// Replaces a payment, and moves its renewals to match. Each service's months are in order of date.
+fn rebilled(situation: Situation, months: [Payment], was: Payment, now: Payment) -> List<Payment> {
+  var moved = copy months, replaced = was, replacement = now
+  for edit month in moved {
+    if month != was and not month.follows(replaced) { continue }
+    replaced = replace(edit month, replacement)
+    replacement = month.renewal(situation.service(month.service))
   }
 
-  kept
+  moved
 }
 
 // Tries the usual draft, in which other services may move up into the time and money that are
@@ -113,7 +115,7 @@ fn replan(
     payments: payments.filter(payment => settled.has(payment.service)),
   })
 
-  if is_fair(plan, usual, sharing, situation.today) { return usual }
+  if is_fair(situation, plan, usual, sharing) { return usual }
 
   tasks = plan.tracks.map(track => tasks_of(situation, track, payments, sharing))
   packed = redraft(situation, rushes, Given {
@@ -122,7 +124,7 @@ fn replan(
     bookings: try packing.fit(tasks, situation.today, situation.weekly_minutes),
   })
 
-  if is_fair(plan, packed, sharing, situation.today) { packed } else { none }
+  if is_fair(situation, plan, packed, sharing) { packed } else { none }
 }
 
 // The services with a month that's free, or in which a season is still coming out.
@@ -147,7 +149,7 @@ fn redraft(situation: Situation, rushes: [Rush], take given: Given) -> Plan {
   loop {
     plan = draft.make(situation, rushes, given)
     unused = given.payments.first_where(month => not is_used(plan, month)) else return plan
-    given.payments = without(situation, given.payments, unused, moves_renewals: true)
+    given.payments = without(situation, given.payments, unused)
   }
 }
 
@@ -202,12 +204,13 @@ fn windows_of(episode: Episode, months: [Payment], deadline: Date) -> List<Windo
 }
 
 // Whether the new plan saves the dropped month's whole price, and gives up nothing for it.
-fn is_fair(before: Plan, after: Plan, sharing: Sharing, today: Date) -> Bool {
+fn is_fair(situation: Situation, before: Plan, after: Plan, sharing: Sharing) -> Bool {
   require after.tracks.size == before.tracks.size
   claim if result { is_no_worse(after, than: before) }
 
   (planned, replanned) = (before.ledger.planned, after.ledger.planned)
   if total(replanned) + sharing.dropped.price > total(planned) { return false }
+  if breaks.first_added(situation, replanned, earlier: planned) is not none { return false }
   if replanned.any(
     month => months_of(replanned, month.service) > months_of(planned, month.service)
   ) {
@@ -215,7 +218,7 @@ fn is_fair(before: Plan, after: Plan, sharing: Sharing, today: Date) -> Bool {
   }
 
   for wish, track in before.tracks {
-    if not is_fair_to(track, after.tracks[wish], sharing, today) { return false }
+    if not is_fair_to(track, after.tracks[wish], sharing, situation.today) { return false }
   }
 
   true

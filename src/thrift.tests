@@ -1,6 +1,7 @@
 // Judges whether a plan pays for a needless month, by trying every order of its episodes.
 import time { Date }
 import ./billing { Payment }
+import ./dates { days_after, months_after }
 import ./departures
 import ./plan { Plan, Track }
 import ./situation { Situation }
@@ -18,11 +19,22 @@ fn is_needless(situation: Situation, plan: Plan, month: Payment) -> Bool {
     else return false
   if month.price == 0 or time.days_between(month.last, next.first) > 31 { return false }
 
-  // It's no longer a renewal, so it's billed from its own first day.
-  others = plan.ledger.planned.filter(due => due != month and due != next)
-  next.last = next.first.plus_months(1)?.plus_days(-1) else panic("it's near 2027")
-  payments = plan.ledger.paid + others + [next]
+  // It's no longer a renewal, so it and its own renewals are billed from its first day.
+  var others = plan.ledger.planned.filter(due => due != month).sorted_by(due => due.first)
+  var renews_on = next.first, count = 0
+  for edit due in others {
+    if due.service != next.service or due.first != renews_on { continue }
+    renews_on = due.renewal_date()
+    last = days_after(months_after(next.first, count + 1), -1)
+    due = Payment { ..due, first: months_after(next.first, count), last }
+    count += 1
+  }
 
+  next.last = days_after(months_after(next.first, 1), -1)
+  known = short_breaks(situation, plan.ledger.planned)
+  if short_breaks(situation, others).any(found => not known.has(found)) { return false }
+
+  payments = plan.ledger.paid + others
   var shows = List<List<Slot>>()
   for track in plan.tracks {
     shows.push(List.filled_by(track.sittings.size, index => {

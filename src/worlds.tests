@@ -107,25 +107,25 @@ pub fn month_end_world(seed: u64) -> Situation {
 }
 
 test "no month is paid for that the service's next month makes needless" (seed: u64) {
-  situation = small_world(seed)
+  situation = each(small_world(seed), month_end_world(seed))
   expect thrift.needless_months(situation, planner.make_plan(situation)) == []
 }
 
 test "every planned payment is used, and costs the price of its day" (seed: u64) {
-  situation = each(world(seed), small_world(seed))
+  situation = each(world(seed), small_world(seed), month_end_world(seed))
   plan = planner.make_plan(situation)
   sittings = plan.tracks.flat_map(track => track.sittings)
   for due in plan.ledger.planned {
     expect due.first >= situation.today
     expect sittings.any(used => used.service == due.service and due.first <= used.day <= due.last)
     service = situation.service(due.service)
-    change = service.changes[0]
-    expect due.price == if due.first >= change.first { change.price } else { service.price }
+    change = service.changes.first_where(change => due.first >= change.first)
+    expect due.price == (change?.price else service.price)
   }
 }
 
 test "no span of days is overfilled by more than its last episode" (seed: u64) {
-  situation = each(world(seed), small_world(seed))
+  situation = each(world(seed), small_world(seed), month_end_world(seed))
   var episodes = List<(Date, Int)>()
   for track in planner.make_plan(situation).tracks {
     for i, sitting in track.sittings {
@@ -174,7 +174,7 @@ fn charges(situation: Situation, plan: Plan, service: Str) -> List<Date> {
 }
 
 test "a household that follows the advice is charged just as planned" (seed: u64) {
-  situation = each(world(seed), small_world(seed))
+  situation = each(world(seed), small_world(seed), month_end_world(seed))
   plan = planner.make_plan(situation)
   for service in services {
     planned = plan.ledger.planned.filter(due => due.service == service).map(due => due.first)
@@ -199,7 +199,7 @@ test "the first favorite is finished whenever there's time and money for it" (
 }
 
 test "every wish that the plan leaves unfinished is explained" (seed: u64) {
-  situation = each(world(seed), small_world(seed))
+  situation = each(world(seed), small_world(seed), month_end_world(seed))
   plan = planner.make_plan(situation)
   page = report.lines(situation, plan, 12)
   for track in plan.tracks {
