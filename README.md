@@ -110,6 +110,9 @@ Proved, for every plan:
 - Sharing months leaves every show with at least as many episodes planned, and never raises the
   plan's total. This is checked on every call: a shared plan that fails the check isn't used.
 
+Proved about your hours: of the days that were found to count, just the latest 56 are used, or all of
+them if there are fewer. Finding those days, and taking their average, are only tested.
+
 Only tested:
 - That no needless month is left, and that sharing adds no payment, warning or break of less than a
   week. Small households are compared with a search of every order of their episodes. The planner's

@@ -40,16 +40,56 @@ fn week_to(last: Date) -> Period { Period { first: days_after(last, -6), last } 
 
 // As many days as are remembered, going back through those of `known` that are in any period.
 fn latest_days(periods: [Period], known: Period) -> List<Date> {
+  // A day that doesn't count is never taken, and no day is taken twice.
+  claim every day in result { is_in(periods, known, day) }
+  claim every i in 1..result.size { result[i] < result[i - 1] }
+
+  // A day that counts is only left out once there are 56 later ones.
+  claim result.size <= 56
+  claim every day: Date {
+    if is_in(periods, known, day) and not result.has(day) {
+      result.size == 56 and every later in result { day < later }
+    }
+  }
+
   var days = List<Date>(), day = known.last
-  for period in reverse periods.sorted_by(period => period.last) {
+  by_end = periods.sorted_by(period => period.last)
+  for at, period in reverse by_end {
+    invariant day <= known.last and days.size <= 56
+    invariant every taken in days { day < taken and is_in(periods, known, taken) }
+    invariant every i in 1..days.size { days[i] < days[i - 1] }
+    invariant every other: Date {
+      if other > day and is_in(periods, known, other) {
+        days.has(other) or (days.size == 56 and every later in days { other < later })
+      }
+    }
+
+    invariant days.size == 56 or every done in by_end[at..] { day < max(done.first, known.first) }
+
     day = min(day, period.last)
     while day >= max(period.first, known.first) and days.size < longest_memory_days {
+      invariant day <= known.last and day <= period.last and days.size <= 56
+      invariant every taken in days { day < taken and is_in(periods, known, taken) }
+      invariant every i in 1..days.size { days[i] < days[i - 1] }
+      invariant every other: Date {
+        if other > day and is_in(periods, known, other) {
+          days.has(other) or (days.size == 56 and every later in days { other < later })
+        }
+      }
+
+      invariant days.size == 56
+        or every done in by_end[at + 1..] { day < max(done.first, known.first) }
+
       days.push(day)
       day = days_after(day, -1)
     }
   }
 
   days
+}
+
+spec fn is_in(periods: [Period], known: Period, day: Date) -> Bool {
+  known.first <= day <= known.last and any period in periods { period.first <= day <= period.last }
 }
 
 fn counts(noted_on: Date, guess: Guess, today: Date) -> Bool {
