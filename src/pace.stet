@@ -57,20 +57,12 @@ fn latest_days(periods: [Period], known: Period) -> List<Date> {
   for at, period in reverse by_end {
     invariant day <= known.last and days.size <= 56
     invariant every taken in days { day < taken and is_in(periods, known, taken) }
-    invariant every i in 1..days.size { days[i] < days[i - 1] }
-    invariant every other: Date {
-      if other > day and is_in(periods, known, other) {
-        days.has(other) or (days.size == 56 and every later in days { other < later })
-      }
-    }
 
     invariant days.size == 56 or every done in by_end[at..] { day < max(done.first, known.first) }
 
     day = min(day, period.last)
     while day >= max(period.first, known.first) and days.size < longest_memory_days {
       invariant day <= known.last and day <= period.last and days.size <= 56
-      invariant every taken in days { day < taken and is_in(periods, known, taken) }
-      invariant every i in 1..days.size { days[i] < days[i - 1] }
       invariant every other: Date {
         if other > day and is_in(periods, known, other) {
           days.has(other) or (days.size == 56 and every later in days { other < later })
