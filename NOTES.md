@@ -1,7 +1,7 @@
 # Notes
 
 ## Open questions about the spec
-- **Should "no break under a week" outrank a rush?** A show that's leaving has its month fixed first, and an earlier month of the same service can then end a few days before it. We keep that break, as we always have, since closing it would move the month that saves the show. About 1 in 800 generated plans has one.
+- **Should "no break under a week" outrank saving a show that's leaving?** That show's month is fixed first, and an earlier month of the same service can then end a few days before it. We keep that break, since closing it would move the month that saves the show. It's rare, and has nothing to do with sharing.
 
 ## Rules that must always hold
 1. We're never told to watch an episode before the ones that lead up to it, or one that we've seen.
@@ -33,7 +33,7 @@
 - What's paid for is used up first, starting with what ends soonest. Only then is a service started, for the most important wish that's ready.
 - A season that's still coming out is saved up for one month, unless the service is free or would be fully used anyway.
 - A show that leaves during the plan goes ahead of others if that saves it, but never at the cost of a more important one. A show that can't be finished is still planned as far as it goes.
-- A service isn't canceled for a break of less than a week, if the budget has room for its renewal. Where sharing would leave such a break, by ending a month sooner or by freeing the money for a renewal, the payment after it moves up. If that would lose an episode or cost more, both months are kept.
+- A service isn't canceled for a break of less than a week, if the budget has room for its renewal (but see the open question). Where sharing would leave such a break, by ending a month sooner or by freeing the money for a renewal, the payment after it moves up. If that would lose an episode or cost more, both months are kept.
 - A needless month's episodes wait for the shared month, favorites too, and may push that month's own into later ones. They're watched in the usual order, except where that would lose one. Months are tried in order of date, and a shared month may be left out in its turn.
 - The shared month never starts sooner, even to catch an episode that leaves before it.
 - The search for an order that lets a month be shared has a limit. If it finds none by then, the month stays, despite rule 8.
