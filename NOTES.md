@@ -2,6 +2,7 @@
 
 ## Open questions about the spec
 - **Should "no break under a week" outrank saving a show that's leaving?** That show's month is fixed first, and an earlier month of the same service can then end a few days before it. We keep that break, since closing it would move the month that saves the show. It's rare, and has nothing to do with sharing.
+- **Should there be a way to take back a wrong `subscribed`?** A `canceled` for an earlier day used to erase it, but erased real restarts too, against rule 7. Now the note stands, so that month counts as paid. `subscribed --renews` can still correct its date or price.
 
 ## Rules that must always hold
 1. We're never told to watch an episode before the ones that lead up to it, or one that we've seen.
@@ -22,6 +23,9 @@
 - Canceling is due the day before a renewal.
 - A service charges monthly in advance, on the same day of the month, or on the last day of a shorter one. After it's canceled, it can be watched until its month is over.
 - A renewal between two lists counts at the higher of their prices. `subscribed --renews` replaces the current payment, which corrects its date or price.
+- `subscribed` and `canceled` take effect in order of date, whenever they're made, and within a day in the order made. So a late note never undoes one for a later day, and the reply says how things now stand. A charge that's already known keeps its price.
+- A file from before those notes were saved has only payments. Each start and cancellation in it is taken to be on the earliest day that fits them.
+- A budget, a list or a guess of hours replaces the previous one, whatever their dates. A `watched` for an episode that's already noted keeps the first note's date.
 - A service that drops off the list keeps its last known prices while it's still renewing.
 - A followed show's episodes that drop off the list are remembered as unavailable, unless their season is now listed with an earlier end. A show stops at an unavailable or unlisted episode, and `resume` skips past it.
 - A list with any mistake, or with no service, is refused whole. Names match whatever their case.

@@ -1,8 +1,6 @@
 // The commands that change what's remembered. Each returns a message that says what it did.
 import time { Date }
-import ./billing
-import ./dates
-import ./subscription { Subscription }
+import ./subscription { Action, Note, Subscription }
 import ./household { Household }
 import ./listing { Listing }
 import ./layout
@@ -80,23 +78,25 @@ fn if_unlisted(home: Household, title: Str) -> Text {
 pub fn subscribed(edit home: Household, name: Name, renews: Date?, today: Date) -> Text {
   service = home.listing.service(name)
     else fail Refusal { message: "the list has no service {name}" }
+  action: Action = if renews is some(renewal) { :renews(renewal) } else { :subscribed }
+  added = Note { day: today, action }
+  if added.is_impossible() {
+    fail Refusal { message: "the next renewal has to be after {today}, by a month at most" }
+  }
+
   index = home.find_subscription(name) else home.subscriptions.size
   if index == home.subscriptions.size {
-    home.subscriptions.push(Subscription { service: service.name, is_renewing: true, payments: [] })
+    home.subscriptions.push(Subscription {
+      service: service.name,
+      is_renewing: false,
+      payments: [],
+    })
   }
 
   edit subscription = home.subscriptions[index]
-  payment = if renews is some(renewal) {
-    if renewal <= today or dates.months_after(renewal, -1) > today {
-      fail Refusal { message: "the next renewal has to be after {today}, by a month at most" }
-    }
-
-    billing.payment_before(service, renewal)
-  } else {
-    subscription.payment_on(today) else billing.first_payment(service, today)
-  }
-
-  subscription.start(payment, today)
+  subscription.note(added, service)
+  if subscription.notes.any(note => note.day > today) { return noted_late(subscription, today) }
+  payment = subscription.payment_on(today) else panic("the latest note's day is paid for")
   next = payment.renewal_date()
   "{service.name} charged {payment.price} on {payment.first}, and renews on {next}."
 }
@@ -105,7 +105,24 @@ pub fn canceled(edit home: Household, name: Name, today: Date) -> Text {
   index = home.find_subscription(name)
     else fail Refusal { message: "you haven't subscribed to {name}" }
   edit subscription = home.subscriptions[index]
-  subscription.cancel(today)
+  service = copy home.listing.service(name) else subscription.as_last_charged()
+  subscription.note(Note { day: today, action: :canceled }, service)
+  if subscription.notes.any(note => note.day > today and note.action != :canceled) {
+    return noted_late(subscription, today)
+  }
+
   payment = subscription.payment_on(today) else return "{subscription.service} is canceled."
   "{subscription.service} is canceled, and is paid through {payment.last}."
+}
+
+// Says how things stand after the latest note, which outranks the one just made.
+fn noted_late(subscription: Subscription, today: Date) -> Text {
+  latest = subscription.notes.map(note => note.day).max() else today
+  standing = if subscription.is_renewing and subscription.payment_on(latest) is some(payment) {
+    "renews on {payment.renewal_date()}"
+  } else {
+    "is canceled"
+  }
+
+  "Noted for {today}. After your later note of {latest}, {subscription.service} {standing}."
 }

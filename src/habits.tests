@@ -129,7 +129,9 @@ type Lull = nothing_paid | nothing_wished | nothing_out | all_seen
 // Within a month of this, there's nothing to watch.
 fn History.begin(edit self, lull: Lull) {
   match lull {
-    :nothing_paid => for edit subscription in @home.subscriptions { subscription.cancel(@today) }
+    :nothing_paid => for subscription in copy @home.subscriptions {
+      _ = commands.canceled(edit @home, subscription.service, @today)
+    }
     :nothing_wished => for edit show in @home.shows { show.interest = :unplanned }
     :nothing_out => {
       shows = titles.map(title => "show {title}\nS1E1-4 50m from 9000-01-01\n").join("")

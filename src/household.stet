@@ -93,8 +93,14 @@ pub fn Household.contradiction(self) -> Text? {
       return "{name} renews, but isn't listed"
     }
 
-    if subscription.payments.any(paid => paid.service != name or dates.is_extreme(paid.last)) {
+    if subscription.payments.any(
+      paid => paid.service != name or dates.is_extreme(paid.first) or dates.is_extreme(paid.last)
+    ) {
       return "{name} has an impossible payment"
+    }
+
+    if subscription.notes.any(note => note.is_impossible()) {
+      return "{name} was noted on an impossible date"
     }
   }
 

@@ -46,3 +46,12 @@ test "episodes that drop off the list are remembered, unless their season got sh
   expect relisted("S1E3-4") == "S1E1:0 S1E2:0 S1E3:1 S1E4:1"
   expect relisted("S1E1-2") == "S1E1:1 S1E2:1"
 }
+
+test "a service that has left the list can still be canceled late" {
+  var home = subscriber()
+  home.catch_up(date("2027-02-10"))
+  _ = commands.canceled(edit home, "Flix", date("2027-02-10"))
+  home.supply("service Max, 1", "2027-02-11")
+  _ = commands.canceled(edit home, "flix", date("2027-01-20"))
+  expect home.charges() == ["Flix 10.00", "Flix 10.00"]
+}

@@ -159,6 +159,44 @@ test "a cancellation that's noted late undoes the renewal after it" with scenari
   })
 }
 
+test "a cancellation that's noted late leaves a later restart alone" with scenarios {
+  with_tool(() => {
+    _ = says("subscribed Max --date 2027-10-01")
+    _ = says("subscribed Max --date 2028-01-05")
+    expect says("canceled Max --date 2027-10-20")
+      == "Noted for 2027-10-20. After your later note of 2028-01-05, Max renews on 2028-02-05."
+    expect says("status --date 2027-11-01").contains("Max    8.00  not subscribed")
+    expect says("status").contains("Max    8.00  renews on 2028-02-05")
+  })
+}
+
+test "a start that's noted late leaves a later cancellation and restart alone" with scenarios {
+  with_tool(() => {
+    _ = says("subscribed Max --date 2027-11-01")
+    _ = says("canceled Max --date 2027-11-20")
+    expect says("subscribed Max --date 2027-10-01")
+      == "Noted for 2027-10-01. After your later note of 2027-11-20, Max is canceled."
+    _ = says("subscribed Max --date 2028-01-05")
+    _ = says("subscribed Max --date 2027-09-01")
+    expect says("status --date 2027-12-01").contains("Max    8.00  not subscribed")
+    expect says("status").contains("Max    8.00  renews on 2028-02-05")
+  })
+}
+
+test "a restart is kept in a file from before notes were saved" with scenarios {
+  saved = """
+    \{"listing":\{"services":[\{"name":"Max","price":"8.00"}]},
+    "subscriptions":[\{"service":"Max","is_renewing":true,"payments":[
+    \{"service":"Max","first":"2027-10-01","last":"2027-10-31","billing_day":1,"price":"8.00"},
+    \{"service":"Max","first":"2028-01-05","last":"2028-02-04","billing_day":5,"price":"8.00"}]}]}
+    """
+  with_tool(() => {
+    write_file(saved_file, saved)
+    _ = says(each("canceled Max --date 2027-10-20", "subscribed Max --date 2027-09-01"))
+    expect says("status").contains("Max  8.00  renews on 2028-02-05")
+  })
+}
+
 test "an unknown service or an impossible renewal is refused" with scenarios {
   with_tool(() => {
     expect refusal("subscribed Oak") == "the list has no service Oak"
@@ -271,6 +309,9 @@ test "a saved file whose parts disagree is reported as damaged" with scenarios {
     (`"offers":[{"service":"Flix"`, `"offers":[{"service":"F"`, "a service that isn't listed"),
     (`"Max","is_renewing"`, `"M","is_renewing"`, "M renews, but isn't listed"),
     ("2028-02-02", "9999-12-31", "Max has an impossible payment"),
+    (`"first":"2028-01-03"`, `"first":"0000-01-01"`, "Max has an impossible payment"),
+    (`"day":"2028-01-10"`, `"day":"0000-01-01"`, "Max was noted on an impossible date"),
+    ("2028-02-03", "0000-01-01", "Max was noted on an impossible date"),
     (`"noted_on":"2028-01-10"`, `"noted_on":"0000-01-01"`, "noted on an impossible date"),
   )
   with_tool(() => {

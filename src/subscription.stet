@@ -5,8 +5,23 @@ import ./dates { Period }
 import ./listing { Service }
 import ./names { Name }
 
-// The payments are in order of date.
-pub data Subscription { service: Name, is_renewing: Bool, payments: List<Payment> }
+// The notes are in the order they were made. The payments follow from them, and are in order of
+// date.
+pub data Subscription {
+  service: Name,
+  is_renewing: Bool,
+  payments: List<Payment>,
+  notes: List<Note> = [],
+}
+
+// What the household said it did on a day. `renews` is a subscription with its next renewal given.
+pub data Note { day: Date, action: Action }
+pub type Action = subscribed | renews(Date) | canceled
+
+pub fn Note.is_impossible(self) -> Bool {
+  if dates.is_extreme(@day) { return true }
+  @action is :renews(renewal) and not (@day < renewal and dates.months_after(renewal, -1) <= @day)
+}
 
 // Adds the renewals that the service has charged by itself, up to and including today's.
 pub fn Subscription.catch_up(edit self, service: Service, today: Date) {
@@ -40,17 +55,68 @@ pub fn Subscription.recent_payments(self, today: Date) -> List<Payment> {
   if this_month.is_empty() { copy made.last_items(1) } else { this_month }
 }
 
-// Makes this the payment that covers today, in place of any that was thought to.
-pub fn Subscription.start(edit self, payment: Payment, today: Date) {
-  @payments.retain(earlier => earlier.last < today)
-  @payments.push(payment)
-  @is_renewing = true
+// A note that's made late takes its place among the others, as if it had been made on its day.
+pub fn Subscription.note(edit self, added: Note, service: Service) {
+  if @notes.is_empty() { @notes = @implied_notes() }
+  @notes.push(added)
+
+  var replayed = Subscription { service: @service, is_renewing: false, payments: [], notes: [] }
+  for note in @notes.sorted_by(note => note.day) { replayed.act_on(note, service) }
+  if @payments.last() is some(latest) { replayed.catch_up(service, latest.first) }
+
+  // The list has only today's prices, so a known charge keeps its own unless this note corrects it.
+  prices = Map.of(@payments, paid => ((paid.first, paid.last), paid.price))
+  for edit payment in replayed.payments {
+    if added.action == :renews(payment.renewal_date()) { continue }
+    payment.price = prices.get((payment.first, payment.last)) else payment.price
+  }
+
+  (@is_renewing, @payments) = (replayed.is_renewing, replayed.payments)
 }
 
-// If a cancellation is noted late, the renewals that were assumed since then didn't happen.
-pub fn Subscription.cancel(edit self, day: Date) {
-  @payments.retain(payment => payment.first <= day)
-  @is_renewing = false
+// No note so far is for a later day than this one.
+fn Subscription.act_on(edit self, note: Note, service: Service) {
+  @catch_up(service, note.day)
+  @is_renewing = note.action != :canceled
+  match note.action {
+    :subscribed => if @payment_on(note.day) is none {
+      @payments.push(billing.first_payment(service, note.day))
+    }
+    :renews(renewal) => {
+      @payments.retain(earlier => earlier.last < note.day)
+      @payments.push(billing.payment_before(service, renewal))
+    }
+    :canceled => {}
+  }
+}
+
+// A file from before notes were kept has only the payments. These notes lead to the same ones, and
+// each is dated as early as it could have been made.
+fn Subscription.implied_notes(self) -> List<Note> {
+  var notes = List<Note>()
+  for index, payment in @payments {
+    previous = @payments.get(index - 1)
+    day = max(payment.first, previous?.renewal_date() else payment.first)
+    if not (previous is some(earlier) and is_renewal(payment, earlier)) {
+      is_plain = day == payment.first and day.day == payment.billing_day
+      action: Action = if is_plain { :subscribed } else { :renews(payment.renewal_date()) }
+      notes.push(Note { day, action })
+    }
+
+    is_renewed = @payments.get(index + 1).map(next => is_renewal(next, payment)) else @is_renewing
+    if not is_renewed { notes.push(Note { day, action: :canceled }) }
+  }
+
+  notes
+}
+
+fn is_renewal(payment: Payment, earlier: Payment) -> Bool {
+  payment.follows(earlier) and payment.billing_day == earlier.billing_day
+}
+
+// What's known of a service that the list no longer has.
+pub fn Subscription.as_last_charged(self) -> Service {
+  Service { name: @service, price: @payments.last()?.price else 0 }
 }
 
 // Takes a service's spelling and prices from a new list. A rise may have come at any time since the

@@ -1,0 +1,87 @@
+import random
+import ./dates { days_after, months_after }
+import ./helpers { date }
+import ./money { Amount }
+
+fn flix(price: Amount = 10.00) -> Service { Service { name: "Flix", price } }
+
+fn after(notes: [Note], service: Service = flix()) -> Subscription {
+  var subscription = Subscription { service: "Flix", is_renewing: false, payments: [] }
+  for note in notes { subscription.note(note, service) }
+  subscription.catch_up(service, date("2028-06-01"))
+  subscription
+}
+
+// Notes for different days, in order of date. Many are near the end of a month.
+fn random_notes(edit rng: random.Rng) -> List<Note> {
+  var notes = List<Note>(), day = date("2027-01-25")
+  for _ in 0..rng.below(8) {
+    day = days_after(day, [1, 2, 3, 10, 28, 30, 31, 59][rng.below(8)])
+    action: Action = match rng.below(5) {
+      0 => :renews(days_after(day, 1 + rng.below(28)))
+      1 | 2 => :subscribed
+      else => :canceled
+    }
+
+    notes.push(Note { day, action })
+  }
+
+  notes
+}
+
+// Plays the service's part a day at a time, and returns the days on which it charged.
+fn charged_on(notes: [Note]) -> List<Date> {
+  var charges = List<Date>(), is_on = false, due: Date? = none, billing_day: time.Day = 1
+  for day in date("2027-01-01").through(date("2028-06-01")) {
+    action = notes.first_where(note => note.day == day)?.action
+    if due == day and not is_on { due = none }
+    if due is none and action == :subscribed { (due, billing_day) = (day, day.day) }
+    if due == day {
+      charges.push(day)
+      due = months_after(day, 1).with_day(billing_day)
+    }
+
+    if action is some(:renews(renewal)) {
+      if due is not none { _ = charges.pop() }
+      charges.push(months_after(renewal, -1))
+      (due, billing_day) = (renewal, renewal.day)
+    }
+
+    if action is some(noted) { is_on = noted != :canceled }
+  }
+
+  charges
+}
+
+test "notes lead to the same charges in whatever order they're made" (seed: u64) {
+  var rng = random.new(seed), notes = random_notes(edit rng)
+  is_renewing = notes.last() is some(latest) and latest.action != :canceled
+  rng.shuffle(edit notes)
+  expect after(notes).payments.map(paid => paid.first) == charged_on(notes)
+  expect after(notes).is_renewing == is_renewing
+}
+
+test "payments that were saved without their notes outlast any later note" (seed: u64) {
+  var rng = random.new(seed), notes = random_notes(edit rng)
+  last = Note { day: date("2028-06-01"), action: each(Action.subscribed, Action.canceled) }
+  var older = Subscription { ..after(notes), notes: [] }
+  older.note(last, flix())
+  expect older.payments == after(notes + [last]).payments
+}
+
+fn on(day: Str, action: Action) -> Note { Note { day: date(day), action } }
+
+test "of two notes for one day, the second stands" {
+  (start, stop) = (on("2028-05-05", :subscribed), on("2028-05-05", :canceled))
+  expect not after([start, stop]).is_renewing
+  expect after([start, stop, start]).is_renewing
+  expect after([start, stop, start]).payments.size == 1
+}
+
+test "a late note changes no known price, except the one that it corrects" {
+  var subscription = after([on("2028-04-01", :subscribed)])
+  subscription.note(on("2028-03-01", :subscribed), flix(8.00))
+  expect subscription.payments.map(paid => "{paid.price}") == ["8.00", "10.00", "10.00", "10.00"]
+  subscription.note(on("2028-05-09", :renews(date("2028-06-01"))), flix(7.00))
+  expect subscription.payments.map(paid => "{paid.price}") == ["8.00", "10.00", "7.00", "10.00"]
+}
