@@ -25,6 +25,19 @@ pub fn Note.is_impossible(self) -> Bool {
 
 // Adds the renewals that the service has charged by itself, up to and including today's.
 pub fn Subscription.catch_up(edit self, service: Service, today: Date) {
+  claim (old @payments).is_prefix_of(@payments)
+  claim if @is_renewing and @payments.last() is some(latest) { today <= latest.last }
+
+  // Nothing is charged after a cancellation or ahead of time, and no month is skipped.
+  claim every i in (old @payments).size..@payments.size {
+    @is_renewing
+      and i > 0
+      and @payments[i - 1].last < today
+      and time.days_between(@payments[i - 1].last, @payments[i].first) == 1
+      and @payments[i].service == service.name
+      and @payments[i].price == service.price_on(@payments[i].first)
+  }
+
   while @is_renewing and @payments.last() is some(latest) and latest.last < today {
     @payments.push(latest.renewal(service))
   }
@@ -57,11 +70,14 @@ pub fn Subscription.recent_payments(self, today: Date) -> List<Payment> {
 
 // A note that's made late takes its place among the others, as if it had been made on its day.
 pub fn Subscription.note(edit self, added: Note, service: Service) {
+  // No note is lost, and none is overruled by one for an earlier day.
+  claim (old @notes).is_prefix_of(@notes) and @notes.last() == added
+  claim @stands_by(@notes)
+
   if @notes.is_empty() { @notes = @implied_notes() }
   @notes.push(added)
 
-  var replayed = Subscription { service: @service, is_renewing: false, payments: [], notes: [] }
-  for note in @notes.sorted_by(note => note.day) { replayed.act_on(note, service) }
+  var replayed = replay(@notes, service)
   if @payments.last() is some(latest) { replayed.catch_up(service, latest.first) }
 
   // The list has only today's prices, so a known charge keeps its own unless this note corrects it.
@@ -74,8 +90,53 @@ pub fn Subscription.note(edit self, added: Note, service: Service) {
   (@is_renewing, @payments) = (replayed.is_renewing, replayed.payments)
 }
 
+// It renews or not as a note for the latest day says. And each day that it was started on is paid
+// for, unless a `--renews` has corrected the payments since.
+pub spec fn Subscription.stands_by(self, notes: [Note]) -> Bool {
+  (notes.size == 0 or any latest in notes {
+    @is_renewing == (latest.action != :canceled)
+      and every other in notes { other.day <= latest.day }
+  })
+    and every start in notes {
+      if start.action == :subscribed and not is_corrected_since(notes, start.day) {
+        @is_paid_on(start.day)
+      }
+    }
+}
+
+spec fn is_corrected_since(notes: [Note], day: Date) -> Bool {
+  any note in notes { note.action is :renews(_) and day <= note.day }
+}
+
+pub spec fn Subscription.is_paid_on(self, day: Date) -> Bool {
+  any payment in @payments { payment.first <= day <= payment.last }
+}
+
+fn replay(notes: [Note], service: Service) -> Subscription {
+  claim result.stands_by(notes)
+
+  var replayed = Subscription { service: service.name, is_renewing: false, payments: [] }
+  in_order = notes.sorted_by(note => note.day)
+  for at, note in in_order {
+    invariant at == 0 or replayed.is_renewing == (in_order[at - 1].action != :canceled)
+    invariant every start in in_order[..at] {
+      if start.action == :subscribed and not is_corrected_since(notes, start.day) {
+        replayed.is_paid_on(start.day)
+      }
+    }
+
+    replayed.act_on(note, service)
+  }
+
+  replayed
+}
+
 // No note so far is for a later day than this one.
 fn Subscription.act_on(edit self, note: Note, service: Service) {
+  claim @is_renewing == (note.action != :canceled)
+  claim if note.action == :subscribed { @is_paid_on(note.day) }
+  claim note.action is :renews(_) or (old @payments).is_prefix_of(@payments)
+
   @catch_up(service, note.day)
   @is_renewing = note.action != :canceled
   match note.action {
