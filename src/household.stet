@@ -65,7 +65,21 @@ pub fn Household.find_subscription(self, service: Str) -> Size? {
   @subscriptions.find_where(subscription => names.is_same(subscription.service, service))
 }
 
+pub spec fn Household.is_caught_up(self, today: Date) -> Bool {
+  every subscription in @subscriptions { subscription.is_caught_up(today) }
+}
+
+spec fn Household.lists_all_that_renew(self) -> Bool {
+  every subscription in @subscriptions {
+    if subscription.is_renewing {
+      any service in @listing.services { service.name == subscription.service }
+    }
+  }
+}
+
 pub fn Household.catch_up(edit self, today: Date) {
+  claim if (old self).lists_all_that_renew() { @is_caught_up(today) }
+
   for edit subscription in @subscriptions {
     if @listing.service(subscription.service) is some(service) {
       subscription.catch_up(service, today)
@@ -80,6 +94,8 @@ pub fn Household.pace_on(self, today: Date) -> Pace {
 
 // No command makes parts disagree, but a file that was damaged or edited by hand can.
 pub fn Household.contradiction(self) -> Text? {
+  claim if result is none { @lists_all_that_renew() }
+
   services = Set.of(@listing.services.map(service => service.name))
   for show in @listing.shows {
     if show.episodes.any(episode => episode.offers.any(offer => not services.has(offer.service))) {

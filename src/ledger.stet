@@ -20,7 +20,7 @@ pub type Ledger {
     every j in 0..i { not @planned[i].overlaps(@planned[j]) }
   }
 
-spec fn cents_in(payments: [Payment], month: YearMonth) -> Int {
+pub spec fn cents_in(payments: [Payment], month: YearMonth) -> Int {
   payments.sum(payment => if payment.first.year_month() == month { payment.price.units } else { 0 })
 }
 

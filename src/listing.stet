@@ -36,6 +36,9 @@ pub fn Listing.show(self, title: Str) -> read Show? {
 
 // A show that isn't listed has no episodes yet.
 pub fn Listing.episodes_of(self, title: Str) -> [Episode] {
+  claim (result.size == 0 and not @shows.any(show => names.is_same(show.title, title)))
+    or any show in @shows { names.is_same(show.title, title) and result == show.episodes }
+
   show = @show(title) else return []
   show.episodes
 }

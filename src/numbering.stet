@@ -28,7 +28,16 @@ pub type Place = before(Code) | after(Code)
 
 pub const beginning = Place.before(Code { season: 1, episode: 1 })
 
+pub spec fn comes_before(a: Code, b: Code) -> Bool {
+  a.season < b.season or (a.season == b.season and a.episode < b.episode)
+}
+
 pub fn Place.has_seen(self, code: Code) -> Bool {
+  claim result == match self {
+    :before(next) => comes_before(code, next)
+    :after(last) => comes_before(code, last) or code == last
+  }
+
   match self {
     :before(next) => code < next
     :after(last) => code <= last

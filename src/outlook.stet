@@ -1,15 +1,22 @@
 // The `plan` command, from what's remembered to the printed page.
 import time { Date }
+import ./billing { Payment }
 import ./household { Household }
 import ./layout
+import ./ledger
+import ./listing { Listing }
+import ./names { Name }
 import ./plan { Wish }
 import ./planner
 import ./progress { Progress }
 import ./refusal { Refusal }
 import ./report
 import ./situation { Situation }
+import ./subscription { Subscription }
 
 pub fn lines(home: Household, today: Date, months: Int) -> List<Text> {
+  proved require home.is_caught_up(today)
+
   listed_on = home.listed_on
     else fail Refusal { message: "supply a list first: rotate update FILE" }
   situation = situation_of(home, today)
@@ -21,38 +28,105 @@ pub fn lines(home: Household, today: Date, months: Int) -> List<Text> {
 }
 
 pub fn situation_of(home: Household, today: Date) -> Situation {
+  proved require home.is_caught_up(today)
   claim fails == (home.budget is none)
-  claim if succeeds { home.budget == result.budget }
-
-  // No favorite is left out of the plan.
   claim if succeeds {
-    every show in home.shows {
-      if show.interest == :favorite {
-        any wish in result.wishes {
-          wish.title == show.title and wish.is_favorite and wish.place == show.place
-        }
-      }
+    result.today == today
+      and home.budget == result.budget
+      and result.services == home.listing.services
+      and result.weekly_minutes == home.pace_on(today).weekly_minutes
+  }
+
+  claim if succeeds { are_wishes_of(result.wishes, home) }
+  claim if succeeds { are_charges_of(result.paid, home.subscriptions, today) }
+  claim if succeeds {
+    every name: Name {
+      result.renewing.has(name)
+        == any each in home.subscriptions { each.is_renewing and each.service == name }
     }
   }
 
   budget = home.budget else fail Refusal { message: "set a budget first: rotate budget AMOUNT" }
-  wanted = home.shows_by_importance().filter(show => show.interest != :unplanned)
   Situation {
     today,
     budget,
     weekly_minutes: home.pace_on(today).weekly_minutes,
     services: home.listing.services,
-    paid: home.subscriptions.flat_map(subscription => subscription.recent_payments(today)),
+    paid: charges_of(home.subscriptions, today),
     renewing: home.subscriptions.filter(each => each.is_renewing).map(each => each.service),
-    wishes: wanted.map(show => Frozen.of(wish_for(home, show))),
+    wishes: wishes_of(home),
   }
 }
 
-fn wish_for(home: Household, show: Progress) -> Wish {
+// There's one for each wish or favorite, and no other.
+spec fn are_wishes_of(wishes: [Frozen<Wish>], home: Household) -> Bool {
+  wishes.size == home.shows.count(show => show.interest != :unplanned)
+    and (every show in home.shows {
+      if show.interest != :unplanned {
+        any wish in wishes { stands_for(wish, show, home.listing) }
+      }
+    })
+    and every wish in wishes {
+      any show in home.shows {
+        show.interest != :unplanned and stands_for(wish, show, home.listing)
+      }
+    }
+}
+
+// The wish has the show's own place, and just the list's episodes that come after it, as listed.
+spec fn stands_for(wish: Wish, show: Progress, listing: Listing) -> Bool {
+  wish.title == show.title
+    and wish.is_favorite == (show.interest == :favorite)
+    and wish.place == show.place
+    and wish.episodes
+      == listing.episodes_of(show.title).filter(episode => not show.place.has_seen(episode.code))
+}
+
+fn wishes_of(home: Household) -> List<Frozen<Wish>> {
+  claim are_wishes_of(result, home)
+
+  ranked = home.shows_by_importance()
+  prove ranked.count(show => show.interest != :unplanned)
+    == home.shows.count(show => show.interest != :unplanned)
+  wanted = ranked.filter(show => show.interest != :unplanned)
+  wanted.map(show => Frozen.of(wish_for(show, home.listing)))
+}
+
+fn wish_for(show: Progress, listing: Listing) -> Wish {
+  claim stands_for(result, show, listing)
+
   Wish {
     title: show.title,
     is_favorite: show.interest == :favorite,
     place: show.place,
-    episodes: show.unseen(home.listing.episodes_of(show.title)),
+    episodes: show.unseen(listing.episodes_of(show.title)),
   }
+}
+
+// They include all of this month's charges so far, each counted once, and none that wasn't made.
+spec fn are_charges_of(paid: [Payment], subscriptions: [Subscription], today: Date) -> Bool {
+  ledger.cents_in(paid, today.year_month())
+      == subscriptions.sum(each => each.cents_this_month(today))
+    and (every each in subscriptions {
+      every payment in each.payments {
+        if subscription.is_this_months(payment, today) { paid.has(payment) }
+      }
+    })
+    and every payment in paid {
+      payment.first <= today and any each in subscriptions { each.payments.has(payment) }
+    }
+}
+
+fn charges_of(subscriptions: [Subscription], today: Date) -> List<Payment> {
+  claim are_charges_of(result, subscriptions, today)
+
+  var paid = List<Payment>()
+  for at, each in subscriptions {
+    invariant ledger.cents_in(paid, today.year_month())
+      == subscriptions[..at].sum(done => done.cents_this_month(today))
+
+    paid += each.recent_payments(today)
+  }
+
+  paid
 }

@@ -9,6 +9,8 @@ import ./refusal { Refusal }
 pub data Store { folder: Path, today: Date }
 
 pub fn Store.load(self) -> Household {
+  claim if succeeds { result.is_caught_up(@today) }
+
   saved = io.read(@file()) catch io.Error { reason: :missing, .. } { return Household {} }
   @decode(saved)
 }

@@ -2,6 +2,7 @@
 import time { Date }
 import ./billing { Payment }
 import ./dates { Period }
+import ./ledger
 import ./listing { Service }
 import ./names { Name }
 
@@ -23,10 +24,15 @@ pub fn Note.is_impossible(self) -> Bool {
   @action is :renews(renewal) and not (@day < renewal and dates.months_after(renewal, -1) <= @day)
 }
 
+// No renewal has fallen due since the latest payment.
+pub spec fn Subscription.is_caught_up(self, today: Date) -> Bool {
+  if @is_renewing and @payments.last() is some(latest) { today <= latest.last } else { true }
+}
+
 // Adds the renewals that the service has charged by itself, up to and including today's.
 pub fn Subscription.catch_up(edit self, service: Service, today: Date) {
   claim (old @payments).is_prefix_of(@payments)
-  claim if @is_renewing and @payments.last() is some(latest) { today <= latest.last }
+  claim @is_caught_up(today)
 
   // Nothing is charged after a cancellation or ahead of time, and no month is skipped.
   claim every i in (old @payments).size..@payments.size {
@@ -61,8 +67,25 @@ pub fn Subscription.paid_periods(self) -> List<Period> {
   periods
 }
 
+pub spec fn is_this_months(payment: Payment, today: Date) -> Bool {
+  payment.first.year == today.year
+    and payment.first.month == today.month
+    and payment.first.day <= today.day
+}
+
+pub spec fn Subscription.cents_this_month(self, today: Date) -> Int {
+  @payments.sum(payment => if is_this_months(payment, today) { payment.price.units } else { 0 })
+}
+
 // The payments that matter to a plan: this month's so far, or else the latest one.
 pub fn Subscription.recent_payments(self, today: Date) -> List<Payment> {
+  claim every payment in result { @payments.has(payment) and payment.first <= today }
+  claim every payment in @payments {
+    if is_this_months(payment, today) { result.has(payment) }
+  }
+
+  claim ledger.cents_in(result, today.year_month()) == @cents_this_month(today)
+
   made = @payments.filter(payment => payment.first <= today)
   this_month = made.filter(payment => payment.first.year_month() == today.year_month())
   if this_month.is_empty() { copy made.last_items(1) } else { this_month }
