@@ -6,7 +6,7 @@ import ./plan { Track }
 // A service's last day for an episode.
 pub data Departure { service: Name, day: Date }
 
-spec fn is_seen_by(track: Track, episode: Int, day: Date) -> Bool {
+pub spec fn is_seen_by(track: Track, episode: Int, day: Date) -> Bool {
   0 <= episode < track.sittings.size and track.sittings[episode].day <= day
 }
 

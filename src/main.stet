@@ -62,6 +62,8 @@ Options is cli.Cli {
 Renewal is cli.Cli { renews as "--renews DATE" }
 
 fn main() -> u8 {
+  claim before Console.print(text) { last run returned printed and text == printed }
+
   options = cli.read<Options>("rotate") catch e { return cli.report(e) }
   output = run(options) catch e {
     return match e {
@@ -75,6 +77,13 @@ fn main() -> u8 {
 }
 
 fn run(options: Options) -> Text {
+  // `plan` gives the whole page, for the household that was loaded and the day that was chosen.
+  claim if succeeds and options.command is :plan(span) {
+    last choose_today returned day
+      and last storage.Store.load returned home
+      and result == outlook.lines(home, day, span.months).join("\n")
+  }
+
   folder = options.data?.path()
     else settings.path("XDG_DATA_HOME/rotate")
     else settings.path("HOME/.local/share/rotate")

@@ -6,7 +6,7 @@ import ./layout
 import ./ledger
 import ./listing { Listing }
 import ./names { Name }
-import ./plan { Wish }
+import ./plan { Plan, Wish }
 import ./planner
 import ./progress { Progress }
 import ./refusal { Refusal }
@@ -16,6 +16,22 @@ import ./subscription { Subscription }
 
 pub fn lines(home: Household, today: Date, months: Int) -> List<Text> {
   proved require home.is_caught_up(today)
+  claim fails == (home.listed_on is none or home.budget is none)
+
+  // Every favorite that leaves too soon is pointed out.
+  claim if succeeds {
+    warns_of_favorites(result, home, planner.make_plan(situation_of(home, today)), today)
+  }
+
+  // Below its two lines of heading, the page is the report of this household's own plan.
+  claim if succeeds {
+    result.size >= 2
+      and result[2..] == report.lines(
+        situation_of(home, today),
+        planner.make_plan(situation_of(home, today)),
+        months,
+      )
+  }
 
   listed_on = home.listed_on
     else fail Refusal { message: "supply a list first: rotate update FILE" }
@@ -24,7 +40,28 @@ pub fn lines(home: Household, today: Date, months: Int) -> List<Text> {
     "Plan for {layout.with_weekday(today)}, from the list of {listed_on}",
     "Viewing: {home.pace_on(today)}",
   ]
-  top + report.lines(situation, planner.make_plan(situation), months)
+  plan = planner.make_plan(situation)
+  page = top + report.lines(situation, plan, months)
+  prove every track in plan.tracks {
+    if track.wish.is_favorite { report.warns_about(track, page, today) }
+  }
+
+  prove every index, wish in situation.wishes {
+    plan.tracks[index].wish == wish
+      and if wish.is_favorite { report.warns_about(plan.tracks[index], page, today) }
+  }
+
+  page
+}
+
+spec fn warns_of_favorites(page: [Text], home: Household, plan: Plan, today: Date) -> Bool {
+  every show in home.shows {
+    if show.interest == :favorite {
+      any track in plan.tracks {
+        stands_for(track.wish, show, home.listing) and report.warns_about(track, page, today)
+      }
+    }
+  }
 }
 
 pub fn situation_of(home: Household, today: Date) -> Situation {

@@ -15,27 +15,57 @@ import ./waiting
 pub fn lines(situation: Situation, plan: Plan, months: Int) -> List<Text> {
   // Every favorite that leaves too soon is pointed out.
   claim every track in plan.tracks {
-    if track.wish.is_favorite {
-      every departure in departures.too_soon(track, situation.today) {
-        result.has(warning(track, departure, situation.last_day()))
-      }
-    }
+    if track.wish.is_favorite { warns_about(track, result, situation.today) }
   }
 
   warnings(plan.tracks, situation.today, situation.last_day())
     + schedule(situation, plan, situation.end_of_month(months))
 }
 
+// If an episode leaves a service before the plan reaches it, a warning names the show, the service,
+// and that day or an earlier one.
+pub spec fn warns_about(track: Track, page: [Text], today: Date) -> Bool {
+  every index, episode in track.wish.episodes {
+    every offer in episode.offers {
+      if offer.last is some(day) and today <= day and not departures.is_seen_by(track, index, day) {
+        any named: Date {
+          today <= named <= day and has_warning(page, track, offer.service, named)
+        }
+      }
+    }
+  }
+}
+
+spec fn has_warning(page: [Text], track: Track, service: Str, day: Date) -> Bool {
+  any line in page { is_warning(line, track.wish.title, service, day) }
+}
+
+spec fn is_warning(line: Str, title: Str, service: Str, day: Date) -> Bool {
+  line.starts_with("\nWARNING: {title} leaves {service} after {day}")
+}
+
 fn warnings(tracks: [Track], today: Date, plan_ends: Date) -> List<Text> {
+  claim every track in tracks {
+    if track.wish.is_favorite { warns_about(track, result, today) }
+  }
+
   tracks
     .filter(track => track.wish.is_favorite)
-    .flat_map(
-      track => departures.too_soon(track, today)
-        .map(departure => warning(track, departure, plan_ends))
-    )
+    .flat_map(track => warnings_for(track, today, plan_ends))
+}
+
+fn warnings_for(track: Track, today: Date, plan_ends: Date) -> List<Text> {
+  claim warns_about(track, result, today)
+
+  found = departures.too_soon(track, today)
+  page = found.map(departure => warning(track, departure, plan_ends))
+  prove every departure in found { has_warning(page, track, departure.service, departure.day) }
+  page
 }
 
 fn warning(track: Track, departure: Departure, plan_ends: Date) -> Text {
+  claim is_warning(result, track.wish.title, departure.service, departure.day)
+
   left = track.wish.episodes.size
   in_time = track.sittings.count(sitting => sitting.day <= departure.day)
   ending = if track.sittings.get(left - 1) is some(last) {
