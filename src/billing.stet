@@ -27,7 +27,13 @@ pub fn Payment.renewal(self, service: Service) -> Payment {
   payment(service, @renewal_date(), @billing_day)
 }
 
+pub spec fn Payment.is_right_after(self, earlier: Payment) -> Bool {
+  @service == earlier.service and time.days_between(earlier.last, @first) == 1
+}
+
 pub fn Payment.follows(self, earlier: Payment) -> Bool {
+  claim result == @is_right_after(earlier)
+
   @service == earlier.service and @first == earlier.renewal_date()
 }
 

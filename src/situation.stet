@@ -33,6 +33,12 @@ pub fn Situation.service(self, name: Str) -> read Service {
 
 // Whether the service will charge again when this payment runs out, unless it's canceled.
 pub fn Situation.renews_after(self, payment: Payment) -> Bool {
+  // One that's only planned would renew, like any subscription that's just been started or kept.
+  claim if not @paid.has(payment) { result }
+  claim if @paid.has(payment) {
+    result == (@today <= payment.last and any name in @renewing { name == payment.service })
+  }
+
   is_planned = not @paid.has(payment)
   is_planned or (payment.last >= @today and @renewing.has(payment.service))
 }
