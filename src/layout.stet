@@ -4,9 +4,23 @@ import unicode
 
 // A section with no lines is left out.
 pub fn section(heading: Str, lines: [Text]) -> List<Text> {
+  claim lines.size == 0 or is_section_at(result, 1, heading, lines)
+
   if lines.is_empty() { return [] }
   top: List<Text> = ["", heading]
   top + lines.map(line => indented(line))
+}
+
+// The heading is on the page, with these lines right below it.
+pub spec fn has_section(page: [Text], heading: Str, lines: [Text]) -> Bool {
+  lines.size == 0 or any at in 0..page.size { is_section_at(page, at, heading, lines) }
+}
+
+pub spec fn is_section_at(page: [Text], at: Int, heading: Str, lines: [Text]) -> Bool {
+  0 <= at
+    and at + lines.size < page.size
+    and page[at] == heading
+    and every i, line in lines { page[at + 1 + i] == "  {line}" }
 }
 
 pub fn indented(line: Str) -> Text { "  {line}" }

@@ -1,12 +1,13 @@
 // Prints a plan: what's urgent first, and then the coming months.
 import time { Date, YearMonth }
 import ./advice { Decision }
+import ./agenda { Entry }
 import ./billing { Payment }
 import ./dates { days_after }
 import ./departures { Departure }
-import ./layout { columns, duration, section }
+import ./layout { columns, duration, has_section, section }
 import ./ledger { Ledger, total_in }
-import ./numbering { Code }
+import ./money { Money }
 import ./plan { Plan, Track }
 import ./situation { Situation }
 import ./waiting
@@ -18,8 +19,34 @@ pub fn lines(situation: Situation, plan: Plan, months: Int) -> List<Text> {
     if track.wish.is_favorite { warns_about(track, result, situation.today) }
   }
 
-  warnings(plan.tracks, situation.today, situation.last_day())
-    + schedule(situation, plan, situation.end_of_month(months))
+  // The episodes, the advice and the totals that are printed are the plan's own.
+  claim has_section(result, "Watch next", watch_next(agenda.of(plan)))
+  claim has_section(
+    result,
+    "Subscriptions",
+    columns(advice_rows(situation, plan.ledger, agenda.of(plan), situation.end_of_month(months))),
+  )
+
+  claim every month in situation.months_ahead(months) {
+    result.has(month_heading(plan.ledger, month))
+  }
+
+  entries = agenda.of(plan)
+  last_day = situation.end_of_month(months)
+  next = watch_next(entries)
+  advised = columns(advice_rows(situation, plan.ledger, entries, last_day))
+  var page = warnings(plan.tracks, situation.today, situation.last_day())
+  spec next_at = page.size + 1
+  page += section("Watch next", next)
+  spec advised_at = page.size + 1
+  page += section("Subscriptions", advised)
+  page += section("Has to wait", waiting.lines(situation, plan))
+  page += month_sections(plan.ledger, entries, situation.months_ahead(months))
+
+  // These say where the sections are, which saves the prover a long search.
+  prove next.size == 0 or layout.is_section_at(page, next_at, "Watch next", next)
+  prove advised.size == 0 or layout.is_section_at(page, advised_at, "Subscriptions", advised)
+  page
 }
 
 // If an episode leaves a service before the plan reaches it, a warning names the show, the service,
@@ -83,56 +110,74 @@ fn warning(track: Track, departure: Departure, plan_ends: Date) -> Text {
   "{heading}, before you finish it.\n  By then {covered}."
 }
 
-// One planned episode.
-type Entry { day: Date, title: Text, code: Code, minutes: Int, service: Text }
+fn watch_next(entries: [Entry]) -> List<Text> {
+  claim entries.size == 0 or result == columns(week_rows(entries))
 
-fn entries_of(plan: Plan) -> List<Entry> {
-  var entries = List<Entry>()
-  for track in plan.tracks {
-    for index, sitting in track.sittings {
-      episode = track.wish.episodes[index]
-      entries.push(Entry {
-        day: sitting.day,
-        title: track.wish.title,
-        code: episode.code,
-        minutes: episode.minutes,
-        service: sitting.service,
-      })
-    }
-  }
-
-  // The sort is stable, which keeps a day's episodes in order.
-  entries.sorted_by(entry => entry.day)
-}
-
-fn schedule(situation: Situation, plan: Plan, last_day: Date) -> List<Text> {
-  entries = entries_of(plan)
-  decisions = advice.decisions(situation, plan.ledger).filter(decision => decision.day <= last_day)
-  months = situation.today.year_month().through(last_day.year_month())
-  section("Watch next", watch_next(entries))
-    + section(
-      "Subscriptions",
-      columns(decisions.map(decision => decision_row(situation, decision, entries))),
-    )
-    + section("Has to wait", waiting.lines(situation, plan))
-    + months.flat_map(
-      month => section(month_heading(plan.ledger, month), month_lines(entries, month))
-    )
+  if entries.is_empty() { ["Nothing is planned."] } else { columns(week_rows(entries)) }
 }
 
 // A week of episodes, starting with the first that's planned.
-fn watch_next(entries: [Entry]) -> List<Text> {
-  first = entries.first() else return ["Nothing is planned."]
-  week = entries.filter(entry => entry.day < days_after(first.day, 7))
-  columns(week.map(entry => [
+fn week_rows(entries: [Entry]) -> List<List<Text>> {
+  require entries.size > 0
+  claim are_episode_rows(
+    result,
+    entries.filter(entry => time.days_between(entries[0].day, entry.day) < 7),
+  )
+
+  week = entries.filter(entry => time.days_between(entries[0].day, entry.day) < 7)
+  week.map(entry => [
     layout.with_weekday(entry.day),
     "{entry.title} {entry.code}",
     duration(entry.minutes),
     entry.service,
-  ]))
+  ])
+}
+
+spec fn are_episode_rows(rows: [List<Text>], entries: [Entry]) -> Bool {
+  rows.size == entries.size and every i, entry in entries {
+    rows[i].size == 4
+      and rows[i][0].ends_with(" {entry.day}")
+      and rows[i][1] == "{entry.title} {entry.code}"
+      and rows[i][3] == entry.service
+  }
+}
+
+fn advice_rows(
+  situation: Situation,
+  ledger: Ledger,
+  entries: [Entry],
+  last_day: Date,
+) -> List<List<Text>> {
+  claim are_advice_rows(
+    result,
+    advice.decisions(situation, ledger).filter(decision => decision.day <= last_day),
+  )
+
+  advice.decisions(situation, ledger)
+    .filter(decision => decision.day <= last_day)
+    .map(decision => decision_row(situation, decision, entries))
+}
+
+spec fn are_advice_rows(rows: [List<Text>], decisions: [Decision]) -> Bool {
+  rows.size == decisions.size and every i, decision in decisions { says(rows[i], decision) }
+}
+
+spec fn says(row: [Text], decision: Decision) -> Bool {
+  row.size == 4 and row[1] == decision.service and match decision.action {
+    :cancel => row[0] == "Cancel" and row[2] == "by {decision.day}"
+    :keep(due) => row[0] == "Keep" and says_to_pay(row, decision.day, due)
+    :start(due) => row[0] == "Start" and says_to_pay(row, decision.day, due)
+    :restart(due) => row[0] == "Restart" and says_to_pay(row, decision.day, due)
+  }
+}
+
+spec fn says_to_pay(row: [Text], day: Date, due: Payment) -> Bool {
+  row.size == 4 and row[2] == "on {day}" and row[3].starts_with("{due.price} for ")
 }
 
 fn decision_row(situation: Situation, decision: Decision, entries: [Entry]) -> List<Text> {
+  claim says(result, decision)
+
   (service, day) = (decision.service, decision.day)
   match decision.action {
     :keep(payment) => ["Keep", service, "on {day}", value_of(payment, entries)]
@@ -146,12 +191,54 @@ fn decision_row(situation: Situation, decision: Decision, entries: [Entry]) -> L
 }
 
 fn value_of(payment: Payment, entries: [Entry]) -> Text {
+  claim result.starts_with("{payment.price} for ")
+
   covered = entries.filter(entry => payment.covers(entry.service, entry.day))
   titles = Set.of(covered.map(entry => entry.title)).keys().join(", ")
   "{payment.price} for {total_length(covered)} of {titles}"
 }
 
+fn month_sections(ledger: Ledger, entries: [Entry], months: [YearMonth]) -> List<Text> {
+  claim every month in months { result.has(month_heading(ledger, month)) }
+
+  var page = List<Text>()
+  for at, month in months {
+    invariant every done in months[..at] { page.has(month_heading(ledger, done)) }
+
+    page += ["", month_heading(ledger, month)]
+    page += month_lines(entries, month).map(line => layout.indented(line))
+  }
+
+  page
+}
+
+spec fn states_totals(
+  line: Str,
+  month: YearMonth,
+  paid: Money,
+  planned: Money,
+  budget: Money,
+) -> Bool {
+  name = layout.month_name(month)
+  if paid > budget {
+    line
+      == "{name} {month.year}: {paid} paid already, which is over the budget, and {planned} planned"
+  } else if paid > 0 {
+    line == "{name} {month.year}: {paid} paid and {planned} planned, of {budget}"
+  } else {
+    line == "{name} {month.year}: {planned} planned, of {budget}"
+  }
+}
+
 fn month_heading(ledger: Ledger, month: YearMonth) -> Text {
+  claim states_totals(
+    result,
+    month,
+    paid: total_in(ledger.paid, month),
+    planned: total_in(ledger.planned, month),
+    budget: ledger.budget,
+  )
+
   (paid, planned) = (total_in(ledger.paid, month), total_in(ledger.planned, month))
   spending = if paid > ledger.budget {
     "{paid} paid already, which is over the budget, and {planned} planned"

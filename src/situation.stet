@@ -1,5 +1,5 @@
 // Everything that a plan is made from.
-import time { Date }
+import time { Date, YearMonth }
 import ./billing { Payment }
 import ./dates { months_after }
 import ./listing { Service }
@@ -23,6 +23,11 @@ pub data Situation {
 // The last day of the calendar month that's this many months from now.
 pub fn Situation.end_of_month(self, months: Int) -> Date {
   months_after(@today, months).year_month().last_day()
+}
+
+// This month and that many more.
+pub fn Situation.months_ahead(self, months: Int) -> List<YearMonth> {
+  @today.year_month().through(@end_of_month(months).year_month())
 }
 
 pub fn Situation.last_day(self) -> Date { @end_of_month(planned_months) }
