@@ -10,6 +10,42 @@ pub spec fn is_seen_by(track: Track, episode: Int, day: Date) -> Bool {
   0 <= episode < track.sittings.size and track.sittings[episode].day <= day
 }
 
+// An episode leaves that service on that day, before the plan reaches it.
+pub spec fn is_missed(track: Track, departure: Departure, today: Date) -> Bool {
+  today <= departure.day and any index, episode in track.wish.episodes {
+    not is_seen_by(track, index, departure.day) and any offer in episode.offers {
+      offer.service == departure.service and offer.last == departure.day
+    }
+  }
+}
+
+// Whatever `track` misses, `than` already missed something on that service, by that day.
+pub spec fn misses_nothing_new(track: Track, than: Track, today: Date) -> Bool {
+  every now: Departure {
+    if is_missed(track, now, today) { is_foreseen(now, than, today) }
+  }
+}
+
+pub spec fn is_foreseen(departure: Departure, track: Track, today: Date) -> Bool {
+  any known: Departure {
+    known.service == departure.service
+      and known.day <= departure.day
+      and is_missed(track, known, today)
+  }
+}
+
+pub fn is_no_news(track: Track, than: Track, today: Date) -> Bool {
+  claim if result { misses_nothing_new(track, than, today) }
+
+  warned = too_soon(than, today)
+  too_soon(track, today).all(departure => is_known(departure, warned))
+}
+
+// Whether there's already a warning about that service, for that day or an earlier one.
+pub fn is_known(departure: Departure, warned: [Departure]) -> Bool {
+  warned.any(known => known.service == departure.service and known.day <= departure.day)
+}
+
 // For each service, the first departure that comes before its episode is watched. This looks at
 // every episode that's left, however far past the end of the plan it leaves.
 pub fn too_soon(track: Track, today: Date) -> List<Departure> {
@@ -23,13 +59,7 @@ pub fn too_soon(track: Track, today: Date) -> List<Departure> {
   }
 
   // There are no false alarms.
-  claim every found in result {
-    today <= found.day and any index, episode in track.wish.episodes {
-      not is_seen_by(track, index, found.day) and any offer in episode.offers {
-        offer.service == found.service and offer.last == found.day
-      }
-    }
-  }
+  claim every found in result { is_missed(track, found, today) }
 
   var departures = List<Departure>()
   for index, episode in track.wish.episodes {

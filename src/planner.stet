@@ -8,8 +8,9 @@ import ./situation { Situation }
 pub fn make_plan(situation: Situation) -> Plan {
   claim situation.is_basis_of(result)
 
-  // Sharing months never costs an episode, or raises the plan's total.
-  claim sharing.is_no_worse(result, than: best_attempt(situation).plan)
+  // Sharing months never costs an episode or raises the total, nor adds a payment, warning or
+  // break.
+  claim sharing.is_no_worse(situation, result, than: best_attempt(situation).plan)
 
   best = best_attempt(situation)
   sharing.share_months(situation, best.rushes, best.plan)

@@ -17,24 +17,50 @@ const longest_gap_days = 31
 // The episodes of `dropped` are to be watched in `shared`.
 type Sharing { dropped: Payment, shared: Payment }
 
-// No wish has fewer episodes planned, and the payments don't add up to more.
-pub spec fn is_no_worse(plan: Plan, than: Plan) -> Bool {
-  plan.tracks.size == than.tracks.size
+// No episode is lost, the total doesn't rise, and no payment, warning or short break is added.
+pub spec fn is_no_worse(situation: Situation, plan: Plan, than: Plan) -> Bool {
+  serves_as_well(plan.tracks, than.tracks, situation.today)
     and cents(plan.ledger.planned) <= cents(than.ledger.planned)
-    and every wish, track in than.tracks { plan.tracks[wish].sittings.size >= track.sittings.size }
+    and adds_no_payment(plan.ledger.planned, than.ledger.planned)
+    and breaks.adds_none(situation, plan.ledger.planned, earlier: than.ledger.planned)
+}
+
+spec fn serves_as_well(tracks: [Track], than: [Track], today: Date) -> Bool {
+  tracks.size == than.size and every wish, was in than {
+    tracks[wish].sittings.size >= was.sittings.size
+      and tracks[wish].wish.is_favorite == was.wish.is_favorite
+      and if was.wish.is_favorite { departures.misses_nothing_new(tracks[wish], was, today) }
+  }
+}
+
+spec fn adds_no_payment(months: [Payment], than: [Payment]) -> Bool {
+  every service: Name {
+    months.count(month => month.service == service) <= than.count(month => month.service == service)
+  }
+}
+
+proof fn is_transitive(situation: Situation, first: Plan, second: Plan, third: Plan) {
+  require is_no_worse(situation, second, than: first), is_no_worse(situation, third, than: second)
+  claim is_no_worse(situation, third, than: first)
 }
 
 spec fn cents(months: [Payment]) -> Int { months.sum(month => month.price.units) }
 
 pub fn share_months(situation: Situation, rushes: [Rush], take plan: Plan) -> Plan {
   proved require situation.is_basis_of(plan)
-  claim situation.is_basis_of(result) and is_no_worse(result, than: old plan)
+  claim situation.is_basis_of(result) and is_no_worse(situation, result, than: old plan)
 
   // Leaving out one month can make another needless, so go on until a whole pass changes nothing.
   loop {
+    invariant situation.is_basis_of(plan) and is_no_worse(situation, plan, than: old plan)
+
     var is_changed = false
     for month in plan.ledger.planned.sorted_by(month => month.first) {
-      plan = leave_out(situation, rushes, plan, month) else continue
+      invariant situation.is_basis_of(plan) and is_no_worse(situation, plan, than: old plan)
+
+      cheaper = leave_out(situation, rushes, plan, month) else continue
+      proof is_transitive(situation, old plan, plan, cheaper)
+      plan = cheaper
       is_changed = true
     }
 
@@ -45,7 +71,9 @@ pub fn share_months(situation: Situation, rushes: [Rush], take plan: Plan) -> Pl
 // The plan without this month, if it still has it and it's needless.
 fn leave_out(situation: Situation, rushes: [Rush], plan: Plan, dropped: Payment) -> Plan? {
   proved require situation.is_basis_of(plan)
-  claim if result is some(new) { situation.is_basis_of(new) and is_no_worse(new, than: plan) }
+  claim if result is some(new) {
+    situation.is_basis_of(new) and is_no_worse(situation, new, than: plan)
+  }
 
   months = plan.ledger.planned.sorted_by(month => month.first)
   index = try months.find(dropped)
@@ -107,7 +135,9 @@ fn replan(
   sharing: Sharing,
 ) -> Plan? {
   proved require situation.is_basis_of(plan)
-  claim if result is some(new) { situation.is_basis_of(new) and is_no_worse(new, than: plan) }
+  claim if result is some(new) {
+    situation.is_basis_of(new) and is_no_worse(situation, new, than: plan)
+  }
 
   settled = services_that_stay(plan) + [sharing.shared.service]
   usual = redraft(situation, rushes, Given {
@@ -172,8 +202,8 @@ fn tasks_of(
     var deadline = situation.last_day()
     for offer in episode.offers {
       day = offer.last else continue
-      is_news =
-        day >= situation.today and not is_known(Departure { service: offer.service, day }, warned)
+      is_news = day >= situation.today
+        and not departures.is_known(Departure { service: offer.service, day }, warned)
       if track.wish.is_favorite and is_news { deadline = min(deadline, day) }
     }
 
@@ -205,17 +235,13 @@ fn windows_of(episode: Episode, months: [Payment], deadline: Date) -> List<Windo
 
 // Whether the new plan saves the dropped month's whole price, and gives up nothing for it.
 fn is_fair(situation: Situation, before: Plan, after: Plan, sharing: Sharing) -> Bool {
-  require after.tracks.size == before.tracks.size
-  claim if result { is_no_worse(after, than: before) }
+  proved require situation.is_basis_of(before) and situation.is_basis_of(after)
+  claim if result { is_no_worse(situation, after, than: before) }
 
   (planned, replanned) = (before.ledger.planned, after.ledger.planned)
   if total(replanned) + sharing.dropped.price > total(planned) { return false }
   if breaks.first_added(situation, replanned, earlier: planned) is not none { return false }
-  if replanned.any(
-    month => months_of(replanned, month.service) > months_of(planned, month.service)
-  ) {
-    return false
-  }
+  if has_more_payments(replanned, than: planned) { return false }
 
   for wish, track in before.tracks {
     if not is_fair_to(track, after.tracks[wish], sharing, situation.today) { return false }
@@ -225,6 +251,11 @@ fn is_fair(situation: Situation, before: Plan, after: Plan, sharing: Sharing) ->
 }
 
 fn is_fair_to(before: Track, after: Track, sharing: Sharing, today: Date) -> Bool {
+  claim if result { after.sittings.size >= before.sittings.size }
+  claim if result and before.wish.is_favorite {
+    departures.misses_nothing_new(after, before, today)
+  }
+
   if after.sittings.size < before.sittings.size { return false }
   for index, was in before.sittings {
     now = after.sittings[index]
@@ -234,14 +265,13 @@ fn is_fair_to(before: Track, after: Track, sharing: Sharing, today: Date) -> Boo
     }
   }
 
-  if not before.wish.is_favorite { return true }
-  warned = departures.too_soon(before, today)
-  departures.too_soon(after, today).all(departure => is_known(departure, warned))
+  not before.wish.is_favorite or departures.is_no_news(after, than: before, today: today)
 }
 
-// Whether there's already a warning about that service, for that day or an earlier one.
-fn is_known(departure: Departure, warned: [Departure]) -> Bool {
-  warned.any(known => known.service == departure.service and known.day <= departure.day)
+fn has_more_payments(months: [Payment], than: [Payment]) -> Bool {
+  claim result or adds_no_payment(months, than)
+
+  months.any(month => months_of(months, month.service) > months_of(than, month.service))
 }
 
 fn total(months: [Payment]) -> Money {
