@@ -55,8 +55,15 @@ pub fn Subscription.payment_on(self, day: Date) -> Payment? {
 
 // All the days that were paid for. A run of renewals is one period, however long it is.
 pub fn Subscription.paid_periods(self) -> List<Period> {
+  claim every day: Date { dates.is_in(result, day) == @is_paid_on(day) }
+
   var periods = List<Period>()
-  for payment in @payments {
+  for at, payment in @payments {
+    invariant every period in periods { period.first <= period.last }
+    invariant every day: Date {
+      dates.is_in(periods, day) == any done in @payments[..at] { done.first <= day <= done.last }
+    }
+
     if edit periods.last() is some(run) and time.days_between(run.last, payment.first) == 1 {
       run.last = payment.last
     } else {
