@@ -1,14 +1,16 @@
 // All that's remembered between runs, and the ways to change it.
+part proofs/hours
+
 import json { Json }
 import time { Date }
 import ./chances
-import ./dates
+import ./dates { Period }
 import ./listing { Listing }
 import ./money { Amount }
 import ./names { Name }
 import ./numbering
 import ./pace { Guess, Pace }
-import ./progress { Progress }
+import ./progress { Progress, Viewing }
 import ./subscription { Subscription }
 
 pub data Household {
@@ -77,8 +79,19 @@ spec fn Household.lists_all_that_renew(self) -> Bool {
   }
 }
 
+spec fn Household.has_only_renewed_since(self, was: Household) -> Bool {
+  @guess == was.guess
+    and @shows == was.shows
+    and @listing == was.listing
+    and @subscriptions.size == was.subscriptions.size
+    and every index, earlier in was.subscriptions { @subscriptions[index].pays_as_before(earlier) }
+}
+
 pub fn Household.catch_up(edit self, today: Date) {
   claim if (old self).lists_all_that_renew() { @is_caught_up(today) }
+
+  // Renewals don't change the past.
+  claim @has_only_renewed_since(old self)
 
   for edit subscription in @subscriptions {
     if @listing.service(subscription.service) is some(service) {
@@ -88,8 +101,19 @@ pub fn Household.catch_up(edit self, today: Date) {
 }
 
 pub fn Household.pace_on(self, today: Date) -> Pace {
-  viewings = @shows.flat_map(show => show.viewings)
-  pace.learn(@guess, viewings, chances.to_watch(@shows, @listing, @subscriptions, today), today)
+  claim pace.is_learned(result, @guess, @notes_in_use(today), @chances_by(today), today)
+
+  pace.learn(@guess, @viewings(), @chances_by(today), today)
+}
+
+fn Household.viewings(self) -> List<Viewing> { @shows.flat_map(show => show.viewings) }
+
+fn Household.notes_in_use(self, today: Date) -> List<Viewing> {
+  pace.notes_in_use(@guess, @viewings(), today)
+}
+
+fn Household.chances_by(self, today: Date) -> List<Period> {
+  chances.to_watch(@shows, @listing, @subscriptions, today)
 }
 
 // No command makes parts disagree, but a file that was damaged or edited by hand can.

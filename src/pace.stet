@@ -1,4 +1,6 @@
 // Learns how much the household really watches.
+part proofs/pace
+
 import time { Date }
 import ./dates { Period, days_after }
 import ./layout

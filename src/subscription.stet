@@ -29,10 +29,17 @@ pub spec fn Subscription.is_caught_up(self, today: Date) -> Bool {
   if @is_renewing and @payments.last() is some(latest) { today <= latest.last } else { true }
 }
 
+// Of the days that `earlier` was caught up to, the same ones are paid for.
+pub spec fn Subscription.pays_as_before(self, earlier: Subscription) -> Bool {
+  @service == earlier.service and every day: Date {
+    if earlier.is_caught_up(day) { @is_paid_on(day) == earlier.is_paid_on(day) }
+  }
+}
+
 // Adds the renewals that the service has charged by itself, up to and including today's.
 pub fn Subscription.catch_up(edit self, service: Service, today: Date) {
   claim (old @payments).is_prefix_of(@payments)
-  claim @is_caught_up(today)
+  claim @is_caught_up(today) and @pays_as_before(old self)
 
   // Nothing is charged after a cancellation or ahead of time, and no month is skipped.
   claim every i in (old @payments).size..@payments.size {
@@ -45,6 +52,11 @@ pub fn Subscription.catch_up(edit self, service: Service, today: Date) {
   }
 
   while @is_renewing and @payments.last() is some(latest) and latest.last < today {
+    invariant (old @payments).is_prefix_of(@payments)
+    invariant every added in @payments[(old @payments).size..] {
+      (old @payments).last() is some(known) and @is_renewing and known.last < added.first
+    }
+
     @payments.push(latest.renewal(service))
   }
 }
