@@ -1,9 +1,12 @@
 // These tests run the real main on a simulated machine.
+import random
 import tasks
 import server/scenarios {
   CommandResult, check_all_or_nothing, check_concurrent, read_file, run_command, write_file,
 }
+import ./diaries { Diary }
 import ./helpers { date }
+import ./readers
 
 const list = """
   service Flix, 10.00
@@ -535,5 +538,22 @@ test "once the season is out and paid for, days without a note are idle" with sc
       Shows
         Ledger  wish  seen through S1E7  4 left
       """
+  })
+}
+
+test "the printed pages keep the rules, whatever was noted and in whatever order" (seed: u64)
+    with scenarios {
+  var rng = random.new(seed), diary = Diary(edit rng)
+  with_tool(() => {
+    _ = says_on("{diary.today}", "update -", diary.list())
+    _ = says_on("{diary.today}", "budget {diary.budget}")
+    for _ in 0..2 {
+      for _ in 0..10 {
+        _ = says("--data other {diary.next_command(edit rng)}", diary.list())
+      }
+
+      readers.judge_status(says_on("{diary.today}", "status"), diary)
+      readers.judge_plan(says_on("{diary.today}", "plan --months 12"), diary)
+    }
   })
 }

@@ -1,5 +1,6 @@
 import random
-import ./dates { days_after, months_after }
+import ./biller
+import ./dates { days_after }
 import ./helpers { date }
 import ./money { Amount }
 
@@ -29,35 +30,12 @@ fn random_notes(edit rng: random.Rng) -> List<Note> {
   notes
 }
 
-// Plays the service's part a day at a time, and returns the days on which it charged.
-fn charged_on(notes: [Note]) -> List<Date> {
-  var charges = List<Date>(), is_on = false, due: Date? = none, billing_day: time.Day = 1
-  for day in date("2027-01-01").through(date("2028-06-01")) {
-    action = notes.first_where(note => note.day == day)?.action
-    if due == day and not is_on { due = none }
-    if due is none and action == :subscribed { (due, billing_day) = (day, day.day) }
-    if due == day {
-      charges.push(day)
-      due = months_after(day, 1).with_day(billing_day)
-    }
-
-    if action is some(:renews(renewal)) {
-      if due is not none { _ = charges.pop() }
-      charges.push(months_after(renewal, -1))
-      (due, billing_day) = (renewal, renewal.day)
-    }
-
-    if action is some(noted) { is_on = noted != :canceled }
-  }
-
-  charges
-}
-
 test "notes lead to the same charges in whatever order they're made" (seed: u64) {
   var rng = random.new(seed), notes = random_notes(edit rng)
   is_renewing = notes.last() is some(latest) and latest.action != :canceled
   rng.shuffle(edit notes)
-  expect after(notes).payments.map(paid => paid.first) == charged_on(notes)
+  expect after(notes).payments.map(paid => Period { first: paid.first, last: paid.last })
+    == biller.months_charged(notes, date("2028-06-01"))
   expect after(notes).is_renewing == is_renewing
 }
 
