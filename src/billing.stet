@@ -46,6 +46,17 @@ pub fn Payment.overlaps(self, other: Payment) -> Bool {
 }
 
 fn payment(service: Service, first: Date, billing_day: time.Day) -> Payment {
+  claim result.service == service.name and result.price == service.price_on(first)
+  claim result.first == first and result.billing_day == billing_day
+
+  // The next charge is in the next month, on the billing day or on the last day of a shorter month.
+  claim every next: Date {
+    if time.days_between(result.last, next) == 1 {
+      next.year * 12 + next.month == first.year * 12 + first.month + 1
+        and next.day == min(billing_day, next.year_month().last_day().day)
+    }
+  }
+
   last = days_after(months_after(first, 1).with_day(billing_day), -1)
   Payment { service: service.name, first, last, billing_day, price: service.price_on(first) }
 }

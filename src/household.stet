@@ -25,6 +25,14 @@ pub data Household {
 pub Household is Json { is_saved = true }
 
 pub fn Household.update(edit self, take listing: Listing, today: Date) {
+  // A new list changes nothing that the household has noted.
+  claim @budget == old @budget and @guess == old @guess and @shows == old @shows
+  claim @subscriptions.size == (old @subscriptions).size
+    and every index, was in old @subscriptions {
+      @subscriptions[index].notes == was.notes
+        and @subscriptions[index].is_renewing == was.is_renewing
+    }
+
   previous_list = @listed_on else today
   for edit subscription in @subscriptions {
     if listing.service(subscription.service) is some(service) {

@@ -23,6 +23,15 @@ pub fn Offer.is_over_by(self, day: Date) -> Bool { @last is some(last) and last 
 pub fn Offer.is_open(self, day: Date) -> Bool { @first <= day and not @is_over_by(day) }
 
 pub fn Service.price_on(self, day: Date) -> Amount {
+  claim if not @changes.any(change => change.first <= day) { result == @price }
+  claim every change in @changes {
+    if change.first <= day {
+      any latest in @changes {
+        change.first <= latest.first <= day and result == latest.price
+      }
+    }
+  }
+
   @changes.filter(change => change.first <= day).max_by(change => change.first)?.price else @price
 }
 

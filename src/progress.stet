@@ -23,6 +23,20 @@ pub fn Progress.watch_through(
   last: Code,
   today: Date,
 ) -> List<Viewing> {
+  // Whatever its date, a note takes back no earlier one, and marks nothing past `last` as seen.
+  claim every code: Code {
+    @place.has_seen(code) == ((old @place).has_seen(code) or code <= last)
+  }
+
+  claim @viewings == old @viewings + result
+  claim every episode in episodes {
+    if episode.code <= last and not (old @place).has_seen(episode.code) {
+      result.has(Viewing { noted_on: today, code: episode.code, minutes: episode.minutes })
+    }
+  }
+
+  claim every note in result { note.code <= last and not (old @place).has_seen(note.code) }
+
   if @place.has_seen(last) { return [] }
   seen = @unseen(episodes)
     .filter(episode => episode.code <= last)
@@ -34,6 +48,9 @@ pub fn Progress.watch_through(
 
 // Moves the place without adding any hours. Moving it back undoes the notes from there on.
 pub fn Progress.resume_at(edit self, next: Code) {
+  claim every code: Code { @place.has_seen(code) == (code < next) }
+  claim every note in old @viewings { @viewings.has(note) == (note.code < next) }
+
   @place = :before(next)
   @viewings.retain(viewing => viewing.code < next)
 }

@@ -129,7 +129,7 @@ pub fn Subscription.note(edit self, added: Note, service: Service) {
     payment.price = prices.get((payment.first, payment.last)) else payment.price
   }
 
-  (@is_renewing, @payments) = (replayed.is_renewing, replayed.payments)
+  self = Subscription { ..replayed, notes: @notes }
 }
 
 // It renews or not as a note for the latest day says. And each day that it was started on is paid

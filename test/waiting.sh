@@ -13,6 +13,11 @@ LIST
 on 1000-01-07 budget 20
 on 1000-01-07 subscribed Flix
 on 1000-01-07 watched Shorts S1E99999
+# A note that's made a thousand years late leaves the later one standing.
+on 2000-01-20 subscribed Flix
+on 1000-02-01 canceled Flix
+grep -qF 'Flix renews on 2000-02-20' out
+
 on 9000-12-01 status
 grep -qF 'Viewing: 421h 54m a week (from a guess and 7 days of notes)' out
 on 9000-12-31 plan
