@@ -33,6 +33,9 @@ pub data Booking { wish: Size, sitting: Sitting }
 // A given payment or booking that's against the rules is left out.
 pub fn make(situation: Situation, rushes: [Rush] = [], given: Given = Given {}) -> Plan {
   claim situation.is_basis_of(result)
+  claim every payment: Payment {
+    if result.wastes(payment) { given.payments.has(payment) }
+  }
 
   var draft = Draft {
     plan: Plan(Ledger(situation.budget, situation.paid), situation.wishes),
@@ -57,16 +60,20 @@ pub fn make(situation: Situation, rushes: [Rush] = [], given: Given = Given {}) 
 }
 
 fn Draft.rush(edit self, situation: Situation, rush: Rush, days: [Date]) {
+  claim @plan.wastes_no_more(than: old @plan)
+
   for day in days {
     while @plan.tracks[rush.wish].sittings.size < rush.episodes {
       if @watch(rush.wish, day) { continue }
       payment = @cheapest_payment(situation, rush.wish, day) else break
-      @plan.pay(payment)
+      @pay_and_watch(payment, rush.wish, day)
     }
   }
 }
 
 fn Draft.fill(edit self, situation: Situation, day: Date) {
+  claim @plan.wastes_no_more(than: old @plan)
+
   while not @hours.is_full(day) {
     is_added = if @most_pressing(day) is some(wish) {
       @continue_wish(situation, wish, day)
@@ -95,6 +102,19 @@ fn Draft.most_pressing(self, day: Date) -> Size? {
 
 // Plans the wish's next episode for this day, if it's paid for and there's time for it.
 fn Draft.watch(edit self, wish: Size, day: Date, only_on: Name? = none) -> Bool {
+  claim @plan.ledger == old @plan.ledger
+  claim every payment: Payment {
+    if (old @plan).uses(payment) { @plan.uses(payment) }
+  }
+
+  claim every payment: Payment {
+    if only_on == payment.service
+        and (old self).is_ready(payment, wish, day)
+        and (old @plan).ledger.covers(payment.service, day) {
+      @plan.uses(payment)
+    }
+  }
+
   minutes = @plan.tracks[wish].next_episode()?.minutes else return false
   if not @hours.has_room(day, minutes) { return false }
   offer = @plan.tracks[wish].offers_by(day).first_where(
@@ -108,8 +128,30 @@ fn Draft.watch(edit self, wish: Size, day: Date, only_on: Name? = none) -> Bool 
   true
 }
 
+// With this payment, the wish's next episode could be watched on this day.
+spec fn Draft.is_ready(self, payment: Payment, wish: Size, day: Date) -> Bool {
+  wish < @plan.tracks.size
+    and payment.covers(payment.service, day)
+    and @plan.tracks[wish].next_episode() is some(episode)
+    and @hours.has_room(day, episode.minutes)
+    and any offer in @plan.tracks[wish].offers_by(day) {
+      offer.service == payment.service and offer.is_open(day)
+    }
+}
+
+// This is the only way that a draft adds a payment of its own, so none goes unused.
+fn Draft.pay_and_watch(edit self, payment: Payment, wish: Size, day: Date) {
+  proved require @plan.ledger.can_add(payment) and @is_ready(payment, wish, day)
+  claim @plan.wastes_no_more(than: old @plan)
+
+  @plan.pay(payment)
+  _ = @watch(wish, day, only_on: payment.service)
+}
+
 // The first wish to use a given payment gets first call on it, as if it were paid for that wish.
 fn Draft.continue_wish(edit self, situation: Situation, wish: Size, day: Date) -> Bool {
+  claim @plan.wastes_no_more(than: old @plan)
+
   index = @plan.tracks[wish].sittings.size
   if not @watch(wish, day) { return false }
   service = @plan.tracks[wish].sittings[index].service
@@ -123,10 +165,12 @@ fn Draft.continue_wish(edit self, situation: Situation, wish: Size, day: Date) -
 
 // Pays for the most important wish that's ready, and gives it first call on that month's time.
 fn Draft.start_next_wish(edit self, situation: Situation, day: Date) -> Bool {
+  claim @plan.wastes_no_more(than: old @plan)
+
   for wish in 0..@plan.tracks.size {
     payment = @cheapest_payment(situation, wish, day) else continue
     if patience.is_premature(payment, @plan.tracks, wish, situation.weekly_minutes) { continue }
-    @plan.pay(payment)
+    @pay_and_watch(payment, wish, day)
     @give_first_call(situation, wish, payment, day)
     return true
   }
@@ -135,6 +179,8 @@ fn Draft.start_next_wish(edit self, situation: Situation, day: Date) -> Bool {
 }
 
 fn Draft.give_first_call(edit self, situation: Situation, wish: Size, payment: Payment, day: Date) {
+  claim @plan.wastes_no_more(than: old @plan)
+
   for paid_day in day.through(min(payment.last, situation.last_day())) {
     while @watch(wish, paid_day) {}
   }
@@ -142,6 +188,10 @@ fn Draft.give_first_call(edit self, situation: Situation, wish: Size, payment: P
 
 // The cheapest payment that would let the wish's next episode be watched on this day.
 fn Draft.cheapest_payment(self, situation: Situation, wish: Size, day: Date) -> Payment? {
+  claim if result is some(payment) {
+    @plan.ledger.can_add(payment) and @is_ready(payment, wish, day)
+  }
+
   track = @plan.tracks[wish]
   episode = try track.next_episode()
   if not @hours.has_room(day, episode.minutes) { return none }
@@ -154,13 +204,15 @@ fn Draft.cheapest_payment(self, situation: Situation, wish: Size, day: Date) -> 
 }
 
 fn payment_for(ledger: Ledger, situation: Situation, offer: Offer, day: Date) -> Payment? {
-  claim if result is some(payment) { ledger.can_add(payment) }
+  claim if result is some(payment) {
+    ledger.can_add(payment) and payment.covers(offer.service, day) and offer.is_open(day)
+  }
 
   if not offer.is_open(day) { return none }
   service = situation.service(offer.service)
   if recently_ended(ledger, service.name, day) is some(ended) and situation.renews_after(ended) {
     renewal = ended.renewal(service)
-    if ledger.can_add(renewal) { return renewal }
+    if day <= renewal.last and ledger.can_add(renewal) { return renewal }
   }
 
   restart = billing.first_payment(service, day)

@@ -83,6 +83,29 @@ pub type Plan { pub readonly ledger: Ledger, pub readonly tracks: List<Track> }
     every sitting in track.sittings { @ledger.covers(sitting.service, sitting.day) }
   }
 
+// An episode is planned on the payment's service, on one of its days.
+pub spec fn Plan.uses(self, payment: Payment) -> Bool {
+  any track in @tracks {
+    any sitting in track.sittings {
+      sitting.service == payment.service and payment.first <= sitting.day <= payment.last
+    }
+  }
+}
+
+pub spec fn Plan.wastes(self, payment: Payment) -> Bool {
+  @ledger.planned.has(payment) and not @uses(payment)
+}
+
+pub spec fn Plan.wastes_no_more(self, than: Plan) -> Bool {
+  every payment: Payment {
+    if @wastes(payment) { than.wastes(payment) }
+  }
+}
+
+pub spec fn Plan.wastes_nothing(self) -> Bool {
+  every payment in @ledger.planned { @uses(payment) }
+}
+
 pub fn Plan.new(take ledger: Ledger, wishes: [Frozen<Wish>]) -> Plan {
   Plan { ledger, tracks: wishes.map(wish => Track { wish, sittings: [] }) }
 }
@@ -97,6 +120,9 @@ pub fn Plan.pay(edit self, payment: Payment) {
 pub fn Plan.book(edit self, wish: Size, offer: Offer, day: Date) {
   require wish < @tracks.size
   proved require @tracks[wish].can_watch(offer, day) and @ledger.covers(offer.service, day)
+  claim every payment: Payment {
+    if (old self).uses(payment) or payment.covers(offer.service, day) { @uses(payment) }
+  }
 
   @tracks[wish].book(offer, day)
 }

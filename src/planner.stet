@@ -8,6 +8,9 @@ import ./situation { Situation }
 pub fn make_plan(situation: Situation) -> Plan {
   claim situation.is_basis_of(result)
 
+  // No month is paid for that won't be used.
+  claim result.wastes_nothing()
+
   // Sharing months never costs an episode or raises the total, nor adds a payment, warning or
   // break.
   claim sharing.is_no_worse(situation, result, than: best_attempt(situation).plan)
@@ -17,7 +20,7 @@ pub fn make_plan(situation: Situation) -> Plan {
 }
 
 fn best_attempt(situation: Situation) -> Attempt {
-  claim situation.is_basis_of(result.plan)
+  claim situation.is_basis_of(result.plan) and result.plan.wastes_nothing()
 
   leaving = possible_rushes(situation)
   var best = attempt(situation, [])
@@ -47,6 +50,8 @@ fn best_attempt(situation: Situation) -> Attempt {
 type Attempt { rushes: List<Rush>, plan: Plan }
 
 fn attempt(situation: Situation, rushes: [Rush]) -> Attempt {
+  claim situation.is_basis_of(result.plan) and result.plan.wastes_nothing()
+
   Attempt { rushes, plan: draft.make(situation, rushes) }
 }
 

@@ -49,6 +49,7 @@ spec fn cents(months: [Payment]) -> Int { months.sum(month => month.price.units)
 pub fn share_months(situation: Situation, rushes: [Rush], take plan: Plan) -> Plan {
   proved require situation.is_basis_of(plan)
   claim situation.is_basis_of(result) and is_no_worse(situation, result, than: old plan)
+  claim if (old plan).wastes_nothing() { result.wastes_nothing() }
 
   // Leaving out one month can make another needless, so go on until a whole pass changes nothing.
   loop {
@@ -74,6 +75,8 @@ fn leave_out(situation: Situation, rushes: [Rush], plan: Plan, dropped: Payment)
   claim if result is some(new) {
     situation.is_basis_of(new) and is_no_worse(situation, new, than: plan)
   }
+
+  claim if result is some(new) { new.wastes_nothing() }
 
   months = plan.ledger.planned.sorted_by(month => month.first)
   index = try months.find(dropped)
@@ -139,6 +142,8 @@ fn replan(
     situation.is_basis_of(new) and is_no_worse(situation, new, than: plan)
   }
 
+  claim if result is some(new) { new.wastes_nothing() }
+
   settled = services_that_stay(plan) + [sharing.shared.service]
   usual = redraft(situation, rushes, Given {
     services: settled,
@@ -174,7 +179,7 @@ fn has_release_in(track: Track, month: Payment) -> Bool {
 
 // With its episodes watched sooner, another month may go unused. That's left out as well.
 fn redraft(situation: Situation, rushes: [Rush], take given: Given) -> Plan {
-  claim situation.is_basis_of(result)
+  claim situation.is_basis_of(result) and result.wastes_nothing()
 
   loop {
     plan = draft.make(situation, rushes, given)
@@ -184,6 +189,8 @@ fn redraft(situation: Situation, rushes: [Rush], take given: Given) -> Plan {
 }
 
 fn is_used(plan: Plan, month: Payment) -> Bool {
+  claim result == plan.uses(month)
+
   plan.tracks.any(track => track.sittings.any(each => month.covers(each.service, each.day)))
 }
 
