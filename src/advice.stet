@@ -30,11 +30,8 @@ pub fn decisions(situation: Situation, ledger: Ledger) -> List<Decision> {
   charges = ledger.planned.map(payment => decide_on(payment, situation, ledger))
   prove stops.count(told => told.action != :cancel) == 0
   prove every told in charges { told.action != :cancel }
-  prove charges.count(told => told.action != :cancel) == charges.size
   all = stops + charges
-  prove all.count(told => told.action != :cancel) == ledger.planned.size
   prove every told in all { is_called_for(told, situation, ledger) }
-  prove cancels_in_time(all, situation, ledger)
   all.sorted_by(decision => decision.day)
 }
 

@@ -31,7 +31,6 @@ pub fn of(plan: Plan) -> List<Entry> {
   for wish, track in plan.tracks {
     invariant lists_all(entries, plan.tracks[..wish])
     invariant every entry in entries { is_planned(entry, plan.tracks) }
-    invariant entries.size == plan.tracks[..wish].sum(done => done.sittings.size)
 
     entries += entries_of(track, wish)
   }

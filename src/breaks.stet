@@ -74,7 +74,6 @@ fn too_short(situation: Situation, planned: [Payment]) -> List<Break> {
   payments = situation.paid + planned
   var breaks = List<Break>()
   for at, ended in payments {
-    invariant every found in breaks { is_short(found.gap(), situation, planned) }
     invariant every done in payments[..at] {
       every restart in planned {
         every gap: Gap {

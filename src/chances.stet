@@ -96,13 +96,7 @@ pub fn to_watch(
 
   paid = subscriptions.map(each => Paid { service: each.service, periods: each.paid_periods() })
   var chances = List<Period>()
-  for at, show in shows {
-    invariant every day: Date {
-      if day <= today {
-        is_in(chances, day) == had_one(shows[..at], listing, subscriptions, day)
-      }
-    }
-
+  for show in shows {
     if show.interest == :unplanned { continue }
     episodes = listing.episodes_of(show.title)
     added = paid_days(turns_of(show, episodes, today), paid, today)

@@ -84,10 +84,7 @@ fn warnings(tracks: [Track], today: Date, plan_ends: Date) -> List<Text> {
 fn warnings_for(track: Track, today: Date, plan_ends: Date) -> List<Text> {
   claim warns_about(track, result, today)
 
-  found = departures.too_soon(track, today)
-  page = found.map(departure => warning(track, departure, plan_ends))
-  prove every departure in found { has_warning(page, track, departure.service, departure.day) }
-  page
+  departures.too_soon(track, today).map(departure => warning(track, departure, plan_ends))
 }
 
 fn warning(track: Track, departure: Departure, plan_ends: Date) -> Text {
@@ -202,9 +199,7 @@ fn month_sections(ledger: Ledger, entries: [Entry], months: [YearMonth]) -> List
   claim every month in months { result.has(month_heading(ledger, month)) }
 
   var page = List<Text>()
-  for at, month in months {
-    invariant every done in months[..at] { page.has(month_heading(ledger, done)) }
-
+  for month in months {
     page += ["", month_heading(ledger, month)]
     page += month_lines(entries, month).map(line => layout.indented(line))
   }

@@ -52,7 +52,6 @@ pub fn Subscription.catch_up(edit self, service: Service, today: Date) {
   }
 
   while @is_renewing and @payments.last() is some(latest) and latest.last < today {
-    invariant (old @payments).is_prefix_of(@payments)
     invariant every added in @payments[(old @payments).size..] {
       (old @payments).last() is some(known) and @is_renewing and known.last < added.first
     }

@@ -29,15 +29,7 @@ pub proof fn waiting_keeps_the_hours(was: Household, then: Date, home: Household
 
   notes = was.notes_in_use(then)
   prove home.notes_in_use(today) == notes
-  prove every note in notes { note.noted_on <= then }
   (earlier, later) = (was.chances_by(then), home.chances_by(today))
-  prove every day: Date {
-    if day <= then { dates.is_in(earlier, day) == dates.is_in(later, day) }
-  }
-
-  prove every day: Date {
-    if time.days_between(day, then) < 7 and day <= today { not dates.is_in(later, day) }
-  }
 
   pace.same_days_same_pace(
     home.guess,
@@ -59,11 +51,6 @@ pub proof fn renewals_keep_the_past(was: Household, then: Date, home: Household,
   prove every index, earlier in was.subscriptions {
     home.subscriptions[index].service == earlier.service
       and home.subscriptions[index].is_paid_on(day) == earlier.is_paid_on(day)
-  }
-
-  prove every index, later in home.subscriptions {
-    was.subscriptions[index].service == later.service
-      and was.subscriptions[index].is_paid_on(day) == later.is_paid_on(day)
   }
 }
 

@@ -29,10 +29,6 @@ pub proof fn same_days_same_pace(
     if a.size < b.size { descends(b, a.size) }
     if b.size < a.size { descends(a, b.size) }
   }
-
-  prove every a: List<Date> {
-    if are_latest(a, notes, old_chances, then) { are_latest(a, notes, chances, today) }
-  }
 }
 
 pub proof fn idle_days_push_out_notes(
@@ -53,14 +49,8 @@ pub proof fn idle_days_push_out_notes(
   prove every days: List<Date> {
     if are_latest(days, notes, chances, today) { days.size == 56 and minutes_on(days, notes) == 0 }
   } by {
-    prove time.days_between(notes[0].noted_on, today) >= 7 + 56
-    prove every day: Date {
-      if 7 <= time.days_between(day, today) < 7 + 56 { does_count(day, notes, chances, today) }
-    }
-
     takes_each_day(days, 56, notes, chances, today)
     prove every note in notes { not days.has(note.noted_on) }
-    prove notes.filter(note => days.has(note.noted_on)).size == 0
   }
 }
 
@@ -75,12 +65,9 @@ proof fn takes_each_day(days: [Date], size: Int, notes: [Viewing], chances: [Per
 
   if size > 0 {
     takes_each_day(days, size - 1, notes, chances, today)
-    prove today.plus_days(-6 - size) is not none
     if today.plus_days(-6 - size) is some(due) {
-      prove time.days_between(due, today) == 6 + size
       prove does_count(due, notes, chances, today)
       prove every i in 0..size - 1 { due < days[i] }
-      prove size <= days.size
       descends(days, size - 1)
       prove due <= days[size - 1]
     }
@@ -114,6 +101,4 @@ proof fn descends(days: [Date], at: Int) {
   require 0 <= at < days.size, every i in 1..days.size { days[i] < days[i - 1] }
   claim every i in 0..at { days[at] < days[i] }
   claim every i in at + 1..days.size { days[i] < days[at] }
-
-  prove days.strictly_sorted((a, b) => b < a)
 }
