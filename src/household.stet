@@ -114,13 +114,34 @@ pub fn Household.pace_on(self, today: Date) -> Pace {
   pace.learn(@guess, @viewings(), @chances_by(today), today)
 }
 
-fn Household.viewings(self) -> List<Viewing> { @shows.flat_map(show => show.viewings) }
+fn Household.viewings(self) -> List<Viewing> {
+  // A dropped show's notes count too.
+  claim every show in @shows {
+    every note in show.viewings { result.has(note) }
+  }
+
+  claim every note in result {
+    any show in @shows { show.viewings.has(note) }
+  }
+
+  claim result.size == @shows.sum(show => show.viewings.size)
+
+  @shows.flat_map(show => show.viewings)
+}
 
 fn Household.notes_in_use(self, today: Date) -> List<Viewing> {
   pace.notes_in_use(@guess, @viewings(), today)
 }
 
+spec fn Household.could_watch(self, day: Date) -> Bool {
+  chances.had_one(@shows, @listing, @subscriptions, day)
+}
+
 fn Household.chances_by(self, today: Date) -> List<Period> {
+  claim every day: Date {
+    if day <= today { dates.is_in(result, day) == @could_watch(day) }
+  }
+
   chances.to_watch(@shows, @listing, @subscriptions, today)
 }
 

@@ -1,10 +1,6 @@
 // The rules about waiting and idle days, for any household.
 part of household
 
-spec fn Household.could_watch(self, day: Date) -> Bool {
-  chances.had_one(@shows, @listing, @subscriptions, day)
-}
-
 // Waiting with nothing to watch never changes the hours, however long it lasts. `home` is what
 // `was` has become by today, perhaps with more renewals, or a list with new seasons.
 pub proof fn waiting_keeps_the_hours(was: Household, then: Date, home: Household, today: Date) {
