@@ -69,7 +69,8 @@ Each week, note what you've `watched`, `update` the list, and read the `plan`. W
 say so with `canceled SERVICE` or `subscribed SERVICE`, since a subscription is taken to renew until
 you do. `drop SHOW` stops planning a show, `--first` puts a wish or a favorite ahead of the others,
 and `status` prints what's remembered. To undo a wrong `watched`, `resume` at the first episode that
-you haven't seen.
+you haven't seen. To note something late, give its day with `--date`. A late `subscribed` or
+`canceled` takes its place among the others, and never undoes one for a later day.
 
 Your hours are learned from the last 56 days that count. A day counts if a note covers it, which is
 the note's day and the six before, or if you had something to watch: a wish's or a favorite's next
@@ -97,33 +98,66 @@ may be listed under several services. List a film as S1E1.
 
 ## What's proved, and what's only tested
 
-Proved, for every plan:
-- A show's episodes are planned in order from your place, with no gap in their numbers. Where a
-  season ends is taken from the list.
-- Each episode is planned on a service that has released it and still has it, on a day that one of
-  that service's payments covers.
-- A month's planned spending is never more than your budget, less the payments that the plan was
-  told of for that month.
-- No planned payment covers a day that another payment to that service covers.
-- Every favorite is considered. If one of its remaining episodes leaves a service, today or later,
-  before the plan reaches it, the report has a warning for that show and service.
-- Sharing months leaves every show with at least as many episodes planned, and never raises the
-  plan's total. This is checked on every call: a shared plan that fails the check isn't used.
+The proofs start from what's saved, and are about the runs that don't crash.
 
-Proved about your hours: of the days that were found to count, just the latest 56 are used, or all of
-them if there are fewer. Finding those days, and taking their average, are only tested.
+**The plan.** Proved:
+- Each wish and favorite is planned from your place in it, with just the list's own unseen episodes.
+  They're planned in order, with no gap in their numbers. Where a season ends is taken from the list.
+- Each episode is planned on a service that has released it and still has it, on a day that a saved
+  or planned payment to that service covers.
+- A month's planned spending is never more than what your budget has left. All of this month's charges
+  so far count, and renewals are brought up to date first.
+- Every month that's planned to be paid for has an episode planned in it.
+- No planned payment covers a day that another planned one does, or one that was charged this month.
 
-Only tested:
-- That no needless month is left, and that sharing adds no payment, warning or break of less than a
-  week. Small households are compared with a search of every order of their episodes. The planner's
-  own search has a limit, so with many shows at once and a tight fit, it can miss a month that could
-  be shared.
-- Reading the list, keeping your place, and passing the right episodes and past payments to the
-  planner.
-- Each payment's dates and price, and that following the advice leads to just the planned charges.
-- That every month that's planned to be paid for is used, and that the plan fits your hours.
-- Learning your hours: that waiting never lowers them, and that idle days do count. Generated
-  histories are compared with a slow count of every day.
-- The reasons for waiting, and the words and figures that are printed.
-- That what you've noted survives crashes and commands that run at once.
-- How good the plan is. The planner follows rules of thumb, so a cheaper or fuller plan may exist.
+It's only tested that a payment still running from last month is counted as covering its days, and
+that each planned payment has the right price and length.
+
+**The page that `plan` prints.** Proved:
+- If a favorite's episode leaves a service, today or later, before the plan reaches it, a warning names
+  the show, the service, and that day or an earlier one.
+- "Watch next" has just the plan's first seven days of episodes, each with its day and service, and
+  none above one that leads up to it.
+- Up to the last month shown, you're told to make each planned payment, once, with its day and price.
+  You're told to cancel, by the day before, just where a renewal isn't planned.
+- Each month's heading has the sums of the plan's own payments.
+
+For "Watch next" and the advice, the proofs stop at each row's words. Lining them up in columns is only
+tested, and so are the lengths, the price in a "Cancel" row, "Start" as against "Restart", the episodes
+under each month, the reasons for waiting, and what `status` prints.
+
+**Sharing months** never loses an episode or raises the total, and adds no payment, no warning about a
+favorite, and no break of under a week that the budget could avoid. That's checked on every call, and
+a shared plan that fails isn't used. The checks are proved to mean this, however many months are
+shared.
+
+**Your hours.** Proved:
+- They're the average of just the latest 56 days that count, as described above, with the guess
+  filling in up to 28.
+- Once you've had nothing to watch and noted nothing for a week, more waiting never changes them,
+  however long it lasts and whatever renews meanwhile. Changing your list or wishes can.
+- Idle days count, and add no minutes. If you've noted anything since your last `hours`, then 56 idle
+  days in a row bring your hours to zero, once the last is a week old.
+
+**Your notes.** Proved:
+- Noting a start or a cancellation keeps all earlier notes, and a note for the latest day decides
+  whether the service renews. A day when you said it started stays paid for, unless a `--renews` for
+  that day or a later one corrects it.
+- Noting an episode takes back no other, and `resume` takes back only those from its episode on.
+- A new list changes none of those notes, nor your place, wishes, budget or guess.
+
+It's only tested that the commands pass on what you typed, and that starts and cancellations lead to
+the same charges in whatever order they're noted.
+
+**Also only tested:**
+- All of it together. Generated households run the real commands, some backdated, through the saved
+  file. They then follow the printed advice, and are charged just as the page said.
+- That no needless month is left. Small households are compared with a search of every order of their
+  episodes. The planner's own search has a limit, so with many shows at once and a tight fit, it can
+  miss a month that could be shared.
+- Reading the list, matching names whatever their case, and remembering episodes that drop off it.
+- That the plan fits your hours.
+- Saving and reading back what you've noted, despite crashes and commands that run at once.
+- How good the plan is. The planner follows rules of thumb, so a cheaper or fuller plan may exist. A
+  plan with nothing in it would keep all of the proved rules, so it's the tests that show that your
+  shows get planned.
