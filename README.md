@@ -110,8 +110,8 @@ The proofs start from what's saved, and are about the runs that don't crash.
 - Every month that's planned to be paid for has an episode planned in it.
 - No planned payment covers a day that another planned one does, or one that was charged this month.
 
-It's only tested that a payment still running from last month is counted as covering its days, and
-that each planned payment has the right price and length.
+It's only tested that the planner is told of a payment that's still running from last month, and that
+each planned payment has the right price and length.
 
 **The page that `plan` prints.** Proved:
 - If a favorite's episode leaves a service, today or later, before the plan reaches it, a warning names
@@ -137,7 +137,7 @@ shared.
 - Once you've had nothing to watch and noted nothing for a week, more waiting never changes them,
   however long it lasts and whatever renews meanwhile. Changing your list or wishes can.
 - Idle days count, and add no minutes. If you've noted anything since your last `hours`, then 56 idle
-  days in a row bring your hours to zero, once the last is a week old.
+  days in a row bring your hours to zero, once the last is a week old with no note since.
 
 **Your notes.** Proved:
 - Noting a start or a cancellation keeps all earlier notes, and a note for the latest day decides
