@@ -557,3 +557,13 @@ test "the printed pages keep the rules, whatever was noted and in whatever order
     }
   })
 }
+
+test "a price rise that the list reports late counts against this month's budget" with scenarios {
+  with_tool(() => {
+    _ = says("budget 18")
+    _ = says("wish Orbit")
+    _ = says("subscribed Flix --date 2027-12-05")
+    _ = says("update -", list.replace("10.00", "10.00\nprice 12 from 2028-01-01"))
+    expect says("plan").contains("January 2028: 12.00 paid and 0.00 planned, of 18.00")
+  })
+}
