@@ -33,6 +33,13 @@ pub fn Household.update(edit self, take listing: Listing, today: Date) {
         and @subscriptions[index].is_renewing == was.is_renewing
     }
 
+  // No charge counts for less than a price that the list gives for its day, however late it's told.
+  claim every index, was in old @subscriptions {
+    if (old listing).service(was.service) is some(service) {
+      @subscriptions[index].has_dated_prices_of(service)
+    }
+  }
+
   previous_list = @listed_on else today
   for edit subscription in @subscriptions {
     if listing.service(subscription.service) is some(service) {

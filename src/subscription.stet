@@ -221,9 +221,19 @@ pub fn Subscription.as_last_charged(self) -> Service {
   Service { name: @service, price: @payments.last()?.price else 0 }
 }
 
+pub spec fn Subscription.has_dated_prices_of(self, service: Service) -> Bool {
+  every payment in @payments {
+    every change in service.changes {
+      if change.first <= payment.first { payment.price >= service.price_on(payment.first) }
+    }
+  }
+}
+
 // Takes a service's spelling and prices from a new list. A rise may have come at any time since the
 // previous list, so the payments since then count at the higher price.
 pub fn Subscription.relist(edit self, service: Service, previous_list: Date) {
+  claim @has_dated_prices_of(service)
+
   @service = service.name
   for edit payment in @payments {
     payment.service = service.name
