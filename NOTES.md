@@ -22,7 +22,7 @@
 - A favorite that leaves one service is pointed out even if it can be finished on another.
 - Canceling is due the day before a renewal.
 - A service charges monthly in advance, on the same day of the month, or on the last day of a shorter one. After it's canceled, it can be watched until its month is over.
-- A renewal between two lists counts at the higher of their prices. `subscribed --renews` replaces the current payment, which corrects its date or price.
+- A renewal between two lists counts at the higher of their prices. A rise with a date applies to every charge from that date, however late it's listed. A new list never lowers a charge. `subscribed --renews` replaces the current payment, which corrects its date or price.
 - `subscribed` and `canceled` take effect in order of date, whenever they're made, and within a day in the order made. So a late note never undoes one for a later day, and the reply says how things now stand. A charge that's already known keeps its price.
 - A file from before those notes were saved has only payments. Each start and cancellation in it is taken to be on the earliest day that fits them.
 - A budget, a list or a guess of hours replaces the previous one, whatever their dates. A `watched` for an episode that's already noted keeps the first note's date.

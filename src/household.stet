@@ -41,10 +41,27 @@ pub fn Household.update(edit self, take listing: Listing, today: Date) {
   }
 
   previous_list = @listed_on else today
-  for edit subscription in @subscriptions {
+  for at, edit subscription in @subscriptions {
+    invariant every index in at..@subscriptions.size {
+      @subscriptions[index] == (old @subscriptions)[index]
+    }
+
+    invariant every index in 0..at {
+      if listing.service((old @subscriptions)[index].service) is some(service) {
+        @subscriptions[index].has_dated_prices_of(service)
+      }
+    }
+
     if listing.service(subscription.service) is some(service) {
       subscription.relist(service, previous_list)
-    } else if subscription.is_renewing and @listing.service(subscription.service) is some(known) {
+    }
+  }
+
+  for subscription in @subscriptions {
+    is_left_out = listing.service(subscription.service) is none
+    if is_left_out
+        and subscription.is_renewing
+        and @listing.service(subscription.service) is some(known) {
       listing.services.push(known)  // It goes on charging, though the new list leaves it out.
     }
   }

@@ -229,15 +229,16 @@ pub spec fn Subscription.has_dated_prices_of(self, service: Service) -> Bool {
   }
 }
 
-// Takes a service's spelling and prices from a new list. A rise may have come at any time since the
-// previous list, so the payments since then count at the higher price.
+// Takes a service's spelling and prices from a new list. A rise with no date may have come at any
+// time since the previous list, so the payments since then count at the higher price too.
 pub fn Subscription.relist(edit self, service: Service, previous_list: Date) {
   claim @has_dated_prices_of(service)
 
   @service = service.name
   for edit payment in @payments {
     payment.service = service.name
-    if payment.first >= previous_list {
+    is_dated = service.changes.any(change => change.first <= payment.first)
+    if is_dated or payment.first >= previous_list {
       payment.price = max(payment.price, service.price_on(payment.first))
     }
   }
