@@ -567,3 +567,21 @@ test "a price rise that the list reports late counts against this month's budget
     expect says("plan").contains("January 2028: 12.00 paid and 0.00 planned, of 18.00")
   })
 }
+
+test "the end of a season that has left isn't skipped once the list drops it" with scenarios {
+  rest = "service Flix, 10\nshow Harbor\nS1E1-4 60m from 2026-01-01\nS2E1-2 60m from 2026-01-01\n"
+  ending = each(
+    "S1E5-8 60m from 2026-01-01 until 2028-01-05",
+    "service Max, 8\nshow Harbor\nS1E5-8 60m from 2026-01-01",
+  )
+  with_tool(() => {
+    _ = says("budget 20")
+    _ = says("update -", rest + ending)
+    _ = says("favorite Harbor")
+    for _ in 0..2 {
+      _ = says("update -", rest)
+      expect says("plan").contains("Harbor S1E5 isn't planned: no service has it any more.")
+      expect not says("plan").contains("S2E1")
+    }
+  })
+}
