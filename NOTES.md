@@ -27,7 +27,7 @@
 - A file from before those notes were saved has only payments. Each start and cancellation in it is taken to be on the earliest day that fits them.
 - A budget, a list or a guess of hours replaces the previous one, whatever their dates. A `watched` for an episode that's already noted keeps the first note's date.
 - A service that drops off the list keeps its last known prices while it's still renewing.
-- A followed show's episodes that drop off the list are remembered as unavailable, unless their season is now listed with an earlier end. A show stops at an unavailable or unlisted episode, and `resume` skips past it.
+- A followed show's episodes that drop off the list are remembered as unavailable, unless that corrects their season's end. It does if the season now ends earlier, and is still listed on a service that they weren't yet due to have left. A show stops at an unavailable or unlisted episode, and `resume` skips past it.
 - A list with any mistake, or with no service, is refused whole. Names match whatever their case.
 - `watched` and `resume` make a new show a wish. `wish` turns a favorite back into a wish.
 - Nothing can be noted for a future date, but `plan` and `status` can look at one.

@@ -67,7 +67,7 @@ pub fn Household.update(edit self, take listing: Listing, today: Date) {
   }
 
   for show in @shows {
-    if @listing.show(show.title) is some(known) { listing.remember(known) }
+    if @listing.show(show.title) is some(known) { listing.remember(known, today) }
   }
 
   @listing = listing

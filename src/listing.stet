@@ -1,8 +1,9 @@
 // What the services charge, and when each of them has each episode.
 import time { Date }
+import unicode
 import ./money { Amount }
 import ./names { Name }
-import ./numbering { Code }
+import ./numbering { Code, Number }
 
 pub data Listing { services: List<Service> = [], shows: List<Show> = [] }
 
@@ -53,19 +54,34 @@ pub fn Listing.episodes_of(self, title: Str) -> [Episode] {
 }
 
 // Carries over the episodes of a show that this newer list leaves out, as ones that nobody offers.
-// Otherwise the rest of a season that has left would be skipped unnoticed. A season that's listed
-// with an earlier end is taken to be corrected.
-pub fn Listing.remember(edit self, known: Show) {
+// Otherwise the rest of a season that has left would be skipped unnoticed. A season's end is only
+// taken to be corrected if a service that should still have an episode now stops short of it.
+pub fn Listing.remember(edit self, known: Show, today: Date) {
   var episodes = copy @episodes_of(known.title)
   listed = Set.of(episodes.map(episode => episode.code))
   finales = Map.of(episodes, episode => (episode.code.season, episode.code))
+  seasons = seasons_offered(episodes)
   for episode in known.episodes {
-    is_corrected = finales.get(episode.code.season) is some(finale) and finale < episode.code
-    if listed.has(episode.code) or is_corrected { continue }
-    episodes.push(Episode { ..episode, offers: [] })
+    if listed.has(episode.code) { continue }
+    season = episode.code.season
+    is_past_finale = finales.get(season) is some(finale) and finale < episode.code
+    is_withdrawn = episode.offers.any(
+      offer => not offer.is_over_by(today)
+        and seasons.has((unicode.name_key(offer.service), season))
+    )
+    if not (is_past_finale and is_withdrawn) { episodes.push(Episode { ..episode, offers: [] }) }
   }
 
   episodes.sort_by(episode => episode.code)
   @shows.retain(show => not names.is_same(show.title, known.title))
   @shows.push(Show { title: known.title, episodes })
+}
+
+// Each service's name key, with each season that it has any of.
+fn seasons_offered(episodes: [Episode]) -> Set<(Text, Number)> {
+  Set.of(
+    episodes.flat_map(
+      episode => episode.offers.map(offer => (unicode.name_key(offer.service), episode.code.season))
+    )
+  )
 }
