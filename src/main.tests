@@ -585,3 +585,13 @@ test "the end of a season that has left isn't skipped once the list drops it" wi
     }
   })
 }
+
+test "a resume that's noted late doesn't take back what was watched since" with scenarios {
+  with_tool(() => {
+    _ = says("watched Harbor S1E5")
+    expect refusal("resume Harbor S1E3 --date 2028-01-03")
+      == "Harbor S1E3 was noted later, on 2028-01-10. To take it back, resume on or after that day"
+    expect says("status").ends_with("Harbor  wish  seen through S1E5  11 left")
+    expect says("resume Harbor S1E3") == "Your next episode of Harbor is S1E3."
+  })
+}
