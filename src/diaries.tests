@@ -15,7 +15,16 @@ pub data Run { service: Text, first: Date, last: Date? }
 pub data Part { code: Code, minutes: Int, runs: List<Run> }
 
 // `seen` counts the parts that are behind the household. It has no interest until it's followed.
-pub data Series { title: Text, parts: List<Part>, seen: Int, interest: Text? }
+// `noted` has the day and the index of each part that was watched, and not just skipped.
+pub data Series {
+  title: Text,
+  parts: List<Part>,
+  seen: Int,
+  interest: Text?,
+  noted: List<(Date, Int)> = [],
+}
+
+pub data Command { arguments: Text, is_refused: Bool = false }
 
 pub data Diary { today: Date, budget: Money, accounts: List<Account>, shows: List<Series> }
 
@@ -93,10 +102,11 @@ pub fn Diary.list(self) -> Text {
 }
 
 // Lets some days pass, records one more command, and returns it. A third of them are made late.
-pub fn Diary.next_command(edit self, edit rng: random.Rng) -> Text {
+pub fn Diary.next_command(edit self, edit rng: random.Rng) -> Command {
   @today = days_after(@today, [0, 0, 0, 1, 2, 7, 20][rng.below(7)])
   day = days_after(@today, if rng.below(3) == 0 { -rng.below(45) } else { 0 })
-  command = match rng.below(12) {
+  var is_refused = false
+  arguments = match rng.below(12) {
     0 => {
       @budget = Money.units(rng.below(6) * 499)
       "budget {@budget}"
@@ -104,10 +114,14 @@ pub fn Diary.next_command(edit self, edit rng: random.Rng) -> Text {
     1 => "hours {1 + rng.below(12)}"
     2 => "update -"
     3..=6 => @accounts[rng.below(3)].next_command(edit rng, day)
-    else => @shows[rng.below(3)].next_command(edit rng)
+    else => {
+      command = @shows[rng.below(3)].next_command(edit rng, day)
+      is_refused = command.is_refused
+      command.arguments
+    }
   }
 
-  "--date {day} {command}"
+  Command { arguments: "--date {day} {arguments}", is_refused }
 }
 
 fn Account.next_command(edit self, edit rng: random.Rng, day: Date) -> Text {
@@ -122,19 +136,26 @@ fn Account.next_command(edit self, edit rng: random.Rng, day: Date) -> Text {
   command
 }
 
-fn Series.next_command(edit self, edit rng: random.Rng) -> Text {
+fn Series.next_command(edit self, edit rng: random.Rng, day: Date) -> Command {
   index = rng.below(min(@seen + 3, @parts.size))
   name = if rng.below(2) == 0 { @title.upper_ascii() } else { @title }
   choice = rng.below(if @interest is none { 7 } else { 8 })
   if @interest is none { @interest = "wish" }
-  match choice {
+  arguments = match choice {
     0 | 1 => {
+      for part in @seen..=index { @noted.push((day, part)) }
       @seen = max(@seen, index + 1)
       "watched {name} {@parts[index].code}"
     }
     2 => {
+      resume = "resume {name} {@parts[index].code}"
+      if @noted.any(((noted_on, part)) => noted_on > day and part >= index) {
+        return Command { arguments: resume, is_refused: true }
+      }
+
+      @noted.retain(((_, part)) => part < index)
       @seen = index
-      "resume {name} {@parts[index].code}"
+      resume
     }
     7 => {
       @interest = "unplanned"
@@ -146,4 +167,6 @@ fn Series.next_command(edit self, edit rng: random.Rng) -> Text {
       "{interest} {name}"
     }
   }
+
+  Command { arguments }
 }

@@ -124,6 +124,21 @@ test "hours come from the last 56 days with a note or something to watch" (seed:
   }
 }
 
+test "no command takes back an episode that was noted for a later day" (seed: u64) {
+  var past = history(seed), rng = random.new(~seed)
+  for _ in 0..10 {
+    (day, before) = (days_after(past.today, -rng.below(60)), copy past.home.shows)
+    _ = act(edit past.home, edit rng, day) catch _ { continue }
+    for was in before {
+      now = past.home.shows.first_where(show => show.title == was.title) else panic("it's kept")
+      for note in was.viewings.filter(note => note.noted_on > day) {
+        expect now.place.has_seen(note.code)
+        expect now.viewings.any(kept => kept.code == note.code and kept.noted_on == note.noted_on)
+      }
+    }
+  }
+}
+
 type Lull = nothing_paid | nothing_wished | nothing_out | all_seen
 
 // Within a month of this, there's nothing to watch.

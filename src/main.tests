@@ -549,7 +549,10 @@ test "the printed pages keep the rules, whatever was noted and in whatever order
     _ = says_on("{diary.today}", "budget {diary.budget}")
     for _ in 0..2 {
       for _ in 0..10 {
-        _ = says("--data other {diary.next_command(edit rng)}", diary.list())
+        command = diary.next_command(edit rng)
+        result = run_command("--data other {command.arguments}", diary.list())
+        expect result.exit_code == if command.is_refused { 1 } else { 0 }
+        expect result.stderr.is_empty() != command.is_refused
       }
 
       readers.judge_status(says_on("{diary.today}", "status"), diary)
