@@ -70,7 +70,8 @@ say so with `canceled SERVICE` or `subscribed SERVICE`, since a subscription is 
 you do. `drop SHOW` stops planning a show, `--first` puts a wish or a favorite ahead of the others,
 and `status` prints what's remembered. To undo a wrong `watched`, `resume` at the first episode that
 you haven't seen. To note something late, give its day with `--date`. A late `subscribed` or
-`canceled` takes its place among the others, and never undoes one for a later day.
+`canceled` takes its place among the others, and never undoes one for a later day. A late `resume` is
+refused if it would take back an episode that you noted for a later day.
 
 Your hours are learned from the last 56 days that count. A day counts if a note covers it, which is
 the note's day and the six before, or if you had something to watch: a wish's or a favorite's next

@@ -39,7 +39,7 @@ test "only the next episode counts, until the day it's noted" {
 
 test "an episode that was skipped never counts" {
   var home = viewer("S1E1 60m from 2026-01-01\nS1E2 60m from 2027-03-20")
-  _ = commands.resume(edit home, "A", code("S1E2"))
+  _ = commands.resume(edit home, "A", code("S1E2"), date("2027-01-01"))
   expect home.chances() == ["2027-03-20 to 2027-03-31"]
 }
 

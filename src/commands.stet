@@ -61,10 +61,16 @@ pub fn watched(edit home: Household, title: Name, last: Code, today: Date) -> Te
   "Noted {seen.size.with_noun("episode", "episodes")} ({length}) of {listed.title}, through {last}."
 }
 
-pub fn resume(edit home: Household, title: Name, next: Code) -> Text {
+pub fn resume(edit home: Household, title: Name, next: Code, today: Date) -> Text {
   index = home.follow(title)
-  home.shows[index].resume_at(next)
-  "Your next episode of {home.shows[index].title} is {next}.{if_unlisted(home, title)}"
+  edit show = home.shows[index]
+  if show.viewings.first_where(note => note.code >= next and note.noted_on > today) is some(later) {
+    noted = "{show.title} {later.code} was noted later, on {later.noted_on}"
+    fail Refusal { message: "{noted}. To take it back, resume on or after that day" }
+  }
+
+  show.resume_at(next)
+  "Your next episode of {show.title} is {next}.{if_unlisted(home, title)}"
 }
 
 fn if_unlisted(home: Household, title: Str) -> Text {

@@ -61,7 +61,7 @@ fn act(edit home: Household, edit rng: random.Rng, day: Date) -> Text {
     10 => commands.wish(edit home, title, :wish, false)
     11 => commands.wish(edit home, title, :favorite, true)
     12..=13 => commands.drop(edit home, title)
-    14..=15 => commands.resume(edit home, title, episode)
+    14..=15 => commands.resume(edit home, title, episode, day)
     else => commands.watched(edit home, title, episode, day)
   }
 }

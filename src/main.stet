@@ -107,7 +107,8 @@ fn run(options: Options) -> Text {
     :drop(show) => store.change((edit home) => commands.drop(edit home, show))
     :watched(show, last) =>
       store.change((edit home) => commands.watched(edit home, show, last, today))
-    :resume(show, next) => store.change((edit home) => commands.resume(edit home, show, next))
+    :resume(show, next) =>
+      store.change((edit home) => commands.resume(edit home, show, next, today))
     :plan(span) => outlook.lines(store.load(), today, span.months).join("\n")
     :status => status.lines(store.load(), today).join("\n")
   }
