@@ -598,3 +598,13 @@ test "a resume that's noted late doesn't take back what was watched since" with 
     expect says("resume Harbor S1E3") == "Your next episode of Harbor is S1E3."
   })
 }
+
+test "new hours leave out what was noted earlier that day, but not later" with scenarios {
+  with_tool(() => {
+    _ = says("watched Harbor S2E1")
+    _ = says("hours 5")
+    expect says("status").contains("Viewing: 5h a week (a guess)")
+    _ = says("watched Harbor S2E2")
+    expect says("status").contains("Viewing: 4h a week (from a guess and 7 days of notes)")
+  })
+}
