@@ -124,6 +124,12 @@ test "hours come from the last 56 days with a note or something to watch" (seed:
   }
 }
 
+test "new hours stand until the next note, whatever came before them" (seed: u64) {
+  var past = history(seed)
+  _ = commands.hours(edit past.home, 5, past.today)
+  expect past.pace_after(each(0, 8, 200)) == Pace { weekly_minutes: 300, days_observed: 0 }
+}
+
 test "no command takes back an episode that was noted for a later day" (seed: u64) {
   var past = history(seed), rng = random.new(~seed)
   for _ in 0..10 {
