@@ -31,7 +31,7 @@
 - A list with any mistake, or with no service, is refused whole. Names match whatever their case.
 - `watched` and `resume` make a new show a wish. `wish` turns a favorite back into a wish.
 - Nothing can be noted for a future date, but `plan` and `status` can look at one.
-- Weekly hours are the average of the last 56 days that count, from the first note's week on. The guess, at first 7 hours, fills in until there are 28. Days since the last note count only once they're a week old. `hours` starts the learning again.
+- Weekly hours are the average of the last 56 days that count, from the first note's week on. The guess, at first 7 hours, fills in until there are 28. Days since the last note count only once they're a week old. `hours` starts the learning again, without the notes made before it, even on the same day.
 - An episode is unseen until the day it's noted, and one that `resume` skipped is never the next. A show that's stopped by a gap in the list has nothing to watch. A dropped show's notes still count.
 - Hours are spread evenly over the days. An episode may run over into the next days' time, and unused time isn't saved up.
 - What's paid for is used up first, starting with what ends soonest. Only then is a service started, for the most important wish that's ready.

@@ -22,6 +22,10 @@ pub type WeeklyHours = Hours where 0 <= it <= 168
 pub fn hours(edit home: Household, weekly: WeeklyHours, today: Date) -> Text {
   weekly_minutes = weekly.units * 6  // A unit is a tenth of an hour.
   home.guess = Guess { weekly_minutes, made_on: today }
+  for edit show in home.shows {
+    for edit note in show.viewings { note.precedes_guess = note.noted_on == today }
+  }
+
   "Starting from {layout.duration(weekly_minutes)} a week, and learning from your notes."
 }
 

@@ -99,6 +99,7 @@ fn is_paid_for(home: Household, episode: Episode, day: Date) -> Bool {
 fn slow_pace(home: Household, today: Date) -> Pace {
   notes = home.shows
     .flat_map(show => show.viewings)
+    .filter(note => not note.precedes_guess)
     .filter(note => (home.guess.made_on else note.noted_on) <= note.noted_on <= today)
   first_note = notes.map(note => note.noted_on).min()
     else return Pace { weekly_minutes: home.guess.weekly_minutes, days_observed: 0 }

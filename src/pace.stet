@@ -34,10 +34,11 @@ pub fn learn(guess: Guess, viewings: [Viewing], chances: [Period], today: Date) 
 }
 
 pub fn notes_in_use(guess: Guess, viewings: [Viewing], today: Date) -> List<Viewing> {
-  claim result
-    == viewings.filter(note => (guess.made_on else note.noted_on) <= note.noted_on <= today)
+  claim result == viewings.filter(
+    note => not note.precedes_guess and (guess.made_on else note.noted_on) <= note.noted_on <= today
+  )
 
-  viewings.filter(viewing => counts(viewing.noted_on, guess, today))
+  viewings.filter(viewing => counts(viewing, guess, today))
 }
 
 // The pace is the average of the latest 56 days that count.
@@ -170,9 +171,10 @@ spec fn is_in(periods: [Period], known: Period, day: Date) -> Bool {
   known.first <= day <= known.last and any period in periods { period.first <= day <= period.last }
 }
 
-fn counts(noted_on: Date, guess: Guess, today: Date) -> Bool {
-  is_superseded = guess.made_on is some(made_on) and noted_on < made_on
-  noted_on <= today and not is_superseded
+fn counts(note: Viewing, guess: Guess, today: Date) -> Bool {
+  is_superseded =
+    note.precedes_guess or (guess.made_on is some(made_on) and note.noted_on < made_on)
+  note.noted_on <= today and not is_superseded
 }
 
 pub Pace is Shown {

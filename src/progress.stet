@@ -1,4 +1,5 @@
 // A household's progress through one show.
+import json { Json }
 import time { Date }
 import ./listing { Episode, Minutes }
 import ./names { Name }
@@ -8,7 +9,14 @@ pub type Interest = favorite | wish | unplanned
 
 pub data Progress { title: Name, interest: Interest, place: Place, viewings: List<Viewing> = [] }
 
-pub data Viewing { noted_on: Date, code: Code, minutes: Minutes }
+pub data Viewing {
+  noted_on: Date,
+  code: Code,
+  minutes: Minutes,
+  precedes_guess: Bool = false,  // The guess of hours was made on the same day, but after it.
+}
+
+pub Viewing is Json { omits_defaults = true }
 
 pub fn Progress.unseen(self, episodes: [Episode]) -> List<Episode> {
   claim every episode in episodes { result.has(episode) == not @place.has_seen(episode.code) }
