@@ -96,3 +96,16 @@ test "a plan for one service changes only if it has a needless month" (seed: u64
     and after.tracks.map(track => track.sittings) == before.tracks.map(track => track.sittings)
   expect is_same == thrift.needless_months(situation, before).is_empty()
 }
+
+// A has to give way to B, whose month is fixed first.
+fn long_show_and_visitor(first: Str, last: Str) -> Text {
+  long_show = "service Flix, 10\nshow A\nS1E1-100 60m from 2026-01-01"
+  "{long_show}\nshow B\nS1E1-3 60m from {first} until {last}"
+}
+
+test "a service is kept through a short break before the month that saves a show" {
+  list = long_show_and_visitor("2027-02-12", "2027-02-14").replace("S1E1-100", "S1E1-50")
+  plan = make_plan(scene(list, 10.00, favorites: 1))
+  expect payments(plan) == ["Flix 2027-01-10", "Flix 2027-02-10"]
+  expect spans(plan)[1] == "B: 3, 2027-02-12 to 2027-02-14"
+}
