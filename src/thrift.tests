@@ -70,6 +70,41 @@ pub fn short_breaks(situation: Situation, planned: [Payment]) -> List<Text> {
   found
 }
 
+// Each short break that renewing would close, within the budget and with no episode moved.
+pub fn needless_breaks(situation: Situation, plan: Plan) -> List<Text> {
+  planned = plan.ledger.planned.sorted_by(due => due.first)
+  sittings = plan.tracks.flat_map(track => track.sittings)
+  var found = List<Text>()
+  for ended in (situation.paid + planned).filter(payment => situation.renews_after(payment)) {
+    restart = planned.first_where(due => due.service == ended.service and due.first > ended.last)
+      else continue
+    if not (0 < time.days_between(ended.renewal_date(), restart.first) < 7) { continue }
+
+    var months = copy planned, renews_on = restart.first, previous = ended
+    for edit due in months {
+      if due.service != ended.service or due.first != renews_on { continue }
+      renews_on = due.renewal_date()
+      due = previous.renewal(situation.service(ended.service))
+      previous = due
+    }
+
+    all = situation.paid + months
+    if sittings.all(each => all.any(month => month.covers(each.service, each.day)))
+        and months.all(month => is_allowed(situation, month, all)) {
+      found.push("{ended.service} from {ended.renewal_date()} to {restart.first}")
+    }
+  }
+
+  found
+}
+
+fn is_allowed(situation: Situation, month: Payment, all: [Payment]) -> Bool {
+  spent = all
+    .filter(other => other.first.year_month() == month.first.year_month())
+    .sum(other => other.price)
+  (month.price == 0 or spent <= situation.budget) and all.count(other => other.overlaps(month)) == 1
+}
+
 // An episode's length, and the days on which it may start, counted from today.
 pub data Slot { minutes: Int, days: List<Int> }
 

@@ -106,6 +106,27 @@ pub fn month_end_world(seed: u64) -> Situation {
   situation
 }
 
+// A long show has to give way to ones that visit for a few days, near the end of a month. So months
+// are fixed out of order, and have to meet up.
+pub fn visited_world(seed: u64) -> Situation {
+  var rng = random.new(seed)
+  var list = "service Flix, 10\nprice {8 + rng.below(5)} from {in_days(rng.below(150))}\n"
+  list += "show Long\nS1E1-{40 + rng.below(120)} 60m from 2026-01-01\n"
+  for show in 0..1 + rng.below(2) {
+    first = [49, 80, 110, 141][rng.below(4)] + rng.below(2) * (rng.below(9) - 4)
+    count = 1 + rng.below([3, 35][rng.below(2)])
+    list += "show {show}\nS1E1-{count} 60m from {in_days(first)} until {in_days(first + count)}\n"
+  }
+
+  paid = payment("Flix", 10.00, "{in_days(-10 - rng.below(2) * rng.below(4))}")
+  scene(list, Money.units(1200 + rng.below(2) * 1200), rng.below(2), [paid])
+}
+
+test "no service is canceled for under a week if renewing would serve as well" (seed: u64) {
+  situation = each(world(seed), small_world(seed), month_end_world(seed), visited_world(seed))
+  expect thrift.needless_breaks(situation, planner.make_plan(situation)) == []
+}
+
 test "no month is paid for that the service's next month makes needless" (seed: u64) {
   situation = each(small_world(seed), month_end_world(seed))
   expect thrift.needless_months(situation, planner.make_plan(situation)) == []
