@@ -1,7 +1,7 @@
 # Notes
 
 ## Open questions about the spec
-- **Should "no break under a week" outrank saving a show that's leaving?** That show's month is fixed first, and an earlier month of the same service can then end a few days before it. We keep that break, since closing it would move the month that saves the show. It's rare, and has nothing to do with sharing.
+- **Should "no break under a week" outrank the plan's episodes?** A leaving show's month is fixed first, so an earlier month of that service can end a few days before it. The service renews instead if every episode can stay on its day. If not, we keep the break, since closing it could lose an episode or add a payment.
 - **Should there be a way to take back a wrong `subscribed`?** A `canceled` for an earlier day used to erase it, but erased real restarts too, against rule 7. Now the note stands, so that month counts as paid. `subscribed --renews` can still correct its date or price.
 
 ## Rules that must always hold
@@ -37,7 +37,7 @@
 - What's paid for is used up first, starting with what ends soonest. Only then is a service started, for the most important wish that's ready.
 - A season that's still coming out is saved up for one month, unless the service is free or would be fully used anyway.
 - A show that leaves during the plan goes ahead of others if that saves it, but never at the cost of a more important one. A show that can't be finished is still planned as far as it goes.
-- A service isn't canceled for a break of less than a week, if the budget has room for its renewal (but see the open question). Where sharing would leave such a break, by ending a month sooner or by freeing the money for a renewal, the payment after it moves up. If that would lose an episode or cost more, both months are kept.
+- A service isn't canceled for a break of less than a week, if the budget has room for its renewal (but see the open question on breaks). Where sharing would leave such a break, by ending a month sooner or by freeing the money for a renewal, the payment after it moves up. If that would lose an episode or cost more, both months are kept.
 - A needless month's episodes wait for the shared month, favorites too, and may push that month's own into later ones. They're watched in the usual order, except where that would lose one. Months are tried in order of date, and a shared month may be left out in its turn.
 - The shared month never starts sooner, even to catch an episode that leaves before it.
 - The search for an order that lets a month be shared has a limit. If it finds none by then, the month stays, despite rule 8.

@@ -63,7 +63,7 @@ pub fn first_added(situation: Situation, planned: [Payment], earlier: [Payment])
   too_short(situation, planned).first_where(found => not known.has(found))
 }
 
-fn too_short(situation: Situation, planned: [Payment]) -> List<Break> {
+pub fn too_short(situation: Situation, planned: [Payment]) -> List<Break> {
   claim every found in result { is_short(found.gap(), situation, planned) }
   claim every gap: Gap {
     if is_short(gap, situation, planned) {

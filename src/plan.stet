@@ -92,6 +92,12 @@ pub spec fn Plan.uses(self, payment: Payment) -> Bool {
   }
 }
 
+pub fn Plan.is_using(self, payment: Payment) -> Bool {
+  claim result == @uses(payment)
+
+  @tracks.any(track => track.sittings.any(each => payment.covers(each.service, each.day)))
+}
+
 pub spec fn Plan.wastes(self, payment: Payment) -> Bool {
   @ledger.planned.has(payment) and not @uses(payment)
 }
@@ -108,6 +114,16 @@ pub spec fn Plan.wastes_nothing(self) -> Bool {
 
 pub fn Plan.new(take ledger: Ledger, wishes: [Frozen<Wish>]) -> Plan {
   Plan { ledger, tracks: wishes.map(wish => Track { wish, sittings: [] }) }
+}
+
+// The same episodes on the same days, if these other payments cover them all.
+pub fn Plan.with_ledger(self, take ledger: Ledger) -> Plan? {
+  claim if result is some(other) { other.tracks == @tracks and other.ledger == ledger }
+
+  is_covered = @tracks.all(
+    track => track.sittings.all(each => ledger.paid_through(each.service, each.day) is not none)
+  )
+  if is_covered { Plan { ledger, tracks: @tracks } } else { none }
 }
 
 pub fn Plan.pay(edit self, payment: Payment) {

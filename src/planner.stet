@@ -2,6 +2,7 @@
 // may miss the best plan.
 import ./draft { Rush }
 import ./plan { Plan }
+import ./rebilling
 import ./sharing
 import ./situation { Situation }
 
@@ -44,7 +45,7 @@ fn best_attempt(situation: Situation) -> Attempt {
     if score(other.plan, leaving) >= score(best.plan, leaving) { best = other }
   }
 
-  best
+  Attempt { ..best, plan: rebilling.close_breaks(situation, best.plan) }
 }
 
 type Attempt { rushes: List<Rush>, plan: Plan }

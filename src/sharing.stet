@@ -9,6 +9,7 @@ import ./money { Money }
 import ./names { Name }
 import ./packing { Task, Window }
 import ./plan { Plan, Track }
+import ./rebilling { rebilled, without }
 import ./situation { Situation }
 
 // Episodes don't wait for a month that starts longer than this after their own has ended.
@@ -98,27 +99,6 @@ fn ways_to_drop(situation: Situation, months: [Payment], dropped: Payment) -> Li
   ways
 }
 
-// The other months, as they'd be billed if this one weren't paid for. A renewal on February 28 may
-// stand for the 31st, but a restart on that day ends on March 27, so its renewals come sooner.
-fn without(situation: Situation, months: [Payment], dropped: Payment) -> List<Payment> {
-  kept = months.filter(month => month != dropped)
-  next = kept.first_where(month => month.follows(dropped)) else return kept
-  restart = billing.first_payment(situation.service(next.service), next.first)
-  rebilled(situation, kept, was: next, now: restart)
-}
-
-// Replaces a payment, and moves its renewals to match. Each service's months are in order of date.
-fn rebilled(situation: Situation, months: [Payment], was: Payment, now: Payment) -> List<Payment> {
-  var moved = copy months, replaced = was, replacement = now
-  for edit month in moved {
-    if month != was and not month.follows(replaced) { continue }
-    replaced = replace(edit month, replacement)
-    replacement = month.renewal(situation.service(month.service))
-  }
-
-  moved
-}
-
 // Tries the usual draft, in which other services may move up into the time and money that are
 // freed. Failing that, it searches for an order of episodes that fits the payments as they are.
 fn replan(
@@ -174,15 +154,10 @@ fn redraft(situation: Situation, rushes: [Rush], take given: Given) -> Plan {
 
   loop {
     plan = draft.make(situation, rushes, given)
-    unused = given.payments.first_where(month => not is_used(plan, month)) else return plan
+    unused = given.payments.first_where(month => not plan.is_using(month))
+      else return rebilling.close_breaks(situation, plan)
     given.payments = without(situation, given.payments, unused)
   }
-}
-
-fn is_used(plan: Plan, month: Payment) -> Bool {
-  claim result == plan.uses(month)
-
-  plan.tracks.any(track => track.sittings.any(each => month.covers(each.service, each.day)))
 }
 
 // The days that these payments leave for each of a wish's planned episodes.
