@@ -1,4 +1,5 @@
 import ./departures
+import ./helpers { payment }
 import ./scenes { payments, scene, spans }
 import ./thrift
 import ./worlds { month_end_world, small_world, world }
@@ -108,4 +109,11 @@ test "a service is kept through a short break before the month that saves a show
   plan = make_plan(scene(list, 10.00, favorites: 1))
   expect payments(plan) == ["Flix 2027-01-10", "Flix 2027-02-10"]
   expect spans(plan)[1] == "B: 3, 2027-02-12 to 2027-02-14"
+}
+
+test "a subscription from the 31st returns to that day, though a show is saved on February 28" {
+  list = long_show_and_visitor("2027-02-28", "2027-03-02")
+  plan = make_plan(scene(list, 10.00, favorites: 1, paid: [payment("Flix", 10.00, "2026-12-31")]))
+  expect payments(plan) == ["Flix 2027-01-31", "Flix 2027-02-28", "Flix 2027-03-31"]
+  expect spans(plan)[1] == "B: 3, 2027-02-28 to 2027-03-02"
 }
