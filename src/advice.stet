@@ -87,13 +87,13 @@ spec fn is_called_for(told: Decision, situation: Situation, ledger: Ledger) -> B
     :keep(due) | :start(due) | :restart(due) => ledger.planned.has(due)
       and is_to_pay(told, due)
       and (told.action is :keep(_)) == any earlier in payments {
-        due.is_right_after(earlier) and situation.renews_after(earlier)
+        due.is_renewal_of(earlier) and situation.renews_after(earlier)
       }
   }
 }
 
 spec fn would_overrun(ended: Payment, situation: Situation, ledger: Ledger) -> Bool {
-  situation.renews_after(ended) and not any next in ledger.planned { next.is_right_after(ended) }
+  situation.renews_after(ended) and not any next in ledger.planned { next.is_renewal_of(ended) }
 }
 
 spec fn is_to_pay(told: Decision, payment: Payment) -> Bool {

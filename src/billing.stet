@@ -27,12 +27,16 @@ pub fn Payment.renewal(self, service: Service) -> Payment {
   payment(service, @renewal_date(), @billing_day)
 }
 
-pub spec fn Payment.is_right_after(self, earlier: Payment) -> Bool {
-  @service == earlier.service and time.days_between(earlier.last, @first) == 1
+// It's the charge that comes by itself when the earlier one runs out. A restart on that day may not
+// be, since one on February 28 is billed on the 28th from then on.
+pub spec fn Payment.is_renewal_of(self, earlier: Payment) -> Bool {
+  @service == earlier.service
+    and time.days_between(earlier.last, @first) == 1
+    and @billing_day == earlier.billing_day
 }
 
 pub fn Payment.follows(self, earlier: Payment) -> Bool {
-  claim result == @is_right_after(earlier)
+  claim result == @is_renewal_of(earlier)
 
   @service == earlier.service and @first == earlier.renewal_date()
 }

@@ -128,12 +128,12 @@ test "no service is canceled for under a week if renewing would serve as well" (
 }
 
 test "no month is paid for that the service's next month makes needless" (seed: u64) {
-  situation = each(small_world(seed), month_end_world(seed))
+  situation = each(small_world(seed), month_end_world(seed), visited_world(seed))
   expect thrift.needless_months(situation, planner.make_plan(situation)) == []
 }
 
 test "every planned payment is used, and costs the price of its day" (seed: u64) {
-  situation = each(world(seed), small_world(seed), month_end_world(seed))
+  situation = each(world(seed), small_world(seed), month_end_world(seed), visited_world(seed))
   plan = planner.make_plan(situation)
   sittings = plan.tracks.flat_map(track => track.sittings)
   for due in plan.ledger.planned {
@@ -146,7 +146,7 @@ test "every planned payment is used, and costs the price of its day" (seed: u64)
 }
 
 test "no span of days is overfilled by more than its last episode" (seed: u64) {
-  situation = each(world(seed), small_world(seed), month_end_world(seed))
+  situation = each(world(seed), small_world(seed), month_end_world(seed), visited_world(seed))
   var episodes = List<(Date, Int)>()
   for track in planner.make_plan(situation).tracks {
     for i, sitting in track.sittings {
@@ -195,7 +195,7 @@ fn charges(situation: Situation, plan: Plan, service: Str) -> List<Date> {
 }
 
 test "a household that follows the advice is charged just as planned" (seed: u64) {
-  situation = each(world(seed), small_world(seed), month_end_world(seed))
+  situation = each(world(seed), small_world(seed), month_end_world(seed), visited_world(seed))
   plan = planner.make_plan(situation)
   for service in services {
     planned = plan.ledger.planned.filter(due => due.service == service).map(due => due.first)
@@ -220,7 +220,7 @@ test "the first favorite is finished whenever there's time and money for it" (
 }
 
 test "every wish that the plan leaves unfinished is explained" (seed: u64) {
-  situation = each(world(seed), small_world(seed), month_end_world(seed))
+  situation = each(world(seed), small_world(seed), month_end_world(seed), visited_world(seed))
   plan = planner.make_plan(situation)
   page = report.lines(situation, plan, 12)
   for track in plan.tracks {
