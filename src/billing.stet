@@ -38,7 +38,9 @@ pub spec fn Payment.is_renewal_of(self, earlier: Payment) -> Bool {
 pub fn Payment.follows(self, earlier: Payment) -> Bool {
   claim result == @is_renewal_of(earlier)
 
-  @service == earlier.service and @first == earlier.renewal_date()
+  @service == earlier.service
+    and @first == earlier.renewal_date()
+    and @billing_day == earlier.billing_day
 }
 
 pub fn Payment.covers(self, service: Str, day: Date) -> Bool {

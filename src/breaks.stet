@@ -11,7 +11,8 @@ pub const shortest_days = 7
 // `renewal` is canceled, though the budget has room for it in place of `restart`.
 pub data Break { renewal: Payment, restart: Payment }
 
-// A service is off from the day `first` until it's started again.
+// A service is off from the day `first` until it's started again. That's the same day if the
+// restart only changes its billing day.
 pub data Gap { service: Name, first: Date, restart: Date }
 
 // The household has to cancel for under a week, though the budget has room to renew instead.
@@ -35,7 +36,8 @@ spec fn lies_between(
     and situation.renews_after(ended)
     and time.days_between(ended.last, gap.first) == 1
     and restart.first == gap.restart
-    and 1 <= time.days_between(gap.first, gap.restart) <= 6
+    and 0 <= time.days_between(gap.first, gap.restart) <= 6
+    and not restart.is_renewal_of(ended)
     and has_room(situation, payments.filter(payment => payment != restart), gap)
 }
 
@@ -101,9 +103,9 @@ fn between(ended: Payment, restart: Payment, situation: Situation, payments: [Pa
     }
   }
 
-  if restart.service != ended.service { return none }
+  if restart.service != ended.service or restart.follows(ended) { return none }
   days_off = time.days_between(ended.renewal_date(), restart.first)
-  if not (0 < days_off < shortest_days and situation.renews_after(ended)) { return none }
+  if not (0 <= days_off < shortest_days and situation.renews_after(ended)) { return none }
   renewal = ended.renewal(situation.service(ended.service))
   others = Ledger(situation.budget, payments.filter(payment => payment != restart))
   if others.can_afford(renewal) { Break { renewal, restart } } else { none }

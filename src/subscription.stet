@@ -199,21 +199,17 @@ fn Subscription.implied_notes(self) -> List<Note> {
   for index, payment in @payments {
     previous = @payments.get(index - 1)
     day = max(payment.first, previous?.renewal_date() else payment.first)
-    if not (previous is some(earlier) and is_renewal(payment, earlier)) {
+    if not (previous is some(earlier) and payment.follows(earlier)) {
       is_plain = day == payment.first and day.day == payment.billing_day
       action: Action = if is_plain { :subscribed } else { :renews(payment.renewal_date()) }
       notes.push(Note { day, action })
     }
 
-    is_renewed = @payments.get(index + 1).map(next => is_renewal(next, payment)) else @is_renewing
+    is_renewed = @payments.get(index + 1).map(next => next.follows(payment)) else @is_renewing
     if not is_renewed { notes.push(Note { day, action: :canceled }) }
   }
 
   notes
-}
-
-fn is_renewal(payment: Payment, earlier: Payment) -> Bool {
-  payment.follows(earlier) and payment.billing_day == earlier.billing_day
 }
 
 // What's known of a service that the list no longer has.

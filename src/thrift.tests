@@ -23,10 +23,19 @@ fn is_needless(situation: Situation, plan: Plan, month: Payment) -> Bool {
   var others = plan.ledger.planned.filter(due => due != month).sorted_by(due => due.first)
   var renews_on = next.first, count = 0
   for edit due in others {
-    if due.service != next.service or due.first != renews_on { continue }
+    if (due.service, due.first, due.billing_day) != (next.service, renews_on, next.billing_day) {
+      continue
+    }
+
     renews_on = due.renewal_date()
     last = days_after(months_after(next.first, count + 1), -1)
-    due = Payment { ..due, first: months_after(next.first, count), last }
+    due = Payment {
+      ..due,
+      first: months_after(next.first, count),
+      last,
+      billing_day: next.first.day,
+    }
+
     count += 1
   }
 
@@ -61,13 +70,18 @@ pub fn short_breaks(situation: Situation, planned: [Payment]) -> List<Text> {
     spent = payments
       .filter(other => other != restart and other.first.year_month() == day.year_month())
       .sum(other => other.price)
-    if 0 < time.days_between(day, restart.first) < 7
-        and (price == 0 or spent + price <= situation.budget) {
+    if is_short_break(ended, restart) and (price == 0 or spent + price <= situation.budget) {
       found.push("{ended.service} from {day} to {restart.first}")
     }
   }
 
   found
+}
+
+// To change a service's billing day takes a cancellation too, even with no day off.
+fn is_short_break(ended: Payment, restart: Payment) -> Bool {
+  days_off = time.days_between(ended.renewal_date(), restart.first)
+  0 < days_off < 7 or (days_off == 0 and restart.billing_day != ended.billing_day)
 }
 
 // Each short break that renewing would close, within the budget and with no episode moved.
@@ -78,11 +92,15 @@ pub fn needless_breaks(situation: Situation, plan: Plan) -> List<Text> {
   for ended in (situation.paid + planned).filter(payment => situation.renews_after(payment)) {
     restart = planned.first_where(due => due.service == ended.service and due.first > ended.last)
       else continue
-    if not (0 < time.days_between(ended.renewal_date(), restart.first) < 7) { continue }
+    if not is_short_break(ended, restart) { continue }
 
     var months = copy planned, renews_on = restart.first, previous = ended
     for edit due in months {
-      if due.service != ended.service or due.first != renews_on { continue }
+      if (due.service, due.first, due.billing_day)
+          != (ended.service, renews_on, restart.billing_day) {
+        continue
+      }
+
       renews_on = due.renewal_date()
       due = previous.renewal(situation.service(ended.service))
       previous = due
