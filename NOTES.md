@@ -1,7 +1,7 @@
 # Notes
 
 ## Open questions about the spec
-- **Should "no break under a week" outrank the plan's episodes?** A leaving show's month is fixed first, so an earlier month of that service can end a few days before it. The service renews instead if every episode can stay on its day. If not, we keep the break, since closing it could lose an episode or add a payment. It may even be a restart on the renewal day itself, which changes the billing day.
+- **Should "no break under a week" outrank the plan's episodes?** A leaving show's month is fixed first, so an earlier month of that service can end a few days before it. The service renews instead if every episode can stay on its day, at no more cost and with no new break. If not, we keep the break, since closing it could lose an episode or cost more. It may even be a restart on the renewal day itself, which changes the billing day.
 - **Should there be a way to take back a wrong `subscribed`?** A `canceled` for an earlier day used to erase it, but erased real restarts too, against rule 7. Now the note stands, so that month counts as paid. `subscribed --renews` can still correct its date or price.
 
 ## Rules that must always hold

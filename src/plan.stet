@@ -123,7 +123,7 @@ pub fn Plan.with_ledger(self, take ledger: Ledger) -> Plan? {
   is_covered = @tracks.all(
     track => track.sittings.all(each => ledger.paid_through(each.service, each.day) is not none)
   )
-  if is_covered { Plan { ledger, tracks: @tracks } } else { none }
+  if is_covered { Plan { ledger, tracks: copy @tracks } } else { none }
 }
 
 pub fn Plan.pay(edit self, payment: Payment) {

@@ -2,7 +2,6 @@
 // may miss the best plan.
 import ./draft { Rush }
 import ./plan { Plan }
-import ./rebilling
 import ./sharing
 import ./situation { Situation }
 
@@ -45,7 +44,7 @@ fn best_attempt(situation: Situation) -> Attempt {
     if score(other.plan, leaving) >= score(best.plan, leaving) { best = other }
   }
 
-  Attempt { ..best, plan: rebilling.close_breaks(situation, best.plan) }
+  best
 }
 
 type Attempt { rushes: List<Rush>, plan: Plan }

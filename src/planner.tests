@@ -90,12 +90,15 @@ test "sharing months never has a service canceled for less than a week" (seed: u
 }
 
 // With more services, a month can also be needless because another one can move out of the way.
-test "a plan for one service changes only if it has a needless month" (seed: u64) {
+test "a plan for one service changes only if it has a needless month or break" (seed: u64) {
   situation = small_world(seed, most_services: 1)
   (before, after) = (best_attempt(situation).plan, make_plan(situation))
   is_same = after.ledger.planned == before.ledger.planned
     and after.tracks.map(track => track.sittings) == before.tracks.map(track => track.sittings)
-  expect is_same == thrift.needless_months(situation, before).is_empty()
+  expect is_same
+    == (
+      thrift.needless_months(situation, before) + thrift.needless_breaks(situation, before)
+    ).is_empty()
 }
 
 // A has to give way to B, whose month is fixed first.
@@ -116,4 +119,19 @@ test "a subscription from the 31st returns to that day, though a show is saved o
   plan = make_plan(scene(list, 10.00, favorites: 1, paid: [payment("Flix", 10.00, "2026-12-31")]))
   expect payments(plan) == ["Flix 2027-01-31", "Flix 2027-02-28", "Flix 2027-03-31"]
   expect spans(plan)[1] == "B: 3, 2027-02-28 to 2027-03-02"
+}
+
+// B's first month would end 31 days before its second, or 33 if it were moved up to A's renewal.
+test "closing a short break doesn't keep a month from being shared" {
+  list = """
+    service Flix, 10
+    show A
+    S1E1-31 60m from 2026-01-01
+    show B
+    S1E1 60m from 2027-02-12 until 2027-06-30
+    S2E1 60m from 2027-04-11 until 2027-04-12
+    S2E2 60m from 2027-07-01
+    """
+  expect payments(make_plan(scene(list, 10.00)))
+    == ["Flix 2027-01-10", "Flix 2027-04-11", "Flix 2027-07-01"]
 }

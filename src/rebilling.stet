@@ -1,48 +1,17 @@
 // Moves planned payments, and keeps their renewals on the days when the service would charge.
 import ./billing { Payment }
-import ./breaks
 import ./ledger { Ledger }
 import ./plan { Plan }
 import ./situation { Situation }
 
-// A draft fixes some months before the ones that lead up to them, so they may not quite meet. This
-// renews in place of each short break, wherever every episode can stay on its day.
-pub fn close_breaks(situation: Situation, take plan: Plan) -> Plan {
-  proved require situation.is_basis_of(plan) and plan.wastes_nothing()
-  claim situation.is_basis_of(result) and result.wastes_nothing()
-  claim result.tracks == (old plan).tracks
-
-  loop {
-    invariant situation.is_basis_of(plan) and plan.wastes_nothing()
-    invariant plan.tracks == (old plan).tracks
-
-    plan = close_first(situation, plan) else return plan
-  }
-}
-
-spec fn is_rebilling(new: Plan, plan: Plan, situation: Situation) -> Bool {
-  new.tracks == plan.tracks
-    and new.ledger.budget == situation.budget
-    and new.ledger.paid == situation.paid
-    and new.wastes_nothing()
-}
-
-fn close_first(situation: Situation, plan: Plan) -> Plan? {
-  claim if result is some(new) { is_rebilling(new, plan, situation) }
-
-  months = plan.ledger.planned.sorted_by(month => month.first)
-  for short in breaks.too_short(situation, months) {
-    renewed = rebilled(situation, months, was: short.restart, now: short.renewal)
-    closed = paid_by(situation, plan, renewed) else continue
-    return closed
-  }
-
-  none
-}
-
 // The same episodes on the same days, under those of these months that they use.
-fn paid_by(situation: Situation, plan: Plan, take months: List<Payment>) -> Plan? {
-  claim if result is some(new) { is_rebilling(new, plan, situation) }
+pub fn paid_by(situation: Situation, plan: Plan, take months: List<Payment>) -> Plan? {
+  claim if result is some(new) {
+    new.tracks == plan.tracks
+      and new.ledger.budget == situation.budget
+      and new.ledger.paid == situation.paid
+      and new.wastes_nothing()
+  }
 
   while months.first_where(month => not plan.is_using(month)) is some(unused) {
     months = without(situation, months, unused)

@@ -1,11 +1,12 @@
-// Leaves out a month whose episodes can wait for the same service's next month.
+// Leaves out a month whose episodes can wait for the same service's next month, and then closes the
+// short breaks between those that are left.
 import time { Date }
 import ./billing { Payment }
 import ./breaks
 import ./departures { Departure }
 import ./draft { Given, Rush }
 import ./listing { Episode }
-import ./money { Money }
+import ./money { Amount, Money }
 import ./names { Name }
 import ./packing { Task, Window }
 import ./plan { Plan, Track }
@@ -48,6 +49,7 @@ pub fn share_months(situation: Situation, rushes: [Rush], take plan: Plan) -> Pl
   claim if (old plan).wastes_nothing() { result.wastes_nothing() }
 
   // Leaving out one month can make another needless, so go on until a whole pass changes nothing.
+  // Closing a break comes second, since it can move a month too far from the one it might share.
   loop {
     invariant situation.is_basis_of(plan) and is_no_worse(situation, plan, than: old plan)
 
@@ -57,8 +59,28 @@ pub fn share_months(situation: Situation, rushes: [Rush], take plan: Plan) -> Pl
       is_changed = true
     }
 
-    if not is_changed { return plan }
+    if not is_changed { plan = close_a_break(situation, plan) else return plan }
   }
+}
+
+// A draft fixes some months before the ones that lead up to them, so they may not quite meet. This
+// renews in place of one short break, if every episode can stay on its day at no more cost.
+fn close_a_break(situation: Situation, plan: Plan) -> Plan? {
+  proved require situation.is_basis_of(plan)
+  claim if result is some(new) {
+    situation.is_basis_of(new) and is_no_worse(situation, new, than: plan)
+  }
+
+  claim if result is some(new) { new.wastes_nothing() }
+
+  months = plan.ledger.planned.sorted_by(month => month.first)
+  for short in breaks.too_short(situation, months) {
+    renewed = rebilled(situation, months, was: short.restart, now: short.renewal)
+    closed = rebilling.paid_by(situation, plan, renewed) else continue
+    if saves(situation, plan, closed, at_least: 0) { return copy closed }
+  }
+
+  none
 }
 
 // The plan without this month, if it still has it and it's needless.
@@ -154,8 +176,7 @@ fn redraft(situation: Situation, rushes: [Rush], take given: Given) -> Plan {
 
   loop {
     plan = draft.make(situation, rushes, given)
-    unused = given.payments.first_where(month => not plan.is_using(month))
-      else return rebilling.close_breaks(situation, plan)
+    unused = given.payments.first_where(month => not plan.is_using(month)) else return plan
     given.payments = without(situation, given.payments, unused)
   }
 }
@@ -211,16 +232,21 @@ fn is_fair(situation: Situation, before: Plan, after: Plan, sharing: Sharing) ->
   proved require situation.is_basis_of(before) and situation.is_basis_of(after)
   claim if result { is_no_worse(situation, after, than: before) }
 
-  (planned, replanned) = (before.ledger.planned, after.ledger.planned)
-  if total(replanned) + sharing.dropped.price > total(planned) { return false }
-  if breaks.first_added(situation, replanned, earlier: planned) is not none { return false }
-  if has_more_payments(replanned, than: planned) { return false }
+  if not saves(situation, before, after, at_least: sharing.dropped.price) { return false }
 
   for wish, track in before.tracks {
     if not is_fair_to(track, after.tracks[wish], sharing, situation.today) { return false }
   }
 
   true
+}
+
+// Whether the new payments cost this much less, and add no payment or short break.
+fn saves(situation: Situation, before: Plan, after: Plan, at_least: Amount) -> Bool {
+  (planned, replanned) = (before.ledger.planned, after.ledger.planned)
+  total(replanned) + at_least <= total(planned)
+    and breaks.first_added(situation, replanned, earlier: planned) is none
+    and not has_more_payments(replanned, than: planned)
 }
 
 fn is_fair_to(before: Track, after: Track, sharing: Sharing, today: Date) -> Bool {

@@ -84,10 +84,11 @@ fn is_short_break(ended: Payment, restart: Payment) -> Bool {
   0 < days_off < 7 or (days_off == 0 and restart.billing_day != ended.billing_day)
 }
 
-// Each short break that renewing would close, within the budget and with no episode moved.
+// Each short break that renewing would close, with no episode moved, and no cost or break added.
 pub fn needless_breaks(situation: Situation, plan: Plan) -> List<Text> {
   planned = plan.ledger.planned.sorted_by(due => due.first)
   sittings = plan.tracks.flat_map(track => track.sittings)
+  known = short_breaks(situation, planned)
   var found = List<Text>()
   for ended in (situation.paid + planned).filter(payment => situation.renews_after(payment)) {
     restart = planned.first_where(due => due.service == ended.service and due.first > ended.last)
@@ -108,7 +109,9 @@ pub fn needless_breaks(situation: Situation, plan: Plan) -> List<Text> {
 
     all = situation.paid + months
     if sittings.all(each => all.any(month => month.covers(each.service, each.day)))
-        and months.all(month => is_allowed(situation, month, all)) {
+        and months.all(month => is_allowed(situation, month, all))
+        and months.sum(month => month.price) <= planned.sum(month => month.price)
+        and short_breaks(situation, months).all(short => known.has(short)) {
       found.push("{ended.service} from {ended.renewal_date()} to {restart.first}")
     }
   }
