@@ -1,6 +1,11 @@
 # Notes
 
 ## Open questions about the spec
+- **Should a new wish make past days idle?** Days are judged by the present wishes, as asked, but that meets rule 10 badly. Finish a show, keep paying for three months with nothing wished, and then wish for an older show on that service: the hours go from 7h to 0m and nothing is planned, until `hours` is run. The alternative is to count a wish only from the day it was made.
+- **Should a late `update`, `hours` or `budget` replace a newer one?** It does. Supplying last week's list with its `--date` drops this week's departures, and a favorite's warning with them. Only the plan's first line shows the list's date. The alternative is to refuse it, as a late `resume` is.
+- **Should `--renews` on the last day of a short month keep a known billing day?** It doesn't, since it may be a correction. So `--renews 2027-02-28` for a service that bills on the 31st makes it the 28th. Canceling is then due early, but a cancellation on March 29 is taken to have paid through April 27.
+- **Should the plan pay more for one service, to avoid a second?** Each episode starts the cheapest service that has it. With season 1 on Max at 8 and both seasons on Flix at 10, it pays 18 where 10 would do.
+- **Should watching a show again keep the old notes?** `resume` at an earlier episode is also how a note is undone, so those hours are taken back.
 - **Should "no break under a week" outrank the plan's episodes?** A leaving show's month is fixed first, so an earlier month of that service can end a few days before it. The service renews instead if every episode can stay on its day, at no more cost and with no new break. If not, we keep the break, since closing it could lose an episode or cost more. It may even be a restart on the renewal day itself, which changes the billing day.
 - **Should there be a way to take back a wrong `subscribed`?** A `canceled` for an earlier day used to erase it, but erased real restarts too, against rule 7. Now the note stands, so that month counts as paid. `subscribed --renews` can still correct its date or price.
 
@@ -30,7 +35,7 @@
 - A followed show's episodes that drop off the list are remembered as unavailable, unless that corrects their season's end. It does if the season now ends earlier, and is still listed on a service that they weren't yet due to have left. A show stops at an unavailable or unlisted episode, and `resume` skips past it.
 - A list with any mistake, or with no service, is refused whole. Names match whatever their case.
 - `watched` and `resume` make a new show a wish. `wish` turns a favorite back into a wish.
-- Nothing can be noted for a future date, but `plan` and `status` can look at one.
+- Nothing can be noted for a future date, but `plan` and `status` can look at one. For a past date, they still use the present list, wishes and places, and whether each service renews now.
 - Weekly hours are the average of the last 56 days that count, from the first note's week on. The guess, at first 7 hours, fills in until there are 28. Days since the last note count only once they're a week old. `hours` starts the learning again, without the notes made before it, even on the same day.
 - An episode is unseen until the day it's noted, and one that `resume` skipped is never the next. A show that's stopped by a gap in the list has nothing to watch. A dropped show's notes still count.
 - Hours are spread evenly over the days. An episode may run over into the next days' time, and unused time isn't saved up.

@@ -97,6 +97,10 @@ A service has its monthly price, any dated changes to it, and its shows. `from` 
 episodes come out there, all at once or `weekly`, and `until` is the last day to watch them. A show
 may be listed under several services. List a film as S1E1.
 
+Episodes that have left may be dropped from the list. A show that you follow then stops there and says
+so, until you `resume` past them. But if a service's season just gets shorter, with no `until` that has
+passed, that's taken as a correction, and the plan goes on to the next season.
+
 ## What's proved, and what's only tested
 
 The proofs start from what's saved, and are about the runs that don't crash.
@@ -110,9 +114,11 @@ The proofs start from what's saved, and are about the runs that don't crash.
   so far count, and renewals are brought up to date first.
 - Every month that's planned to be paid for has an episode planned in it.
 - No planned payment covers a day that another planned one does, or one that was charged this month.
+- A charge never counts for less than a dated price that a new list gives for its day.
 
-It's only tested that the planner is told of a payment that's still running from last month, and that
-each planned payment has the right price and length.
+It's only tested that past charges have the right price otherwise, that the planner is told of a
+payment that's still running from last month, and that each planned payment has the right price and
+length.
 
 **The page that `plan` prints.** Proved:
 - If a favorite's episode leaves a service, today or later, before the plan reaches it, a warning names
@@ -120,17 +126,18 @@ each planned payment has the right price and length.
 - "Watch next" has just the plan's first seven days of episodes, each with its day and service, and
   none above one that leads up to it.
 - Up to the last month shown, you're told to make each planned payment, once, with its day and price.
-  You're told to cancel, by the day before, just where a renewal isn't planned.
+  You're told to cancel, by the day before, just where a renewal isn't planned. A payment only
+  counts as a renewal if it keeps the service's billing day.
 - Each month's heading has the sums of the plan's own payments.
 
 For "Watch next" and the advice, the proofs stop at each row's words. Lining them up in columns is only
 tested, and so are the lengths, the price in a "Cancel" row, "Start" as against "Restart", the episodes
 under each month, the reasons for waiting, and what `status` prints.
 
-**Sharing months** never loses an episode or raises the total, and adds no payment, no warning about a
-favorite, and no break of under a week that the budget could avoid. That's checked on every call, and
-a shared plan that fails isn't used. The checks are proved to mean this, however many months are
-shared.
+**Sharing months, and closing short breaks,** never loses an episode or raises the total, and adds no
+payment, no warning about a favorite, and no break of under a week that the budget could avoid. That's
+checked on every call, and a changed plan that fails isn't used. The checks are proved to mean this,
+however many months are changed.
 
 **Your hours.** Proved:
 - They're the average of just the latest 56 days that count, as described above, with the guess
@@ -147,8 +154,9 @@ shared.
 - Noting an episode takes back no other, and `resume` takes back only those from its episode on.
 - A new list changes none of those notes, nor your place, wishes, budget or guess.
 
-It's only tested that the commands pass on what you typed, and that starts and cancellations lead to
-the same charges in whatever order they're noted.
+It's only tested that the commands pass on what you typed, that starts and cancellations lead to the
+same charges in whatever order they're noted, that a late `resume` takes back no later note, and that
+`hours` sets aside the notes made earlier that day.
 
 **Also only tested:**
 - All of it together. Generated households run the real commands, some backdated, through the saved
@@ -156,6 +164,7 @@ the same charges in whatever order they're noted.
 - That no needless month is left. Small households are compared with a search of every order of their
   episodes. The planner's own search has a limit, so with many shows at once and a tight fit, it can
   miss a month that could be shared.
+- That no break of under a week is left where renewing would cover the same episodes at no more cost.
 - Reading the list, matching names whatever their case, and remembering episodes that drop off it.
 - That the plan fits your hours.
 - Saving and reading back what you've noted, despite crashes and commands that run at once.
