@@ -66,7 +66,6 @@ proof fn takes_each_day(days: [Date], size: Int, notes: [Viewing], chances: [Per
   if size > 0 {
     takes_each_day(days, size - 1, notes, chances, today)
     if today.plus_days(-6 - size) is some(due) {
-      prove does_count(due, notes, chances, today)
       prove every i in 0..size - 1 { due < days[i] }
       descends(days, size - 1)
       prove due <= days[size - 1]
