@@ -73,11 +73,11 @@ fn close_a_break(situation: Situation, plan: Plan) -> Plan? {
 
   claim if result is some(new) { new.wastes_nothing() }
 
-  months = plan.ledger.planned.sorted_by(month => month.first)
+  months = (copy plan.ledger.planned).sorted_by(month => month.first)
   for short in breaks.too_short(situation, months) {
     renewed = rebilled(situation, months, was: short.restart, now: short.renewal)
     closed = rebilling.paid_by(situation, plan, renewed) else continue
-    if saves(situation, plan, closed, at_least: 0) { return copy closed }
+    if saves(situation, plan, closed, at_least: 0) { return closed }
   }
 
   none
