@@ -608,3 +608,33 @@ test "new hours leave out what was noted earlier that day, but not later" with s
     expect says("status").contains("Viewing: 4h a week (from a guess and 7 days of notes)")
   })
 }
+
+// Alto has been paid for since June, when the only show was finished in a week.
+fn finish_only_show() {
+  shows = "show Yard\nS1E1-3 60m from 2026-01-01\nshow Tides\nS1E1-7 60m from 2026-01-01"
+  _ = says_on("2026-06-01", "update -", "service Alto, 10\n{shows}")
+  _ = says_on("2026-06-01", "budget 15")
+  _ = says_on("2026-06-01", "subscribed Alto")
+  _ = says_on("2026-06-07", "watched Tides S1E7")
+}
+
+test "a new wish leaves the hours alone, after months of paying with nothing to watch"
+    with scenarios {
+  with_tool(() => {
+    finish_only_show()
+    expect says_in_2027("wish Yard") == "Yard is a wish."
+    expect says_in_2027("status") == """
+      Budget: 15.00 a month
+      Viewing: 7h a week (from a guess and 7 days of notes)
+      List: updated on 2026-06-01
+
+      Services
+        Alto  10.00  renews on 2027-02-01
+
+      Shows
+        Tides  wish  seen through S1E7  0 left
+        Yard   wish  starting at S1E1   3 left
+      """
+    expect says_in_2027("plan").contains("Fri 2027-01-08  Yard S1E1  1h  Alto")
+  })
+}
