@@ -13,7 +13,7 @@ fn viewer(runs: Str) -> Household {
     _ = commands.canceled(edit home, "Flix", day)
   }
 
-  _ = home.follow("A")
+  _ = home.follow("A", date("2027-01-01"))
   home
 }
 

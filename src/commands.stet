@@ -36,8 +36,17 @@ pub fn update(edit home: Household, listing: Listing, today: Date) -> Text {
   "The list has {services} and {shows}."
 }
 
-pub fn wish(edit home: Household, title: Name, interest: Interest, goes_first: Bool) -> Text {
-  index = home.follow(title)
+pub fn wish(
+  edit home: Household,
+  title: Name,
+  interest: Interest,
+  goes_first: Bool,
+  today: Date,
+) -> Text {
+  // A wish never changes what the days before it count for.
+  claim if interest != :unplanned { home.has_same_chances_before(today, was: old home) }
+
+  index = home.follow(title, today)
   var show = home.shows.remove(index)
   show.interest = interest
   home.shows.insert(if goes_first { 0 } else { index }, show)
@@ -58,7 +67,7 @@ pub fn watched(edit home: Household, title: Name, last: Code, today: Date) -> Te
     fail Refusal { message: "the list has no {last} of {listed.title}" }
   }
 
-  index = home.follow(title)
+  index = home.follow(title, today)
   seen = home.shows[index].watch_through(listed.episodes, last, today)
   if seen.is_empty() { return "You had already seen {listed.title} {last}." }
   length = layout.duration(seen.sum(viewing => viewing.minutes))
@@ -66,7 +75,7 @@ pub fn watched(edit home: Household, title: Name, last: Code, today: Date) -> Te
 }
 
 pub fn resume(edit home: Household, title: Name, next: Code, today: Date) -> Text {
-  index = home.follow(title)
+  index = home.follow(title, today)
   edit show = home.shows[index]
   if show.viewings.first_where(note => note.code >= next and note.noted_on > today) is some(later) {
     noted = "{show.title} {later.code} was noted later, on {later.noted_on}"

@@ -8,6 +8,7 @@ import ./household { Household }
 import ./listing { Episode }
 import ./listing_file
 import ./pace { Pace }
+import ./progress { Interest }
 
 const services = ["Flix", "Max"]
 const titles = ["A", "B", "C"]
@@ -58,8 +59,8 @@ fn act(edit home: Household, edit rng: random.Rng, day: Date) -> Text {
     2 => commands.subscribed(edit home, service, days_after(day, 1 + rng.below(28)), day)
     3..=6 => commands.subscribed(edit home, service, none, day)
     7..=9 => commands.canceled(edit home, service, day)
-    10 => commands.wish(edit home, title, :wish, false)
-    11 => commands.wish(edit home, title, :favorite, true)
+    10 => commands.wish(edit home, title, :wish, false, day)
+    11 => commands.wish(edit home, title, :favorite, true, day)
     12..=13 => commands.drop(edit home, title)
     14..=15 => commands.resume(edit home, title, episode, day)
     else => commands.watched(edit home, title, episode, day)
@@ -129,6 +130,23 @@ test "new hours stand until the next note, whatever came before them" (seed: u64
   var past = history(seed)
   _ = commands.hours(edit past.home, 5, past.today)
   expect past.pace_after(each(0, 8, 200)) == Pace { weekly_minutes: 300, days_observed: 0 }
+}
+
+test "no wish changes the hours that were learned before its day" (seed: u64) {
+  var past = history(seed), rng = random.new(~seed)
+  for title in titles {
+    back = rng.below(3) * rng.below(30)
+    before = past.pace_after(-back - 1)
+    interest: Interest = if rng.below(2) == 0 { :wish } else { :favorite }
+    _ = commands.wish(
+      edit past.home,
+      title,
+      interest,
+      rng.below(2) == 0,
+      days_after(past.today, -back),
+    )
+    expect past.pace_after(-back - 1) == before
+  }
 }
 
 test "no command takes back an episode that was noted for a later day" (seed: u64) {

@@ -75,7 +75,9 @@ pub fn Household.update(edit self, take listing: Listing, today: Date) {
 }
 
 // Returns the show's position in `shows`. One that's new is added last, as a wish.
-pub fn Household.follow(edit self, title: Name) -> Size {
+pub fn Household.follow(edit self, title: Name, today: Date) -> Size {
+  claim @has_same_chances_before(today, was: old self)
+
   if @find_show(title) is some(index) { return index }
   @shows.push(Progress {
     title: @listing.show(title)?.title else title,
@@ -159,6 +161,12 @@ fn Household.notes_in_use(self, today: Date) -> List<Viewing> {
 
 spec fn Household.could_watch(self, day: Date) -> Bool {
   chances.had_one(@shows, @listing, @subscriptions, day)
+}
+
+pub spec fn Household.has_same_chances_before(self, today: Date, was: Household) -> Bool {
+  every day: Date {
+    if day < today { @could_watch(day) == was.could_watch(day) }
+  }
 }
 
 fn Household.chances_by(self, today: Date) -> List<Period> {

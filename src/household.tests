@@ -39,7 +39,7 @@ test "a service that drops off the list goes on charging" {
 fn relisted(runs: Str) -> Text {
   var home = Household {}
   home.supply("service Flix, 1\nshow A\nS1E1-3 9m from 2026-01-01", "2027-01-01")
-  _ = home.follow("A")
+  _ = home.follow("A", date("2027-01-01"))
   home.supply("service Flix, 1\nshow a\n{runs} 9m from 2026-01-01", "2027-01-08")
   home.listing.episodes_of("A").map(episode => "{episode.code}:{episode.offers.size}").join(" ")
 }
@@ -68,7 +68,7 @@ fn random_runs(edit rng: random.Rng) -> List<Run> {
 test "no episode is forgotten because it has left, or its service isn't listed" (seed: u64) {
   var rng = random.new(seed), home = Household {}, ever_listed = Set<Code>()
   runs = random_runs(edit rng)
-  _ = home.follow("A")
+  _ = home.follow("A", date("2027-01-01"))
   for week in 0..6 {
     today = days_after(date("2027-01-01"), week * 7)
     var list = ""

@@ -101,9 +101,9 @@ fn run(options: Options) -> Text {
       store.change((edit home) => commands.subscribed(edit home, service, next.renews, today))
     :canceled(service) => store.change((edit home) => commands.canceled(edit home, service, today))
     :wish(show, rank) =>
-      store.change((edit home) => commands.wish(edit home, show, :wish, rank.first))
+      store.change((edit home) => commands.wish(edit home, show, :wish, rank.first, today))
     :favorite(show, rank) =>
-      store.change((edit home) => commands.wish(edit home, show, :favorite, rank.first))
+      store.change((edit home) => commands.wish(edit home, show, :favorite, rank.first, today))
     :drop(show) => store.change((edit home) => commands.drop(edit home, show))
     :watched(show, last) =>
       store.change((edit home) => commands.watched(edit home, show, last, today))

@@ -31,7 +31,13 @@ fn five_subscriptions(budget: Amount, today: Date) -> Household {
   }
 
   for index, show in copy home.listing.shows {
-    _ = commands.wish(edit home, show.title, if index < 2 { :favorite } else { :wish }, false)
+    _ = commands.wish(
+      edit home,
+      show.title,
+      if index < 2 { :favorite } else { :wish },
+      false,
+      today,
+    )
   }
 
   home
