@@ -1,7 +1,6 @@
 # Notes
 
 ## Open questions about the spec
-- **Should a new wish make past days idle?** Days are judged by the present wishes, as asked, but that meets rule 10 badly. Finish a show, keep paying for three months with nothing wished, and then wish for an older show on that service: the hours go from 7h to 0m and nothing is planned, until `hours` is run. The alternative is to count a wish only from the day it was made.
 - **Should a late `update`, `hours` or `budget` replace a newer one?** It does. Supplying last week's list with its `--date` drops this week's departures, and a favorite's warning with them. Only the plan's first line shows the list's date. The alternative is to refuse it, as a late `resume` is.
 - **Should `--renews` on the last day of a short month keep a known billing day?** It doesn't, since it may be a correction. So `--renews 2027-02-28` for a service that bills on the 31st makes it the 28th. Canceling is then due early, but a cancellation on March 29 is taken to have paid through April 27.
 - **Should the plan pay more for one service, to avoid a second?** Each episode starts the cheapest service that has it. With season 1 on Max at 8 and both seasons on Flix at 10, it pays 18 where 10 would do.
@@ -21,6 +20,7 @@
 9. Sharing a month never costs us an episode, or raises the plan's total.
 10. Waiting with nothing to watch never lowers our hours, however long it lasts.
 11. Days when we had something to watch and noted nothing count as idle.
+12. A wish never changes what the days before it count for in our hours.
 
 ## Other rules
 - The budget is for a calendar month. A payment counts in full in the month when it's charged, and what was already charged that month counts too. If that alone is over the budget, the plan says so and adds no spending to that month.
@@ -37,6 +37,7 @@
 - `watched` and `resume` make a new show a wish. `wish` turns a favorite back into a wish.
 - Nothing can be noted for a future date, but `plan` and `status` can look at one. For a past date, they still use the present list, wishes and places, and whether each service renews now.
 - Weekly hours are the average of the last 56 days that count, from the first note's week on. The guess, at first 7 hours, fills in until there are 28. Days since the last note count only once they're a week old. `hours` starts the learning again, without the notes made before it, even on the same day.
+- A show is something to watch from the day of the command that made it a wish or a favorite. Changing between the two, or `--first`, keeps that day, even with an earlier `--date`. Wishing again after `drop` starts a new one. A wish in a file from before that day was saved counts on all days.
 - An episode is unseen until the day it's noted, and one that `resume` skipped is never the next. A show that's stopped by a gap in the list has nothing to watch. A dropped show's notes still count.
 - Hours are spread evenly over the days. An episode may run over into the next days' time, and unused time isn't saved up.
 - What's paid for is used up first, starting with what ends soonest. Only then is a service started, for the most important wish that's ready.

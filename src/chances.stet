@@ -1,4 +1,4 @@
-// Works out when the household had something to watch, going by the present list and wishes.
+// Works out when the household had something to watch, going by the present list.
 import time { Date }
 import ./dates { Period, days_after, is_in }
 import ./listing { Episode, Listing }
@@ -12,17 +12,26 @@ const dawn = Date { year: 0, month: 1, day: 1 }
 // The days on which an episode was its show's next.
 type Turn { episode: Episode, days: Period }
 
-// A wish's or a favorite's next episode was on a service that was paid for that day.
+// A show had been made a wish or a favorite by that day, and its next episode was on a service that
+// was paid for.
 pub spec fn had_one(
   shows: [Progress],
   listing: Listing,
   subscriptions: [Subscription],
   day: Date,
 ) -> Bool {
-  any show in shows {
-    show.interest != :unplanned
-      and could_go_on(show, listing.episodes_of(show.title), subscriptions, day)
-  }
+  any show in shows { gave_one(show, listing, subscriptions, day) }
+}
+
+pub spec fn gave_one(
+  show: Progress,
+  listing: Listing,
+  subscriptions: [Subscription],
+  day: Date,
+) -> Bool {
+  show.interest != :unplanned
+    and (show.wished_on else day) <= day
+    and could_go_on(show, listing.episodes_of(show.title), subscriptions, day)
 }
 
 spec fn could_go_on(
@@ -106,7 +115,8 @@ pub fn to_watch(
       }
     }
 
-    chances += added
+    wished = Period { first: show.wished_on else dawn, last: today }
+    chances += added.filter_map(period => period.overlap(wished))
   }
 
   chances

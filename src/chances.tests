@@ -2,6 +2,7 @@ import ./commands
 import ./helpers { code, date }
 import ./household { Household }
 import ./listing_file
+import ./progress { Interest }
 
 // Flix is paid for in January and in March, and Max never is.
 fn viewer(runs: Str) -> Household {
@@ -50,4 +51,29 @@ test "a show that's dropped, or stopped by a gap in the list, has nothing to wat
   expect home.chances() == ["2027-01-01 to 2027-01-19"]
   _ = commands.drop(edit home, "A")
   expect home.chances() == []
+}
+
+fn Household.wish(edit self, interest: Interest, day: Str) {
+  _ = commands.wish(edit self, "A", interest, each(false, true), date(day))
+}
+
+test "a wish keeps its day until it's dropped, and then starts a new one" {
+  var home = viewer("S1E1 60m from 2026-01-01")
+  home.wish(:favorite, "2027-01-20")
+  home.wish(:wish, "2027-03-05")
+  expect home.chances() == ["2027-01-01 to 2027-01-31", "2027-03-01 to 2027-03-31"]
+  _ = commands.drop(edit home, "A")
+  home.wish(each(Interest.wish, Interest.favorite), "2027-03-10")
+  expect home.chances() == ["2027-03-10 to 2027-03-31"]
+}
+
+test "a show that's made a wish by watching or resuming counts from that day" {
+  var home = Household { ..viewer("S1E1-2 60m from 2026-01-01"), shows: [] }
+  if each(true, false) {
+    home.note("S1E1", "2027-03-10")
+  } else {
+    _ = commands.resume(edit home, "A", code("S1E2"), date("2027-03-10"))
+  }
+
+  expect home.chances() == ["2027-03-10 to 2027-03-31"]
 }

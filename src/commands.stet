@@ -1,6 +1,7 @@
 // The commands that change what's remembered. Each returns a message that says what it did.
 import time { Date }
 import ./subscription { Action, Note, Subscription }
+import ./chances
 import ./household { Household }
 import ./listing { Listing }
 import ./layout
@@ -47,9 +48,22 @@ pub fn wish(
   claim if interest != :unplanned { home.has_same_chances_before(today, was: old home) }
 
   index = home.follow(title, today)
+  spec was = home
   var show = home.shows.remove(index)
+  if show.interest == :unplanned { show.wished_on = today }
   show.interest = interest
+  prove every day: Date {
+    if day < today and interest != :unplanned {
+      chances.gave_one(show, was.listing, was.subscriptions, day)
+        == chances.gave_one(was.shows[index], was.listing, was.subscriptions, day)
+    }
+  }
+
   home.shows.insert(if goes_first { 0 } else { index }, show)
+  prove every each in home.shows { each == show or was.shows.has(each) }
+  prove every each in was.shows { each == was.shows[index] or home.shows.has(each) }
+  prove home.shows.has(show)
+  prove if interest != :unplanned { home.has_same_chances_before(today, was) }
   "{show.title} is a {show.interest.name}.{if_unlisted(home, title)}"
 }
 

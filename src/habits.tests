@@ -76,6 +76,7 @@ fn History.pace_after(self, days: Int) -> Pace {
 
 fn had_something_to_watch(home: Household, day: Date) -> Bool {
   for show in home.shows.filter(show => show.interest != :unplanned) {
+    if show.wished_on is some(wished_on) and day < wished_on { continue }
     for episode in home.listing.episodes_of(show.title) {
       note = show.viewings.first_where(viewing => viewing.code == episode.code)
       is_skipped = note is none and show.place.has_seen(episode.code)

@@ -83,6 +83,7 @@ pub fn Household.follow(edit self, title: Name, today: Date) -> Size {
     title: @listing.show(title)?.title else title,
     interest: :wish,
     place: numbering.beginning,
+    wished_on: today,
   })
 
   @shows.size - 1

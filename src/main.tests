@@ -638,3 +638,14 @@ test "a new wish leaves the hours alone, after months of paying with nothing to 
     expect says_in_2027("plan").contains("Fri 2027-01-08  Yard S1E1  1h  Alto")
   })
 }
+
+test "a wish in a file from before its day was saved counts on all days" with scenarios {
+  with_tool(() => {
+    finish_only_show()
+    _ = says_in_2027("wish Yard")
+    saved = read_file("other/household.json") else panic("it was just saved")
+    write_file("other/household.json", saved.replace(`,"wished_on":"2027-01-08"`, ""))
+    _ = says_in_2027("favorite Yard")
+    expect says_in_2027("status").contains("Viewing: 0m a week (from 56 days of notes)")
+  })
+}

@@ -7,7 +7,13 @@ import ./numbering { Code, Place }
 
 pub type Interest = favorite | wish | unplanned
 
-pub data Progress { title: Name, interest: Interest, place: Place, viewings: List<Viewing> = [] }
+pub data Progress {
+  title: Name,
+  interest: Interest,
+  place: Place,
+  viewings: List<Viewing> = [],
+  wished_on: Date? = none,  // A wish from before this was saved counts on all days.
+}
 
 pub data Viewing {
   noted_on: Date,
