@@ -649,3 +649,26 @@ test "a wish in a file from before its day was saved counts on all days" with sc
     expect says_in_2027("status").contains("Viewing: 0m a week (from 56 days of notes)")
   })
 }
+
+test "a late list doesn't replace a newer one" with scenarios {
+  without_departure = list.replace(" until 2028-01-12", "")
+  with_tool(() => {
+    move_in()
+    expect refusal("update - --date 2028-01-03", without_departure)
+      == "the present list is newer, from 2028-01-10"
+    expect says("plan").contains("WARNING: Orbit leaves Max after 2028-01-12")
+    _ = says("update - --date 2028-01-10", without_departure)
+    expect not says("plan").contains("WARNING")
+  })
+}
+
+test "late hours don't replace a newer guess, but a late budget does" with scenarios {
+  with_tool(() => {
+    _ = says("hours 5 --date 2028-01-05")
+    expect refusal("hours 2 --date 2028-01-04") == "the present guess is newer, from 2028-01-05"
+    _ = says("hours 3 --date 2028-01-05")
+    _ = says("budget 20")
+    _ = says("budget 15 --date 2028-01-04")
+    expect says("status").starts_with("Budget: 15.00 a month\nViewing: 3h a week (a guess)")
+  })
+}
