@@ -21,6 +21,10 @@ pub type Hours = Decimal(1)
 pub type WeeklyHours = Hours where 0 <= it <= 168
 
 pub fn hours(edit home: Household, weekly: WeeklyHours, today: Date) -> Text {
+  // A guess is refused just if the present one is newer, and then nothing changes.
+  claim fails == (today < ((old home).guess.made_on else today))
+  claim if fails { identical(home, old home) } else { home.guess.made_on == today }
+
   weekly_minutes = weekly.units * 6  // A unit is a tenth of an hour.
   home.guess = Guess { weekly_minutes, made_on: today }
   for edit show in home.shows {
@@ -31,6 +35,10 @@ pub fn hours(edit home: Household, weekly: WeeklyHours, today: Date) -> Text {
 }
 
 pub fn update(edit home: Household, listing: Listing, today: Date) -> Text {
+  // A list is refused just if the present one is newer, and then nothing changes.
+  claim fails == (today < ((old home).listed_on else today))
+  claim if fails { identical(home, old home) } else { home.listed_on == today }
+
   home.update(listing, today)
   services = listing.services.size.with_noun("service", "services")
   shows = listing.shows.size.with_noun("show", "shows")

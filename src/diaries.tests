@@ -26,7 +26,14 @@ pub data Series {
 
 pub data Command { arguments: Text, is_refused: Bool = false }
 
-pub data Diary { today: Date, budget: Money, accounts: List<Account>, shows: List<Series> }
+pub data Diary {
+  today: Date,
+  budget: Money,
+  accounts: List<Account>,
+  shows: List<Series>,
+  listed_on: Date,
+  guessed_on: Date? = none,
+}
 
 pub fn Account.price_on(self, day: Date) -> Money {
   if day < @changes_on { @price } else { @new_price }
@@ -38,7 +45,7 @@ const service_names = ["Flix", "Max", "Oak"]
 
 pub fn Diary.new(edit rng: random.Rng) -> Diary {
   today = days_after(date("2027-01-01"), rng.below(60))
-  var diary = Diary { today, budget: Money.units(1000), accounts: [], shows: [] }
+  var diary = Diary { today, budget: Money.units(1000), accounts: [], shows: [], listed_on: today }
   for name in service_names {
     diary.accounts.push(Account {
       name,
@@ -111,8 +118,16 @@ pub fn Diary.next_command(edit self, edit rng: random.Rng) -> Command {
       @budget = Money.units(rng.below(6) * 499)
       "budget {@budget}"
     }
-    1 => "hours {1 + rng.below(12)}"
-    2 => "update -"
+    1 => {
+      is_refused = day < (@guessed_on else day)
+      if not is_refused { @guessed_on = day }
+      "hours {1 + rng.below(12)}"
+    }
+    2 => {
+      is_refused = day < @listed_on
+      if not is_refused { @listed_on = day }
+      "update -"
+    }
     3..=6 => @accounts[rng.below(3)].next_command(edit rng, day)
     else => {
       command = @shows[rng.below(3)].next_command(edit rng, day)

@@ -165,6 +165,16 @@ test "no command takes back an episode that was noted for a later day" (seed: u6
   }
 }
 
+test "no command replaces a list or a guess that's dated after it" (seed: u64) {
+  var past = history(seed), rng = random.new(~seed)
+  for _ in 0..20 {
+    (day, before) = (days_after(past.today, -rng.below(60)), copy past.home)
+    _ = act(edit past.home, edit rng, day) catch _ { continue }
+    if day < (before.listed_on else day) { expect past.home.listing == before.listing }
+    if day < (before.guess.made_on else day) { expect past.home.guess == before.guess }
+  }
+}
+
 type Lull = nothing_paid | nothing_wished | nothing_out | all_seen
 
 // Within a month of this, there's nothing to watch.
