@@ -1,7 +1,6 @@
 # Notes
 
 ## Open questions about the spec
-- **Should a late `update`, `hours` or `budget` replace a newer one?** It does. Supplying last week's list with its `--date` drops this week's departures, and a favorite's warning with them. Only the plan's first line shows the list's date. The alternative is to refuse it, as a late `resume` is.
 - **Should `--renews` on the last day of a short month keep a known billing day?** It doesn't, since it may be a correction. So `--renews 2027-02-28` for a service that bills on the 31st makes it the 28th. Canceling is then due early, but a cancellation on March 29 is taken to have paid through April 27.
 - **Should the plan pay more for one service, to avoid a second?** Each episode starts the cheapest service that has it. With season 1 on Max at 8 and both seasons on Flix at 10, it pays 18 where 10 would do.
 - **Should watching a show again keep the old notes?** `resume` at an earlier episode is also how a note is undone, so those hours are taken back.
@@ -30,7 +29,7 @@
 - A renewal between two lists counts at the higher of their prices. A rise with a date applies to every charge from that date, however late it's listed. A new list never lowers a charge. `subscribed --renews` replaces the current payment, which corrects its date or price.
 - `subscribed` and `canceled` take effect in order of date, whenever they're made, and within a day in the order made. So a late note never undoes one for a later day, and the reply says how things now stand. A charge that's already known keeps its price.
 - A file from before those notes were saved has only payments. Each start and cancellation in it is taken to be on the earliest day that fits them.
-- A budget, a list or a guess of hours replaces the previous one, whatever their dates. A `watched` for an episode that's already noted keeps the first note's date.
+- A budget replaces the previous one, whatever their dates. A list or a guess of hours replaces one of the same day or earlier. A `watched` for an episode that's already noted keeps the first note's date.
 - A service that drops off the list keeps its last known prices while it's still renewing.
 - A followed show's episodes that drop off the list are remembered as unavailable, unless that corrects their season's end. It does if the season now ends earlier, and is still listed on a service that they weren't yet due to have left. A show stops at an unavailable or unlisted episode, and `resume` skips past it.
 - A list with any mistake, or with no service, is refused whole. Names match whatever their case.

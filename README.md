@@ -71,7 +71,8 @@ you do. `drop SHOW` stops planning a show, `--first` puts a wish or a favorite a
 and `status` prints what's remembered. To undo a wrong `watched`, `resume` at the first episode that
 you haven't seen. To note something late, give its day with `--date`. A late `subscribed` or
 `canceled` takes its place among the others, and never undoes one for a later day. A late `resume` is
-refused if it would take back an episode that you noted for a later day.
+refused if it would take back an episode that you noted for a later day, and so is an `update` or
+`hours` that's dated before the present list or guess.
 
 Your hours are learned from the last 56 days that count. A day counts if a note covers it, which is
 the note's day and the six before, or if you had something to watch: a wish's or a favorite's next
@@ -156,6 +157,8 @@ however many months are changed.
   that day or a later one corrects it.
 - Noting an episode takes back no other, and `resume` takes back only those from its episode on.
 - A new list changes none of those notes, nor your place, wishes, budget or guess.
+- A list or a guess of hours that's been read is refused just if the present one is newer, and then
+  nothing changes.
 
 It's only tested that the commands pass on what you typed, that starts and cancellations lead to the
 same charges in whatever order they're noted, that a late `resume` takes back no later note, and that

@@ -25,6 +25,7 @@ pub fn hours(edit home: Household, weekly: WeeklyHours, today: Date) -> Text {
   claim fails == (today < ((old home).guess.made_on else today))
   claim if fails { identical(home, old home) } else { home.guess.made_on == today }
 
+  refuse_if_newer("guess", home.guess.made_on, today)
   weekly_minutes = weekly.units * 6  // A unit is a tenth of an hour.
   home.guess = Guess { weekly_minutes, made_on: today }
   for edit show in home.shows {
@@ -39,10 +40,17 @@ pub fn update(edit home: Household, listing: Listing, today: Date) -> Text {
   claim fails == (today < ((old home).listed_on else today))
   claim if fails { identical(home, old home) } else { home.listed_on == today }
 
+  refuse_if_newer("list", home.listed_on, today)
   home.update(listing, today)
   services = listing.services.size.with_noun("service", "services")
   shows = listing.shows.size.with_noun("show", "shows")
   "The list has {services} and {shows}."
+}
+
+fn refuse_if_newer(what: Str, dated: Date?, today: Date) {
+  if dated is some(day) and today < day {
+    fail Refusal { message: "the present {what} is newer, from {day}" }
+  }
 }
 
 pub fn wish(

@@ -91,13 +91,17 @@ table Use    | arguments: Str {
   watched    | "watched Harbor S1E3"
   resume     | "resume Harbor S1E2"
   budget     | "budget 5"
-  update     | "update list --date 2028-01-09"
+  update     | "update dearer"
+  late_list  | "update list --date 2028-01-09"
   status     | "status"
 }
 
 test "two commands at once act as if one ran after the other" (first: Use, second: Use)
     with scenarios {
-  with_tool(() => check_concurrent(first.arguments, second.arguments))
+  with_tool(() => {
+    write_file("dearer", list.replace("8.00", "9.00"))
+    check_concurrent(first.arguments, second.arguments)
+  })
 }
 
 test "whatever fails, what's remembered is all old or all new" with scenarios {
