@@ -676,3 +676,14 @@ test "late hours don't replace a newer guess, but a late budget does" with scena
     expect says("status").starts_with("Budget: 15.00 a month\nViewing: 3h a week (a guess)")
   })
 }
+
+test "confirming a renewal in a short month keeps the billing day" with scenarios {
+  with_tool(() => {
+    _ = says_on("2026-01-31", "update -", "service Alto, 10")
+    _ = says_on("2026-01-31", "subscribed Alto")
+    expect says_on("2026-02-10", "subscribed Alto --renews 2026-02-28")
+      == "Alto charged 10.00 on 2026-01-31, and renews on 2026-02-28."
+    expect says_on("2026-03-29", "canceled Alto")
+      == "Alto is canceled, and is paid through 2026-03-30."
+  })
+}
