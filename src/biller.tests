@@ -13,6 +13,7 @@ pub fn months_charged(notes: [Note], last: Date) -> List<Period> {
       if note.day != day { continue }
       is_on = note.action != :canceled
       if note.action is :renews(renewal) {
+        if is_paid(months, day) and months.last()?.last == days_after(renewal, -1) { continue }
         if is_paid(months, day) { _ = months.pop() }
         billing_day = renewal.day
         months.push(month_from(months_after(renewal, -1), billing_day))

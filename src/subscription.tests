@@ -47,6 +47,21 @@ test "payments that were saved without their notes outlast any later note" (seed
   expect older.payments == after(notes + [last]).payments
 }
 
+fn Subscription.months(self) -> List<(Date, Date, time.Day)> {
+  @payments.map(paid => (paid.first, paid.last, paid.billing_day))
+}
+
+test "confirming the day of a renewal changes no charge's days, before or after it" (seed: u64) {
+  var rng = random.new(seed)
+  notes = random_notes(edit rng)
+  for _ in 0..10 {
+    day = days_after(date("2027-01-25"), rng.below(150))
+    running = after(notes.filter(note => note.day <= day)).payment_on(day) else continue
+    expect after(notes + [Note { day, action: :renews(running.renewal_date()) }]).months()
+      == after(notes + [Note { day, action: :subscribed }]).months()
+  }
+}
+
 fn on(day: Str, action: Action) -> Note { Note { day: date(day), action } }
 
 test "of two notes for one day, the second stands" {
