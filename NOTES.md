@@ -1,7 +1,6 @@
 # Notes
 
 ## Open questions about the spec
-- **Should `--renews` on the last day of a short month keep a known billing day?** It doesn't, since it may be a correction. So `--renews 2027-02-28` for a service that bills on the 31st makes it the 28th. Canceling is then due early, but a cancellation on March 29 is taken to have paid through April 27.
 - **Should the plan pay more for one service, to avoid a second?** Each episode starts the cheapest service that has it. With season 1 on Max at 8 and both seasons on Flix at 10, it pays 18 where 10 would do.
 - **Should watching a show again keep the old notes?** `resume` at an earlier episode is also how a note is undone, so those hours are taken back.
 - **Should "no break under a week" outrank the plan's episodes?** A leaving show's month is fixed first, so an earlier month of that service can end a few days before it. The service renews instead if every episode can stay on its day, at no more cost and with no new break. If not, we keep the break, since closing it could lose an episode or cost more. It may even be a restart on the renewal day itself, which changes the billing day.
@@ -26,7 +25,7 @@
 - A favorite that leaves one service is pointed out even if it can be finished on another.
 - Canceling is due the day before a renewal.
 - A service charges monthly in advance, on the same day of the month, or on the last day of a shorter one. After it's canceled, it can be watched until its month is over.
-- A renewal between two lists counts at the higher of their prices. A rise with a date applies to every charge from that date, however late it's listed. A new list never lowers a charge. `subscribed --renews` replaces the current payment, which corrects its date or price.
+- A renewal between two lists counts at the higher of their prices. A rise with a date applies to every charge from that date, however late it's listed. A new list never lowers a charge. `subscribed --renews` replaces the current payment, which corrects its date or price. If it names the day when the running month was already due to renew, or would have been but for a cancellation, that month keeps its first day and billing day, and only its price is corrected.
 - `subscribed` and `canceled` take effect in order of date, whenever they're made, and within a day in the order made. So a late note never undoes one for a later day, and the reply says how things now stand. A charge that's already known keeps its price.
 - A file from before those notes were saved has only payments. Each start and cancellation in it is taken to be on the earliest day that fits them.
 - A budget replaces the previous one, whatever their dates. A list or a guess of hours replaces one of the same day or earlier. A `watched` for an episode that's already noted keeps the first note's date.

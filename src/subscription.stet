@@ -172,7 +172,8 @@ fn replay(notes: [Note], service: Service) -> Subscription {
   replayed
 }
 
-// No note so far is for a later day than this one.
+// No note so far is for a later day than this one. A renewal that's already due is left alone,
+// since February 28 doesn't say whether the billing day is the 28th or the 31st.
 fn Subscription.act_on(edit self, note: Note, service: Service) {
   claim @is_renewing == (note.action != :canceled)
   claim if note.action == :subscribed { @is_paid_on(note.day) }
@@ -184,7 +185,7 @@ fn Subscription.act_on(edit self, note: Note, service: Service) {
     :subscribed => if @payment_on(note.day) is none {
       @payments.push(billing.first_payment(service, note.day))
     }
-    :renews(renewal) => {
+    :renews(renewal) => if @payment_on(note.day)?.renewal_date() != renewal {
       @payments.retain(earlier => earlier.last < note.day)
       @payments.push(billing.payment_before(service, renewal))
     }

@@ -78,3 +78,12 @@ test "a late note changes no known price, except the one that it corrects" {
   subscription.note(on("2028-05-09", :renews(date("2028-06-01"))), flix(7.00))
   expect subscription.payments.map(paid => "{paid.price}") == ["8.00", "10.00", "7.00", "10.00"]
 }
+
+test "confirming a renewal still corrects the price, even after a cancellation" {
+  var subscription = Subscription { service: "Flix", is_renewing: false, payments: [] }
+  subscription.note(on("2027-01-31", :subscribed), flix())
+  subscription.note(on("2027-02-05", each(Action.subscribed, Action.canceled)), flix())
+  subscription.note(on("2027-02-10", :renews(date("2027-02-28"))), flix(7.00))
+  expect subscription.payments == [billing.first_payment(flix(7.00), date("2027-01-31"))]
+  expect subscription.is_renewing
+}
