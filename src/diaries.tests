@@ -113,7 +113,7 @@ pub fn Diary.next_command(edit self, edit rng: random.Rng) -> Command {
   @today = days_after(@today, [0, 0, 0, 1, 2, 7, 20][rng.below(7)])
   day = days_after(@today, if rng.below(3) == 0 { -rng.below(45) } else { 0 })
   var is_refused = false
-  arguments = match rng.below(12) {
+  arguments = match rng.below(14) {
     0 => {
       @budget = Money.units(rng.below(6) * 499)
       "budget {@budget}"
@@ -129,6 +129,11 @@ pub fn Diary.next_command(edit self, edit rng: random.Rng) -> Command {
       "update -"
     }
     3..=6 => @accounts[rng.below(3)].next_command(edit rng, day)
+    7 | 8 => {
+      edit account = @accounts[rng.below(3)]
+      is_refused = account.notes.pop() is none
+      "undo {account.name}"
+    }
     else => {
       command = @shows[rng.below(3)].next_command(edit rng, day)
       is_refused = command.is_refused

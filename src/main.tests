@@ -85,6 +85,7 @@ table Use    | arguments: Str {
   hours      | "hours 3"
   subscribed | "subscribed Flix"
   canceled   | "canceled Flix"
+  undo       | "undo Flix"
   wish       | "wish Orbit"
   favorite   | "favorite Harbor --first"
   drop       | "drop Harbor"
@@ -552,7 +553,7 @@ test "the printed pages keep the rules, whatever was noted and in whatever order
     _ = says_on("{diary.today}", "update -", diary.list())
     _ = says_on("{diary.today}", "budget {diary.budget}")
     for _ in 0..2 {
-      for _ in 0..10 {
+      for _ in 0..12 {
         command = diary.next_command(edit rng)
         result = run_command("--data other {command.arguments}", diary.list())
         expect result.exit_code == if command.is_refused { 1 } else { 0 }
