@@ -4,7 +4,6 @@
 - **Should the plan pay more for one service, to avoid a second?** Each episode starts the cheapest service that has it. With season 1 on Max at 8 and both seasons on Flix at 10, it pays 18 where 10 would do.
 - **Should watching a show again keep the old notes?** `resume` at an earlier episode is also how a note is undone, so those hours are taken back.
 - **Should "no break under a week" outrank the plan's episodes?** A leaving show's month is fixed first, so an earlier month of that service can end a few days before it. The service renews instead if every episode can stay on its day, at no more cost and with no new break. If not, we keep the break, since closing it could lose an episode or cost more. It may even be a restart on the renewal day itself, which changes the billing day.
-- **Should there be a way to take back a wrong `subscribed`?** A `canceled` for an earlier day used to erase it, but erased real restarts too, against rule 7. Now the note stands, so that month counts as paid. `subscribed --renews` can still correct its date or price.
 
 ## Rules that must always hold
 1. We're never told to watch an episode before the ones that lead up to it, or one that we've seen.
@@ -19,6 +18,7 @@
 10. Waiting with nothing to watch never lowers our hours, however long it lasts.
 11. Days when we had something to watch and noted nothing count as idle.
 12. A wish never changes what the days before it count for in our hours.
+13. `undo` takes back just one note, and changes nothing else that we've noted.
 
 ## Other rules
 - The budget is for a calendar month. A payment counts in full in the month when it's charged, and what was already charged that month counts too. If that alone is over the budget, the plan says so and adds no spending to that month.
@@ -27,9 +27,10 @@
 - A service charges monthly in advance, on the same day of the month, or on the last day of a shorter one. After it's canceled, it can be watched until its month is over.
 - A renewal between two lists counts at the higher of their prices. A rise with a date applies to every charge from that date, however late it's listed. A new list never lowers a charge. `subscribed --renews` replaces the current payment, which corrects its date or price. If it names the day when the running month was already due to renew, or would have been but for a cancellation, that month keeps its first day and billing day, and only its price is corrected.
 - `subscribed` and `canceled` take effect in order of date, whenever they're made, and within a day in the order made. So a late note never undoes one for a later day, and the reply says how things now stand. A charge that's already known keeps its price.
-- A file from before those notes were saved has only payments. Each start and cancellation in it is taken to be on the earliest day that fits them.
+- A file from before those notes were saved has only payments. Each start and cancellation in it is taken to be on the earliest day that fits them, and `undo` takes those back too, latest first.
+- After `undo`, paid days and renewals are as if that note had never been entered. A charge for the same days keeps its price, even one that the note corrected, and any other has the list's price for its day. With no note left, it's a service that we never subscribed to. With nothing to take back, `undo` is refused.
 - A budget replaces the previous one, whatever their dates. A list or a guess of hours replaces one of the same day or earlier. A `watched` for an episode that's already noted keeps the first note's date.
-- A service that drops off the list keeps its last known prices while it's still renewing.
+- A service that drops off the list keeps its last known prices while it's still renewing. If `undo` makes one renew again, it comes back at the price of its last charge.
 - A followed show's episodes that drop off the list are remembered as unavailable, unless that corrects their season's end. It does if the season now ends earlier, and is still listed on a service that they weren't yet due to have left. A show stops at an unavailable or unlisted episode, and `resume` skips past it.
 - A list with any mistake, or with no service, is refused whole. Names match whatever their case.
 - `watched` and `resume` make a new show a wish. `wish` turns a favorite back into a wish.

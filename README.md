@@ -74,6 +74,14 @@ you haven't seen. To note something late, give its day with `--date`. A late `su
 refused if it would take back an episode that you noted for a later day, and so is an `update` or
 `hours` that's dated before the present list or guess.
 
+`undo SERVICE` takes back the `subscribed` or `canceled` that you entered last for that service,
+whatever its date. Repeat it to go further back.
+
+    $ rotate subscribed Maple+
+    Maple+ charged 11.99 on 2027-01-08, and renews on 2027-02-08.
+    $ rotate undo maple+
+    Took back "subscribed Maple+" of 2027-01-08.
+
 Your hours are learned from the last 56 days that count. A day counts if a note covers it, which is
 the note's day and the six before, or if you had something to watch: a wish's or a favorite's next
 episode, on a service that was paid for that day. A show only counts from the day you wished for it.
@@ -155,14 +163,17 @@ however many months are changed.
 - Noting a start or a cancellation keeps all earlier notes, and a note for the latest day decides
   whether the service renews. A day when you said it started stays paid for, unless a `--renews` for
   that day or a later one corrects it.
+- `undo` takes back just the last note that's saved for that service, and the rest still stand in
+  that way. It changes no other service's notes or charges, nor your place, wishes, budget or guess.
 - Noting an episode takes back no other, and `resume` takes back only those from its episode on.
 - A new list changes none of those notes, nor your place, wishes, budget or guess.
 - A list or a guess of hours that's been read is refused just if the present one is newer, and then
   nothing changes.
 
 It's only tested that the commands pass on what you typed, that starts and cancellations lead to the
-same charges in whatever order they're noted, that a late `resume` takes back no later note, and that
-`hours` sets aside the notes made earlier that day.
+same charges in whatever order they're noted, that `undo` leaves the charges as if its note had never
+been made, that a `--renews` which confirms a date keeps the billing day, that a late `resume` takes
+back no later note, and that `hours` sets aside the notes made earlier that day.
 
 **Also only tested:**
 - All of it together. Generated households run the real commands, some backdated, through the saved

@@ -164,6 +164,15 @@ pub fn canceled(edit home: Household, name: Name, today: Date) -> Text {
   "{subscription.service} is canceled, and is paid through {payment.last}."
 }
 
+pub fn undo(edit home: Household, name: Name) -> Text {
+  nothing = Refusal { message: "there's nothing to take back for {name}" }
+  index = home.find_subscription(name) else fail nothing
+  service = copy home.subscriptions[index].service
+  undone = home.undo(index) else fail nothing
+  command = if undone.action == :canceled { "canceled" } else { "subscribed" }
+  "Took back \"{command} {service}\" of {undone.day}."
+}
+
 // Says how things stand after the latest note, which outranks the one just made.
 fn noted_late(subscription: Subscription, today: Date) -> Text {
   latest = subscription.notes.map(note => note.day).max() else today

@@ -53,7 +53,7 @@ fn history(seed: u64) -> History {
 fn act(edit home: Household, edit rng: random.Rng, day: Date) -> Text {
   (service, title) = (services[rng.below(2)], titles[rng.below(3)])
   episode = code("S{1 + rng.below(3) / 2}E{1 + rng.below(4)}")
-  match rng.below(24) {
+  match rng.below(26) {
     0 => commands.hours(edit home, 3.5, day)
     1 => commands.update(edit home, listing_file.parse(random_list(edit rng, day)), day)
     2 => commands.subscribed(edit home, service, days_after(day, 1 + rng.below(28)), day)
@@ -63,6 +63,7 @@ fn act(edit home: Household, edit rng: random.Rng, day: Date) -> Text {
     11 => commands.wish(edit home, title, :favorite, true, day)
     12..=13 => commands.drop(edit home, title)
     14..=15 => commands.resume(edit home, title, episode, day)
+    16..=17 => commands.undo(edit home, service)
     else => commands.watched(edit home, title, episode, day)
   }
 }

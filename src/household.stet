@@ -11,7 +11,7 @@ import ./names { Name }
 import ./numbering
 import ./pace { Guess, Pace }
 import ./progress { Progress, Viewing }
-import ./subscription { Subscription }
+import ./subscription { Note, Subscription }
 
 pub data Household {
   budget: Amount? = none,
@@ -72,6 +72,34 @@ pub fn Household.update(edit self, take listing: Listing, today: Date) {
 
   @listing = listing
   @listed_on = today
+}
+
+// Takes back the last note that was made about the subscription at this position, and returns it.
+pub fn Household.undo(edit self, index: Size) -> Note? {
+  require index < @subscriptions.size
+
+  // Nothing else that the household has noted changes.
+  claim @budget == old @budget and @guess == old @guess and @shows == old @shows
+  claim @listed_on == old @listed_on and @listing.shows == (old @listing).shows
+  claim (old @listing).services.is_prefix_of(@listing.services)
+  claim every at, was in old @subscriptions { at == index or @subscriptions.has(was) }
+
+  // A service that has other notes is kept, with just those.
+  claim if (old @subscriptions)[index].notes.size > 1 {
+    result is some(undone)
+      and @subscriptions[index].notes + [undone] == (old @subscriptions)[index].notes
+  }
+
+  edit subscription = @subscriptions[index]
+  listed = copy @listing.service(subscription.service)
+  service = listed else subscription.as_last_charged()
+  undone = try subscription.undo(service)
+  if subscription.is_renewing and listed is none {
+    @listing.services.push(service)  // It charges again, though the list has dropped it.
+  }
+
+  if subscription.notes.is_empty() { _ = @subscriptions.remove(index) }
+  undone
 }
 
 // Returns the show's position in `shows`. One that's new is added last, as a wish.

@@ -30,6 +30,7 @@ type Command =
   | update(file: cli.FileOrDash)         // read a new list of releases, departures and prices
   | subscribed(service: Name, Renewal)   // note that you pay for a service
   | canceled(service: Name)              // note that you've canceled a service
+  | undo(service: Name)                  // take back the last subscribed or canceled for a service
   | wish(show: Name, Rank)               // add a show to the plan
   | favorite(show: Name, Rank)           // add one that matters more, and be warned if it leaves
   | drop(show: Name)                     // stop planning a show, but keep your place in it
@@ -100,6 +101,7 @@ fn run(options: Options) -> Text {
     :subscribed(service, next) =>
       store.change((edit home) => commands.subscribed(edit home, service, next.renews, today))
     :canceled(service) => store.change((edit home) => commands.canceled(edit home, service, today))
+    :undo(service) => store.change((edit home) => commands.undo(edit home, service))
     :wish(show, rank) =>
       store.change((edit home) => commands.wish(edit home, show, :wish, rank.first, today))
     :favorite(show, rank) =>

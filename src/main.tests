@@ -717,3 +717,21 @@ test "notes are taken back in the order they were entered, whatever their dates"
       .contains("Flix  10.00  renews on 2028-02-10\n  Max    8.00  not subscribed")
   })
 }
+
+test "a cancellation can be taken back after the service has left the list" with scenarios {
+  with_tool(() => {
+    _ = says("subscribed Max --date 2027-11-05")
+    _ = says("canceled Max --date 2027-11-20")
+    _ = says("update -", "service Flix, 10")
+    expect says("undo MAX") == `Took back "canceled Max" of 2027-11-20.`
+    expect says("status").contains("Max    8.00  renews on 2028-02-05")
+  })
+}
+
+test "two undos at once take back a note each" with scenarios {
+  with_tool(() => {
+    _ = says("subscribed Max")
+    _ = says("canceled Max")
+    check_concurrent("undo Max", "undo Max")
+  })
+}

@@ -115,20 +115,46 @@ pub fn Subscription.note(edit self, added: Note, service: Service) {
   claim (old @notes).is_prefix_of(@notes) and @notes.last() == added
   claim @stands_by(@notes)
 
-  if @notes.is_empty() { @notes = @implied_notes() }
-  @notes.push(added)
+  self = @with_notes(@all_notes() + [added], service, added)
+}
 
-  var replayed = replay(@notes, service)
+// Takes back the note that was made last, whatever its day, and returns it.
+pub fn Subscription.undo(edit self, service: Service) -> Note? {
+  // Just that note goes, and the others stand.
+  claim if (old @notes).last() is some(last) { result == last and @notes + [last] == old @notes }
+  claim if result is none { identical(self, old self) } else { @stands_by(@notes) }
+
+  var notes = @all_notes()
+  undone = try notes.pop()
+  self = @with_notes(notes, service)
+  undone
+}
+
+fn Subscription.all_notes(self) -> List<Note> {
+  if @notes.is_empty() { @implied_notes() } else { copy @notes }
+}
+
+// What these notes lead to, in place of its own.
+fn Subscription.with_notes(
+  self,
+  take notes: List<Note>,
+  service: Service,
+  added: Note? = none,
+) -> Subscription {
+  claim result.notes == old notes and result.stands_by(result.notes)
+
+  var replayed = replay(notes, service)
   if @payments.last() is some(latest) { replayed.catch_up(service, latest.first) }
 
-  // The list has only today's prices, so a known charge keeps its own unless this note corrects it.
+  // The list has only today's prices, so a known charge keeps its own unless a new note corrects
+  // it.
   prices = Map.of(@payments, paid => ((paid.first, paid.last), paid.price))
   for edit payment in replayed.payments {
-    if added.action == :renews(payment.renewal_date()) { continue }
+    if added?.action == :renews(payment.renewal_date()) { continue }
     payment.price = prices.get((payment.first, payment.last)) else payment.price
   }
 
-  self = Subscription { ..replayed, notes: @notes }
+  Subscription { ..replayed, notes }
 }
 
 // It renews or not as a note for the latest day says. And each day that it was started on is paid

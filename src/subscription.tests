@@ -87,3 +87,32 @@ test "confirming a renewal still corrects the price, even after a cancellation" 
   expect subscription.payments == [billing.first_payment(flix(7.00), date("2027-01-31"))]
   expect subscription.is_renewing
 }
+
+test "after an undo, the charges are as if that note had never been made" (seed: u64) {
+  var rng = random.new(seed), notes = random_notes(edit rng)
+  rng.shuffle(edit notes)
+  var subscription = after(notes)
+  while notes.pop() is some(last) {
+    expect subscription.undo(flix()) == last
+    subscription.catch_up(flix(), date("2028-06-01"))
+    expect subscription == after(notes)
+  }
+
+  expect subscription.undo(flix()) is none
+}
+
+test "a charge that stays keeps its price, and one that comes back has the list's" {
+  var subscription = after([on("2028-03-01", :subscribed), on("2028-04-10", :canceled)])
+  _ = subscription.undo(flix(8.00))
+  subscription.catch_up(flix(8.00), date("2028-06-01"))
+  expect subscription.payments.map(paid => "{paid.price}") == ["10.00", "10.00", "8.00", "8.00"]
+}
+
+test "payments that were saved without their notes are taken back one note at a time" {
+  (start, restart) = (on("2028-01-05", :subscribed), on("2028-04-01", :subscribed))
+  var older = Subscription { ..after([start, on("2028-02-20", :canceled), restart]), notes: [] }
+  expect older.undo(flix()) == restart
+  expect older.payments.size == 2 and not older.is_renewing
+  expect older.undo(flix()) == on("2028-02-05", :canceled)
+  expect older.undo(flix()) == start
+}
