@@ -735,3 +735,42 @@ test "two undos at once take back a note each" with scenarios {
     check_concurrent("undo Max", "undo Max")
   })
 }
+
+test "one service is paid for where it has all that two would" with scenarios {
+  first_season = "show Zenith\nS1E1-4 60m from 2026-01-01"
+  both =
+    "service Max, 8\n{first_season}\nservice Flix, 10\n{first_season}\nS2E1-4 60m from 2026-01-01"
+  page = """
+    Plan for Fri 2027-01-08, from the list of 2027-01-08
+    Viewing: 7h a week (a guess)
+
+    Watch next
+      Fri 2027-01-08  Zenith S1E1  1h  Flix
+      Sat 2027-01-09  Zenith S1E2  1h  Flix
+      Sun 2027-01-10  Zenith S1E3  1h  Flix
+      Mon 2027-01-11  Zenith S1E4  1h  Flix
+      Tue 2027-01-12  Zenith S2E1  1h  Flix
+      Wed 2027-01-13  Zenith S2E2  1h  Flix
+      Thu 2027-01-14  Zenith S2E3  1h  Flix
+
+    Subscriptions
+      Start   Flix  on 2027-01-08  10.00 for 8h of Zenith
+      Cancel  Flix  by 2027-02-07  or it charges 10.00 the next day
+
+    January 2027: 10.00 planned, of 25.00
+      Zenith  S1E1 to S2E4  8h  Flix
+
+    February 2027: 0.00 planned, of 25.00
+      Nothing to watch.
+    """
+  with_tool(() => {
+    _ = says_in_2027("update -", both)
+    _ = says_in_2027("budget 25")
+    _ = says_in_2027("wish Zenith")
+    expect says_in_2027("plan --months 1") == page
+    expect says_in_2027("subscribed Max")
+      == "Max charged 8.00 on 2027-01-08, and renews on 2027-02-08."
+    expect says_in_2027("undo max") == `Took back "subscribed Max" of 2027-01-08.`
+    expect says_in_2027("plan --months 1") == page
+  })
+}
