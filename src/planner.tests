@@ -2,7 +2,7 @@ import ./departures
 import ./helpers { payment }
 import ./scenes { payments, scene, spans }
 import ./thrift
-import ./worlds { month_end_world, small_world, visited_world, world }
+import ./worlds { any_world, small_world }
 
 // Each show has a service of its own, which costs 10.00. A run is like "S1E1-5 until 2027-01-31".
 fn list_of(runs: [Str]) -> Text {
@@ -63,7 +63,7 @@ test "a distant departure isn't a reason to pay every month for a trickle" {
 }
 
 test "sharing months loses no episode, and adds no payment, cost or warning" (seed: u64) {
-  situation = each(world(seed), small_world(seed), month_end_world(seed), visited_world(seed))
+  situation = any_world(seed)
   (before, after) = (best_attempt(situation).plan, make_plan(situation))
   (planned, replanned) = (before.ledger.planned, after.ledger.planned)
   expect replanned.sum(due => due.price) <= planned.sum(due => due.price)
@@ -83,7 +83,7 @@ test "sharing months loses no episode, and adds no payment, cost or warning" (se
 }
 
 test "sharing months never has a service canceled for less than a week" (seed: u64) {
-  situation = each(world(seed), small_world(seed), month_end_world(seed), visited_world(seed))
+  situation = any_world(seed)
   before = thrift.short_breaks(situation, best_attempt(situation).plan.ledger.planned)
   after = thrift.short_breaks(situation, make_plan(situation).ledger.planned)
   expect after.filter(found => not before.has(found)) == []

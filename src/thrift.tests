@@ -13,14 +13,26 @@ pub fn needless_months(situation: Situation, plan: Plan) -> List<Text> {
 }
 
 fn is_needless(situation: Situation, plan: Plan, month: Payment) -> Bool {
-  var next = plan.ledger.planned
-      .filter(due => due.service == month.service and due.first > month.first)
-      .min_by(due => due.first)
-    else return false
-  if month.price == 0 or time.days_between(month.last, next.first) > 31 { return false }
+  if month.price == 0 { return false }
+  others = months_besides(plan, month)
+  known = short_breaks(situation, plan.ledger.planned)
+  if short_breaks(situation, others).any(found => not known.has(found)) { return false }
 
-  // It's no longer a renewal, so it and its own renewals are billed from its first day.
+  next = others.first_where(due => due.service == month.service and due.first > month.first)
+  others.any(
+    due => (due.service != month.service or next == due)
+      and due.first >= month.first
+      and time.days_between(month.last, due.first) <= 31
+      and can_move(situation, plan, month, due, plan.ledger.paid + others)
+  )
+}
+
+// The service's next month is no longer a renewal, so it and its own renewals are billed from its
+// first day.
+fn months_besides(plan: Plan, month: Payment) -> List<Payment> {
   var others = plan.ledger.planned.filter(due => due != month).sorted_by(due => due.first)
+  next = copy others.first_where(due => due.service == month.service and due.first > month.first)
+    else return others
   var renews_on = next.first, count = 0
   for edit due in others {
     if (due.service, due.first, due.billing_day) != (next.service, renews_on, next.billing_day) {
@@ -39,17 +51,23 @@ fn is_needless(situation: Situation, plan: Plan, month: Payment) -> Bool {
     count += 1
   }
 
-  next.last = days_after(months_after(next.first, 1), -1)
-  known = short_breaks(situation, plan.ledger.planned)
-  if short_breaks(situation, others).any(found => not known.has(found)) { return false }
+  others
+}
 
-  payments = plan.ledger.paid + others
+// Whether every episode fits these payments, with all of one month's in another.
+fn can_move(
+  situation: Situation,
+  plan: Plan,
+  month: Payment,
+  into: Payment,
+  payments: [Payment],
+) -> Bool {
   var shows = List<List<Slot>>()
   for track in plan.tracks {
     shows.push(List.filled_by(track.sittings.size, index => {
       sitting = track.sittings[index]
       is_moved = sitting.service == month.service and month.first <= sitting.day <= month.last
-      slot(situation, track, index, if is_moved { [next] } else { payments })
+      slot(situation, track, index, if is_moved { [into] } else { payments })
     }))
   }
 

@@ -122,18 +122,59 @@ pub fn visited_world(seed: u64) -> Situation {
   scene(list, Money.units(1200 + rng.below(2) * 1200), rng.below(2), [paid])
 }
 
+// A few short shows, whose seasons are each on one service or several, at different prices.
+pub fn rival_world(seed: u64) -> Situation {
+  var rng = random.new(seed), paid = List<Payment>(), lists = List<Text>()
+  for service in services {
+    price = Money.units(rng.below(8) * 200)
+    lists.push("service {service}, {price}\nprice {rng.below(16)} from {in_days(rng.below(400))}\n")
+    if rng.below(5) == 0 {
+      paid.push(payment(service, price, "{in_days(-rng.below(40))}"))
+    }
+  }
+
+  for show in 0..1 + rng.below(3) {
+    for season in 1..=1 + rng.below(2) {
+      (count, first) = (1 + rng.below(4), rng.below(100) - 70 + season * 10)
+      run = "show {show}\nS{season}E1-{count} {[60, 25, 110][show]}m from {in_days(first)}"
+        + if rng.below(5) == 0 { " weekly" } else { "" }
+      home = rng.below(3)
+      for index, edit list in lists {
+        if index != home and rng.below(2) == 0 { continue }
+        last = in_days(max(first, 0) + count * 7 + rng.below(50))
+        list += if rng.below(5) == 0 { "{run} until {last}\n" } else { "{run}\n" }
+      }
+    }
+  }
+
+  var situation = scene(lists.join(""), Money.units(1400 + rng.below(3) * 700), rng.below(3), paid)
+  situation.weekly_minutes = [60, 120, 200, 420][rng.below(4)]
+  situation
+}
+
+// One household of each kind in turn.
+pub fn any_world(seed: u64) -> Situation {
+  each(
+    world(seed),
+    small_world(seed),
+    month_end_world(seed),
+    visited_world(seed),
+    rival_world(seed),
+  )
+}
+
 test "no service is canceled for under a week if renewing would serve as well" (seed: u64) {
-  situation = each(world(seed), small_world(seed), month_end_world(seed), visited_world(seed))
+  situation = any_world(seed)
   expect thrift.needless_breaks(situation, planner.make_plan(situation)) == []
 }
 
-test "no month is paid for that the service's next month makes needless" (seed: u64) {
-  situation = each(small_world(seed), month_end_world(seed), visited_world(seed))
+test "no month is paid for that a later month of any service makes needless" (seed: u64) {
+  situation = each(small_world(seed), month_end_world(seed), visited_world(seed), rival_world(seed))
   expect thrift.needless_months(situation, planner.make_plan(situation)) == []
 }
 
 test "every planned payment is used, and costs the price of its day" (seed: u64) {
-  situation = each(world(seed), small_world(seed), month_end_world(seed), visited_world(seed))
+  situation = any_world(seed)
   plan = planner.make_plan(situation)
   sittings = plan.tracks.flat_map(track => track.sittings)
   for due in plan.ledger.planned {
@@ -146,7 +187,7 @@ test "every planned payment is used, and costs the price of its day" (seed: u64)
 }
 
 test "no span of days is overfilled by more than its last episode" (seed: u64) {
-  situation = each(world(seed), small_world(seed), month_end_world(seed), visited_world(seed))
+  situation = any_world(seed)
   var episodes = List<(Date, Int)>()
   for track in planner.make_plan(situation).tracks {
     for i, sitting in track.sittings {
@@ -195,7 +236,7 @@ fn charges(situation: Situation, plan: Plan, service: Str) -> List<Date> {
 }
 
 test "a household that follows the advice is charged just as planned" (seed: u64) {
-  situation = each(world(seed), small_world(seed), month_end_world(seed), visited_world(seed))
+  situation = any_world(seed)
   plan = planner.make_plan(situation)
   for service in services {
     planned = plan.ledger.planned.filter(due => due.service == service).map(due => due.first)
@@ -220,7 +261,7 @@ test "the first favorite is finished whenever there's time and money for it" (
 }
 
 test "every wish that the plan leaves unfinished is explained" (seed: u64) {
-  situation = each(world(seed), small_world(seed), month_end_world(seed), visited_world(seed))
+  situation = any_world(seed)
   plan = planner.make_plan(situation)
   page = report.lines(situation, plan, 12)
   for track in plan.tracks {
