@@ -1,7 +1,6 @@
 # Notes
 
 ## Open questions about the spec
-- **Should the plan pay more for one service, to avoid a second?** Each episode starts the cheapest service that has it. With season 1 on Max at 8 and both seasons on Flix at 10, it pays 18 where 10 would do.
 - **Should watching a show again keep the old notes?** `resume` at an earlier episode is also how a note is undone, so those hours are taken back.
 - **Should "no break under a week" outrank the plan's episodes?** A leaving show's month is fixed first, so an earlier month of that service can end a few days before it. The service renews instead if every episode can stay on its day, at no more cost and with no new break. If not, we keep the break, since closing it could lose an episode or cost more. It may even be a restart on the renewal day itself, which changes the billing day.
 
@@ -13,8 +12,8 @@
 5. If a favorite will leave a service before we've finished it, we're told.
 6. We're never told to pay for a month that we won't use, or twice for the same day.
 7. What we've noted is never lost, even in a crash or when two of us note things at once.
-8. We're never told to pay for a month that the same service's next month makes needless. It does if it starts at most 31 days after the first one ends, and all of that one's episodes could be watched in it, in order and within our hours, with no planned episode lost, no payment added, no new warning about a favorite and no new break of less than a week (see below).
-9. Sharing a month never costs us an episode, or raises the plan's total.
+8. We're never told to pay for a month that another planned month makes needless. That may be the same service's next month, or another service's that starts on or after its first day. It does if it starts at most 31 days after the first one ends, and all of that one's episodes could be watched in it, in order and within our hours, with no planned episode lost, no payment added, no new warning about a favorite and no new break of less than a week (see below).
+9. Sharing a month, whichever service's it is, never costs us an episode, raises the plan's total or brings a new warning.
 10. Waiting with nothing to watch never lowers our hours, however long it lasts.
 11. Days when we had something to watch and noted nothing count as idle.
 12. A wish never changes what the days before it count for in our hours.
@@ -43,10 +42,10 @@
 - A season that's still coming out is saved up for one month, unless the service is free or would be fully used anyway.
 - A show that leaves during the plan goes ahead of others if that saves it, but never at the cost of a more important one. A show that can't be finished is still planned as far as it goes.
 - A service isn't canceled for a break of less than a week, if the budget has room for its renewal (but see the open question on breaks). Where sharing would leave such a break, by ending a month sooner or by freeing the money for a renewal, the payment after it moves up. If that would lose an episode or cost more, both months are kept.
-- A needless month's episodes wait for the shared month, favorites too, and may push that month's own into later ones. They're watched in the usual order, except where that would lose one. Months are tried in order of date, and a shared month may be left out in its turn.
-- The shared month never starts sooner, even to catch an episode that leaves before it.
+- A needless month's episodes wait for the shared month, favorites too, and may push that month's own into later ones. They're watched in the usual order, except where that would lose one. Months are tried in order of date, and a shared month may be left out in its turn. Another service's months are only tried, earliest first, once each service's own have been shared and its short breaks closed.
+- A month is only needless if its episodes fit the shared month on that one's planned days. The shared month never starts sooner to catch an episode that leaves before it. If it's another service's, it then moves up as below.
 - The search for an order that lets a month be shared has a limit. If it finds none by then, the month stays, despite rule 8.
-- A month that's free or already paid for is never shared away. Other services move up into the time and money that are freed, if that loses nothing and costs no more. One that has a free month, or one in which episodes come out, moves only to close a short break. A month that's left with nothing to watch is dropped.
+- A month that's free or already paid for is never shared away. Services other than the one that's left out move up into the time and money that are freed, if that loses nothing and costs no more. One that has a free month, or one in which episodes come out, moves only to close a short break. A month that's left with nothing to watch is dropped.
 - A warning is new if it names another service than before, or an earlier day.
 - The plan always covers this month and twelve more. `--months` limits only the months and the subscription advice that are printed.
 - A damaged saved file is refused by every command, with exit code 1, and is never overwritten.

@@ -60,10 +60,11 @@ The plan looks like this:
     March 2027: 11.99 planned, of 25.00
       The Cartographer  S1E1 to S1E9  8h 15m  Maple+
 
-A month isn't paid for if its episodes can all wait for the same service's next month, and that one
-starts at most 31 days after it would end. They're listed under "Has to wait", favorites too. A month
-is never shared if that would lose an episode, add a payment, bring a new warning, or have you cancel
-for less than a week when the budget has room to renew.
+A month isn't paid for if its episodes can all wait for the same service's next month, or for a planned
+month of another service that has them, and that one starts at most 31 days after it would end. The
+other service then starts sooner if it can. Episodes that wait are listed under "Has to wait",
+favorites too. A month is never shared if that would lose an episode, add a payment, bring a new
+warning, or have you cancel for less than a week when the budget has room to renew.
 
 Each week, note what you've `watched`, `update` the list, and read the `plan`. When you act on it,
 say so with `canceled SERVICE` or `subscribed SERVICE`, since a subscription is taken to renew until
@@ -144,10 +145,10 @@ For "Watch next" and the advice, the proofs stop at each row's words. Lining the
 tested, and so are the lengths, the price in a "Cancel" row, "Start" as against "Restart", the episodes
 under each month, the reasons for waiting, and what `status` prints.
 
-**Sharing months, and closing short breaks,** never loses an episode or raises the total, and adds no
-payment, no warning about a favorite, and no break of under a week that the budget could avoid. That's
-checked on every call, and a changed plan that fails isn't used. The checks are proved to mean this,
-however many months are changed.
+**Sharing months, within a service or between two, and closing short breaks,** never loses an episode or
+raises the total, and adds no payment, no warning about a favorite, and no break of under a week that
+the budget could avoid. That's checked on every call, and a changed plan that fails isn't used. The
+checks are proved to mean this, however many months are changed.
 
 **Your hours.** Proved:
 - They're the average of just the latest 56 days that count, as described above, with the guess
@@ -181,6 +182,7 @@ back no later note, and that `hours` sets aside the notes made earlier that day.
 - That no needless month is left. Small households are compared with a search of every order of their
   episodes. The planner's own search has a limit, so with many shows at once and a tight fit, it can
   miss a month that could be shared.
+- That a service moves up once its month is shared by another's episodes.
 - That no break of under a week is left where renewing would cover the same episodes at no more cost.
 - Reading the list, matching names whatever their case, and remembering episodes that drop off it.
 - That the plan fits your hours.

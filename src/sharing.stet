@@ -1,5 +1,5 @@
-// Leaves out a month whose episodes can wait for the same service's next month, and then closes the
-// short breaks between those that are left.
+// Leaves out a month whose episodes can wait for the same service's next month, or for another
+// service's, and closes the short breaks between those that are left.
 import time { Date }
 import ./billing { Payment }
 import ./breaks
@@ -18,6 +18,9 @@ const longest_gap_days = 31
 
 // The episodes of `dropped` are to be watched in `shared`.
 type Sharing { dropped: Payment, shared: Payment }
+
+// Whose month may be shared.
+type Host = same_service | other_service
 
 // No episode is lost, the total doesn't rise, and no payment, warning or short break is added.
 pub spec fn is_no_worse(situation: Situation, plan: Plan, than: Plan) -> Bool {
@@ -48,19 +51,40 @@ pub fn share_months(situation: Situation, rushes: [Rush], take plan: Plan) -> Pl
   claim situation.is_basis_of(result) and is_no_worse(situation, result, than: old plan)
   claim if (old plan).wastes_nothing() { result.wastes_nothing() }
 
-  // Leaving out one month can make another needless, so go on until a whole pass changes nothing.
-  // Closing a break comes second, since it can move a month too far from the one it might share.
+  // Leaving out one month can make another needless, so go on until nothing changes. Closing a
+  // break comes second, since it can move a month too far from the one it might share. So can
+  // sharing another service's, which comes last so that it only ever adds to the savings.
   loop {
     invariant situation.is_basis_of(plan) and is_no_worse(situation, plan, than: old plan)
 
-    var is_changed = false
-    for month in plan.ledger.planned.sorted_by(month => month.first) {
-      plan = leave_out(situation, rushes, plan, month) else continue
-      is_changed = true
+    plan = leave_out_each(situation, rushes, plan, :same_service)
+      else close_a_break(situation, plan)
+      else leave_out_each(situation, rushes, plan, :other_service)
+      else return plan
+  }
+}
+
+// Tries the months in order of date. This is none if they're all needed.
+fn leave_out_each(situation: Situation, rushes: [Rush], plan: Plan, host: Host) -> Plan? {
+  proved require situation.is_basis_of(plan)
+  claim if result is some(new) {
+    situation.is_basis_of(new) and is_no_worse(situation, new, than: plan)
+  }
+
+  claim if result is some(new) { new.wastes_nothing() }
+
+  var cheaper: Plan? = none
+  for month in plan.ledger.planned.sorted_by(month => month.first) {
+    invariant if cheaper is some(new) {
+      situation.is_basis_of(new)
+        and is_no_worse(situation, new, than: plan)
+        and new.wastes_nothing()
     }
 
-    if not is_changed { plan = close_a_break(situation, plan) else return plan }
+    cheaper = leave_out(situation, rushes, cheaper else plan, month, host) else continue
   }
+
+  cheaper
 }
 
 // A draft fixes some months before the ones that lead up to them, so they may not quite meet. This
@@ -84,7 +108,13 @@ fn close_a_break(situation: Situation, plan: Plan) -> Plan? {
 }
 
 // The plan without this month, if it still has it and it's needless.
-fn leave_out(situation: Situation, rushes: [Rush], plan: Plan, dropped: Payment) -> Plan? {
+fn leave_out(
+  situation: Situation,
+  rushes: [Rush],
+  plan: Plan,
+  dropped: Payment,
+  host: Host,
+) -> Plan? {
   proved require situation.is_basis_of(plan)
   claim if result is some(new) {
     situation.is_basis_of(new) and is_no_worse(situation, new, than: plan)
@@ -93,19 +123,47 @@ fn leave_out(situation: Situation, rushes: [Rush], plan: Plan, dropped: Payment)
   claim if result is some(new) { new.wastes_nothing() }
 
   months = plan.ledger.planned.sorted_by(month => month.first)
-  index = try months.find(dropped)
-  next = try months[index + 1..].first_where(later => later.service == dropped.service)
-  if dropped.price == 0 or time.days_between(dropped.last, next.first) > longest_gap_days {
-    return none
-  }
+  if dropped.price == 0 or not months.has(dropped) { return none }
+  others = months.filter(month => month != dropped)
+  for index, month in others {
+    if not may_share(month, dropped, others, host) or not has_episodes_of(month, dropped, plan) {
+      continue
+    }
 
-  shared = billing.first_payment(situation.service(next.service), next.first)
-  for payments in ways_to_drop(situation, months, dropped) {
-    cheaper = replan(situation, rushes, plan, payments, Sharing { dropped, shared }) else continue
-    return cheaper
+    for payments in ways_to_drop(situation, months, dropped) {
+      sharing = Sharing { dropped, shared: payments[index] }
+      cheaper = replan(situation, rushes, plan, payments, sharing) else continue
+      if host == :same_service { return cheaper }
+      return move_up(situation, rushes, plan, cheaper, sharing) else cheaper
+    }
   }
 
   none
+}
+
+fn may_share(month: Payment, dropped: Payment, others: [Payment], host: Host) -> Bool {
+  is_hosts = match host {
+    :same_service => others.first_where(
+      next => next.service == dropped.service and next.first > dropped.first
+    ) == month
+    :other_service => month.service != dropped.service and month.first >= dropped.first
+  }
+
+  is_hosts and time.days_between(dropped.last, month.first) <= longest_gap_days
+}
+
+// This rules out most months before anything is drafted.
+fn has_episodes_of(month: Payment, dropped: Payment, plan: Plan) -> Bool {
+  for track in plan.tracks {
+    for index, sitting in track.sittings {
+      if dropped.covers(sitting.service, sitting.day)
+          and windows_of(track.wish.episodes[index], [month], month.last).is_empty() {
+        return false
+      }
+    }
+  }
+
+  true
 }
 
 // The money that's freed may pay for a renewal that was put off for a few days. Unless something
@@ -137,12 +195,8 @@ fn replan(
 
   claim if result is some(new) { new.wastes_nothing() }
 
-  settled = services_that_stay(plan) + [sharing.shared.service]
-  usual = redraft(situation, rushes, Given {
-    services: settled,
-    payments: payments.filter(payment => settled.has(payment.service)),
-  })
-
+  settled = services_that_stay(plan) + [sharing.dropped.service, sharing.shared.service]
+  usual = draft_around(situation, rushes, payments, settled)
   if is_fair(situation, plan, usual, sharing) { return usual }
 
   tasks = plan.tracks.map(track => tasks_of(situation, track, payments, sharing))
@@ -153,6 +207,66 @@ fn replan(
   })
 
   if is_fair(situation, plan, packed, sharing) { packed } else { none }
+}
+
+// Moves the shared month's service up into the time and money that were freed, if that gives up
+// nothing. `plan` is `before` without the dropped month.
+fn move_up(
+  situation: Situation,
+  rushes: [Rush],
+  before: Plan,
+  plan: Plan,
+  sharing: Sharing,
+) -> Plan? {
+  proved require situation.is_basis_of(before) and situation.is_basis_of(plan)
+  claim if result is some(new) {
+    situation.is_basis_of(new) and is_no_worse(situation, new, than: plan)
+  }
+
+  claim if result is some(new) { new.wastes_nothing() }
+
+  (dropped, shared) = (sharing.dropped, sharing.shared)
+  staying = services_that_stay(plan) + [dropped.service]
+  if staying.has(shared.service) { return none }
+
+  months = plan.ledger.planned.sorted_by(month => month.first)
+  services = situation.services.map(service => service.name)
+  unused = services.filter(name => months_of(months, name) == 0)
+  usual = draft_around(situation, rushes, months, staying + unused)
+  if starts(usual, shared.service) < starts(plan, shared.service)
+      and gives_up_nothing(situation, plan, usual, saving: 0) {
+    return usual
+  }
+
+  // That draft may fail for another month's sake, as by paying again for one that was shared away.
+  // So move just this month and its renewals, to the day when a draft would start it.
+  alone = draft_around(situation, rushes, months, services.filter(name => name != shared.service))
+  sooner = try alone.ledger.planned
+    .filter(month => month.service == shared.service and not months.has(month))
+    .filter(month => dropped.first <= month.first < shared.first)
+    .min_by(month => month.first)
+  payments = rebilled(situation, months, was: shared, now: sooner)
+  moved = try replan(situation, rushes, before, payments, Sharing { dropped, shared: sooner })
+  if gives_up_nothing(situation, plan, moved, saving: 0) { moved } else { none }
+}
+
+fn starts(plan: Plan, service: Str) -> List<Date> {
+  plan.ledger.planned.filter(month => month.service == service).map(month => month.first).sorted()
+}
+
+// The usual draft, in which the settled services keep their payments and the others start afresh.
+fn draft_around(
+  situation: Situation,
+  rushes: [Rush],
+  payments: [Payment],
+  settled: [Name],
+) -> Plan {
+  claim situation.is_basis_of(result) and result.wastes_nothing()
+
+  redraft(situation, rushes, Given {
+    services: settled,
+    payments: payments.filter(payment => settled.has(payment.service)),
+  })
 }
 
 // The services with a month that's free, or in which a season is still coming out.
@@ -227,15 +341,35 @@ fn windows_of(episode: Episode, months: [Payment], deadline: Date) -> List<Windo
   windows
 }
 
-// Whether the new plan saves the dropped month's whole price, and gives up nothing for it.
+// Whether the new plan saves the dropped month's whole price, gives up nothing for it, and has that
+// month's episodes in the shared one.
 fn is_fair(situation: Situation, before: Plan, after: Plan, sharing: Sharing) -> Bool {
   proved require situation.is_basis_of(before) and situation.is_basis_of(after)
   claim if result { is_no_worse(situation, after, than: before) }
 
-  if not saves(situation, before, after, at_least: sharing.dropped.price) { return false }
+  if not gives_up_nothing(situation, before, after, saving: sharing.dropped.price) { return false }
 
   for wish, track in before.tracks {
-    if not is_fair_to(track, after.tracks[wish], sharing, situation.today) { return false }
+    for index, was in track.sittings {
+      now = after.tracks[wish].sittings[index]
+      if sharing.dropped.covers(was.service, was.day)
+          and not sharing.shared.covers(now.service, now.day) {
+        return false
+      }
+    }
+  }
+
+  true
+}
+
+fn gives_up_nothing(situation: Situation, before: Plan, after: Plan, saving: Amount) -> Bool {
+  proved require situation.is_basis_of(before) and situation.is_basis_of(after)
+  claim if result { is_no_worse(situation, after, than: before) }
+
+  if not saves(situation, before, after, at_least: saving) { return false }
+
+  for wish, track in before.tracks {
+    if not is_fair_to(track, after.tracks[wish], situation.today) { return false }
   }
 
   true
@@ -249,21 +383,13 @@ fn saves(situation: Situation, before: Plan, after: Plan, at_least: Amount) -> B
     and not has_more_payments(replanned, than: planned)
 }
 
-fn is_fair_to(before: Track, after: Track, sharing: Sharing, today: Date) -> Bool {
+fn is_fair_to(before: Track, after: Track, today: Date) -> Bool {
   claim if result { after.sittings.size >= before.sittings.size }
   claim if result and before.wish.is_favorite {
     departures.misses_nothing_new(after, before, today)
   }
 
   if after.sittings.size < before.sittings.size { return false }
-  for index, was in before.sittings {
-    now = after.sittings[index]
-    if sharing.dropped.covers(was.service, was.day)
-        and not sharing.shared.covers(now.service, now.day) {
-      return false
-    }
-  }
-
   not before.wish.is_favorite or departures.is_no_news(after, than: before, today: today)
 }
 

@@ -108,3 +108,67 @@ test "both months are kept if that renewal would lose an episode" {
   expect payments(plan_with_max(finale: "2027-02-28"))
     == ["Flix 2027-01-10", "Max 2027-02-01", "Flix 2027-03-01"]
 }
+
+// Alone, Max would be paid for on January 10, and Flix once season 1 is over.
+fn rivals(on_flix: Str = "", second_season: Str = "S2E1-4 60m from 2026-01-01") -> Text {
+  first_season = "show A\nS1E1-4 60m from 2026-01-01"
+  "service Max, 8\n{first_season}\nservice Flix, 10\n{first_season} {on_flix}\n{second_season}"
+}
+
+test "a service with both seasons, or both shows, starts alone and today" {
+  list =
+    rivals(second_season: each("S2E1-4 60m from 2026-01-01", "show B\nS1E1 60m from 2026-01-01"))
+  expect payments(planner.make_plan(scene(list, each(10.00, 20.00)))) == ["Flix 2027-01-10"]
+}
+
+test "another service's month is shared if it starts up to 31 days after the first would end" {
+  expect payments(plan_for(rivals(second_season: "S2E1-4 60m from 2027-03-12")))
+    == ["Flix 2027-03-12"]
+  expect payments(plan_for(rivals(second_season: "S2E1-4 60m from 2027-03-13")))
+    == ["Max 2027-01-10", "Flix 2027-03-13"]
+}
+
+test "both services are kept if one month's hours aren't enough" {
+  expect payments(plan_for(rivals(second_season: "S2E1-27 60m from 2026-01-01")))
+    == ["Flix 2027-01-10"]
+  expect payments(plan_for(rivals(second_season: "S2E1-28 60m from 2026-01-01")))
+    == ["Max 2027-01-10", "Flix 2027-01-14"]
+}
+
+test "another service's month doesn't start sooner to catch an episode" {
+  expect payments(plan_for(rivals(on_flix: "until 2027-01-13")))
+    == ["Max 2027-01-10", "Flix 2027-01-14"]
+}
+
+test "a favorite doesn't wait for another service if it would then need a warning" {
+  list = rivals(second_season: "S2E1-4 60m from 2027-03-01")
+    .replace("01\nservice Flix", "01 until 2027-02-20\nservice Flix")
+  expect payments(plan_for(list)) == ["Flix 2027-03-01"]
+  expect payments(plan_for(list, favorites: 1)) == ["Max 2027-01-10", "Flix 2027-03-01"]
+}
+
+test "the shared service doesn't move up if its episodes are still coming out" {
+  list = rivals(second_season: "S2E1-2 60m from 2027-01-14 weekly")
+  expect payments(plan_for(list)) == ["Flix 2027-01-14"]
+}
+
+test "the shared service doesn't move up if that would cost more" {
+  list = rivals().replace("Flix, 10", "Flix, 11\nprice 10 from 2027-01-14")
+  expect payments(plan_for(list)) == ["Flix 2027-01-14"]
+}
+
+test "a service that wasn't planned doesn't take the place of the one that's left out" {
+  list = rivals() + "\nservice Oak, 9\nshow A\nS1E1-4 60m from 2026-01-01"
+  expect payments(plan_for(list)) == ["Flix 2027-01-10"]
+}
+
+test "the shared service moves up though two of its later months were shared" {
+  list = rivals() + "\nshow B\nS1E1 60m from 2027-06-01\nS2E1 60m from 2027-07-20"
+  expect payments(plan_for(list)) == ["Flix 2027-01-10", "Flix 2027-07-20"]
+}
+
+// If Flix took Max's place on January 10, that month would end too soon to share the one in March.
+test "sharing another service's month doesn't undo a greater saving" {
+  list = rivals() + "\nS3E1-4 60m from 2027-03-16"
+  expect payments(plan_for(list)) == ["Max 2027-01-10", "Flix 2027-03-16"]
+}
