@@ -1,4 +1,5 @@
 import ./helpers { date, payment }
+import ./money { Amount }
 import ./planner
 import ./scenes { payments, scene, spans }
 
@@ -171,4 +172,25 @@ test "the shared service moves up though two of its later months were shared" {
 test "sharing another service's month doesn't undo a greater saving" {
   list = rivals() + "\nS3E1-4 60m from 2027-03-16"
   expect payments(plan_for(list)) == ["Max 2027-01-10", "Flix 2027-03-16"]
+}
+
+// Unshared, Flix is billed on January 31, February 28 and March 31. A restart would be billed on
+// March 28, before the price falls.
+fn plan_before_a_cut(january: Amount, march: Amount) -> Plan {
+  list = """
+    service Flix, {january}
+    price {march} from 2027-03-01
+    price 9 from 2027-03-30
+    show Long
+    S1E1-78 60m from 2026-01-01
+    show Visitor
+    S1E1-2 60m from 2027-04-01 until 2027-04-03
+    """
+  planner.make_plan(scene(list, 24.00, 1, paid: [payment("Flix", january, "2026-12-31")]))
+}
+
+test "a month is shared though a later one then misses a price cut, unless the total would rise" {
+  expect payments(plan_before_a_cut(10.00, 10.00)) == ["Flix 2027-02-28", "Flix 2027-03-28"]
+  expect payments(plan_before_a_cut(5.00, 14.01))
+    == ["Flix 2027-01-31", "Flix 2027-02-28", "Flix 2027-03-31"]
 }
