@@ -14,7 +14,12 @@ pub fn needless_months(situation: Situation, plan: Plan) -> List<Text> {
 
 fn is_needless(situation: Situation, plan: Plan, month: Payment) -> Bool {
   if month.price == 0 { return false }
-  others = months_besides(plan, month)
+  others = months_besides(situation, plan, month)
+  if others.sum(due => due.price) > plan.ledger.planned.sum(due => due.price)
+      or not others.all(due => is_allowed(situation, due, situation.paid + others)) {
+    return false
+  }
+
   known = short_breaks(situation, plan.ledger.planned)
   if short_breaks(situation, others).any(found => not known.has(found)) { return false }
 
@@ -29,7 +34,7 @@ fn is_needless(situation: Situation, plan: Plan, month: Payment) -> Bool {
 
 // The service's next month is no longer a renewal, so it and its own renewals are billed from its
 // first day.
-fn months_besides(plan: Plan, month: Payment) -> List<Payment> {
+fn months_besides(situation: Situation, plan: Plan, month: Payment) -> List<Payment> {
   var others = plan.ledger.planned.filter(due => due != month).sorted_by(due => due.first)
   next = copy others.first_where(due => due.service == month.service and due.first > month.first)
     else return others
@@ -46,6 +51,7 @@ fn months_besides(plan: Plan, month: Payment) -> List<Payment> {
       first: months_after(next.first, count),
       last,
       billing_day: next.first.day,
+      price: situation.service(due.service).price_on(months_after(next.first, count)),
     }
 
     count += 1

@@ -107,10 +107,12 @@ pub fn month_end_world(seed: u64) -> Situation {
 }
 
 // A long show has to give way to ones that visit for a few days, near the end of a month. So months
-// are fixed out of order, and have to meet up.
+// are fixed out of order, and have to meet up. The price often changes in the last days of March,
+// so that moving a payment changes what it costs.
 pub fn visited_world(seed: u64) -> Situation {
   var rng = random.new(seed)
-  var list = "service Flix, 10\nprice {8 + rng.below(5)} from {in_days(rng.below(150))}\n"
+  changes_in = if rng.below(2) == 0 { rng.below(150) } else { 78 + rng.below(3) }
+  var list = "service Flix, 10\nprice {8 + rng.below(5)} from {in_days(changes_in)}\n"
   list += "show Long\nS1E1-{40 + rng.below(120)} 60m from 2026-01-01\n"
   for show in 0..1 + rng.below(2) {
     first = [49, 80, 110, 141][rng.below(4)] + rng.below(2) * (rng.below(9) - 4)
