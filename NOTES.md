@@ -45,7 +45,7 @@
 - A needless month's episodes wait for the shared month, favorites too, and may push that month's own into later ones. They're watched in the usual order, except where that would lose one. Months are tried in order of date, and a shared month may be left out in its turn. Another service's months are only tried, earliest first, once each service's own have been shared and its short breaks closed.
 - A month is only needless if its episodes fit the shared month on that one's planned days. The shared month never starts sooner to catch an episode that leaves before it. If it's another service's, it then moves up as below.
 - The search for an order that lets a month be shared has a limit. If it finds none by then, the month stays, despite rule 8.
-- A month that's free or already paid for is never shared away. Services other than the one that's left out move up into the time and money that are freed, if that loses nothing and costs no more. One that has a free month, or one in which episodes come out, moves only to close a short break. A month that's left with nothing to watch is dropped.
+- A month that's free or already paid for is never shared away. Nor is one whose later months would then be billed on days that cost more than it saves. Services other than the one that's left out move up into the time and money that are freed, if that loses nothing and costs no more. One that has a free month, or one in which episodes come out, moves only to close a short break. A month that's left with nothing to watch is dropped.
 - A warning is new if it names another service than before, or an earlier day.
 - The plan always covers this month and twelve more. `--months` limits only the months and the subscription advice that are printed.
 - A damaged saved file is refused by every command, with exit code 1, and is never overwritten.

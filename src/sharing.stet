@@ -16,8 +16,8 @@ import ./situation { Situation }
 // Episodes don't wait for a month that starts longer than this after their own has ended.
 const longest_gap_days = 31
 
-// The episodes of `dropped` are to be watched in `shared`.
-type Sharing { dropped: Payment, shared: Payment }
+// The episodes of `dropped` are to be watched in `shared`, for at least `saving` less.
+type Sharing { dropped: Payment, shared: Payment, saving: Amount }
 
 // Whose month may be shared.
 type Host = same_service | other_service
@@ -130,8 +130,9 @@ fn leave_out(
       continue
     }
 
+    saving = saving_without(situation, months, dropped)
     for payments in ways_to_drop(situation, months, dropped) {
-      sharing = Sharing { dropped, shared: payments[index] }
+      sharing = Sharing { dropped, shared: payments[index], saving }
       cheaper = replan(situation, rushes, plan, payments, sharing) else continue
       if host == :same_service { return cheaper }
       return move_up(situation, rushes, plan, cheaper, sharing) else cheaper
@@ -164,6 +165,11 @@ fn has_episodes_of(month: Payment, dropped: Payment, plan: Plan) -> Bool {
   }
 
   true
+}
+
+// The month's price, less what the service's later months would cost extra on their new days.
+fn saving_without(situation: Situation, months: [Payment], dropped: Payment) -> Amount {
+  (total(months) - total(without(situation, months, dropped))).clamp(0, dropped.price)
 }
 
 // The money that's freed may pay for a renewal that was put off for a few days. Unless something
@@ -246,7 +252,7 @@ fn move_up(
     .filter(month => dropped.first <= month.first < shared.first)
     .min_by(month => month.first)
   payments = rebilled(situation, months, was: shared, now: sooner)
-  moved = try replan(situation, rushes, before, payments, Sharing { dropped, shared: sooner })
+  moved = try replan(situation, rushes, before, payments, Sharing { ..sharing, shared: sooner })
   if gives_up_nothing(situation, plan, moved, saving: 0) { moved } else { none }
 }
 
@@ -341,13 +347,13 @@ fn windows_of(episode: Episode, months: [Payment], deadline: Date) -> List<Windo
   windows
 }
 
-// Whether the new plan saves the dropped month's whole price, gives up nothing for it, and has that
+// Whether the new plan makes the whole saving, gives up nothing for it, and has the dropped
 // month's episodes in the shared one.
 fn is_fair(situation: Situation, before: Plan, after: Plan, sharing: Sharing) -> Bool {
   proved require situation.is_basis_of(before) and situation.is_basis_of(after)
   claim if result { is_no_worse(situation, after, than: before) }
 
-  if not gives_up_nothing(situation, before, after, saving: sharing.dropped.price) { return false }
+  if not gives_up_nothing(situation, before, after, saving: sharing.saving) { return false }
 
   for wish, track in before.tracks {
     for index, was in track.sittings {
