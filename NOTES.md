@@ -1,8 +1,9 @@
 # Notes
 
 ## Open questions about the spec
-- **Should watching a show again keep the old notes?** `resume` at an earlier episode is also how a note is undone, so those hours are taken back.
-- **Should "no break under a week" outrank the plan's episodes?** A leaving show's month is fixed first, so an earlier month of that service can end a few days before it. The service renews instead if every episode can stay on its day, at no more cost and with no new break. If not, we keep the break, since closing it could lose an episode or cost more. It may even be a restart on the renewal day itself, which changes the billing day.
+- **Should `undo` reach into a file from before notes were saved?** It does, by the starts and cancellations that its payments imply. Their days may be earlier than the ones that were entered, and a `--renews` that changed the billing day shows up as a cancellation and a start. The alternative is to refuse.
+- **Should a billing day that an earlier `--renews` lost be restored on opening the file?** It's restored at that service's next `subscribed` or `canceled`. Until then, `status` and `plan` go by the saved 28th.
+- **Should `drop` keep the days when that show was there to watch?** It doesn't, so dropping a show that we ignored can raise our hours. Only a wish's own day was asked for.
 
 ## Rules that must always hold
 1. We're never told to watch an episode before the ones that lead up to it, or one that we've seen.
@@ -33,6 +34,7 @@
 - A followed show's episodes that drop off the list are remembered as unavailable, unless that corrects their season's end. It does if the season now ends earlier, and is still listed on a service that they weren't yet due to have left. A show stops at an unavailable or unlisted episode, and `resume` skips past it.
 - A list with any mistake, or with no service, is refused whole. Names match whatever their case.
 - `watched` and `resume` make a new show a wish. `wish` turns a favorite back into a wish.
+- `resume` at an earlier episode takes back the notes from there on, and their hours, even to watch a show again.
 - Nothing can be noted for a future date, but `plan` and `status` can look at one. For a past date, they still use the present list, wishes and places, and whether each service renews now.
 - Weekly hours are the average of the last 56 days that count, from the first note's week on. The guess, at first 7 hours, fills in until there are 28. Days since the last note count only once they're a week old. `hours` starts the learning again, without the notes made before it, even on the same day.
 - A show is something to watch from the day of the command that made it a wish or a favorite. Changing between the two, or `--first`, keeps that day, even with an earlier `--date`. Wishing again after `drop` starts a new one. A wish in a file from before that day was saved counts on all days.
@@ -41,7 +43,8 @@
 - What's paid for is used up first, starting with what ends soonest. Only then is a service started, for the most important wish that's ready.
 - A season that's still coming out is saved up for one month, unless the service is free or would be fully used anyway.
 - A show that leaves during the plan goes ahead of others if that saves it, but never at the cost of a more important one. A show that can't be finished is still planned as far as it goes.
-- A service isn't canceled for a break of less than a week, if the budget has room for its renewal (but see the open question on breaks). Where sharing would leave such a break, by ending a month sooner or by freeing the money for a renewal, the payment after it moves up. If that would lose an episode or cost more, both months are kept.
+- A service isn't canceled for a break of less than a week, if the budget has room for its renewal. Where sharing would leave such a break, by ending a month sooner or by freeing the money for a renewal, the payment after it moves up. If that would lose an episode or cost more, both months are kept.
+- A leaving show's month is fixed first, so an earlier month of that service can end a few days before it. The service renews instead if every episode can stay on its day, at no more cost and with no new break. If not, the short break stays. It may even be a restart on the renewal day itself, which changes the billing day.
 - A needless month's episodes wait for the shared month, favorites too, and may push that month's own into later ones. They're watched in the usual order, except where that would lose one. Months are tried in order of date, and a shared month may be left out in its turn. Another service's months are only tried, earliest first, once each service's own have been shared and its short breaks closed.
 - A month is only needless if its episodes fit the shared month on that one's planned days. The shared month never starts sooner to catch an episode that leaves before it. If it's another service's, it then moves up as below.
 - The search for an order that lets a month be shared has a limit. If it finds none by then, the month stays, despite rule 8.
