@@ -26,6 +26,8 @@ rotate update list > out
 grep -qF '20 services and 2' out
 rotate subscribed 'Service 1' > out
 rotate canceled 'Service 1' > out
+rotate undo 'Service 1' > out
+rotate canceled 'Service 1' > out
 rotate watched 'Show 1' S2E5 > out
 rotate resume 'Show 2' S2E1 > out
 rotate drop 'Show 3' > out

@@ -17,6 +17,10 @@ on 1000-01-07 watched Shorts S1E99999
 on 2000-01-20 subscribed Flix
 on 1000-02-01 canceled Flix
 grep -qF 'Flix renews on 2000-02-20' out
+# Taking back a cancellation restores seven thousand years of renewals.
+on 2000-02-01 canceled Flix
+on 2000-02-01 undo Flix
+grep -qF 'Took back "canceled Flix" of 2000-02-01.' out
 
 on 9000-12-01 status
 grep -qF 'Viewing: 421h 54m a week (from a guess and 7 days of notes)' out
