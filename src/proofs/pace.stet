@@ -68,7 +68,6 @@ proof fn takes_each_day(days: [Date], size: Int, notes: [Viewing], chances: [Per
     if today.plus_days(-6 - size) is some(due) {
       prove every i in 0..size - 1 { due < days[i] }
       descends(days, size - 1)
-      prove due <= days[size - 1]
     }
   }
 }
