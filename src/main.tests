@@ -774,3 +774,51 @@ test "one service is paid for where it has all that two would" with scenarios {
     expect says_in_2027("plan --months 1") == page
   })
 }
+
+test "the budget isn't blamed for a service that the plan starts in that month" with scenarios {
+  two_services = """
+    service Kidz, 10
+    show Yard
+    S1E1-20 60m from 2026-01-01
+    service Alto, 9
+    show Tides
+    S1E1-3 60m from 2026-01-01
+    """
+  page = """
+    Plan for Fri 2027-01-08, from the list of 2027-01-01
+    Viewing: 7h a week (a guess)
+
+    Watch next
+      Fri 2027-01-08  Yard S1E1  1h  Kidz
+      Sat 2027-01-09  Yard S1E2  1h  Kidz
+      Sun 2027-01-10  Yard S1E3  1h  Kidz
+      Mon 2027-01-11  Yard S1E4  1h  Kidz
+      Tue 2027-01-12  Yard S1E5  1h  Kidz
+      Wed 2027-01-13  Yard S1E6  1h  Kidz
+      Thu 2027-01-14  Yard S1E7  1h  Kidz
+
+    Subscriptions
+      Start   Alto  on 2027-01-20  9.00 for 3h of Tides
+      Keep    Kidz  on 2027-01-20  10.00 for 8h of Yard
+      Cancel  Alto  by 2027-02-19  or it charges 9.00 the next day
+      Cancel  Kidz  by 2027-02-19  or it charges 10.00 the next day
+
+    Has to wait
+      Tides S1E1 waits until 2027-01-20: your viewing hours don't reach it sooner.
+
+    January 2027: 19.00 planned, of 20.00
+      Yard   S1E1 to S1E20  20h  Kidz
+      Tides  S1E1 to S1E3   3h   Alto
+
+    February 2027: 0.00 planned, of 20.00
+      Nothing to watch.
+    """
+  with_tool(() => {
+    _ = says_on("2027-01-01", "update -", two_services)
+    _ = says_in_2027("budget 20")
+    _ = says_in_2027("subscribed Kidz --renews 2027-01-20")
+    _ = says_in_2027("favorite Tides")
+    _ = says_in_2027("wish Yard")
+    expect says_in_2027("plan --months 1") == page
+  })
+}

@@ -1,3 +1,6 @@
+import ./billing { Payment }
+import ./helpers { date, payment }
+import ./money { Amount }
 import ./planner
 import ./scenes { scene }
 
@@ -44,4 +47,57 @@ test "with no hours at all, nothing is being saved up" {
   situation.weekly_minutes = 0
   expect lines(situation, planner.make_plan(situation))
     == ["A S1E1 isn't planned: your viewing hours don't reach it sooner."]
+}
+
+// On January 8, with the list's first show as the favorite.
+fn waits_within(budget: Amount, list: Str, paid: [Payment] = []) -> List<Text> {
+  var situation = scene(list, budget, favorites: 1, paid: paid)
+  situation.today = date("2027-01-08")
+  lines(situation, planner.make_plan(situation))
+}
+
+const alto = "service Alto, 9\nshow Tides\nS1E1-3 60m from 2026-01-01"
+const kidz = "service Kidz, 10\nshow Yard\nS1E1-20 60m from 2026-01-01"
+const kidz_paid = payment("Kidz", 10.00, "2026-12-20")
+const bolt_paid = payment("Bolt", 4.00, "2027-01-02")
+
+const tides_lacks_time =
+  "Tides S1E1 waits until 2027-01-20: your viewing hours don't reach it sooner."
+
+test "a service's own planned payment doesn't take its room, and an exact fit is room" {
+  expect waits_within(each(19.00, 20.00, 100.00), "{alto}\n{kidz}", [kidz_paid])
+    == [tides_lacks_time]
+}
+
+test "another service's payment does take its room, whether it's planned or made" {
+  expected: List<Text> = [
+    tides_lacks_time,
+    "Yard S1E13 waits until 2027-02-01: January's budget has no room for Kidz.",
+  ]
+  expect waits_within(18.99, "{alto}\n{kidz}", [kidz_paid]) == expected
+  expect waits_within(20.00, "{alto}\n{kidz}\nservice Bolt, 4", [kidz_paid, bolt_paid]) == expected
+}
+
+test "with room and hours to spare, a wish is left for the service's later month" {
+  list = "service Alto, 9\nshow Tides\nS1E1-6 60m from 2027-01-15 weekly"
+  expect waits_within(15.00, "{list}\nshow Yard\nS1E1-2 60m from 2026-01-01") == [
+    "Tides S1E1 waits until 2027-01-20: it comes out on 2027-01-15.",
+    "Yard S1E1 waits until 2027-01-21: it's left for a later month of Alto.",
+  ]
+}
+
+test "a price that only fits after a cut later in the month is no room" {
+  list = "{alto.replace("Alto, 9", "Alto, 18")}\nprice 9 from 2027-01-20\nservice Bolt, 4"
+  expect waits_within(20.00, list, [bolt_paid])
+    == ["Tides S1E1 waits until 2027-01-20: January's budget has no room for Alto."]
+}
+
+test "a wish that isn't planned at all isn't blamed on a budget that has room" {
+  list = "{alto.replace("S1E1-3", "S1E1-400")}\nshow Film\nS1E1 60m from 2026-01-01\n{kidz}"
+  expect waits_within(15.00, list, [kidz_paid]) == [
+    tides_lacks_time,
+    "Tides S1E378 isn't planned: your viewing hours don't reach it sooner.",
+    "Film S1E1 isn't planned: your viewing hours don't reach it sooner.",
+    "Yard S1E13 isn't planned: January's budget has no room for Kidz.",
+  ]
 }
