@@ -3,7 +3,8 @@ import time { Date }
 import ./billing
 import ./dates { days_after }
 import ./layout
-import ./listing { Offer }
+import ./ledger { Ledger, cents_in }
+import ./listing { Offer, Service }
 import ./names { Name }
 import ./patience
 import ./plan { Plan, Track }
@@ -67,6 +68,23 @@ fn turn_of(track: Track, index: Size, today: Date) -> Date {
 
 // What stands in the way of an episode when its turn comes.
 fn reason(situation: Situation, plan: Plan, track: Track, index: Size) -> Reason {
+  // The budget is only blamed if it has no room on the day that the episode could first be watched.
+  claim if result is :budget_spent(service, day) {
+    not has_room(plan.ledger, situation.service(service), day)
+      and any offer in track.wish.episodes[index].offers {
+        offer.service == service and day == max(turn_of(track, index, situation.today), offer.first)
+      }
+  }
+
+  // It's never blamed in a month when the plan itself pays that price, or more, for the service.
+  claim if result is :budget_spent(service, day) {
+    every due in plan.ledger.planned {
+      if due.service == service and due.first.year_month() == day.year_month() {
+        due.price < situation.service(service).price_on(day)
+      }
+    }
+  }
+
   since = turn_of(track, index, situation.today)
   until = track.sittings.get(index)?.day else situation.last_day()
   offer = likeliest_offer(situation, track, index, until) else return :not_offered
@@ -83,6 +101,14 @@ fn reason(situation: Situation, plan: Plan, track: Track, index: Size) -> Reason
   if patience.outlasts(track.wish, index, payment, situation.weekly_minutes) { return :saving_up }
   if not plan.ledger.can_afford(payment) { return :budget_spent(offer.service, ready) }
   if is_busy(situation, plan, ready, until) { :no_time } else { :later_month(offer.service) }
+}
+
+// The day's price fits beside the month's other payments: all that were made, and those that are
+// planned for other services.
+spec fn has_room(ledger: Ledger, service: Service, day: Date) -> Bool {
+  others = cents_in(ledger.paid, day.year_month())
+    + cents_in(ledger.planned.filter(due => due.service != service.name), day.year_month())
+  service.price_on(day).units <= max(ledger.budget.units - others, 0)
 }
 
 // Whether the plan fills at least half of the viewing time from `first` through `last`.

@@ -3,6 +3,7 @@ import ./helpers { date, payment }
 import ./money { Amount }
 import ./planner
 import ./scenes { scene }
+import ./worlds { any_world }
 
 fn waits(runs: Str) -> List<Text> {
   situation = scene("service Flix, 10\nshow A\n{runs}", 10.00)
@@ -100,4 +101,38 @@ test "a wish that isn't planned at all isn't blamed on a budget that has room" {
     "Film S1E1 isn't planned: your viewing hours don't reach it sooner.",
     "Yard S1E13 isn't planned: January's budget has no room for Kidz.",
   ]
+}
+
+// For a line about a wait: the service that would be watched, and the first day that it could be.
+// With several offers and no sitting, which one is meant is the planner's own choice.
+fn first_chance(situation: Situation, track: Track, line: Str) -> (Name, Date)? {
+  code = try line.words().get(1)
+  index = try track.wish.episodes.find_where(episode => "{episode.code}" == code)
+  until = track.sittings.get(index)?.day else situation.last_day()
+  offer = try likeliest_offer(situation, track, index, until)
+  turn = if index == 0 { situation.today } else { days_after(track.sittings[index - 1].day, 1) }
+  (offer.service, max(turn, offer.first))
+}
+
+test "the budget is blamed where it has no room, and nowhere else" (seed: u64) {
+  situation = any_world(seed)
+  plan = planner.make_plan(situation)
+  (paid, planned) = (plan.ledger.paid, plan.ledger.planned)
+  for line in lines(situation, plan) {
+    track = plan.tracks.first_where(track => line.starts_with("{track.wish.title} "))
+      else panic("each line is about a wish")
+    (service, day) = first_chance(situation, track, line) else continue
+    price = situation.service(service).price_on(day)
+    others = (paid + planned.filter(due => due.service != service)).filter(
+      due => due.first.year_month() == day.year_month()
+    )
+    fits = price == 0 or others.sum(due => due.price) + price <= situation.budget
+    is_paid = (paid + planned).any(due => due.covers(service, day))
+    if line.contains("no room") {
+      expect not fits and not is_paid
+      expect line.ends_with("{time.month_names[day.month - 1]}'s budget has no room for {service}.")
+    } else if line.contains("viewing hours") or line.contains("later month") {
+      expect fits or is_paid or situation.weekly_minutes == 0
+    }
+  }
 }
