@@ -19,9 +19,11 @@
 11. Days when we had something to watch and noted nothing count as idle.
 12. A wish never changes what the days before it count for in our hours.
 13. `undo` takes back just one note, and changes nothing else that we've noted.
+14. We're only told that a month's budget has no room for a service if its price really doesn't fit beside that month's other payments.
 
 ## Other rules
 - The budget is for a calendar month. A payment counts in full in the month when it's charged, and what was already charged that month counts too. If that alone is over the budget, the plan says so and adds no spending to that month.
+- As a reason for "waits until" or "isn't planned", room is judged by the service's price on the day that the episode could first have been watched. That's the day after the one before it, or today for the next unseen one, or the day it comes out there if that's later. The month's other payments are all those made, and those planned for other services. An exact fit is room, and a price that only fits after a later cut isn't. Where there's room, the reason is our hours or a later month of the service.
 - A favorite that leaves one service is pointed out even if it can be finished on another.
 - Canceling is due the day before a renewal.
 - A service charges monthly in advance, on the same day of the month, or on the last day of a shorter one. After it's canceled, it can be watched until its month is over.

@@ -140,10 +140,15 @@ length.
   You're told to cancel, by the day before, just where a renewal isn't planned. A payment only
   counts as a renewal if it keeps the service's billing day.
 - Each month's heading has the sums of the plan's own payments.
+- A month's budget is only found to have no room for a service if its price doesn't fit beside the
+  payments made that month and those planned for other services. So it's never blamed in a month when
+  the plan pays that price for the service.
 
 For "Watch next" and the advice, the proofs stop at each row's words. Lining them up in columns is only
 tested, and so are the lengths, the price in a "Cancel" row, "Start" as against "Restart", the episodes
-under each month, the reasons for waiting, and what `status` prints.
+under each month, and what `status` prints. For the budget, the proof stops at the choice of that
+reason. Its words, the day whose price counts, that it's given wherever it should be, and the other
+reasons for waiting are only tested.
 
 **Sharing months, within a service or between two, and closing short breaks,** never loses an episode or
 raises the total, and adds no payment, no warning about a favorite, and no break of under a week that

@@ -61,6 +61,12 @@ pub fn Ledger.can_afford(self, payment: Payment) -> Bool {
   payment.price == 0 or @spending_in(payment.first.year_month()) + payment.price <= @budget
 }
 
+// Whether it would be affordable in place of whatever is planned for its own service.
+pub fn Ledger.can_afford_instead(self, payment: Payment) -> Bool {
+  others = @paid + @planned.filter(due => due.service != payment.service)
+  Ledger(@budget, others).can_afford(payment)
+}
+
 pub fn Ledger.can_add(self, payment: Payment) -> Bool {
   @can_afford(payment)
     and not @paid.any(other => payment.overlaps(other))

@@ -99,7 +99,7 @@ fn reason(situation: Situation, plan: Plan, track: Track, index: Size) -> Reason
   if is_paid or situation.weekly_minutes == 0 { return :no_time }
   if payment.price > situation.budget { return :too_expensive(offer.service) }
   if patience.outlasts(track.wish, index, payment, situation.weekly_minutes) { return :saving_up }
-  if not plan.ledger.can_afford(payment) { return :budget_spent(offer.service, ready) }
+  if not plan.ledger.can_afford_instead(payment) { return :budget_spent(offer.service, ready) }
   if is_busy(situation, plan, ready, until) { :no_time } else { :later_month(offer.service) }
 }
 
