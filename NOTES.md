@@ -1,9 +1,7 @@
 # Notes
 
 ## Open questions about the spec
-- **Should `undo` reach into a file from before notes were saved?** It does, by the starts and cancellations that its payments imply. Their days may be earlier than the ones that were entered, and a `--renews` that changed the billing day shows up as a cancellation and a start. The alternative is to refuse.
-- **Should a billing day that an earlier `--renews` lost be restored on opening the file?** It's restored at that service's next `subscribed` or `canceled`. Until then, `status` and `plan` go by the saved 28th.
-- **Should `drop` keep the days when that show was there to watch?** It doesn't, so dropping a show that we ignored can raise our hours. Only a wish's own day was asked for.
+None.
 
 ## Rules that must always hold
 1. We're never told to watch an episode before the ones that lead up to it, or one that we've seen.
@@ -29,7 +27,8 @@
 - A service charges monthly in advance, on the same day of the month, or on the last day of a shorter one. After it's canceled, it can be watched until its month is over.
 - A renewal between two lists counts at the higher of their prices. A rise with a date applies to every charge from that date, however late it's listed. A new list never lowers a charge. `subscribed --renews` replaces the current payment, which corrects its date or price. If it names the day when the running month was already due to renew, or would have been but for a cancellation, that month keeps its first day and billing day, and only its price is corrected.
 - `subscribed` and `canceled` take effect in order of date, whenever they're made, and within a day in the order made. So a late note never undoes one for a later day, and the reply says how things now stand. A charge that's already known keeps its price.
-- A file from before those notes were saved has only payments. Each start and cancellation in it is taken to be on the earliest day that fits them, and `undo` takes those back too, latest first.
+- A file from before those notes were saved has only payments. Each start and cancellation in it is taken to be on the earliest day that fits them, and `undo` takes those back too, latest first. So their days may be earlier than the ones that were entered, and a `--renews` that changed the billing day shows up as a cancellation and a start.
+- If a saved file has lost a billing day to an earlier `--renews`, it comes back at that service's next `subscribed` or `canceled`. Until then, `status` and `plan` go by the saved day.
 - After `undo`, paid days and renewals are as if that note had never been entered. A charge for the same days keeps its price, even one that the note corrected, and any other has the list's price for its day. With no note left, it's a service that we never subscribed to. With nothing to take back, `undo` is refused.
 - A budget replaces the previous one, whatever their dates. A list or a guess of hours replaces one of the same day or earlier. A `watched` for an episode that's already noted keeps the first note's date.
 - A service that drops off the list keeps its last known prices while it's still renewing. If `undo` makes one renew again, it comes back at the price of its last charge.
@@ -40,7 +39,7 @@
 - Nothing can be noted for a future date, but `plan` and `status` can look at one. For a past date, they still use the present list, wishes and places, and whether each service renews now.
 - Weekly hours are the average of the last 56 days that count, from the first note's week on. The guess, at first 7 hours, fills in until there are 28. Days since the last note count only once they're a week old. `hours` starts the learning again, without the notes made before it, even on the same day.
 - A show is something to watch from the day of the command that made it a wish or a favorite. Changing between the two, or `--first`, keeps that day, even with an earlier `--date`. Wishing again after `drop` starts a new one. A wish in a file from before that day was saved counts on all days.
-- An episode is unseen until the day it's noted, and one that `resume` skipped is never the next. A show that's stopped by a gap in the list has nothing to watch. A dropped show's notes still count.
+- An episode is unseen until the day it's noted, and one that `resume` skipped is never the next. A show that's stopped by a gap in the list has nothing to watch. A dropped show's notes still count, but the days when it was only there to watch don't, so `drop` can raise our hours.
 - Hours are spread evenly over the days. An episode may run over into the next days' time, and unused time isn't saved up.
 - What's paid for is used up first, starting with what ends soonest. Only then is a service started, for the most important wish that's ready.
 - A season that's still coming out is saved up for one month, unless the service is free or would be fully used anyway.
