@@ -1,27 +1,32 @@
 # Notes
 
 ## Open questions about the spec
-None.
+- Is a `--through` pin still a pin once its last renewal is charged? It's taken to be, so `unpin` clears it and isn't refused. It no longer affects `status`, the plan or a cancellation.
+- Does a pinned service's favorite go ahead of a lesser wish whose paid month is running out elsewhere? It's taken not to: a month that runs out is still used up first.
 
 ## Rules that must always hold
 1. We're never told to watch an episode before the ones that lead up to it, or one that we've seen.
 2. We're never told to watch an episode before it's out, or after it has left.
-3. We're never told to watch on a day when that service isn't paid for.
-4. The plan never takes a month over our budget, even by a cent.
+3. We're never told to watch on a day when that service isn't paid for. A pinned renewal's days are paid days.
+4. Paid, pinned and planned spending together never take a month over our budget, even by a cent, unless paid and pinned alone do, and then nothing is added.
 5. If a favorite will leave a service before we've finished it, we're told.
-6. We're never told to pay for a month that we won't use, or twice for the same day.
+6. We're never told to pay for a month that we won't use, or twice for the same day. A pinned month may go unused.
 7. What we've noted is never lost, even in a crash or when two of us note things at once.
-8. We're never told to pay for a month that another planned month makes needless. That may be the same service's next month, or another service's that starts on or after its first day. It does if it starts at most 31 days after the first one ends, and all of that one's episodes could be watched in it, in order and within our hours, with no planned episode lost, no payment added, no new warning about a favorite and no new break of less than a week (see below).
+8. We're never told to pay for a month that another planned month makes needless. That may be the same service's next month, or another service's, planned or pinned, that starts on or after its first day. It does if it starts at most 31 days after the first one ends, and all of that one's episodes could be watched in it, in order and within our hours, with no planned episode lost, no payment added, no new warning about a favorite and no new break of less than a week (see below).
 9. Sharing a month, whichever service's it is, never costs us an episode, raises the plan's total or brings a new warning.
 10. Waiting with nothing to watch never lowers our hours, however long it lasts.
 11. Days when we had something to watch and noted nothing count as idle.
 12. A wish never changes what the days before it count for in our hours.
 13. `undo` takes back just one note, and changes nothing else that we've noted.
-14. We're only told that a month's budget has no room for a service if its price really doesn't fit beside that month's other payments.
+14. We're only told that a month's budget has no room for a service if its price really doesn't fit beside that month's other payments, which include its pinned renewals.
+15. We're never told to cancel a service before a pinned renewal, or to pay for a day that one covers.
+16. We're never told to pay for a month whose episodes could all be watched on pinned services on the same days.
+17. A `canceled` or `undo` never stops a pinned renewal.
+18. Without a pin, every plan is as it would be if there were no such thing.
 
 ## Other rules
-- The budget is for a calendar month. A payment counts in full in the month when it's charged, and what was already charged that month counts too. If that alone is over the budget, the plan says so and adds no spending to that month.
-- As a reason for "waits until" or "isn't planned", room is judged by the service's price on the day that the episode could first have been watched. That's the day after the one before it, or today for the next unseen one, or the day it comes out there if that's later. The month's other payments are all those made, and those planned for other services. An exact fit is room, and a price that only fits after a later cut isn't. Where there's room, the reason is our hours or a later month of the service.
+- The budget is for a calendar month. A payment counts in full in the month when it's charged, and what was already charged that month counts too. Its pinned renewals are set aside first, at the list's price for their day. If those two alone are over the budget, the plan says so and adds no spending to that month.
+- As a reason for "waits until" or "isn't planned", room is judged by the service's price on the day that the episode could first have been watched. That's the day after the one before it, or today for the next unseen one, or the day it comes out there if that's later. The month's other payments are all those made or pinned, and those planned for other services. An exact fit is room, and a price that only fits after a later cut isn't. Where there's room, the reason is our hours or a later month of the service.
 - A favorite that leaves one service is pointed out even if it can be finished on another.
 - Canceling is due the day before a renewal.
 - A service charges monthly in advance, on the same day of the month, or on the last day of a shorter one. After it's canceled, it can be watched until its month is over.
@@ -30,26 +35,31 @@ None.
 - A file from before those notes were saved has only payments. Each start and cancellation in it is taken to be on the earliest day that fits them, and `undo` takes those back too, latest first. So their days may be earlier than the ones that were entered, and a `--renews` that changed the billing day shows up as a cancellation and a start.
 - If a saved file has lost a billing day to an earlier `--renews`, it comes back at that service's next `subscribed` or `canceled`. Until then, `status` and `plan` go by the saved day.
 - After `undo`, paid days and renewals are as if that note had never been entered. A charge for the same days keeps its price, even one that the note corrected, and any other has the list's price for its day. With no note left, it's a service that we never subscribed to. With nothing to take back, `undo` is refused.
-- A budget replaces the previous one, whatever their dates. A list or a guess of hours replaces one of the same day or earlier. A `watched` for an episode that's already noted keeps the first note's date.
+- A `canceled` or `undo` is refused if the service's next renewal is pinned and wouldn't be afterwards, because it stops or moves past the pin's date. One that leaves it pinned is accepted. For these and for `pin`, the next renewal is the first that isn't known to have been charged, whatever `--date` says.
+- A pin outlasts a new list, and any `subscribed`, `canceled` or `undo` that's accepted, unless no note is left.
+- A budget or a pin replaces the previous one, whatever their dates. A list or a guess of hours replaces one of the same day or earlier. A `watched` for an episode that's already noted keeps the first note's date.
 - A service that drops off the list keeps its last known prices while it's still renewing. If `undo` makes one renew again, it comes back at the price of its last charge.
 - A followed show's episodes that drop off the list are remembered as unavailable, unless that corrects their season's end. It does if the season now ends earlier, and is still listed on a service that they weren't yet due to have left. A show stops at an unavailable or unlisted episode, and `resume` skips past it.
 - A list with any mistake, or with no service, is refused whole. Names match whatever their case.
 - `watched` and `resume` make a new show a wish. `wish` turns a favorite back into a wish.
 - `resume` at an earlier episode takes back the notes from there on, and their hours, even to watch a show again.
-- Nothing can be noted for a future date, but `plan` and `status` can look at one. For a past date, they still use the present list, wishes and places, and whether each service renews now.
+- Nothing can be noted for a future date, but `plan` and `status` can look at one. For a past date, they still use the present list, wishes and places, whether each service renews now, and its present pin.
 - Weekly hours are the average of the last 56 days that count, from the first note's week on. The guess, at first 7 hours, fills in until there are 28. Days since the last note count only once they're a week old. `hours` starts the learning again, without the notes made before it, even on the same day.
 - A show is something to watch from the day of the command that made it a wish or a favorite. Changing between the two, or `--first`, keeps that day, even with an earlier `--date`. Wishing again after `drop` starts a new one. A wish in a file from before that day was saved counts on all days.
 - An episode is unseen until the day it's noted, and one that `resume` skipped is never the next. A show that's stopped by a gap in the list has nothing to watch. A dropped show's notes still count, but the days when it was only there to watch don't, so `drop` can raise our hours.
 - Hours are spread evenly over the days. An episode may run over into the next days' time, and unused time isn't saved up.
 - What's paid for is used up first, starting with what ends soonest. Only then is a service started, for the most important wish that's ready.
+- While a service has a pinned renewal to come, it doesn't count as running out, and nor does an episode that it has. Its shows take their turn by importance among the wishes that a service could be started for. They never delay a more important show that's paid for or affordable, even by running over into its day, unless they're leaving or a month can't be shared otherwise. They fill the time that's spare. Its last pinned month is used up like any paid month.
+- An episode is planned on a pinned service if one has it that day, in the month that's running or a pinned one.
 - A season that's still coming out is saved up for one month, unless the service is free or would be fully used anyway.
 - A show that leaves during the plan goes ahead of others if that saves it, but never at the cost of a more important one. A show that can't be finished is still planned as far as it goes.
 - A service isn't canceled for a break of less than a week, if the budget has room for its renewal. Where sharing would leave such a break, by ending a month sooner or by freeing the money for a renewal, the payment after it moves up. If that would lose an episode or cost more, both months are kept.
 - A leaving show's month is fixed first, so an earlier month of that service can end a few days before it. The service renews instead if every episode can stay on its day, at no more cost and with no new break. If not, the short break stays. It may even be a restart on the renewal day itself, which changes the billing day.
 - A needless month's episodes wait for the shared month, favorites too, and may push that month's own into later ones. They're watched in the usual order, except where that would lose one. Months are tried in order of date, and a shared month may be left out in its turn. Another service's months are only tried, earliest first, once each service's own have been shared and its short breaks closed.
-- A month is only needless if its episodes fit the shared month on that one's planned days. The shared month never starts sooner to catch an episode that leaves before it. If it's another service's, it then moves up as below.
+- A month is only needless if its episodes fit the shared month on that one's planned days. The shared month never starts sooner to catch an episode that leaves before it. If it's another service's, it then moves up as below. A pinned month stays where it is, and an episode that a pinned service has sooner needn't wait for the shared month.
 - The search for an order that lets a month be shared has a limit. If it finds none by then, the month stays, despite rule 8.
-- A month that's free or already paid for is never shared away. Nor is one whose later months would then be billed on days that cost more than it saves. Services other than the one that's left out move up into the time and money that are freed, if that loses nothing and costs no more. One that has a free month, or one in which episodes come out, moves only to close a short break. A month that's left with nothing to watch is dropped.
+- A month that's free, pinned or already paid for is never shared away. Nor is one whose later months would then be billed on days that cost more than it saves. Services other than the one that's left out move up into the time and money that are freed, if that loses nothing and costs no more. One that has a free month, or one in which episodes come out, moves only to close a short break. A month that's left with nothing to watch is dropped.
+- A pinned renewal that's free has its row under "Pinned", and doesn't change its month's heading.
 - A warning is new if it names another service than before, or an earlier day.
 - The plan always covers this month and twelve more. `--months` limits only the months and the subscription advice that are printed.
 - A damaged saved file is refused by every command, with exit code 1, and is never overwritten.
