@@ -173,6 +173,33 @@ pub fn undo(edit home: Household, name: Name) -> Text {
   "Took back \"{command} {service}\" of {undone.day}."
 }
 
+pub fn pin(edit home: Household, name: Name, through: Date?) -> Text {
+  not_renewing = Refusal { message: "{name} isn't renewing, so there's nothing to pin" }
+  index = home.find_subscription(name) else fail not_renewing
+  edit subscription = home.subscriptions[index]
+  next = subscription.next_renewal() else fail not_renewing
+  last = through else {
+    subscription.pin = :always
+    return "{subscription.service} is pinned."
+  }
+
+  if last < next {
+    fail Refusal { message: "{subscription.service} next renews on {next}, which is after {last}" }
+  }
+
+  subscription.pin = :through(last)
+  "{subscription.service} is pinned through {last}."
+}
+
+pub fn unpin(edit home: Household, name: Name) -> Text {
+  not_pinned = Refusal { message: "{name} isn't pinned" }
+  index = home.find_subscription(name) else fail not_pinned
+  edit subscription = home.subscriptions[index]
+  if subscription.pin is none { fail not_pinned }
+  subscription.pin = none
+  "{subscription.service} is rotated again."
+}
+
 // Says how things stand after the latest note, which outranks the one just made.
 fn noted_late(subscription: Subscription, today: Date) -> Text {
   latest = subscription.notes.map(note => note.day).max() else today

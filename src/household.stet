@@ -31,6 +31,7 @@ pub fn Household.update(edit self, take listing: Listing, today: Date) {
     and every index, was in old @subscriptions {
       @subscriptions[index].notes == was.notes
         and @subscriptions[index].is_renewing == was.is_renewing
+        and @subscriptions[index].pin == was.pin
     }
 
   // No charge counts for less than a price that the list gives for its day, however late it's told.
@@ -88,6 +89,7 @@ pub fn Household.undo(edit self, index: Size) -> Note? {
   claim if (old @subscriptions)[index].notes.size > 1 {
     result is some(undone)
       and @subscriptions[index].notes + [undone] == (old @subscriptions)[index].notes
+      and @subscriptions[index].pin == (old @subscriptions)[index].pin
   }
 
   edit subscription = @subscriptions[index]

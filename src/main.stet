@@ -31,6 +31,8 @@ type Command =
   | subscribed(service: Name, Renewal)   // note that you pay for a service
   | canceled(service: Name)              // note that you've canceled a service
   | undo(service: Name)                  // take back the last subscribed or canceled for a service
+  | pin(service: Name, Term)             // keep a service's coming renewals, and budget for them
+  | unpin(service: Name)                 // rotate a pinned service again
   | wish(show: Name, Rank)               // add a show to the plan
   | favorite(show: Name, Rank)           // add one that matters more, and be warned if it leaves
   | drop(show: Name)                     // stop planning a show, but keep your place in it
@@ -41,6 +43,10 @@ type Command =
 
 data Renewal {
   renews: Date?,  // its next renewal, if it didn't start today
+}
+
+data Term {
+  through: Date?,  // pin only the renewals on or before this day
 }
 
 data Rank {
@@ -61,6 +67,7 @@ Options is cli.Cli {
 }
 
 Renewal is cli.Cli { renews as "--renews DATE" }
+Term is cli.Cli { through as "--through DATE" }
 
 fn main() -> u8 {
   claim before Console.print(text) { last run returned printed and text == printed }
@@ -102,6 +109,9 @@ fn run(options: Options) -> Text {
       store.change((edit home) => commands.subscribed(edit home, service, next.renews, today))
     :canceled(service) => store.change((edit home) => commands.canceled(edit home, service, today))
     :undo(service) => store.change((edit home) => commands.undo(edit home, service))
+    :pin(service, term) =>
+      store.change((edit home) => commands.pin(edit home, service, term.through))
+    :unpin(service) => store.change((edit home) => commands.unpin(edit home, service))
     :wish(show, rank) =>
       store.change((edit home) => commands.wish(edit home, show, :wish, rank.first, today))
     :favorite(show, rank) =>

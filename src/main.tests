@@ -86,6 +86,8 @@ table Use    | arguments: Str {
   subscribed | "subscribed Flix"
   canceled   | "canceled Flix"
   undo       | "undo Flix"
+  pin        | "pin Flix"
+  unpin      | "unpin Flix"
   wish       | "wish Orbit"
   favorite   | "favorite Harbor --first"
   drop       | "drop Harbor"
@@ -820,5 +822,91 @@ test "the budget isn't blamed for a service that the plan starts in that month" 
     _ = says_in_2027("favorite Tides")
     _ = says_in_2027("wish Yard")
     expect says_in_2027("plan --months 1") == page
+  })
+}
+
+const family_list = """
+  service Kidz, 10
+  price 22 from 2027-03-01
+  show Yard
+  S1E1-20 60m from 2026-01-01
+  service Alto, 9
+  show Tides
+  S1E1-3 60m from 2026-01-01
+  service Bolt, 4
+  """
+
+fn subscribe_to_kidz() {
+  _ = says_on("2027-01-01", "update -", family_list)
+  _ = says_in_2027("budget 20")
+  _ = says_in_2027("subscribed Kidz --renews 2027-01-20")
+  _ = says_in_2027("favorite Tides")
+  _ = says_in_2027("wish Yard")
+}
+
+fn pay_for_bolt() {
+  _ = says_on("2027-01-02", "subscribed Bolt")
+  _ = says_on("2027-01-02", "canceled Bolt")
+}
+
+test "a pin is shown until it's taken off" with scenarios {
+  page = """
+    Budget: 20.00 a month
+    Viewing: 7h a week (a guess)
+    List: updated on 2027-01-01
+
+    Services
+      Kidz  10.00  renews on 2027-01-20, pinned
+      Alto   9.00  not subscribed
+      Bolt   4.00  not subscribed
+
+    Shows
+      Tides  favorite  starting at S1E1  3 left
+      Yard   wish      starting at S1E1  20 left
+    """
+  with_tool(() => {
+    subscribe_to_kidz()
+    expect says_in_2027("pin kidz") == "Kidz is pinned."
+    expect says_in_2027("status") == page
+    expect says_in_2027("unpin Kidz") == "Kidz is rotated again."
+    expect says_in_2027("status") == page.replace(", pinned", "")
+  })
+}
+
+test "a new pin replaces the old, and is shown until its last renewal is charged" with scenarios {
+  last = each("2027-01-20", "2027-01-31", "2027-02-19")
+  with_tool(() => {
+    subscribe_to_kidz()
+    _ = says_in_2027("pin Kidz")
+    expect says_in_2027("pin Kidz --through {last}") == "Kidz is pinned through {last}."
+    expect says_on("2027-01-19", "status").contains("on 2027-01-20, pinned through {last}\n")
+    expect says_on("2027-01-20", "status").contains("renews on 2027-02-20\n")
+    expect says_on("2027-01-20", "unpin Kidz") == "Kidz is rotated again."
+  })
+}
+
+test "only a coming renewal can be pinned, and only a pin taken off" with scenarios {
+  with_tool(() => {
+    expect refusal("pin Flix") == "Flix isn't renewing, so there's nothing to pin"
+    expect refusal("unpin Flix") == "Flix isn't pinned"
+    _ = says("subscribed Flix")
+    expect refusal("unpin Flix") == "Flix isn't pinned"
+    expect refusal("pin Flix --through 2028-02-09")
+      == "Flix next renews on 2028-02-10, which is after 2028-02-09"
+    _ = says("canceled Flix")
+    expect refusal("pin Flix") == "Flix isn't renewing, so there's nothing to pin"
+  })
+}
+
+test "a pin outlasts a new list, a corrected renewal and its undo" with scenarios {
+  relisted = each("service FLIX, 10", "service Max, 8")
+  with_tool(() => {
+    _ = says("subscribed Flix")
+    _ = says("pin Flix")
+    _ = says("update -", relisted)
+    _ = says("subscribed Flix --renews 2028-01-20")
+    expect says("status").contains("renews on 2028-01-20, pinned")
+    _ = says("undo Flix")
+    expect says("status").contains("renews on 2028-02-10, pinned")
   })
 }

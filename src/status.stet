@@ -26,8 +26,11 @@ fn standing(home: Household, service: Str, today: Date) -> Text {
   index = home.find_subscription(service) else return "not subscribed"
   subscription = home.subscriptions[index]
   payment = subscription.payment_on(today) else return "not subscribed"
-  if subscription.is_renewing { return "renews on {payment.renewal_date()}" }
-  "canceled, paid through {payment.last}"
+  if not subscription.is_renewing { return "canceled, paid through {payment.last}" }
+  next = payment.renewal_date()
+  if not subscription.pins(next) { return "renews on {next}" }
+  if subscription.pin is some(:through(last)) { return "renews on {next}, pinned through {last}" }
+  "renews on {next}, pinned"
 }
 
 fn shows(home: Household) -> List<Text> {

@@ -13,7 +13,11 @@ pub data Subscription {
   is_renewing: Bool,
   payments: List<Payment>,
   notes: List<Note> = [],
+  pin: Pin? = none,
 }
+
+// The renewals that the household means to keep, whatever there is to watch.
+pub type Pin = always | through(Date)
 
 // What the household said it did on a day. `renews` is a subscription with its next renewal given.
 pub data Note { day: Date, action: Action }
@@ -22,6 +26,20 @@ pub type Action = subscribed | renews(Date) | canceled
 pub fn Note.is_impossible(self) -> Bool {
   if dates.is_extreme(@day) { return true }
   @action is :renews(renewal) and not (@day < renewal and dates.months_after(renewal, -1) <= @day)
+}
+
+// The first renewal that isn't known to have been charged.
+pub fn Subscription.next_renewal(self) -> Date? {
+  if @is_renewing { @payments.last()?.renewal_date() } else { none }
+}
+
+// Whether a coming renewal on this day is pinned.
+pub fn Subscription.pins(self, renewal: Date) -> Bool {
+  @is_renewing and match @pin {
+    none => false
+    some(:always) => true
+    some(:through(last)) => renewal <= last
+  }
 }
 
 // No renewal has fallen due since the latest payment.
@@ -113,7 +131,7 @@ pub fn Subscription.recent_payments(self, today: Date) -> List<Payment> {
 pub fn Subscription.note(edit self, added: Note, service: Service) {
   // No note is lost, and none is overruled by one for an earlier day.
   claim (old @notes).is_prefix_of(@notes) and @notes.last() == added
-  claim @stands_by(@notes)
+  claim @stands_by(@notes) and @pin == old @pin
 
   self = @with_notes(@all_notes() + [added], service, added)
 }
@@ -123,6 +141,7 @@ pub fn Subscription.undo(edit self, service: Service) -> Note? {
   // Just that note goes, and the others stand.
   claim if (old @notes).last() is some(last) { result == last and @notes + [last] == old @notes }
   claim if result is none { identical(self, old self) } else { @stands_by(@notes) }
+  claim @pin == old @pin
 
   var notes = @all_notes()
   undone = try notes.pop()
@@ -141,7 +160,7 @@ fn Subscription.with_notes(
   service: Service,
   added: Note? = none,
 ) -> Subscription {
-  claim result.notes == old notes and result.stands_by(result.notes)
+  claim result.notes == old notes and result.stands_by(result.notes) and result.pin == @pin
 
   var replayed = replay(notes, service)
   if @payments.last() is some(latest) { replayed.catch_up(service, latest.first) }
@@ -154,7 +173,7 @@ fn Subscription.with_notes(
     payment.price = prices.get((payment.first, payment.last)) else payment.price
   }
 
-  Subscription { ..replayed, notes }
+  Subscription { ..replayed, notes, pin: @pin }
 }
 
 // It renews or not as a note for the latest day says. And each day that it was started on is paid
