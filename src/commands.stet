@@ -151,11 +151,20 @@ pub fn subscribed(edit home: Household, name: Name, renews: Date?, today: Date) 
 }
 
 pub fn canceled(edit home: Household, name: Name, today: Date) -> Text {
+  // Each service whose next renewal was pinned still has a pinned renewal next.
+  claim if succeeds {
+    every at, was in (old home).subscriptions {
+      if was.is_pinned() { home.subscriptions[at].is_pinned() }
+    }
+  }
+
   index = home.find_subscription(name)
     else fail Refusal { message: "you haven't subscribed to {name}" }
   edit subscription = home.subscriptions[index]
   service = copy home.listing.service(name) else subscription.as_last_charged()
+  was_pinned = subscription.is_pinned()
   subscription.note(Note { day: today, action: :canceled }, service)
+  if was_pinned and not subscription.is_pinned() { fail unpin_first(subscription.service) }
   if subscription.notes.any(note => note.day > today and note.action != :canceled) {
     return noted_late(subscription, today)
   }
@@ -164,13 +173,29 @@ pub fn canceled(edit home: Household, name: Name, today: Date) -> Text {
   "{subscription.service} is canceled, and is paid through {payment.last}."
 }
 
-pub fn undo(edit home: Household, name: Name) -> Text {
+pub fn undo(edit home: Household, name: Name, today: Date) -> Text {
+  // Each service whose next renewal was pinned still has a pinned renewal next.
+  claim if succeeds {
+    every was in (old home).subscriptions {
+      if was.is_pinned() {
+        any now in home.subscriptions { now.service == was.service and now.is_pinned() }
+      }
+    }
+  }
+
   nothing = Refusal { message: "there's nothing to take back for {name}" }
   index = home.find_subscription(name) else fail nothing
   service = copy home.subscriptions[index].service
-  undone = home.undo(index) else fail nothing
+  was_pinned = home.subscriptions[index].is_pinned()
+  undone = home.undo(index, today) else fail nothing
+  is_pinned = home.subscriptions.any(each => each.service == service and each.is_pinned())
+  if was_pinned and not is_pinned { fail unpin_first(service) }
   command = if undone.action == :canceled { "canceled" } else { "subscribed" }
   "Took back \"{command} {service}\" of {undone.day}."
+}
+
+fn unpin_first(service: Str) -> Refusal {
+  Refusal { message: "that would stop a pinned renewal, so unpin {service} first" }
 }
 
 pub fn pin(edit home: Household, name: Name, through: Date?) -> Text {

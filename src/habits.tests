@@ -63,7 +63,7 @@ fn act(edit home: Household, edit rng: random.Rng, day: Date) -> Text {
     11 => commands.wish(edit home, title, :favorite, true, day)
     12..=13 => commands.drop(edit home, title)
     14..=15 => commands.resume(edit home, title, episode, day)
-    16..=17 => commands.undo(edit home, service)
+    16..=17 => commands.undo(edit home, service, day)
     else => commands.watched(edit home, title, episode, day)
   }
 }

@@ -76,7 +76,7 @@ pub fn Household.update(edit self, take listing: Listing, today: Date) {
 }
 
 // Takes back the last note that was made about the subscription at this position, and returns it.
-pub fn Household.undo(edit self, index: Size) -> Note? {
+pub fn Household.undo(edit self, index: Size, today: Date) -> Note? {
   require index < @subscriptions.size
 
   // Nothing else that the household has noted changes.
@@ -96,6 +96,7 @@ pub fn Household.undo(edit self, index: Size) -> Note? {
   listed = copy @listing.service(subscription.service)
   service = listed else subscription.as_last_charged()
   undone = try subscription.undo(service)
+  subscription.catch_up(service, today)
   if subscription.is_renewing and listed is none {
     @listing.services.push(service)  // It charges again, though the list has dropped it.
   }

@@ -108,7 +108,7 @@ fn run(options: Options) -> Text {
     :subscribed(service, next) =>
       store.change((edit home) => commands.subscribed(edit home, service, next.renews, today))
     :canceled(service) => store.change((edit home) => commands.canceled(edit home, service, today))
-    :undo(service) => store.change((edit home) => commands.undo(edit home, service))
+    :undo(service) => store.change((edit home) => commands.undo(edit home, service, today))
     :pin(service, term) =>
       store.change((edit home) => commands.pin(edit home, service, term.through))
     :unpin(service) => store.change((edit home) => commands.unpin(edit home, service))

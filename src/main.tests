@@ -910,3 +910,56 @@ test "a pin outlasts a new list, a corrected renewal and its undo" with scenario
     expect says("status").contains("renews on 2028-02-10, pinned")
   })
 }
+
+const unpin_flix = "that would stop a pinned renewal, so unpin Flix first"
+
+test "a pinned renewal isn't stopped, however late the note, until it's unpinned" with scenarios {
+  stop = each("canceled flix", "undo flix") + each("", " --date 2027-12-01")
+  pin = each("pin Flix", "pin Flix --through 2028-02-05")
+  with_tool(() => {
+    _ = says("subscribed Flix --date 2027-11-05")
+    _ = says(pin)
+    expect refusal(stop) == unpin_flix
+    _ = says("unpin Flix")
+    _ = says(stop)
+    expect not says("status").contains("renews on")
+  })
+}
+
+test "a service can be canceled once its last pinned renewal is charged" with scenarios {
+  with_tool(() => {
+    _ = says("subscribed Flix")
+    _ = says("pin Flix --through 2028-02-29")
+    wait_until("2028-02-09")
+    expect refusal("canceled Flix") == unpin_flix
+    wait_until("2028-02-10")
+    expect says("canceled Flix") == "Flix is canceled, and is paid through 2028-03-09."
+  })
+}
+
+test "an old cancellation is accepted if the pinned service still renews" with scenarios {
+  with_tool(() => {
+    _ = says("subscribed Flix --date 2027-10-01")
+    _ = says("subscribed Flix --date 2028-01-05")
+    _ = says("pin Flix")
+    expect says("canceled Flix --date 2027-10-20").ends_with("Flix renews on 2028-02-05.")
+    expect says("undo Flix") == `Took back "canceled Flix" of 2027-10-20.`
+    expect says("status").contains("renews on 2028-02-01, pinned")
+  })
+}
+
+test "undo doesn't move a pinned renewal past the pin's date" with scenarios {
+  with_tool(() => {
+    _ = says("subscribed Flix --date 2027-12-07")
+    _ = says("subscribed Flix --renews 2028-01-20")
+    _ = says("pin Flix --through 2028-01-31")
+    expect refusal("undo Flix") == unpin_flix
+  })
+}
+
+test "a pin and a cancellation at once act as if one ran after the other" with scenarios {
+  with_tool(() => {
+    _ = says("subscribed Flix")
+    check_concurrent("pin Flix", "canceled Flix")
+  })
+}

@@ -42,6 +42,8 @@ pub fn Subscription.pins(self, renewal: Date) -> Bool {
   }
 }
 
+pub fn Subscription.is_pinned(self) -> Bool { @next_renewal() is some(next) and @pins(next) }
+
 // No renewal has fallen due since the latest payment.
 pub spec fn Subscription.is_caught_up(self, today: Date) -> Bool {
   if @is_renewing and @payments.last() is some(latest) { today <= latest.last } else { true }
