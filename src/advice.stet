@@ -9,7 +9,7 @@ import ./situation { Situation }
 pub data Decision { day: Date, service: Name, action: Action }
 pub type Action = keep(Payment) | start(Payment) | restart(Payment) | cancel
 
-// In order of date. Every renewal that would happen is either kept or canceled.
+// In order of date. Every renewal that would happen is pinned, kept or canceled.
 pub fn decisions(situation: Situation, ledger: Ledger) -> List<Decision> {
   claim every i in 1..result.size { result[i - 1].day <= result[i].day }
 
@@ -20,8 +20,18 @@ pub fn decisions(situation: Situation, ledger: Ledger) -> List<Decision> {
 
   claim result.count(told => told.action != :cancel) == ledger.planned.size
 
-  // They're told to cancel wherever a service would otherwise make a charge that isn't planned.
+  // They're told to cancel wherever a service would otherwise make a charge that isn't planned
+  // or pinned.
   claim cancels_in_time(result, situation, ledger)
+
+  // They're never told to cancel a service before a pinned renewal, or to pay for one of its days.
+  claim every told in result {
+    every due in ledger.pinned {
+      if due.service == told.service {
+        if told.action == :cancel { due.first <= told.day } else { due.last < told.day }
+      }
+    }
+  }
 
   // They're told nothing else.
   claim every told in result { is_called_for(told, situation, ledger) }
@@ -42,8 +52,10 @@ fn cancellations(situation: Situation, ledger: Ledger) -> List<Decision> {
   }
 
   var decided = List<Decision>()
-  for ended in ledger.paid + ledger.planned {
-    if situation.renews_after(ended) and not ledger.planned.any(next => next.follows(ended)) {
+  for ended in ledger.paid + ledger.pinned + ledger.planned {
+    if situation.renews_after(ended)
+        and not ledger.has_pinned_after(ended.service, ended.last)
+        and not ledger.planned.any(next => next.follows(ended)) {
       decided.push(Decision { day: ended.last, service: ended.service, action: :cancel })
     }
   }
@@ -55,7 +67,7 @@ fn decide_on(payment: Payment, situation: Situation, ledger: Ledger) -> Decision
   claim is_to_pay(result, payment)
   claim if ledger.planned.has(payment) { is_called_for(result, situation, ledger) }
 
-  payments = ledger.paid + ledger.planned
+  payments = ledger.paid + ledger.pinned + ledger.planned
   action: Action = if payments.any(
     earlier => payment.follows(earlier) and situation.renews_after(earlier)
   ) {
@@ -70,7 +82,7 @@ fn decide_on(payment: Payment, situation: Situation, ledger: Ledger) -> Decision
 }
 
 spec fn cancels_in_time(decided: [Decision], situation: Situation, ledger: Ledger) -> Bool {
-  every ended in ledger.paid + ledger.planned {
+  every ended in ledger.paid + ledger.pinned + ledger.planned {
     if would_overrun(ended, situation, ledger) {
       any told in decided { is_to_cancel(told, ended) }
     }
@@ -79,7 +91,7 @@ spec fn cancels_in_time(decided: [Decision], situation: Situation, ledger: Ledge
 
 // A payment is a planned one, and is called "keep" just if it will come by itself.
 spec fn is_called_for(told: Decision, situation: Situation, ledger: Ledger) -> Bool {
-  payments = ledger.paid + ledger.planned
+  payments = ledger.paid + ledger.pinned + ledger.planned
   match told.action {
     :cancel => any ended in payments {
       would_overrun(ended, situation, ledger) and is_to_cancel(told, ended)
@@ -93,7 +105,9 @@ spec fn is_called_for(told: Decision, situation: Situation, ledger: Ledger) -> B
 }
 
 spec fn would_overrun(ended: Payment, situation: Situation, ledger: Ledger) -> Bool {
-  situation.renews_after(ended) and not any next in ledger.planned { next.is_renewal_of(ended) }
+  situation.renews_after(ended)
+    and not (any due in ledger.pinned { due.service == ended.service and ended.last < due.first })
+    and not any next in ledger.planned { next.is_renewal_of(ended) }
 }
 
 spec fn is_to_pay(told: Decision, payment: Payment) -> Bool {

@@ -1,6 +1,6 @@
 import ./helpers { payment }
 import ./planner
-import ./scenes { scene }
+import ./scenes { pin, scene }
 
 fn advice_for(situation: Situation) -> List<Text> {
   decisions(situation, planner.make_plan(situation).ledger).map(decision => {
@@ -46,4 +46,19 @@ test "each subscription is kept, canceled or restarted in turn" {
 test "one that's already canceled isn't canceled again, and has to be restarted" {
   situation = Situation { ..two_subscriptions(), renewing: [] }
   expect advice_for(situation)[0] == "2027-01-15 restart Flix"
+}
+
+// Flix is pinned for its renewals on January 15 and February 15.
+fn advice_after_pin(run: Str) -> List<Text> {
+  list = "service Flix, 10\nshow A\n{run}"
+  paid = [payment("Flix", 10.00, "2026-12-15")]
+  advice_for(pin(scene(list, 10.00, paid: paid), "Flix", through: "2027-02-15"))
+}
+
+test "there's no advice on a service until its last pinned month ends, and then it's as usual" {
+  expect advice_after_pin("") == ["2027-03-14 cancel Flix"]
+  expect advice_after_pin("S1E1 60m from {each("2027-03-15", "2027-03-21")}")
+    == ["2027-03-15 keep Flix", "2027-04-14 cancel Flix"]
+  expect advice_after_pin("S1E1 60m from 2027-03-22")
+    == ["2027-03-14 cancel Flix", "2027-03-22 restart Flix", "2027-04-21 cancel Flix"]
 }

@@ -17,9 +17,9 @@ pub data Gap { service: Name, first: Date, restart: Date }
 
 // The household has to cancel for under a week, though the budget has room to renew instead.
 spec fn is_short(gap: Gap, situation: Situation, planned: [Payment]) -> Bool {
-  any ended in situation.paid + planned {
+  any ended in situation.paid + situation.pinned + planned {
     any restart in planned {
-      lies_between(gap, ended, restart, situation, situation.paid + planned)
+      lies_between(gap, ended, restart, situation, situation.paid + situation.pinned + planned)
     }
   }
 }
@@ -73,7 +73,7 @@ pub fn too_short(situation: Situation, planned: [Payment]) -> List<Break> {
     }
   }
 
-  payments = situation.paid + planned
+  payments = situation.paid + situation.pinned + planned
   var breaks = List<Break>()
   for at, ended in payments {
     invariant every done in payments[..at] {

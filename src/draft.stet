@@ -38,7 +38,7 @@ pub fn make(situation: Situation, rushes: [Rush] = [], given: Given = Given {}) 
   }
 
   var draft = Draft {
-    plan: Plan(Ledger(situation.budget, situation.paid), situation.wishes),
+    plan: Plan(Ledger(situation.budget, situation.paid, situation.pinned), situation.wishes),
     hours: ViewingTime(situation.today, situation.last_day(), situation.weekly_minutes),
     settled: given.services,
     unopened: given.payments,
@@ -221,6 +221,7 @@ fn payment_for(ledger: Ledger, situation: Situation, offer: Offer, day: Date) ->
 
 fn recently_ended(ledger: Ledger, service: Str, day: Date) -> Payment? {
   ledger.planned.first_where(payment => has_just_ended(payment, service, day))
+    else ledger.pinned.first_where(payment => has_just_ended(payment, service, day))
     else ledger.paid.first_where(payment => has_just_ended(payment, service, day))
 }
 

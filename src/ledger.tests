@@ -20,3 +20,13 @@ test "a service can't be paid for again until its month is over" {
   expect not ledger.can_add(payment("Flix", 8.00, "2027-02-01"))
   expect ledger.can_add(payment("Flix", 8.00, "2027-02-02"))
 }
+
+test "pinned renewals are set aside first, and their days are paid for" {
+  pinned = payment("Kidz", 10.00, "2027-01-20")
+  ledger = Ledger(20.00, [payment("Flix", 4.00, "2027-01-02")], [pinned])
+  expect ledger.can_add(payment("Oak", 6.00, "2027-01-10"))
+  expect not ledger.can_add(payment("Oak", 6.01, "2027-01-10"))
+  expect ledger.paid_through("Kidz", date("2027-02-01")) == date("2027-02-19")
+  expect not ledger.can_add(payment("Kidz", 1.00, "2027-02-19"))
+  expect ledger.can_add(payment("Kidz", 1.00, "2027-02-20"))
+}

@@ -963,3 +963,37 @@ test "a pin and a cancellation at once act as if one ran after the other" with s
     check_concurrent("pin Flix", "canceled Flix")
   })
 }
+
+test "a month's heading has its pinned cost, at that day's price, until it's charged"
+    with scenarios {
+  with_tool(() => {
+    subscribe_to_kidz()
+    _ = says_in_2027("pin Kidz")
+    page = says_in_2027("plan")
+    expect page.contains("January 2027: 10.00 pinned and 9.00 planned, of 20.00\n")
+    expect page.contains("March 2027: 22.00 pinned, which is over the budget, and 0.00 planned\n")
+    pay_for_bolt()
+    _ = says_in_2027("budget 14")
+    expect says_in_2027("plan")
+      .contains("January 2027: 4.00 paid, 10.00 pinned and 0.00 planned, of 14.00\n")
+    expect says_on("2027-01-20", "plan")
+      .contains("January 2027: 14.00 paid and 0.00 planned, of 14.00\n")
+    _ = says_in_2027("budget {each("13.99", "3")}")
+    expect says_in_2027("plan").contains(
+      "January 2027: 4.00 paid and 10.00 pinned, which is over the budget, and 0.00 planned\n"
+    )
+  })
+}
+
+test "a pinned service isn't canceled where the plan ends, or started on a past date"
+    with scenarios {
+  day = each("2028-01-10", "2027-12-10")
+  with_tool(() => {
+    _ = says("budget 10")
+    _ = says("wish Harbor")
+    _ = says("subscribed Flix --date 2028-01-01")
+    _ = says("pin Flix")
+    page = says("plan --months 12 --date {day}")
+    expect page.contains("December 2028: 10.00 pinned and") and not page.contains("Subscriptions")
+  })
+}

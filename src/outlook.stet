@@ -76,6 +76,7 @@ pub fn situation_of(home: Household, today: Date) -> Situation {
 
   claim if succeeds { are_wishes_of(result.wishes, home) }
   claim if succeeds { are_charges_of(result.paid, home.subscriptions, today) }
+  claim if succeeds { result.pinned == pinned_of(home, today, result.last_day()) }
   claim if succeeds {
     every name: Name {
       result.renewing.has(name)
@@ -84,7 +85,7 @@ pub fn situation_of(home: Household, today: Date) -> Situation {
   }
 
   budget = home.budget else fail Refusal { message: "set a budget first: rotate budget AMOUNT" }
-  Situation {
+  var situation = Situation {
     today,
     budget,
     weekly_minutes: home.pace_on(today).weekly_minutes,
@@ -93,6 +94,16 @@ pub fn situation_of(home: Household, today: Date) -> Situation {
     renewing: home.subscriptions.filter(each => each.is_renewing).map(each => each.service),
     wishes: wishes_of(home),
   }
+
+  situation.pinned = pinned_of(home, today, situation.last_day())
+  situation
+}
+
+fn pinned_of(home: Household, today: Date, last_day: Date) -> List<Payment> {
+  home.subscriptions.flat_map(each => {
+    service = home.listing.service(each.service) else return []  // Then it isn't renewing.
+    each.pinned_renewals(service, today, last_day)
+  })
 }
 
 // There's one for each wish or favorite, and no other.

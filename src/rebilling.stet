@@ -10,6 +10,7 @@ pub fn paid_by(situation: Situation, plan: Plan, take months: List<Payment>) -> 
     new.tracks == plan.tracks
       and new.ledger.budget == situation.budget
       and new.ledger.paid == situation.paid
+      and new.ledger.pinned == situation.pinned
       and new.wastes_nothing()
   }
 
@@ -17,7 +18,7 @@ pub fn paid_by(situation: Situation, plan: Plan, take months: List<Payment>) -> 
     months = without(situation, months, unused)
   }
 
-  var ledger = Ledger(situation.budget, situation.paid)
+  var ledger = Ledger(situation.budget, situation.paid, situation.pinned)
   for month in months {
     if not ledger.can_add(month) { return none }
     ledger.add(month)

@@ -211,11 +211,18 @@ spec fn states_totals(
   line: Str,
   month: YearMonth,
   paid: Money,
+  pinned: Money,
   planned: Money,
   budget: Money,
 ) -> Bool {
   name = layout.month_name(month)
-  if paid > budget {
+  if pinned > 0 and paid.units + pinned.units > budget.units {
+    over = "{pinned} pinned, which is over the budget, and {planned} planned"
+    line == "{name} {month.year}: {if paid > 0 { "{paid} paid and {over}" } else { over }}"
+  } else if pinned > 0 {
+    within = "{pinned} pinned and {planned} planned, of {budget}"
+    line == "{name} {month.year}: {if paid > 0 { "{paid} paid, {within}" } else { within }}"
+  } else if paid > budget {
     line
       == "{name} {month.year}: {paid} paid already, which is over the budget, and {planned} planned"
   } else if paid > 0 {
@@ -230,12 +237,20 @@ fn month_heading(ledger: Ledger, month: YearMonth) -> Text {
     result,
     month,
     paid: total_in(ledger.paid, month),
+    pinned: total_in(ledger.pinned, month),
     planned: total_in(ledger.planned, month),
     budget: ledger.budget,
   )
 
   (paid, planned) = (total_in(ledger.paid, month), total_in(ledger.planned, month))
-  spending = if paid > ledger.budget {
+  pinned = total_in(ledger.pinned, month)
+  spending = if pinned > 0 and paid + pinned > ledger.budget {
+    over = "{pinned} pinned, which is over the budget, and {planned} planned"
+    if paid > 0 { "{paid} paid and {over}" } else { over }
+  } else if pinned > 0 {
+    within = "{pinned} pinned and {planned} planned, of {ledger.budget}"
+    if paid > 0 { "{paid} paid, {within}" } else { within }
+  } else if paid > ledger.budget {
     "{paid} paid already, which is over the budget, and {planned} planned"
   } else if paid > 0 {
     "{paid} paid and {planned} planned, of {ledger.budget}"

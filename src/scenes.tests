@@ -6,6 +6,7 @@ import ./money { Amount }
 import ./numbering
 import ./plan { Plan, Wish }
 import ./situation { Situation }
+import ./subscription { Subscription }
 
 // On January 10, a household that watches an hour a day wishes for every show in the list, in
 // order. The first few are its favorites.
@@ -30,6 +31,23 @@ pub fn scene(list: Str, budget: Amount, favorites: Int = 0, paid: [Payment] = []
     renewing: paid.map(payment => payment.service),
     wishes,
   }
+}
+
+// Pins a service that's paid for today.
+pub fn pin(take situation: Situation, service: Str, through: Str = "9999-12-31") -> Situation {
+  kept = Subscription {
+    service,
+    is_renewing: true,
+    payments: situation.paid.filter(paid => paid.service == service),
+    pin: :through(date(through)),
+  }
+
+  situation.pinned += kept.pinned_renewals(
+    situation.service(service),
+    situation.today,
+    situation.last_day(),
+  )
+  situation
 }
 
 pub fn payments(plan: Plan) -> List<Text> {

@@ -309,7 +309,7 @@ fn tasks_of(
   sharing: Sharing,
 ) -> List<Task> {
   warned = departures.too_soon(track, situation.today)
-  any_month = situation.paid + payments
+  any_month = situation.paid + situation.pinned + payments
   var tasks = List<Task>()
   for index, sitting in track.sittings {
     episode = track.wish.episodes[index]

@@ -16,6 +16,7 @@ pub data Situation {
   weekly_minutes: Size,
   services: List<Service>,
   paid: List<Payment>,
+  pinned: List<Payment> = [],  // the renewals to come that are kept, whatever there is to watch
   renewing: List<Name>,        // the services that will charge again unless they're canceled
   wishes: List<Frozen<Wish>>,  // in order of importance, so the favorites are first
 }
@@ -38,7 +39,8 @@ pub fn Situation.service(self, name: Str) -> read Service {
 
 // Whether the service will charge again when this payment runs out, unless it's canceled.
 pub fn Situation.renews_after(self, payment: Payment) -> Bool {
-  // One that's only planned would renew, like any subscription that's just been started or kept.
+  // One that's pinned or planned would renew, like any subscription that's just been started or
+  // kept.
   claim if not @paid.has(payment) { result }
   claim if @paid.has(payment) {
     result == (@today <= payment.last and any name in @renewing { name == payment.service })
@@ -52,6 +54,7 @@ pub fn Situation.renews_after(self, payment: Payment) -> Bool {
 pub spec fn Situation.is_basis_of(self, plan: Plan) -> Bool {
   plan.ledger.budget == @budget
     and plan.ledger.paid == @paid
+    and plan.ledger.pinned == @pinned
     and plan.tracks.size == @wishes.size
     and every index, track in plan.tracks { track.wish == @wishes[index] }
 }

@@ -129,6 +129,43 @@ pub fn Subscription.recent_payments(self, today: Date) -> List<Payment> {
   if this_month.is_empty() { copy made.last_items(1) } else { this_month }
 }
 
+// The pinned renewals after today, up to the first that's past `last_day`. That one shows that the
+// service goes on when the plan ends.
+pub fn Subscription.pinned_renewals(
+  self,
+  service: Service,
+  today: Date,
+  last_day: Date,
+) -> List<Payment> {
+  claim every due in result {
+    @pins(due.first)
+      and today < due.first
+      and due.service == service.name
+      and due.price == service.price_on(due.first)
+  }
+
+  // They go on from the month that's running, and none is skipped or left off the end.
+  claim if @payment_on(today) is some(running) {
+    (every at, due in result {
+      time.days_between((result.get(at - 1) else running).last, due.first) == 1
+    })
+      and ((result.last() else running).first > last_day
+        or not @pins((result.last() else running).renewal_date()))
+  }
+
+  // A past date may be from before the service was started.
+  var latest = copy @payment_on(today)
+    else @payments.first_where(payment => today < payment.first)
+    else return []
+  var renewals = List<Payment>()
+  while latest.first <= last_day and @pins(latest.renewal_date()) {
+    latest = latest.renewal(service)
+    renewals.push(latest)
+  }
+
+  renewals
+}
+
 // A note that's made late takes its place among the others, as if it had been made on its day.
 pub fn Subscription.note(edit self, added: Note, service: Service) {
   // No note is lost, and none is overruled by one for an earlier day.

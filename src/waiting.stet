@@ -103,10 +103,11 @@ fn reason(situation: Situation, plan: Plan, track: Track, index: Size) -> Reason
   if is_busy(situation, plan, ready, until) { :no_time } else { :later_month(offer.service) }
 }
 
-// The day's price fits beside the month's other payments: all that were made, and those that are
-// planned for other services.
+// The day's price fits beside the month's other payments: all that were made or are pinned, and
+// those that are planned for other services.
 spec fn has_room(ledger: Ledger, service: Service, day: Date) -> Bool {
   others = cents_in(ledger.paid, day.year_month())
+    + cents_in(ledger.pinned, day.year_month())
     + cents_in(ledger.planned.filter(due => due.service != service.name), day.year_month())
   service.price_on(day).units <= max(ledger.budget.units - others, 0)
 }
