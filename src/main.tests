@@ -997,3 +997,68 @@ test "a pinned service isn't canceled where the plan ends, or started on a past 
     expect page.contains("December 2028: 10.00 pinned and") and not page.contains("Subscriptions")
   })
 }
+
+test "a pin through a date takes the budget first, and then ends in the usual advice"
+    with scenarios {
+  page = """
+    Plan for Fri 2027-01-08, from the list of 2027-01-01
+    Viewing: 7h a week (a guess)
+
+    Watch next
+      Fri 2027-01-08  Yard S1E1  1h  Kidz
+      Sat 2027-01-09  Yard S1E2  1h  Kidz
+      Sun 2027-01-10  Yard S1E3  1h  Kidz
+      Mon 2027-01-11  Yard S1E4  1h  Kidz
+      Tue 2027-01-12  Yard S1E5  1h  Kidz
+      Wed 2027-01-13  Yard S1E6  1h  Kidz
+      Thu 2027-01-14  Yard S1E7  1h  Kidz
+
+    Subscriptions
+      Start   Alto  on 2027-02-01  9.00 for 3h of Tides
+      Cancel  Kidz  by 2027-02-19  or it charges 10.00 the next day
+      Cancel  Alto  by 2027-02-28  or it charges 9.00 the next day
+
+    Pinned
+      Kidz  10.00 for 8h of Yard
+
+    Has to wait
+      Tides S1E1 waits until 2027-02-01: January's budget has no room for Alto.
+
+    January 2027: 4.00 paid, 10.00 pinned and 0.00 planned, of 20.00
+      Yard  S1E1 to S1E20  20h  Kidz
+
+    February 2027: 9.00 planned, of 20.00
+      Tides  S1E1 to S1E3  3h  Alto
+    """
+  with_tool(() => {
+    subscribe_to_kidz()
+    pay_for_bolt()
+    _ = says_in_2027("pin Kidz --through 2027-01-31")
+    expect says_in_2027("plan --months 1") == page
+    expect says_in_2027("unpin Kidz") == "Kidz is rotated again."
+    expect refusal("pin Bolt") == "Bolt isn't renewing, so there's nothing to pin"
+  })
+}
+
+test "pinned services are in the list's order, with the renewals of the months printed"
+    with scenarios {
+  with_tool(() => {
+    _ = says("update -", "service Oak, 0\n{list.replace("S2E1-8", "S2E1-80")}")
+    _ = says("budget 10")
+    _ = says("wish Harbor")
+    for service in ["Max", "Flix", "Oak"] {
+      _ = says("subscribed {service}")
+      _ = says("pin {service}")
+    }
+
+    _ = says("pin Max --through 2028-02-10")
+    expect says("plan --months 1").contains("""
+      Pinned
+        Oak   0.00 for nothing that's planned
+        Flix  10.00 for 29h of Harbor
+        Max   8.00 for nothing that's planned
+      """)
+    expect says("plan --months 2").contains("20.00 for 57h of Harbor\n  Max   8.00 for nothing")
+    expect not says("plan --date 2028-02-10").contains("Max   8.00 for")
+  })
+}

@@ -27,6 +27,12 @@ pub fn lines(situation: Situation, plan: Plan, months: Int) -> List<Text> {
     columns(advice_rows(situation, plan.ledger, agenda.of(plan), situation.end_of_month(months))),
   )
 
+  claim has_section(
+    result,
+    "Pinned",
+    columns(pinned_rows(situation, plan.ledger, agenda.of(plan), situation.end_of_month(months))),
+  )
+
   claim every month in situation.months_ahead(months) {
     result.has(month_heading(plan.ledger, month))
   }
@@ -35,17 +41,21 @@ pub fn lines(situation: Situation, plan: Plan, months: Int) -> List<Text> {
   last_day = situation.end_of_month(months)
   next = watch_next(entries)
   advised = columns(advice_rows(situation, plan.ledger, entries, last_day))
+  pinned = columns(pinned_rows(situation, plan.ledger, entries, last_day))
   var page = warnings(plan.tracks, situation.today, situation.last_day())
   spec next_at = page.size + 1
   page += section("Watch next", next)
   spec advised_at = page.size + 1
   page += section("Subscriptions", advised)
+  spec pinned_at = page.size + 1
+  page += section("Pinned", pinned)
   page += section("Has to wait", waiting.lines(situation, plan))
   page += month_sections(plan.ledger, entries, situation.months_ahead(months))
 
   // These say where the sections are, which saves the prover a long search.
   prove next.size == 0 or layout.is_section_at(page, next_at, "Watch next", next)
   prove advised.size == 0 or layout.is_section_at(page, advised_at, "Subscriptions", advised)
+  prove pinned.size == 0 or layout.is_section_at(page, pinned_at, "Pinned", pinned)
   page
 }
 
@@ -190,9 +200,29 @@ fn decision_row(situation: Situation, decision: Decision, entries: [Entry]) -> L
 fn value_of(payment: Payment, entries: [Entry]) -> Text {
   claim result.starts_with("{payment.price} for ")
 
-  covered = entries.filter(entry => payment.covers(entry.service, entry.day))
+  "{payment.price} for {planned_under([payment], entries)}"
+}
+
+fn pinned_rows(
+  situation: Situation,
+  ledger: Ledger,
+  entries: [Entry],
+  last_day: Date,
+) -> List<List<Text>> {
+  situation.services.filter_map(service => {
+    renewals = ledger.pinned.filter(due => due.service == service.name and due.first <= last_day)
+    if renewals.is_empty() { return none }
+    total: Money = renewals.sum(due => due.price)
+    row: List<Text> = [service.name, "{total} for {planned_under(renewals, entries)}"]
+    row
+  })
+}
+
+fn planned_under(payments: [Payment], entries: [Entry]) -> Text {
+  covered = entries.filter(entry => payments.any(due => due.covers(entry.service, entry.day)))
+  if covered.is_empty() { return "nothing that's planned" }
   titles = Set.of(covered.map(entry => entry.title)).keys().join(", ")
-  "{payment.price} for {total_length(covered)} of {titles}"
+  "{total_length(covered)} of {titles}"
 }
 
 fn month_sections(ledger: Ledger, entries: [Entry], months: [YearMonth]) -> List<Text> {
