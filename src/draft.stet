@@ -100,15 +100,16 @@ fn Draft.most_pressing(self, day: Date) -> Size? {
   chances.min().map(((_, wish)) => wish)
 }
 
-// Plans the wish's next episode for this day, if it's paid for and there's time for it.
-fn Draft.watch(edit self, wish: Size, day: Date, only_on: Name? = none) -> Bool {
+// Plans the wish's next episode for this day, if it's paid for and there's time for it. A pinned
+// service that has it goes before any other, even the one that's asked for.
+fn Draft.watch(edit self, wish: Size, day: Date, on: Name? = none) -> Bool {
   claim @plan.ledger == old @plan.ledger
   claim every payment: Payment {
     if (old @plan).uses(payment) { @plan.uses(payment) }
   }
 
   claim every payment: Payment {
-    if only_on == payment.service
+    if on == payment.service
         and (old self).is_ready(payment, wish, day)
         and (old @plan).ledger.covers(payment.service, day) {
       @plan.uses(payment)
@@ -117,21 +118,24 @@ fn Draft.watch(edit self, wish: Size, day: Date, only_on: Name? = none) -> Bool 
 
   minutes = @plan.tracks[wish].next_episode()?.minutes else return false
   if not @hours.has_room(day, minutes) { return false }
-  offer = @plan.tracks[wish].offers_by(day).first_where(
-    offer => offer.is_open(day)
-      and (only_on is none or only_on == offer.service)
-      and @plan.ledger.paid_through(offer.service, day) is not none
-  ) else return false
+  offer = @plan.pinned_offer(wish, day)
+    else @plan.tracks[wish].offers_by(day).first_where(
+      offer => offer.is_open(day)
+        and (on is none or on == offer.service)
+        and @plan.ledger.paid_through(offer.service, day) is not none
+    )
+    else return false
 
   @plan.book(wish, offer, day)
   @hours.spend(day, minutes)
   true
 }
 
-// With this payment, the wish's next episode could be watched on this day.
+// With this payment, the wish's next episode could be watched on this day, and no pin has it.
 spec fn Draft.is_ready(self, payment: Payment, wish: Size, day: Date) -> Bool {
   wish < @plan.tracks.size
     and payment.covers(payment.service, day)
+    and @plan.pinned_offer(wish, day) is none
     and @plan.tracks[wish].next_episode() is some(episode)
     and @hours.has_room(day, episode.minutes)
     and any offer in @plan.tracks[wish].offers_by(day) {
@@ -145,7 +149,7 @@ fn Draft.pay_and_watch(edit self, payment: Payment, wish: Size, day: Date) {
   claim @plan.wastes_no_more(than: old @plan)
 
   @plan.pay(payment)
-  _ = @watch(wish, day, only_on: payment.service)
+  _ = @watch(wish, day, on: payment.service)
 }
 
 // The first wish to use a given payment gets first call on it, as if it were paid for that wish.
@@ -195,6 +199,7 @@ fn Draft.cheapest_payment(self, situation: Situation, wish: Size, day: Date) -> 
   track = @plan.tracks[wish]
   episode = try track.next_episode()
   if not @hours.has_room(day, episode.minutes) { return none }
+  if @plan.pinned_offer(wish, day) is not none { return none }
   track.offers_by(day)
     .filter_map(offer => {
       if @settled.has(offer.service) { return none }

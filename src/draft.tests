@@ -1,5 +1,6 @@
 import ./helpers { date, payment }
-import ./scenes { payments, scene, spans }
+import ./money { Amount }
+import ./scenes { payments, pin, scene, spans }
 
 const two_services = """
   service Flix, 10
@@ -96,4 +97,16 @@ test "a given booking goes first, on its own service" {
   given = Given { bookings: [Booking { wish: 0, sitting: booked }] }
   expect make(scene(list, 20.00, paid: paid), given: given).tracks[0].sittings[..2]
     == [booked, Sitting { day: date("2027-01-21"), service: "Flix" }]
+}
+
+// Kidz is pinned, and next renews on January 20.
+fn with_kidz(list: Str, budget: Amount = 20.00, through: Str = "9999-12-31") -> Situation {
+  pin(scene(list, budget, paid: [payment("Kidz", 10.00, "2026-12-20")]), "Kidz", through)
+}
+
+test "an episode is watched on a pinned service, though another month is paid for" {
+  list = "service Flix, 10\nshow A\nS1E1-20 60m from 2026-01-01"
+    + "\nservice Kidz, 10\nshow A\nS1E2-20 60m from 2026-01-01"
+  situation = with_kidz(list, through: each("2027-01-20", "9999-12-31"))
+  expect make(situation).tracks[0].sittings.count(sitting => sitting.service == "Flix") == 1
 }

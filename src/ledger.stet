@@ -114,3 +114,9 @@ pub spec fn Ledger.covers(self, service: Str, day: Date) -> Bool {
 pub fn Ledger.has_pinned_after(self, service: Str, day: Date) -> Bool {
   @pinned.any(due => day < due.first and due.service == service)
 }
+
+// The day is in one of the service's pinned months, or in the paid one that leads up to them.
+pub fn Ledger.is_pinned_on(self, service: Str, day: Date) -> Bool {
+  @pinned.any(due => due.covers(service, day))
+    or (@has_pinned_after(service, day) and @paid.any(made => made.covers(service, day)))
+}

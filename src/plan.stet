@@ -82,6 +82,32 @@ pub type Plan { pub readonly ledger: Ledger, pub readonly tracks: List<Track> }
   claim every track in @tracks {
     every sitting in track.sittings { @ledger.covers(sitting.service, sitting.day) }
   }
+  // It's only planned on another service if no pinned one has it that day.
+  claim every track in @tracks {
+    every i, sitting in track.sittings {
+      @ledger.is_pinned_on(sitting.service, sitting.day)
+        or not is_on_a_pin(track.wish.episodes[i], sitting.day, @ledger)
+    }
+  }
+
+spec fn is_on_a_pin(episode: Episode, day: Date, ledger: Ledger) -> Bool {
+  any offer in episode.offers {
+    offer.is_open(day) and ledger.is_pinned_on(offer.service, day)
+  }
+}
+
+// Every month that's planned to be paid for has an episode that no pinned service has on its day.
+pub proof fn pins_replace_no_month(plan: Plan) {
+  require plan.wastes_nothing()
+  claim every payment in plan.ledger.planned {
+    any track in plan.tracks {
+      any i, sitting in track.sittings {
+        payment.covers(sitting.service, sitting.day)
+          and not is_on_a_pin(track.wish.episodes[i], sitting.day, plan.ledger)
+      }
+    }
+  }
+}
 
 // An episode is planned on the payment's service, on one of its days.
 pub spec fn Plan.uses(self, payment: Payment) -> Bool {
@@ -118,6 +144,7 @@ pub fn Plan.new(take ledger: Ledger, wishes: [Frozen<Wish>]) -> Plan {
 
 // The same episodes on the same days, if these other payments cover them all.
 pub fn Plan.with_ledger(self, take ledger: Ledger) -> Plan? {
+  proved require ledger.paid == @ledger.paid and ledger.pinned == @ledger.pinned
   claim if result is some(other) { other.tracks == @tracks and other.ledger == ledger }
 
   is_covered = @tracks.all(
@@ -132,10 +159,17 @@ pub fn Plan.pay(edit self, payment: Payment) {
   @ledger.add(payment)
 }
 
+// Where a pinned service has the wish's next episode on this day, if one does.
+pub fn Plan.pinned_offer(self, wish: Size, day: Date) -> read Offer? {
+  @tracks[wish].offers_by(day)
+    .first_where(offer => offer.is_open(day) and @ledger.is_pinned_on(offer.service, day))
+}
+
 // Plans the next episode of the wish at this index.
 pub fn Plan.book(edit self, wish: Size, offer: Offer, day: Date) {
   require wish < @tracks.size
   proved require @tracks[wish].can_watch(offer, day) and @ledger.covers(offer.service, day)
+  proved require @ledger.is_pinned_on(offer.service, day) or @pinned_offer(wish, day) is none
   claim every payment: Payment {
     if (old self).uses(payment) or payment.covers(offer.service, day) { @uses(payment) }
   }

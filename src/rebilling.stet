@@ -6,6 +6,7 @@ import ./situation { Situation }
 
 // The same episodes on the same days, under those of these months that they use.
 pub fn paid_by(situation: Situation, plan: Plan, take months: List<Payment>) -> Plan? {
+  proved require situation.is_basis_of(plan)
   claim if result is some(new) {
     new.tracks == plan.tracks
       and new.ledger.budget == situation.budget

@@ -87,7 +87,7 @@ fn reason(situation: Situation, plan: Plan, track: Track, index: Size) -> Reason
 
   since = turn_of(track, index, situation.today)
   until = track.sittings.get(index)?.day else situation.last_day()
-  offer = likeliest_offer(situation, track, index, until) else return :not_offered
+  offer = likeliest_offer(situation, plan.ledger, track, index, until) else return :not_offered
   ready = max(since, offer.first)
   if time.days_between(ready, until) < usual_gap_days and offer.first > since {
     return :unreleased(offer.first)
@@ -124,8 +124,14 @@ fn is_busy(situation: Situation, plan: Plan, first: Date, last: Date) -> Bool {
   2 * minutes * 7 >= (time.days_between(first, last) + 1) * situation.weekly_minutes
 }
 
-// The offer that the plan uses, or else the cheapest that lasts, or else the last to leave.
-fn likeliest_offer(situation: Situation, track: Track, index: Size, until: Date) -> Offer? {
+// The offer that the plan uses, or else a pinned one, the cheapest that lasts or the last to leave.
+fn likeliest_offer(
+  situation: Situation,
+  ledger: Ledger,
+  track: Track,
+  index: Size,
+  until: Date,
+) -> Offer? {
   offers = track.wish.episodes[index].offers.filter(offer => not offer.is_over_by(situation.today))
   if track.sittings.get(index) is some(sitting) {
     return offers.first_where(
@@ -134,7 +140,8 @@ fn likeliest_offer(situation: Situation, track: Track, index: Size, until: Date)
   }
 
   lasting = offers.filter(offer => not offer.is_over_by(until))
-  lasting.min_by(offer => situation.service(offer.service).price_on(until))
+  lasting.first_where(offer => offer.is_open(until) and ledger.is_pinned_on(offer.service, until))
+    else lasting.min_by(offer => situation.service(offer.service).price_on(until))
     else offers.max_by(offer => offer.last else until)
 }
 

@@ -2,7 +2,7 @@ import ./billing { Payment }
 import ./helpers { date, payment }
 import ./money { Amount }
 import ./planner
-import ./scenes { scene }
+import ./scenes { pin, scene }
 import ./worlds { any_world }
 
 fn waits(runs: Str) -> List<Text> {
@@ -103,13 +103,21 @@ test "a wish that isn't planned at all isn't blamed on a budget that has room" {
   ]
 }
 
+test "a show that a pinned service has isn't blamed on the budget for a cheaper one" {
+  long = "show Yard\nS1E1-400 60m from 2026-01-01"
+  list = "service Alto, 9\n{long}\nservice Kidz, 10\n{long}"
+  situation = pin(scene(list, 10.00, paid: [kidz_paid]), "Kidz")
+  expect lines(situation, planner.make_plan(situation))
+    == ["Yard S1E388 isn't planned: your viewing hours don't reach it sooner."]
+}
+
 // For a line about a wait: the service that would be watched, and the first day that it could be.
 // With several offers and no sitting, which one is meant is the planner's own choice.
-fn first_chance(situation: Situation, track: Track, line: Str) -> (Name, Date)? {
+fn first_chance(situation: Situation, plan: Plan, track: Track, line: Str) -> (Name, Date)? {
   code = try line.words().get(1)
   index = try track.wish.episodes.find_where(episode => "{episode.code}" == code)
   until = track.sittings.get(index)?.day else situation.last_day()
-  offer = try likeliest_offer(situation, track, index, until)
+  offer = try likeliest_offer(situation, plan.ledger, track, index, until)
   turn = if index == 0 { situation.today } else { days_after(track.sittings[index - 1].day, 1) }
   (offer.service, max(turn, offer.first))
 }
@@ -121,7 +129,7 @@ test "the budget is blamed where it has no room, and nowhere else" (seed: u64) {
   for line in lines(situation, plan) {
     track = plan.tracks.first_where(track => line.starts_with("{track.wish.title} "))
       else panic("each line is about a wish")
-    (service, day) = first_chance(situation, track, line) else continue
+    (service, day) = first_chance(situation, plan, track, line) else continue
     price = situation.service(service).price_on(day)
     others = (paid + planned.filter(due => due.service != service)).filter(
       due => due.first.year_month() == day.year_month()
