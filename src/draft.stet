@@ -1,4 +1,5 @@
-// Drafts a plan a day at a time. It uses up what's paid for before it pays for anything else.
+// Drafts a plan a day at a time. It uses up the months that run out before it pays for anything
+// else. A pinned service doesn't run out, so its shows take their turn by importance.
 import time { Date }
 import ./billing { Payment }
 import ./breaks
@@ -81,15 +82,16 @@ fn Draft.fill(edit self, situation: Situation, day: Date) {
       @start_next_wish(situation, day)
     }
 
-    if not is_added { break }
+    if not is_added and not @watch_pinned(situation, day) { break }
   }
 }
 
 // Of the wishes whose next episode is paid for, finds the one that stops being so soonest. The more
-// important one wins a tie.
+// important one wins a tie, and one that can wait isn't pressing at all.
 fn Draft.most_pressing(self, day: Date) -> Size? {
   var chances = List<(Date, Size)>()
   for wish, track in @plan.tracks {
+    if @can_wait(wish, day) { continue }
     for offer in track.offers_by(day) {
       if not offer.is_open(day) { continue }
       paid_through = @plan.ledger.paid_through(offer.service, day) else continue
@@ -98,6 +100,46 @@ fn Draft.most_pressing(self, day: Date) -> Size? {
   }
 
   chances.min().map(((_, wish)) => wish)
+}
+
+// Whether the wish's next episode is on a service that has a pinned renewal still to come.
+fn Draft.can_wait(self, wish: Size, day: Date) -> Bool {
+  not @plan.ledger.pinned.is_empty()
+    and @plan.tracks[wish].offers_by(day)
+      .any(offer => offer.is_open(day) and @plan.ledger.stays_pinned(offer.service, day))
+}
+
+// Plans an episode of the most important wish that can wait, and that has the time to spare.
+fn Draft.watch_pinned(edit self, situation: Situation, day: Date) -> Bool {
+  claim @plan.wastes_no_more(than: old @plan)
+
+  for wish in 0..@plan.tracks.size {
+    if @can_wait(wish, day) and not @would_overrun(situation, wish, day) and @watch(wish, day) {
+      return true
+    }
+  }
+
+  false
+}
+
+// Whether the wish's next episode would run over into a day that a more important one could use.
+fn Draft.would_overrun(self, situation: Situation, wish: Size, day: Date) -> Bool {
+  minutes = @plan.tracks[wish].next_episode()?.minutes else return false
+  @hours.overrun(day, minutes).any(later => @is_outranked(situation, wish, later))
+}
+
+// Whether a more important wish could be watched on this day, as it's paid for or could be started.
+fn Draft.is_outranked(self, situation: Situation, wish: Size, day: Date) -> Bool {
+  for other, track in @plan.tracks[..wish] {
+    episode = track.next_episode() else continue
+    if not @hours.has_room(day, episode.minutes) { continue }
+    is_paid = track.offers_by(day).any(
+      offer => offer.is_open(day) and @plan.ledger.paid_through(offer.service, day) is not none
+    )
+    if is_paid or @payment_to_start(situation, other, day) is not none { return true }
+  }
+
+  false
 }
 
 // Plans the wish's next episode for this day, if it's paid for and there's time for it. A pinned
@@ -168,12 +210,13 @@ fn Draft.continue_wish(edit self, situation: Situation, wish: Size, day: Date) -
 }
 
 // Pays for the most important wish that's ready, and gives it first call on that month's time.
+// Nothing is paid for if it's the turn of a wish that a pinned service has.
 fn Draft.start_next_wish(edit self, situation: Situation, day: Date) -> Bool {
   claim @plan.wastes_no_more(than: old @plan)
 
   for wish in 0..@plan.tracks.size {
-    payment = @cheapest_payment(situation, wish, day) else continue
-    if patience.is_premature(payment, @plan.tracks, wish, situation.weekly_minutes) { continue }
+    if @can_wait(wish, day) { return false }
+    payment = @payment_to_start(situation, wish, day) else continue
     @pay_and_watch(payment, wish, day)
     @give_first_call(situation, wish, payment, day)
     return true
@@ -182,12 +225,32 @@ fn Draft.start_next_wish(edit self, situation: Situation, day: Date) -> Bool {
   false
 }
 
+// It ends at an episode that can wait, if a more important wish could use that time.
 fn Draft.give_first_call(edit self, situation: Situation, wish: Size, payment: Payment, day: Date) {
   claim @plan.wastes_no_more(than: old @plan)
 
   for paid_day in day.through(min(payment.last, situation.last_day())) {
-    while @watch(wish, paid_day) {}
+    loop {
+      if @can_wait(wish, paid_day)
+          and (@is_outranked(situation, wish, paid_day)
+            or @would_overrun(situation, wish, paid_day)) {
+        return
+      }
+
+      if not @watch(wish, paid_day) { break }
+    }
   }
+}
+
+// The cheapest payment for the wish's next episode, unless a season should be saved up first.
+fn Draft.payment_to_start(self, situation: Situation, wish: Size, day: Date) -> Payment? {
+  claim if result is some(payment) {
+    @plan.ledger.can_add(payment) and @is_ready(payment, wish, day)
+  }
+
+  payment = try @cheapest_payment(situation, wish, day)
+  is_premature = patience.is_premature(payment, @plan.tracks, wish, situation.weekly_minutes)
+  if is_premature { none } else { payment }
 }
 
 // The cheapest payment that would let the wish's next episode be watched on this day.

@@ -110,3 +110,51 @@ test "an episode is watched on a pinned service, though another month is paid fo
   situation = with_kidz(list, through: each("2027-01-20", "9999-12-31"))
   expect make(situation).tracks[0].sittings.count(sitting => sitting.service == "Flix") == 1
 }
+
+const tides = "service Alto, 9\nshow Tides\nS1E1-3 60m from 2026-01-01\n"
+const yard = "service Kidz, 10\nshow Yard\nS1E1-50 60m from 2026-01-01\n"
+
+test "a pinned service's show takes its turn by importance" {
+  expect spans(make(with_kidz(tides + yard)))
+    == ["Tides: 3, 2027-01-10 to 2027-01-12", "Yard: 50, 2027-01-13 to 2027-03-03"]
+  expect spans(make(with_kidz(yard + tides)))
+    == ["Yard: 50, 2027-01-10 to 2027-02-28", "Tides: 3, 2027-03-01 to 2027-03-03"]
+}
+
+test "it fills the time until a more important show is affordable" {
+  expect spans(make(with_kidz(tides.replace(", 9", ", 11\nprice 9 from 2027-02-01") + yard)))
+    == ["Tides: 3, 2027-02-01 to 2027-02-03", "Yard: 50, 2027-01-10 to 2027-03-03"]
+}
+
+test "the last pinned month is used up like any paid month" {
+  list = tides.replace("2026-01-01", "2027-02-25") + yard
+  expect spans(make(with_kidz(list, through: "2027-02-20")))[0]
+    == "Tides: 3, 2027-03-01 to 2027-03-03"
+  expect spans(make(with_kidz(list, through: "2027-03-20")))[0]
+    == "Tides: 3, 2027-02-25 to 2027-02-27"
+}
+
+test "a month that runs out is used before a pinned service, though that renews sooner" {
+  var situation = with_kidz(yard + tides)
+  situation.paid.push(payment("Alto", 9.00, "2027-01-05"))
+  expect spans(make(situation))[1] == "Tides: 3, 2027-01-10 to 2027-01-12"
+}
+
+test "a long pinned episode doesn't run over into a more important show's day" {
+  films = "service Kidz, 10\nshow Film\nS1E1-2 180m from 2026-01-01\n"
+  list = tides.replace("2026-01-01", "2027-01-14") + films + yard.replace("service Kidz, 10\n", "")
+  expect spans(make(with_kidz(list))) == [
+    "Tides: 3, 2027-01-14 to 2027-01-16",
+    "Film: 2, 2027-01-10 to 2027-01-17",
+    "Yard: 50, 2027-01-13 to 2027-03-09",
+  ]
+}
+
+test "a show that goes on to a pinned service gives way there, though it had first call" {
+  pilot = "show Yard\nS1E1 60m from 2026-01-01\n"
+  list = tides.replace("2026-01-01", "2027-01-14")
+    + "service Bolt, 1\n{pilot}"
+    + yard.replace("S1E1-", "S1E2-")
+  expect spans(make(with_kidz(list)))
+    == ["Tides: 3, 2027-01-14 to 2027-01-16", "Yard: 50, 2027-01-10 to 2027-03-03"]
+}

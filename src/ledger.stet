@@ -120,3 +120,8 @@ pub fn Ledger.is_pinned_on(self, service: Str, day: Date) -> Bool {
   @pinned.any(due => due.covers(service, day))
     or (@has_pinned_after(service, day) and @paid.any(made => made.covers(service, day)))
 }
+
+// The service is paid for on this day, and a pinned renewal will keep it going.
+pub fn Ledger.stays_pinned(self, service: Str, day: Date) -> Bool {
+  @has_pinned_after(service, day) and @is_pinned_on(service, day)
+}

@@ -844,6 +844,13 @@ fn subscribe_to_kidz() {
   _ = says_in_2027("wish Yard")
 }
 
+fn refusal_in_2027(arguments: Str) -> Text {
+  before = says_in_2027("status")
+  message = refusal("--data other --date 2027-01-08 {arguments}")
+  expect says_in_2027("status") == before
+  message
+}
+
 fn pay_for_bolt() {
   _ = says_on("2027-01-02", "subscribed Bolt")
   _ = says_on("2027-01-02", "canceled Bolt")
@@ -1036,7 +1043,7 @@ test "a pin through a date takes the budget first, and then ends in the usual ad
     _ = says_in_2027("pin Kidz --through 2027-01-31")
     expect says_in_2027("plan --months 1") == page
     expect says_in_2027("unpin Kidz") == "Kidz is rotated again."
-    expect refusal("pin Bolt") == "Bolt isn't renewing, so there's nothing to pin"
+    expect refusal_in_2027("pin Bolt") == "Bolt isn't renewing, so there's nothing to pin"
   })
 }
 
@@ -1060,5 +1067,44 @@ test "pinned services are in the list's order, with the renewals of the months p
       """)
     expect says("plan --months 2").contains("20.00 for 57h of Harbor\n  Max   8.00 for nothing")
     expect not says("plan --date 2028-02-10").contains("Max   8.00 for")
+  })
+}
+
+test "a pinned service doesn't hold back a favorite, or take advice" with scenarios {
+  page = """
+    Plan for Fri 2027-01-08, from the list of 2027-01-01
+    Viewing: 7h a week (a guess)
+
+    Watch next
+      Fri 2027-01-08  Tides S1E1  1h  Alto
+      Sat 2027-01-09  Tides S1E2  1h  Alto
+      Sun 2027-01-10  Tides S1E3  1h  Alto
+      Mon 2027-01-11  Yard S1E1   1h  Kidz
+      Tue 2027-01-12  Yard S1E2   1h  Kidz
+      Wed 2027-01-13  Yard S1E3   1h  Kidz
+      Thu 2027-01-14  Yard S1E4   1h  Kidz
+
+    Subscriptions
+      Start   Alto  on 2027-01-08  9.00 for 3h of Tides
+      Cancel  Alto  by 2027-02-07  or it charges 9.00 the next day
+
+    Pinned
+      Kidz  42.00 for 11h of Yard
+
+    January 2027: 10.00 pinned and 9.00 planned, of 20.00
+      Tides  S1E1 to S1E3   3h   Alto
+      Yard   S1E1 to S1E20  20h  Kidz
+
+    February 2027: 10.00 pinned and 0.00 planned, of 20.00
+      Nothing to watch.
+
+    March 2027: 22.00 pinned, which is over the budget, and 0.00 planned
+      Nothing to watch.
+    """
+  with_tool(() => {
+    subscribe_to_kidz()
+    _ = says_in_2027("pin kidz")
+    expect says_in_2027("plan --months 2") == page
+    expect refusal_in_2027("canceled Kidz").ends_with("so unpin Kidz first")
   })
 }

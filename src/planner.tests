@@ -1,6 +1,6 @@
 import ./departures
 import ./helpers { payment }
-import ./scenes { payments, scene, spans }
+import ./scenes { payments, pin, scene, spans }
 import ./thrift
 import ./worlds { any_world, small_world }
 
@@ -134,4 +134,13 @@ test "closing a short break doesn't keep a month from being shared" {
     """
   expect payments(make_plan(scene(list, 10.00)))
     == ["Flix 2027-01-10", "Flix 2027-04-11", "Flix 2027-07-01"]
+}
+
+test "a show that's leaving a pinned service goes ahead if that saves it, and only then" {
+  (leaves, start) = each(("2027-01-18", "2027-01-15"), ("2027-01-19", "2027-01-10"))
+  list = list_of(["S1E1-5", "S1E1-5 until {leaves}"])
+  situation = scene(list, 20.00, favorites: 1, paid: [payment("B", 10.00, "2026-12-25")])
+  plan = make_plan(pin(situation, "B"))
+  expect payments(plan) == ["A {start}"]
+  expect plan.tracks.map(track => track.sittings.size) == [5, 5]
 }

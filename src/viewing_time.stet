@@ -1,6 +1,7 @@
 // Shares the household's weekly hours evenly among the days, and tracks how much of each is free.
 // An episode may run past its day's share, and then it uses up the following days'.
 import time { Date }
+import ./dates { days_after }
 import ./listing { Minutes }
 
 // Time is counted in sevenths of a minute, so that a day's share is exactly `weekly_minutes`.
@@ -24,6 +25,18 @@ pub fn ViewingTime.has_room(self, day: Date, minutes: Minutes) -> Bool {
   }
 
   true
+}
+
+// The later days whose time an episode would use, if it were started on this one.
+pub fn ViewingTime.overrun(self, day: Date, minutes: Minutes) -> List<Date> {
+  var days = List<Date>(), needed = minutes * 7
+  for offset, free in @free[@index_of(day)..] {
+    if needed <= 0 { break }
+    if offset > 0 { days.push(days_after(day, offset)) }
+    needed -= free
+  }
+
+  days
 }
 
 pub fn ViewingTime.spend(edit self, day: Date, minutes: Minutes) {
