@@ -14,18 +14,21 @@ const usual_dead_ends = 20_000
 const shuffled_dead_ends = 300
 const shuffles = 40
 
-// An episode, and where and when it may be started.
+// An episode, and where and when it may be started. A window that can wait is in a month that a
+// pinned renewal follows, so it isn't used up first.
 pub data Task { minutes: Minutes, windows: List<Window> }
-pub data Window { service: Name, first: Date, last: Date } where first <= last
+
+pub data Window { service: Name, first: Date, last: Date, can_wait: Bool = false }
+  where first <= last
 
 // As in ViewingTime, times are in sevenths of a minute, so a day lasts `weekly_minutes`. They count
 // from the start of today, and a span includes its `last`.
-type Span { service: Name, first: Int, last: Int }
+type Span { service: Name, first: Int, last: Int, can_wait: Bool }
 
 // The spans are sorted by `first`. `due` is the latest end that leaves time for the later episodes.
 type Job { wish: Size, index: Size, length: Int, spans: List<Span>, earliest: Int, due: Int }
 
-// One more episode, after `depth` others. `closes` is the end of its span.
+// One more episode, after `depth` others. `closes` is the end of its span, unless that can wait.
 type Step { depth: Size, wish: Size, index: Size, service: Name, start: Int, end: Int, closes: Int }
 
 type Outcome = found(List<Step>) | impossible | gave_up
@@ -79,6 +82,7 @@ fn jobs_of(wish: Size, tasks: [Task], today: Date, day_length: Size) -> List<Job
       service: window.service,
       first: time.days_between(today, window.first) * day_length,
       last: (time.days_between(today, window.last) + 1) * day_length - 1,
+      can_wait: window.can_wait,
     })
 
     earliest = max(earliest, (try first_chance(spans, earliest)).first)
@@ -175,7 +179,7 @@ fn next_steps(jobs: [Job], done: [Int], clock: Int) -> List<Step> {
           service: span.service,
           start,
           end,
-          closes: span.last,
+          closes: if span.can_wait { Int.max_value() } else { span.last },
         })
       }
     }

@@ -1,10 +1,11 @@
 // Leaves out a month whose episodes can wait for the same service's next month, or for another
-// service's, and closes the short breaks between those that are left.
+// service's planned or pinned one, and closes the short breaks between those that are left.
 import time { Date }
 import ./billing { Payment }
 import ./breaks
 import ./departures { Departure }
 import ./draft { Given, Rush }
+import ./ledger { Ledger }
 import ./listing { Episode }
 import ./money { Amount, Money }
 import ./names { Name }
@@ -125,14 +126,15 @@ fn leave_out(
   months = plan.ledger.planned.sorted_by(month => month.first)
   if dropped.price == 0 or not months.has(dropped) { return none }
   others = months.filter(month => month != dropped)
-  for index, month in others {
+  for month in (situation.pinned + others).sorted_by(month => month.first) {
     if not may_share(month, dropped, others, host) or not has_episodes_of(month, dropped, plan) {
       continue
     }
 
     saving = saving_without(situation, months, dropped)
     for payments in ways_to_drop(situation, months, dropped) {
-      sharing = Sharing { dropped, shared: payments[index], saving }
+      shared = if others.find(month) is some(index) { payments[index] } else { month }
+      sharing = Sharing { dropped, shared, saving }
       cheaper = replan(situation, rushes, plan, payments, sharing) else continue
       if host == :same_service { return cheaper }
       return move_up(situation, rushes, plan, cheaper, sharing) else cheaper
@@ -158,7 +160,7 @@ fn has_episodes_of(month: Payment, dropped: Payment, plan: Plan) -> Bool {
   for track in plan.tracks {
     for index, sitting in track.sittings {
       if dropped.covers(sitting.service, sitting.day)
-          and windows_of(track.wish.episodes[index], [month], month.last).is_empty() {
+          and windows_of(track.wish.episodes[index], [month], month.last, plan.ledger).is_empty() {
         return false
       }
     }
@@ -205,7 +207,7 @@ fn replan(
   usual = draft_around(situation, rushes, payments, settled)
   if is_fair(situation, plan, usual, sharing) { return usual }
 
-  tasks = plan.tracks.map(track => tasks_of(situation, track, payments, sharing))
+  tasks = plan.tracks.map(track => tasks_of(situation, plan.ledger, track, payments, sharing))
   packed = redraft(situation, rushes, Given {
     services: situation.services.map(service => service.name),
     payments,
@@ -304,6 +306,7 @@ fn redraft(situation: Situation, rushes: [Rush], take given: Given) -> Plan {
 // The days that these payments leave for each of a wish's planned episodes.
 fn tasks_of(
   situation: Situation,
+  ledger: Ledger,
   track: Track,
   payments: [Payment],
   sharing: Sharing,
@@ -322,9 +325,9 @@ fn tasks_of(
     }
 
     windows = if sharing.dropped.covers(sitting.service, sitting.day) {
-      windows_of(episode, [sharing.shared], deadline)
+      windows_of(episode, [sharing.shared], deadline, ledger)
     } else {
-      windows_of(episode, any_month, deadline)
+      windows_of(episode, any_month, deadline, ledger)
     }
 
     tasks.push(Task { minutes: episode.minutes, windows })
@@ -333,14 +336,16 @@ fn tasks_of(
   tasks
 }
 
-fn windows_of(episode: Episode, months: [Payment], deadline: Date) -> List<Window> {
+fn windows_of(episode: Episode, months: [Payment], deadline: Date, ledger: Ledger) -> List<Window> {
   var windows = List<Window>()
   for offer in episode.offers {
     for month in months {
       if month.service != offer.service { continue }
       first = max(offer.first, month.first)
       last = min(offer.last else deadline, min(month.last, deadline))
-      if first <= last { windows.push(Window { service: offer.service, first, last }) }
+      if first > last { continue }
+      can_wait = ledger.has_pinned_after(month.service, month.last)
+      windows.push(Window { service: offer.service, first, last, can_wait })
     }
   }
 
@@ -348,7 +353,7 @@ fn windows_of(episode: Episode, months: [Payment], deadline: Date) -> List<Windo
 }
 
 // Whether the new plan makes the whole saving, gives up nothing for it, and has the dropped
-// month's episodes in the shared one.
+// month's episodes in the shared one, or on a pinned service by the time that it ends.
 fn is_fair(situation: Situation, before: Plan, after: Plan, sharing: Sharing) -> Bool {
   proved require situation.is_basis_of(before) and situation.is_basis_of(after)
   claim if result { is_no_worse(situation, after, than: before) }
@@ -358,10 +363,9 @@ fn is_fair(situation: Situation, before: Plan, after: Plan, sharing: Sharing) ->
   for wish, track in before.tracks {
     for index, was in track.sittings {
       now = after.tracks[wish].sittings[index]
-      if sharing.dropped.covers(was.service, was.day)
-          and not sharing.shared.covers(now.service, now.day) {
-        return false
-      }
+      if not sharing.dropped.covers(was.service, was.day) { continue }
+      is_on_pin = now.day <= sharing.shared.last and after.ledger.is_pinned_on(now.service, now.day)
+      if not is_on_pin and not sharing.shared.covers(now.service, now.day) { return false }
     }
   }
 

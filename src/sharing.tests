@@ -1,7 +1,7 @@
 import ./helpers { date, payment }
 import ./money { Amount }
 import ./planner
-import ./scenes { payments, scene, spans }
+import ./scenes { payments, pin, scene, spans }
 
 // Alone, the film would get a month from January 10 through February 9.
 const film = "service Flix, 10\nshow Film\nS1E1 120m from 2026-01-01"
@@ -193,4 +193,46 @@ test "a month is shared though a later one then misses a price cut, unless the t
   expect payments(plan_before_a_cut(10.00, 10.00)) == ["Flix 2027-02-28", "Flix 2027-03-28"]
   expect payments(plan_before_a_cut(5.00, 14.01))
     == ["Flix 2027-01-31", "Flix 2027-02-28", "Flix 2027-03-31"]
+}
+
+// Kidz renews on the 12th of each month.
+fn plan_with_kidz(list: Str, through: Str = "9999-12-31") -> Plan {
+  situation = scene(list, 30.00, favorites: 1, paid: [payment("Kidz", 10.00, "2026-12-12")])
+  planner.make_plan(pin(situation, "Kidz", through))
+}
+
+fn film_on_kidz(from: Str) -> Text { "{film}\nservice Kidz, 10\nshow Film\nS1E1 120m from {from}" }
+
+test "a film waits for a pinned month that starts up to 31 days after its own would end" {
+  plan = plan_with_kidz(film_on_kidz("2027-04-11"), through: each("2027-03-12", "9999-12-31"))
+  expect payments(plan).is_empty() and spans(plan) == ["Film: 1, 2027-04-11 to 2027-04-11"]
+  expect payments(plan_with_kidz(film_on_kidz("2027-04-12"))) == ["Flix 2027-01-10"]
+  expect payments(plan_with_kidz(film_on_kidz("2027-04-11"), through: "2027-03-11"))
+    == ["Flix 2027-01-10"]
+}
+
+test "episodes that a pinned service has sooner don't wait for the shared month" {
+  season = "show A\nS1E1-20 60m from"
+  list = "service Flix, 10\n{season} 2026-01-01\nservice Kidz, 10\n{season} 2027-02-05"
+  expect spans(plan_with_kidz(list)) == ["A: 20, 2027-02-05 to 2027-02-24"]
+}
+
+test "a pinned month isn't shared away, though another month has its episodes" {
+  list = film_on_kidz("2026-01-01")
+    + "\nservice Max, 1\nshow Film\nS1E1 120m from 2026-01-01"
+    + "\nshow A\nS1E1 60m from 2027-01-20"
+  plan = plan_with_kidz(list)
+  expect plan.tracks[0].sittings[0].service == "Kidz" and plan.ledger.pinned.size == 14
+}
+
+test "a pinned service's show keeps its turn when the usual order has to give way" {
+  list = with_season(29, "2027-03-01").replace("120m", "180m")
+    + "\nservice Max, 1\nshow B\nS1E1-5 60m from 2026-01-01"
+    + "\nservice Kidz, 10\nshow Yard\nS1E1-20 60m from 2026-01-01"
+  expect spans(plan_with_kidz(list)) == [
+    "Film: 1, 2027-03-30 to 2027-03-30",
+    "A: 29, 2027-03-01 to 2027-03-29",
+    "B: 5, 2027-01-13 to 2027-01-17",
+    "Yard: 20, 2027-01-10 to 2027-02-03",
+  ]
 }
