@@ -28,8 +28,17 @@ type Span { service: Name, first: Int, last: Int, can_wait: Bool }
 // The spans are sorted by `first`. `due` is the latest end that leaves time for the later episodes.
 type Job { wish: Size, index: Size, length: Int, spans: List<Span>, earliest: Int, due: Int }
 
-// One more episode, after `depth` others. `closes` is the end of its span, unless that can wait.
-type Step { depth: Size, wish: Size, index: Size, service: Name, start: Int, end: Int, closes: Int }
+// One more episode, after `depth` others. `closes` is the end of its span, or none if that can
+// wait.
+type Step {
+  depth: Size,
+  wish: Size,
+  index: Size,
+  service: Name,
+  start: Int,
+  end: Int,
+  closes: Int?,
+}
 
 type Outcome = found(List<Step>) | impossible | gave_up
 
@@ -138,11 +147,7 @@ fn search(jobs: [Job], ranks: [Int], most_dead_ends: Int) -> Outcome {
   while path.size < jobs.size {
     clock = path.last()?.end else 0
     if not (failed.get(done) is some(since) and since <= clock) {
-      pending.append(
-        next_steps(jobs, done, clock)
-          .sorted_by(step => (step.start, ranks[step.wish], step.closes, step.wish))
-          .reversed()
-      )
+      pending.append(in_order(next_steps(jobs, done, clock), ranks).reversed())
     }
 
     step = pending.pop() else return :impossible
@@ -158,6 +163,24 @@ fn search(jobs: [Job], ranks: [Int], most_dead_ends: Int) -> Outcome {
   }
 
   :found(path)
+}
+
+// The steps that are worth trying, best first.
+fn in_order(steps: [Step], ranks: [Int]) -> List<Step> {
+  // It never helps to sit idle for so long that another episode would have fit.
+  soonest_end = steps.map(step => step.end).min() else return []
+  steps
+    .filter(step => step.start < soonest_end)
+    .sorted_by(
+      step => (turn(step, steps), ranks[step.wish], step.closes else Int.max_value(), step.wish)
+    )
+}
+
+// One that can wait goes after the more important ones whose time it would run into.
+fn turn(step: Step, steps: [Step]) -> Int {
+  if step.closes is not none { return step.start }
+  ahead = steps.filter(other => other.wish <= step.wish and other.start < step.end)
+  ahead.map(other => other.start).max() else step.start
 }
 
 // The episodes that could come next without making others late. The jobs are sorted by `due`.
@@ -179,7 +202,7 @@ fn next_steps(jobs: [Job], done: [Int], clock: Int) -> List<Step> {
           service: span.service,
           start,
           end,
-          closes: if span.can_wait { Int.max_value() } else { span.last },
+          closes: if span.can_wait { none } else { span.last },
         })
       }
     }
@@ -187,7 +210,5 @@ fn next_steps(jobs: [Job], done: [Int], clock: Int) -> List<Step> {
     spare = min(spare, job.due - finish)
   }
 
-  // It never helps to sit idle for so long that another episode would have fit.
-  soonest_end = steps.map(step => step.end).min() else return []
-  steps.filter(step => step.start < soonest_end)
+  steps
 }

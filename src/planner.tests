@@ -1,8 +1,10 @@
+import random
+import ./dates { days_after }
 import ./departures
-import ./helpers { payment }
+import ./helpers { date, payment }
 import ./scenes { payments, pin, scene, spans }
 import ./thrift
-import ./worlds { any_world, small_world }
+import ./worlds { any_world, rival_world, small_world, world }
 
 // Each show has a service of its own, which costs 10.00. A run is like "S1E1-5 until 2027-01-31".
 fn list_of(runs: [Str]) -> Text {
@@ -143,4 +145,34 @@ test "a show that's leaving a pinned service goes ahead if that saves it, and on
   plan = make_plan(pin(situation, "B"))
   expect payments(plan) == ["A {start}"]
   expect plan.tracks.map(track => track.sittings.size) == [5, 5]
+}
+
+fn only_kidz(seed: u64) -> Situation {
+  var rng = random.new(seed)
+  (count, minutes) = (1 + rng.below(30), [25, 60, 150][rng.below(3)])
+  released = days_after(date("2026-12-10"), rng.below(60))
+  paid = payment("Kidz", 0.00, "{days_after(date("2027-01-10"), -rng.below(28))}")
+  list = "service Kidz, 0\nshow Yard\nS1E1-{count} {minutes}m from {released}"
+  pin(scene(list, 0.00, paid: [paid]), "Kidz")
+}
+
+fn expect_no_delay(before: Plan, after: Plan) {
+  expect after.ledger.planned == before.ledger.planned
+  for wish, track in before.tracks { expect after.tracks[wish].sittings == track.sittings }
+}
+
+test "a pinned show that matters least delays no other, and changes no payment" (seed: u64) {
+  kidz = only_kidz(seed)
+  var before = each(world(seed), small_world(seed), rival_world(seed))
+  before.services += kidz.services
+  before.paid += kidz.paid
+  before.pinned = kidz.pinned
+  after = Situation { ..before, wishes: before.wishes + kidz.wishes }
+  expect_no_delay(best_attempt(before).plan, best_attempt(after).plan)
+
+  // With no time to spare at the plan's end, sharing a month may have to reorder the episodes.
+  plan = make_plan(after)
+  if plan.tracks.all(track => track.sittings.all(each => each.day < date("2028-01-01"))) {
+    expect_no_delay(make_plan(before), plan)
+  }
 }

@@ -16,7 +16,9 @@ fn is_needless(situation: Situation, plan: Plan, month: Payment) -> Bool {
   if month.price == 0 { return false }
   others = months_besides(situation, plan, month)
   if others.sum(due => due.price) > plan.ledger.planned.sum(due => due.price)
-      or not others.all(due => is_allowed(situation, due, situation.paid + others)) {
+      or not others.all(
+        due => is_allowed(situation, due, situation.paid + situation.pinned + others)
+      ) {
     return false
   }
 
@@ -24,11 +26,11 @@ fn is_needless(situation: Situation, plan: Plan, month: Payment) -> Bool {
   if short_breaks(situation, others).any(found => not known.has(found)) { return false }
 
   next = others.first_where(due => due.service == month.service and due.first > month.first)
-  others.any(
+  (situation.pinned + others).any(
     due => (due.service != month.service or next == due)
       and due.first >= month.first
       and time.days_between(month.last, due.first) <= 31
-      and can_move(situation, plan, month, due, plan.ledger.paid + others)
+      and can_move(situation, plan, month, due, plan.ledger.paid + situation.pinned + others)
   )
 }
 
@@ -82,7 +84,7 @@ fn can_move(
 
 // Each time that a service is canceled for less than a week, though its renewal is affordable.
 pub fn short_breaks(situation: Situation, planned: [Payment]) -> List<Text> {
-  payments = situation.paid + planned
+  payments = situation.paid + situation.pinned + planned
   var found = List<Text>()
   for ended in payments.filter(payment => situation.renews_after(payment)) {
     restart = planned
@@ -114,7 +116,9 @@ pub fn needless_breaks(situation: Situation, plan: Plan) -> List<Text> {
   sittings = plan.tracks.flat_map(track => track.sittings)
   known = short_breaks(situation, planned)
   var found = List<Text>()
-  for ended in (situation.paid + planned).filter(payment => situation.renews_after(payment)) {
+  for ended in (situation.paid + situation.pinned + planned).filter(
+    payment => situation.renews_after(payment)
+  ) {
     restart = planned.first_where(due => due.service == ended.service and due.first > ended.last)
       else continue
     if not is_short_break(ended, restart) { continue }
@@ -131,7 +135,7 @@ pub fn needless_breaks(situation: Situation, plan: Plan) -> List<Text> {
       previous = due
     }
 
-    all = situation.paid + months
+    all = situation.paid + situation.pinned + months
     if sittings.all(each => all.any(month => month.covers(each.service, each.day)))
         and months.all(month => is_allowed(situation, month, all))
         and months.sum(month => month.price) <= planned.sum(month => month.price)

@@ -125,7 +125,7 @@ fn first_chance(situation: Situation, plan: Plan, track: Track, line: Str) -> (N
 test "the budget is blamed where it has no room, and nowhere else" (seed: u64) {
   situation = any_world(seed)
   plan = planner.make_plan(situation)
-  (paid, planned) = (plan.ledger.paid, plan.ledger.planned)
+  (paid, planned) = (situation.paid + situation.pinned, plan.ledger.planned)
   for line in lines(situation, plan) {
     track = plan.tracks.first_where(track => line.starts_with("{track.wish.title} "))
       else panic("each line is about a wish")

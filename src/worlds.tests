@@ -3,12 +3,13 @@ import random
 import time { Date }
 import ./advice
 import ./billing { Payment }
+import ./dates { days_after }
 import ./helpers { date, payment }
 import ./money { Money }
 import ./plan { Plan }
 import ./planner
 import ./report
-import ./scenes { scene }
+import ./scenes { pin, scene }
 import ./situation { Situation }
 import ./thrift
 
@@ -154,6 +155,26 @@ pub fn rival_world(seed: u64) -> Situation {
   situation
 }
 
+// Has the household pay for one service or more, and pin each for good or for a few months.
+pub fn with_pins(take situation: Situation, seed: u64) -> Situation {
+  var rng = random.new(~seed)
+  (today, listed) = (situation.today, copy situation.services)
+  chosen = rng.below(listed.size)
+  for index, service in listed {
+    if index != chosen and rng.below(4) > 0 { continue }
+    if not situation.paid.any(paid => paid.covers(service.name, today)) {
+      situation.paid.retain(paid => paid.service != service.name)
+      situation.paid.push(billing.first_payment(service, days_after(today, -rng.below(28))))
+    }
+
+    situation.renewing.push_unique(service.name)
+    days = if rng.below(3) == 0 { 9999 } else { 31 + rng.below(90) }
+    situation = pin(situation, service.name, through: "{days_after(today, days)}")
+  }
+
+  situation
+}
+
 // One household of each kind in turn.
 pub fn any_world(seed: u64) -> Situation {
   each(
@@ -162,6 +183,9 @@ pub fn any_world(seed: u64) -> Situation {
     month_end_world(seed),
     visited_world(seed),
     rival_world(seed),
+    with_pins(world(seed), seed),
+    with_pins(visited_world(seed), seed),
+    with_pins(rival_world(seed), seed),
   )
 }
 
@@ -171,7 +195,14 @@ test "no service is canceled for under a week if renewing would serve as well" (
 }
 
 test "no month is paid for that a later month of any service makes needless" (seed: u64) {
-  situation = each(small_world(seed), month_end_world(seed), visited_world(seed), rival_world(seed))
+  situation = each(
+    small_world(seed),
+    month_end_world(seed),
+    visited_world(seed),
+    rival_world(seed),
+    with_pins(small_world(seed), seed),
+    with_pins(rival_world(seed), seed),
+  )
   expect thrift.needless_months(situation, planner.make_plan(situation)) == []
 }
 
@@ -241,8 +272,8 @@ test "a household that follows the advice is charged just as planned" (seed: u64
   situation = any_world(seed)
   plan = planner.make_plan(situation)
   for service in services {
-    planned = plan.ledger.planned.filter(due => due.service == service).map(due => due.first)
-    expect charges(situation, plan, service) == planned.sorted()
+    due = (situation.pinned + plan.ledger.planned).filter(each => each.service == service)
+    expect charges(situation, plan, service) == due.map(each => each.first).sorted()
   }
 }
 
