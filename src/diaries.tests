@@ -8,8 +8,17 @@ import ./money { Money }
 import ./numbering { Code }
 import ./subscription { Action, Note }
 
-// The price changes once.
-pub data Account { name: Text, price: Money, new_price: Money, changes_on: Date, notes: List<Note> }
+// The price changes once. A pin with no date is pinned through `for_good`.
+pub data Account {
+  name: Text,
+  price: Money,
+  new_price: Money,
+  changes_on: Date,
+  notes: List<Note>,
+  pinned_through: Date? = none,
+}
+
+pub const for_good = date("9999-12-31")
 
 pub data Run { service: Text, first: Date, last: Date? }
 pub data Part { code: Code, minutes: Int, runs: List<Run> }
@@ -40,6 +49,21 @@ pub fn Account.price_on(self, day: Date) -> Money {
 }
 
 pub fn Account.months_by(self, day: Date) -> List<Period> { biller.months_charged(@notes, day) }
+
+pub fn Account.pins(self, renewal: Date) -> Bool {
+  @pinned_through is some(last) and renewal <= last
+}
+
+// Records an attempt to pin the service today, and returns it.
+pub fn Account.pin(edit self, edit rng: random.Rng, today: Date) -> Command {
+  last = if rng.below(3) == 0 { for_good } else { days_after(today, rng.below(120)) }
+  is_renewing =
+    @notes.sorted_by(note => note.day).last() is some(latest) and latest.action != :canceled
+  is_accepted = is_renewing and @months_by(today).last() is some(month) and month.last < last
+  if is_accepted { @pinned_through = last }
+  through = if last == for_good { "" } else { " --through {last}" }
+  Command { arguments: "--date {today} pin {@name}{through}", is_refused: not is_accepted }
+}
 
 const service_names = ["Flix", "Max", "Oak"]
 

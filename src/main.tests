@@ -4,6 +4,7 @@ import tasks
 import server/scenarios {
   CommandResult, check_all_or_nothing, check_concurrent, read_file, run_command, write_file,
 }
+import ./dates { days_after }
 import ./diaries { Diary }
 import ./helpers { date }
 import ./readers
@@ -1106,5 +1107,34 @@ test "a pinned service doesn't hold back a favorite, or take advice" with scenar
     _ = says_in_2027("pin kidz")
     expect says_in_2027("plan --months 2") == page
     expect refusal_in_2027("canceled Kidz").ends_with("so unpin Kidz first")
+  })
+}
+
+test "the printed pages keep the rules with pins, and are as before without" (seed: u64)
+    with scenarios {
+  var rng = random.new(seed), diary = Diary(edit rng)
+  with_tool(() => {
+    _ = says_on("{diary.today}", "update -", diary.list())
+    _ = says_on("{diary.today}", "budget {diary.budget}")
+    for _ in 0..16 {
+      _ = run_command("--data other {diary.next_command(edit rng).arguments}", diary.list())
+    }
+
+    today = diary.today
+    before = says_on("{today}", "plan --months 12")
+    for edit account in diary.accounts {
+      command = account.pin(edit rng, today)
+      exit_code = run_command("--data other {command.arguments}").exit_code
+      expect exit_code == if command.is_refused { 1 } else { 0 }
+    }
+
+    diary.today = days_after(today, rng.below(2) * rng.below(60))
+    readers.judge_status(says_on("{diary.today}", "status"), diary)
+    readers.judge_plan(says_on("{diary.today}", "plan --months 12"), diary)
+    for account in diary.accounts {
+      if account.pinned_through is not none { _ = says_on("{today}", "unpin {account.name}") }
+    }
+
+    expect says_on("{today}", "plan --months 12") == before
   })
 }

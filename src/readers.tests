@@ -1,7 +1,7 @@
 // Reads the printed pages as a household would, and judges them by its diary alone.
 import time { Date, YearMonth }
-import ./dates { days_after, months_after }
-import ./diaries { Account, Diary, Series }
+import ./dates { Period, days_after, months_after }
+import ./diaries { Account, Diary, Series, for_good }
 import ./helpers { date }
 import ./money { Money }
 import ./subscription { Note }
@@ -21,7 +21,8 @@ pub fn judge_status(page: Str, diary: Diary) {
     standing = match month {
       none => "not subscribed"
       some(paid) if latest == :canceled => "canceled, paid through {paid.last}"
-      some(paid) => "renews on {days_after(paid.last, 1)}"
+      some(paid) =>
+        "renews on {days_after(paid.last, 1)}{pin_words(account, days_after(paid.last, 1))}"
     }
 
     expect rows(page, "Services")[index][2..].join(" ") == standing
@@ -31,6 +32,17 @@ pub fn judge_status(page: Str, diary: Diary) {
     row = rows(page, "Shows").first_where(words => words[0] == show.title)
     expect row.map(words => words[1]) == show.interest
     expect row is none or row.map(words => words[5]) == "{show.parts.size - show.seen}"
+  }
+}
+
+fn pin_words(account: Account, renewal: Date) -> Text {
+  last = account.pinned_through else return ""
+  if last < renewal {
+    ""
+  } else if last == for_good {
+    ", pinned"
+  } else {
+    ", pinned through {last}"
   }
 }
 
@@ -46,7 +58,8 @@ pub fn judge_plan(page: Str, diary: Diary) {
   }
 }
 
-// Does just as the page says, which has to lead to just the charges that it names.
+// Does just as the page says, which has to lead to just the charges that it names and the pinned
+// ones.
 fn follow_advice(page: Str, account: Account, today: Date, last_day: Date) -> Account {
   var followed = copy account, named = List<Text>()
   for row in rows(page, "Subscriptions").filter(words => words[1] == account.name) {
@@ -64,8 +77,18 @@ fn follow_advice(page: Str, account: Account, today: Date, last_day: Date) -> Ac
   }
 
   charges = followed.months_by(last_day)[account.months_by(today).size..]
-  expect charges.map(month => "{month.first} {account.price_on(month.first)}") == named
+  pinned = pinned_months(account, today, last_day)
+  expect charges.first_items(pinned.size) == pinned
+  expect charges[pinned.size..].map(month => "{month.first} {account.price_on(month.first)}")
+    == named
+  total: Money = pinned.sum(month => account.price_on(month.first))
+  totals = rows(page, "Pinned").filter(words => words[0] == account.name).map(words => words[1])
+  expect totals.join(" ") == if pinned.is_empty() { "" } else { "{total}" }
   followed
+}
+
+fn pinned_months(account: Account, today: Date, last_day: Date) -> List<Period> {
+  account.months_by(last_day).filter(month => today < month.first and account.pins(month.first))
 }
 
 fn spent(accounts: [Account], month: YearMonth, by: Date) -> Money {
@@ -78,11 +101,18 @@ fn spent(accounts: [Account], month: YearMonth, by: Date) -> Money {
 
 fn judge_spending(page: Str, diary: Diary, followed: [Account], month: YearMonth) {
   paid = spent(diary.accounts, month, diary.today)
-  planned = spent(followed, month, month.last_day()) - paid
-  expect planned == 0 or paid + planned <= diary.budget
+  pinned: Money = diary.accounts.sum(
+    account => pinned_months(account, diary.today, month.last_day())
+      .filter(due => due.first.year_month() == month)
+      .sum(due => account.price_on(due.first))
+  )
+  planned = spent(followed, month, month.last_day()) - paid - pinned
+  expect planned == 0 or paid + pinned + planned <= diary.budget
   heading = page.lines().first_where(line => line.starts_with(heading_of(month))) else ""
   expect heading.contains(" {planned} planned")
   expect heading.contains(": {paid} paid") == (paid > 0)
+  expect heading.contains(" {pinned} pinned") == (pinned > 0)
+  expect heading.contains("over the budget") == (paid + pinned > diary.budget)
 }
 
 fn judge_watch_next(page: Str, show: Series, followed: [Account], today: Date) {
