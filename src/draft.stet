@@ -91,10 +91,10 @@ fn Draft.fill(edit self, situation: Situation, day: Date) {
 fn Draft.most_pressing(self, day: Date) -> Size? {
   var chances = List<(Date, Size)>()
   for wish, track in @plan.tracks {
-    if @can_wait(wish, day) { continue }
     for offer in track.offers_by(day) {
       if not offer.is_open(day) { continue }
       paid_through = @plan.ledger.paid_through(offer.service, day) else continue
+      if @can_wait(wish, day) { break }
       chances.push((min(paid_through, offer.last else paid_through), wish))
     }
   }

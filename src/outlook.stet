@@ -100,6 +100,12 @@ pub fn situation_of(home: Household, today: Date) -> Situation {
 }
 
 fn pinned_of(home: Household, today: Date, last_day: Date) -> List<Payment> {
+  claim every each in home.subscriptions {
+    if home.listing.service(each.service) is some(service) {
+      every due in each.pinned_renewals(service, today, last_day) { result.has(due) }
+    }
+  }
+
   home.subscriptions.flat_map(each => {
     service = home.listing.service(each.service) else return []  // Then it isn't renewing.
     each.pinned_renewals(service, today, last_day)

@@ -161,6 +161,7 @@ pub fn Plan.pay(edit self, payment: Payment) {
 
 // Where a pinned service has the wish's next episode on this day, if one does.
 pub fn Plan.pinned_offer(self, wish: Size, day: Date) -> read Offer? {
+  if @ledger.pinned.is_empty() { return none }
   @tracks[wish].offers_by(day)
     .first_where(offer => offer.is_open(day) and @ledger.is_pinned_on(offer.service, day))
 }

@@ -137,18 +137,11 @@ pub fn Subscription.pinned_renewals(
   today: Date,
   last_day: Date,
 ) -> List<Payment> {
-  claim every due in result {
-    @pins(due.first)
-      and today < due.first
-      and due.service == service.name
-      and due.price == service.price_on(due.first)
-  }
+  claim every due in result { @is_pinned_charge(due, service, today) }
 
   // They go on from the month that's running, and none is skipped or left off the end.
   claim if @payment_on(today) is some(running) {
-    (every at, due in result {
-      time.days_between((result.get(at - 1) else running).last, due.first) == 1
-    })
+    go_on_from(running, result)
       and ((result.last() else running).first > last_day
         or not @pins((result.last() else running).renewal_date()))
   }
@@ -159,11 +152,31 @@ pub fn Subscription.pinned_renewals(
     else return []
   var renewals = List<Payment>()
   while latest.first <= last_day and @pins(latest.renewal_date()) {
+    invariant today <= latest.last
+    invariant every due in renewals { @is_pinned_charge(due, service, today) }
+    invariant if @payment_on(today) is some(running) {
+      latest == (renewals.last() else running) and go_on_from(running, renewals)
+    }
+
     latest = latest.renewal(service)
     renewals.push(latest)
   }
 
   renewals
+}
+
+spec fn Subscription.is_pinned_charge(self, due: Payment, service: Service, today: Date) -> Bool {
+  @pins(due.first)
+    and today < due.first
+    and due.service == service.name
+    and due.price == service.price_on(due.first)
+}
+
+spec fn go_on_from(running: Payment, renewals: [Payment]) -> Bool {
+  (renewals.size == 0 or time.days_between(running.last, renewals[0].first) == 1)
+    and every i in 1..renewals.size {
+      time.days_between(renewals[i - 1].last, renewals[i].first) == 1
+    }
 }
 
 // A note that's made late takes its place among the others, as if it had been made on its day.
