@@ -97,7 +97,7 @@ pub fn Ledger.add(edit self, payment: Payment) {
 }
 
 // The last day of the payment that covers this day, or none if the service isn't paid for then.
-pub fn Ledger.paid_through(self, service: Str, day: Date) -> Date? {
+pub inline fn Ledger.paid_through(self, service: Str, day: Date) -> Date? {
   claim (result is not none) == @covers(service, day)
 
   @paid.first_where(payment => payment.covers(service, day))?.last
