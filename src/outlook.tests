@@ -81,3 +81,18 @@ test "a household that follows each week's plan sees everything, within its budg
   // Each show fits in one month of its service, and Prism's was paid for before the start.
   expect charges.map(paid => paid.service).sorted() == ["Flix", "Lantern", "Maple"]
 }
+
+test "a household that pins a service and follows each week's plan stays within its budget" {
+  budget: Amount = each(30.98, 60.00)
+  start = date("2026-12-31")
+  var home = five_subscriptions(budget, start)
+  _ = commands.pin(edit home, "Summit", none)
+  for week in 0..52 { live_a_week(edit home, days_after(start, week * 7)) }
+
+  expect home.shows.map(show => show.viewings.size) == [16, 10, 9, 24]
+  charges = home.subscriptions.flat_map(each => each.payments).filter(paid => paid.first > start)
+  expect charges.count(paid => paid.service == "Summit") == 12
+  for month in 1..=12 {
+    expect charges.filter(paid => paid.first.month == month).sum(paid => paid.price) <= budget
+  }
+}

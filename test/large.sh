@@ -35,3 +35,12 @@ rotate status > out
 rotate plan --months 12 > out
 grep -q '^WARNING: Show ' out
 grep -q '^January 2026: ' out
+
+# With every service pinned, half of them for good, the budget has room for nothing else.
+for service in $(seq 0 19); do rotate subscribed "Service $service" > out; done
+for service in $(seq 0 9); do rotate pin "Service $service" > out; done
+for service in $(seq 10 19); do rotate pin "Service $service" --through 2025-06-30 > out; done
+rotate plan --months 12 > out
+grep -q '^January 2026: 104.90 pinned, which is over the budget' out
+test "$(grep -c '^  Cancel ' out)" = 10
+rotate unpin 'Service 0' > out

@@ -19,3 +19,10 @@ rotate plan --months 12 > out
 grep -qF 'January 2025: 0.00 planned' out
 grep -qF 'on 2025-03-01  5.00 for 744h of Film, Shorts' out
 grep -qF ' to S1E99999 ' out
+
+# On a pinned service, every one of those episodes looks out for the more important show.
+rotate subscribed Flix > out
+rotate pin Flix > out
+rotate plan --months 12 > out
+grep -qF 'February 2025: 5.00 pinned and 0.00 planned' out
+grep -qF ' to S1E99999 ' out

@@ -27,3 +27,6 @@ grep -qF 'Viewing: 421h 54m a week (from a guess and 7 days of notes)' out
 on 9000-12-31 plan
 grep -qF '(from 31 days of notes)' out
 grep -qF 'Shorts S2E4' out
+on 2000-02-01 pin Flix --through 9999-12-31
+on 9000-12-31 plan --months 12
+grep -qF 'December 9001: 5.00 pinned' out
