@@ -83,6 +83,24 @@ whatever its date. Repeat it to go further back.
     $ rotate undo maple+
     Took back "subscribed Maple+" of 2027-01-08.
 
+`pin SERVICE` is for a service that you don't rotate. It pins all the coming renewals, or with
+`--through DATE`, those on or before that day. A new pin replaces the old, and `unpin SERVICE` takes it
+off. Until then, a `canceled` or `undo` that would stop a pinned renewal is refused.
+
+Pinned renewals are set aside first in each month's budget, even where they're over it, and only what's
+left is planned. They get no advice under "Subscriptions". A "Pinned" section says what they cost in the
+months printed, and what's planned on their days. While a pinned renewal is still to come, that
+service's shows take their turn by importance and fill the time that's spare. Its last pinned month is
+used up like any paid month. Episodes may wait for a pinned month, as for another service's planned one.
+
+To enter a yearly plan, put a twelfth of its price in the list, and pin it through the year. For 119.88
+a year from 2027-01-08, the list has `service Arena, 9.99`:
+
+    $ rotate subscribed Arena
+    Arena charged 9.99 on 2027-01-08, and renews on 2027-02-08.
+    $ rotate pin Arena --through 2028-01-07
+    Arena is pinned through 2028-01-07.
+
 Your hours are learned from the last 56 days that count. A day counts if a note covers it, which is
 the note's day and the six before, or if you had something to watch: a wish's or a favorite's next
 episode, on a service that was paid for that day. A show only counts from the day you wished for it.
@@ -119,17 +137,21 @@ The proofs start from what's saved, and are about the runs that don't crash.
 **The plan.** Proved:
 - Each wish and favorite is planned from your place in it, with just the list's own unseen episodes.
   They're planned in order, with no gap in their numbers. Where a season ends is taken from the list.
-- Each episode is planned on a service that has released it and still has it, on a day that a saved
-  or planned payment to that service covers.
+- Each episode is planned on a service that has released it and still has it, on a day that a saved,
+  pinned or planned payment to that service covers.
 - A month's planned spending is never more than what your budget has left. All of this month's charges
-  so far count, and renewals are brought up to date first.
-- Every month that's planned to be paid for has an episode planned in it.
-- No planned payment covers a day that another planned one does, or one that was charged this month.
+  so far count, as do each month's pinned renewals, and renewals are brought up to date first.
+- Every month that's planned to be paid for has an episode planned in it, and one that no pinned
+  service has on its day.
+- No planned payment covers a day that another planned one does, or a pinned one, or one that was
+  charged this month.
+- If a listed service is paid for on the plan's day, the plan is given each of its pinned renewals up
+  to the plan's end, with none skipped, at the list's price for its day.
 - A charge never counts for less than a dated price that a new list gives for its day.
 
 It's only tested that past charges have the right price otherwise, that the planner is told of a
 payment that's still running from last month, and that each planned payment has the right price and
-length.
+length. So is which renewals a pin covers, and that no others are set aside.
 
 **The page that `plan` prints.** Proved:
 - If a favorite's episode leaves a service, today or later, before the plan reaches it, a warning names
@@ -137,16 +159,18 @@ length.
 - "Watch next" has just the plan's first seven days of episodes, each with its day and service, and
   none above one that leads up to it.
 - Up to the last month shown, you're told to make each planned payment, once, with its day and price.
-  You're told to cancel, by the day before, just where a renewal isn't planned. A payment only
-  counts as a renewal if it keeps the service's billing day.
+  You're told to cancel, by the day before, just where a renewal isn't planned and no pinned one is to
+  come. A payment only counts as a renewal if it keeps the service's billing day.
+- You're never told to cancel a service before one of the plan's pinned renewals, or to pay for it
+  until they've run out.
 - Each month's heading has the sums of the plan's own payments.
 - A month's budget is only found to have no room for a service if its price doesn't fit beside the
-  payments made that month and those planned for other services. So it's never blamed in a month when
-  the plan pays that price for the service.
+  payments made or pinned that month and those planned for other services. So it's never blamed in a
+  month when the plan pays that price for the service.
 
 For "Watch next" and the advice, the proofs stop at each row's words. Lining them up in columns is only
 tested, and so are the lengths, the price in a "Cancel" row, "Start" as against "Restart", the episodes
-under each month, and what `status` prints. For the budget, the proof stops at the choice of that
+under each month, the rows under "Pinned", and what `status` prints. For the budget, the proof stops at the choice of that
 reason. Its words, the day whose price counts, that it's given wherever it should be, and the other
 reasons for waiting are only tested.
 
@@ -172,7 +196,9 @@ checks are proved to mean this, however many months are changed.
 - `undo` takes back just the last note that's saved for that service, and the rest still stand in
   that way. It changes no other service's notes or charges, nor your place, wishes, budget or guess.
 - Noting an episode takes back no other, and `resume` takes back only those from its episode on.
-- A new list changes none of those notes, nor your place, wishes, budget or guess.
+- A new list changes none of those notes, nor your pins, place, wishes, budget or guess.
+- After a `canceled` or `undo` that's accepted, each service whose next renewal was pinned still has a
+  pinned one next. That's checked on every call, and when they're accepted is only tested.
 - A list or a guess of hours that's been read is refused just if the present one is newer, and then
   nothing changes.
 
@@ -187,6 +213,8 @@ back no later note, and that `hours` sets aside the notes made earlier that day.
 - That no needless month is left. Small households are compared with a search of every order of their
   episodes. The planner's own search has a limit, so with many shows at once and a tight fit, it can
   miss a month that could be shared.
+- That a pinned service's shows take their turn by importance, and delay no more important show. The
+  exceptions are a show that's leaving, and a month that can only be shared in another order.
 - That a service moves up once its month is shared by another's episodes.
 - That no break of under a week is left where renewing would cover the same episodes at no more cost.
 - Reading the list, matching names whatever their case, and remembering episodes that drop off it.

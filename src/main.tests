@@ -1138,3 +1138,19 @@ test "the printed pages keep the rules with pins, and are as before without" (se
     expect says_on("{today}", "plan --months 12") == before
   })
 }
+
+test "a yearly plan is a twelfth of its price, pinned through the year" with scenarios {
+  with_tool(() => {
+    _ = says_in_2027("update -", "service Arena, 9.99")
+    _ = says_in_2027("budget 20")
+    _ = says_in_2027("subscribed Arena")
+    _ = says_in_2027("pin Arena --through 2028-01-07")
+    expect says_in_2027("plan --months 12").contains("""
+      Subscriptions
+        Cancel  Arena  by 2028-01-07  or it charges 9.99 the next day
+
+      Pinned
+        Arena  109.89 for nothing that's planned
+      """)
+  })
+}
