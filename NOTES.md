@@ -49,7 +49,7 @@
 - An episode is unseen until the day it's noted, and one that `resume` skipped is never the next. A show that's stopped by a gap in the list has nothing to watch. A dropped show's notes still count, but the days when it was only there to watch don't, so `drop` can raise our hours.
 - Hours are spread evenly over the days. An episode may run over into the next days' time, and unused time isn't saved up.
 - What's paid for is used up first, starting with what ends soonest. Only then is a service started, for the most important wish that's ready.
-- While a service has a pinned renewal to come, it doesn't count as running out, and nor does an episode that it has. Its shows take their turn by importance among the wishes that a service could be started for. They never delay a more important show that's paid for or affordable, even by running over into its day, unless they're leaving or a month can't be shared otherwise. They fill the time that's spare. Its last pinned month is used up like any paid month.
+- While a service has a pinned renewal to come, it doesn't count as running out, and nor does an episode that it has. Its shows take their turn by importance among the wishes that a service could be started for. They never delay a more important show that's paid for or affordable, even by running over into its day, unless they're leaving or a month can't be shared otherwise. They fill the time that's spare. One that leaves before a paid month elsewhere runs out still goes ahead of that month's lesser shows. Its last pinned month is used up like any paid month.
 - An episode is planned on a pinned service if one has it that day, in the month that's running or a pinned one.
 - A season that's still coming out is saved up for one month, unless the service is free or would be fully used anyway.
 - A show that leaves during the plan goes ahead of others if that saves it, but never at the cost of a more important one. A show that can't be finished is still planned as far as it goes.

@@ -76,7 +76,7 @@ fn Draft.fill(edit self, situation: Situation, day: Date) {
   claim @plan.wastes_no_more(than: old @plan)
 
   while not @hours.is_full(day) {
-    is_added = if @most_pressing(day) is some(wish) {
+    is_added = if @most_pressing(situation, day) is some(wish) {
       @continue_wish(situation, wish, day)
     } else {
       @start_next_wish(situation, day)
@@ -87,15 +87,21 @@ fn Draft.fill(edit self, situation: Situation, day: Date) {
 }
 
 // Of the wishes whose next episode is paid for, finds the one that stops being so soonest. The more
-// important one wins a tie, and one that can wait isn't pressing at all.
-fn Draft.most_pressing(self, day: Date) -> Size? {
-  var chances = List<(Date, Size)>()
+// important one wins a tie, and one that can wait only counts if it's leaving and it's its turn.
+fn Draft.most_pressing(self, situation: Situation, day: Date) -> Size? {
+  var chances = List<(Date, Size)>(), first_paid: Size? = none
   for wish, track in @plan.tracks {
     for offer in track.offers_by(day) {
       if not offer.is_open(day) { continue }
       paid_through = @plan.ledger.paid_through(offer.service, day) else continue
-      if @can_wait(wish, day) { break }
-      chances.push((min(paid_through, offer.last else paid_through), wish))
+      first_paid = first_paid else wish
+      if not @can_wait(wish, day) {
+        chances.push((min(paid_through, offer.last else paid_through), wish))
+      } else if first_paid == wish
+          and offer.last is some(leaves)
+          and not @gives_way(situation, wish, day) {
+        chances.push((leaves, wish))
+      }
     }
   }
 
@@ -120,6 +126,11 @@ fn Draft.watch_pinned(edit self, situation: Situation, day: Date) -> Bool {
   }
 
   false
+}
+
+// Whether a more important wish could use any of the days that this one's next episode would.
+fn Draft.gives_way(self, situation: Situation, wish: Size, day: Date) -> Bool {
+  @is_outranked(situation, wish, day) or @would_overrun(situation, wish, day)
 }
 
 // Whether the wish's next episode would run over into a day that a more important one could use.
@@ -231,12 +242,7 @@ fn Draft.give_first_call(edit self, situation: Situation, wish: Size, payment: P
 
   for paid_day in day.through(min(payment.last, situation.last_day())) {
     loop {
-      if @can_wait(wish, paid_day)
-          and (@is_outranked(situation, wish, paid_day)
-            or @would_overrun(situation, wish, paid_day)) {
-        return
-      }
-
+      if @can_wait(wish, paid_day) and @gives_way(situation, wish, paid_day) { return }
       if not @watch(wish, paid_day) { break }
     }
   }

@@ -140,6 +140,13 @@ test "a month that runs out is used before a pinned service, though that renews 
   expect spans(make(situation))[1] == "Tides: 3, 2027-01-10 to 2027-01-12"
 }
 
+test "a show that leaves a pinned service before a lesser one's month runs out still goes first" {
+  (leaves, start) = each(("2027-02-04", "2027-01-10"), ("2027-02-05", "2027-01-13"))
+  var situation = with_kidz(yard.replace("01-01", "01-01 until {leaves}") + tides)
+  situation.paid.push(payment("Alto", 9.00, "2027-01-05"))
+  expect make(situation).tracks[0].sittings[0].day == date(start)
+}
+
 test "a long pinned episode doesn't run over into a more important show's day" {
   films = "service Kidz, 10\nshow Film\nS1E1-2 180m from 2026-01-01\n"
   list = tides.replace("2026-01-01", "2027-01-14") + films + yard.replace("service Kidz, 10\n", "")
