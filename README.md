@@ -168,11 +168,11 @@ length. So is which renewals a pin covers, and that no others are set aside.
   payments made or pinned that month and those planned for other services. So it's never blamed in a
   month when the plan pays that price for the service.
 
-For "Watch next" and the advice, the proofs stop at each row's words. Lining them up in columns is only
-tested, and so are the lengths, the price in a "Cancel" row, "Start" as against "Restart", the episodes
-under each month, the rows under "Pinned", and what `status` prints. For the budget, the proof stops at the choice of that
-reason. Its words, the day whose price counts, that it's given wherever it should be, and the other
-reasons for waiting are only tested.
+For "Watch next" and the advice, the proofs stop at each row's words. Lining them up in columns is
+only tested, and so are the lengths, the price in a "Cancel" row, "Start" as against "Restart", the
+episodes under each month, the rows under "Pinned", and what `status` prints. For the budget, the
+proof stops at the choice of that reason. Its words, the day whose price counts, that it's given
+wherever it should be, and the other reasons for waiting are only tested.
 
 **Sharing months, within a service or between two, and closing short breaks,** never loses an episode or
 raises the total, and adds no payment, no warning about a favorite, and no break of under a week that
