@@ -111,6 +111,58 @@ test "a show that a pinned service has isn't blamed on the budget for a cheaper 
     == ["Yard S1E388 isn't planned: your viewing hours don't reach it sooner."]
 }
 
+// With 25.00 a month, of which Kidz has 15.00 pinned on the 20th. The list goes on from Acorn's
+// price.
+fn beside_kidz(acorn: Str, through: Str = "9999-12-31") -> Situation {
+  paid = payment("Kidz", 15.00, "2026-12-20")
+  pin(scene("service Kidz, 15\nservice Acorn, {acorn}", 25.00, paid: [paid]), "Kidz", through)
+}
+
+fn waits_in(situation: Situation) -> List<Text> { lines(situation, planner.make_plan(situation)) }
+
+const barn = "show Barn\nS1E1 60m from 2026-01-01"
+const barn_is_shut_out = "Barn S1E1 isn't planned: what's pinned leaves no room for Acorn."
+
+test "a pin is blamed from a wait's first day in a second month" {
+  expect waits_in(beside_kidz("12\n{barn} until 2027-02-01")) == [barn_is_shut_out]
+  expect waits_in(beside_kidz("12\nshow Barn\nS1E1 60m from 2027-12-31")) == [barn_is_shut_out]
+  expect waits_in(beside_kidz("12\nshow Barn\nS1E1 60m from 2028-01-01"))
+    == ["Barn S1E1 isn't planned: January's budget has no room for Acorn."]
+  expect waits_in(beside_kidz("12\n{barn}", through: "2027-01-31"))
+    == ["Barn S1E1 waits until 2027-02-01: January's budget has no room for Acorn."]
+}
+
+test "one day of room in a wait's last two months clears the pin, even with no hours to use it" {
+  (cut, rise, is_blamed) = each(
+    ("2027-11-30", "2027-12-01", true),
+    ("2027-12-01", "2027-12-02", false),
+    ("2028-01-31", "2028-02-01", false),
+    ("2028-02-01", "2028-02-02", true),
+  )
+  var situation = beside_kidz("12\nprice 10 from {cut}\nprice 12 from {rise}\n{barn}")
+  situation.weekly_minutes = 0
+  lacks_time = "Barn S1E1 isn't planned: your viewing hours don't reach it sooner."
+  expect waits_in(situation) == [if is_blamed { barn_is_shut_out } else { lacks_time }]
+}
+
+test "a service's price is only held against the whole budget when the wait begins" {
+  expect waits_in(beside_kidz("25\nprice 26 from 2027-01-11\n{barn}")) == [barn_is_shut_out]
+  expect waits_in(beside_kidz("26\nprice 12 from 2027-01-11\n{barn}"))
+    == ["Barn S1E1 isn't planned: Acorn costs more than the budget."]
+}
+
+test "a release comes before a pin as the reason" {
+  expect waits_in(beside_kidz("12\nshow Barn\nS1E1 60m from 9999-12-31"))
+    == ["Barn S1E1 isn't planned: it comes out on 9999-12-31."]
+}
+
+test "a free service has room, even where the pins are over the budget" {
+  var situation = beside_kidz("0\n{barn}")
+  (situation.budget, situation.weekly_minutes) = (14.00, 0)
+  expect waits_in(situation)
+    == ["Barn S1E1 isn't planned: your viewing hours don't reach it sooner."]
+}
+
 // For a line about a wait: the service that would be watched, and the first day that it could be.
 // With several offers and no sitting, which one is meant is the planner's own choice.
 fn first_chance(situation: Situation, plan: Plan, track: Track, line: Str) -> (Name, Date)? {
