@@ -1,9 +1,11 @@
+import random
 import ./billing { Payment }
 import ./helpers { date, payment }
-import ./money { Amount }
+import ./listing_file
+import ./money { Amount, Money }
 import ./planner
 import ./scenes { pin, scene }
-import ./worlds { any_world }
+import ./worlds { any_world, rival_world, small_world, with_pins, world }
 
 fn waits(runs: Str) -> List<Text> {
   situation = scene("service Flix, 10\nshow A\n{runs}", 10.00)
@@ -163,15 +165,21 @@ test "a free service has room, even where the pins are over the budget" {
     == ["Barn S1E1 isn't planned: your viewing hours don't reach it sooner."]
 }
 
-// For a line about a wait: the service that would be watched, and the first day that it could be.
+// What a printed line is about: the offer that would be watched, the first day that it could be,
+// and the day that it's planned for.
+data Chance { offer: Offer, first: Date, planned: Date? }
+
 // With several offers and no sitting, which one is meant is the planner's own choice.
-fn first_chance(situation: Situation, plan: Plan, track: Track, line: Str) -> (Name, Date)? {
+fn first_chance(situation: Situation, plan: Plan, line: Str) -> Chance? {
+  track = plan.tracks.first_where(track => line.starts_with("{track.wish.title} "))
+    else panic("each line is about a wish")
   code = try line.words().get(1)
   index = try track.wish.episodes.find_where(episode => "{episode.code}" == code)
-  until = track.sittings.get(index)?.day else situation.last_day()
+  planned = track.sittings.get(index)?.day
+  until = planned else situation.last_day()
   offer = try likeliest_offer(situation, plan.ledger, track, index, until)
   turn = if index == 0 { situation.today } else { days_after(track.sittings[index - 1].day, 1) }
-  (offer.service, max(turn, offer.first))
+  Chance { offer, first: max(turn, offer.first), planned }
 }
 
 test "the budget is blamed where it has no room, and nowhere else" (seed: u64) {
@@ -179,20 +187,82 @@ test "the budget is blamed where it has no room, and nowhere else" (seed: u64) {
   plan = planner.make_plan(situation)
   (paid, planned) = (situation.paid + situation.pinned, plan.ledger.planned)
   for line in lines(situation, plan) {
-    track = plan.tracks.first_where(track => line.starts_with("{track.wish.title} "))
-      else panic("each line is about a wish")
-    (service, day) = first_chance(situation, plan, track, line) else continue
+    chance = first_chance(situation, plan, line) else continue
+    (service, day) = (chance.offer.service, chance.first)
     price = situation.service(service).price_on(day)
     others = (paid + planned.filter(due => due.service != service)).filter(
       due => due.first.year_month() == day.year_month()
     )
     fits = price == 0 or others.sum(due => due.price) + price <= situation.budget
     is_paid = (paid + planned).any(due => due.covers(service, day))
-    if line.contains("no room") {
+    if line.contains("budget has no room") {
       expect not fits and not is_paid
       expect line.ends_with("{time.month_names[day.month - 1]}'s budget has no room for {service}.")
     } else if line.contains("viewing hours") or line.contains("later month") {
       expect fits or is_paid or situation.weekly_minutes == 0
+    }
+  }
+}
+
+// The days of a wait, month by month.
+fn months_waited(situation: Situation, chance: Chance) -> List<List<Date>> {
+  days = chance.first.through(situation.last_day()).filter(day => match chance.planned {
+    some(planned) => day.year_month() < planned.year_month()
+    none => chance.offer.is_open(day)
+  })
+
+  days.group_by(day => day.year_month()).values()
+}
+
+fn charged_with(day: Date, payments: [Payment]) -> Money {
+  payments.filter(due => due.first.year_month() == day.year_month()).sum(due => due.price)
+}
+
+// A slow model of when pins are the reason.
+fn are_pins_to_blame(situation: Situation, plan: Plan, chance: Chance) -> Bool {
+  [.., earlier, last] = months_waited(situation, chance) else return false
+  (service, last_day) = (situation.service(chance.offer.service), last[last.size - 1])
+  fixed = situation.paid + situation.pinned
+  has_room = (earlier + last).any(day => {
+    price = service.price_on(day)
+    price == 0 or price + charged_with(day, fixed) <= situation.budget
+  })
+
+  service.price_on(chance.first) <= situation.budget
+    and charged_with(last_day, situation.pinned) > 0
+    and not has_room
+    and not (fixed + plan.ledger.planned).any(due => due.covers(service.name, last_day))
+}
+
+// Kidz is pinned, and a service that's wanted fits exactly beside one of its months, or misses by a
+// cent. Other services may be pinned too.
+fn tight_world(seed: u64) -> Situation {
+  var rng = random.new(seed ^ 1)
+  var situation = each(world(seed), small_world(seed), with_pins(rival_world(seed), seed))
+  today = situation.today
+  offers = situation.wishes.flat_map(wish => wish.episodes.flat_map(episode => episode.offers))
+  wanted = rng.choice(offers) else return situation
+  change = "price {rng.below(4) * 5} from {days_after(today, rng.below(400))}"
+  situation.services += listing_file.parse("service Kidz, 10\n{change}").services
+  situation.paid.push(payment("Kidz", 10.00, "{days_after(today, -rng.below(28))}"))
+  situation = pin(situation, "Kidz", through: "{days_after(today, rng.below(600))}")
+  day = days_after(today, rng.below(120))
+  needed = situation.service(wanted.service).price_on(day)
+    + charged_with(day, situation.paid + situation.pinned)
+  situation.budget = Money.units(max(needed.units - min(rng.below(4), 1), 0))
+  situation
+}
+
+test "pins are blamed where they shut a service out, and nowhere else" (seed: u64) {
+  situation = tight_world(seed)
+  plan = planner.make_plan(situation)
+  for line in lines(situation, plan) {
+    if line.contains("it comes out on") or line.contains("in the list") { continue }
+    if first_chance(situation, plan, line) is some(chance)
+        and are_pins_to_blame(situation, plan, chance) {
+      expect line.ends_with(": what's pinned leaves no room for {chance.offer.service}.")
+    } else {
+      expect not line.contains("pinned")
     }
   }
 }
