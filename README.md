@@ -93,6 +93,10 @@ months printed, and what's planned on their days. While a pinned renewal is stil
 service's shows take their turn by importance and fill the time that's spare. Its last pinned month is
 used up like any paid month. Episodes may wait for a pinned month, as for another service's planned one.
 
+If pins keep another service out of the budget for the last two months of a wait, "Has to wait" says so:
+
+    Moor S1E1 isn't planned: what's pinned leaves no room for Acorn.
+
 To enter a yearly plan, put a twelfth of its price in the list, and pin it through the year. For 119.88
 a year from 2027-01-08, the list has `service Arena, 9.99`:
 
@@ -167,12 +171,16 @@ length. So is which renewals a pin covers, and that no others are set aside.
 - A month's budget is only found to have no room for a service if its price doesn't fit beside the
   payments made or pinned that month and those planned for other services. So it's never blamed in a
   month when the plan pays that price for the service.
+- Pins are only blamed for a wait that runs into a later month with a pinned cost, and that ends on a
+  day when the service isn't paid for. On no day of the wait in its last two months does the service's
+  price fit beside that month's paid and pinned charges. So they're never blamed without a pin.
 
 For "Watch next" and the advice, the proofs stop at each row's words. Lining them up in columns is
 only tested, and so are the lengths, the price in a "Cancel" row, "Start" as against "Restart", the
-episodes under each month, the rows under "Pinned", and what `status` prints. For the budget, the
-proof stops at the choice of that reason. Its words, the day whose price counts, that it's given
-wherever it should be, and the other reasons for waiting are only tested.
+episodes under each month, the rows under "Pinned", and what `status` prints. For the budget and
+for pins, the proof stops at the choice of the reason. Its words, the day whose price counts for the
+budget, the days that a wait begins and ends, that each is given wherever it should be, and the other
+reasons for waiting are only tested.
 
 **Sharing months, within a service or between two, and closing short breaks,** never loses an episode or
 raises the total, and adds no payment, no warning about a favorite, and no break of under a week that

@@ -82,6 +82,11 @@ pub fn Ledger.can_afford_instead(self, payment: Payment) -> Bool {
   Ledger(@budget, others, @pinned).can_afford(payment)
 }
 
+// Whether a price would be affordable in this month if nothing at all were planned.
+pub fn Ledger.fits_beside_pins(self, price: Amount, month: YearMonth) -> Bool {
+  price == 0 or total_in(@paid, month) + total_in(@pinned, month) + price <= @budget
+}
+
 pub fn Ledger.can_add(self, payment: Payment) -> Bool {
   @can_afford(payment)
     and not @paid.any(other => payment.overlaps(other))

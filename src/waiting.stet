@@ -1,9 +1,9 @@
 // Says which wishes have to wait, and why.
 import time { Date }
 import ./billing
-import ./dates { days_after }
+import ./dates { Period, days_after, months_after }
 import ./layout
-import ./ledger { Ledger, cents_in }
+import ./ledger { Ledger, cents_in, total_in }
 import ./listing { Offer, Service }
 import ./names { Name }
 import ./patience
@@ -18,6 +18,7 @@ type Reason =
   | leaves(service: Name, last_day: Date)
   | unreleased(Date)
   | too_expensive(Name)
+  | shut_out(Name)
   | budget_spent(service: Name, day: Date)
   | saving_up
   | no_time
@@ -66,7 +67,7 @@ fn turn_of(track: Track, index: Size, today: Date) -> Date {
   if index == 0 { today } else { days_after(track.sittings[index - 1].day, 1) }
 }
 
-// What stands in the way of an episode when its turn comes.
+// What stands in the way of an episode once its turn has come.
 fn reason(situation: Situation, plan: Plan, track: Track, index: Size) -> Reason {
   // The budget is only blamed if it has no room on the day that the episode could first be watched.
   claim if result is :budget_spent(service, day) {
@@ -85,6 +86,23 @@ fn reason(situation: Situation, plan: Plan, track: Track, index: Size) -> Reason
     }
   }
 
+  // Pins are only blamed for a service that has the episode, and that they really shut out.
+  claim if result is :shut_out(service) {
+    any offer in track.wish.episodes[index].offers {
+      offer.service == service
+        and lacks_room_beside_pins(
+          plan.ledger,
+          situation.service(service),
+          wait_for(situation, track, index, offer),
+        )
+    }
+  }
+
+  // They're never blamed without a pin that costs something.
+  claim if result is :shut_out(_) {
+    any due in plan.ledger.pinned { due.price > 0 }
+  }
+
   since = turn_of(track, index, situation.today)
   until = track.sittings.get(index)?.day else situation.last_day()
   offer = likeliest_offer(situation, plan.ledger, track, index, until) else return :not_offered
@@ -93,7 +111,12 @@ fn reason(situation: Situation, plan: Plan, track: Track, index: Size) -> Reason
     return :unreleased(offer.first)
   }
 
-  payment = billing.first_payment(situation.service(offer.service), ready)
+  service = situation.service(offer.service)
+  if is_shut_out(plan.ledger, service, wait_for(situation, track, index, offer)) {
+    return :shut_out(offer.service)
+  }
+
+  payment = billing.first_payment(service, ready)
   is_paid = plan.ledger.paid_through(offer.service, ready) is not none
   if offer.last is some(last_day) and last_day < until { return :leaves(offer.service, last_day) }
   if is_paid or situation.weekly_minutes == 0 { return :no_time }
@@ -110,6 +133,60 @@ spec fn has_room(ledger: Ledger, service: Service, day: Date) -> Bool {
     + cents_in(ledger.pinned, day.year_month())
     + cents_in(ledger.planned.filter(due => due.service != service.name), day.year_month())
   service.price_on(day).units <= max(ledger.budget.units - others, 0)
+}
+
+// From the day that an episode could first be watched, through the month before it's planned. If it
+// isn't planned, it waits until it leaves or the plan ends.
+fn wait_for(situation: Situation, track: Track, index: Size, offer: Offer) -> Period {
+  last = match track.sittings.get(index) {
+    some(sitting) => days_after(sitting.day.year_month().first_day(), -1)
+    none => min(situation.last_day(), offer.last else situation.last_day())
+  }
+
+  Period { first: max(turn_of(track, index, situation.today), offer.first), last }
+}
+
+// Whether what's pinned keeps out a service that the whole budget could pay for. A wait within one
+// month is left to that month's budget.
+fn is_shut_out(ledger: Ledger, service: Service, wait: Period) -> Bool {
+  claim if result { lacks_room_beside_pins(ledger, service, wait) }
+
+  // The plan itself never pays the list's price for the service in the wait's last two months.
+  claim if result {
+    every due in ledger.planned {
+      if due.service == service.name and is_late_in(wait, due.first) {
+        due.price < service.price_on(due.first)
+      }
+    }
+  }
+
+  last_month = wait.last.year_month()
+  last_two_months = max(wait.first, months_after(last_month.first_day(), -1)).through(wait.last)
+  wait.first.year_month() < last_month
+    and service.price_on(wait.first) <= ledger.budget
+    and total_in(ledger.pinned, last_month) > 0
+    and ledger.paid_through(service.name, wait.last) is none
+    and not last_two_months.any(
+      day => ledger.fits_beside_pins(service.price_on(day), day.year_month())
+    )
+}
+
+// The wait runs into a later month, which has a pinned cost, and ends on a day that isn't paid for.
+// On none of its days in its last two months does the price fit beside what's paid and pinned.
+spec fn lacks_room_beside_pins(ledger: Ledger, service: Service, wait: Period) -> Bool {
+  wait.first.year_month() < wait.last.year_month()
+    and cents_in(ledger.pinned, wait.last.year_month()) > 0
+    and not ledger.covers(service.name, wait.last)
+    and every day: Date {
+      if is_late_in(wait, day) {
+        taken = cents_in(ledger.paid, day.year_month()) + cents_in(ledger.pinned, day.year_month())
+        service.price_on(day).units > max(ledger.budget.units - taken, 0)
+      }
+    }
+}
+
+spec fn is_late_in(wait: Period, day: Date) -> Bool {
+  wait.has(day) and day.year_month().months_until(wait.last.year_month()) <= 1
 }
 
 // Whether the plan fills at least half of the viewing time from `first` through `last`.
@@ -151,6 +228,7 @@ fn explain(why: Reason) -> Text {
     :leaves(service, last_day) => "it leaves {service} after {last_day}"
     :unreleased(day) => "it comes out on {day}"
     :too_expensive(service) => "{service} costs more than the budget"
+    :shut_out(service) => "what's pinned leaves no room for {service}"
     :budget_spent(service, day) =>
       "{layout.month_name(day.year_month())}'s budget has no room for {service}"
     :saving_up => "it's cheaper to let the season pile up first"
