@@ -1,8 +1,7 @@
 # Notes
 
 ## Open questions about the spec
-- Is a `--through` pin still a pin once its last renewal is charged? It's taken to be, so `unpin` clears it and isn't refused. It no longer affects `status`, the plan or a cancellation.
-- Does a pinned service's favorite go ahead of a lesser wish whose paid month is running out elsewhere? It's taken not to: a month that runs out is still used up first.
+- Are pins to blame if a service fits the whole budget when a wait begins, and then rises above it? They're taken to be, since only the wait's first day is held against the whole budget. But unpinning would then only help before the rise.
 
 ## Rules that must always hold
 1. We're never told to watch an episode before the ones that lead up to it, or one that we've seen.
@@ -40,6 +39,7 @@
 - After `undo`, paid days and renewals are as if that note had never been entered. A charge for the same days keeps its price, even one that the note corrected, and any other has the list's price for its day. With no note left, it's a service that we never subscribed to. With nothing to take back, `undo` is refused.
 - A `canceled` or `undo` is refused if the service's next renewal is pinned and wouldn't be afterwards, because it stops or moves past the pin's date. One that leaves it pinned is accepted. For these and for `pin`, the next renewal is the first that isn't known to have been charged, whatever `--date` says.
 - A pin outlasts a new list, and any `subscribed`, `canceled` or `undo` that's accepted, unless no note is left.
+- A `--through` pin whose last renewal has been charged no longer affects `status`, the plan or a cancellation. `unpin` still clears it, and isn't refused.
 - A budget or a pin replaces the previous one, whatever their dates. A list or a guess of hours replaces one of the same day or earlier. A `watched` for an episode that's already noted keeps the first note's date.
 - A service that drops off the list keeps its last known prices while it's still renewing. If `undo` makes one renew again, it comes back at the price of its last charge.
 - A followed show's episodes that drop off the list are remembered as unavailable, unless that corrects their season's end. It does if the season now ends earlier, and is still listed on a service that they weren't yet due to have left. A show stops at an unavailable or unlisted episode, and `resume` skips past it.
@@ -51,7 +51,7 @@
 - A show is something to watch from the day of the command that made it a wish or a favorite. Changing between the two, or `--first`, keeps that day, even with an earlier `--date`. Wishing again after `drop` starts a new one. A wish in a file from before that day was saved counts on all days.
 - An episode is unseen until the day it's noted, and one that `resume` skipped is never the next. A show that's stopped by a gap in the list has nothing to watch. A dropped show's notes still count, but the days when it was only there to watch don't, so `drop` can raise our hours.
 - Hours are spread evenly over the days. An episode may run over into the next days' time, and unused time isn't saved up.
-- What's paid for is used up first, starting with what ends soonest. Only then is a service started, for the most important wish that's ready.
+- What's paid for is used up first, starting with what ends soonest. Only then is a service started, for the most important wish that's ready. A month that's running out is used up first even for a lesser wish, ahead of a pinned service's favorite, unless that one leaves sooner.
 - While a service has a pinned renewal to come, it doesn't count as running out, and nor does an episode that it has. Its shows take their turn by importance among the wishes that a service could be started for. They never delay a more important show that's paid for or affordable, even by running over into its day, unless they're leaving or a month can't be shared otherwise. They fill the time that's spare. One that leaves before a paid month elsewhere runs out still goes ahead of that month's lesser shows. Its last pinned month is used up like any paid month.
 - An episode is planned on a pinned service if one has it that day, in the month that's running or a pinned one.
 - A season that's still coming out is saved up for one month, unless the service is free or would be fully used anyway.
