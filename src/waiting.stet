@@ -122,6 +122,9 @@ fn reason(situation: Situation, plan: Plan, track: Track, index: Size) -> Reason
   if is_paid or situation.weekly_minutes == 0 { return :no_time }
   if payment.price > situation.budget { return :too_expensive(offer.service) }
   if patience.outlasts(track.wish, index, payment, situation.weekly_minutes) { return :saving_up }
+
+  // This saves the prover a long search.
+  proof planned_price_has_room(plan.ledger, service, ready)
   if not plan.ledger.can_afford_instead(payment) { return :budget_spent(offer.service, ready) }
   if is_busy(situation, plan, ready, until) { :no_time } else { :later_month(offer.service) }
 }
@@ -133,6 +136,15 @@ spec fn has_room(ledger: Ledger, service: Service, day: Date) -> Bool {
     + cents_in(ledger.pinned, day.year_month())
     + cents_in(ledger.planned.filter(due => due.service != service.name), day.year_month())
   service.price_on(day).units <= max(ledger.budget.units - others, 0)
+}
+
+// A price that the plan pays for a service has room in that month.
+proof fn planned_price_has_room(ledger: Ledger, service: Service, day: Date) {
+  claim every due in ledger.planned {
+    if due.service == service.name and due.first.year_month() == day.year_month() {
+      due.price < service.price_on(day) or has_room(ledger, service, day)
+    }
+  }
 }
 
 // From the day that an episode could first be watched, through the month before it's planned. If it
@@ -209,6 +221,8 @@ fn likeliest_offer(
   index: Size,
   until: Date,
 ) -> Offer? {
+  claim if result is some(offer) { track.wish.episodes[index].offers.has(offer) }
+
   offers = track.wish.episodes[index].offers.filter(offer => not offer.is_over_by(situation.today))
   if track.sittings.get(index) is some(sitting) {
     return offers.first_where(
