@@ -1,7 +1,7 @@
 # Notes
 
 ## Open questions about the spec
-- Are pins to blame if a service fits the whole budget when a wait begins, and then rises above it? They're taken to be, since only the wait's first day is held against the whole budget. But unpinning would then only help before the rise.
+None.
 
 ## Rules that must always hold
 1. We're never told to watch an episode before the ones that lead up to it, or one that we've seen.
@@ -28,7 +28,7 @@
 - The budget is for a calendar month. A payment counts in full in the month when it's charged, and what was already charged that month counts too. Its pinned renewals are set aside first, at the list's price for their day. If those two alone are over the budget, the plan says so and adds no spending to that month.
 - In a month's budget, as a reason for "waits until" or "isn't planned", room is judged by the service's price on the day that the episode could first have been watched. That's the day after the one before it, or today for the next unseen one, or the day it comes out there if that's later. The month's other payments are all those made or pinned, and those planned for other services. An exact fit is room, and a price that only fits after a later cut isn't. Where there's room, the reason is our hours or a later month of the service.
 - A wait begins on that same day. It ends with the month before the one that the episode is planned in, or if it isn't planned, on the plan's last day, or the day it leaves if that's sooner.
-- "What's pinned leaves no room" is the reason just when the wait touches two calendar months or more and the last has a pinned cost, the service's price doesn't fit beside the month's paid and pinned charges on any day of the wait in its last two months, and no paid, pinned or planned month of the service covers the wait's last day. An exact fit is room, and a free service always has room. It goes ahead of every reason but "it comes out on". It isn't given for a service that alone costs more than the budget when the wait begins.
+- "What's pinned leaves no room" is the reason just when the wait touches two calendar months or more and the last has a pinned cost, the service's price doesn't fit beside the month's paid and pinned charges on any day of the wait in its last two months, and no paid, pinned or planned month of the service covers the wait's last day. An exact fit is room, and a free service always has room. It goes ahead of every reason but "it comes out on". It isn't given for a service that alone costs more than the budget when the wait begins. It is for one that only rises above the budget later, though unpinning would then only help before the rise.
 - A favorite that leaves one service is pointed out even if it can be finished on another.
 - Canceling is due the day before a renewal.
 - A service charges monthly in advance, on the same day of the month, or on the last day of a shorter one. After it's canceled, it can be watched until its month is over.
