@@ -1,7 +1,7 @@
 # Notes
 
 ## Open questions about the spec
-None.
+- Is a show that's put off still something to watch, when our hours are learned? It's taken to be, since the ticket doesn't mention hours. So if its service stays paid for and we watch nothing else, those days are idle and lower our hours, though the plan had nothing for them.
 
 ## Rules that must always hold
 1. We're never told to watch an episode before the ones that lead up to it, or one that we've seen.
@@ -23,10 +23,12 @@ None.
 17. A `canceled` or `undo` never stops a pinned renewal.
 18. Without a pin, every plan is as it would be if there were no such thing.
 19. Pins are only blamed if the service's price really doesn't fit beside what's paid and pinned.
+20. No episode is planned before the day that its show is put off until.
+21. If we never put a show off, every answer is as it would be if there were no such thing.
 
 ## Other rules
 - The budget is for a calendar month. A payment counts in full in the month when it's charged, and what was already charged that month counts too. Its pinned renewals are set aside first, at the list's price for their day. If those two alone are over the budget, the plan says so and adds no spending to that month.
-- In a month's budget, as a reason for "waits until" or "isn't planned", room is judged by the service's price on the day that the episode could first have been watched. That's the day after the one before it, or today for the next unseen one, or the day it comes out there if that's later. The month's other payments are all those made or pinned, and those planned for other services. An exact fit is room, and a price that only fits after a later cut isn't. Where there's room, the reason is our hours or a later month of the service.
+- In a month's budget, as a reason for "waits until" or "isn't planned", room is judged by the service's price on the day that the episode could first have been watched. That's the day after the one before it, or for the next unseen one, today or the day that its show is put off until. It's the day it comes out there if that's later. The month's other payments are all those made or pinned, and those planned for other services. An exact fit is room, and a price that only fits after a later cut isn't. Where there's room, the reason is our hours or a later month of the service.
 - A wait begins on that same day. It ends with the month before the one that the episode is planned in, or if it isn't planned, on the plan's last day, or the day it leaves if that's sooner.
 - "What's pinned leaves no room" is the reason just when the wait touches two calendar months or more and the last has a pinned cost, the service's price doesn't fit beside the month's paid and pinned charges on any day of the wait in its last two months, and no paid, pinned or planned month of the service covers the wait's last day. An exact fit is room, and a free service always has room. It goes ahead of every reason but "it comes out on". It isn't given for a service that alone costs more than the budget when the wait begins. It is for one that only rises above the budget later, though unpinning would then only help before the rise.
 - A favorite that leaves one service is pointed out even if it can be finished on another.
@@ -40,13 +42,13 @@ None.
 - A `canceled` or `undo` is refused if the service's next renewal is pinned and wouldn't be afterwards, because it stops or moves past the pin's date. One that leaves it pinned is accepted. For these and for `pin`, the next renewal is the first that isn't known to have been charged, whatever `--date` says.
 - A pin outlasts a new list, and any `subscribed`, `canceled` or `undo` that's accepted, unless no note is left.
 - A `--through` pin whose last renewal has been charged no longer affects `status`, the plan or a cancellation. `unpin` still clears it, and isn't refused.
-- A budget or a pin replaces the previous one, whatever their dates. A list or a guess of hours replaces one of the same day or earlier. A `watched` for an episode that's already noted keeps the first note's date.
+- A budget, a pin or a `postpone` replaces the previous one, whatever their dates. A list or a guess of hours replaces one of the same day or earlier. A `watched` for an episode that's already noted keeps the first note's date.
 - A service that drops off the list keeps its last known prices while it's still renewing. If `undo` makes one renew again, it comes back at the price of its last charge.
 - A followed show's episodes that drop off the list are remembered as unavailable, unless that corrects their season's end. It does if the season now ends earlier, and is still listed on a service that they weren't yet due to have left. A show stops at an unavailable or unlisted episode, and `resume` skips past it.
 - A list with any mistake, or with no service, is refused whole. Names match whatever their case.
 - `watched` and `resume` make a new show a wish. `wish` turns a favorite back into a wish.
 - `resume` at an earlier episode takes back the notes from there on, and their hours, even to watch a show again.
-- Nothing can be noted for a future date, but `plan` and `status` can look at one. For a past date, they still use the present list, wishes and places, whether each service renews now, and its present pin.
+- Nothing can be noted for a future date, but `plan` and `status` can look at one. For a past date, they still use the present list, wishes and places, the days that shows are put off until, whether each service renews now, and its present pin.
 - Weekly hours are the average of the last 56 days that count, from the first note's week on. The guess, at first 7 hours, fills in until there are 28. Days since the last note count only once they're a week old. `hours` starts the learning again, without the notes made before it, even on the same day.
 - A show is something to watch from the day of the command that made it a wish or a favorite. Changing between the two, or `--first`, keeps that day, even with an earlier `--date`. Wishing again after `drop` starts a new one. A wish in a file from before that day was saved counts on all days.
 - An episode is unseen until the day it's noted, and one that `resume` skipped is never the next. A show that's stopped by a gap in the list has nothing to watch. A dropped show's notes still count, but the days when it was only there to watch don't, so `drop` can raise our hours.
@@ -55,6 +57,9 @@ None.
 - While a service has a pinned renewal to come, it doesn't count as running out, and nor does an episode that it has. Its shows take their turn by importance among the wishes that a service could be started for. They never delay a more important show that's paid for or affordable, even by running over into its day, unless they're leaving or a month can't be shared otherwise. They fill the time that's spare. One that leaves before a paid month elsewhere runs out still goes ahead of that month's lesser shows. Its last pinned month is used up like any paid month.
 - An episode is planned on a pinned service if one has it that day, in the month that's running or a pinned one.
 - A season that's still coming out is saved up for one month, unless the service is free or would be fully used anyway.
+- A show that's put off takes its turn as if its episodes came out on that day. So a month that's already been started for a lesser wish is used up first, and other shows on its service may wait to share its month. It has no part in saving up a season for a month that ends before that day.
+- A show stays put off even if it leaves before that day. A favorite is then warned about, and the reason is that it leaves, unless the day is after the plan's end.
+- A show that's put off has its line under "Has to wait" even if it has no episode left.
 - A show that leaves during the plan goes ahead of others if that saves it, but never at the cost of a more important one. A show that can't be finished is still planned as far as it goes.
 - A service isn't canceled for a break of less than a week, if the budget has room for its renewal. Where sharing would leave such a break, by ending a month sooner or by freeing the money for a renewal, the payment after it moves up. If that would lose an episode or cost more, both months are kept.
 - A leaving show's month is fixed first, so an earlier month of that service can end a few days before it. The service renews instead if every episode can stay on its day, at no more cost and with no new break. If not, the short break stays. It may even be a restart on the renewal day itself, which changes the billing day.
