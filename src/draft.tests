@@ -1,6 +1,6 @@
 import ./helpers { date, payment }
 import ./money { Amount }
-import ./scenes { payments, pin, scene, spans }
+import ./scenes { payments, pin, put_off, scene, spans }
 
 const two_services = """
   service Flix, 10
@@ -164,4 +164,34 @@ test "a show that goes on to a pinned service gives way there, though it had fir
     + yard.replace("S1E1-", "S1E2-")
   expect spans(make(with_kidz(list)))
     == ["Tides: 3, 2027-01-14 to 2027-01-16", "Yard: 50, 2027-01-10 to 2027-03-03"]
+}
+
+test "a show that's put off starts on its day, and another has the time and money until then" {
+  plan = make(put_off(scene(two_services, 10.00, favorites: 1), 0, "2027-03-10"))
+  expect payments(plan) == ["Max 2027-01-10", "Flix 2027-03-10"]
+  expect spans(plan) == ["A: 5, 2027-03-10 to 2027-03-14", "B: 5, 2027-01-10 to 2027-01-14"]
+}
+
+test "it's put off on a paid or pinned service too, and is then as important as before" {
+  list = yard.replace("S1E1-50", "S1E1-3") + "show Barn\nS1E1-5 60m from 2026-01-01"
+  paid = scene(list, 20.00, paid: [payment("Kidz", 10.00, "2026-12-20")])
+  expect spans(make(put_off(each(paid, with_kidz(list)), 0, "2027-01-12")))
+    == ["Yard: 3, 2027-01-12 to 2027-01-14", "Barn: 5, 2027-01-10 to 2027-01-17"]
+}
+
+test "a lesser wish doesn't wait for a weekly season that's put off" {
+  list = weekly_show + "\nshow B\nS1E1-3 60m from 2026-01-01"
+  expect payments(make(put_off(scene(list, 50.00), 0, "2027-06-01")))
+    == ["Flix 2027-01-10", "Flix 2027-06-01"]
+}
+
+test "a show that's put off doesn't make an earlier month look well used" {
+  list = weekly_show + "\nshow B\nS1E1-30 60m from 2026-01-01"
+  expect payments(make(put_off(scene(list, 50.00), 1, "2027-06-01")))
+    == ["Flix 2027-02-15", "Flix 2027-06-01"]
+}
+
+test "a month starts late enough to finish a show that's put off until near its end" {
+  list = two_services.replace("service Max, 8\n", "")
+  expect payments(make(put_off(scene(list, 50.00), 0, "2027-02-08"))) == ["Flix 2027-01-13"]
 }

@@ -24,13 +24,13 @@ pub fn is_premature(payment: Payment, tracks: [Track], wish: Size, weekly_minute
 pub fn outlasts(wish: Wish, start: Size, payment: Payment, weekly_minutes: Size) -> Bool {
   if not wish.continues_at(start) { return false }
   next = wish.episodes[start]
-  if not is_out_during(next, payment) { return false }
+  if not is_out_during(wish, next, payment) { return false }
 
   unplanned = wish.episodes[start..]
   season = unplanned[..unplanned.partition_point(later => later.code.season == next.code.season)]
   var minutes_left = 0
   for episode in reverse season {
-    released = release(episode, payment) else continue
+    released = release(wish, episode, payment) else continue
     minutes_left += episode.minutes
     if released > payment.first and not fits(minutes_left, released, payment.last, weekly_minutes) {
       return true
@@ -42,24 +42,28 @@ pub fn outlasts(wish: Wish, start: Size, payment: Payment, weekly_minutes: Size)
 
 // The minutes of a wish that the payment would give access to.
 fn backlog(track: Track, payment: Payment) -> Int {
+  wish = track.wish
   var minutes = 0, index = track.sittings.size
-  while track.wish.continues_at(index) and is_out_during(track.wish.episodes[index], payment) {
-    minutes += track.wish.episodes[index].minutes
+  while wish.continues_at(index) and is_out_during(wish, wish.episodes[index], payment) {
+    minutes += wish.episodes[index].minutes
     index += 1
   }
 
   minutes
 }
 
-fn is_out_during(episode: Episode, payment: Payment) -> Bool {
-  release(episode, payment) is some(day) and day <= payment.last
+fn is_out_during(wish: Wish, episode: Episode, payment: Payment) -> Bool {
+  release(wish, episode, payment) is some(day) and day <= payment.last
 }
 
-// The day when the episode comes to the payment's service, unless it has left by the payment.
-fn release(episode: Episode, payment: Payment) -> Date? {
-  episode.offers
-    .filter(offer => offer.service == payment.service and not offer.is_over_by(payment.first))
-    .min_by(offer => offer.first)?.first
+// The day when the episode comes to the payment's service, unless it has left by the payment. If
+// its show is put off, it counts as coming out no sooner than that ends.
+fn release(wish: Wish, episode: Episode, payment: Payment) -> Date? {
+  first_day = wish.first_day_from(payment.first)
+  earliest = try episode.offers
+    .filter(offer => offer.service == payment.service and not offer.is_over_by(first_day))
+    .min_by(offer => offer.first)
+  wish.first_day_from(earliest.first)
 }
 
 fn fits(minutes: Int, first: Date, last: Date, weekly_minutes: Size) -> Bool {

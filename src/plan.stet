@@ -8,7 +8,16 @@ import ./names { Name }
 import ./numbering { Code, Place }
 
 // A show that the household wants to see, with the episodes that come after its place.
-pub data Wish { title: Name, is_favorite: Bool, place: Place, episodes: List<Episode> }
+pub data Wish {
+  title: Name,
+  is_favorite: Bool,
+  place: Place,
+  episodes: List<Episode>,
+  put_off_until: Date? = none,  // a day that's still to come
+}
+
+// The first day, from this one on, when the wish isn't put off.
+pub fn Wish.first_day_from(self, day: Date) -> Date { max(day, @put_off_until else day) }
 
 pub fn Wish.place_before(self, index: Size) -> Place {
   if index == 0 { @place } else { :after(@episodes[index - 1].code) }
@@ -33,6 +42,10 @@ pub type Track { pub readonly wish: Frozen<Wish>, pub readonly sittings: List<Si
   }
   // Each is planned on a service that has released it, and that it hasn't left.
   claim every i, sitting in @sittings { is_on_offer(@wish.episodes[i], sitting) }
+  // None is planned before the day that the show is put off until.
+  claim if @wish.put_off_until is some(day) {
+    every sitting in @sittings { day <= sitting.day }
+  }
 
 spec fn is_next_from(place: Place, code: Code) -> Bool {
   match place {
@@ -59,8 +72,9 @@ pub fn Track.next_episode(self) -> read Episode? {
   @wish.episodes[@sittings.size]
 }
 
-// The offers of the next episode, if the earlier ones are planned by this day.
+// The offers of the next episode, if the earlier ones are planned by this day and it isn't put off.
 pub fn Track.offers_by(self, day: Date) -> [Offer] {
+  if @wish.put_off_until is some(first) and day < first { return [] }
   if @sittings.last() is some(previous) and day < previous.day { return [] }
   episode = @next_episode() else return []
   episode.offers

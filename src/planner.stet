@@ -60,11 +60,12 @@ fn possible_rushes(situation: Situation) -> List<Rush> {
   last_day = situation.last_day()
   var rushes = List<Rush>()
   for wish, wanted in situation.wishes {
+    first_day = wanted.first_day_from(situation.today)
     var rush: Rush? = none
     for index, episode in wanted.episodes {
       for offer in episode.offers {
         leaves = offer.last else continue
-        if not (situation.today <= leaves <= last_day) { continue }
+        if not (first_day <= leaves <= last_day) { continue }
         rush = Rush { wish, episodes: index + 1, deadline: min(leaves, rush?.deadline else leaves) }
       }
     }

@@ -2,7 +2,7 @@ import random
 import ./dates { days_after }
 import ./departures
 import ./helpers { date, payment }
-import ./scenes { payments, pin, scene, spans }
+import ./scenes { payments, pin, put_off, scene, spans }
 import ./thrift
 import ./worlds { any_world, rival_world, small_world, world }
 
@@ -175,4 +175,15 @@ test "a pinned show that matters least delays no other, and changes no payment" 
   if plan.tracks.all(track => track.sittings.all(each => each.day < date("2028-01-01"))) {
     expect_no_delay(make_plan(before), plan)
   }
+}
+
+test "a favorite that's put off is saved if there's still time, and never starts sooner for that" {
+  (until, span) = each(
+    ("2027-01-27", "A: 5, 2027-01-27 to 2027-01-31"),
+    ("2027-01-31", "A: 1, 2027-01-31 to 2027-01-31"),
+    ("2027-02-01", "A: none"),
+    ("9999-12-31", "A: none"),
+  )
+  situation = scene(list_of(["S1E1-5 until 2027-01-31", "S1E1-50"]), 10.00, favorites: 1)
+  expect spans(make_plan(put_off(situation, 0, until)))[0] == span
 }

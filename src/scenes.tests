@@ -50,6 +50,12 @@ pub fn pin(take situation: Situation, service: Str, through: Str = "9999-12-31")
   situation
 }
 
+// Puts off the wish at this position.
+pub fn put_off(take situation: Situation, wish: Size, until: Str) -> Situation {
+  situation.wishes[wish].edit_value(wanted => wanted.put_off_until = date(until))
+  situation
+}
+
 pub fn payments(plan: Plan) -> List<Text> {
   plan.ledger.planned.sorted_by(due => due.first).map(due => "{due.service} {due.first}")
 }
