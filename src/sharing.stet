@@ -6,11 +6,10 @@ import ./breaks
 import ./departures { Departure }
 import ./draft { Given, Rush }
 import ./ledger { Ledger }
-import ./listing { Episode }
 import ./money { Amount, Money }
 import ./names { Name }
 import ./packing { Task, Window }
-import ./plan { Plan, Track }
+import ./plan { Plan, Track, Wish }
 import ./rebilling { rebilled, without }
 import ./situation { Situation }
 
@@ -160,7 +159,7 @@ fn has_episodes_of(month: Payment, dropped: Payment, plan: Plan) -> Bool {
   for track in plan.tracks {
     for index, sitting in track.sittings {
       if dropped.covers(sitting.service, sitting.day)
-          and windows_of(track.wish.episodes[index], [month], month.last, plan.ledger).is_empty() {
+          and windows_of(track.wish, index, [month], month.last, plan.ledger).is_empty() {
         return false
       }
     }
@@ -325,9 +324,9 @@ fn tasks_of(
     }
 
     windows = if sharing.dropped.covers(sitting.service, sitting.day) {
-      windows_of(episode, [sharing.shared], deadline, ledger)
+      windows_of(track.wish, index, [sharing.shared], deadline, ledger)
     } else {
-      windows_of(episode, any_month, deadline, ledger)
+      windows_of(track.wish, index, any_month, deadline, ledger)
     }
 
     tasks.push(Task { minutes: episode.minutes, windows })
@@ -336,12 +335,18 @@ fn tasks_of(
   tasks
 }
 
-fn windows_of(episode: Episode, months: [Payment], deadline: Date, ledger: Ledger) -> List<Window> {
+fn windows_of(
+  wish: Wish,
+  index: Size,
+  months: [Payment],
+  deadline: Date,
+  ledger: Ledger,
+) -> List<Window> {
   var windows = List<Window>()
-  for offer in episode.offers {
+  for offer in wish.episodes[index].offers {
     for month in months {
       if month.service != offer.service { continue }
-      first = max(offer.first, month.first)
+      first = wish.first_day_from(max(offer.first, month.first))
       last = min(offer.last else deadline, min(month.last, deadline))
       if first > last { continue }
       can_wait = ledger.has_pinned_after(month.service, month.last)

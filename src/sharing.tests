@@ -1,7 +1,7 @@
 import ./helpers { date, payment }
 import ./money { Amount }
 import ./planner
-import ./scenes { payments, pin, scene, spans }
+import ./scenes { payments, pin, put_off, scene, spans }
 
 // Alone, the film would get a month from January 10 through February 9.
 const film = "service Flix, 10\nshow Film\nS1E1 120m from 2026-01-01"
@@ -235,4 +235,17 @@ test "a pinned service's show keeps its turn when the usual order has to give wa
     "B: 5, 2027-01-13 to 2027-01-17",
     "Yard: 20, 2027-01-10 to 2027-02-03",
   ]
+}
+
+test "a film shares the month of a show that's put off, even if the usual order has to give way" {
+  plan = planner.make_plan(put_off(scene(with_season(30, "2026-01-01"), 20.00), 1, "2027-03-01"))
+  expect payments(plan) == ["Flix 2027-03-01"]
+  expect spans(plan) == ["Film: 1, 2027-03-31 to 2027-03-31", "A: 30, 2027-03-01 to 2027-03-30"]
+}
+
+test "the search for an order that fits keeps a show back until its day" {
+  list = "{film}\nshow A\nS1E1 60m from 2026-01-01\nshow B\nS1E1-29 60m from 2027-03-01"
+  plan = planner.make_plan(put_off(scene(list, 20.00), 1, "2027-03-20"))
+  expect payments(plan) == ["Flix 2027-03-01"]
+  expect spans(plan)[1] == "A: 1, 2027-03-20 to 2027-03-20"
 }

@@ -171,7 +171,9 @@ fn slot(situation: Situation, track: Track, index: Size, payments: [Payment]) ->
               and situation.today <= last < day
               and not warned.any(known => known.service == other.service and known.day <= last)
           )
-        if is_offered and not needs_warning and situation.today <= day <= situation.last_day() {
+        is_planned_day =
+          (track.wish.put_off_until else situation.today) <= day <= situation.last_day()
+        if is_offered and not needs_warning and is_planned_day {
           days.push(time.days_between(situation.today, day))
         }
       }

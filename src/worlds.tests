@@ -9,7 +9,7 @@ import ./money { Money }
 import ./plan { Plan }
 import ./planner
 import ./report
-import ./scenes { pin, scene }
+import ./scenes { pin, put_off, scene }
 import ./situation { Situation }
 import ./thrift
 
@@ -175,6 +175,18 @@ pub fn with_pins(take situation: Situation, seed: u64) -> Situation {
   situation
 }
 
+// Puts off one wish or more, mostly by days or weeks, and now and then to around the plan's end.
+pub fn with_put_offs(take situation: Situation, seed: u64) -> Situation {
+  var rng = random.new(seed ^ 2)
+  for wish in 0..situation.wishes.size {
+    if rng.below(situation.wishes.size) > 1 { continue }
+    days = [1 + rng.below(10), 1 + rng.below(60), 1 + rng.below(120), 360 + rng.below(40)]
+    situation = put_off(situation, wish, "{days_after(situation.today, days[rng.below(4)])}")
+  }
+
+  situation
+}
+
 // One household of each kind in turn.
 pub fn any_world(seed: u64) -> Situation {
   each(
@@ -202,6 +214,9 @@ test "no month is paid for that a later month of any service makes needless" (se
     rival_world(seed),
     with_pins(small_world(seed), seed),
     with_pins(rival_world(seed), seed),
+    with_put_offs(small_world(seed), seed),
+    with_put_offs(month_end_world(seed), seed),
+    with_put_offs(with_pins(rival_world(seed), seed), seed),
   )
   expect thrift.needless_months(situation, planner.make_plan(situation)) == []
 }
