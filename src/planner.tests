@@ -2,9 +2,10 @@ import random
 import ./dates { days_after }
 import ./departures
 import ./helpers { date, payment }
+import ./listing { Offer }
 import ./scenes { payments, pin, put_off, scene, spans }
 import ./thrift
-import ./worlds { any_world, rival_world, small_world, world }
+import ./worlds { any_world, rival_world, small_world, with_pins, with_put_offs, world }
 
 // Each show has a service of its own, which costs 10.00. A run is like "S1E1-5 until 2027-01-31".
 fn list_of(runs: [Str]) -> Text {
@@ -186,4 +187,29 @@ test "a favorite that's put off is saved if there's still time, and never starts
   )
   situation = scene(list_of(["S1E1-5 until 2027-01-31", "S1E1-50"]), 10.00, favorites: 1)
   expect spans(make_plan(put_off(situation, 0, until)))[0] == span
+}
+
+// Nothing is put off, but the list has those shows come out no sooner than their days.
+fn as_late_releases(take situation: Situation) -> Situation {
+  for edit frozen in situation.wishes {
+    day = frozen.put_off_until else continue
+    frozen.edit_value(wish => {
+      wish.put_off_until = none
+      for edit episode in wish.episodes {
+        episode.offers = episode.offers
+          .filter(offer => day <= (offer.last else day))
+          .map(offer => Offer { ..offer, first: max(offer.first, day) })
+      }
+    })
+  }
+
+  situation
+}
+
+test "a show that's put off takes its turn as if it came out on that day" (seed: u64) {
+  household = each(world(seed), small_world(seed), with_pins(rival_world(seed), seed))
+  situation = with_put_offs(household, seed)
+  (plan, model) = (best_attempt(situation).plan, best_attempt(as_late_releases(situation)).plan)
+  expect plan.ledger.planned == model.ledger.planned
+  expect plan.tracks.map(track => track.sittings) == model.tracks.map(track => track.sittings)
 }

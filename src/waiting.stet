@@ -24,10 +24,16 @@ type Reason =
   | no_time
   | later_month(Name)
 
-// For each wish, its first long wait, and the episode at which the plan stops short, if it does.
+// For each wish, the day that it's put off until, its first long wait, and the episode at which the
+// plan stops short, if it has them.
 pub fn lines(situation: Situation, plan: Plan) -> List<Text> {
   var found = List<Text>()
   for track in plan.tracks {
+    if track.wish.put_off_until is some(day) {
+      found.push("{track.wish.title} is put off until {day}.")
+      if day > situation.last_day() { continue }
+    }
+
     if first_pause(situation, plan, track) is some(line) { found.push(line) }
     if shortfall(situation, plan, track) is some(line) { found.push(line) }
   }
@@ -62,9 +68,14 @@ fn shortfall(situation: Situation, plan: Plan, track: Track) -> Text? {
   "{wish.title} {wish.episodes[index].code} isn't planned: {why}."
 }
 
-// An episode's turn comes on the day after the previous one is watched.
+// An episode's turn comes on the day after the previous one is watched. The next unseen one's is
+// today, or the day that its show is put off until.
 fn turn_of(track: Track, index: Size, today: Date) -> Date {
-  if index == 0 { today } else { days_after(track.sittings[index - 1].day, 1) }
+  if index == 0 {
+    track.wish.first_day_from(today)
+  } else {
+    days_after(track.sittings[index - 1].day, 1)
+  }
 }
 
 // What stands in the way of an episode once its turn has come.

@@ -4,8 +4,8 @@ import ./helpers { date, payment }
 import ./listing_file
 import ./money { Amount, Money }
 import ./planner
-import ./scenes { pin, scene }
-import ./worlds { any_world, rival_world, small_world, with_pins, world }
+import ./scenes { pin, put_off, scene }
+import ./worlds { any_world, rival_world, small_world, with_pins, with_put_offs, world }
 
 fn waits(runs: Str) -> List<Text> {
   situation = scene("service Flix, 10\nshow A\n{runs}", 10.00)
@@ -165,6 +165,41 @@ test "a free service has room, even where the pins are over the budget" {
     == ["Barn S1E1 isn't planned: your viewing hours don't reach it sooner."]
 }
 
+// The lines after the one that says that A, the list's first show, is put off.
+fn further_waits(runs: Str, until: Str) -> List<Text> {
+  found = waits_in(put_off(scene("service Flix, 10\nshow A\n{runs}", 10.00), 0, until))
+  expect found[0] == "A is put off until {until}."
+  copy found[1..]
+}
+
+test "a further wait is measured from the day that a show is put off until" {
+  expect further_waits(long_show, "2027-03-10").is_empty()
+  expect further_waits("S1E1 60m from 2027-03-16", "2027-03-10").is_empty()
+  expect further_waits("S1E1 60m from 2027-03-17", "2027-03-10")
+    == ["A S1E1 waits until 2027-03-17: it comes out on 2027-03-17."]
+}
+
+test "a show that leaves before it's put off until says so" {
+  expect further_waits("{long_show} until 2027-02-28", "2027-03-10")
+    == ["A S1E1 isn't planned: it leaves Flix after 2027-02-28."]
+}
+
+test "a show that's put off past the plan's last day has no other line" {
+  expect further_waits(long_show, "2028-01-31")
+    == ["A S1E2 isn't planned: your viewing hours don't reach it sooner."]
+  expect further_waits("", "2028-01-31") == ["A S1E1 isn't planned: it isn't in the list."]
+  runs = each(long_show, "{long_show} until 2027-02-28", "")
+  expect further_waits(runs, each("2028-02-01", "9999-12-31")).is_empty()
+}
+
+test "pins are only blamed for the wait after a show is put off until" {
+  situation = beside_kidz("12\n{barn}", through: "2027-03-31")
+  expect waits_in(put_off(situation, 0, "2027-02-28"))[1..]
+    == ["Barn S1E1 waits until 2027-04-01: what's pinned leaves no room for Acorn."]
+  expect waits_in(put_off(situation, 0, "2027-03-01"))[1..]
+    == ["Barn S1E1 waits until 2027-04-01: March's budget has no room for Acorn."]
+}
+
 // What a printed line is about: the offer that would be watched, the first day that it could be,
 // and the day that it's planned for.
 data Chance { offer: Offer, first: Date, planned: Date? }
@@ -178,7 +213,8 @@ fn first_chance(situation: Situation, plan: Plan, line: Str) -> Chance? {
   planned = track.sittings.get(index)?.day
   until = planned else situation.last_day()
   offer = try likeliest_offer(situation, plan.ledger, track, index, until)
-  turn = if index == 0 { situation.today } else { days_after(track.sittings[index - 1].day, 1) }
+  start = track.wish.put_off_until else situation.today
+  turn = if index == 0 { start } else { days_after(track.sittings[index - 1].day, 1) }
   Chance { offer, first: max(turn, offer.first), planned }
 }
 
@@ -238,7 +274,12 @@ fn are_pins_to_blame(situation: Situation, plan: Plan, chance: Chance) -> Bool {
 // cent. Other services may be pinned too.
 fn tight_world(seed: u64) -> Situation {
   var rng = random.new(seed ^ 1)
-  var situation = each(world(seed), small_world(seed), with_pins(rival_world(seed), seed))
+  var situation = each(
+    world(seed),
+    small_world(seed),
+    with_pins(rival_world(seed), seed),
+    with_put_offs(small_world(seed), seed),
+  )
   today = situation.today
   offers = situation.wishes.flat_map(wish => wish.episodes.flat_map(episode => episode.offers))
   wanted = rng.choice(offers) else return situation

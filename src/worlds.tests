@@ -198,6 +198,8 @@ pub fn any_world(seed: u64) -> Situation {
     with_pins(world(seed), seed),
     with_pins(visited_world(seed), seed),
     with_pins(rival_world(seed), seed),
+    with_put_offs(world(seed), seed),
+    with_put_offs(with_pins(rival_world(seed), seed), seed),
   )
 }
 
@@ -317,6 +319,11 @@ test "every wish that the plan leaves unfinished is explained" (seed: u64) {
       line => line.starts_with("  {track.wish.title} ")
         and (line.contains("isn't planned") or line.contains("stops after"))
     )
-    expect is_explained == (track.sittings.size < track.wish.episodes.size)
+    if track.wish.put_off_until is some(day) and day > situation.last_day() {
+      expect page.filter(line => line.starts_with("  {track.wish.title} "))
+        == ["  {track.wish.title} is put off until {day}."]
+    } else {
+      expect is_explained == (track.sittings.size < track.wish.episodes.size)
+    }
   }
 }
