@@ -87,7 +87,23 @@ pub fn drop(edit home: Household, title: Name) -> Text {
   index = home.find_show(title) else fail Refusal { message: "you aren't following {title}" }
   edit show = home.shows[index]
   show.interest = :unplanned
+  show.put_off_until = none
   "{show.title} won't be planned. Your place in it is kept."
+}
+
+pub fn postpone(edit home: Household, title: Name, until: Date, today: Date) -> Text {
+  not_wanted = Refusal { message: "{title} isn't a wish or a favorite" }
+  index = home.find_show(title) else fail not_wanted
+  edit show = home.shows[index]
+  if show.interest == :unplanned { fail not_wanted }
+  if until < today { fail Refusal { message: "{until} has passed" } }
+  if until == today {
+    show.put_off_until = none
+    return "{show.title} isn't put off."
+  }
+
+  show.put_off_until = until
+  "{show.title} is put off until {until}."
 }
 
 pub fn watched(edit home: Household, title: Name, last: Code, today: Date) -> Text {

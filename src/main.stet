@@ -36,6 +36,7 @@ type Command =
   | wish(show: Name, Rank)               // add a show to the plan
   | favorite(show: Name, Rank)           // add one that matters more, and be warned if it leaves
   | drop(show: Name)                     // stop planning a show, but keep your place in it
+  | postpone(show: Name, date: Date)     // plan none of a show before this day
   | watched(show: Name, episode: Code)   // note that you've seen a show through this episode
   | resume(show: Name, episode: Code)    // set the next episode, without adding any hours
   | plan(Span)                           // print what to watch, what to cancel and what has to wait
@@ -117,6 +118,8 @@ fn run(options: Options) -> Text {
     :favorite(show, rank) =>
       store.change((edit home) => commands.wish(edit home, show, :favorite, rank.first, today))
     :drop(show) => store.change((edit home) => commands.drop(edit home, show))
+    :postpone(show, until) =>
+      store.change((edit home) => commands.postpone(edit home, show, until, today))
     :watched(show, last) =>
       store.change((edit home) => commands.watched(edit home, show, last, today))
     :resume(show, next) =>

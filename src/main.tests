@@ -92,6 +92,7 @@ table Use    | arguments: Str {
   wish       | "wish Orbit"
   favorite   | "favorite Harbor --first"
   drop       | "drop Harbor"
+  postpone   | "postpone Harbor 2028-03-01"
   watched    | "watched Harbor S1E3"
   resume     | "resume Harbor S1E2"
   budget     | "budget 5"
@@ -1411,5 +1412,193 @@ test "a pin is blamed if it only takes the room after its price rises" with scen
     rising = acorn_list.replace("Kidz, 15", "Kidz, 13\nprice 15 from 2027-02-01")
     pin_kidz_beside_acorn(["favorite Moor"], rising)
     expect says_in_2027("plan --months 1") == page
+  })
+}
+
+const moor_list = """
+  service Acorn, 12
+    show Moor
+      S1E1-4 60m from 2026-06-01
+  service Birch, 10
+    show Tide
+      S1E1-3 60m from 2026-06-01
+  """
+
+fn want_moor_and_tide() {
+  _ = says_in_2027("update -", moor_list)
+  for command in ["budget 15", "favorite Moor", "wish Tide"] { _ = says_in_2027(command) }
+}
+
+test "a favorite that's put off leaves its time and money to a wish" with scenarios {
+  page = """
+    Plan for Fri 2027-01-08, from the list of 2027-01-08
+    Viewing: 7h a week (a guess)
+
+    Watch next
+      Fri 2027-01-08  Tide S1E1  1h  Birch
+      Sat 2027-01-09  Tide S1E2  1h  Birch
+      Sun 2027-01-10  Tide S1E3  1h  Birch
+
+    Subscriptions
+      Start   Birch  on 2027-01-08  10.00 for 3h of Tide
+      Cancel  Birch  by 2027-02-07  or it charges 10.00 the next day
+      Start   Acorn  on 2027-03-10  12.00 for 4h of Moor
+
+    Has to wait
+      Moor is put off until 2027-03-10.
+
+    January 2027: 10.00 planned, of 15.00
+      Tide  S1E1 to S1E3  3h  Birch
+
+    February 2027: 0.00 planned, of 15.00
+      Nothing to watch.
+
+    March 2027: 12.00 planned, of 15.00
+      Moor  S1E1 to S1E4  4h  Acorn
+    """
+  remembered = """
+    Budget: 15.00 a month
+    Viewing: 7h a week (a guess)
+    List: updated on 2027-01-08
+
+    Services
+      Acorn  12.00  not subscribed
+      Birch  10.00  not subscribed
+
+    Shows
+      Moor  favorite  starting at S1E1  4 left  put off until 2027-03-10
+      Tide  wish      starting at S1E1  3 left
+    """
+  with_tool(() => {
+    want_moor_and_tide()
+    expect says_in_2027("postpone moor 2027-03-10") == "Moor is put off until 2027-03-10."
+    expect refusal_in_2027("postpone Moor 2027-01-07") == "2027-01-07 has passed"
+    expect says_in_2027("plan --months 2") == page
+    expect says_in_2027("status") == remembered
+  })
+}
+
+test "a further wait is explained, and from its day on a show isn't put off" with scenarios {
+  page = """
+    Plan for Fri 2027-01-08, from the list of 2027-01-08
+    Viewing: 7h a week (a guess)
+
+    Watch next
+      Fri 2027-01-08  Moor S1E1  1h  Acorn
+      Sat 2027-01-09  Moor S1E2  1h  Acorn
+      Sun 2027-01-10  Moor S1E3  1h  Acorn
+      Mon 2027-01-11  Moor S1E4  1h  Acorn
+
+    Subscriptions
+      Start   Acorn  on 2027-01-08  12.00 for 4h of Moor
+      Start   Birch  on 2027-02-01  10.00 for 3h of Tide
+      Cancel  Acorn  by 2027-02-07  or it charges 12.00 the next day
+      Cancel  Birch  by 2027-02-28  or it charges 10.00 the next day
+
+    Has to wait
+      Tide is put off until 2027-01-20.
+      Tide S1E1 waits until 2027-02-01: January's budget has no room for Birch.
+
+    January 2027: 12.00 planned, of 15.00
+      Moor  S1E1 to S1E4  4h  Acorn
+
+    February 2027: 10.00 planned, of 15.00
+      Tide  S1E1 to S1E3  3h  Birch
+    """
+  on_the_day = """
+    Plan for Wed 2027-01-20, from the list of 2027-01-08
+    Viewing: 7h a week (a guess)
+
+    Watch next
+      Wed 2027-01-20  Moor S1E1  1h  Acorn
+      Thu 2027-01-21  Moor S1E2  1h  Acorn
+      Fri 2027-01-22  Moor S1E3  1h  Acorn
+      Sat 2027-01-23  Moor S1E4  1h  Acorn
+
+    Subscriptions
+      Start   Acorn  on 2027-01-20  12.00 for 4h of Moor
+      Start   Birch  on 2027-02-01  10.00 for 3h of Tide
+      Cancel  Acorn  by 2027-02-19  or it charges 12.00 the next day
+      Cancel  Birch  by 2027-02-28  or it charges 10.00 the next day
+
+    Has to wait
+      Tide S1E1 waits until 2027-02-01: January's budget has no room for Birch.
+
+    January 2027: 12.00 planned, of 15.00
+      Moor  S1E1 to S1E4  4h  Acorn
+
+    February 2027: 10.00 planned, of 15.00
+      Tide  S1E1 to S1E3  3h  Birch
+    """
+  with_tool(() => {
+    want_moor_and_tide()
+    _ = says_in_2027("postpone Moor 2027-03-10")
+    expect says_in_2027("postpone Moor 2027-01-08") == "Moor isn't put off."
+    expect says_in_2027("postpone Tide 2027-01-20") == "Tide is put off until 2027-01-20."
+    expect says_in_2027("plan --months 1") == page
+    expect says_on("2027-01-20", "plan --months 1") == on_the_day
+    expect says_on("2027-01-19", "status").ends_with("3 left  put off until 2027-01-20")
+    expect says_on("2027-01-20", "status").ends_with("3 left")
+  })
+}
+
+test "only a wish or a favorite is put off, and only until a date" with scenarios {
+  with_tool(() => {
+    _ = says("watched Harbor S1E1")
+    for arguments in ["postpone Harbor", "postpone Harbor March", "postpone Harbor 2028-02-30"] {
+      expect run_command(arguments).exit_code == 2
+    }
+
+    expect says("postpone Harbor 2028-01-10") == "Harbor isn't put off."
+    _ = says("drop Harbor")
+    (title, day) = (each("Harbor", "Orbit"), each("2028-01-10", "2028-03-01"))
+    expect refusal("postpone {title} {day}") == "{title} isn't a wish or a favorite"
+  })
+}
+
+test "the date is kept until it's replaced or the show is dropped" with scenarios {
+  with_tool(() => {
+    _ = says("wish Harbor")
+    for day in ["2028-03-01", "9999-12-31", "2028-01-11"] {
+      _ = says("postpone Harbor {day}")
+      expect says("status").ends_with("left  put off until {day}")
+    }
+
+    for command in [
+      "favorite Harbor --first",
+      "wish Harbor",
+      "watched Harbor S1E2",
+      "resume Harbor S1E1",
+      "update list",
+    ] {
+      _ = says(command)
+      expect says("status").ends_with("left  put off until 2028-01-11")
+    }
+
+    for command in ["drop Harbor", "wish Harbor"] {
+      _ = says(command)
+      expect says("status").ends_with("16 left")
+    }
+  })
+}
+
+test "a favorite that's put off until it has left is still pointed out" with scenarios {
+  with_tool(() => {
+    _ = says("budget 20")
+    _ = says("favorite Orbit")
+    _ = says("postpone Orbit {each("2028-01-13", "9999-12-31")}")
+    page = says("plan")
+    expect page.contains("WARNING: Orbit leaves Max after 2028-01-12, before you finish it.")
+    expect page.contains("Watch next\n  Nothing is planned.")
+  })
+}
+
+test "a show that's put off still counts as something to watch" with scenarios {
+  with_tool(() => {
+    _ = says("subscribed Flix")
+    _ = says("watched Harbor S1E2")
+    hours = says("status --date 2028-03-01").lines()[1]
+    _ = says("postpone Harbor 2028-06-01")
+    expect says("status --date 2028-03-01").lines()[1] == hours
   })
 }

@@ -58,7 +58,7 @@ spec fn warns_of_favorites(page: [Text], home: Household, plan: Plan, today: Dat
   every show in home.shows {
     if show.interest == :favorite {
       any track in plan.tracks {
-        stands_for(track.wish, show, home.listing) and report.warns_about(track, page, today)
+        stands_for(track.wish, show, home.listing, today) and report.warns_about(track, page, today)
       }
     }
   }
@@ -74,7 +74,7 @@ pub fn situation_of(home: Household, today: Date) -> Situation {
       and result.weekly_minutes == home.pace_on(today).weekly_minutes
   }
 
-  claim if succeeds { are_wishes_of(result.wishes, home) }
+  claim if succeeds { are_wishes_of(result.wishes, home, today) }
   claim if succeeds { are_charges_of(result.paid, home.subscriptions, today) }
   claim if succeeds { result.pinned == pinned_of(home, today, result.last_day()) }
   claim if succeeds {
@@ -92,7 +92,7 @@ pub fn situation_of(home: Household, today: Date) -> Situation {
     services: home.listing.services,
     paid: charges_of(home.subscriptions, today),
     renewing: home.subscriptions.filter(each => each.is_renewing).map(each => each.service),
-    wishes: wishes_of(home),
+    wishes: wishes_of(home, today),
   }
 
   situation.pinned = pinned_of(home, today, situation.last_day())
@@ -113,47 +113,51 @@ fn pinned_of(home: Household, today: Date, last_day: Date) -> List<Payment> {
 }
 
 // There's one for each wish or favorite, and no other.
-spec fn are_wishes_of(wishes: [Frozen<Wish>], home: Household) -> Bool {
+spec fn are_wishes_of(wishes: [Frozen<Wish>], home: Household, today: Date) -> Bool {
   wishes.size == home.shows.count(show => show.interest != :unplanned)
     and (every show in home.shows {
       if show.interest != :unplanned {
-        any wish in wishes { stands_for(wish, show, home.listing) }
+        any wish in wishes { stands_for(wish, show, home.listing, today) }
       }
     })
     and every wish in wishes {
       any show in home.shows {
-        show.interest != :unplanned and stands_for(wish, show, home.listing)
+        show.interest != :unplanned and stands_for(wish, show, home.listing, today)
       }
     }
 }
 
 // The wish has the show's own place, and just the list's episodes that come after it, as listed.
-spec fn stands_for(wish: Wish, show: Progress, listing: Listing) -> Bool {
+// It's put off just if the show is, until a day after today.
+spec fn stands_for(wish: Wish, show: Progress, listing: Listing, today: Date) -> Bool {
   wish.title == show.title
     and wish.is_favorite == (show.interest == :favorite)
     and wish.place == show.place
+    and wish.put_off_until
+      == (if today < (show.put_off_until else today) { show.put_off_until } else { none })
     and wish.episodes
       == listing.episodes_of(show.title).filter(episode => not show.place.has_seen(episode.code))
 }
 
-fn wishes_of(home: Household) -> List<Frozen<Wish>> {
-  claim are_wishes_of(result, home)
+fn wishes_of(home: Household, today: Date) -> List<Frozen<Wish>> {
+  claim are_wishes_of(result, home, today)
 
   ranked = home.shows_by_importance()
   prove ranked.count(show => show.interest != :unplanned)
     == home.shows.count(show => show.interest != :unplanned)
   wanted = ranked.filter(show => show.interest != :unplanned)
-  wanted.map(show => Frozen.of(wish_for(show, home.listing)))
+  wanted.map(show => Frozen.of(wish_for(show, home.listing, today)))
 }
 
-fn wish_for(show: Progress, listing: Listing) -> Wish {
-  claim stands_for(result, show, listing)
+fn wish_for(show: Progress, listing: Listing, today: Date) -> Wish {
+  claim stands_for(result, show, listing, today)
 
   Wish {
     title: show.title,
     is_favorite: show.interest == :favorite,
     place: show.place,
     episodes: show.unseen(listing.episodes_of(show.title)),
+    put_off_until: show.put_off_after(today),
   }
 }
 

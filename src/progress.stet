@@ -13,6 +13,7 @@ pub data Progress {
   place: Place,
   viewings: List<Viewing> = [],
   wished_on: Date? = none,  // A wish from before this was saved counts on all days.
+  put_off_until: Date? = none,
 }
 
 pub data Viewing {
@@ -23,6 +24,12 @@ pub data Viewing {
 }
 
 pub Viewing is Json { omits_defaults = true }
+
+// The day that the show is put off until, if that's still to come.
+pub fn Progress.put_off_after(self, today: Date) -> Date? {
+  day = try @put_off_until
+  if today < day { day } else { none }
+}
 
 pub fn Progress.unseen(self, episodes: [Episode]) -> List<Episode> {
   claim every episode in episodes { result.has(episode) == not @place.has_seen(episode.code) }

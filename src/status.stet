@@ -10,7 +10,7 @@ pub fn lines(home: Household, today: Date) -> List<Text> {
     "Viewing: {home.pace_on(today)}",
     if home.listed_on is some(day) { "List: updated on {day}" } else { "List: none yet" },
   ]
-  summary + section("Services", services(home, today)) + section("Shows", shows(home))
+  summary + section("Services", services(home, today)) + section("Shows", shows(home, today))
 }
 
 fn services(home: Household, today: Date) -> List<Text> {
@@ -33,10 +33,12 @@ fn standing(home: Household, service: Str, today: Date) -> Text {
   "renews on {next}, pinned"
 }
 
-fn shows(home: Household) -> List<Text> {
+fn shows(home: Household, today: Date) -> List<Text> {
   layout.columns(home.shows_by_importance().map(show => {
     left = show.unseen(home.listing.episodes_of(show.title)).size
-    ["{show.title}", "{show.interest.name}", describe(show.place), "{left} left"]
+    var row: List<Text> = [show.title, show.interest.name, describe(show.place), "{left} left"]
+    if show.put_off_after(today) is some(day) { row.push("put off until {day}") }
+    row
   }))
 }
 
