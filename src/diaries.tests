@@ -31,6 +31,7 @@ pub data Series {
   seen: Int,
   interest: Text?,
   noted: List<(Date, Int)> = [],
+  put_off_until: Date? = none,
 }
 
 pub data Command { arguments: Text, is_refused: Bool = false }
@@ -63,6 +64,17 @@ pub fn Account.pin(edit self, edit rng: random.Rng, today: Date) -> Command {
   if is_accepted { @pinned_through = last }
   through = if last == for_good { "" } else { " --through {last}" }
   Command { arguments: "--date {today} pin {@name}{through}", is_refused: not is_accepted }
+}
+
+// Records an attempt to put the show off, and returns it.
+pub fn Series.postpone(edit self, edit rng: random.Rng, today: Date) -> Command {
+  until = days_after(today, [-1, 0, rng.below(10), rng.below(150), rng.below(450)][rng.below(5)])
+  is_accepted = today <= until and (@interest == "wish" or @interest == "favorite")
+  if is_accepted {
+    @put_off_until = if until == today { none } else { until }
+  }
+
+  Command { arguments: "--date {today} postpone {@title} {until}", is_refused: not is_accepted }
 }
 
 const service_names = ["Flix", "Max", "Oak"]
@@ -203,6 +215,7 @@ fn Series.next_command(edit self, edit rng: random.Rng, day: Date) -> Command {
     }
     7 => {
       @interest = "unplanned"
+      @put_off_until = none
       "drop {name}"
     }
     else => {

@@ -1602,3 +1602,37 @@ test "a show that's put off still counts as something to watch" with scenarios {
     expect says("status --date 2028-03-01").lines()[1] == hours
   })
 }
+
+test "the printed pages keep the rules with shows put off, until their days come" (seed: u64)
+    with scenarios {
+  var rng = random.new(seed), diary = Diary(edit rng)
+  with_tool(() => {
+    _ = says_on("{diary.today}", "update -", diary.list())
+    _ = says_on("{diary.today}", "budget {diary.budget}")
+    for step in 0..24 {
+      command = if step > 8 and step % 2 == 0 {
+        diary.shows[rng.below(3)].postpone(edit rng, diary.today)
+      } else {
+        diary.next_command(edit rng)
+      }
+
+      result = run_command("--data other {command.arguments}", diary.list())
+      expect result.exit_code == if command.is_refused { 1 } else { 0 }
+    }
+
+    today = "{diary.today}"
+    readers.judge_status(says_on(today, "status"), diary)
+    readers.judge_plan(says_on(today, "plan --months 12"), diary)
+
+    // Once its day has come, a date might as well have been taken off.
+    later = "{days_after(diary.today, rng.below(2) * rng.below(60))}"
+    before = says_on(later, "plan --months 12")
+    for show in diary.shows {
+      if show.put_off_until is some(day) and day <= date(later) {
+        _ = says_on(today, "postpone {show.title} {today}")
+      }
+    }
+
+    expect says_on(later, "plan --months 12") == before
+  })
+}

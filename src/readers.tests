@@ -32,6 +32,13 @@ pub fn judge_status(page: Str, diary: Diary) {
     row = rows(page, "Shows").first_where(words => words[0] == show.title)
     expect row.map(words => words[1]) == show.interest
     expect row is none or row.map(words => words[5]) == "{show.parts.size - show.seen}"
+    ending = if show.put_off_until is some(day) and diary.today < day {
+      "put off until {day}"
+    } else {
+      ""
+    }
+
+    expect row is none or row.map(words => words[7..].join(" ")) == ending
   }
 }
 
@@ -55,6 +62,7 @@ pub fn judge_plan(page: Str, diary: Diary) {
   for show in diary.shows {
     judge_watch_next(page, show, followed, diary.today)
     judge_months(page, show, months, diary.today)
+    judge_put_off(page, show, diary.today, last_day)
   }
 }
 
@@ -118,6 +126,7 @@ fn judge_spending(page: Str, diary: Diary, followed: [Account], month: YearMonth
 fn judge_watch_next(page: Str, show: Series, followed: [Account], today: Date) {
   for offset, row in rows(page, "Watch next").filter(words => words[2] == show.title) {
     (day, part, service) = (date(row[1]), show.parts[show.seen + offset], row[row.size - 1])
+    expect day >= (show.put_off_until else today)
     expect day >= today and row[3] == "{part.code}"
     expect part.runs.any(run => run.service == service and run.first <= day <= (run.last else day))
     expect followed.any(
@@ -133,6 +142,7 @@ fn judge_months(page: Str, show: Series, months: [YearMonth], today: Date) {
   for month in months {
     row = rows(page, heading_of(month)).first_where(words => words[0] == show.title) else continue
     expect show.interest == "wish" or show.interest == "favorite"
+    expect month.last_day() >= (show.put_off_until else today)
     expect row[1] == "{show.parts[next].code}"
     last = if row[2] == "to" { row[3] } else { row[1] }
     end = show.parts.find_where(part => "{part.code}" == last) else panic("it's listed")
@@ -149,6 +159,17 @@ fn judge_months(page: Str, show: Series, months: [YearMonth], today: Date) {
 
   for index in next..show.parts.size {
     judge_warnings(page, show, index, today, not_before: date("9999-12-31"))
+  }
+}
+
+fn judge_put_off(page: Str, show: Series, today: Date, last_day: Date) {
+  waits =
+    rows(page, "Has to wait").filter(words => words[0] == show.title).map(words => words.join(" "))
+  if show.put_off_until is some(day) and today < day {
+    expect waits[0] == "{show.title} is put off until {day}."
+    expect day <= last_day or waits.size == 1
+  } else {
+    expect not waits.any(line => line.contains("put off"))
   }
 }
 
