@@ -9,7 +9,7 @@ import ./money { Amount }
 import ./names { Name }
 import ./numbering { Code }
 import ./pace { Guess }
-import ./progress { Interest }
+import ./progress { Interest, Progress }
 import ./refusal { Refusal }
 
 pub fn budget(edit home: Household, amount: Amount) -> Text {
@@ -92,6 +92,24 @@ pub fn drop(edit home: Household, title: Name) -> Text {
 }
 
 pub fn postpone(edit home: Household, title: Name, until: Date, today: Date) -> Text {
+  // It's refused just for a day that has passed, or a show that isn't a wish or a favorite.
+  claim succeeds
+    == (today <= until
+      and (old home).find_show(title) is some(at)
+      and (old home).shows[at].interest != :unplanned)
+
+  // That show gets the new date, or none for today's, and no show changes in any other way.
+  claim if succeeds {
+    home.shows.size == (old home).shows.size and every at, was in (old home).shows {
+      if (old home).find_show(title) == at {
+        home.shows[at]
+          == Progress { ..was, put_off_until: if today < until { until } else { none } }
+      } else {
+        home.shows[at] == was
+      }
+    }
+  }
+
   not_wanted = Refusal { message: "{title} isn't a wish or a favorite" }
   index = home.find_show(title) else fail not_wanted
   edit show = home.shows[index]

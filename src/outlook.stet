@@ -23,6 +23,11 @@ pub fn lines(home: Household, today: Date, months: Int) -> List<Text> {
     warns_of_favorites(result, home, planner.make_plan(situation_of(home, today)), today)
   }
 
+  // No episode is planned before the day that its show is put off until.
+  claim if succeeds {
+    keeps_shows_back(planner.make_plan(situation_of(home, today)), home, today)
+  }
+
   // Below its two lines of heading, the page is the report of this household's own plan.
   claim if succeeds {
     result.size >= 2
@@ -60,6 +65,17 @@ spec fn warns_of_favorites(page: [Text], home: Household, plan: Plan, today: Dat
       any track in plan.tracks {
         stands_for(track.wish, show, home.listing, today) and report.warns_about(track, page, today)
       }
+    }
+  }
+}
+
+spec fn keeps_shows_back(plan: Plan, home: Household, today: Date) -> Bool {
+  every track in plan.tracks {
+    any show in home.shows {
+      show.title == track.wish.title
+        and if show.put_off_until is some(day) and today < day {
+          every sitting in track.sittings { day <= sitting.day }
+        }
     }
   }
 }
