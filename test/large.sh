@@ -36,6 +36,18 @@ rotate plan --months 12 > out
 grep -q '^WARNING: Show ' out
 grep -q '^January 2026: ' out
 
+# A tenth of the wishes are put off, some until after they leave or the plan ends.
+cp home/household.json kept
+for show in $(seq 10 10 200); do
+  day=$(printf '%d-%02d-15' $((2025 + show % 7 / 6)) $((1 + show % 11)))
+  rotate postpone "Show $show" "$day" > out
+done
+rotate plan --months 12 > out
+test "$(grep -c ' is put off until ' out)" = 20
+rotate status > out
+test "$(grep -c ' put off until ' out)" = 20
+mv kept home/household.json
+
 # With every service pinned, half of them for good, the budget has room for nothing else.
 for service in $(seq 0 19); do rotate subscribed "Service $service" > out; done
 for service in $(seq 0 9); do rotate pin "Service $service" > out; done
