@@ -83,6 +83,18 @@ whatever its date. Repeat it to go further back.
     $ rotate undo maple+
     Took back "subscribed Maple+" of 2027-01-08.
 
+`postpone SHOW DATE` puts a wish or a favorite off. None of its episodes is planned before that day, and
+other shows may use the time and money. From then on it takes its usual turn, and is as important as
+before.
+
+    $ rotate postpone "harbor lights" 2027-03-10
+    Harbor Lights is put off until 2027-03-10.
+
+Until then, `status` and "Has to wait" say so, and any further wait is measured from that day. A new
+date replaces the old, today's date takes it off, and one that has passed is refused. `drop` forgets
+the date, and the other commands keep it. A favorite that would leave in the meantime stays put off,
+and you're warned.
+
 `pin SERVICE` is for a service that you don't rotate. It pins all the coming renewals, or with
 `--through DATE`, those on or before that day. A new pin replaces the old, and `unpin SERVICE` takes it
 off. Until then, a `canceled` or `undo` that would stop a pinned renewal is refused.
@@ -107,10 +119,11 @@ a year from 2027-01-08, the list has `service Arena, 9.99`:
 
 Your hours are learned from the last 56 days that count. A day counts if a note covers it, which is
 the note's day and the six before, or if you had something to watch: a wish's or a favorite's next
-episode, on a service that was paid for that day. A show only counts from the day you wished for it.
-The past is judged by your present list, and without the shows that you've dropped, so `update` and
-`drop` can change your hours. Waiting with nothing to watch doesn't lower them, but a week with only a
-little to watch still looks like a light week. `hours` starts the learning afresh.
+episode, on a service that was paid for that day. A show only counts from the day you wished for it,
+and it still counts while it's put off. The past is judged by your present list, and without the shows
+that you've dropped, so `update` and `drop` can change your hours. Waiting with nothing to watch doesn't
+lower them, but a week with only a little to watch still looks like a light week. `hours` starts the
+learning afresh.
 
 Without `--date`, it's today. Without `--data`, everything is kept in $XDG_DATA_HOME/rotate, or else
 ~/.local/share/rotate. The exit code is 1 for a command that's refused, and 2 for a wrong command
@@ -143,6 +156,7 @@ The proofs start from what's saved, and are about the runs that don't crash.
   They're planned in order, with no gap in their numbers. Where a season ends is taken from the list.
 - Each episode is planned on a service that has released it and still has it, on a day that a saved,
   pinned or planned payment to that service covers.
+- No episode is planned before the day that its show is put off until, while that's still to come.
 - A month's planned spending is never more than what your budget has left. All of this month's charges
   so far count, as do each month's pinned renewals, and renewals are brought up to date first.
 - Every month that's planned to be paid for has an episode planned in it, and one that no pinned
@@ -177,10 +191,10 @@ length. So is which renewals a pin covers, and that no others are set aside.
 
 For "Watch next" and the advice, the proofs stop at each row's words. Lining them up in columns is
 only tested, and so are the lengths, the price in a "Cancel" row, "Start" as against "Restart", the
-episodes under each month, the rows under "Pinned", and what `status` prints. For the budget and
-for pins, the proof stops at the choice of the reason. Its words, the day whose price counts for the
-budget, the days that a wait begins and ends, that each is given wherever it should be, and the other
-reasons for waiting are only tested.
+episodes under each month, the rows under "Pinned", the line that says a show is put off, and what
+`status` prints. For the budget and for pins, the proof stops at the choice of the reason. Its words,
+the day whose price counts for the budget, the days that a wait begins and ends, that each is given
+wherever it should be, and the other reasons for waiting are only tested.
 
 **Sharing months, within a service or between two, and closing short breaks,** never loses an episode or
 raises the total, and adds no payment, no warning about a favorite, and no break of under a week that
@@ -204,7 +218,10 @@ checks are proved to mean this, however many months are changed.
 - `undo` takes back just the last note that's saved for that service, and the rest still stand in
   that way. It changes no other service's notes or charges, nor your place, wishes, budget or guess.
 - Noting an episode takes back no other, and `resume` takes back only those from its episode on.
-- A new list changes none of those notes, nor your pins, place, wishes, budget or guess.
+- A new list changes none of those notes, nor your pins, place, wishes, the days that they're put off
+  until, budget or guess.
+- `postpone` is refused just for a day that has passed, or a show that isn't found among your wishes and
+  favorites. Otherwise it sets that show's date, or takes it off, and changes no show in any other way.
 - After a `canceled` or `undo` that's accepted, each service whose next renewal was pinned still has a
   pinned one next. That's checked on every call, and when they're accepted is only tested.
 - A list or a guess of hours that's been read is refused just if the present one is newer, and then
@@ -213,7 +230,8 @@ checks are proved to mean this, however many months are changed.
 It's only tested that the commands pass on what you typed, that starts and cancellations lead to the
 same charges in whatever order they're noted, that `undo` leaves the charges as if its note had never
 been made, that a `--renews` which confirms a date keeps the billing day, that a late `resume` takes
-back no later note, and that `hours` sets aside the notes made earlier that day.
+back no later note, that `hours` sets aside the notes made earlier that day, and that `drop` forgets the
+day that a show is put off until, while `wish`, `favorite`, `watched` and `resume` keep it.
 
 **Also only tested:**
 - All of it together. Generated households run the real commands, some backdated, through the saved
@@ -223,6 +241,8 @@ back no later note, and that `hours` sets aside the notes made earlier that day.
   miss a month that could be shared.
 - That a pinned service's shows take their turn by importance, and delay no more important show. The
   exceptions are a show that's leaving, and a month that can only be shared in another order.
+- That a show that's put off takes its usual turn from its day. First drafts are compared with those
+  for a list in which it comes out on that day.
 - That a service moves up once its month is shared by another's episodes.
 - That no break of under a week is left where renewing would cover the same episodes at no more cost.
 - Reading the list, matching names whatever their case, and remembering episodes that drop off it.
