@@ -149,7 +149,10 @@ passed, that's taken as a correction, and the plan goes on to the next season.
 
 ## What's proved, and what's only tested
 
-The proofs start from what's saved, and are about the runs that don't crash.
+The proofs start from what's saved, and are about the runs that don't crash. They say what a plan never
+gets wrong, and not how good it is: an empty plan would keep every proved rule. So it's only tested that
+your shows get planned, and that one that's leaving is finished in time. The planner follows rules of
+thumb, and can miss a cheaper or fuller plan, even one that would save a favorite.
 
 **The plan.** Proved:
 - Each wish and favorite is planned from your place in it, with just the list's own unseen episodes.
@@ -159,42 +162,45 @@ The proofs start from what's saved, and are about the runs that don't crash.
 - No episode is planned before the day that its show is put off until, while that's still to come.
 - A month's planned spending is never more than what your budget has left. All of this month's charges
   so far count, as do each month's pinned renewals, and renewals are brought up to date first.
-- Every month that's planned to be paid for has an episode planned in it, and one that no pinned
-  service has on its day.
-- No planned payment covers a day that another planned one does, or a pinned one, or one that was
-  charged this month.
-- If a listed service is paid for on the plan's day, the plan is given each of its pinned renewals up
-  to the plan's end, with none skipped, at the list's price for its day.
-- A charge never counts for less than a dated price that a new list gives for its day.
+- Every planned payment is used, for at least one episode that no pinned service has that day.
+- No planned payment is for a day of a service that's already covered by another planned payment, a
+  pinned one, or one that was charged this month.
+- If a listed service is paid for today, the plan counts all of its pinned renewals up to the plan's
+  end, each at the list's price for its day.
+- After an `update`, no past charge counts for less than a dated price that the list gives for its day.
 
-It's only tested that past charges have the right price otherwise, that the planner is told of a
-payment that's still running from last month, and that each planned payment has the right price and
-length. So is which renewals a pin covers, and that no others are set aside.
+Only tested:
+- That the plan knows of a subscription that was last charged in the previous calendar month, and is
+  still running. Not paying twice for its days depends on this, and so does being told to cancel it.
+- The price of past charges otherwise, and the price and length of each planned payment.
+- Which renewals a pin covers, and that no others are set aside.
 
 **The page that `plan` prints.** Proved:
 - If a favorite's episode leaves a service, today or later, before the plan reaches it, a warning names
   the show, the service, and that day or an earlier one.
-- "Watch next" has just the plan's first seven days of episodes, each with its day and service, and
-  none above one that leads up to it.
+- "Watch next" has just the episodes of seven days, starting with the first that's planned. Each has its
+  day and service, and none is above one that leads up to it.
 - Up to the last month shown, you're told to make each planned payment, once, with its day and price.
-  You're told to cancel, by the day before, just where a renewal isn't planned and no pinned one is to
-  come. A payment only counts as a renewal if it keeps the service's billing day.
+  Of the subscriptions that the plan knows of, you're told to cancel just those whose renewal isn't
+  planned and that have no pinned one to come, by the day before. A payment only counts as a renewal if
+  it keeps the service's billing day.
 - You're never told to cancel a service before one of the plan's pinned renewals, or to pay for it
   until they've run out.
 - Each month's heading has the sums of the plan's own payments.
-- A month's budget is only found to have no room for a service if its price doesn't fit beside the
-  payments made or pinned that month and those planned for other services. So it's never blamed in a
-  month when the plan pays that price for the service.
-- Pins are only blamed for a wait that runs into a later month with a pinned cost, and that ends on a
-  day when the service isn't paid for. On no day of the wait in its last two months does the service's
-  price fit beside that month's paid and pinned charges. So they're never blamed without a pin.
+- A month's budget is only blamed for a wait if the service's price doesn't fit beside what's paid or
+  pinned that month and what's planned for other services. So it's never blamed in a month when the
+  plan pays that price for the service.
+- Pins are only blamed for a wait if, all through its last two calendar months, the service's price
+  doesn't fit beside what's paid and pinned. The wait also has to run into a later month that has a
+  pinned cost, and end on a day when the service isn't paid for.
 
-For "Watch next" and the advice, the proofs stop at each row's words. Lining them up in columns is
-only tested, and so are the lengths, the price in a "Cancel" row, "Start" as against "Restart", the
-episodes under each month, the rows under "Pinned", the line that says a show is put off, and what
-`status` prints. For the budget and for pins, the proof stops at the choice of the reason. Its words,
-the day whose price counts for the budget, the days that a wait begins and ends, that each is given
-wherever it should be, and the other reasons for waiting are only tested.
+Only tested:
+- The rest of "Has to wait". The budget and pins are proved not to be blamed wrongly, but another reason
+  could be given in their place. Those other reasons, such as your hours or a release date, aren't
+  proved. Nor are the words, the days that a wait begins and ends, the day whose price counts, or the
+  line that says a show is put off.
+- The columns, the viewing times, the price in a "Cancel" row, and "Start" as against "Restart".
+- The episodes under each month, the rows under "Pinned", and what `status` prints.
 
 **Sharing months, within a service or between two, and closing short breaks,** never loses an episode or
 raises the total, and adds no payment, no warning about a favorite, and no break of under a week that
@@ -212,11 +218,12 @@ checks are proved to mean this, however many months are changed.
   days in a row bring your hours to zero, once the last is a week old with no note since.
 
 **Your notes.** Proved:
-- Noting a start or a cancellation keeps all earlier notes, and a note for the latest day decides
-  whether the service renews. A day when you said it started stays paid for, unless a `--renews` for
-  that day or a later one corrects it.
-- `undo` takes back just the last note that's saved for that service, and the rest still stand in
-  that way. It changes no other service's notes or charges, nor your place, wishes, budget or guess.
+- A `subscribed` or `canceled` keeps all earlier notes, and a note for the latest day decides whether
+  the service renews. If that day has several, it's only tested that the last one entered wins.
+- A day when you said that a service started stays paid for, unless a `--renews` for that day or a later
+  one corrects it.
+- `undo` takes back just the last note that's saved for that service, and the two rules above hold for
+  the rest. It changes no other service's notes or charges, nor your place, wishes, budget or guess.
 - Noting an episode takes back no other, and `resume` takes back only those from its episode on.
 - A new list changes none of those notes, nor your pins, place, wishes, the days that they're put off
   until, budget or guess.
@@ -224,14 +231,17 @@ checks are proved to mean this, however many months are changed.
   favorites. Otherwise it sets that show's date, or takes it off, and changes no show in any other way.
 - After a `canceled` or `undo` that's accepted, each service whose next renewal was pinned still has a
   pinned one next. That's checked on every call, and when they're accepted is only tested.
-- A list or a guess of hours that's been read is refused just if the present one is newer, and then
-  nothing changes.
+- A well-formed list or guess of hours is refused just if the present one is newer, and then nothing
+  changes.
 
-It's only tested that the commands pass on what you typed, that starts and cancellations lead to the
-same charges in whatever order they're noted, that `undo` leaves the charges as if its note had never
-been made, that a `--renews` which confirms a date keeps the billing day, that a late `resume` takes
-back no later note, that `hours` sets aside the notes made earlier that day, and that `drop` forgets the
-day that a show is put off until, while `wish`, `favorite`, `watched` and `resume` keep it.
+Only tested:
+- That the commands pass on what you typed.
+- That starts and cancellations lead to the same charges in whatever order they're noted, and that
+  `undo` leaves the charges as if its note had never been made.
+- That a `--renews` which confirms a date keeps the billing day.
+- That a late `resume` takes back no later note, and `hours` sets aside the notes made earlier that day.
+- That `drop` forgets the day that a show is put off until, while `wish`, `favorite`, `watched` and
+  `resume` keep it.
 
 **Also only tested:**
 - All of it together. Generated households run the real commands, some backdated, through the saved
@@ -248,6 +258,3 @@ day that a show is put off until, while `wish`, `favorite`, `watched` and `resum
 - Reading the list, matching names whatever their case, and remembering episodes that drop off it.
 - That the plan fits your hours.
 - Saving and reading back what you've noted, despite crashes and commands that run at once.
-- How good the plan is. The planner follows rules of thumb, so a cheaper or fuller plan may exist. A
-  plan with nothing in it would keep all of the proved rules, so it's the tests that show that your
-  shows get planned.
