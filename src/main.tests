@@ -1636,3 +1636,84 @@ test "the printed pages keep the rules with shows put off, until their days come
     expect says_on(later, "plan --months 12") == before
   })
 }
+
+// Watches a week of a favorite on a pinned service, and puts off the rest.
+fn put_moor_off(until: Str) {
+  _ = says_on("2026-10-01", "update -", "service Acorn, 10\nshow Moor\nS1E1-30 60m from 2026-01-01")
+  for command in ["budget 15", "subscribed Acorn", "pin Acorn", "favorite Moor"] {
+    _ = says_on("2026-10-01", command)
+  }
+
+  _ = says_on("2026-10-08", "watched Moor S1E7")
+  expect says_on("2026-10-08", "postpone Moor {until}") == "Moor is put off until {until}."
+}
+
+fn viewing_on(day: Str) -> Text { says_on(day, "status").lines()[1].trim_prefix("Viewing: ") }
+
+test "waiting for a show that's put off leaves the hours alone, but idle days don't"
+    with scenarios {
+  page = """
+    Plan for Tue 2026-12-01, from the list of 2026-10-01
+    Viewing: 7h a week (from a guess and 7 days of notes)
+
+    Watch next
+      Tue 2026-12-01  Moor S1E8   1h  Acorn
+      Wed 2026-12-02  Moor S1E9   1h  Acorn
+      Thu 2026-12-03  Moor S1E10  1h  Acorn
+      Fri 2026-12-04  Moor S1E11  1h  Acorn
+      Sat 2026-12-05  Moor S1E12  1h  Acorn
+      Sun 2026-12-06  Moor S1E13  1h  Acorn
+      Mon 2026-12-07  Moor S1E14  1h  Acorn
+
+    Pinned
+      Acorn  10.00 for nothing that's planned
+
+    December 2026: 10.00 paid and 0.00 planned, of 15.00
+      Moor  S1E8 to S1E30  23h  Acorn
+
+    January 2027: 10.00 pinned and 0.00 planned, of 15.00
+      Nothing to watch.
+    """
+  with_tool(() => {
+    put_moor_off("2026-12-01")
+    expect says_on("2026-12-01", "plan --months 1") == page
+    expect says_on("2026-12-15", "postpone Moor 2027-01-08") == "Moor is put off until 2027-01-08."
+    expect says_in_2027("status") == """
+      Budget: 15.00 a month
+      Viewing: 3h 30m a week (from a guess and 21 days of notes)
+      List: updated on 2026-10-01
+
+      Services
+        Acorn  10.00  renews on 2027-02-01, pinned
+
+      Shows
+        Moor  favorite  seen through S1E7  23 left
+      """
+  })
+}
+
+test "a wait that's ended early still doesn't count, and the days after it do" with scenarios {
+  with_tool(() => {
+    put_moor_off(each("2027-03-01", "9999-12-31"))
+    _ = says_on(each("2026-11-01", "2026-12-01"), "postpone Moor 2026-12-01")
+    expect viewing_on("2026-12-21") == "3h 30m a week (from a guess and 21 days of notes)"
+  })
+}
+
+test "dropping a show ends its wait" with scenarios {
+  with_tool(() => {
+    put_moor_off("2027-03-01")
+    _ = says_on("2026-12-01", "drop Moor")
+    _ = says_on(each("2026-10-08", "2026-12-01"), "wish Moor")
+    expect viewing_on("2026-12-21") == "3h 30m a week (from a guess and 21 days of notes)"
+  })
+}
+
+test "a postpone that's noted late takes over from its own day" with scenarios {
+  with_tool(() => {
+    put_moor_off("2026-11-01")
+    _ = says_on("2026-11-20", "postpone Moor 2027-03-01")
+    _ = says_on("2026-10-20", "postpone Moor 2026-12-01")
+    expect viewing_on("2026-12-21") == "3h 30m a week (from a guess and 21 days of notes)"
+  })
+}
