@@ -7,13 +7,16 @@ import ./helpers { code, date }
 import ./household { Household }
 import ./listing { Episode }
 import ./listing_file
+import ./names { Name }
 import ./pace { Pace }
 import ./progress { Interest }
 
 const services = ["Flix", "Max"]
 const titles = ["A", "B", "C"]
 
-type History { home: Household, today: Date }
+// `dates_set` has each `postpone` and `drop` that was accepted, in the order they were entered.
+type History { home: Household, today: Date, dates_set: List<DateSet> = [] }
+type DateSet { title: Text, day: Date, until: Date }
 
 // Seasons come and go on either service, and some are missing an episode.
 fn random_list(edit rng: random.Rng, today: Date) -> Text {
@@ -38,34 +41,52 @@ fn random_list(edit rng: random.Rng, today: Date) -> Text {
 
 // Every command that bears on the hours, with pauses of many lengths. Some are noted late.
 fn history(seed: u64) -> History {
-  var rng = random.new(seed), home = Household {}, today = date("2027-01-10")
-  home.update(listing_file.parse(random_list(edit rng, today)), today)
-  for _ in 0..rng.below(40) {
-    today = days_after(today, [0, 0, 1, 2, 6, 7, 8, 40][rng.below(8)])
-    day = days_after(today, if rng.below(6) == 0 { -rng.below(20) } else { 0 })
-    home.catch_up(day)
-    _ = act(edit home, edit rng, day) catch _ { continue }  // A refusal changes nothing.
+  var rng = random.new(seed), past = History { home: Household {}, today: date("2027-01-10") }
+  past.home.update(listing_file.parse(random_list(edit rng, past.today)), past.today)
+  for _ in 0..rng.below(48) {
+    past.today = days_after(past.today, [0, 0, 1, 2, 6, 7, 8, 40][rng.below(8)])
+    day = days_after(past.today, if rng.below(6) == 0 { -rng.below(20) } else { 0 })
+    past.home.catch_up(day)
+    _ = past.act(edit rng, day) catch _ { continue }  // A refusal changes nothing.
   }
 
-  History { home, today }
+  past
 }
 
-fn act(edit home: Household, edit rng: random.Rng, day: Date) -> Text {
+fn History.act(edit self, edit rng: random.Rng, day: Date) -> Text {
   (service, title) = (services[rng.below(2)], titles[rng.below(3)])
   episode = code("S{1 + rng.below(3) / 2}E{1 + rng.below(4)}")
-  match rng.below(26) {
-    0 => commands.hours(edit home, 3.5, day)
-    1 => commands.update(edit home, listing_file.parse(random_list(edit rng, day)), day)
-    2 => commands.subscribed(edit home, service, days_after(day, 1 + rng.below(28)), day)
-    3..=6 => commands.subscribed(edit home, service, none, day)
-    7..=9 => commands.canceled(edit home, service, day)
-    10 => commands.wish(edit home, title, :wish, false, day)
-    11 => commands.wish(edit home, title, :favorite, true, day)
-    12..=13 => commands.drop(edit home, title)
-    14..=15 => commands.resume(edit home, title, episode, day)
-    16..=17 => commands.undo(edit home, service, day)
-    else => commands.watched(edit home, title, episode, day)
+  match rng.below(31) {
+    0 => commands.hours(edit @home, 3.5, day)
+    1 => commands.update(edit @home, listing_file.parse(random_list(edit rng, day)), day)
+    2 => commands.subscribed(edit @home, service, days_after(day, 1 + rng.below(28)), day)
+    3..=6 => commands.subscribed(edit @home, service, none, day)
+    7..=9 => commands.canceled(edit @home, service, day)
+    10 => commands.wish(edit @home, title, :wish, false, day)
+    11 => commands.wish(edit @home, title, :favorite, true, day)
+    12..=13 => @drop(title, day)
+    14..=15 => commands.resume(edit @home, title, episode, day)
+    16..=17 => commands.undo(edit @home, service, day)
+    18..=22 => @postpone(title, days_after(day, [0, 1, 9, 30, 100][rng.below(5)]), day)
+    else => commands.watched(edit @home, title, episode, day)
   }
+}
+
+fn History.postpone(edit self, title: Name, until: Date, day: Date) -> Text {
+  reply = commands.postpone(edit @home, title, until, day)
+  @dates_set.push(DateSet { title, day, until })
+  reply
+}
+
+fn History.drop(edit self, title: Name, day: Date) -> Text {
+  reply = commands.drop(edit @home, title)
+  @dates_set.push(DateSet { title, day, until: day })
+  reply
+}
+
+fn History.was_put_off(self, title: Str, day: Date) -> Bool {
+  @dates_set.last_where(set => set.title == title and set.day <= day) is some(latest)
+    and day < latest.until
 }
 
 // What `status` and `plan` would go by, this many days after the last command.
@@ -75,15 +96,16 @@ fn History.pace_after(self, days: Int) -> Pace {
   home.pace_on(days_after(@today, days))
 }
 
-fn had_something_to_watch(home: Household, day: Date) -> Bool {
-  for show in home.shows.filter(show => show.interest != :unplanned) {
+fn History.had_something_to_watch(self, day: Date) -> Bool {
+  for show in @home.shows.filter(show => show.interest != :unplanned) {
     if show.wished_on is some(wished_on) and day < wished_on { continue }
-    for episode in home.listing.episodes_of(show.title) {
+    if @was_put_off(show.title, day) { continue }
+    for episode in @home.listing.episodes_of(show.title) {
       note = show.viewings.first_where(viewing => viewing.code == episode.code)
       is_skipped = note is none and show.place.has_seen(episode.code)
       if is_skipped or (note is some(made) and made.noted_on <= day) { continue }
       is_after_a_gap = note is none and not show.place.leads_to(episode.code)
-      if not is_after_a_gap and is_paid_for(home, episode, day) { return true }
+      if not is_after_a_gap and is_paid_for(@home, episode, day) { return true }
       break
     }
   }
@@ -99,7 +121,8 @@ fn is_paid_for(home: Household, episode: Episode, day: Date) -> Bool {
   )
 }
 
-fn slow_pace(home: Household, today: Date) -> Pace {
+fn slow_pace(past: History, today: Date) -> Pace {
+  home = past.home
   notes = home.shows
     .flat_map(show => show.viewings)
     .filter(note => not note.precedes_guess)
@@ -110,7 +133,7 @@ fn slow_pace(home: Household, today: Date) -> Pace {
   counted = days_after(first_note, -6).through(today).filter(day => {
     is_covered = notes.any(note => 0 <= time.days_between(day, note.noted_on) <= 6)
     is_due = time.days_between(day, today) >= 7 or notes.any(note => day <= note.noted_on)
-    is_covered or (is_due and had_something_to_watch(home, day))
+    is_covered or (is_due and past.had_something_to_watch(day))
   })
 
   days = counted.last_items(56)
@@ -124,7 +147,7 @@ test "hours come from the last 56 days with a note or something to watch" (seed:
   for days in [-30, 0, 7, 8, 30, 200] {
     day = days_after(past.today, days)
     past.home.catch_up(day)
-    expect past.home.pace_on(day) == slow_pace(past.home, day)
+    expect past.home.pace_on(day) == slow_pace(past, day)
   }
 }
 
@@ -151,11 +174,24 @@ test "no wish changes the hours that were learned before its day" (seed: u64) {
   }
 }
 
+test "no postpone changes what the days before it count for" (seed: u64) {
+  var past = history(seed), rng = random.new(~seed)
+  for title in titles {
+    back = rng.below(3) * rng.below(30)
+    (day, before) = (days_after(past.today, -back), past.pace_after(-back - 1))
+    _ = past.postpone(title, days_after(day, rng.below(2) * rng.below(90)), day) catch _ {
+      continue
+    }
+
+    expect past.pace_after(-back - 1) == before
+  }
+}
+
 test "no command takes back an episode that was noted for a later day" (seed: u64) {
   var past = history(seed), rng = random.new(~seed)
   for _ in 0..10 {
     (day, before) = (days_after(past.today, -rng.below(60)), copy past.home.shows)
-    _ = act(edit past.home, edit rng, day) catch _ { continue }
+    _ = past.act(edit rng, day) catch _ { continue }
     for was in before {
       now = past.home.shows.first_where(show => show.title == was.title) else panic("it's kept")
       for note in was.viewings.filter(note => note.noted_on > day) {
@@ -170,13 +206,13 @@ test "no command replaces a list or a guess that's dated after it" (seed: u64) {
   var past = history(seed), rng = random.new(~seed)
   for _ in 0..20 {
     (day, before) = (days_after(past.today, -rng.below(60)), copy past.home)
-    _ = act(edit past.home, edit rng, day) catch _ { continue }
+    _ = past.act(edit rng, day) catch _ { continue }
     if day < (before.listed_on else day) { expect past.home.listing == before.listing }
     if day < (before.guess.made_on else day) { expect past.home.guess == before.guess }
   }
 }
 
-type Lull = nothing_paid | nothing_wished | nothing_out | all_seen
+type Lull = nothing_paid | nothing_wished | nothing_out | all_seen | all_put_off
 
 // Within a month of this, there's nothing to watch.
 fn History.begin(edit self, lull: Lull) {
@@ -192,6 +228,9 @@ fn History.begin(edit self, lull: Lull) {
     :all_seen => for edit show in @home.shows {
       episodes = copy @home.listing.episodes_of(show.title)
       _ = show.watch_through(episodes, code("S2E4"), @today)
+    }
+    :all_put_off => for title in titles {
+      _ = @postpone(title, date("9000-01-01"), @today) catch _ { continue }  // It isn't a wish.
     }
   }
 }
