@@ -1,7 +1,7 @@
 # Notes
 
 ## Open questions about the spec
-- Is a show that's put off still something to watch, when our hours are learned? It's taken to be, since the ticket doesn't mention hours. So if its service stays paid for and we watch nothing else, those days are idle and lower our hours, though the plan had nothing for them.
+- Should a `postpone` that's noted late keep the waits of later-dated ones? It's taken not to, since it replaces the date whatever its own. So from its day on, only its own wait is left out of our hours.
 
 ## Rules that must always hold
 1. We're never told to watch an episode before the ones that lead up to it, or one that we've seen.
@@ -25,6 +25,7 @@
 19. Pins are only blamed if the service's price really doesn't fit beside what's paid and pinned.
 20. No episode is planned before the day that its show is put off until.
 21. If we never put a show off, every answer is as it would be if there were no such thing.
+22. Waiting for a show that's put off never lowers our hours, and putting it off never wipes out earlier idle days.
 
 ## Other rules
 - The budget is for a calendar month. A payment counts in full in the month when it's charged, and what was already charged that month counts too. Its pinned renewals are set aside first, at the list's price for their day. If those two alone are over the budget, the plan says so and adds no spending to that month.
@@ -51,6 +52,7 @@
 - Nothing can be noted for a future date, but `plan` and `status` can look at one. For a past date, they still use the present list, wishes and places, the days that shows are put off until, whether each service renews now, and its present pin.
 - Weekly hours are the average of the last 56 days that count, from the first note's week on. The guess, at first 7 hours, fills in until there are 28. Days since the last note count only once they're a week old. `hours` starts the learning again, without the notes made before it, even on the same day.
 - A show is something to watch from the day of the command that made it a wish or a favorite. Changing between the two, or `--first`, keeps that day, even with an earlier `--date`. Wishing again after `drop` starts a new one. A wish in a file from before that day was saved counts on all days.
+- A show isn't something to watch from the day of a `postpone` through the day before its date. A new date, taking it off, `drop` or the date's passing never changes how earlier days count. A `postpone` in a file from before those days were saved leaves the show something to watch.
 - An episode is unseen until the day it's noted, and one that `resume` skipped is never the next. A show that's stopped by a gap in the list has nothing to watch. A dropped show's notes still count, but the days when it was only there to watch don't, so `drop` can raise our hours.
 - Hours are spread evenly over the days. An episode may run over into the next days' time, and unused time isn't saved up.
 - What's paid for is used up first, starting with what ends soonest. Only then is a service started, for the most important wish that's ready. A month that's running out is used up first even for a lesser wish, ahead of a pinned service's favorite, unless that one leaves sooner.

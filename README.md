@@ -120,10 +120,10 @@ a year from 2027-01-08, the list has `service Arena, 9.99`:
 Your hours are learned from the last 56 days that count. A day counts if a note covers it, which is
 the note's day and the six before, or if you had something to watch: a wish's or a favorite's next
 episode, on a service that was paid for that day. A show only counts from the day you wished for it,
-and it still counts while it's put off. The past is judged by your present list, and without the shows
-that you've dropped, so `update` and `drop` can change your hours. Waiting with nothing to watch doesn't
-lower them, but a week with only a little to watch still looks like a light week. `hours` starts the
-learning afresh.
+and not from the day of a `postpone` through the day before its date, unless an older version saved
+that `postpone`. The past is judged by your present list, and without the shows that you've dropped, so
+`update` and `drop` can change your hours. Waiting with nothing to watch doesn't lower them, but a week
+with only a little to watch still looks like a light week. `hours` starts the learning afresh.
 
 Without `--date`, it's today. Without `--data`, everything is kept in $XDG_DATA_HOME/rotate, or else
 ~/.local/share/rotate. The exit code is 1 for a command that's refused, and 2 for a wrong command
@@ -214,6 +214,9 @@ checks are proved to mean this, however many months are changed.
   however long it lasts and whatever renews meanwhile. Changing your list or wishes can.
 - A wish never changes whether you had something to watch on an earlier day. That it counts from its
   own day, and keeps that day until it's dropped, is only tested.
+- A show gives you nothing to watch from the day of a `postpone` until its date, and a `postpone` never
+  changes whether you had something to watch on an earlier day. That other commands keep those days,
+  and that `drop` ends them, is only tested.
 - Idle days count, and add no minutes. If you've noted anything since your last `hours`, then 56 idle
   days in a row bring your hours to zero, once the last is a week old with no note since.
 

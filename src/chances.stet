@@ -12,8 +12,8 @@ const dawn = Date { year: 0, month: 1, day: 1 }
 // The days on which an episode was its show's next.
 type Turn { episode: Episode, days: Period }
 
-// A show had been made a wish or a favorite by that day, and its next episode was on a service that
-// was paid for.
+// A show had been made a wish or a favorite by that day and wasn't put off, and its next episode
+// was on a service that was paid for.
 pub spec fn had_one(
   shows: [Progress],
   listing: Listing,
@@ -31,6 +31,7 @@ pub spec fn gave_one(
 ) -> Bool {
   show.interest != :unplanned
     and (show.wished_on else day) <= day
+    and not is_in(show.days_put_off, day)
     and could_go_on(show, listing.episodes_of(show.title), subscriptions, day)
 }
 
@@ -115,8 +116,8 @@ pub fn to_watch(
       }
     }
 
-    wished = Period { first: show.wished_on else dawn, last: today }
-    chances += added.filter_map(period => period.overlap(wished))
+    wanted = Period { first: show.wished_on else dawn, last: today }.without(show.days_put_off)
+    chances += dates.overlaps(added, wanted)
   }
 
   chances

@@ -49,7 +49,7 @@ test "a show that's dropped, or stopped by a gap in the list, has nothing to wat
     viewer("S1E1-3 60m from 2026-01-01\nS1E5 60m from 2026-01-01\nS2E1 60m from 2026-01-01")
   home.note("S1E3", "2027-01-20")
   expect home.chances() == ["2027-01-01 to 2027-01-19"]
-  _ = commands.drop(edit home, "A")
+  _ = commands.drop(edit home, "A", date("2027-06-01"))
   expect home.chances() == []
 }
 
@@ -62,7 +62,7 @@ test "a wish keeps its day until it's dropped, and then starts a new one" {
   home.wish(:favorite, "2027-01-20")
   home.wish(:wish, "2027-03-05")
   expect home.chances() == ["2027-01-01 to 2027-01-31", "2027-03-01 to 2027-03-31"]
-  _ = commands.drop(edit home, "A")
+  _ = commands.drop(edit home, "A", date("2027-03-05"))
   home.wish(each(Interest.wish, Interest.favorite), "2027-03-10")
   expect home.chances() == ["2027-03-10 to 2027-03-31"]
 }

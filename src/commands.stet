@@ -2,6 +2,7 @@
 import time { Date }
 import ./subscription { Action, Note, Subscription }
 import ./chances
+import ./dates
 import ./household { Household }
 import ./listing { Listing }
 import ./layout
@@ -83,11 +84,11 @@ pub fn wish(
   "{show.title} is a {show.interest.name}.{if_unlisted(home, title)}"
 }
 
-pub fn drop(edit home: Household, title: Name) -> Text {
+pub fn drop(edit home: Household, title: Name, today: Date) -> Text {
   index = home.find_show(title) else fail Refusal { message: "you aren't following {title}" }
   edit show = home.shows[index]
   show.interest = :unplanned
-  show.put_off_until = none
+  show.put_off(until: today, today: today)
   "{show.title} won't be planned. Your place in it is kept."
 }
 
@@ -102,10 +103,25 @@ pub fn postpone(edit home: Household, title: Name, until: Date, today: Date) -> 
   claim if succeeds {
     home.shows.size == (old home).shows.size and every at, was in (old home).shows {
       if (old home).find_show(title) == at {
-        home.shows[at]
-          == Progress { ..was, put_off_until: if today < until { until } else { none } }
+        home.shows[at] == Progress {
+          ..was,
+          put_off_until: if today < until { until } else { none },
+          days_put_off: home.shows[at].days_put_off,
+        }
       } else {
         home.shows[at] == was
+      }
+    }
+  }
+
+  // It never changes what the days before it count for, whatever date it sets or takes off.
+  claim home.has_same_chances_before(today, was: old home)
+
+  // From today on, the show gives nothing to watch just until its date.
+  claim if succeeds and (old home).find_show(title) is some(at) {
+    every day: Date {
+      if today <= day {
+        dates.is_in(home.shows[at].days_put_off, day) == (day < until)
       }
     }
   }
@@ -115,12 +131,15 @@ pub fn postpone(edit home: Household, title: Name, until: Date, today: Date) -> 
   edit show = home.shows[index]
   if show.interest == :unplanned { fail not_wanted }
   if until < today { fail Refusal { message: "{until} has passed" } }
-  if until == today {
-    show.put_off_until = none
-    return "{show.title} isn't put off."
+  show.put_off(until, today)
+  prove every day: Date {
+    if day < today {
+      chances.gave_one(show, home.listing, home.subscriptions, day)
+        == chances.gave_one((old home).shows[index], home.listing, home.subscriptions, day)
+    }
   }
 
-  show.put_off_until = until
+  if until == today { return "{show.title} isn't put off." }
   "{show.title} is put off until {until}."
 }
 

@@ -29,3 +29,47 @@ pub fn Period.overlap(self, other: Period) -> Period? {
   both = Period { first: max(@first, other.first), last: min(@last, other.last) }
   if both.first <= both.last { both } else { none }
 }
+
+pub fn Period.before(self, end: Date) -> Period? {
+  claim every day: Date {
+    (result is some(part) and part.has(day)) == (@has(day) and day < end)
+  }
+
+  if end <= @first { return none }
+  Period { first: @first, last: min(@last, days_after(end, -1)) }
+}
+
+fn Period.after(self, start: Date) -> Period? {
+  claim every day: Date {
+    (result is some(part) and part.has(day)) == (@has(day) and start < day)
+  }
+
+  if @last <= start { return none }
+  Period { first: max(@first, days_after(start, 1)), last: @last }
+}
+
+// The parts of the period that are in none of the gaps.
+pub fn Period.without(self, gaps: [Period]) -> List<Period> {
+  claim every day: Date { is_in(result, day) == (@has(day) and not is_in(gaps, day)) }
+
+  var parts: List<Period> = [self]
+  for at, gap in gaps {
+    invariant every day: Date {
+      is_in(parts, day) == (@has(day) and not is_in(gaps[..at], day))
+    }
+
+    if gap.last < gap.first { continue }
+    parts = parts.filter_map(part => part.before(gap.first))
+      + parts.filter_map(part => part.after(gap.last))
+  }
+
+  parts
+}
+
+pub fn overlaps(periods: [Period], others: [Period]) -> List<Period> {
+  claim every day: Date {
+    is_in(result, day) == (is_in(periods, day) and is_in(others, day))
+  }
+
+  others.flat_map(other => periods.filter_map(period => period.overlap(other)))
+}

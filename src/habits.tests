@@ -79,7 +79,7 @@ fn History.postpone(edit self, title: Name, until: Date, day: Date) -> Text {
 }
 
 fn History.drop(edit self, title: Name, day: Date) -> Text {
-  reply = commands.drop(edit @home, title)
+  reply = commands.drop(edit @home, title, day)
   @dates_set.push(DateSet { title, day, until: day })
   reply
 }

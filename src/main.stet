@@ -117,7 +117,7 @@ fn run(options: Options) -> Text {
       store.change((edit home) => commands.wish(edit home, show, :wish, rank.first, today))
     :favorite(show, rank) =>
       store.change((edit home) => commands.wish(edit home, show, :favorite, rank.first, today))
-    :drop(show) => store.change((edit home) => commands.drop(edit home, show))
+    :drop(show) => store.change((edit home) => commands.drop(edit home, show, today))
     :postpone(show, until) =>
       store.change((edit home) => commands.postpone(edit home, show, until, today))
     :watched(show, last) =>

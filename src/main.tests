@@ -1593,13 +1593,22 @@ test "a favorite that's put off until it has left is still pointed out" with sce
   })
 }
 
-test "a show that's put off still counts as something to watch" with scenarios {
+test "a postpone from before its days were saved still counts as something to watch"
+    with scenarios {
   with_tool(() => {
     _ = says("subscribed Flix")
     _ = says("watched Harbor S1E2")
     hours = says("status --date 2028-03-01").lines()[1]
-    _ = says("postpone Harbor 2028-06-01")
+    saved = read_file(saved_file) else panic("it was just saved")
+    write_file(saved_file, saved.replace(`,"days_put_off":[]`, `,"put_off_until":"2028-06-01"`))
+    expect says("status").ends_with("put off until 2028-06-01")
     expect says("status --date 2028-03-01").lines()[1] == hours
+
+    // A new date only counts from its own day.
+    wait_until("2028-02-01")
+    idle = says("status --date 2028-02-07").lines()[1]
+    _ = says("postpone Harbor 2028-06-01")
+    expect says("status --date 2028-06-01").lines()[1] == idle
   })
 }
 
@@ -1624,12 +1633,12 @@ test "the printed pages keep the rules with shows put off, until their days come
     readers.judge_status(says_on(today, "status"), diary)
     readers.judge_plan(says_on(today, "plan --months 12"), diary)
 
-    // Once its day has come, a date might as well have been taken off.
+    // Once its day has come, a date might as well have been taken off on that day.
     later = "{days_after(diary.today, rng.below(2) * rng.below(60))}"
     before = says_on(later, "plan --months 12")
     for show in diary.shows {
       if show.put_off_until is some(day) and day <= date(later) {
-        _ = says_on(today, "postpone {show.title} {today}")
+        _ = says_on("{day}", "postpone {show.title} {day}")
       }
     }
 

@@ -1,6 +1,7 @@
 // A household's progress through one show.
 import json { Json }
 import time { Date }
+import ./dates { Period, days_after, is_in }
 import ./listing { Episode, Minutes }
 import ./names { Name }
 import ./numbering { Code, Place }
@@ -14,6 +15,7 @@ pub data Progress {
   viewings: List<Viewing> = [],
   wished_on: Date? = none,  // A wish from before this was saved counts on all days.
   put_off_until: Date? = none,
+  days_put_off: List<Period> = [],  // A `postpone` from before these were saved has none.
 }
 
 pub data Viewing {
@@ -29,6 +31,28 @@ pub Viewing is Json { omits_defaults = true }
 pub fn Progress.put_off_after(self, today: Date) -> Date? {
   day = try @put_off_until
   if today < day { day } else { none }
+}
+
+// Replaces the date. Today's takes it off.
+pub fn Progress.put_off(edit self, until: Date, today: Date) {
+  claim identical(self, Progress {
+    ..old self,
+    put_off_until: if today < until { until } else { none },
+    days_put_off: @days_put_off,
+  })
+
+  // It's put off from today through the day before its date, and earlier days stay as they were.
+  claim every day: Date {
+    is_in(@days_put_off, day)
+      == if day < today { is_in(old @days_put_off, day) } else { day < until }
+  }
+
+  @days_put_off = @days_put_off.filter_map(period => period.before(today))
+  @put_off_until = none
+  if today < until {
+    @days_put_off.push(Period { first: today, last: days_after(until, -1) })
+    @put_off_until = until
+  }
 }
 
 pub fn Progress.unseen(self, episodes: [Episode]) -> List<Episode> {
