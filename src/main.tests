@@ -1726,3 +1726,51 @@ test "a postpone that's noted late takes over from its own day" with scenarios {
     expect viewing_on("2026-12-21") == "3h 30m a week (from a guess and 21 days of notes)"
   })
 }
+
+// The plan on January 8, 2027, with 15.00 a month.
+fn plan_after(listed: Str, commands: [Str], months: Int) -> Text {
+  _ = says_in_2027("update -", listed)
+  _ = says_in_2027("budget 15")
+  for command in commands { _ = says_in_2027(command) }
+  says_in_2027("plan --months {months}")
+}
+
+test "a season that's all out isn't said to be piling up" with scenarios {
+  listed = """
+    service Acorn, 10
+    show Fen
+    S1E1-200 60m from 2026-01-01
+    service Birch, 5
+    show Moor
+    S1E1-8 60m from 2027-01-08 weekly
+    """
+  page = """
+    Plan for Fri 2027-01-08, from the list of 2027-01-08
+    Viewing: 7h a week (a guess)
+
+    Watch next
+      Fri 2027-01-08  Fen S1E1  1h  Acorn
+      Sat 2027-01-09  Fen S1E2  1h  Acorn
+      Sun 2027-01-10  Fen S1E3  1h  Acorn
+      Mon 2027-01-11  Fen S1E4  1h  Acorn
+      Tue 2027-01-12  Fen S1E5  1h  Acorn
+      Wed 2027-01-13  Fen S1E6  1h  Acorn
+      Thu 2027-01-14  Fen S1E7  1h  Acorn
+
+    Subscriptions
+      Start  Acorn  on 2027-01-08  10.00 for 31h of Fen
+      Keep   Acorn  on 2027-02-08  10.00 for 28h of Fen
+
+    Has to wait
+      Moor S1E1 waits until 2027-07-27: your viewing hours don't reach it sooner.
+
+    January 2027: 10.00 planned, of 15.00
+      Fen  S1E1 to S1E24  24h  Acorn
+
+    February 2027: 10.00 planned, of 15.00
+      Fen  S1E25 to S1E52  28h  Acorn
+    """
+  with_tool(() => {
+    expect plan_after(listed, ["favorite Fen", "wish Moor"], months: 1) == page
+  })
+}

@@ -200,6 +200,35 @@ test "pins are only blamed for the wait after a show is put off until" {
     == ["Barn S1E1 waits until 2027-04-01: March's budget has no room for Acorn."]
 }
 
+// The last line, when a weekly season waits behind a favorite that's all out.
+fn behind_fen(hours_of_fen: Int, price: Amount, episodes: Int) -> Text {
+  fen = "service Acorn, 10\nshow Fen\nS1E1-{hours_of_fen} 60m from 2026-01-01"
+  moor = "service Birch, {price}\nshow Moor\nS1E1-{episodes} 60m from 2027-01-08 weekly"
+  waits_within(15.00, "{fen}\n{moor}").last() else panic("Moor waits")
+}
+
+const piles_up = "it's cheaper to let the season pile up first."
+const lacks_hours = "your viewing hours don't reach it sooner."
+
+test "a season piles up through the day of its finale, and no longer" {
+  expect behind_fen(49, 5.00, 8) == "Moor S1E1 waits until 2027-02-26: {piles_up}"
+  expect behind_fen(50, 5.00, 8) == "Moor S1E1 waits until 2027-02-27: {lacks_hours}"
+}
+
+test "a season that isn't planned only piles up if it's still coming out when the plan ends" {
+  expect behind_fen(400, 5.00, 57) == "Moor S1E1 isn't planned: {piles_up}"
+  expect behind_fen(400, 5.00, 56) == "Moor S1E1 isn't planned: {lacks_hours}"
+}
+
+test "a free service's season never piles up" {
+  expect behind_fen(40, 0.00, 8) == "Moor S1E1 waits until 2027-02-17: {lacks_hours}"
+}
+
+test "the budget is the reason for a season that's all out, if it had no room" {
+  expect behind_fen(50, 6.00, 8)
+    == "Moor S1E1 waits until 2027-03-01: January's budget has no room for Birch."
+}
+
 // What a printed line is about: the offer that would be watched, the first day that it could be,
 // and the day that it's planned for.
 data Chance { offer: Offer, first: Date, planned: Date? }
