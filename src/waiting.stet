@@ -7,7 +7,7 @@ import ./ledger { Ledger, cents_in, total_in }
 import ./listing { Offer, Service }
 import ./names { Name }
 import ./patience
-import ./plan { Plan, Track }
+import ./plan { Plan, Track, Wish }
 import ./situation { Situation }
 
 // A shorter wait than this is just the usual rhythm of watching.
@@ -114,6 +114,21 @@ fn reason(situation: Situation, plan: Plan, track: Track, index: Size) -> Reason
     any due in plan.ledger.pinned { due.price > 0 }
   }
 
+  // A season only piles up on a service that costs something, and while it's still coming out.
+  claim if result is :saving_up {
+    any offer in track.wish.episodes[index].offers {
+      situation.service(offer.service)
+            .price_on(max(turn_of(track, index, situation.today), offer.first))
+          > 0
+        and has_more_to_come(
+          track.wish,
+          index,
+          offer.service,
+          track.sittings.get(index)?.day else situation.last_day(),
+        )
+    }
+  }
+
   since = turn_of(track, index, situation.today)
   until = track.sittings.get(index)?.day else situation.last_day()
   offer = likeliest_offer(situation, plan.ledger, track, index, until) else return :not_offered
@@ -138,6 +153,14 @@ fn reason(situation: Situation, plan: Plan, track: Track, index: Size) -> Reason
   proof planned_price_has_room(plan.ledger, service, ready)
   if not plan.ledger.can_afford_instead(payment) { return :budget_spent(offer.service, ready) }
   if is_busy(situation, plan, ready, until) { :no_time } else { :later_month(offer.service) }
+}
+
+// Some of the episode's season comes out on the service on this day or later.
+spec fn has_more_to_come(wish: Wish, index: Size, service: Str, day: Date) -> Bool {
+  any episode in wish.episodes {
+    episode.code.season == wish.episodes[index].code.season
+      and any offer in episode.offers { offer.service == service and day <= offer.first }
+  }
 }
 
 // The day's price fits beside the month's other payments: all that were made or are pinned, and
