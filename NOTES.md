@@ -26,12 +26,14 @@
 20. No episode is planned before the day that its show is put off until.
 21. If we never put a show off, every answer is as it would be if there were no such thing.
 22. Waiting for a show that's put off never lowers our hours, and putting it off never wipes out earlier idle days.
+23. We're only told that a season is piling up while it's still coming out.
 
 ## Other rules
 - The budget is for a calendar month. A payment counts in full in the month when it's charged, and what was already charged that month counts too. Its pinned renewals are set aside first, at the list's price for their day. If those two alone are over the budget, the plan says so and adds no spending to that month.
 - In a month's budget, as a reason for "waits until" or "isn't planned", room is judged by the service's price on the day that the episode could first have been watched. That's the day after the one before it, or for the next unseen one, today or the day that its show is put off until. It's the day it comes out there if that's later. The month's other payments are all those made or pinned, and those planned for other services. An exact fit is room, and a price that only fits after a later cut isn't. Where there's room, the reason is our hours or a later month of the service.
 - A wait begins on that same day. It ends with the month before the one that the episode is planned in, or if it isn't planned, on the plan's last day, or the day it leaves if that's sooner.
 - "What's pinned leaves no room" is the reason just when the wait touches two calendar months or more and the last has a pinned cost, the service's price doesn't fit beside the month's paid and pinned charges on any day of the wait in its last two months, and no paid, pinned or planned month of the service covers the wait's last day. An exact fit is room, and a free service always has room. It goes ahead of every reason but "it comes out on". It isn't given for a service that alone costs more than the budget when the wait begins. It is for one that only rises above the budget later, though unpinning would then only help before the rise.
+- Letting a season pile up is never the reason if the service is free on the day that the wait begins. Nor is it if the season is all out on that service before the day that the episode is planned for, or before the plan's last day if it isn't planned.
 - A favorite that leaves one service is pointed out even if it can be finished on another.
 - Canceling is due the day before a renewal.
 - A service charges monthly in advance, on the same day of the month, or on the last day of a shorter one. After it's canceled, it can be watched until its month is over.

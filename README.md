@@ -193,12 +193,14 @@ Only tested:
 - Pins are only blamed for a wait if, all through its last two calendar months, the service's price
   doesn't fit beside what's paid and pinned. The wait also has to run into a later month that has a
   pinned cost, and end on a day when the service isn't paid for.
+- You're only told to let a season pile up if its service costs something, and some of the season comes
+  out there on or after the day that the episode is planned for, or the plan's last day if it isn't.
 
 Only tested:
-- The rest of "Has to wait". The budget and pins are proved not to be blamed wrongly, but another reason
-  could be given in their place. Those other reasons, such as your hours or a release date, aren't
-  proved. Nor are the words, the days that a wait begins and ends, the day whose price counts, or the
-  line that says a show is put off.
+- The rest of "Has to wait". Those three reasons are proved to be given only as above, but another
+  could be given in their place. The others, such as your hours or a release date, aren't proved. Nor
+  are the words, the days that a wait begins and ends, the day whose price counts, or the line that
+  says a show is put off.
 - The columns, the viewing times, the price in a "Cancel" row, and "Start" as against "Restart".
 - The episodes under each month, the rows under "Pinned", and what `status` prints.
 
