@@ -1774,3 +1774,41 @@ test "a season that's all out isn't said to be piling up" with scenarios {
     expect plan_after(listed, ["favorite Fen", "wish Moor"], months: 1) == page
   })
 }
+
+test "a wish that's leaving goes ahead of a favorite that runs past the plan's end" with scenarios {
+  listed = """
+    service Acorn, 10
+    show Moor
+    S1E1-120 60m from 2026-01-01
+    service Birch, 5
+    show Film
+    S1E1 90m from 2026-01-01 until 2027-01-31
+    """
+  page = """
+    Plan for Fri 2027-01-08, from the list of 2027-01-08
+    Viewing: 2h a week (a guess)
+
+    Watch next
+      Fri 2027-01-08  Film S1E1  1h 30m  Birch
+      Wed 2027-01-13  Moor S1E1  1h      Acorn
+
+    Subscriptions
+      Start   Birch  on 2027-01-08  5.00 for 1h 30m of Film
+      Start   Acorn  on 2027-01-13  10.00 for 9h of Moor
+      Cancel  Birch  by 2027-02-07  or it charges 5.00 the next day
+      Keep    Acorn  on 2027-02-13  10.00 for 8h of Moor
+
+    Has to wait
+      Moor S1E111 isn't planned: your viewing hours don't reach it sooner.
+
+    January 2027: 15.00 planned, of 15.00
+      Film  S1E1          1h 30m  Birch
+      Moor  S1E1 to S1E6  6h      Acorn
+
+    February 2027: 10.00 planned, of 15.00
+      Moor  S1E7 to S1E14  8h  Acorn
+    """
+  with_tool(() => {
+    expect plan_after(listed, ["hours 2", "favorite Moor", "wish Film"], months: 1) == page
+  })
+}

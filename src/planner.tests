@@ -50,6 +50,40 @@ test "a favorite that can't be finished doesn't take another down with it" {
     == ["A: 6, 2027-01-15 to 2027-01-20", "B: 5, 2027-01-10 to 2027-01-14"]
 }
 
+// Whether Film is planned. Moor is a favorite, whose last episode is on March 1, 2028, or on
+// March 6 if Film goes first. Its ending may go on to more lines of Acorn's.
+fn saves_film(ending: Str, favorites: Int = 1) -> Bool {
+  moor = "service Acorn, 10\nshow Moor\nS1E1-120 60m from 2026-01-01{ending}"
+  film = "service Birch, 5\nshow Film\nS1E1 90m from 2026-01-01 until 2027-01-31"
+  var situation = scene("{moor}\n{film}", 15.00, favorites)
+  situation.weekly_minutes = 120
+  make_plan(situation).tracks[1].sittings.size == 1
+}
+
+test "a show that's only made later loses nothing, even past the plan's end" {
+  ending = each(
+    "",
+    " until 2028-03-06",
+    " until 9999-12-31",
+    "\nprice 20 from 2028-02-16",
+    "\nprice 20 from 9999-12-31",
+    "\nprice 20 from 2028-01-12\nprice 15 from 2030-01-01",
+  )
+  expect saves_film(ending, favorites: each(0, 1, 2))
+}
+
+test "a favorite does lose if its episodes then leave, or can't be afforded" {
+  expect not saves_film(
+    each(" until 2028-03-05", " until 2028-02-15", "\nprice 20 from 2028-02-15")
+  )
+}
+
+test "a long favorite that has to follow another loses if that one is made later" {
+  (leaves, planned) = each(("2028-02-22", 0), ("2028-02-23", 1))
+  list = list_of(["S1E1-400 until 2028-02-20", "S1E1-9 until {leaves}", "S1E1 until 2027-01-31"])
+  expect make_plan(scene(list, 30.00, favorites: 2)).tracks[2].sittings.size == planned
+}
+
 test "a weekly season isn't saved up if its first episode would leave" {
   list = """
     service Flix, 10
