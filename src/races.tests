@@ -1,0 +1,56 @@
+// Races shows against their deadlines, in households that are simple enough to judge by counting
+// days. Every episode is out already, and takes just one day's hours.
+import random
+import time { Date }
+import ./dates { days_after }
+import ./helpers { date, payment }
+import ./plan { Plan }
+import ./planner { make_plan }
+import ./scenes { scene }
+import ./situation { Situation }
+
+// A season that leaves can be watched on the first `days` days, counting today.
+type Season { episodes: Int, days: Int? }
+type Show = List<Season>
+
+fn day_number(number: Int) -> Date { days_after(date("2027-01-10"), number - 1) }
+
+// Flix may be paid for already, and may cost more than the budget from the day `rise` on.
+fn race(shows: [Show], favorites: Int, is_paid: Bool, rise: Int? = none) -> Situation {
+  var list = "service Flix, 10\n"
+  if rise is some(day) { list += "price 20 from {day_number(day)}\n" }
+  for title, show in shows {
+    list += "show {title}\n"
+    for index, season in show {
+      ending = if season.days is some(last) { " until {day_number(last)}" } else { "" }
+      list += "S{index + 1}E1-{season.episodes} 60m from 2026-01-01{ending}\n"
+    }
+  }
+
+  scene(list, 15.00, favorites, if is_paid { [payment("Flix", 10.00, "2027-01-10")] } else { [] })
+}
+
+fn is_finished(plan: Plan, wish: Size) -> Bool {
+  plan.tracks[wish].sittings.size == plan.tracks[wish].wish.episodes.size
+}
+
+// How many days are in the months that start before this day.
+fn days_paid_before(day: Int) -> Int {
+  var renewal = day_number(1)
+  while renewal < day_number(day) { renewal = dates.months_after(renewal, 1) }
+  time.days_between(day_number(1), renewal)
+}
+
+test "a wish goes ahead of a long favorite just if that loses no episode by it" (seed: u64) {
+  var rng = random.new(seed)
+  (long, short) = (340 + rng.below(120), 1 + rng.below(30))
+  limit = long - 10 + rng.below(70)
+  (leaves, rise): (Int?, Int?) = each((none, none), (limit, none), (none, limit))
+  shows: List<Show> = [
+    [Season { episodes: long, days: leaves }],
+    [Season { episodes: short, days: 32 + short + rng.below(60) }],
+  ]
+  days = leaves else rise.map(day => days_paid_before(day))
+  plan = make_plan(race(shows, favorites: 1, is_paid: rng.below(2) == 0, rise: rise))
+  expect is_finished(plan, 1) == (long + short <= (days else long + short))
+}
