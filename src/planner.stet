@@ -1,5 +1,6 @@
 // Chooses among drafts, to finish shows before they leave. This is a search by rule of thumb, so it
 // may miss the best plan.
+import ./attempts { Attempt, attempt }
 import ./draft { Rush }
 import ./plan { Plan }
 import ./sharing
@@ -20,39 +21,32 @@ pub fn make_plan(situation: Situation) -> Plan {
 }
 
 fn best_attempt(situation: Situation) -> Attempt {
-  claim situation.is_basis_of(result.plan) and result.plan.wastes_nothing()
+  claim result.is_for(situation)
 
   leaving = possible_rushes(situation)
   var best = attempt(situation, [])
 
   // Rush each show that's leaving, most important first. One that's safe for now is rushed too, so
   // that a less important one can't take its time or money.
-  for index, rush in leaving {
-    considered = leaving[..index + 1]
+  for rush in leaving {
+    considered = rush.wish + 1
     for rushes in orders_to_try(best.rushes, rush) {
       other = attempt(situation, rushes)
-      (now, before) = (score(other.plan, considered), score(best.plan, considered))
+      (now, before) = (other.score(leaving, considered), best.score(leaving, considered))
       protects = is_saved(other.plan, rush) and not best.rushes.has(rush)
       if now > before or (now == before and protects) { best = other }
     }
   }
 
   // A rush pays no heed to how well a month is used, so drop those that turn out not to be needed.
+  everything = situation.wishes.size
   for rush in reverse leaving {
     if not best.rushes.has(rush) { continue }
     other = attempt(situation, best.rushes.filter(kept => kept != rush))
-    if score(other.plan, leaving) >= score(best.plan, leaving) { best = other }
+    if other.score(leaving, everything) >= best.score(leaving, everything) { best = other }
   }
 
   best
-}
-
-type Attempt { rushes: List<Rush>, plan: Plan }
-
-fn attempt(situation: Situation, rushes: [Rush]) -> Attempt {
-  claim situation.is_basis_of(result.plan) and result.plan.wastes_nothing()
-
-  Attempt { rushes, plan: draft.make(situation, rushes) }
 }
 
 // For each wish with episodes that leave during the plan, the rush that reaches the last of them.
@@ -83,27 +77,6 @@ fn orders_to_try(rushes: [Rush], added: Rush) -> List<List<Rush>> {
   orders.push_unique(at_end)
   orders.push_unique([added] + rushes)
   orders
-}
-
-// Scores are compared field by field, and each list is in order of importance. So no number of
-// lesser wishes outweighs a greater one.
-data Score { favorites_saved: List<Bool>, favorite_episodes: List<Int>, others_saved: List<Bool> }
-
-Score is Ordered
-
-fn score(plan: Plan, leaving: [Rush]) -> Score {
-  var total = Score { favorites_saved: [], favorite_episodes: [], others_saved: [] }
-  for track in plan.tracks {
-    if track.wish.is_favorite { total.favorite_episodes.push(track.sittings.size) }
-  }
-
-  for rush in leaving {
-    is_favorite = plan.tracks[rush.wish].wish.is_favorite
-    edit saved = if is_favorite { total.favorites_saved } else { total.others_saved }
-    saved.push(is_saved(plan, rush))
-  }
-
-  total
 }
 
 fn is_saved(plan: Plan, rush: Rush) -> Bool {

@@ -1,0 +1,69 @@
+// A draft that the planner has tried, and how it compares with another.
+import ./draft { Rush }
+import ./losses
+import ./plan { Plan }
+import ./situation { Situation }
+
+pub data Attempt {
+  rushes: List<Rush>,
+  plan: Plan,
+  kept: List<Size>,  // how many of each wish's episodes are planned, or only left until later
+}
+
+pub fn attempt(situation: Situation, rushes: [Rush]) -> Attempt {
+  claim result.is_for(situation)
+
+  plan = draft.make(situation, rushes)
+  Attempt { rushes, kept: losses.episodes_kept(situation, plan), plan }
+}
+
+pub spec fn Attempt.is_for(self, situation: Situation) -> Bool {
+  situation.is_basis_of(@plan) and @plan.wastes_nothing()
+}
+
+// A wish's first so many episodes.
+pub data Goal { wish: Size, episodes: Size }
+
+// Tallies are compared field by field, and each list is in order of importance. So no number of
+// lesser wishes outweighs a greater one.
+pub data Tally {
+  favorites_saved: List<Bool>,
+  favorite_episodes: List<Size>,
+  others_saved: List<Bool>,
+}
+
+// What's lost for good matters more than what's done by the plan's end.
+pub data Score { kept: Tally, planned: Tally }
+
+pub Tally is Ordered
+pub Score is Ordered
+
+// Only the goals of the first `considered` wishes count.
+pub fn Attempt.score(self, leaving: [Rush], considered: Size) -> Score {
+  planned: List<Size> = @plan.tracks.map(track => track.sittings.size)
+  Score {
+    kept: tally(@plan, @kept, goals_of(leaving, considered)),
+    planned: tally(@plan, planned, goals_of(leaving, considered)),
+  }
+}
+
+fn goals_of(leaving: [Rush], considered: Size) -> List<Goal> {
+  leaving
+    .filter(rush => rush.wish < considered)
+    .map(rush => Goal { wish: rush.wish, episodes: rush.episodes })
+}
+
+fn tally(plan: Plan, episodes: [Size], goals: [Goal]) -> Tally {
+  var total = Tally { favorites_saved: [], favorite_episodes: [], others_saved: [] }
+  for wish, track in plan.tracks {
+    if track.wish.is_favorite { total.favorite_episodes.push(episodes[wish]) }
+  }
+
+  for goal in goals {
+    is_favorite = plan.tracks[goal.wish].wish.is_favorite
+    edit saved = if is_favorite { total.favorites_saved } else { total.others_saved }
+    saved.push(episodes[goal.wish] >= goal.episodes)
+  }
+
+  total
+}
