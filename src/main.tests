@@ -1812,3 +1812,51 @@ test "a wish that's leaving goes ahead of a favorite that runs past the plan's e
     expect plan_after(listed, ["hours 2", "favorite Moor", "wish Film"], months: 1) == page
   })
 }
+
+test "a show is watched between the seasons of another, if they leave on different days"
+    with scenarios {
+  listed = """
+    service Acorn, 10
+    show Moor
+    S1E1-8 60m from 2026-01-01 until 2027-01-31
+    S2E1-30 60m from 2026-01-01 until 2027-12-31
+    show Fen
+    S1E1-20 60m from 2026-01-01 until 2027-02-15
+    """
+  page = """
+    Plan for Fri 2027-01-08, from the list of 2027-01-08
+    Viewing: 7h a week (a guess)
+
+    Watch next
+      Fri 2027-01-08  Moor S1E1  1h  Acorn
+      Sat 2027-01-09  Moor S1E2  1h  Acorn
+      Sun 2027-01-10  Moor S1E3  1h  Acorn
+      Mon 2027-01-11  Moor S1E4  1h  Acorn
+      Tue 2027-01-12  Moor S1E5  1h  Acorn
+      Wed 2027-01-13  Moor S1E6  1h  Acorn
+      Thu 2027-01-14  Moor S1E7  1h  Acorn
+
+    Subscriptions
+      Start   Acorn  on 2027-01-08  10.00 for 31h of Moor, Fen
+      Keep    Acorn  on 2027-02-08  10.00 for 27h of Moor
+      Cancel  Acorn  by 2027-03-07  or it charges 10.00 the next day
+
+    Has to wait
+      Moor S2E1 waits until 2027-02-05: your viewing hours don't reach it sooner.
+      Fen S1E1 waits until 2027-01-16: your viewing hours don't reach it sooner.
+
+    January 2027: 10.00 planned, of 15.00
+      Moor  S1E1 to S1E8   8h   Acorn
+      Fen   S1E1 to S1E16  16h  Acorn
+
+    February 2027: 10.00 planned, of 15.00
+      Fen   S1E17 to S1E20  4h   Acorn
+      Moor  S2E1 to S2E24   24h  Acorn
+
+    March 2027: 0.00 planned, of 15.00
+      Moor  S2E25 to S2E30  6h  Acorn
+    """
+  with_tool(() => {
+    expect plan_after(listed, ["favorite Moor", "favorite Fen"], months: 2) == page
+  })
+}

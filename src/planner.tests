@@ -84,6 +84,43 @@ test "a long favorite that has to follow another loses if that one is made later
   expect make_plan(scene(list, 30.00, favorites: 2)).tracks[2].sittings.size == planned
 }
 
+const fen = "show Fen\nS1E1-20 60m from 2026-01-01 until 2027-02-15"
+
+fn moor_with(second_season: Str) -> Text {
+  "show Moor\nS1E1-8 60m from 2026-01-01 until 2027-01-31\n{second_season}"
+}
+
+test "a season that leaves much later is planned as if it stayed" {
+  second = each(
+    "S2E1-30 60m from 2026-01-01",
+    "S2E1-30 60m from 2026-01-01 weekly",
+    "S2E1-30 60m from 2027-01-25",
+  )
+  moor = moor_with("{second} until 2027-12-31")
+  list = "service Acorn, 10\n" + each("{moor}\n{fen}", "{fen}\n{moor}")
+  favorites = each(0, 1, 2)
+  plan = make_plan(scene(list, 15.00, favorites))
+  model = make_plan(scene(list.replace(" until 2027-12-31", ""), 15.00, favorites))
+  expect plan.tracks.all(track => track.sittings.size == track.wish.episodes.size)
+  expect spans(plan) == spans(model) and payments(plan) == payments(model)
+}
+
+test "only the season that's about to leave goes ahead of a favorite" {
+  tide = "service Acorn, 10\nshow Tide\nS1E1-30 60m from 2026-01-01"
+  moor = moor_with("S2E1-30 60m from 2026-01-01 until 2027-12-31")
+  expect spans(make_plan(scene("{tide}\n{moor}\n{fen}", 15.00, favorites: 1))) == [
+    "Tide: 30, 2027-02-07 to 2027-03-08",
+    "Moor: 38, 2027-01-10 to 2027-04-07",
+    "Fen: 20, 2027-01-18 to 2027-02-06",
+  ]
+}
+
+test "a favorite that can't be finished keeps a season that there's time for" {
+  moor = moor_with("S2E1-400 60m from 2026-01-01 until 2027-12-31").replace("01-31", "01-20")
+  expect spans(make_plan(scene("service Acorn, 10\n{moor}\n{fen}", 15.00, favorites: 2)))
+    == ["Moor: 336, 2027-01-10 to 2027-12-31", "Fen: 20, 2027-01-18 to 2027-02-06"]
+}
+
 test "a weekly season isn't saved up if its first episode would leave" {
   list = """
     service Flix, 10
