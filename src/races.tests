@@ -3,6 +3,7 @@
 import random
 import time { Date }
 import ./dates { days_after }
+import ./departures
 import ./helpers { date, payment }
 import ./plan { Plan }
 import ./planner { make_plan }
@@ -53,4 +54,42 @@ test "a wish goes ahead of a long favorite just if that loses no episode by it" 
   days = leaves else rise.map(day => days_paid_before(day))
   plan = make_plan(race(shows, favorites: 1, is_paid: rng.below(2) == 0, rise: rise))
   expect is_finished(plan, 1) == (long + short <= (days else long + short))
+}
+
+// Up to four shows, which could all be watched within the plan. Later seasons mostly leave later.
+fn short_shows(edit rng: random.Rng) -> List<Show> {
+  List.filled_by(2 + rng.below(3), _ => List.filled_by(1 + rng.below(3), season => {
+    episodes = 1 + rng.below(25)
+    days = episodes + rng.below([50, 200, 350][season])
+    Season { episodes, days: if rng.below(5) == 0 { none } else { days } }
+  }))
+}
+
+// Whether each day has had time for all that leaves by then, and all that leads up to it.
+fn all_fit(shows: [Show]) -> Bool {
+  for day in 1..=380 {
+    needed = shows.sum(show => {
+      last = show.find_last_where(season => season.days is some(days) and days <= day) else return 0
+      show[..=last].sum(season => season.episodes)
+    })
+
+    if needed > day { return false }
+  }
+
+  true
+}
+
+test "a show is finished just if there's time beside the more important ones that are" (seed: u64) {
+  var rng = random.new(seed), finished = List<Show>()
+  shows = short_shows(edit rng)
+
+  // A favorite that can't be finished gives nothing up for a plain wish, so those aren't mixed.
+  favorites = if all_fit(shows) { rng.below(5) } else { rng.below(2) * 4 }
+  plan = make_plan(race(shows, favorites, is_paid: rng.below(2) == 0))
+  for wish, show in shows {
+    fits = all_fit(finished + [show])
+    expect is_finished(plan, wish) == fits
+    expect departures.too_soon(plan.tracks[wish], day_number(1)).is_empty() == fits
+    if fits { finished.push(show) }
+  }
 }
