@@ -65,6 +65,7 @@
 - A show stays put off even if it leaves before that day. A favorite is then warned about, and the reason is that it leaves, unless the day is after the plan's end.
 - A show that's put off has its line under "Has to wait" even if it has no episode left.
 - A show that leaves during the plan goes ahead of others if that saves it, but never at the cost of a more important one. A show that can't be finished is still planned as far as it goes.
+- If a show would still lose episodes, the shows take turns, earliest last day first, and each goes ahead only as far as it has to. So one may be watched between another's seasons.
 - A show that's only made later, even past the plan's last day, loses nothing. One does if episodes then leave or can't be afforded. After that day, our hours and budget are taken to stay as they are, and so are the pins of the plan's last month. A service can be afforded then if its price alone fits beside those pins, and the more important shows have first call on the time.
 - A service isn't canceled for a break of less than a week, if the budget has room for its renewal. Where sharing would leave such a break, by ending a month sooner or by freeing the money for a renewal, the payment after it moves up. If that would lose an episode or cost more, both months are kept.
 - A leaving show's month is fixed first, so an earlier month of that service can end a few days before it. The service renews instead if every episode can stay on its day, at no more cost and with no new break. If not, the short break stays. It may even be a restart on the renewal day itself, which changes the billing day.

@@ -24,6 +24,8 @@ pub spec fn Attempt.is_for(self, situation: Situation) -> Bool {
 // A wish's first so many episodes.
 pub data Goal { wish: Size, episodes: Size }
 
+pub fn Attempt.meets(self, goal: Goal) -> Bool { @kept[goal.wish] >= goal.episodes }
+
 // Tallies are compared field by field, and each list is in order of importance. So no number of
 // lesser wishes outweighs a greater one.
 pub data Tally {
@@ -47,7 +49,11 @@ pub fn Attempt.score(self, leaving: [Rush], considered: Size) -> Score {
   }
 }
 
-fn goals_of(leaving: [Rush], considered: Size) -> List<Goal> {
+pub fn Attempt.outcome(self, leaving: [Rush]) -> Tally {
+  tally(@plan, @kept, goals_of(leaving, @kept.size))
+}
+
+pub fn goals_of(leaving: [Rush], considered: Size) -> List<Goal> {
   leaving
     .filter(rush => rush.wish < considered)
     .map(rush => Goal { wish: rush.wish, episodes: rush.episodes })

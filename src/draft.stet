@@ -63,7 +63,9 @@ pub fn make(situation: Situation, rushes: [Rush] = [], given: Given = Given {}) 
 fn Draft.rush(edit self, situation: Situation, rush: Rush, days: [Date]) {
   claim @plan.wastes_no_more(than: old @plan)
 
-  for day in days {
+  start = @plan.tracks[rush.wish].sittings.last()?.day else situation.today
+  for day in days[days.partition_point(earlier => earlier < start)..] {
+    if @plan.tracks[rush.wish].sittings.size >= rush.episodes { break }
     while @plan.tracks[rush.wish].sittings.size < rush.episodes {
       if @watch(rush.wish, day) { continue }
       payment = @cheapest_payment(situation, rush.wish, day) else break

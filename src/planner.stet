@@ -3,6 +3,7 @@
 import ./attempts { Attempt, attempt }
 import ./draft { Rush }
 import ./plan { Plan }
+import ./rescue
 import ./sharing
 import ./situation { Situation }
 
@@ -46,7 +47,7 @@ fn best_attempt(situation: Situation) -> Attempt {
     if other.score(leaving, everything) >= best.score(leaving, everything) { best = other }
   }
 
-  best
+  rescue.rescue_shows(situation, leaving, best)
 }
 
 // For each wish with episodes that leave during the plan, the rush that reaches the last of them.
