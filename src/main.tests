@@ -1860,3 +1860,50 @@ test "a show is watched between the seasons of another, if they leave on differe
     expect plan_after(listed, ["favorite Moor", "favorite Fen"], months: 2) == page
   })
 }
+
+test "a lesser show isn't saved if a price rise would then stop a greater one" with scenarios {
+  listed = """
+    service Acorn, 10
+    price 20 from 2027-03-01
+    show Moor
+    S1E1-59 60m from 2026-01-01
+    show Fen
+    S1E1-20 60m from 2026-01-01 until 2027-02-28
+    """
+  page = """
+    Plan for Fri 2027-01-08, from the list of 2027-01-08
+    Viewing: 7h a week (a guess)
+
+    WARNING: Fen leaves Acorn after 2027-02-28, before you finish it.
+      By then the plan covers 0 of the 20 left.
+
+    Watch next
+      Fri 2027-01-08  Moor S1E1  1h  Acorn
+      Sat 2027-01-09  Moor S1E2  1h  Acorn
+      Sun 2027-01-10  Moor S1E3  1h  Acorn
+      Mon 2027-01-11  Moor S1E4  1h  Acorn
+      Tue 2027-01-12  Moor S1E5  1h  Acorn
+      Wed 2027-01-13  Moor S1E6  1h  Acorn
+      Thu 2027-01-14  Moor S1E7  1h  Acorn
+
+    Subscriptions
+      Start   Acorn  on 2027-01-08  10.00 for 31h of Moor
+      Keep    Acorn  on 2027-02-08  10.00 for 28h of Moor
+      Cancel  Acorn  by 2027-03-07  or it charges 20.00 the next day
+
+    Has to wait
+      Fen S1E1 isn't planned: it leaves Acorn after 2027-02-28.
+
+    January 2027: 10.00 planned, of 15.00
+      Moor  S1E1 to S1E24  24h  Acorn
+
+    February 2027: 10.00 planned, of 15.00
+      Moor  S1E25 to S1E52  28h  Acorn
+
+    March 2027: 0.00 planned, of 15.00
+      Moor  S1E53 to S1E59  7h  Acorn
+    """
+  with_tool(() => {
+    expect plan_after(listed, ["favorite Moor", "favorite Fen"], months: 2) == page
+  })
+}

@@ -1,4 +1,5 @@
 import random
+import ./billing { Payment }
 import ./dates { days_after }
 import ./departures
 import ./helpers { date, payment }
@@ -119,6 +120,53 @@ test "a favorite that can't be finished keeps a season that there's time for" {
   moor = moor_with("S2E1-400 60m from 2026-01-01 until 2027-12-31").replace("01-31", "01-20")
   expect spans(make_plan(scene("service Acorn, 10\n{moor}\n{fen}", 15.00, favorites: 2)))
     == ["Moor: 336, 2027-01-10 to 2027-12-31", "Fen: 20, 2027-01-18 to 2027-02-06"]
+}
+
+fn episodes_planned(situation: Situation) -> List<Int> {
+  make_plan(situation).tracks.map(track => track.sittings.size)
+}
+
+// The two months that can be afforded have 59 hours.
+fn before_a_rise(hours_of_moor: Int, fen_leaves: Str) -> Text {
+  moor = "show Moor\nS1E1-{hours_of_moor} 60m from 2026-01-01"
+  "service Acorn, 10\nprice 20 from 2027-03-01\n{moor}\n{fen.replace("2027-02-15", fen_leaves)}"
+}
+
+test "a show that can be finished before a rise gives way to no lesser one, even in a paid month" {
+  (hours, of_fen) = each((59, 0), (39, 20))
+  paid = each(List<Payment>(), [payment("Acorn", 10.00, "2027-01-10")])
+  list = before_a_rise(hours, each("2027-01-31", "2027-02-28"))
+  expect episodes_planned(scene(list, 15.00, each(0, 1, 2), paid)) == [hours, of_fen]
+}
+
+test "one that couldn't be finished anyway still gives way, unless only it is a favorite" {
+  (favorites, planned) = each((0, [39, 20]), (1, [59, 0]), (2, [39, 20]))
+  expect episodes_planned(scene(before_a_rise(60, "2027-02-28"), 15.00, favorites)) == planned
+}
+
+test "nor is a show left unfinished if it leaves, or gets too dear, after the plan's end" {
+  ending = each(" until 2028-03-05", "\nprice 20 from 2028-02-15")
+  expect not saves_film(ending, favorites: each(0, 2))
+}
+
+test "nor if it's a pin's price that rises" {
+  list = before_a_rise(59, "2027-02-28").replace("\nprice 20 from 2027-03-01", "")
+    + "\nservice Kidz, 5\nprice 6 from 2027-03-01"
+  situation = pin(scene(list, 15.00, each(0, 2), [payment("Kidz", 5.00, "2027-01-05")]), "Kidz")
+  expect episodes_planned(situation) == [59, 0]
+}
+
+test "nor if its one month has to start late, to catch a finale after the rise" {
+  list = """
+    service Acorn, 10
+    price 20 from 2027-02-22
+    show Moor
+    S1E1-5 60m from 2027-02-02 weekly
+    show Fen
+    S1E1-45 60m from 2026-01-01 until 2027-02-28
+    """
+  situation = scene(list, 15.00, each(0, 1, 2), [payment("Acorn", 10.00, "2026-12-26")])
+  expect episodes_planned(situation)[0] == 5
 }
 
 test "a weekly season isn't saved up if its first episode would leave" {
