@@ -93,3 +93,14 @@ test "a show is finished just if there's time beside the more important ones tha
     if fits { finished.push(show) }
   }
 }
+
+test "a show that's finished without the lesser ones is finished with them" (seed: u64) {
+  var rng = random.new(seed)
+  shows = short_shows(edit rng)
+  (favorites, is_paid, rise) = (rng.below(5), rng.below(2) == 0, 2 + rng.below(120))
+  plan = make_plan(race(shows, favorites, is_paid, rise))
+  for wish in 0..shows.size {
+    alone = make_plan(race(shows[..=wish], favorites, is_paid, rise))
+    if is_finished(alone, wish) { expect is_finished(plan, wish) }
+  }
+}
