@@ -27,6 +27,7 @@
 21. If we never put a show off, every answer is as it would be if there were no such thing.
 22. Waiting for a show that's put off never lowers our hours, and putting it off never wipes out earlier idle days.
 23. We're only told that a season is piling up while it's still coming out.
+24. A show that we could have finished is never left unfinished to save a less important one.
 
 ## Other rules
 - The budget is for a calendar month. A payment counts in full in the month when it's charged, and what was already charged that month counts too. Its pinned renewals are set aside first, at the list's price for their day. If those two alone are over the budget, the plan says so and adds no spending to that month.
@@ -64,7 +65,8 @@
 - A show that's put off takes its turn as if its episodes came out on that day. So a month that's already been started for a lesser wish is used up first, and other shows on its service may wait to share its month. It has no part in saving up a season for a month that ends before that day.
 - A show stays put off even if it leaves before that day. A favorite is then warned about, and the reason is that it leaves, unless the day is after the plan's end.
 - A show that's put off has its line under "Has to wait" even if it has no episode left.
-- A show that leaves during the plan goes ahead of others if that saves it, but never at the cost of a more important one. A show that can't be finished is still planned as far as it goes.
+- A show that leaves during the plan goes ahead of others if that saves it, but never if a more important one is then left unfinished. A lesser favorite may still take episodes from a greater one that couldn't be finished anyway, even all of them, and so may a lesser wish from a greater wish. A plain wish never goes ahead at the cost of such a favorite's episodes, beyond its usual turn in a month that's paid for. A show that can't be finished is still planned as far as it goes.
+- A show that a price rise will stop, or that leaves after the plan's end, only goes ahead if it would be finished but for lesser shows that leave during the plan.
 - If a show would still lose episodes, the shows take turns, earliest last day first, and each goes ahead only as far as it has to. So one may be watched between another's seasons.
 - A show that's only made later, even past the plan's last day, loses nothing. One does if episodes then leave or can't be afforded. After that day, our hours and budget are taken to stay as they are, and so are the pins of the plan's last month. A service can be afforded then if its price alone fits beside those pins, and the more important shows have first call on the time.
 - A service isn't canceled for a break of less than a week, if the budget has room for its renewal. Where sharing would leave such a break, by ending a month sooner or by freeing the money for a renewal, the payment after it moves up. If that would lose an episode or cost more, both months are kept.

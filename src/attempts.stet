@@ -1,24 +1,31 @@
 // A draft that the planner has tried, and how it compares with another.
-import ./draft { Rush }
+import ./billing { Payment }
+import ./draft { Given, Rush }
 import ./losses
 import ./plan { Plan }
+import ./sharing
 import ./situation { Situation }
 
 pub data Attempt {
   rushes: List<Rush>,
+  months: List<Payment>,  // the payments that were fixed beforehand
   plan: Plan,
   kept: List<Size>,  // how many of each wish's episodes are planned, or only left until later
 }
 
-pub fn attempt(situation: Situation, rushes: [Rush]) -> Attempt {
+pub fn attempt(situation: Situation, rushes: [Rush], months: [Payment] = []) -> Attempt {
   claim result.is_for(situation)
 
-  plan = draft.make(situation, rushes)
-  Attempt { rushes, kept: losses.episodes_kept(situation, plan), plan }
+  plan = sharing.redraft(situation, rushes, Given { payments: months })
+  Attempt { rushes, months, kept: losses.episodes_kept(situation, plan), plan }
 }
 
 pub spec fn Attempt.is_for(self, situation: Situation) -> Bool {
   situation.is_basis_of(@plan) and @plan.wastes_nothing()
+}
+
+pub fn Attempt.finishes(self, wish: Size) -> Bool {
+  @kept[wish] == @plan.tracks[wish].wish.episodes.size
 }
 
 // A wish's first so many episodes.
@@ -44,16 +51,26 @@ pub Score is Ordered
 pub fn Attempt.score(self, leaving: [Rush], considered: Size) -> Score {
   planned: List<Size> = @plan.tracks.map(track => track.sittings.size)
   Score {
-    kept: tally(@plan, @kept, goals_of(leaving, considered)),
+    kept: tally(@plan, @kept, @goals(leaving, considered)),
     planned: tally(@plan, planned, goals_of(leaving, considered)),
   }
 }
 
 pub fn Attempt.outcome(self, leaving: [Rush]) -> Tally {
-  tally(@plan, @kept, goals_of(leaving, @kept.size))
+  tally(@plan, @kept, @goals(leaving, @kept.size))
 }
 
-pub fn goals_of(leaving: [Rush], considered: Size) -> List<Goal> {
+// Each wish is to be finished, or failing that, seen through the last episode that's leaving.
+pub fn Attempt.goals(self, leaving: [Rush], considered: Size) -> List<Goal> {
+  var goals = goals_of(leaving, considered)
+  for wish, track in @plan.tracks[..considered] {
+    goals.push(Goal { wish, episodes: track.wish.episodes.size })
+  }
+
+  goals.sorted_by(goal => goal.wish)
+}
+
+fn goals_of(leaving: [Rush], considered: Size) -> List<Goal> {
   leaving
     .filter(rush => rush.wish < considered)
     .map(rush => Goal { wish: rush.wish, episodes: rush.episodes })

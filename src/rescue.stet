@@ -2,6 +2,7 @@
 // rushed as far as its next deadline. A plan is only changed for one that loses less.
 import time { Date }
 import ./attempts { Attempt, Goal, attempt }
+import ./billing { Payment }
 import ./deadlines { Access }
 import ./draft { Rush }
 import ./losses { SpareTime }
@@ -22,8 +23,15 @@ pub fn rescue_shows(situation: Situation, leaving: [Rush], take best: Attempt) -
 
     if leaving.first_where(rush => rush.wish == wish) is some(rush) {
       goal = Goal { wish, episodes: rush.episodes }
-      best = rescue(situation, leaving, best, goal, due)
+      best = rescue(situation, leaving, best, goal, due, copy best.months)
     }
+
+    // A show that was crowded out may need the very payments that finished it.
+    alone = finished_alone(situation, leaving, best, wish) else continue
+    whole = Goal { wish, episodes: alone.kept[wish] }
+    due_alone = deadlines_in(situation, alone.plan)
+    best = rescue(situation, leaving, best, whole, due_alone, copy best.months)
+    best = rescue(situation, leaving, best, whole, due_alone, months_used(alone.plan, wish))
   }
 
   if best.outcome(leaving) > before { trim(situation, leaving, best) } else { best }
@@ -41,6 +49,7 @@ fn rescue(
   take best: Attempt,
   goal: Goal,
   due: Due,
+  months: [Payment],
 ) -> Attempt {
   proved require best.is_for(situation)
   claim result.is_for(situation)
@@ -50,7 +59,7 @@ fn rescue(
 
     if best.meets(goal) { break }
     rushes = by_deadline(situation, due, best.kept, held, goal) else continue
-    other = attempt(situation, rushes)
+    other = attempt(situation, rushes, months)
     if other.outcome(leaving) > best.outcome(leaving) { best = other }
   }
 
@@ -65,7 +74,7 @@ fn owed(best: Attempt, leaving: [Rush], taker: Size) -> List<Size> {
     if best.plan.tracks[wish].wish.is_favorite and not is_favorite { best.kept[wish] } else { 0 }
   })
 
-  for goal in attempts.goals_of(leaving, considered: taker) {
+  for goal in best.goals(leaving, considered: taker) {
     if best.meets(goal) { counts[goal.wish] = max(counts[goal.wish], goal.episodes) }
   }
 
@@ -103,6 +112,23 @@ fn rushes_for(due: Due, wish: Size, episodes: Size) -> List<Rush> {
     .map(stage => Rush { wish, episodes: stage.episodes, deadline: stage.deadline })
 }
 
+// A draft without the lesser shows that are leaving, if that finishes this wish and `best` doesn't.
+fn finished_alone(situation: Situation, leaving: [Rush], best: Attempt, wish: Size) -> Attempt? {
+  lesser = leaving.filter(rush => rush.wish > wish)
+  if best.finishes(wish) or lesser.is_empty() { return none }
+
+  var smaller = copy situation
+  for rush in reverse lesser { _ = smaller.wishes.remove(rush.wish) }
+  alone = attempt(smaller, best.rushes.filter(rush => rush.wish <= wish), best.months)
+  if alone.finishes(wish) { alone } else { none }
+}
+
+// The planned payments that this wish or a more important one uses.
+fn months_used(plan: Plan, wish: Size) -> List<Payment> {
+  sittings = plan.tracks[..wish + 1].flat_map(track => track.sittings)
+  plan.ledger.planned.filter(month => sittings.any(each => month.covers(each.service, each.day)))
+}
+
 // A rush pays no heed to how well a month is used, so this keeps as few of each show's as it can.
 fn trim(situation: Situation, leaving: [Rush], take best: Attempt) -> Attempt {
   proved require best.is_for(situation)
@@ -118,7 +144,7 @@ fn trim(situation: Situation, leaving: [Rush], take best: Attempt) -> Attempt {
       invariant best.is_for(situation)
 
       rushes = best.rushes.filter(rush => rush.wish != wish or rush.episodes < own[count].episodes)
-      other = attempt(situation, rushes)
+      other = attempt(situation, rushes, best.months)
       if other.outcome(leaving) >= best.outcome(leaving) {
         (best, enough) = (other, count)
       } else {

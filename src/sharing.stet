@@ -292,7 +292,7 @@ fn has_release_in(track: Track, month: Payment) -> Bool {
 }
 
 // With its episodes watched sooner, another month may go unused. That's left out as well.
-fn redraft(situation: Situation, rushes: [Rush], take given: Given) -> Plan {
+pub fn redraft(situation: Situation, rushes: [Rush], take given: Given) -> Plan {
   claim situation.is_basis_of(result) and result.wastes_nothing()
 
   loop {
