@@ -66,6 +66,7 @@
 - A show stays put off even if it leaves before that day. A favorite is then warned about, and the reason is that it leaves, unless the day is after the plan's end.
 - A show that's put off has its line under "Has to wait" even if it has no episode left.
 - A show that leaves during the plan goes ahead of others if that saves it, but never if a more important one is then left unfinished. A lesser favorite may still take episodes from a greater one that couldn't be finished anyway, even all of them, and so may a lesser wish from a greater wish. A plain wish never goes ahead at the cost of such a favorite's episodes, beyond its usual turn in a month that's paid for. A show that can't be finished is still planned as far as it goes.
+- Shows are saved by rules of thumb. If one only fits with billing days or an order of episodes that they don't try, a lesser show may be finished in its place, despite rule 24.
 - A show that a price rise will stop, or that leaves after the plan's end, only goes ahead if it would be finished but for lesser shows that leave during the plan.
 - If a show would still lose episodes, the shows take turns, earliest last day first, and each goes ahead only as far as it has to. So one may be watched between another's seasons.
 - A show that's only made later, even past the plan's last day, loses nothing. One does if episodes then leave or can't be afforded. After that day, our hours and budget are taken to stay as they are, and so are the pins of the plan's last month. A service can be afforded then if its price alone fits beside those pins, and the more important shows have first call on the time.

@@ -66,6 +66,11 @@ other service then starts sooner if it can. Episodes that wait are listed under 
 favorites too. A month is never shared if that would lose an episode, add a payment, bring a new
 warning, or have you cancel for less than a week when the budget has room to renew.
 
+A show that's leaving goes ahead of others if that saves it, and may be watched between another's
+seasons. A show that's only made later loses nothing by that, even past the plan's last day. But a more
+important show that could be finished isn't given up for it, as it would be if its episodes then left
+or couldn't be afforded. A lesser favorite may take from a greater one that couldn't be finished anyway.
+
 Each week, note what you've `watched`, `update` the list, and read the `plan`. When you act on it,
 say so with `canceled SERVICE` or `subscribed SERVICE`, since a subscription is taken to renew until
 you do. `drop SHOW` stops planning a show, `--first` puts a wish or a favorite ahead of the others,
@@ -147,12 +152,37 @@ Episodes that have left may be dropped from the list. A show that you follow the
 so, until you `resume` past them. But if a service's season just gets shorter, with no `until` that has
 passed, that's taken as a correction, and the plan goes on to the next season.
 
+## Limits
+
+- The planner follows rules of thumb, and can miss a cheaper or fuller plan, even one that would save a
+  favorite. It takes the cheapest service for the next episode, though another may have the whole show.
+  It doesn't start a month early to beat a price rise. Where a show only fits with just the right
+  billing days or order of episodes, it can miss that, and finish a lesser one.
+- A plan covers this month and twelve more. A show that leaves later than that, or whose service gets
+  too dear, doesn't go ahead of others, except to win back its time from a lesser one that's leaving.
+  A price rise that stops a favorite is only mentioned under "Has to wait".
+- What happens after the plan's end is an estimate. Your hours, your budget and its last month's pins
+  are taken to go on for good, even a pin that has a date. Each service may have all the money that
+  those pins leave, and each episode is taken to come out in time.
+- A show that isn't leaving waits for a weekly season that's saved up on its service, if that one is
+  more important, however long the season is.
+- The search for a month to share has a limit, so with many shows and a tight fit it can miss one.
+- The reason under "Has to wait" is one of several that may apply. Your hours can be named for a show
+  that the budget stops, or for a month that's left empty to save money.
+- A `postpone` that an older version saved still lets idle days lower your hours. To mend that, enter
+  it again with its own day as `--date`, or use `hours`. A `postpone` that's noted late replaces any
+  wait from its day on. Once this version has saved your notes, older ones refuse them.
+- Seasons and episodes are numbered from 1 to 99,999, and an episode lasts from 1m to 1440m. A price or
+  a budget is from 0 to 1,000,000,000, with two decimals. `hours` is from 0 to 168, with one. `--date`
+  is in the years 1000 to 9000, and `--months` is from 1 to 12.
+- Lists and wishes have no limit. A plan for 200 wishes that are all leaving takes a second or two, or
+  about 15 seconds with 20 services pinned.
+
 ## What's proved, and what's only tested
 
 The proofs start from what's saved, and are about the runs that don't crash. They say what a plan never
 gets wrong, and not how good it is: an empty plan would keep every proved rule. So it's only tested that
-your shows get planned, and that one that's leaving is finished in time. The planner follows rules of
-thumb, and can miss a cheaper or fuller plan, even one that would save a favorite.
+your shows get planned, and that one that's leaving is finished in time.
 
 **The plan.** Proved:
 - Each wish and favorite is planned from your place in it, with just the list's own unseen episodes.
@@ -251,9 +281,11 @@ Only tested:
 **Also only tested:**
 - All of it together. Generated households run the real commands, some backdated, through the saved
   file. They then follow the printed advice, and are charged just as the page said.
+- That shows are finished in order of importance wherever there's time, that none is left unfinished
+  to save a lesser one, and that being made later isn't taken for a loss. Generated households with one
+  service are judged by counting days, and by their plans without the lesser shows.
 - That no needless month is left. Small households are compared with a search of every order of their
-  episodes. The planner's own search has a limit, so with many shows at once and a tight fit, it can
-  miss a month that could be shared.
+  episodes.
 - That a pinned service's shows take their turn by importance, and delay no more important show. The
   exceptions are a show that's leaving, and a month that can only be shared in another order.
 - That a show that's put off takes its usual turn from its day. First drafts are compared with those
