@@ -160,12 +160,12 @@ passed, that's taken as a correction, and the plan goes on to the next season.
   billing days or order of episodes, it can miss that, and finish a lesser one.
 - A plan covers this month and twelve more. A show that leaves later than that, or whose service gets
   too dear, doesn't go ahead of others, except to win back its time from a lesser one that's leaving.
-  A price rise that stops a favorite is only mentioned under "Has to wait".
+  A favorite that a price rise stops has a line under "Has to wait", but no warning.
 - What happens after the plan's end is an estimate. Your hours, your budget and its last month's pins
   are taken to go on for good, even a pin that has a date. Each service may have all the money that
   those pins leave, and each episode is taken to come out in time.
-- A show that isn't leaving waits for a weekly season that's saved up on its service, if that one is
-  more important, however long the season is.
+- A show that isn't leaving may wait for a more important weekly season that's saved up on its service,
+  however long the season is.
 - The search for a month to share has a limit, so with many shows and a tight fit it can miss one.
 - The reason under "Has to wait" is one of several that may apply. Your hours can be named for a show
   that the budget stops, or for a month that's left empty to save money.
