@@ -19,8 +19,6 @@ pub fn rescue_shows(situation: Situation, leaving: [Rush], take best: Attempt) -
   if leaving.is_empty() { return best }
   (before, due) = (best.outcome(leaving), deadlines_in(situation, best.plan))
   for wish in 0..situation.wishes.size {
-    invariant best.is_for(situation)
-
     if leaving.first_where(rush => rush.wish == wish) is some(rush) {
       goal = Goal { wish, episodes: rush.episodes }
       best = rescue(situation, leaving, best, goal, due, copy best.months)
@@ -55,8 +53,6 @@ fn rescue(
   claim result.is_for(situation)
 
   for held in [copy best.kept, owed(best, leaving, goal.wish)] {
-    invariant best.is_for(situation)
-
     if best.meets(goal) { break }
     rushes = by_deadline(situation, due, best.kept, held, goal) else continue
     other = attempt(situation, rushes, months)
@@ -135,14 +131,10 @@ fn trim(situation: Situation, leaving: [Rush], take best: Attempt) -> Attempt {
   claim result.is_for(situation)
 
   for wish in reverse 0..situation.wishes.size {
-    invariant best.is_for(situation)
-
     // Most shows need none, so that's tried before the search by halves.
     own = best.rushes.filter(rush => rush.wish == wish)
     var fewest = 0, enough = own.size, count = 0
     while fewest < enough {
-      invariant best.is_for(situation)
-
       rushes = best.rushes.filter(rush => rush.wish != wish or rush.episodes < own[count].episodes)
       other = attempt(situation, rushes, best.months)
       if other.outcome(leaving) >= best.outcome(leaving) {
