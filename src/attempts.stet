@@ -1,19 +1,20 @@
 // A draft that the planner has tried, and how it compares with another.
 import ./billing { Payment }
-import ./draft { Given, Rush }
+import ./draft { Given }
+import ./goals { Goal }
 import ./losses
 import ./plan { Plan }
 import ./sharing
 import ./situation { Situation }
 
 pub data Attempt {
-  rushes: List<Rush>,
+  rushes: List<Goal>,
   months: List<Payment>,  // the payments that were fixed beforehand
   plan: Plan,
   kept: List<Size>,  // how many of each wish's episodes are planned, or only left until later
 }
 
-pub fn attempt(situation: Situation, rushes: [Rush], months: [Payment] = []) -> Attempt {
+pub fn attempt(situation: Situation, rushes: [Goal], months: [Payment] = []) -> Attempt {
   claim result.is_for(situation)
 
   plan = sharing.redraft(situation, rushes, Given { payments: months })
@@ -27,9 +28,6 @@ pub spec fn Attempt.is_for(self, situation: Situation) -> Bool {
 pub fn Attempt.finishes(self, wish: Size) -> Bool {
   @kept[wish] == @plan.tracks[wish].wish.episodes.size
 }
-
-// A wish's first so many episodes.
-pub data Goal { wish: Size, episodes: Size }
 
 pub fn Attempt.meets(self, goal: Goal) -> Bool { @kept[goal.wish] >= goal.episodes }
 
@@ -48,7 +46,7 @@ pub Tally is Ordered
 pub Score is Ordered
 
 // Only the goals of the first `considered` wishes count.
-pub fn Attempt.score(self, leaving: [Rush], considered: Size) -> Score {
+pub fn Attempt.score(self, leaving: [Goal], considered: Size) -> Score {
   planned: List<Size> = @plan.tracks.map(track => track.sittings.size)
   Score {
     kept: tally(@plan, @kept, @goals(leaving, considered)),
@@ -56,12 +54,12 @@ pub fn Attempt.score(self, leaving: [Rush], considered: Size) -> Score {
   }
 }
 
-pub fn Attempt.outcome(self, leaving: [Rush]) -> Tally {
+pub fn Attempt.outcome(self, leaving: [Goal]) -> Tally {
   tally(@plan, @kept, @goals(leaving, @kept.size))
 }
 
 // Each wish is to be finished, or failing that, seen through the last episode that's leaving.
-pub fn Attempt.goals(self, leaving: [Rush], considered: Size) -> List<Goal> {
+pub fn Attempt.goals(self, leaving: [Goal], considered: Size) -> List<Goal> {
   var goals = goals_of(leaving, considered)
   for wish, track in @plan.tracks[..considered] {
     goals.push(Goal { wish, episodes: track.wish.episodes.size })
@@ -70,10 +68,8 @@ pub fn Attempt.goals(self, leaving: [Rush], considered: Size) -> List<Goal> {
   goals.sorted_by(goal => goal.wish)
 }
 
-fn goals_of(leaving: [Rush], considered: Size) -> List<Goal> {
-  leaving
-    .filter(rush => rush.wish < considered)
-    .map(rush => Goal { wish: rush.wish, episodes: rush.episodes })
+fn goals_of(leaving: [Goal], considered: Size) -> List<Goal> {
+  leaving.filter(goal => goal.wish < considered)
 }
 
 fn tally(plan: Plan, episodes: [Size], goals: [Goal]) -> Tally {

@@ -79,18 +79,17 @@ fn last_before_renewal(day: Date, billing_day: time.Day) -> Date {
   days_after(next_month.with_day(billing_day), -1)
 }
 
-// The first so many of some episodes have to be watched by this day.
-pub data Stage { episodes: Size, deadline: Date }
-
-// An episode is due as soon as any later one is, so the stages are in order of date. Episodes that
-// can always wait have none.
-pub fn stages(deadlines: [Date]) -> List<Stage> {
-  var found = List<Stage>()
+// Splits a run of episodes into stages, and returns how many episodes have been watched as each one
+// ends. A stage is due when its last episode is. An episode is due as soon as any later one is, so
+// the stages are in order of date. Episodes that can always wait are in none.
+pub fn stage_ends(deadlines: [Date]) -> List<Size> {
+  var ends = List<Size>(), soonest = for_good
   for index, deadline in reverse deadlines {
-    if deadline < (found.last()?.deadline else for_good) {
-      found.push(Stage { episodes: index + 1, deadline })
+    if deadline < soonest {
+      ends.push(index + 1)
+      soonest = deadline
     }
   }
 
-  found.reversed()
+  ends.reversed()
 }

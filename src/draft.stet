@@ -3,6 +3,7 @@
 import time { Date }
 import ./billing { Payment }
 import ./breaks
+import ./goals { Goal }
 import ./ledger { Ledger }
 import ./listing { Offer }
 import ./names { Name }
@@ -18,9 +19,6 @@ type Draft {
   unopened: List<Payment>,  // the given payments whose time no wish has had first call on
 }
 
-// A wish whose first `episodes` are planned as early as they can be, ahead of everything else.
-pub data Rush { wish: Size, episodes: Size, deadline: Date }
-
 // What's decided before a draft begins. These services get these payments and no others, and the
 // bookings, each for its wish's next episode, go ahead of everything else.
 pub data Given {
@@ -31,8 +29,9 @@ pub data Given {
 
 pub data Booking { wish: Size, sitting: Sitting }
 
-// A given payment or booking that's against the rules is left out.
-pub fn make(situation: Situation, rushes: [Rush] = [], given: Given = Given {}) -> Plan {
+// The rushes are planned first, in order. A given payment or booking that's against the rules is
+// left out.
+pub fn make(situation: Situation, rushes: [Goal] = [], given: Given = Given {}) -> Plan {
   claim situation.is_basis_of(result)
   claim every payment: Payment {
     if result.wastes(payment) { given.payments.has(payment) }
@@ -54,22 +53,22 @@ pub fn make(situation: Situation, rushes: [Rush] = [], given: Given = Given {}) 
   }
 
   days = situation.today.through(situation.last_day())
-  for rush in rushes { draft.rush(situation, rush, days) }
+  for goal in rushes { draft.rush(situation, goal, days) }
   for day in days { draft.fill(situation, day) }
 
   draft.plan
 }
 
-fn Draft.rush(edit self, situation: Situation, rush: Rush, days: [Date]) {
+fn Draft.rush(edit self, situation: Situation, goal: Goal, days: [Date]) {
   claim @plan.wastes_no_more(than: old @plan)
 
-  start = @plan.tracks[rush.wish].sittings.last()?.day else situation.today
+  start = @plan.tracks[goal.wish].sittings.last()?.day else situation.today
   for day in days[days.partition_point(earlier => earlier < start)..] {
-    if @plan.tracks[rush.wish].sittings.size >= rush.episodes { break }
-    while @plan.tracks[rush.wish].sittings.size < rush.episodes {
-      if @watch(rush.wish, day) { continue }
-      payment = @cheapest_payment(situation, rush.wish, day) else break
-      @pay_and_watch(payment, rush.wish, day)
+    if @plan.tracks[goal.wish].sittings.size >= goal.episodes { break }
+    while @plan.tracks[goal.wish].sittings.size < goal.episodes {
+      if @watch(goal.wish, day) { continue }
+      payment = @cheapest_payment(situation, goal.wish, day) else break
+      @pay_and_watch(payment, goal.wish, day)
     }
   }
 }

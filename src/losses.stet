@@ -74,16 +74,17 @@ pub fn SpareTime.room_for(self, episodes: [Episode], due: [Date]) -> Size {
 
 pub fn SpareTime.reserve(edit self, episodes: [Episode], due: [Date]) {
   var start = 0
-  for stage in deadlines.stages(due) {
-    minutes = episodes[start..stage.episodes].sum(episode => Int(episode.minutes))
-    at = @needed.partition_point(((day, _)) => day < stage.deadline)
-    if @needed.get(at) is some((day, _)) and day == stage.deadline {
+  for end in deadlines.stage_ends(due) {
+    deadline = due[end - 1]
+    minutes = episodes[start..end].sum(episode => Int(episode.minutes))
+    at = @needed.partition_point(((day, _)) => day < deadline)
+    if @needed.get(at) is some((day, _)) and day == deadline {
       @needed[at].1 += minutes * 7
     } else {
-      @needed.insert(at, (stage.deadline, minutes * 7))
+      @needed.insert(at, (deadline, minutes * 7))
     }
 
-    start = stage.episodes
+    start = end
   }
 }
 

@@ -1,7 +1,9 @@
 // Chooses among drafts, to finish shows before they leave. This is a search by rule of thumb, so it
 // may miss the best plan.
+import time { Date }
 import ./attempts { Attempt, attempt }
-import ./draft { Rush }
+import ./deadlines { for_good }
+import ./goals { Goal }
 import ./plan { Plan }
 import ./rescue
 import ./sharing
@@ -24,14 +26,16 @@ pub fn make_plan(situation: Situation) -> Plan {
 fn best_attempt(situation: Situation) -> Attempt {
   claim result.is_for(situation)
 
-  leaving = possible_rushes(situation)
+  leaving = goals.leaving(situation)
+  first_departures =
+    situation.wishes.map(wish => goals.first_departure(situation, wish) else for_good)
   var best = attempt(situation, [])
 
   // Rush each show that's leaving, most important first. One that's safe for now is rushed too, so
   // that a less important one can't take its time or money.
   for rush in leaving {
     considered = rush.wish + 1
-    for rushes in orders_to_try(best.rushes, rush) {
+    for rushes in orders_to_try(best.rushes, rush, first_departures) {
       other = attempt(situation, rushes)
       (now, before) = (other.score(leaving, considered), best.score(leaving, considered))
       protects = is_saved(other.plan, rush) and not best.rushes.has(rush)
@@ -50,36 +54,15 @@ fn best_attempt(situation: Situation) -> Attempt {
   rescue.rescue_shows(situation, leaving, best)
 }
 
-// For each wish with episodes that leave during the plan, the rush that reaches the last of them.
-fn possible_rushes(situation: Situation) -> List<Rush> {
-  last_day = situation.last_day()
-  var rushes = List<Rush>()
-  for wish, wanted in situation.wishes {
-    first_day = wanted.first_day_from(situation.today)
-    var rush: Rush? = none
-    for index, episode in wanted.episodes {
-      for offer in episode.offers {
-        leaves = offer.last else continue
-        if not (first_day <= leaves <= last_day) { continue }
-        rush = Rush { wish, episodes: index + 1, deadline: min(leaves, rush?.deadline else leaves) }
-      }
-    }
-
-    if rush is some(needed) { rushes.push(needed) }
-  }
-
-  rushes
-}
-
 // Earliest deadline first is usually best, but it can spend the time on a show that's lost anyway.
-fn orders_to_try(rushes: [Rush], added: Rush) -> List<List<Rush>> {
+fn orders_to_try(rushes: [Goal], added: Goal, first_departures: [Date]) -> List<List<Goal>> {
   at_end = rushes + [added]
-  var orders: List<List<Rush>> = [at_end.sorted_by(rush => rush.deadline)]
+  var orders: List<List<Goal>> = [at_end.sorted_by(rush => first_departures[rush.wish])]
   orders.push_unique(at_end)
   orders.push_unique([added] + rushes)
   orders
 }
 
-fn is_saved(plan: Plan, rush: Rush) -> Bool {
+fn is_saved(plan: Plan, rush: Goal) -> Bool {
   plan.tracks[rush.wish].sittings.size >= rush.episodes
 }

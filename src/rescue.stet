@@ -1,33 +1,45 @@
 // Gives each show that still loses episodes another try. The shows take turns, and each is only
 // rushed as far as its next deadline. A plan is only changed for one that loses less.
 import time { Date }
-import ./attempts { Attempt, Goal, attempt }
+import ./attempts { Attempt, attempt }
 import ./billing { Payment }
 import ./deadlines { Access }
-import ./draft { Rush }
+import ./goals { Goal }
 import ./losses { SpareTime }
 import ./plan { Plan }
 import ./situation { Situation }
 
 // For each wish, the deadlines of its episodes.
-type Due = List<List<Date>>
+type Due { by_wish: List<List<Date>> }
 
-pub fn rescue_shows(situation: Situation, leaving: [Rush], take best: Attempt) -> Attempt {
+fn Due.new(situation: Situation, plan: Plan) -> Due {
+  access = Access(situation, plan.ledger, situation.today)
+  Due { by_wish: situation.wishes.map(wish => access.deadlines(wish, 0)) }
+}
+
+// Splits a goal into smaller ones, with one for each deadline on the way.
+fn Due.stages(self, goal: Goal) -> List<Goal> {
+  deadlines.stage_ends(@by_wish[goal.wish].first_items(goal.episodes))
+    .map(episodes => Goal { wish: goal.wish, episodes })
+}
+
+fn Due.deadline(self, stage: Goal) -> Date { @by_wish[stage.wish][stage.episodes - 1] }
+
+pub fn rescue_shows(situation: Situation, leaving: [Goal], take best: Attempt) -> Attempt {
   proved require best.is_for(situation)
   claim result.is_for(situation)
 
   if leaving.is_empty() { return best }
-  (before, due) = (best.outcome(leaving), deadlines_in(situation, best.plan))
+  (before, due) = (best.outcome(leaving), Due(situation, best.plan))
   for wish in 0..situation.wishes.size {
-    if leaving.first_where(rush => rush.wish == wish) is some(rush) {
-      goal = Goal { wish, episodes: rush.episodes }
+    if leaving.first_where(goal => goal.wish == wish) is some(goal) {
       best = rescue(situation, leaving, best, goal, due, copy best.months)
     }
 
     // A show that was crowded out may need the very payments that finished it.
     alone = finished_alone(situation, leaving, best, wish) else continue
     whole = Goal { wish, episodes: alone.kept[wish] }
-    due_alone = deadlines_in(situation, alone.plan)
+    due_alone = Due(situation, alone.plan)
     best = rescue(situation, leaving, best, whole, due_alone, copy best.months)
     best = rescue(situation, leaving, best, whole, due_alone, months_used(alone.plan, wish))
   }
@@ -35,15 +47,10 @@ pub fn rescue_shows(situation: Situation, leaving: [Rush], take best: Attempt) -
   if best.outcome(leaving) > before { trim(situation, leaving, best) } else { best }
 }
 
-fn deadlines_in(situation: Situation, plan: Plan) -> Due {
-  access = Access(situation, plan.ledger, situation.today)
-  situation.wishes.map(wish => access.deadlines(wish, 0))
-}
-
 // It first tries to keep all that the other shows have, and then just what they're owed.
 fn rescue(
   situation: Situation,
-  leaving: [Rush],
+  leaving: [Goal],
   take best: Attempt,
   goal: Goal,
   due: Due,
@@ -64,7 +71,7 @@ fn rescue(
 
 // For each wish, how many episodes this one may not take from it: those of a more important one's
 // goals, and all of a favorite's unless this is a favorite too.
-fn owed(best: Attempt, leaving: [Rush], taker: Size) -> List<Size> {
+fn owed(best: Attempt, leaving: [Goal], taker: Size) -> List<Size> {
   is_favorite = best.plan.tracks[taker].wish.is_favorite
   var counts = List.filled_by(best.kept.size, wish => {
     if best.plan.tracks[wish].wish.is_favorite and not is_favorite { best.kept[wish] } else { 0 }
@@ -85,36 +92,32 @@ fn by_deadline(
   kept: [Size],
   held: [Size],
   goal: Goal,
-) -> List<Rush>? {
+) -> List<Goal>? {
   var hours = SpareTime(situation.today, situation.weekly_minutes)
-  var first = List<Rush>(), rest = List<Rush>()
+  var first = List<Goal>(), rest = List<Goal>()
   for wish, wanted in situation.wishes {
     if wish == goal.wish { continue }
-    hours.reserve(wanted.episodes, due[wish].first_items(held[wish]))
-    first += rushes_for(due, wish, held[wish])
-    rest += rushes_for(due, wish, kept[wish]).filter(rush => rush.episodes > held[wish])
+    hours.reserve(wanted.episodes, due.by_wish[wish].first_items(held[wish]))
+    first += due.stages(Goal { wish, episodes: held[wish] })
+    rest += due.stages(Goal { wish, episodes: kept[wish] })
+      .filter(stage => stage.episodes > held[wish])
   }
 
-  room = hours.room_for(situation.wishes[goal.wish].episodes, due[goal.wish])
+  room = hours.room_for(situation.wishes[goal.wish].episodes, due.by_wish[goal.wish])
   if room < goal.episodes and held != kept { return none }
-  added = rushes_for(due, goal.wish, goal.episodes).filter(rush => rush.episodes <= room)
-  if not added.any(rush => rush.episodes > kept[goal.wish]) { return none }
-  (first + added).sorted_by(rush => (rush.deadline, rush.wish))
-    + rest.sorted_by(rush => rush.deadline)
-}
-
-fn rushes_for(due: Due, wish: Size, episodes: Size) -> List<Rush> {
-  deadlines.stages(due[wish].first_items(episodes))
-    .map(stage => Rush { wish, episodes: stage.episodes, deadline: stage.deadline })
+  added = due.stages(goal).filter(stage => stage.episodes <= room)
+  if not added.any(stage => stage.episodes > kept[goal.wish]) { return none }
+  (first + added).sorted_by(stage => (due.deadline(stage), stage.wish))
+    + rest.sorted_by(stage => due.deadline(stage))
 }
 
 // A draft without the lesser shows that are leaving, if that finishes this wish and `best` doesn't.
-fn finished_alone(situation: Situation, leaving: [Rush], best: Attempt, wish: Size) -> Attempt? {
-  lesser = leaving.filter(rush => rush.wish > wish)
+fn finished_alone(situation: Situation, leaving: [Goal], best: Attempt, wish: Size) -> Attempt? {
+  lesser = leaving.filter(goal => goal.wish > wish)
   if best.finishes(wish) or lesser.is_empty() { return none }
 
   var smaller = copy situation
-  for rush in reverse lesser { _ = smaller.wishes.remove(rush.wish) }
+  for goal in reverse lesser { _ = smaller.wishes.remove(goal.wish) }
   alone = attempt(smaller, best.rushes.filter(rush => rush.wish <= wish), best.months)
   if alone.finishes(wish) { alone } else { none }
 }
@@ -126,7 +129,7 @@ fn months_used(plan: Plan, wish: Size) -> List<Payment> {
 }
 
 // A rush pays no heed to how well a month is used, so this keeps as few of each show's as it can.
-fn trim(situation: Situation, leaving: [Rush], take best: Attempt) -> Attempt {
+fn trim(situation: Situation, leaving: [Goal], take best: Attempt) -> Attempt {
   proved require best.is_for(situation)
   claim result.is_for(situation)
 

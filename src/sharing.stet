@@ -4,7 +4,8 @@ import time { Date }
 import ./billing { Payment }
 import ./breaks
 import ./departures { Departure }
-import ./draft { Given, Rush }
+import ./draft { Given }
+import ./goals { Goal }
 import ./ledger { Ledger }
 import ./money { Amount, Money }
 import ./names { Name }
@@ -46,7 +47,7 @@ spec fn adds_no_payment(months: [Payment], than: [Payment]) -> Bool {
 
 spec fn cents(months: [Payment]) -> Int { months.sum(month => month.price.units) }
 
-pub fn share_months(situation: Situation, rushes: [Rush], take plan: Plan) -> Plan {
+pub fn share_months(situation: Situation, rushes: [Goal], take plan: Plan) -> Plan {
   proved require situation.is_basis_of(plan)
   claim situation.is_basis_of(result) and is_no_worse(situation, result, than: old plan)
   claim if (old plan).wastes_nothing() { result.wastes_nothing() }
@@ -65,7 +66,7 @@ pub fn share_months(situation: Situation, rushes: [Rush], take plan: Plan) -> Pl
 }
 
 // Tries the months in order of date. This is none if they're all needed.
-fn leave_out_each(situation: Situation, rushes: [Rush], plan: Plan, host: Host) -> Plan? {
+fn leave_out_each(situation: Situation, rushes: [Goal], plan: Plan, host: Host) -> Plan? {
   proved require situation.is_basis_of(plan)
   claim if result is some(new) {
     situation.is_basis_of(new) and is_no_worse(situation, new, than: plan)
@@ -110,7 +111,7 @@ fn close_a_break(situation: Situation, plan: Plan) -> Plan? {
 // The plan without this month, if it still has it and it's needless.
 fn leave_out(
   situation: Situation,
-  rushes: [Rush],
+  rushes: [Goal],
   plan: Plan,
   dropped: Payment,
   host: Host,
@@ -190,7 +191,7 @@ fn ways_to_drop(situation: Situation, months: [Payment], dropped: Payment) -> Li
 // freed. Failing that, it searches for an order of episodes that fits the payments as they are.
 fn replan(
   situation: Situation,
-  rushes: [Rush],
+  rushes: [Goal],
   plan: Plan,
   payments: [Payment],
   sharing: Sharing,
@@ -220,7 +221,7 @@ fn replan(
 // nothing. `plan` is `before` without the dropped month.
 fn move_up(
   situation: Situation,
-  rushes: [Rush],
+  rushes: [Goal],
   before: Plan,
   plan: Plan,
   sharing: Sharing,
@@ -264,7 +265,7 @@ fn starts(plan: Plan, service: Str) -> List<Date> {
 // The usual draft, in which the settled services keep their payments and the others start afresh.
 fn draft_around(
   situation: Situation,
-  rushes: [Rush],
+  rushes: [Goal],
   payments: [Payment],
   settled: [Name],
 ) -> Plan {
@@ -292,7 +293,7 @@ fn has_release_in(track: Track, month: Payment) -> Bool {
 }
 
 // With its episodes watched sooner, another month may go unused. That's left out as well.
-pub fn redraft(situation: Situation, rushes: [Rush], take given: Given) -> Plan {
+pub fn redraft(situation: Situation, rushes: [Goal], take given: Given) -> Plan {
   claim situation.is_basis_of(result) and result.wastes_nothing()
 
   loop {
