@@ -31,36 +31,50 @@ pub fn Attempt.finishes(self, wish: Size) -> Bool {
 
 pub fn Attempt.meets(self, goal: Goal) -> Bool { @kept[goal.wish] >= goal.episodes }
 
+// Whether it meets the goal by the plan's end.
+pub fn Attempt.plans(self, goal: Goal) -> Bool {
+  @plan.tracks[goal.wish].sittings.size >= goal.episodes
+}
+
+// What an attempt is judged by. The episodes that it keeps always come first, since the others are
+// lost for good.
+pub type Measure =
+  | kept_then_planned  // A tie goes to the one that does more by the plan's end.
+  | kept               // A tie stands, since being done sooner isn't worth splitting shows up.
+
 // Tallies are compared field by field, and each list is in order of importance. So no number of
 // lesser wishes outweighs a greater one.
 pub data Tally {
-  favorites_saved: List<Bool>,
-  favorite_episodes: List<Size>,
-  others_saved: List<Bool>,
+  favorites_saved: List<Bool> = [],
+  favorite_episodes: List<Size> = [],
+  others_saved: List<Bool> = [],
 }
 
-// What's lost for good matters more than what's done by the plan's end.
+// The higher score is the better. `planned` is left empty by a measure that doesn't count it.
 pub data Score { kept: Tally, planned: Tally }
 
 pub Tally is Ordered
 pub Score is Ordered
 
-// Only the goals of the first `considered` wishes count.
-pub fn Attempt.score(self, leaving: [Goal], considered: Size) -> Score {
-  planned: List<Size> = @plan.tracks.map(track => track.sittings.size)
-  Score {
-    kept: tally(@plan, @kept, @goals(leaving, considered)),
-    planned: tally(@plan, planned, goals_of(leaving, considered)),
+// With `through`, the goals of the wishes after that one don't count.
+pub fn Attempt.score(self, leaving: [Goal], measure: Measure, through: Size? = none) -> Score {
+  considered = if through is some(wish) { wish + 1 } else { @kept.size }
+  planned = match measure {
+    :kept => Tally {}
+    :kept_then_planned => tally(
+      @plan,
+      @plan.tracks.map(track => track.sittings.size),
+      leaving.filter(goal => goal.wish < considered),
+    )
   }
+
+  Score { kept: tally(@plan, @kept, @goals(leaving, considered)), planned }
 }
 
-pub fn Attempt.outcome(self, leaving: [Goal]) -> Tally {
-  tally(@plan, @kept, @goals(leaving, @kept.size))
-}
-
-// Each wish is to be finished, or failing that, seen through the last episode that's leaving.
+// The goals of the first `considered` wishes. Each is to be finished, or failing that, seen through
+// the last episode that's leaving.
 pub fn Attempt.goals(self, leaving: [Goal], considered: Size) -> List<Goal> {
-  var goals = goals_of(leaving, considered)
+  var goals = leaving.filter(goal => goal.wish < considered)
   for wish, track in @plan.tracks[..considered] {
     goals.push(Goal { wish, episodes: track.wish.episodes.size })
   }
@@ -68,12 +82,8 @@ pub fn Attempt.goals(self, leaving: [Goal], considered: Size) -> List<Goal> {
   goals.sorted_by(goal => goal.wish)
 }
 
-fn goals_of(leaving: [Goal], considered: Size) -> List<Goal> {
-  leaving.filter(goal => goal.wish < considered)
-}
-
 fn tally(plan: Plan, episodes: [Size], goals: [Goal]) -> Tally {
-  var total = Tally { favorites_saved: [], favorite_episodes: [], others_saved: [] }
+  var total = Tally {}
   for wish, track in plan.tracks {
     if track.wish.is_favorite { total.favorite_episodes.push(episodes[wish]) }
   }

@@ -1,5 +1,6 @@
-// Gives each show that still loses episodes another try. The shows take turns, and each is only
-// rushed as far as its next deadline. A plan is only changed for one that loses less.
+// The planner's second search, which gives each show that still loses episodes another try. The
+// shows take turns, and each is only rushed as far as its next deadline. A plan is only changed for
+// one that loses less.
 import time { Date }
 import ./attempts { Attempt, attempt }
 import ./billing { Payment }
@@ -29,14 +30,15 @@ pub fn rescue_shows(situation: Situation, leaving: [Goal], take best: Attempt) -
   proved require best.is_for(situation)
   claim result.is_for(situation)
 
-  if leaving.is_empty() { return best }
-  (before, due) = (best.outcome(leaving), Due(situation, best.plan))
+  due = Due(situation, best.plan)
   for wish in 0..situation.wishes.size {
+    // A show that's leaving may only need to go between the stages of the others.
     if leaving.first_where(goal => goal.wish == wish) is some(goal) {
       best = rescue(situation, leaving, best, goal, due, copy best.months)
     }
 
-    // A show that was crowded out may need the very payments that finished it.
+    // Any show may have been crowded out by lesser ones that are leaving. It's tried with the
+    // deadlines that it has without them, and then with the very payments that finished it too.
     alone = finished_alone(situation, leaving, best, wish) else continue
     whole = Goal { wish, episodes: alone.kept[wish] }
     due_alone = Due(situation, alone.plan)
@@ -44,10 +46,11 @@ pub fn rescue_shows(situation: Situation, leaving: [Goal], take best: Attempt) -
     best = rescue(situation, leaving, best, whole, due_alone, months_used(alone.plan, wish))
   }
 
-  if best.outcome(leaving) > before { trim(situation, leaving, best) } else { best }
+  best
 }
 
-// It first tries to keep all that the other shows have, and then just what they're owed.
+// Tries to meet one goal. It first holds all the episodes that the other shows have, and then just
+// those that they're owed.
 fn rescue(
   situation: Situation,
   leaving: [Goal],
@@ -63,7 +66,7 @@ fn rescue(
     if best.meets(goal) { break }
     rushes = by_deadline(situation, due, best.kept, held, goal) else continue
     other = attempt(situation, rushes, months)
-    if other.outcome(leaving) > best.outcome(leaving) { best = other }
+    if other.score(leaving, :kept) > best.score(leaving, :kept) { best = other }
   }
 
   best
@@ -126,29 +129,4 @@ fn finished_alone(situation: Situation, leaving: [Goal], best: Attempt, wish: Si
 fn months_used(plan: Plan, wish: Size) -> List<Payment> {
   sittings = plan.tracks[..wish + 1].flat_map(track => track.sittings)
   plan.ledger.planned.filter(month => sittings.any(each => month.covers(each.service, each.day)))
-}
-
-// A rush pays no heed to how well a month is used, so this keeps as few of each show's as it can.
-fn trim(situation: Situation, leaving: [Goal], take best: Attempt) -> Attempt {
-  proved require best.is_for(situation)
-  claim result.is_for(situation)
-
-  for wish in reverse 0..situation.wishes.size {
-    // Most shows need none, so that's tried before the search by halves.
-    own = best.rushes.filter(rush => rush.wish == wish)
-    var fewest = 0, enough = own.size, count = 0
-    while fewest < enough {
-      rushes = best.rushes.filter(rush => rush.wish != wish or rush.episodes < own[count].episodes)
-      other = attempt(situation, rushes, best.months)
-      if other.outcome(leaving) >= best.outcome(leaving) {
-        (best, enough) = (other, count)
-      } else {
-        fewest = count + 1
-      }
-
-      count = (fewest + enough) / 2
-    }
-  }
-
-  best
 }
