@@ -4,7 +4,6 @@ import ./draft { Given }
 import ./goals { Goal }
 import ./losses
 import ./plan { Plan }
-import ./sharing
 import ./situation { Situation }
 
 pub data Attempt {
@@ -17,7 +16,7 @@ pub data Attempt {
 pub fn attempt(situation: Situation, rushes: [Goal], months: [Payment] = []) -> Attempt {
   claim result.is_for(situation)
 
-  plan = sharing.redraft(situation, rushes, Given { payments: months })
+  plan = draft.make_without_waste(situation, rushes, Given { payments: months })
   Attempt { rushes, months, kept: losses.episodes_kept(situation, plan), plan }
 }
 

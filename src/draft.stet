@@ -9,6 +9,7 @@ import ./listing { Offer }
 import ./names { Name }
 import ./patience
 import ./plan { Plan, Sitting }
+import ./rebilling
 import ./situation { Situation }
 import ./viewing_time { ViewingTime }
 
@@ -57,6 +58,17 @@ pub fn make(situation: Situation, rushes: [Goal] = [], given: Given = Given {}) 
   for day in days { draft.fill(situation, day) }
 
   draft.plan
+}
+
+// With its episodes watched sooner, a given month may go unused. That's left out as well.
+pub fn make_without_waste(situation: Situation, rushes: [Goal], take given: Given) -> Plan {
+  claim situation.is_basis_of(result) and result.wastes_nothing()
+
+  loop {
+    plan = make(situation, rushes, given)
+    unused = given.payments.first_where(month => not plan.is_using(month)) else return plan
+    given.payments = rebilling.without(situation, given.payments, unused)
+  }
 }
 
 fn Draft.rush(edit self, situation: Situation, goal: Goal, days: [Date]) {

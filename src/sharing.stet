@@ -208,7 +208,7 @@ fn replan(
   if is_fair(situation, plan, usual, sharing) { return usual }
 
   tasks = plan.tracks.map(track => tasks_of(situation, plan.ledger, track, payments, sharing))
-  packed = redraft(situation, rushes, Given {
+  packed = draft.make_without_waste(situation, rushes, Given {
     services: situation.services.map(service => service.name),
     payments,
     bookings: try packing.fit(tasks, situation.today, situation.weekly_minutes),
@@ -271,7 +271,7 @@ fn draft_around(
 ) -> Plan {
   claim situation.is_basis_of(result) and result.wastes_nothing()
 
-  redraft(situation, rushes, Given {
+  draft.make_without_waste(situation, rushes, Given {
     services: settled,
     payments: payments.filter(payment => settled.has(payment.service)),
   })
@@ -290,17 +290,6 @@ fn has_release_in(track: Track, month: Payment) -> Bool {
       offer => offer.service == month.service and month.first < offer.first <= month.last
     )
   )
-}
-
-// With its episodes watched sooner, another month may go unused. That's left out as well.
-pub fn redraft(situation: Situation, rushes: [Goal], take given: Given) -> Plan {
-  claim situation.is_basis_of(result) and result.wastes_nothing()
-
-  loop {
-    plan = draft.make(situation, rushes, given)
-    unused = given.payments.first_where(month => not plan.is_using(month)) else return plan
-    given.payments = without(situation, given.payments, unused)
-  }
 }
 
 // The days that these payments leave for each of a wish's planned episodes.
