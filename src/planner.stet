@@ -2,6 +2,7 @@
 // may miss the best plan.
 import time { Date }
 import ./attempts { Attempt, Measure, attempt }
+import ./comparison
 import ./deadlines { for_good }
 import ./goals { Goal }
 import ./plan { Plan }
@@ -17,7 +18,7 @@ pub fn make_plan(situation: Situation) -> Plan {
 
   // Sharing months never costs an episode or raises the total, nor adds a payment, warning or
   // break.
-  claim sharing.is_no_worse(situation, result, than: best_attempt(situation).plan)
+  claim comparison.is_no_worse(situation, result, than: best_attempt(situation).plan)
 
   best = best_attempt(situation)
   sharing.share_months(situation, best.rushes, best.plan)

@@ -3,11 +3,12 @@
 import time { Date }
 import ./billing { Payment }
 import ./breaks
+import ./comparison { is_no_worse, may_replace, total }
 import ./departures { Departure }
 import ./draft { Given }
 import ./goals { Goal }
 import ./ledger { Ledger }
-import ./money { Amount, Money }
+import ./money { Amount }
 import ./names { Name }
 import ./packing { Task, Window }
 import ./plan { Plan, Track, Wish }
@@ -22,30 +23,6 @@ type Sharing { dropped: Payment, shared: Payment, saving: Amount }
 
 // Whose month may be shared.
 type Host = same_service | other_service
-
-// No episode is lost, the total doesn't rise, and no payment, warning or short break is added.
-pub spec fn is_no_worse(situation: Situation, plan: Plan, than: Plan) -> Bool {
-  serves_as_well(plan.tracks, than.tracks, situation.today)
-    and cents(plan.ledger.planned) <= cents(than.ledger.planned)
-    and adds_no_payment(plan.ledger.planned, than.ledger.planned)
-    and breaks.adds_none(situation, plan.ledger.planned, earlier: than.ledger.planned)
-}
-
-spec fn serves_as_well(tracks: [Track], than: [Track], today: Date) -> Bool {
-  tracks.size == than.size and every wish, was in than {
-    tracks[wish].sittings.size >= was.sittings.size
-      and tracks[wish].wish.is_favorite == was.wish.is_favorite
-      and if was.wish.is_favorite { departures.misses_nothing_new(tracks[wish], was, today) }
-  }
-}
-
-spec fn adds_no_payment(months: [Payment], than: [Payment]) -> Bool {
-  every service: Name {
-    months.count(month => month.service == service) <= than.count(month => month.service == service)
-  }
-}
-
-spec fn cents(months: [Payment]) -> Int { months.sum(month => month.price.units) }
 
 pub fn share_months(situation: Situation, rushes: [Goal], take plan: Plan) -> Plan {
   proved require situation.is_basis_of(plan)
@@ -68,19 +45,11 @@ pub fn share_months(situation: Situation, rushes: [Goal], take plan: Plan) -> Pl
 // Tries the months in order of date. This is none if they're all needed.
 fn leave_out_each(situation: Situation, rushes: [Goal], plan: Plan, host: Host) -> Plan? {
   proved require situation.is_basis_of(plan)
-  claim if result is some(new) {
-    situation.is_basis_of(new) and is_no_worse(situation, new, than: plan)
-  }
-
-  claim if result is some(new) { new.wastes_nothing() }
+  claim if result is some(new) { may_replace(situation, new, plan) }
 
   var cheaper: Plan? = none
   for month in plan.ledger.planned.sorted_by(month => month.first) {
-    invariant if cheaper is some(new) {
-      situation.is_basis_of(new)
-        and is_no_worse(situation, new, than: plan)
-        and new.wastes_nothing()
-    }
+    invariant if cheaper is some(new) { may_replace(situation, new, plan) }
 
     cheaper = leave_out(situation, rushes, cheaper else plan, month, host) else continue
   }
@@ -92,17 +61,13 @@ fn leave_out_each(situation: Situation, rushes: [Goal], plan: Plan, host: Host) 
 // renews in place of one short break, if every episode can stay on its day at no more cost.
 fn close_a_break(situation: Situation, plan: Plan) -> Plan? {
   proved require situation.is_basis_of(plan)
-  claim if result is some(new) {
-    situation.is_basis_of(new) and is_no_worse(situation, new, than: plan)
-  }
-
-  claim if result is some(new) { new.wastes_nothing() }
+  claim if result is some(new) { may_replace(situation, new, plan) }
 
   months = (copy plan.ledger.planned).sorted_by(month => month.first)
   for short in breaks.too_short(situation, months) {
     renewed = rebilled(situation, months, was: short.restart, now: short.renewal)
     closed = rebilling.paid_by(situation, plan, renewed) else continue
-    if saves(situation, plan, closed, at_least: 0) { return closed }
+    if comparison.has_payments_as_good(situation, plan, closed) { return closed }
   }
 
   none
@@ -117,11 +82,7 @@ fn leave_out(
   host: Host,
 ) -> Plan? {
   proved require situation.is_basis_of(plan)
-  claim if result is some(new) {
-    situation.is_basis_of(new) and is_no_worse(situation, new, than: plan)
-  }
-
-  claim if result is some(new) { new.wastes_nothing() }
+  claim if result is some(new) { may_replace(situation, new, plan) }
 
   months = plan.ledger.planned.sorted_by(month => month.first)
   if dropped.price == 0 or not months.has(dropped) { return none }
@@ -197,15 +158,11 @@ fn replan(
   sharing: Sharing,
 ) -> Plan? {
   proved require situation.is_basis_of(plan)
-  claim if result is some(new) {
-    situation.is_basis_of(new) and is_no_worse(situation, new, than: plan)
-  }
-
-  claim if result is some(new) { new.wastes_nothing() }
+  claim if result is some(new) { may_replace(situation, new, plan) }
 
   settled = services_that_stay(plan) + [sharing.dropped.service, sharing.shared.service]
   usual = draft_around(situation, rushes, payments, settled)
-  if is_fair(situation, plan, usual, sharing) { return usual }
+  if sharing.is_carried_out(situation, plan, usual) { return usual }
 
   tasks = plan.tracks.map(track => tasks_of(situation, plan.ledger, track, payments, sharing))
   packed = draft.make_without_waste(situation, rushes, Given {
@@ -214,7 +171,7 @@ fn replan(
     bookings: try packing.fit(tasks, situation.today, situation.weekly_minutes),
   })
 
-  if is_fair(situation, plan, packed, sharing) { packed } else { none }
+  if sharing.is_carried_out(situation, plan, packed) { packed } else { none }
 }
 
 // Moves the shared month's service up into the time and money that were freed, if that gives up
@@ -227,11 +184,7 @@ fn move_up(
   sharing: Sharing,
 ) -> Plan? {
   proved require situation.is_basis_of(before) and situation.is_basis_of(plan)
-  claim if result is some(new) {
-    situation.is_basis_of(new) and is_no_worse(situation, new, than: plan)
-  }
-
-  claim if result is some(new) { new.wastes_nothing() }
+  claim if result is some(new) { may_replace(situation, new, plan) }
 
   (dropped, shared) = (sharing.dropped, sharing.shared)
   staying = services_that_stay(plan) + [dropped.service]
@@ -239,10 +192,10 @@ fn move_up(
 
   months = plan.ledger.planned.sorted_by(month => month.first)
   services = situation.services.map(service => service.name)
-  unused = services.filter(name => months_of(months, name) == 0)
+  unused = services.filter(name => not months.any(month => month.service == name))
   usual = draft_around(situation, rushes, months, staying + unused)
   if starts(usual, shared.service) < starts(plan, shared.service)
-      and gives_up_nothing(situation, plan, usual, saving: 0) {
+      and comparison.is_as_good(situation, plan, usual) {
     return usual
   }
 
@@ -255,7 +208,7 @@ fn move_up(
     .min_by(month => month.first)
   payments = rebilled(situation, months, was: shared, now: sooner)
   moved = try replan(situation, rushes, before, payments, Sharing { ..sharing, shared: sooner })
-  if gives_up_nothing(situation, plan, moved, saving: 0) { moved } else { none }
+  if comparison.is_as_good(situation, plan, moved) { moved } else { none }
 }
 
 fn starts(plan: Plan, service: Str) -> List<Date> {
@@ -347,69 +300,26 @@ fn windows_of(
   windows
 }
 
-// Whether the new plan makes the whole saving, gives up nothing for it, and has the dropped
-// month's episodes in the shared one, or on a pinned service by the time that it ends.
-fn is_fair(situation: Situation, before: Plan, after: Plan, sharing: Sharing) -> Bool {
+// Whether the new plan makes the whole saving, gives up nothing for it, and moves the episodes.
+fn Sharing.is_carried_out(self, situation: Situation, before: Plan, after: Plan) -> Bool {
   proved require situation.is_basis_of(before) and situation.is_basis_of(after)
   claim if result { is_no_worse(situation, after, than: before) }
 
-  if not gives_up_nothing(situation, before, after, saving: sharing.saving) { return false }
+  comparison.is_as_good(situation, before, after, saving: @saving)
+    and @moves_episodes(before, after)
+}
 
+// Whether each of the dropped month's episodes is now in the shared one, or on a pinned service by
+// the time that it ends.
+fn Sharing.moves_episodes(self, before: Plan, after: Plan) -> Bool {
   for wish, track in before.tracks {
     for index, was in track.sittings {
       now = after.tracks[wish].sittings[index]
-      if not sharing.dropped.covers(was.service, was.day) { continue }
-      is_on_pin = now.day <= sharing.shared.last and after.ledger.is_pinned_on(now.service, now.day)
-      if not is_on_pin and not sharing.shared.covers(now.service, now.day) { return false }
+      if not @dropped.covers(was.service, was.day) { continue }
+      is_on_pin = now.day <= @shared.last and after.ledger.is_pinned_on(now.service, now.day)
+      if not is_on_pin and not @shared.covers(now.service, now.day) { return false }
     }
   }
 
   true
-}
-
-fn gives_up_nothing(situation: Situation, before: Plan, after: Plan, saving: Amount) -> Bool {
-  proved require situation.is_basis_of(before) and situation.is_basis_of(after)
-  claim if result { is_no_worse(situation, after, than: before) }
-
-  if not saves(situation, before, after, at_least: saving) { return false }
-
-  for wish, track in before.tracks {
-    if not is_fair_to(track, after.tracks[wish], situation.today) { return false }
-  }
-
-  true
-}
-
-// Whether the new payments cost this much less, and add no payment or short break.
-fn saves(situation: Situation, before: Plan, after: Plan, at_least: Amount) -> Bool {
-  (planned, replanned) = (before.ledger.planned, after.ledger.planned)
-  total(replanned) + at_least <= total(planned)
-    and breaks.first_added(situation, replanned, earlier: planned) is none
-    and not has_more_payments(replanned, than: planned)
-}
-
-fn is_fair_to(before: Track, after: Track, today: Date) -> Bool {
-  claim if result { after.sittings.size >= before.sittings.size }
-  claim if result and before.wish.is_favorite {
-    departures.misses_nothing_new(after, before, today)
-  }
-
-  if after.sittings.size < before.sittings.size { return false }
-  not before.wish.is_favorite or departures.is_no_news(after, than: before, today: today)
-}
-
-fn has_more_payments(months: [Payment], than: [Payment]) -> Bool {
-  claim result or adds_no_payment(months, than)
-
-  months.any(month => months_of(months, month.service) > months_of(than, month.service))
-}
-
-fn total(months: [Payment]) -> Money {
-  claim result.units == cents(months)
-
-  months.sum(month => month.price)
-}
-
-fn months_of(months: [Payment], service: Str) -> Int {
-  months.count(month => month.service == service)
 }
