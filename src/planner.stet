@@ -7,7 +7,7 @@ import ./deadlines { for_good }
 import ./goals { Goal }
 import ./plan { Plan }
 import ./rescue
-import ./sharing
+import ./savings
 import ./situation { Situation }
 
 pub fn make_plan(situation: Situation) -> Plan {
@@ -21,7 +21,7 @@ pub fn make_plan(situation: Situation) -> Plan {
   claim comparison.is_no_worse(situation, result, than: best_attempt(situation).plan)
 
   best = best_attempt(situation)
-  sharing.share_months(situation, best.rushes, best.plan)
+  savings.apply(situation, best.rushes, best.plan)
 }
 
 // Two searches share the work. The first keeps each show in one piece, which is how people like to
