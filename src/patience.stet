@@ -19,9 +19,34 @@ pub fn is_premature(payment: Payment, tracks: [Track], wish: Size, weekly_minute
     )
 }
 
+// If this payment is too soon for the season of the episode at `start`, the day when the last of
+// that season comes to its service. From the next day on, there's nothing more to wait for.
+pub fn piles_up_until(wish: Wish, start: Size, payment: Payment, weekly_minutes: Size) -> Date? {
+  claim if result is some(day) {
+    payment.price > 0 and has_more_to_come(wish, start, payment.service, day)
+  }
+
+  if payment.price == 0 or not outlasts(wish, start, payment, weekly_minutes) { return none }
+  season = wish.episodes[start].code.season
+  wish.episodes
+    .filter_map(episode => {
+      if episode.code.season != season { return none }
+      arrival(episode, payment.service, payment.first)
+    })
+    .max()
+}
+
+// Some of the episode's season comes out on the service on this day or later.
+pub spec fn has_more_to_come(wish: Wish, index: Size, service: Str, day: Date) -> Bool {
+  any episode in wish.episodes {
+    episode.code.season == wish.episodes[index].code.season
+      and any offer in episode.offers { offer.service == service and day <= offer.first }
+  }
+}
+
 // Whether the episode at `start` is out by the end of the paid month, but the rest of its season
 // comes out too late to be finished in it.
-pub fn outlasts(wish: Wish, start: Size, payment: Payment, weekly_minutes: Size) -> Bool {
+fn outlasts(wish: Wish, start: Size, payment: Payment, weekly_minutes: Size) -> Bool {
   if not wish.continues_at(start) { return false }
   next = wish.episodes[start]
   if not is_out_during(wish, next, payment) { return false }
@@ -59,11 +84,18 @@ fn is_out_during(wish: Wish, episode: Episode, payment: Payment) -> Bool {
 // The day when the episode comes to the payment's service, unless it has left by the payment. If
 // its show is put off, it counts as coming out no sooner than that ends.
 fn release(wish: Wish, episode: Episode, payment: Payment) -> Date? {
-  first_day = wish.first_day_from(payment.first)
-  earliest = try episode.offers
-    .filter(offer => offer.service == payment.service and not offer.is_over_by(first_day))
-    .min_by(offer => offer.first)
-  wish.first_day_from(earliest.first)
+  wish.first_day_from(try arrival(episode, payment.service, wish.first_day_from(payment.first)))
+}
+
+// The first day of the episode's earliest run on the service, of those that aren't over by `day`.
+fn arrival(episode: Episode, service: Str, day: Date) -> Date? {
+  claim if result is some(first) {
+    any offer in episode.offers { offer.service == service and offer.first == first }
+  }
+
+  episode.offers
+    .filter(offer => offer.service == service and not offer.is_over_by(day))
+    .min_by(offer => offer.first)?.first
 }
 
 fn fits(minutes: Int, first: Date, last: Date, weekly_minutes: Size) -> Bool {

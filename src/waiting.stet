@@ -6,7 +6,7 @@ import ./layout
 import ./ledger { Ledger, cents_in, total_in }
 import ./listing { Episode, Offer, Service }
 import ./names { Name }
-import ./patience
+import ./patience { has_more_to_come }
 import ./plan { Plan, Track, Wish }
 import ./situation { Situation }
 
@@ -147,49 +147,13 @@ fn reason(situation: Situation, plan: Plan, track: Track, index: Size) -> Reason
   if offer.last is some(last_day) and last_day < until { return :leaves(offer.service, last_day) }
   if is_paid or situation.weekly_minutes == 0 { return :no_time }
   if payment.price > situation.budget { return :too_expensive(offer.service) }
-  if is_piling_up(situation, track.wish, index, payment, until) { return :saving_up }
+  finale = patience.piles_up_until(track.wish, index, payment, situation.weekly_minutes)
+  if finale is some(day) and until <= day { return :saving_up }
 
   // This saves the prover a long search.
   proof planned_price_has_room(plan.ledger, service, ready)
   if not plan.ledger.can_afford_instead(payment) { return :budget_spent(offer.service, ready) }
   if is_busy(situation, plan, ready, until) { :no_time } else { :later_month(offer.service) }
-}
-
-// Whether this payment would be too soon for the season, which is still coming out as the wait
-// ends.
-fn is_piling_up(
-  situation: Situation,
-  wish: Wish,
-  index: Size,
-  payment: Payment,
-  until: Date,
-) -> Bool {
-  claim if result {
-    payment.price > 0 and has_more_to_come(wish, index, payment.service, until)
-  }
-
-  season = wish.episodes[index].code.season
-  payment.price > 0
-    and patience.outlasts(wish, index, payment, situation.weekly_minutes)
-    and wish.episodes.any(
-      later => later.code.season == season and comes_out_from(later, payment, until)
-    )
-}
-
-// Whether the episode comes to the payment's service, but isn't there before this day.
-fn comes_out_from(episode: Episode, payment: Payment, day: Date) -> Bool {
-  offers = episode.offers.filter(
-    offer => offer.service == payment.service and not offer.is_over_by(payment.first)
-  )
-  not offers.is_empty() and offers.all(offer => day <= offer.first)
-}
-
-// Some of the episode's season comes out on the service on this day or later.
-spec fn has_more_to_come(wish: Wish, index: Size, service: Str, day: Date) -> Bool {
-  any episode in wish.episodes {
-    episode.code.season == wish.episodes[index].code.season
-      and any offer in episode.offers { offer.service == service and day <= offer.first }
-  }
 }
 
 // The day's price fits beside the month's other payments: all that were made or are pinned, and
