@@ -1,13 +1,15 @@
 // Says which wishes have to wait, and why.
+part proofs/waiting
+
 import time { Date }
-import ./billing { Payment }
+import ./billing
 import ./dates { Period, days_after, months_after }
 import ./layout
 import ./ledger { Ledger, cents_in, total_in }
-import ./listing { Episode, Offer, Service }
+import ./listing { Offer, Service }
 import ./names { Name }
 import ./patience { has_more_to_come }
-import ./plan { Plan, Track, Wish }
+import ./plan { Plan, Track }
 import ./situation { Situation }
 
 // A shorter wait than this is just the usual rhythm of watching.
@@ -23,6 +25,20 @@ type Reason =
   | saving_up
   | no_time
   | later_month(Name)
+
+// An episode's wait for the offer that it's likeliest to be watched on.
+type Wait {
+  offer: Offer,
+  turn: Date,   // when it becomes its show's next episode
+  first: Date,  // when it could first be watched, which is its turn or a later release
+  end: Date,    // the day that it's planned for, or else the plan's last day
+
+  // Pins are only judged up to this day. It ends the month before the planned one, since that one
+  // had room. If the episode isn't planned, it's `end`, or the day that it leaves if that's sooner.
+  last_missed_day: Date,
+}
+
+fn Wait.missed_days(self) -> Period { Period { first: @first, last: @last_missed_day } }
 
 // For each wish, the day that it's put off until, its first long wait, and the episode at which the
 // plan stops short, if it has them.
@@ -78,154 +94,92 @@ fn turn_of(track: Track, index: Size, today: Date) -> Date {
   }
 }
 
-// What stands in the way of an episode once its turn has come.
+// What stands in the way of an episode once its turn has come. Several reasons may be true at once.
+// The first is given, so they go from the one that explains the most to the one that's left over.
 fn reason(situation: Situation, plan: Plan, track: Track, index: Size) -> Reason {
-  // The budget is only blamed if it has no room on the day that the episode could first be watched.
-  claim if result is :budget_spent(service, day) {
-    not has_room(plan.ledger, situation.service(service), day)
-      and any offer in track.wish.episodes[index].offers {
-        offer.service == service and day == max(turn_of(track, index, situation.today), offer.first)
-      }
-  }
+  claim is_justified(result, situation, plan.ledger, track, index)
 
-  // It's never blamed in a month when the plan itself pays that price, or more, for the service.
-  claim if result is :budget_spent(service, day) {
-    every due in plan.ledger.planned {
-      if due.service == service and due.first.year_month() == day.year_month() {
-        due.price < situation.service(service).price_on(day)
-      }
-    }
-  }
+  wait = wait_for(situation, plan.ledger, track, index) else return :not_offered
+  (offer, service) = (wait.offer, situation.service(wait.offer.service))
 
-  // Pins are only blamed for a service that has the episode, and that they really shut out.
-  claim if result is :shut_out(service) {
-    any offer in track.wish.episodes[index].offers {
-      offer.service == service
-        and lacks_room_beside_pins(
-          plan.ledger,
-          situation.service(service),
-          wait_for(situation, track, index, offer),
-        )
-    }
-  }
-
-  // They're never blamed without a pin that costs something.
-  claim if result is :shut_out(_) {
-    any due in plan.ledger.pinned { due.price > 0 }
-  }
-
-  // A season only piles up on a service that costs something, and while it's still coming out.
-  claim if result is :saving_up {
-    any offer in track.wish.episodes[index].offers {
-      situation.service(offer.service)
-            .price_on(max(turn_of(track, index, situation.today), offer.first))
-          > 0
-        and has_more_to_come(
-          track.wish,
-          index,
-          offer.service,
-          track.sittings.get(index)?.day else situation.last_day(),
-        )
-    }
-  }
-
-  since = turn_of(track, index, situation.today)
-  until = track.sittings.get(index)?.day else situation.last_day()
-  offer = likeliest_offer(situation, plan.ledger, track, index, until) else return :not_offered
-  ready = max(since, offer.first)
-  if time.days_between(ready, until) < usual_gap_days and offer.first > since {
+  // If the wait is over within a week of the release, there's nothing else to explain.
+  if offer.first > wait.turn and time.days_between(wait.first, wait.end) < usual_gap_days {
     return :unreleased(offer.first)
   }
 
-  service = situation.service(offer.service)
-  if is_shut_out(plan.ledger, service, wait_for(situation, track, index, offer)) {
-    return :shut_out(offer.service)
+  // Pins can be why a show is still unseen when it leaves, or why one month has no room.
+  if is_shut_out(plan.ledger, service, wait.missed_days()) { return :shut_out(offer.service) }
+
+  // Whatever else held it up, it matters more that the episode will be gone.
+  if offer.last is some(last_day) and last_day < wait.end {
+    return :leaves(offer.service, last_day)
   }
 
-  payment = billing.first_payment(service, ready)
-  is_paid = plan.ledger.paid_through(offer.service, ready) is not none
-  if offer.last is some(last_day) and last_day < until { return :leaves(offer.service, last_day) }
+  // Money is no obstacle if the service is paid for, or if there's no time to watch at all.
+  is_paid = plan.ledger.paid_through(offer.service, wait.first) is not none
   if is_paid or situation.weekly_minutes == 0 { return :no_time }
+
+  // So the plan didn't pay when the wait began. A price that's over the whole budget never fits,
+  // and a season that's piling up would wait even in a month that has room.
+  payment = billing.first_payment(service, wait.first)
   if payment.price > situation.budget { return :too_expensive(offer.service) }
   finale = patience.piles_up_until(track.wish, index, payment, situation.weekly_minutes)
-  if finale is some(day) and until <= day { return :saving_up }
+  if finale is some(day) and wait.end <= day { return :saving_up }
 
   // This saves the prover a long search.
-  proof planned_price_has_room(plan.ledger, service, ready)
-  if not plan.ledger.can_afford_instead(payment) { return :budget_spent(offer.service, ready) }
-  if is_busy(situation, plan, ready, until) { :no_time } else { :later_month(offer.service) }
+  proof planned_price_has_room(plan.ledger, service, wait.first)
+  if not plan.ledger.can_afford_instead(payment) { return :budget_spent(offer.service, wait.first) }
+
+  // There was room, so either other shows had the time, or it was left for a better-used month.
+  is_full = is_busy(situation, plan, wait.first, wait.end)
+  if is_full { :no_time } else { :later_month(offer.service) }
 }
 
-// The day's price fits beside the month's other payments: all that were made or are pinned, and
-// those that are planned for other services.
-spec fn has_room(ledger: Ledger, service: Service, day: Date) -> Bool {
-  others = cents_in(ledger.paid, day.year_month())
-    + cents_in(ledger.pinned, day.year_month())
-    + cents_in(ledger.planned.filter(due => due.service != service.name), day.year_month())
-  service.price_on(day).units <= max(ledger.budget.units - others, 0)
-}
-
-// A price that the plan pays for a service has room in that month.
-proof fn planned_price_has_room(ledger: Ledger, service: Service, day: Date) {
-  claim every due in ledger.planned {
-    if due.service == service.name and due.first.year_month() == day.year_month() {
-      due.price < service.price_on(day) or has_room(ledger, service, day)
-    }
-  }
-}
-
-// From the day that an episode could first be watched, through the month before it's planned. If it
-// isn't planned, it waits until it leaves or the plan ends.
-fn wait_for(situation: Situation, track: Track, index: Size, offer: Offer) -> Period {
-  last = match track.sittings.get(index) {
-    some(sitting) => days_after(sitting.day.year_month().first_day(), -1)
-    none => min(situation.last_day(), offer.last else situation.last_day())
+// This is none if no service has the episode any more.
+fn wait_for(situation: Situation, ledger: Ledger, track: Track, index: Size) -> Wait? {
+  claim if result is some(wait) {
+    index < track.wish.episodes.size
+      and track.wish.episodes[index].offers.has(wait.offer)
+      and wait.first == first_day_of_wait(situation, track, index, wait.offer)
+      and wait.end == end_of_wait(situation, track, index)
+      and wait.missed_days() == days_missed(situation, track, index, wait.offer)
   }
 
-  Period { first: max(turn_of(track, index, situation.today), offer.first), last }
+  planned = track.sittings.get(index)?.day
+  end = planned else situation.last_day()
+  offer = try likeliest_offer(situation, ledger, track, index, end)
+  turn = turn_of(track, index, situation.today)
+  last_missed_day = match planned {
+    some(day) => days_after(day.year_month().first_day(), -1)
+    none => min(end, offer.last else end)
+  }
+
+  Wait { offer, turn, first: max(turn, offer.first), end, last_missed_day }
 }
 
 // Whether what's pinned keeps out a service that the whole budget could pay for. A wait within one
 // month is left to that month's budget.
-fn is_shut_out(ledger: Ledger, service: Service, wait: Period) -> Bool {
-  claim if result { lacks_room_beside_pins(ledger, service, wait) }
+fn is_shut_out(ledger: Ledger, service: Service, missed: Period) -> Bool {
+  claim if result { lacks_room_beside_pins(ledger, service, missed) }
 
   // The plan itself never pays the list's price for the service in the wait's last two months.
   claim if result {
     every due in ledger.planned {
-      if due.service == service.name and is_late_in(wait, due.first) {
+      if due.service == service.name and is_late_in(missed, due.first) {
         due.price < service.price_on(due.first)
       }
     }
   }
 
-  last_month = wait.last.year_month()
-  last_two_months = max(wait.first, months_after(last_month.first_day(), -1)).through(wait.last)
-  wait.first.year_month() < last_month
-    and service.price_on(wait.first) <= ledger.budget
+  last_month = missed.last.year_month()
+  last_two_months = max(missed.first, months_after(last_month.first_day(), -1)).through(missed.last)
+  missed.first.year_month() < last_month
+    and service.price_on(missed.first) <= ledger.budget
     and total_in(ledger.pinned, last_month) > 0
-    and ledger.paid_through(service.name, wait.last) is none
+    and ledger.paid_through(service.name, missed.last) is none
     and not last_two_months.any(
       day => ledger.fits_beside_pins(service.price_on(day), day.year_month())
     )
-}
-
-// The wait runs into a later month, which has a pinned cost, and ends on a day that isn't paid for.
-// On none of its days in its last two months does the price fit beside what's paid and pinned.
-spec fn lacks_room_beside_pins(ledger: Ledger, service: Service, wait: Period) -> Bool {
-  wait.first.year_month() < wait.last.year_month()
-    and cents_in(ledger.pinned, wait.last.year_month()) > 0
-    and not ledger.covers(service.name, wait.last)
-    and every day: Date {
-      if is_late_in(wait, day) {
-        taken = cents_in(ledger.paid, day.year_month()) + cents_in(ledger.pinned, day.year_month())
-        service.price_on(day).units > max(ledger.budget.units - taken, 0)
-      }
-    }
-}
-
-spec fn is_late_in(wait: Period, day: Date) -> Bool {
-  wait.has(day) and day.year_month().months_until(wait.last.year_month()) <= 1
 }
 
 // Whether the plan fills at least half of the viewing time from `first` through `last`.
@@ -246,7 +200,7 @@ fn likeliest_offer(
   ledger: Ledger,
   track: Track,
   index: Size,
-  until: Date,
+  end: Date,
 ) -> Offer? {
   claim if result is some(offer) { track.wish.episodes[index].offers.has(offer) }
 
@@ -257,10 +211,10 @@ fn likeliest_offer(
     )
   }
 
-  lasting = offers.filter(offer => not offer.is_over_by(until))
-  lasting.first_where(offer => offer.is_open(until) and ledger.is_pinned_on(offer.service, until))
-    else lasting.min_by(offer => situation.service(offer.service).price_on(until))
-    else offers.max_by(offer => offer.last else until)
+  lasting = offers.filter(offer => not offer.is_over_by(end))
+  lasting.first_where(offer => offer.is_open(end) and ledger.is_pinned_on(offer.service, end))
+    else lasting.min_by(offer => situation.service(offer.service).price_on(end))
+    else offers.max_by(offer => offer.last else end)
 }
 
 fn explain(why: Reason) -> Text {
