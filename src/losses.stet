@@ -4,6 +4,7 @@ import ./dates { days_after }
 import ./deadlines { Access, for_good }
 import ./listing { Episode }
 import ./plan { Plan }
+import ./sevenths
 import ./situation { Situation }
 
 // For each wish, how many of its episodes are planned, or could follow once the plan has ended. The
@@ -34,13 +35,17 @@ fn overrun(situation: Situation, plan: Plan) -> Int {
     }
   }
 
+  day_length = sevenths.in_a_day(situation.weekly_minutes)
   var left = 0
-  for minutes in started { left = max(left + minutes * 7 - situation.weekly_minutes, 0) }
+  for minutes in started {
+    left = max(left + sevenths.of_minutes(minutes) - day_length, 0)
+  }
+
   left
 }
 
 // The viewing time from `first` on, and what's needed of it by each deadline, in order of date.
-// Time is counted in sevenths of a minute, so that a day's share is exactly `weekly_minutes`.
+// `taken` and `needed` are in sevenths.
 pub type SpareTime { first: Date, weekly_minutes: Size, taken: Int, needed: List<(Date, Int)> = [] }
 
 pub fn SpareTime.new(first: Date, weekly_minutes: Size, taken: Int = 0) -> SpareTime {
@@ -66,7 +71,7 @@ pub fn SpareTime.room_for(self, episodes: [Episode], due: [Date]) -> Size {
       return index
     }
 
-    used += episodes[index].minutes * 7
+    used += sevenths.of_minutes(episodes[index].minutes)
   }
 
   due.size
@@ -76,18 +81,16 @@ pub fn SpareTime.reserve(edit self, episodes: [Episode], due: [Date]) {
   var start = 0
   for end in deadlines.stage_ends(due) {
     deadline = due[end - 1]
-    minutes = episodes[start..end].sum(episode => Int(episode.minutes))
+    length = sevenths.of_minutes(episodes[start..end].sum(episode => Int(episode.minutes)))
     at = @needed.partition_point(((day, _)) => day < deadline)
     if @needed.get(at) is some((day, _)) and day == deadline {
-      @needed[at].1 += minutes * 7
+      @needed[at].1 += length
     } else {
-      @needed.insert(at, (deadline, minutes * 7))
+      @needed.insert(at, (deadline, length))
     }
 
     start = end
   }
 }
 
-fn SpareTime.total_by(self, day: Date) -> Int {
-  (time.days_between(@first, day) + 1) * @weekly_minutes
-}
+fn SpareTime.total_by(self, day: Date) -> Int { sevenths.in_days(@first, day, @weekly_minutes) }

@@ -7,6 +7,7 @@ import ./draft { Booking }
 import ./listing { Minutes }
 import ./names { Name }
 import ./plan { Sitting }
+import ./sevenths
 
 // There can be far too many orders to try them all, so a search gives up after this many of its
 // steps have led nowhere. A few short searches then start from other orders.
@@ -21,8 +22,7 @@ pub data Task { minutes: Minutes, windows: List<Window> }
 pub data Window { service: Name, first: Date, last: Date, can_wait: Bool = false }
   where first <= last
 
-// As in ViewingTime, times are in sevenths of a minute, so a day lasts `weekly_minutes`. They count
-// from the start of today, and a span includes its `last`.
+// Times are in sevenths, and count from the start of today. A span includes its `last`.
 type Span { service: Name, first: Int, last: Int, can_wait: Bool }
 
 // The spans are sorted by `first`. `due` is the latest end that leaves time for the later episodes.
@@ -44,11 +44,12 @@ type Outcome = found(List<Step>) | impossible | gave_up
 
 // Each list is one wish's episodes in order, and the lists are in order of importance.
 pub fn fit(wishes: [List<Task>], today: Date, weekly_minutes: Size) -> List<Booking>? {
+  day_length = sevenths.in_a_day(weekly_minutes)
   var shows = List<List<Job>>()
-  for wish, tasks in wishes { shows.push(try jobs_of(wish, tasks, today, weekly_minutes)) }
+  for wish, tasks in wishes { shows.push(try jobs_of(wish, tasks, today, day_length)) }
   (try order_of(shows)).map(step => Booking {
     wish: step.wish,
-    sitting: Sitting { day: days_after(today, step.start / weekly_minutes), service: step.service },
+    sitting: Sitting { day: days_after(today, step.start / day_length), service: step.service },
   })
 }
 
@@ -95,8 +96,9 @@ fn jobs_of(wish: Size, tasks: [Task], today: Date, day_length: Size) -> List<Job
     })
 
     earliest = max(earliest, (try first_chance(spans, earliest)).first)
-    jobs.push(Job { wish, index, length: task.minutes * 7, spans, earliest, due: 0 })
-    earliest += task.minutes * 7
+    length = sevenths.of_minutes(task.minutes)
+    jobs.push(Job { wish, index, length, spans, earliest, due: 0 })
+    earliest += length
   }
 
   jobs

@@ -3,6 +3,7 @@ import time { Date }
 import ./billing { Payment }
 import ./listing { Episode }
 import ./plan { Track, Wish }
+import ./sevenths
 
 // A payment for this wish is premature if the month would have time to spare, and yet would end too
 // soon for a season on that service, of this wish or of a more important one.
@@ -99,5 +100,5 @@ fn arrival(episode: Episode, service: Str, day: Date) -> Date? {
 }
 
 fn fits(minutes: Int, first: Date, last: Date, weekly_minutes: Size) -> Bool {
-  minutes * 7 <= (time.days_between(first, last) + 1) * weekly_minutes
+  sevenths.of_minutes(minutes) <= sevenths.in_days(first, last, weekly_minutes)
 }

@@ -10,6 +10,7 @@ import ./listing { Offer, Service }
 import ./names { Name }
 import ./patience { has_more_to_come }
 import ./plan { Plan, Track }
+import ./sevenths
 import ./situation { Situation }
 
 // A shorter wait than this is just the usual rhythm of watching.
@@ -191,7 +192,7 @@ fn is_busy(situation: Situation, plan: Plan, first: Date, last: Date) -> Bool {
     }
   }
 
-  2 * minutes * 7 >= (time.days_between(first, last) + 1) * situation.weekly_minutes
+  2 * sevenths.of_minutes(minutes) >= sevenths.in_days(first, last, situation.weekly_minutes)
 }
 
 // The offer that the plan uses, or else a pinned one, the cheapest that lasts or the last to leave.
