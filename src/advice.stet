@@ -83,7 +83,7 @@ fn decide_on(payment: Payment, situation: Situation, ledger: Ledger) -> Decision
 
 spec fn cancels_in_time(decided: [Decision], situation: Situation, ledger: Ledger) -> Bool {
   every ended in ledger.paid + ledger.pinned + ledger.planned {
-    if would_overrun(ended, situation, ledger) {
+    if would_renew_unwanted(ended, situation, ledger) {
       any told in decided { is_to_cancel(told, ended) }
     }
   }
@@ -94,7 +94,7 @@ spec fn is_called_for(told: Decision, situation: Situation, ledger: Ledger) -> B
   payments = ledger.paid + ledger.pinned + ledger.planned
   match told.action {
     :cancel => any ended in payments {
-      would_overrun(ended, situation, ledger) and is_to_cancel(told, ended)
+      would_renew_unwanted(ended, situation, ledger) and is_to_cancel(told, ended)
     }
     :keep(due) | :start(due) | :restart(due) => ledger.planned.has(due)
       and is_to_pay(told, due)
@@ -104,7 +104,7 @@ spec fn is_called_for(told: Decision, situation: Situation, ledger: Ledger) -> B
   }
 }
 
-spec fn would_overrun(ended: Payment, situation: Situation, ledger: Ledger) -> Bool {
+spec fn would_renew_unwanted(ended: Payment, situation: Situation, ledger: Ledger) -> Bool {
   situation.renews_after(ended)
     and not (any due in ledger.pinned { due.service == ended.service and ended.last < due.first })
     and not any next in ledger.planned { next.is_renewal_of(ended) }

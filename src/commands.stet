@@ -88,7 +88,9 @@ pub fn drop(edit home: Household, title: Name, today: Date) -> Text {
   index = home.find_show(title) else fail Refusal { message: "you aren't following {title}" }
   edit show = home.shows[index]
   show.interest = :unplanned
-  show.put_off(until: today, today: today)
+
+  // If it's wished for again, it starts afresh, with no date to hold it back.
+  show.stop_putting_off(today)
   "{show.title} won't be planned. Your place in it is kept."
 }
 

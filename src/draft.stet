@@ -100,7 +100,7 @@ fn Draft.fill(edit self, situation: Situation, day: Date) {
 }
 
 // Of the wishes whose next episode is paid for, finds the one that stops being so soonest. The more
-// important one wins a tie, and one that can wait only counts if it's leaving and it's its turn.
+// important one wins a tie. One that stays pinned only counts if it's leaving and it's its turn.
 fn Draft.most_pressing(self, situation: Situation, day: Date) -> Size? {
   var chances = List<(Date, Size)>(), first_paid: Size? = none
   for wish, track in @plan.tracks {
@@ -108,7 +108,7 @@ fn Draft.most_pressing(self, situation: Situation, day: Date) -> Size? {
       if not offer.is_open(day) { continue }
       paid_through = @plan.ledger.paid_through(offer.service, day) else continue
       first_paid = first_paid else wish
-      if not @can_wait(wish, day) {
+      if not @stays_pinned(wish, day) {
         chances.push((min(paid_through, offer.last else paid_through), wish))
       } else if first_paid == wish
           and offer.last is some(leaves)
@@ -122,18 +122,20 @@ fn Draft.most_pressing(self, situation: Situation, day: Date) -> Size? {
 }
 
 // Whether the wish's next episode is on a service that has a pinned renewal still to come.
-fn Draft.can_wait(self, wish: Size, day: Date) -> Bool {
+fn Draft.stays_pinned(self, wish: Size, day: Date) -> Bool {
   not @plan.ledger.pinned.is_empty()
     and @plan.tracks[wish].offers_by(day)
       .any(offer => offer.is_open(day) and @plan.ledger.stays_pinned(offer.service, day))
 }
 
-// Plans an episode of the most important wish that can wait, and that has the time to spare.
+// Plans an episode of the most important wish that stays pinned, and that has the time to spare.
 fn Draft.watch_pinned(edit self, situation: Situation, day: Date) -> Bool {
   claim @plan.wastes_no_more(than: old @plan)
 
   for wish in 0..@plan.tracks.size {
-    if @can_wait(wish, day) and not @would_overrun(situation, wish, day) and @watch(wish, day) {
+    if @stays_pinned(wish, day)
+        and not @would_delay_greater_wish(situation, wish, day)
+        and @watch(wish, day) {
       return true
     }
   }
@@ -143,11 +145,11 @@ fn Draft.watch_pinned(edit self, situation: Situation, day: Date) -> Bool {
 
 // Whether a more important wish could use any of the days that this one's next episode would.
 fn Draft.gives_way(self, situation: Situation, wish: Size, day: Date) -> Bool {
-  @is_outranked(situation, wish, day) or @would_overrun(situation, wish, day)
+  @is_outranked(situation, wish, day) or @would_delay_greater_wish(situation, wish, day)
 }
 
 // Whether the wish's next episode would run over into a day that a more important one could use.
-fn Draft.would_overrun(self, situation: Situation, wish: Size, day: Date) -> Bool {
+fn Draft.would_delay_greater_wish(self, situation: Situation, wish: Size, day: Date) -> Bool {
   minutes = @plan.tracks[wish].next_episode()?.minutes else return false
   @hours.overrun(day, minutes).any(later => @is_outranked(situation, wish, later))
 }
@@ -239,7 +241,7 @@ fn Draft.start_next_wish(edit self, situation: Situation, day: Date) -> Bool {
   claim @plan.wastes_no_more(than: old @plan)
 
   for wish in 0..@plan.tracks.size {
-    if @can_wait(wish, day) { return false }
+    if @stays_pinned(wish, day) { return false }
     payment = @payment_to_start(situation, wish, day) else continue
     @pay_and_watch(payment, wish, day)
     @give_first_call(situation, wish, payment, day)
@@ -249,13 +251,13 @@ fn Draft.start_next_wish(edit self, situation: Situation, day: Date) -> Bool {
   false
 }
 
-// It ends at an episode that can wait, if a more important wish could use that time.
+// It ends at an episode that stays pinned, if a more important wish could use that time.
 fn Draft.give_first_call(edit self, situation: Situation, wish: Size, payment: Payment, day: Date) {
   claim @plan.wastes_no_more(than: old @plan)
 
   for paid_day in day.through(min(payment.last, situation.last_day())) {
     loop {
-      if @can_wait(wish, paid_day) and @gives_way(situation, wish, paid_day) { return }
+      if @stays_pinned(wish, paid_day) and @gives_way(situation, wish, paid_day) { return }
       if not @watch(wish, paid_day) { break }
     }
   }

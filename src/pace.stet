@@ -112,7 +112,7 @@ fn days_that_count(notes: [Viewing], chances: [Period], today: Date) -> List<Dat
 
   periods = weeks + chances
   prove every day: Date {
-    is_in(periods, known, day) == does_count(day, notes, chances, today)
+    is_in_known_part(periods, known, day) == does_count(day, notes, chances, today)
   }
 
   latest_days(periods, known)
@@ -128,13 +128,13 @@ fn week_to(last: Date) -> Period {
 // As many days as are remembered, going back through those of `known` that are in any period.
 fn latest_days(periods: [Period], known: Period) -> List<Date> {
   // A day that doesn't count is never taken, and no day is taken twice.
-  claim every day in result { is_in(periods, known, day) }
+  claim every day in result { is_in_known_part(periods, known, day) }
   claim every i in 1..result.size { result[i] < result[i - 1] }
 
   // A day that counts is only left out once there are 56 later ones.
   claim result.size <= 56
   claim every day: Date {
-    if is_in(periods, known, day) and not result.has(day) {
+    if is_in_known_part(periods, known, day) and not result.has(day) {
       result.size == 56 and every later in result { day < later }
     }
   }
@@ -143,7 +143,7 @@ fn latest_days(periods: [Period], known: Period) -> List<Date> {
   by_end = periods.sorted_by(period => period.last)
   for at, period in reverse by_end {
     invariant day <= known.last and days.size <= 56
-    invariant every taken in days { day < taken and is_in(periods, known, taken) }
+    invariant every taken in days { day < taken and is_in_known_part(periods, known, taken) }
 
     invariant days.size == 56 or every done in by_end[at..] { day < max(done.first, known.first) }
 
@@ -151,7 +151,7 @@ fn latest_days(periods: [Period], known: Period) -> List<Date> {
     while day >= max(period.first, known.first) and days.size < longest_memory_days {
       invariant day <= known.last and day <= period.last and days.size <= 56
       invariant every other: Date {
-        if other > day and is_in(periods, known, other) {
+        if other > day and is_in_known_part(periods, known, other) {
           days.has(other) or (days.size == 56 and every later in days { other < later })
         }
       }
@@ -167,7 +167,8 @@ fn latest_days(periods: [Period], known: Period) -> List<Date> {
   days
 }
 
-spec fn is_in(periods: [Period], known: Period, day: Date) -> Bool {
+// The day is in one of the periods, and in `known` too.
+spec fn is_in_known_part(periods: [Period], known: Period, day: Date) -> Bool {
   known.first <= day <= known.last and any period in periods { period.first <= day <= period.last }
 }
 

@@ -15,21 +15,21 @@ const usual_dead_ends = 20_000
 const shuffled_dead_ends = 300
 const shuffles = 40
 
-// An episode, and where and when it may be started. A window that can wait is in a month that a
+// An episode, and where and when it may be started. A window that stays pinned is in a month that a
 // pinned renewal follows, so it isn't used up first.
 pub data Task { minutes: Minutes, windows: List<Window> }
 
-pub data Window { service: Name, first: Date, last: Date, can_wait: Bool = false }
+pub data Window { service: Name, first: Date, last: Date, stays_pinned: Bool = false }
   where first <= last
 
 // Times are in sevenths, and count from the start of today. A span includes its `last`.
-type Span { service: Name, first: Int, last: Int, can_wait: Bool }
+type Span { service: Name, first: Int, last: Int, stays_pinned: Bool }
 
 // The spans are sorted by `first`. `due` is the latest end that leaves time for the later episodes.
 type Job { wish: Size, index: Size, length: Int, spans: List<Span>, earliest: Int, due: Int }
 
-// One more episode, after `depth` others. `closes` is the end of its span, or none if that can
-// wait.
+// One more episode, after `depth` others. `closes` is the end of its span, or none if that stays
+// pinned.
 type Step {
   depth: Size,
   wish: Size,
@@ -92,7 +92,7 @@ fn jobs_of(wish: Size, tasks: [Task], today: Date, day_length: Size) -> List<Job
       service: window.service,
       first: time.days_between(today, window.first) * day_length,
       last: (time.days_between(today, window.last) + 1) * day_length - 1,
-      can_wait: window.can_wait,
+      stays_pinned: window.stays_pinned,
     })
 
     earliest = max(earliest, (try first_chance(spans, earliest)).first)
@@ -178,7 +178,7 @@ fn in_order(steps: [Step], ranks: [Int]) -> List<Step> {
     )
 }
 
-// One that can wait goes after the more important ones whose time it would run into.
+// One that stays pinned goes after the more important ones whose time it would run into.
 fn turn(step: Step, steps: [Step]) -> Int {
   if step.closes is not none { return step.start }
   ahead = steps.filter(other => other.wish <= step.wish and other.start < step.end)
@@ -204,7 +204,7 @@ fn next_steps(jobs: [Job], done: [Int], clock: Int) -> List<Step> {
           service: span.service,
           start,
           end,
-          closes: if span.can_wait { none } else { span.last },
+          closes: if span.stays_pinned { none } else { span.last },
         })
       }
     }

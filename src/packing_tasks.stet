@@ -57,8 +57,8 @@ pub fn windows_of(
       first = wish.first_day_from(max(offer.first, month.first))
       last = min(offer.last else deadline, min(month.last, deadline))
       if first > last { continue }
-      can_wait = ledger.has_pinned_after(month.service, month.last)
-      windows.push(Window { service: offer.service, first, last, can_wait })
+      stays_pinned = ledger.has_pinned_after(month.service, month.last)
+      windows.push(Window { service: offer.service, first, last, stays_pinned })
     }
   }
 

@@ -14,8 +14,13 @@ pub data Progress {
   place: Place,
   viewings: List<Viewing> = [],
   wished_on: Date? = none,  // A wish from before this was saved counts on all days.
+
+  // The date of the latest `postpone`. The plan and `status` go by this alone.
   put_off_until: Date? = none,
-  days_put_off: List<Period> = [],  // A `postpone` from before these were saved has none.
+
+  // The days of every wait, past or present, which are only used to learn the hours. The date can't
+  // be worked out from them, since a `postpone` from before these were saved has none.
+  days_put_off: List<Period> = [],
 }
 
 pub data Viewing {
@@ -54,6 +59,9 @@ pub fn Progress.put_off(edit self, until: Date, today: Date) {
     @put_off_until = until
   }
 }
+
+// Takes the date off, and ends any wait. The days that it was put off for until now are kept.
+pub fn Progress.stop_putting_off(edit self, today: Date) { @put_off(until: today, today: today) }
 
 pub fn Progress.unseen(self, episodes: [Episode]) -> List<Episode> {
   claim every episode in episodes { result.has(episode) == not @place.has_seen(episode.code) }

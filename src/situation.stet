@@ -46,8 +46,8 @@ pub fn Situation.renews_after(self, payment: Payment) -> Bool {
     result == (@today <= payment.last and any name in @renewing { name == payment.service })
   }
 
-  is_planned = not @paid.has(payment)
-  is_planned or (payment.last >= @today and @renewing.has(payment.service))
+  is_still_to_come = not @paid.has(payment)
+  is_still_to_come or (payment.last >= @today and @renewing.has(payment.service))
 }
 
 // Whether a plan's rules are about this situation's own budget, payments and wishes.
