@@ -1,24 +1,22 @@
 import random
-import ./helpers { date }
+import ./helpers { in_days }
 import ./thrift { Slot }
-
-fn day(number: Int) -> Date { days_after(date("2027-01-10"), number) }
 
 fn task(minutes: Minutes, windows: [(Int, Int)]) -> Task {
   Task {
     minutes,
     windows: windows.map(((first, last)) => Window {
       service: "Flix",
-      first: day(first),
-      last: day(last),
+      first: in_days(first),
+      last: in_days(last),
     }),
   }
 }
 
 // Each episode's wish and day, for a household that watches an hour a day.
 fn order(wishes: [List<Task>]) -> List<(Int, Int)>? {
-  bookings = try fit(wishes, day(0), 7 * 60)
-  bookings.map(booking => (Int(booking.wish), time.days_between(day(0), booking.sitting.day)))
+  bookings = try fit(wishes, in_days(0), 7 * 60)
+  bookings.map(booking => (Int(booking.wish), time.days_between(in_days(0), booking.sitting.day)))
 }
 
 test "the more important wish goes first, unless that would lose the other" {

@@ -2,7 +2,7 @@ import random
 import ./billing { Payment }
 import ./dates { days_after }
 import ./departures
-import ./helpers { date, payment }
+import ./helpers { date, in_days, payment }
 import ./listing { Offer }
 import ./scenes { payments, pin, put_off, scene, spans }
 import ./thrift
@@ -271,7 +271,7 @@ fn only_kidz(seed: u64) -> Situation {
   var rng = random.new(seed)
   (count, minutes) = (1 + rng.below(30), [25, 60, 150][rng.below(3)])
   released = days_after(date("2026-12-10"), rng.below(60))
-  paid = payment("Kidz", 0.00, "{days_after(date("2027-01-10"), -rng.below(28))}")
+  paid = payment("Kidz", 0.00, "{in_days(-rng.below(28))}")
   list = "service Kidz, 0\nshow Yard\nS1E1-{count} {minutes}m from {released}"
   pin(scene(list, 0.00, paid: [paid]), "Kidz")
 }

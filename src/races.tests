@@ -1,10 +1,10 @@
 // Races shows against their deadlines, in households that are simple enough to judge by counting
 // days. Every episode is out already, and takes just one day's hours.
 import random
-import time { Date }
-import ./dates { days_after }
+import time
+import ./dates { months_after }
 import ./departures
-import ./helpers { date, payment }
+import ./helpers { in_days, payment }
 import ./plan { Plan }
 import ./planner { make_plan }
 import ./scenes { scene }
@@ -14,16 +14,14 @@ import ./situation { Situation }
 type Season { episodes: Int, days: Int? }
 type Show = List<Season>
 
-fn day_number(number: Int) -> Date { days_after(date("2027-01-10"), number - 1) }
-
 // Flix may be paid for already, and may cost more than the budget from the day `rise` on.
 fn race(shows: [Show], favorites: Int, is_paid: Bool, rise: Int? = none) -> Situation {
   var list = "service Flix, 10\n"
-  if rise is some(day) { list += "price 20 from {day_number(day)}\n" }
+  if rise is some(day) { list += "price 20 from {in_days(day - 1)}\n" }
   for title, show in shows {
     list += "show {title}\n"
     for index, season in show {
-      ending = if season.days is some(last) { " until {day_number(last)}" } else { "" }
+      ending = if season.days is some(last) { " until {in_days(last - 1)}" } else { "" }
       list += "S{index + 1}E1-{season.episodes} 60m from 2026-01-01{ending}\n"
     }
   }
@@ -37,9 +35,9 @@ fn is_finished(plan: Plan, wish: Size) -> Bool {
 
 // How many days are in the months that start before this day.
 fn days_paid_before(day: Int) -> Int {
-  var renewal = day_number(1)
-  while renewal < day_number(day) { renewal = dates.months_after(renewal, 1) }
-  time.days_between(day_number(1), renewal)
+  var renewal = in_days(0)
+  while renewal < in_days(day - 1) { renewal = months_after(renewal, 1) }
+  time.days_between(in_days(0), renewal)
 }
 
 test "a wish goes ahead of a long favorite just if that loses no episode by it" (seed: u64) {
@@ -89,7 +87,7 @@ test "a show is finished just if there's time beside the more important ones tha
   for wish, show in shows {
     fits = all_fit(finished + [show])
     expect is_finished(plan, wish) == fits
-    expect departures.too_soon(plan.tracks[wish], day_number(1)).is_empty() == fits
+    expect departures.too_soon(plan.tracks[wish], in_days(0)).is_empty() == fits
     if fits { finished.push(show) }
   }
 }

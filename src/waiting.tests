@@ -7,56 +7,57 @@ import ./planner
 import ./scenes { pin, put_off, scene }
 import ./worlds { any_world, rival_world, small_world, with_pins, with_put_offs, world }
 
-fn waits(runs: Str) -> List<Text> {
-  situation = scene("service Flix, 10\nshow A\n{runs}", 10.00)
-  lines(situation, planner.make_plan(situation))
-}
+fn waits(situation: Situation) -> List<Text> { lines(situation, planner.make_plan(situation)) }
+
+// The list goes on from the episodes of A, on a service that takes the whole budget.
+fn on_flix(runs: Str) -> Situation { scene("service Flix, 10\nshow A\n{runs}", 10.00) }
 
 const long_show = "S1E1-40 60m from 2026-01-01"
 
-test "a show that's watched straight through doesn't wait" { expect waits(long_show).is_empty() }
+test "a show that's watched straight through doesn't wait" {
+  expect waits(on_flix(long_show)).is_empty()
+}
 
 test "a wait comes with its end and its reason" {
-  expect waits("S1E1 60m from 2027-03-01")
+  expect waits(on_flix("S1E1 60m from 2027-03-01"))
     == ["A S1E1 waits until 2027-03-01: it comes out on 2027-03-01."]
-  expect waits("S1E1-10 60m from 2027-01-10 weekly")
+  expect waits(on_flix("S1E1-10 60m from 2027-01-10 weekly"))
     == ["A S1E1 waits until 2027-02-15: it's cheaper to let the season pile up first."]
-  expect waits("{long_show}\nshow B\nS1E1 60m from 2026-01-01")
+  expect waits(on_flix("{long_show}\nshow B\nS1E1 60m from 2026-01-01"))
     == ["B S1E1 waits until 2027-02-19: your viewing hours don't reach it sooner."]
-  expect waits("S1E1 60m from 2026-01-01\nservice Max, 1\nshow B\nS1E1 60m from 2026-01-01")
-    == ["B S1E1 waits until 2027-02-01: January's budget has no room for Max."]
+  expect waits(
+    on_flix("S1E1 60m from 2026-01-01\nservice Max, 1\nshow B\nS1E1 60m from 2026-01-01")
+  ) == ["B S1E1 waits until 2027-02-01: January's budget has no room for Max."]
 }
 
 test "a show that stops short says where and why" {
-  expect waits("{long_show} until 2027-01-09")
+  expect waits(on_flix("{long_show} until 2027-01-09"))
     == ["A S1E1 isn't planned: no service has it any more."]
-  expect waits("{long_show} until 2027-01-11")
+  expect waits(on_flix("{long_show} until 2027-01-11"))
     == ["A S1E3 isn't planned: it leaves Flix after 2027-01-11."]
-  expect waits("{long_show}\nprice 11 from 2027-02-01")
+  expect waits(on_flix("{long_show}\nprice 11 from 2027-02-01"))
     == ["A S1E32 isn't planned: Flix costs more than the budget."]
-  expect waits("S1E1 60m from 9999-12-31") == ["A S1E1 isn't planned: it comes out on 9999-12-31."]
-  expect waits("") == ["A S1E1 isn't planned: it isn't in the list."]
-  expect waits("{long_show}\nS3E1 60m from 2026-01-01")
+  expect waits(on_flix("S1E1 60m from 9999-12-31"))
+    == ["A S1E1 isn't planned: it comes out on 9999-12-31."]
+  expect waits(on_flix("")) == ["A S1E1 isn't planned: it isn't in the list."]
+  expect waits(on_flix("{long_show}\nS3E1 60m from 2026-01-01"))
     == ["A stops after S1E40: the list skips to S3E1."]
 }
 
 test "a wish that waits to share a month isn't blamed on hours that are free" {
-  expect waits("S1E1-10 60m from 2027-01-10 weekly\nshow B\nS1E1 60m from 2026-01-01")[1]
+  expect waits(on_flix("S1E1-10 60m from 2027-01-10 weekly\nshow B\nS1E1 60m from 2026-01-01"))[1]
     == "B S1E1 waits until 2027-02-22: it's left for a later month of Flix."
 }
 
 test "with no hours at all, nothing is being saved up" {
-  var situation = scene("service Flix, 10\nshow A\nS1E1-9 60m from 2027-01-10 weekly", 10.00)
+  var situation = on_flix("S1E1-9 60m from 2027-01-10 weekly")
   situation.weekly_minutes = 0
-  expect lines(situation, planner.make_plan(situation))
-    == ["A S1E1 isn't planned: your viewing hours don't reach it sooner."]
+  expect waits(situation) == ["A S1E1 isn't planned: your viewing hours don't reach it sooner."]
 }
 
-// On January 8, with the list's first show as the favorite.
-fn waits_within(budget: Amount, list: Str, paid: [Payment] = []) -> List<Text> {
-  var situation = scene(list, budget, favorites: 1, paid: paid)
-  situation.today = date("2027-01-08")
-  lines(situation, planner.make_plan(situation))
+// The list's first show is the favorite.
+fn on_january_8(budget: Amount, list: Str, paid: [Payment] = []) -> Situation {
+  Situation { ..scene(list, budget, favorites: 1, paid: paid), today: date("2027-01-08") }
 }
 
 const alto = "service Alto, 9\nshow Tides\nS1E1-3 60m from 2026-01-01"
@@ -68,7 +69,7 @@ const tides_lacks_time =
   "Tides S1E1 waits until 2027-01-20: your viewing hours don't reach it sooner."
 
 test "a service's own planned payment doesn't take its room, and an exact fit is room" {
-  expect waits_within(each(19.00, 20.00, 100.00), "{alto}\n{kidz}", [kidz_paid])
+  expect waits(on_january_8(each(19.00, 20.00, 100.00), "{alto}\n{kidz}", [kidz_paid]))
     == [tides_lacks_time]
 }
 
@@ -77,13 +78,14 @@ test "another service's payment does take its room, whether it's planned or made
     tides_lacks_time,
     "Yard S1E13 waits until 2027-02-01: January's budget has no room for Kidz.",
   ]
-  expect waits_within(18.99, "{alto}\n{kidz}", [kidz_paid]) == expected
-  expect waits_within(20.00, "{alto}\n{kidz}\nservice Bolt, 4", [kidz_paid, bolt_paid]) == expected
+  expect waits(on_january_8(18.99, "{alto}\n{kidz}", [kidz_paid])) == expected
+  expect waits(on_january_8(20.00, "{alto}\n{kidz}\nservice Bolt, 4", [kidz_paid, bolt_paid]))
+    == expected
 }
 
 test "with room and hours to spare, a wish is left for the service's later month" {
   list = "service Alto, 9\nshow Tides\nS1E1-6 60m from 2027-01-15 weekly"
-  expect waits_within(15.00, "{list}\nshow Yard\nS1E1-2 60m from 2026-01-01") == [
+  expect waits(on_january_8(15.00, "{list}\nshow Yard\nS1E1-2 60m from 2026-01-01")) == [
     "Tides S1E1 waits until 2027-01-20: it comes out on 2027-01-15.",
     "Yard S1E1 waits until 2027-01-21: it's left for a later month of Alto.",
   ]
@@ -91,13 +93,13 @@ test "with room and hours to spare, a wish is left for the service's later month
 
 test "a price that only fits after a cut later in the month is no room" {
   list = "{alto.replace("Alto, 9", "Alto, 18")}\nprice 9 from 2027-01-20\nservice Bolt, 4"
-  expect waits_within(20.00, list, [bolt_paid])
+  expect waits(on_january_8(20.00, list, [bolt_paid]))
     == ["Tides S1E1 waits until 2027-01-20: January's budget has no room for Alto."]
 }
 
 test "a wish that isn't planned at all isn't blamed on a budget that has room" {
   list = "{alto.replace("S1E1-3", "S1E1-400")}\nshow Film\nS1E1 60m from 2026-01-01\n{kidz}"
-  expect waits_within(15.00, list, [kidz_paid]) == [
+  expect waits(on_january_8(15.00, list, [kidz_paid])) == [
     tides_lacks_time,
     "Tides S1E378 isn't planned: your viewing hours don't reach it sooner.",
     "Film S1E1 isn't planned: your viewing hours don't reach it sooner.",
@@ -109,7 +111,7 @@ test "a show that a pinned service has isn't blamed on the budget for a cheaper 
   long = "show Yard\nS1E1-400 60m from 2026-01-01"
   list = "service Alto, 9\n{long}\nservice Kidz, 10\n{long}"
   situation = pin(scene(list, 10.00, paid: [kidz_paid]), "Kidz")
-  expect lines(situation, planner.make_plan(situation))
+  expect waits(situation)
     == ["Yard S1E388 isn't planned: your viewing hours don't reach it sooner."]
 }
 
@@ -120,17 +122,15 @@ fn beside_kidz(acorn: Str, through: Str = "9999-12-31") -> Situation {
   pin(scene("service Kidz, 15\nservice Acorn, {acorn}", 25.00, paid: [paid]), "Kidz", through)
 }
 
-fn waits_in(situation: Situation) -> List<Text> { lines(situation, planner.make_plan(situation)) }
-
 const barn = "show Barn\nS1E1 60m from 2026-01-01"
 const barn_is_shut_out = "Barn S1E1 isn't planned: what's pinned leaves no room for Acorn."
 
 test "a pin is blamed from a wait's first day in a second month" {
-  expect waits_in(beside_kidz("12\n{barn} until 2027-02-01")) == [barn_is_shut_out]
-  expect waits_in(beside_kidz("12\nshow Barn\nS1E1 60m from 2027-12-31")) == [barn_is_shut_out]
-  expect waits_in(beside_kidz("12\nshow Barn\nS1E1 60m from 2028-01-01"))
+  expect waits(beside_kidz("12\n{barn} until 2027-02-01")) == [barn_is_shut_out]
+  expect waits(beside_kidz("12\nshow Barn\nS1E1 60m from 2027-12-31")) == [barn_is_shut_out]
+  expect waits(beside_kidz("12\nshow Barn\nS1E1 60m from 2028-01-01"))
     == ["Barn S1E1 isn't planned: January's budget has no room for Acorn."]
-  expect waits_in(beside_kidz("12\n{barn}", through: "2027-01-31"))
+  expect waits(beside_kidz("12\n{barn}", through: "2027-01-31"))
     == ["Barn S1E1 waits until 2027-02-01: January's budget has no room for Acorn."]
 }
 
@@ -144,30 +144,29 @@ test "one day of room in a wait's last two months clears the pin, even with no h
   var situation = beside_kidz("12\nprice 10 from {cut}\nprice 12 from {rise}\n{barn}")
   situation.weekly_minutes = 0
   lacks_time = "Barn S1E1 isn't planned: your viewing hours don't reach it sooner."
-  expect waits_in(situation) == [if is_blamed { barn_is_shut_out } else { lacks_time }]
+  expect waits(situation) == [if is_blamed { barn_is_shut_out } else { lacks_time }]
 }
 
 test "a service's price is only held against the whole budget when the wait begins" {
-  expect waits_in(beside_kidz("25\nprice 26 from 2027-01-11\n{barn}")) == [barn_is_shut_out]
-  expect waits_in(beside_kidz("26\nprice 12 from 2027-01-11\n{barn}"))
+  expect waits(beside_kidz("25\nprice 26 from 2027-01-11\n{barn}")) == [barn_is_shut_out]
+  expect waits(beside_kidz("26\nprice 12 from 2027-01-11\n{barn}"))
     == ["Barn S1E1 isn't planned: Acorn costs more than the budget."]
 }
 
 test "a release comes before a pin as the reason" {
-  expect waits_in(beside_kidz("12\nshow Barn\nS1E1 60m from 9999-12-31"))
+  expect waits(beside_kidz("12\nshow Barn\nS1E1 60m from 9999-12-31"))
     == ["Barn S1E1 isn't planned: it comes out on 9999-12-31."]
 }
 
 test "a free service has room, even where the pins are over the budget" {
   var situation = beside_kidz("0\n{barn}")
   (situation.budget, situation.weekly_minutes) = (14.00, 0)
-  expect waits_in(situation)
-    == ["Barn S1E1 isn't planned: your viewing hours don't reach it sooner."]
+  expect waits(situation) == ["Barn S1E1 isn't planned: your viewing hours don't reach it sooner."]
 }
 
 // The lines after the one that says that A, the list's first show, is put off.
 fn further_waits(runs: Str, until: Str) -> List<Text> {
-  found = waits_in(put_off(scene("service Flix, 10\nshow A\n{runs}", 10.00), 0, until))
+  found = waits(put_off(on_flix(runs), 0, until))
   expect found[0] == "A is put off until {until}."
   copy found[1..]
 }
@@ -194,9 +193,9 @@ test "a show that's put off past the plan's last day has no other line" {
 
 test "pins are only blamed for the wait after a show is put off until" {
   situation = beside_kidz("12\n{barn}", through: "2027-03-31")
-  expect waits_in(put_off(situation, 0, "2027-02-28"))[1..]
+  expect waits(put_off(situation, 0, "2027-02-28"))[1..]
     == ["Barn S1E1 waits until 2027-04-01: what's pinned leaves no room for Acorn."]
-  expect waits_in(put_off(situation, 0, "2027-03-01"))[1..]
+  expect waits(put_off(situation, 0, "2027-03-01"))[1..]
     == ["Barn S1E1 waits until 2027-04-01: March's budget has no room for Acorn."]
 }
 
@@ -204,7 +203,7 @@ test "pins are only blamed for the wait after a show is put off until" {
 fn behind_fen(hours_of_fen: Int, price: Amount, episodes: Int) -> Text {
   fen = "service Acorn, 10\nshow Fen\nS1E1-{hours_of_fen} 60m from 2026-01-01"
   moor = "service Birch, {price}\nshow Moor\nS1E1-{episodes} 60m from 2027-01-08 weekly"
-  waits_within(15.00, "{fen}\n{moor}").last() else panic("Moor waits")
+  waits(on_january_8(15.00, "{fen}\n{moor}")).last() else panic("Moor waits")
 }
 
 const piles_up = "it's cheaper to let the season pile up first."

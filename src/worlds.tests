@@ -4,7 +4,7 @@ import time { Date }
 import ./advice
 import ./billing { Payment }
 import ./dates { days_after }
-import ./helpers { date, payment }
+import ./helpers { in_days, payment }
 import ./money { Money }
 import ./plan { Plan }
 import ./planner
@@ -14,10 +14,6 @@ import ./situation { Situation }
 import ./thrift
 
 const services = ["Flix", "Max", "Oak"]
-
-fn in_days(count: Int) -> Date {
-  date("2027-01-10").plus_days(count) else panic("it's near 2027")
-}
 
 pub fn world(seed: u64) -> Situation {
   var rng = random.new(seed), list = "", paid = List<Payment>()
