@@ -1,6 +1,5 @@
 // These tests run the real main on a simulated machine.
 import random
-import tasks
 import server/scenarios {
   CommandResult, check_all_or_nothing, check_concurrent, read_file, run_command, write_file,
 }
@@ -8,49 +7,13 @@ import ./dates { days_after }
 import ./diaries { Diary }
 import ./helpers { date }
 import ./readers
-
-const list = """
-  service Flix, 10.00
-    show Harbor
-      S1E1-8 60m from 2026-01-01
-      S2E1-8 60m from 2026-06-01
-  service Max, 8.00
-    show Orbit
-      S1E1-10 30m from 2026-01-01 until 2028-01-12
-  """
-
-// Runs a test's commands at noon on January 10, 2028, once the list has been read.
-fn with_tool(scene: fn()) {
-  scenarios.run(main, autostart: false, settings: ["HOME=home"], files: [("list", list)], () => {
-    wait_until("2028-01-10")
-    expect says("update list") == "The list has 2 services and 2 shows."
-    scene()
-  })
-}
-
-fn wait_until(day: Str) {
-  _ = tasks.sleep(date(day).start_of_day() + 12h - Clock.now())
-}
-
-const saved_file = "home/.local/share/rotate/household.json"
-
-fn says(arguments: Str, input: Str = "") -> Text {
-  result = run_command(arguments, input)
-  expect result.stderr == "" and result.exit_code == 0
-  result.stdout.trim_suffix("\n")
-}
-
-fn refusal(arguments: Str, input: Str = "") -> Text {
-  before = read_file(saved_file)
-  result = run_command(arguments, input)
-  expect result.stdout == "" and result.exit_code == 1
-  expect before is not none and read_file(saved_file) == before
-  result.stderr.trim_prefix("rotate: ").trim_suffix("\n")
+import ./scenarios/tool {
+  refusal, saved_file, says, says_in_2027, says_on, usual_list, wait_until, with_list, with_tool,
 }
 
 test "the budget and the list are remembered" with scenarios {
   guessed = "Viewing: 7h a week (a guess)"
-  with_tool(() => {
+  with_list(() => {
     expect says("budget 25.5") == "The budget is 25.50 a month."
     expect says("status")
       .starts_with("Budget: 25.50 a month\n{guessed}\nList: updated on 2028-01-10\n")
@@ -60,7 +23,7 @@ test "the budget and the list are remembered" with scenarios {
 }
 
 test "a bad list or a future date changes nothing" with scenarios {
-  with_tool(() => {
+  with_list(() => {
     expect refusal("update -", "\nshow A") == "-, line 2: this needs a service line above it"
     expect refusal("update -", "") == "- lists no services"
     expect refusal("update list --date 2028-01-11")
@@ -70,11 +33,11 @@ test "a bad list or a future date changes nothing" with scenarios {
 
 test "a wrong argument or a missing file exits with 2" with scenarios {
   arguments = each("", "budget 1.234", "budget -1", "update absent", "status --date 9999-12-31")
-  with_tool(() => { expect run_command(arguments).exit_code == 2 })
+  with_list(() => { expect run_command(arguments).exit_code == 2 })
 }
 
 test "a damaged file is reported and left alone" with scenarios {
-  with_tool(() => {
+  with_list(() => {
     write_file(saved_file, `{"budget":`)
     expect refusal("budget 5").contains("household.json is damaged")
     expect refusal("status").contains("household.json is damaged")
@@ -103,18 +66,18 @@ table Use    | arguments: Str {
 
 test "two commands at once act as if one ran after the other" (first: Use, second: Use)
     with scenarios {
-  with_tool(() => {
-    write_file("dearer", list.replace("8.00", "9.00"))
+  with_list(() => {
+    write_file("dearer", usual_list.replace("8.00", "9.00"))
     check_concurrent(first.arguments, second.arguments)
   })
 }
 
 test "whatever fails, what's remembered is all old or all new" with scenarios {
-  with_tool(() => check_all_or_nothing("budget 5", reads: ["status"]))
+  with_list(() => check_all_or_nothing("budget 5", reads: ["status"]))
 }
 
 test "noting an episode notes the ones before it, once" with scenarios {
-  with_tool(() => {
+  with_list(() => {
     expect says("resume harbor S1E7") == "Your next episode of Harbor is S1E7."
     expect says("watched harbor s2e1") == "Noted 3 episodes (3h) of Harbor, through S2E1."
     expect says("watched Harbor S1E8") == "You had already seen Harbor S1E8."
@@ -125,7 +88,7 @@ test "noting an episode notes the ones before it, once" with scenarios {
 }
 
 test "favorites come first, and a dropped show keeps its place" with scenarios {
-  with_tool(() => {
+  with_list(() => {
     _ = says("watched Harbor S1E2")
     expect says("drop Harbor") == "Harbor won't be planned. Your place in it is kept."
     expect refusal("drop Orbit") == "you aren't following Orbit"
@@ -143,7 +106,7 @@ test "favorites come first, and a dropped show keeps its place" with scenarios {
 }
 
 test "a subscription renews by itself until it's canceled" with scenarios {
-  with_tool(() => {
+  with_list(() => {
     expect says("subscribed flix --renews 2028-01-31")
       == "Flix charged 10.00 on 2027-12-31, and renews on 2028-01-31."
     wait_until("2028-02-29")
@@ -154,7 +117,7 @@ test "a subscription renews by itself until it's canceled" with scenarios {
 }
 
 test "restarting within a paid month charges nothing more" with scenarios {
-  with_tool(() => {
+  with_list(() => {
     started = says("subscribed Max --date 2028-01-02")
     _ = says("canceled Max")
     expect says("subscribed Max") == started
@@ -162,7 +125,7 @@ test "restarting within a paid month charges nothing more" with scenarios {
 }
 
 test "a cancellation that's noted late undoes the renewal after it" with scenarios {
-  with_tool(() => {
+  with_list(() => {
     _ = says("subscribed Max --date 2027-12-08")
     _ = says("update list")
     expect says("canceled Max --date 2028-01-07")
@@ -172,7 +135,7 @@ test "a cancellation that's noted late undoes the renewal after it" with scenari
 }
 
 test "a cancellation that's noted late leaves a later restart alone" with scenarios {
-  with_tool(() => {
+  with_list(() => {
     _ = says("subscribed Max --date 2027-10-01")
     _ = says("subscribed Max --date 2028-01-05")
     expect says("canceled Max --date 2027-10-20")
@@ -183,7 +146,7 @@ test "a cancellation that's noted late leaves a later restart alone" with scenar
 }
 
 test "a start that's noted late leaves a later cancellation and restart alone" with scenarios {
-  with_tool(() => {
+  with_list(() => {
     _ = says("subscribed Max --date 2027-11-01")
     _ = says("canceled Max --date 2027-11-20")
     expect says("subscribed Max --date 2027-10-01")
@@ -202,7 +165,7 @@ test "a restart is kept in a file from before notes were saved" with scenarios {
     \{"service":"Max","first":"2027-10-01","last":"2027-10-31","billing_day":1,"price":"8.00"},
     \{"service":"Max","first":"2028-01-05","last":"2028-02-04","billing_day":5,"price":"8.00"}]}]}
     """
-  with_tool(() => {
+  with_list(() => {
     write_file(saved_file, saved)
     _ = says(each("canceled Max --date 2027-10-20", "subscribed Max --date 2027-09-01"))
     expect says("status").contains("Max  8.00  renews on 2028-02-05")
@@ -210,7 +173,7 @@ test "a restart is kept in a file from before notes were saved" with scenarios {
 }
 
 test "an unknown service or an impossible renewal is refused" with scenarios {
-  with_tool(() => {
+  with_list(() => {
     expect refusal("subscribed Oak") == "the list has no service Oak"
     expect refusal("canceled Max") == "you haven't subscribed to Max"
     for day in ["0000-01-01", "2028-01-10", "2028-02-11", "9999-12-31"] {
@@ -221,7 +184,7 @@ test "an unknown service or an impossible renewal is refused" with scenarios {
 }
 
 test "hours are learned from what's watched, and going back undoes a note" with scenarios {
-  with_tool(() => {
+  with_list(() => {
     expect says("hours 2.5") == "Starting from 2h 30m a week, and learning from your notes."
     _ = says("resume Harbor S2E1")
     expect says("status").contains("Viewing: 2h 30m a week (a guess)")
@@ -234,8 +197,20 @@ test "hours are learned from what's watched, and going back undoes a note" with 
 
 test "a plan needs a list and a budget" with scenarios {
   with_tool(() => {
-    expect refusal("plan --data other") == "supply a list first: rotate update FILE"
+    expect run_command("plan")
+      == CommandResult { exit_code: 1, stderr: "rotate: supply a list first: rotate update FILE\n" }
+    expect read_file(saved_file) is none
+    _ = says("update list")
     expect refusal("plan") == "set a budget first: rotate budget AMOUNT"
+  })
+}
+
+test "another folder keeps another household" with scenarios {
+  with_list(() => {
+    before = read_file(saved_file)
+    _ = says("--data other budget 5")
+    expect says("--data other status").starts_with("Budget: 5.00 a month\n")
+    expect read_file("other/household.json") is not none and read_file(saved_file) == before
   })
 }
 
@@ -248,7 +223,7 @@ fn move_in() {
 }
 
 test "a whole plan" with scenarios {
-  with_tool(() => {
+  with_list(() => {
     move_in()
     expect says("plan --months 1") == """
       Plan for Mon 2028-01-10, from the list of 2028-01-10
@@ -288,7 +263,7 @@ test "a whole plan" with scenarios {
 }
 
 test "a month that's already over budget is pointed out, and a dropped show isn't" with scenarios {
-  with_tool(() => {
+  with_list(() => {
     move_in()
     _ = says("budget 7.99")
     _ = says("drop Orbit")
@@ -298,7 +273,7 @@ test "a month that's already over budget is pointed out, and a dropped show isn'
 }
 
 test "a favorite that leaves after the plan's end is still pointed out" with scenarios {
-  with_tool(() => {
+  with_list(() => {
     move_in()
     _ = says(
       "update -",
@@ -309,7 +284,7 @@ test "a favorite that leaves after the plan's end is still pointed out" with sce
 }
 
 test "a favorite that vanishes from the list is still mentioned" with scenarios {
-  with_tool(() => {
+  with_list(() => {
     move_in()
     _ = says("update -", "service Flix, 10")
     expect says("plan").contains("Orbit S1E1 isn't planned: no service has it any more.")
@@ -326,7 +301,7 @@ test "a saved file whose parts disagree is reported as damaged" with scenarios {
     ("2028-02-03", "0000-01-01", "Max was noted on an impossible date"),
     (`"noted_on":"2028-01-10"`, `"noted_on":"0000-01-01"`, "noted on an impossible date"),
   )
-  with_tool(() => {
+  with_list(() => {
     move_in()
     _ = says("watched Orbit S1E1")
     saved = read_file(saved_file) else panic("it was just saved")
@@ -344,10 +319,6 @@ fn ledger_list(ending: Str) -> Text {
     show Film
     S1E1 120m from 2026-01-01
     """
-}
-
-fn says_in_2027(arguments: Str, input: Str = "") -> Text {
-  says("--data other --date 2027-01-08 {arguments}", input)
 }
 
 fn resume_ledger(ending: Str = "") {
@@ -473,10 +444,6 @@ test "a subscription isn't kept for a leftover episode" with scenarios {
   })
 }
 
-fn says_on(day: Str, arguments: Str, input: Str = "") -> Text {
-  says("--data other --date {day} {arguments}", input)
-}
-
 // Watches the first season in a week, and cancels until the second comes out.
 fn finish_first_season() {
   seasons = """
@@ -559,7 +526,7 @@ test "the printed pages keep the rules, whatever was noted and in whatever order
     for _ in 0..2 {
       for _ in 0..12 {
         command = diary.next_command(edit rng)
-        result = run_command("--data other {command.arguments}", diary.list())
+        result = run_command(command.arguments, diary.list())
         expect result.exit_code == if command.is_refused { 1 } else { 0 }
         expect result.stderr.is_empty() != command.is_refused
       }
@@ -571,11 +538,11 @@ test "the printed pages keep the rules, whatever was noted and in whatever order
 }
 
 test "a price rise that the list reports late counts against this month's budget" with scenarios {
-  with_tool(() => {
+  with_list(() => {
     _ = says("budget 18")
     _ = says("wish Orbit")
     _ = says("subscribed Flix --date 2027-12-05")
-    _ = says("update -", list.replace("10.00", "10.00\nprice 12 from 2028-01-01"))
+    _ = says("update -", usual_list.replace("10.00", "10.00\nprice 12 from 2028-01-01"))
     expect says("plan").contains("January 2028: 12.00 paid and 0.00 planned, of 18.00")
   })
 }
@@ -586,7 +553,7 @@ test "the end of a season that has left isn't skipped once the list drops it" wi
     "S1E5-8 60m from 2026-01-01 until 2028-01-05",
     "service Max, 8\nshow Harbor\nS1E5-8 60m from 2026-01-01",
   )
-  with_tool(() => {
+  with_list(() => {
     _ = says("budget 20")
     _ = says("update -", rest + ending)
     _ = says("favorite Harbor")
@@ -599,7 +566,7 @@ test "the end of a season that has left isn't skipped once the list drops it" wi
 }
 
 test "a resume that's noted late doesn't take back what was watched since" with scenarios {
-  with_tool(() => {
+  with_list(() => {
     _ = says("watched Harbor S1E5")
     expect refusal("resume Harbor S1E3 --date 2028-01-03")
       == "Harbor S1E3 was noted later, on 2028-01-10. To take it back, resume on or after that day"
@@ -609,7 +576,7 @@ test "a resume that's noted late doesn't take back what was watched since" with 
 }
 
 test "new hours leave out what was noted earlier that day, but not later" with scenarios {
-  with_tool(() => {
+  with_list(() => {
     _ = says("watched Harbor S2E1")
     _ = says("hours 5")
     expect says("status").contains("Viewing: 5h a week (a guess)")
@@ -652,16 +619,16 @@ test "a wish in a file from before its day was saved counts on all days" with sc
   with_tool(() => {
     finish_only_show()
     _ = says_in_2027("wish Yard")
-    saved = read_file("other/household.json") else panic("it was just saved")
-    write_file("other/household.json", saved.replace(`,"wished_on":"2027-01-08"`, ""))
+    saved = read_file(saved_file) else panic("it was just saved")
+    write_file(saved_file, saved.replace(`,"wished_on":"2027-01-08"`, ""))
     _ = says_in_2027("favorite Yard")
     expect says_in_2027("status").contains("Viewing: 0m a week (from 56 days of notes)")
   })
 }
 
 test "a late list doesn't replace a newer one" with scenarios {
-  without_departure = list.replace(" until 2028-01-12", "")
-  with_tool(() => {
+  without_departure = usual_list.replace(" until 2028-01-12", "")
+  with_list(() => {
     move_in()
     expect refusal("update - --date 2028-01-03", without_departure)
       == "the present list is newer, from 2028-01-10"
@@ -672,7 +639,7 @@ test "a late list doesn't replace a newer one" with scenarios {
 }
 
 test "late hours don't replace a newer guess, but a late budget does" with scenarios {
-  with_tool(() => {
+  with_list(() => {
     _ = says("hours 5 --date 2028-01-05")
     expect refusal("hours 2 --date 2028-01-04") == "the present guess is newer, from 2028-01-05"
     _ = says("hours 3 --date 2028-01-05")
@@ -694,7 +661,7 @@ test "confirming a renewal in a short month keeps the billing day" with scenario
 }
 
 test "a wrong subscribed is taken back, with its charge" with scenarios {
-  with_tool(() => {
+  with_list(() => {
     _ = says("budget 10")
     _ = says("wish Harbor")
     (saved, page) = (read_file(saved_file), says("plan"))
@@ -707,7 +674,7 @@ test "a wrong subscribed is taken back, with its charge" with scenarios {
 }
 
 test "notes are taken back in the order they were entered, whatever their dates" with scenarios {
-  with_tool(() => {
+  with_list(() => {
     _ = says("subscribed Max --date 2027-11-05")
     _ = says("canceled Max")
     _ = says("subscribed Flix")
@@ -723,7 +690,7 @@ test "notes are taken back in the order they were entered, whatever their dates"
 }
 
 test "a cancellation can be taken back after the service has left the list" with scenarios {
-  with_tool(() => {
+  with_list(() => {
     _ = says("subscribed Max --date 2027-11-05")
     _ = says("canceled Max --date 2027-11-20")
     _ = says("update -", "service Flix, 10")
@@ -733,7 +700,7 @@ test "a cancellation can be taken back after the service has left the list" with
 }
 
 test "two undos at once take back a note each" with scenarios {
-  with_tool(() => {
+  with_list(() => {
     _ = says("subscribed Max")
     _ = says("canceled Max")
     check_concurrent("undo Max", "undo Max")
@@ -846,13 +813,6 @@ fn subscribe_to_kidz() {
   _ = says_in_2027("wish Yard")
 }
 
-fn refusal_in_2027(arguments: Str) -> Text {
-  before = says_in_2027("status")
-  message = refusal("--data other --date 2027-01-08 {arguments}")
-  expect says_in_2027("status") == before
-  message
-}
-
 fn pay_for_bolt() {
   _ = says_on("2027-01-02", "subscribed Bolt")
   _ = says_on("2027-01-02", "canceled Bolt")
@@ -895,7 +855,7 @@ test "a new pin replaces the old, and is shown until its last renewal is charged
 }
 
 test "only a coming renewal can be pinned, and only a pin taken off" with scenarios {
-  with_tool(() => {
+  with_list(() => {
     expect refusal("pin Flix") == "Flix isn't renewing, so there's nothing to pin"
     expect refusal("unpin Flix") == "Flix isn't pinned"
     _ = says("subscribed Flix")
@@ -909,7 +869,7 @@ test "only a coming renewal can be pinned, and only a pin taken off" with scenar
 
 test "a pin outlasts a new list, a corrected renewal and its undo" with scenarios {
   relisted = each("service FLIX, 10", "service Max, 8")
-  with_tool(() => {
+  with_list(() => {
     _ = says("subscribed Flix")
     _ = says("pin Flix")
     _ = says("update -", relisted)
@@ -925,7 +885,7 @@ const unpin_flix = "that would stop a pinned renewal, so unpin Flix first"
 test "a pinned renewal isn't stopped, however late the note, until it's unpinned" with scenarios {
   stop = each("canceled flix", "undo flix") + each("", " --date 2027-12-01")
   pin = each("pin Flix", "pin Flix --through 2028-02-05")
-  with_tool(() => {
+  with_list(() => {
     _ = says("subscribed Flix --date 2027-11-05")
     _ = says(pin)
     expect refusal(stop) == unpin_flix
@@ -936,7 +896,7 @@ test "a pinned renewal isn't stopped, however late the note, until it's unpinned
 }
 
 test "a service can be canceled once its last pinned renewal is charged" with scenarios {
-  with_tool(() => {
+  with_list(() => {
     _ = says("subscribed Flix")
     _ = says("pin Flix --through 2028-02-29")
     wait_until("2028-02-09")
@@ -947,7 +907,7 @@ test "a service can be canceled once its last pinned renewal is charged" with sc
 }
 
 test "an old cancellation is accepted if the pinned service still renews" with scenarios {
-  with_tool(() => {
+  with_list(() => {
     _ = says("subscribed Flix --date 2027-10-01")
     _ = says("subscribed Flix --date 2028-01-05")
     _ = says("pin Flix")
@@ -958,7 +918,7 @@ test "an old cancellation is accepted if the pinned service still renews" with s
 }
 
 test "undo doesn't move a pinned renewal past the pin's date" with scenarios {
-  with_tool(() => {
+  with_list(() => {
     _ = says("subscribed Flix --date 2027-12-07")
     _ = says("subscribed Flix --renews 2028-01-20")
     _ = says("pin Flix --through 2028-01-31")
@@ -967,7 +927,7 @@ test "undo doesn't move a pinned renewal past the pin's date" with scenarios {
 }
 
 test "a pin and a cancellation at once act as if one ran after the other" with scenarios {
-  with_tool(() => {
+  with_list(() => {
     _ = says("subscribed Flix")
     check_concurrent("pin Flix", "canceled Flix")
   })
@@ -997,7 +957,7 @@ test "a month's heading has its pinned cost, at that day's price, until it's cha
 test "a pinned service isn't canceled where the plan ends, or started on a past date"
     with scenarios {
   day = each("2028-01-10", "2027-12-10")
-  with_tool(() => {
+  with_list(() => {
     _ = says("budget 10")
     _ = says("wish Harbor")
     _ = says("subscribed Flix --date 2028-01-01")
@@ -1045,14 +1005,14 @@ test "a pin through a date takes the budget first, and then ends in the usual ad
     _ = says_in_2027("pin Kidz --through 2027-01-31")
     expect says_in_2027("plan --months 1") == page
     expect says_in_2027("unpin Kidz") == "Kidz is rotated again."
-    expect refusal_in_2027("pin Bolt") == "Bolt isn't renewing, so there's nothing to pin"
+    expect refusal("pin Bolt --date 2027-01-08") == "Bolt isn't renewing, so there's nothing to pin"
   })
 }
 
 test "pinned services are in the list's order, with the renewals of the months printed"
     with scenarios {
-  with_tool(() => {
-    _ = says("update -", "service Oak, 0\n{list.replace("S2E1-8", "S2E1-80")}")
+  with_list(() => {
+    _ = says("update -", "service Oak, 0\n{usual_list.replace("S2E1-8", "S2E1-80")}")
     _ = says("budget 10")
     _ = says("wish Harbor")
     for service in ["Max", "Flix", "Oak"] {
@@ -1107,7 +1067,7 @@ test "a pinned service doesn't hold back a favorite, or take advice" with scenar
     subscribe_to_kidz()
     _ = says_in_2027("pin kidz")
     expect says_in_2027("plan --months 2") == page
-    expect refusal_in_2027("canceled Kidz").ends_with("so unpin Kidz first")
+    expect refusal("canceled Kidz --date 2027-01-08").ends_with("so unpin Kidz first")
   })
 }
 
@@ -1118,14 +1078,14 @@ test "the printed pages keep the rules with pins, and are as before without" (se
     _ = says_on("{diary.today}", "update -", diary.list())
     _ = says_on("{diary.today}", "budget {diary.budget}")
     for _ in 0..16 {
-      _ = run_command("--data other {diary.next_command(edit rng).arguments}", diary.list())
+      _ = run_command(diary.next_command(edit rng).arguments, diary.list())
     }
 
     today = diary.today
     before = says_on("{today}", "plan --months 12")
     for edit account in diary.accounts {
       command = account.pin(edit rng, today)
-      exit_code = run_command("--data other {command.arguments}").exit_code
+      exit_code = run_command(command.arguments).exit_code
       expect exit_code == if command.is_refused { 1 } else { 0 }
     }
 
@@ -1472,7 +1432,7 @@ test "a favorite that's put off leaves its time and money to a wish" with scenar
   with_tool(() => {
     want_moor_and_tide()
     expect says_in_2027("postpone moor 2027-03-10") == "Moor is put off until 2027-03-10."
-    expect refusal_in_2027("postpone Moor 2027-01-07") == "2027-01-07 has passed"
+    expect refusal("postpone Moor 2027-01-07 --date 2027-01-08") == "2027-01-07 has passed"
     expect says_in_2027("plan --months 2") == page
     expect says_in_2027("status") == remembered
   })
@@ -1543,7 +1503,7 @@ test "a further wait is explained, and from its day on a show isn't put off" wit
 }
 
 test "only a wish or a favorite is put off, and only until a date" with scenarios {
-  with_tool(() => {
+  with_list(() => {
     _ = says("watched Harbor S1E1")
     for arguments in ["postpone Harbor", "postpone Harbor March", "postpone Harbor 2028-02-30"] {
       expect run_command(arguments).exit_code == 2
@@ -1557,7 +1517,7 @@ test "only a wish or a favorite is put off, and only until a date" with scenario
 }
 
 test "the date is kept until it's replaced or the show is dropped" with scenarios {
-  with_tool(() => {
+  with_list(() => {
     _ = says("wish Harbor")
     for day in ["2028-03-01", "9999-12-31", "2028-01-11"] {
       _ = says("postpone Harbor {day}")
@@ -1583,7 +1543,7 @@ test "the date is kept until it's replaced or the show is dropped" with scenario
 }
 
 test "a favorite that's put off until it has left is still pointed out" with scenarios {
-  with_tool(() => {
+  with_list(() => {
     _ = says("budget 20")
     _ = says("favorite Orbit")
     _ = says("postpone Orbit {each("2028-01-13", "9999-12-31")}")
@@ -1595,7 +1555,7 @@ test "a favorite that's put off until it has left is still pointed out" with sce
 
 test "a postpone from before its days were saved still counts as something to watch"
     with scenarios {
-  with_tool(() => {
+  with_list(() => {
     _ = says("subscribed Flix")
     _ = says("watched Harbor S1E2")
     hours = says("status --date 2028-03-01").lines()[1]
@@ -1625,7 +1585,7 @@ test "the printed pages keep the rules with shows put off, until their days come
         diary.next_command(edit rng)
       }
 
-      result = run_command("--data other {command.arguments}", diary.list())
+      result = run_command(command.arguments, diary.list())
       expect result.exit_code == if command.is_refused { 1 } else { 0 }
     }
 
