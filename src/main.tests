@@ -8,7 +8,8 @@ import ./diaries { Diary }
 import ./helpers { date }
 import ./readers
 import ./scenarios/tool {
-  refusal, saved_file, says, says_in_2027, says_on, usual_list, wait_until, with_list, with_tool,
+  Setup, with_household, refusal, saved_file, says, says_in_2027, says_on, usual_list, wait_until,
+  with_list, with_tool,
 }
 
 test "the budget and the list are remembered" with scenarios {
@@ -734,10 +735,7 @@ test "one service is paid for where it has all that two would" with scenarios {
     February 2027: 0.00 planned, of 25.00
       Nothing to watch.
     """
-  with_tool(() => {
-    _ = says_in_2027("update -", both)
-    _ = says_in_2027("budget 25")
-    _ = says_in_2027("wish Zenith")
+  with_household(Setup { list: both, commands: ["budget 25", "wish Zenith"] }, () => {
     expect says_in_2027("plan --months 1") == page
     expect says_in_2027("subscribed Max")
       == "Max charged 8.00 on 2027-01-08, and renews on 2027-02-08."
@@ -784,12 +782,7 @@ test "the budget isn't blamed for a service that the plan starts in that month" 
     February 2027: 0.00 planned, of 20.00
       Nothing to watch.
     """
-  with_tool(() => {
-    _ = says_on("2027-01-01", "update -", two_services)
-    _ = says_in_2027("budget 20")
-    _ = says_in_2027("subscribed Kidz --renews 2027-01-20")
-    _ = says_in_2027("favorite Tides")
-    _ = says_in_2027("wish Yard")
+  with_household(Setup { ..kidz_family, list: two_services }, () => {
     expect says_in_2027("plan --months 1") == page
   })
 }
@@ -805,12 +798,10 @@ const family_list = """
   service Bolt, 4
   """
 
-fn subscribe_to_kidz() {
-  _ = says_on("2027-01-01", "update -", family_list)
-  _ = says_in_2027("budget 20")
-  _ = says_in_2027("subscribed Kidz --renews 2027-01-20")
-  _ = says_in_2027("favorite Tides")
-  _ = says_in_2027("wish Yard")
+const kidz_family = Setup {
+  list: family_list,
+  listed_on: "2027-01-01",
+  commands: ["budget 20", "subscribed Kidz --renews 2027-01-20", "favorite Tides", "wish Yard"],
 }
 
 fn pay_for_bolt() {
@@ -833,8 +824,7 @@ test "a pin is shown until it's taken off" with scenarios {
       Tides  favorite  starting at S1E1  3 left
       Yard   wish      starting at S1E1  20 left
     """
-  with_tool(() => {
-    subscribe_to_kidz()
+  with_household(kidz_family, () => {
     expect says_in_2027("pin kidz") == "Kidz is pinned."
     expect says_in_2027("status") == page
     expect says_in_2027("unpin Kidz") == "Kidz is rotated again."
@@ -844,8 +834,7 @@ test "a pin is shown until it's taken off" with scenarios {
 
 test "a new pin replaces the old, and is shown until its last renewal is charged" with scenarios {
   last = each("2027-01-20", "2027-01-31", "2027-02-19")
-  with_tool(() => {
-    subscribe_to_kidz()
+  with_household(kidz_family, () => {
     _ = says_in_2027("pin Kidz")
     expect says_in_2027("pin Kidz --through {last}") == "Kidz is pinned through {last}."
     expect says_on("2027-01-19", "status").contains("on 2027-01-20, pinned through {last}\n")
@@ -935,8 +924,7 @@ test "a pin and a cancellation at once act as if one ran after the other" with s
 
 test "a month's heading has its pinned cost, at that day's price, until it's charged"
     with scenarios {
-  with_tool(() => {
-    subscribe_to_kidz()
+  with_household(kidz_family, () => {
     _ = says_in_2027("pin Kidz")
     page = says_in_2027("plan")
     expect page.contains("January 2027: 10.00 pinned and 9.00 planned, of 20.00\n")
@@ -999,8 +987,7 @@ test "a pin through a date takes the budget first, and then ends in the usual ad
     February 2027: 9.00 planned, of 20.00
       Tides  S1E1 to S1E3  3h  Alto
     """
-  with_tool(() => {
-    subscribe_to_kidz()
+  with_household(kidz_family, () => {
     pay_for_bolt()
     _ = says_in_2027("pin Kidz --through 2027-01-31")
     expect says_in_2027("plan --months 1") == page
@@ -1063,8 +1050,7 @@ test "a pinned service doesn't hold back a favorite, or take advice" with scenar
     March 2027: 22.00 pinned, which is over the budget, and 0.00 planned
       Nothing to watch.
     """
-  with_tool(() => {
-    subscribe_to_kidz()
+  with_household(kidz_family, () => {
     _ = says_in_2027("pin kidz")
     expect says_in_2027("plan --months 2") == page
     expect refusal("canceled Kidz --date 2027-01-08").ends_with("so unpin Kidz first")
@@ -1101,10 +1087,8 @@ test "the printed pages keep the rules with pins, and are as before without" (se
 }
 
 test "a yearly plan is a twelfth of its price, pinned through the year" with scenarios {
-  with_tool(() => {
-    _ = says_in_2027("update -", "service Arena, 9.99")
-    _ = says_in_2027("budget 20")
-    _ = says_in_2027("subscribed Arena")
+  arena = Setup { list: "service Arena, 9.99", commands: ["budget 20", "subscribed Arena"] }
+  with_household(arena, () => {
     _ = says_in_2027("pin Arena --through 2028-01-07")
     expect says_in_2027("plan --months 12").contains("""
       Subscriptions
@@ -1131,13 +1115,13 @@ const acorn_list = """
   S1E1-4 60m from 2026-01-17 until 2027-01-31
   """
 
-// Kidz is pinned for good, in a budget of 25.00, and then these commands are run.
-fn pin_kidz_beside_acorn(commands: [Str], listed: Str = acorn_list) {
-  _ = says_on("2027-01-01", "update -", listed)
-  for command in ["budget 25", "subscribed Kidz --renews 2027-01-20", "pin Kidz"] + commands {
-    _ = says_in_2027(command)
-  }
+const kidz_beside_acorn = Setup {
+  list: acorn_list,
+  listed_on: "2027-01-01",
+  commands: ["budget 25", "subscribed Kidz --renews 2027-01-20", "pin Kidz"],
 }
+
+const wanting_acorn = kidz_beside_acorn.then(["favorite Moor", "favorite Dunes", "wish Barn"])
 
 test "a pin that shuts a service out is the reason for all of its shows" with scenarios {
   page = """
@@ -1164,10 +1148,7 @@ test "a pin that shuts a service out is the reason for all of its shows" with sc
     February 2027: 15.00 pinned and 0.00 planned, of 25.00
       Nothing to watch.
     """
-  with_tool(() => {
-    pin_kidz_beside_acorn(["favorite Moor", "favorite Dunes", "wish Barn"])
-    expect says_in_2027("plan --months 1") == page
-  })
+  with_household(wanting_acorn, () => { expect says_in_2027("plan --months 1") == page })
 }
 
 test "a pin that ends is the reason for waiting until then" with scenarios {
@@ -1198,8 +1179,7 @@ test "a pin that ends is the reason for waiting until then" with scenarios {
     February 2027: 15.00 pinned and 0.00 planned, of 25.00
       Nothing to watch.
     """
-  with_tool(() => {
-    pin_kidz_beside_acorn(["favorite Moor", "favorite Dunes", "wish Barn"])
+  with_household(wanting_acorn, () => {
     expect says_in_2027("pin Kidz --through 2027-08-31") == "Kidz is pinned through 2027-08-31."
     expect says_in_2027("plan --months 1") == page
   })
@@ -1238,8 +1218,7 @@ test "a pin isn't blamed if the service fits beside it exactly" with scenarios {
       Dunes  S1E1 to S1E4  4h  Acorn
       Barn   S1E1 to S1E4  4h  Acorn
     """
-  with_tool(() => {
-    pin_kidz_beside_acorn(["favorite Moor", "favorite Dunes", "wish Barn"])
+  with_household(wanting_acorn, () => {
     _ = says_in_2027("budget 27")
     expect says_in_2027("plan --months 1") == page
   })
@@ -1270,8 +1249,7 @@ test "a pin isn't blamed if the service alone is over the budget" with scenarios
     February 2027: 15.00 pinned, which is over the budget, and 0.00 planned
       Nothing to watch.
     """
-  with_tool(() => {
-    pin_kidz_beside_acorn(["favorite Moor", "favorite Dunes", "wish Barn"])
+  with_household(wanting_acorn, () => {
     _ = says_in_2027("budget 11")
     expect says_in_2027("plan --months 1") == page
   })
@@ -1304,10 +1282,9 @@ test "a pin is blamed once the service's paid month runs out" with scenarios {
     February 2027: 15.00 pinned and 0.00 planned, of 25.00
       Nothing to watch.
     """
-  with_tool(() => {
-    pin_kidz_beside_acorn(["subscribed Acorn --renews 2027-01-12", "favorite Cliffs", "wish Barn"])
-    expect says_in_2027("plan --months 1") == page
-  })
+  setup =
+    kidz_beside_acorn.then(["subscribed Acorn --renews 2027-01-12", "favorite Cliffs", "wish Barn"])
+  with_household(setup, () => { expect says_in_2027("plan --months 1") == page })
 }
 
 test "a pin is blamed for a wait of two months, but not of one" with scenarios {
@@ -1342,10 +1319,8 @@ test "a pin is blamed for a wait of two months, but not of one" with scenarios {
     March 2027: 12.00 planned, of 25.00
       Barn  S1E1 to S1E4  4h  Acorn
     """
-  with_tool(() => {
-    pin_kidz_beside_acorn(["pin Kidz --through 2027-02-28", "wish Ferry", "wish Barn"])
-    expect says_in_2027("plan --months 2") == page
-  })
+  setup = kidz_beside_acorn.then(["pin Kidz --through 2027-02-28", "wish Ferry", "wish Barn"])
+  with_household(setup, () => { expect says_in_2027("plan --months 2") == page })
 }
 
 test "a pin is blamed if it only takes the room after its price rises" with scenarios {
@@ -1368,9 +1343,8 @@ test "a pin is blamed if it only takes the room after its price rises" with scen
     February 2027: 15.00 pinned and 0.00 planned, of 25.00
       Nothing to watch.
     """
-  with_tool(() => {
-    rising = acorn_list.replace("Kidz, 15", "Kidz, 13\nprice 15 from 2027-02-01")
-    pin_kidz_beside_acorn(["favorite Moor"], rising)
+  rising = acorn_list.replace("Kidz, 15", "Kidz, 13\nprice 15 from 2027-02-01")
+  with_household(Setup { ..kidz_beside_acorn, list: rising }.then(["favorite Moor"]), () => {
     expect says_in_2027("plan --months 1") == page
   })
 }
@@ -1384,9 +1358,9 @@ const moor_list = """
       S1E1-3 60m from 2026-06-01
   """
 
-fn want_moor_and_tide() {
-  _ = says_in_2027("update -", moor_list)
-  for command in ["budget 15", "favorite Moor", "wish Tide"] { _ = says_in_2027(command) }
+const moor_and_tide = Setup {
+  list: moor_list,
+  commands: ["budget 15", "favorite Moor", "wish Tide"],
 }
 
 test "a favorite that's put off leaves its time and money to a wish" with scenarios {
@@ -1429,8 +1403,7 @@ test "a favorite that's put off leaves its time and money to a wish" with scenar
       Moor  favorite  starting at S1E1  4 left  put off until 2027-03-10
       Tide  wish      starting at S1E1  3 left
     """
-  with_tool(() => {
-    want_moor_and_tide()
+  with_household(moor_and_tide, () => {
     expect says_in_2027("postpone moor 2027-03-10") == "Moor is put off until 2027-03-10."
     expect refusal("postpone Moor 2027-01-07 --date 2027-01-08") == "2027-01-07 has passed"
     expect says_in_2027("plan --months 2") == page
@@ -1490,8 +1463,7 @@ test "a further wait is explained, and from its day on a show isn't put off" wit
     February 2027: 10.00 planned, of 15.00
       Tide  S1E1 to S1E3  3h  Birch
     """
-  with_tool(() => {
-    want_moor_and_tide()
+  with_household(moor_and_tide, () => {
     _ = says_in_2027("postpone Moor 2027-03-10")
     expect says_in_2027("postpone Moor 2027-01-08") == "Moor isn't put off."
     expect says_in_2027("postpone Tide 2027-01-20") == "Tide is put off until 2027-01-20."
@@ -1606,13 +1578,13 @@ test "the printed pages keep the rules with shows put off, until their days come
   })
 }
 
-// Watches a week of a favorite on a pinned service, and puts off the rest.
-fn put_moor_off(until: Str) {
-  _ = says_on("2026-10-01", "update -", "service Acorn, 10\nshow Moor\nS1E1-30 60m from 2026-01-01")
-  for command in ["budget 15", "subscribed Acorn", "pin Acorn", "favorite Moor"] {
-    _ = says_on("2026-10-01", command)
-  }
+const pinned_moor = Setup {
+  list: "service Acorn, 10\nshow Moor\nS1E1-30 60m from 2026-01-01",
+  day: "2026-10-01",
+  commands: ["budget 15", "subscribed Acorn", "pin Acorn", "favorite Moor"],
+}
 
+fn watch_a_week_and_put_off(until: Str) {
   _ = says_on("2026-10-08", "watched Moor S1E7")
   expect says_on("2026-10-08", "postpone Moor {until}") == "Moor is put off until {until}."
 }
@@ -1643,8 +1615,8 @@ test "waiting for a show that's put off leaves the hours alone, but idle days do
     January 2027: 10.00 pinned and 0.00 planned, of 15.00
       Nothing to watch.
     """
-  with_tool(() => {
-    put_moor_off("2026-12-01")
+  with_household(pinned_moor, () => {
+    watch_a_week_and_put_off("2026-12-01")
     expect says_on("2026-12-01", "plan --months 1") == page
     expect says_on("2026-12-15", "postpone Moor 2027-01-08") == "Moor is put off until 2027-01-08."
     expect says_in_2027("status") == """
@@ -1662,16 +1634,16 @@ test "waiting for a show that's put off leaves the hours alone, but idle days do
 }
 
 test "a wait that's ended early still doesn't count, and the days after it do" with scenarios {
-  with_tool(() => {
-    put_moor_off(each("2027-03-01", "9999-12-31"))
+  with_household(pinned_moor, () => {
+    watch_a_week_and_put_off(each("2027-03-01", "9999-12-31"))
     _ = says_on(each("2026-11-01", "2026-12-01"), "postpone Moor 2026-12-01")
     expect viewing_on("2026-12-21") == "3h 30m a week (from a guess and 21 days of notes)"
   })
 }
 
 test "dropping a show ends its wait" with scenarios {
-  with_tool(() => {
-    put_moor_off("2027-03-01")
+  with_household(pinned_moor, () => {
+    watch_a_week_and_put_off("2027-03-01")
     _ = says_on("2026-12-01", "drop Moor")
     _ = says_on(each("2026-10-08", "2026-12-01"), "wish Moor")
     expect viewing_on("2026-12-21") == "3h 30m a week (from a guess and 21 days of notes)"
@@ -1679,20 +1651,12 @@ test "dropping a show ends its wait" with scenarios {
 }
 
 test "a postpone that's noted late takes over from its own day" with scenarios {
-  with_tool(() => {
-    put_moor_off("2026-11-01")
+  with_household(pinned_moor, () => {
+    watch_a_week_and_put_off("2026-11-01")
     _ = says_on("2026-11-20", "postpone Moor 2027-03-01")
     _ = says_on("2026-10-20", "postpone Moor 2026-12-01")
     expect viewing_on("2026-12-21") == "3h 30m a week (from a guess and 21 days of notes)"
   })
-}
-
-// The plan on January 8, 2027, with 15.00 a month.
-fn plan_after(listed: Str, commands: [Str], months: Int) -> Text {
-  _ = says_in_2027("update -", listed)
-  _ = says_in_2027("budget 15")
-  for command in commands { _ = says_in_2027(command) }
-  says_in_2027("plan --months {months}")
 }
 
 test "a season that's all out isn't said to be piling up" with scenarios {
@@ -1730,9 +1694,8 @@ test "a season that's all out isn't said to be piling up" with scenarios {
     February 2027: 10.00 planned, of 15.00
       Fen  S1E25 to S1E52  28h  Acorn
     """
-  with_tool(() => {
-    expect plan_after(listed, ["favorite Fen", "wish Moor"], months: 1) == page
-  })
+  setup = Setup { list: listed, commands: ["budget 15", "favorite Fen", "wish Moor"] }
+  with_household(setup, () => { expect says_in_2027("plan --months 1") == page })
 }
 
 test "a wish that's leaving goes ahead of a favorite that runs past the plan's end" with scenarios {
@@ -1768,9 +1731,8 @@ test "a wish that's leaving goes ahead of a favorite that runs past the plan's e
     February 2027: 10.00 planned, of 15.00
       Moor  S1E7 to S1E14  8h  Acorn
     """
-  with_tool(() => {
-    expect plan_after(listed, ["hours 2", "favorite Moor", "wish Film"], months: 1) == page
-  })
+  setup = Setup { list: listed, commands: ["budget 15", "hours 2", "favorite Moor", "wish Film"] }
+  with_household(setup, () => { expect says_in_2027("plan --months 1") == page })
 }
 
 test "a show is watched between the seasons of another, if they leave on different days"
@@ -1816,9 +1778,8 @@ test "a show is watched between the seasons of another, if they leave on differe
     March 2027: 0.00 planned, of 15.00
       Moor  S2E25 to S2E30  6h  Acorn
     """
-  with_tool(() => {
-    expect plan_after(listed, ["favorite Moor", "favorite Fen"], months: 2) == page
-  })
+  setup = Setup { list: listed, commands: ["budget 15", "favorite Moor", "favorite Fen"] }
+  with_household(setup, () => { expect says_in_2027("plan --months 2") == page })
 }
 
 test "a lesser show isn't saved if a price rise would then stop a greater one" with scenarios {
@@ -1863,7 +1824,6 @@ test "a lesser show isn't saved if a price rise would then stop a greater one" w
     March 2027: 0.00 planned, of 15.00
       Moor  S1E53 to S1E59  7h  Acorn
     """
-  with_tool(() => {
-    expect plan_after(listed, ["favorite Moor", "favorite Fen"], months: 2) == page
-  })
+  setup = Setup { list: listed, commands: ["budget 15", "favorite Moor", "favorite Fen"] }
+  with_household(setup, () => { expect says_in_2027("plan --months 2") == page })
 }

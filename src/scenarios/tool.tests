@@ -35,6 +35,26 @@ pub fn with_list(scene: fn()) {
   })
 }
 
+// A household's own list, and the commands that it then enters on `day`.
+pub data Setup {
+  list: Text,
+  commands: List<Text>,
+  day: Text = "2027-01-08",
+  listed_on: Text? = none,  // if that was before `day`
+}
+
+pub fn Setup.then(self, take more: List<Text>) -> Setup {
+  Setup { ..self, commands: @commands + more }
+}
+
+pub fn with_household(setup: Setup, scene: fn()) {
+  with_tool(() => {
+    _ = says_on(setup.listed_on else setup.day, "update -", setup.list)
+    for command in setup.commands { _ = says_on(setup.day, command) }
+    scene()
+  })
+}
+
 pub fn wait_until(day: Str) {
   _ = tasks.sleep(date(day).start_of_day() + 12h - Clock.now())
 }
