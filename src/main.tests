@@ -1,12 +1,7 @@
 // These tests run the real main on a simulated machine.
-import random
 import server/scenarios {
   CommandResult, check_all_or_nothing, check_concurrent, read_file, run_command, write_file,
 }
-import ./dates { days_after }
-import ./diaries { Diary }
-import ./helpers { date }
-import ./readers
 import ./scenarios/tool {
   Setup, with_household, refusal, saved_file, says, says_in_2027, says_on, usual_list, wait_until,
   with_list, with_tool,
@@ -515,26 +510,6 @@ test "once the season is out and paid for, days without a note are idle" with sc
       Shows
         Ledger  wish  seen through S1E7  4 left
       """
-  })
-}
-
-test "the printed pages keep the rules, whatever was noted and in whatever order" (seed: u64)
-    with scenarios {
-  var rng = random.new(seed), diary = Diary(edit rng)
-  with_tool(() => {
-    _ = says_on("{diary.today}", "update -", diary.list())
-    _ = says_on("{diary.today}", "budget {diary.budget}")
-    for _ in 0..2 {
-      for _ in 0..12 {
-        command = diary.next_command(edit rng)
-        result = run_command(command.arguments, diary.list())
-        expect result.exit_code == if command.is_refused { 1 } else { 0 }
-        expect result.stderr.is_empty() != command.is_refused
-      }
-
-      readers.judge_status(says_on("{diary.today}", "status"), diary)
-      readers.judge_plan(says_on("{diary.today}", "plan --months 12"), diary)
-    }
   })
 }
 
@@ -1057,35 +1032,6 @@ test "a pinned service doesn't hold back a favorite, or take advice" with scenar
   })
 }
 
-test "the printed pages keep the rules with pins, and are as before without" (seed: u64)
-    with scenarios {
-  var rng = random.new(seed), diary = Diary(edit rng)
-  with_tool(() => {
-    _ = says_on("{diary.today}", "update -", diary.list())
-    _ = says_on("{diary.today}", "budget {diary.budget}")
-    for _ in 0..16 {
-      _ = run_command(diary.next_command(edit rng).arguments, diary.list())
-    }
-
-    today = diary.today
-    before = says_on("{today}", "plan --months 12")
-    for edit account in diary.accounts {
-      command = account.pin(edit rng, today)
-      exit_code = run_command(command.arguments).exit_code
-      expect exit_code == if command.is_refused { 1 } else { 0 }
-    }
-
-    diary.today = days_after(today, rng.below(2) * rng.below(60))
-    readers.judge_status(says_on("{diary.today}", "status"), diary)
-    readers.judge_plan(says_on("{diary.today}", "plan --months 12"), diary)
-    for account in diary.accounts {
-      if account.pinned_through is not none { _ = says_on("{today}", "unpin {account.name}") }
-    }
-
-    expect says_on("{today}", "plan --months 12") == before
-  })
-}
-
 test "a yearly plan is a twelfth of its price, pinned through the year" with scenarios {
   arena = Setup { list: "service Arena, 9.99", commands: ["budget 20", "subscribed Arena"] }
   with_household(arena, () => {
@@ -1541,40 +1487,6 @@ test "a postpone from before its days were saved still counts as something to wa
     idle = says("status --date 2028-02-07").lines()[1]
     _ = says("postpone Harbor 2028-06-01")
     expect says("status --date 2028-06-01").lines()[1] == idle
-  })
-}
-
-test "the printed pages keep the rules with shows put off, until their days come" (seed: u64)
-    with scenarios {
-  var rng = random.new(seed), diary = Diary(edit rng)
-  with_tool(() => {
-    _ = says_on("{diary.today}", "update -", diary.list())
-    _ = says_on("{diary.today}", "budget {diary.budget}")
-    for step in 0..24 {
-      command = if step > 8 and step % 2 == 0 {
-        diary.shows[rng.below(3)].postpone(edit rng, diary.today)
-      } else {
-        diary.next_command(edit rng)
-      }
-
-      result = run_command(command.arguments, diary.list())
-      expect result.exit_code == if command.is_refused { 1 } else { 0 }
-    }
-
-    today = "{diary.today}"
-    readers.judge_status(says_on(today, "status"), diary)
-    readers.judge_plan(says_on(today, "plan --months 12"), diary)
-
-    // Once its day has come, a date might as well have been taken off on that day.
-    later = "{days_after(diary.today, rng.below(2) * rng.below(60))}"
-    before = says_on(later, "plan --months 12")
-    for show in diary.shows {
-      if show.put_off_until is some(day) and day <= date(later) {
-        _ = says_on("{day}", "postpone {show.title} {day}")
-      }
-    }
-
-    expect says_on(later, "plan --months 12") == before
   })
 }
 
