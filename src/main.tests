@@ -1,9 +1,8 @@
 // These tests run the real main on a simulated machine.
-import server/scenarios {
-  CommandResult, check_all_or_nothing, check_concurrent, read_file, run_command, write_file,
-}
+import server/scenarios { CommandResult, check_concurrent, read_file, run_command, write_file }
+import ./scenarios/households { kidz_family, move_in }
 import ./scenarios/tool {
-  Setup, with_household, refusal, saved_file, says, says_in_2027, says_on, usual_list, wait_until,
+  Setup, refusal, saved_file, says, says_in_2027, says_on, usual_list, wait_until, with_household,
   with_list, with_tool,
 }
 
@@ -18,87 +17,9 @@ test "the budget and the list are remembered" with scenarios {
   })
 }
 
-test "a bad list or a future date changes nothing" with scenarios {
-  with_list(() => {
-    expect refusal("update -", "\nshow A") == "-, line 2: this needs a service line above it"
-    expect refusal("update -", "") == "- lists no services"
-    expect refusal("update list --date 2028-01-11")
-      == "nothing can be noted for 2028-01-11, which is still to come"
-  })
-}
-
 test "a wrong argument or a missing file exits with 2" with scenarios {
   arguments = each("", "budget 1.234", "budget -1", "update absent", "status --date 9999-12-31")
   with_list(() => { expect run_command(arguments).exit_code == 2 })
-}
-
-test "a damaged file is reported and left alone" with scenarios {
-  with_list(() => {
-    write_file(saved_file, `{"budget":`)
-    expect refusal("budget 5").contains("household.json is damaged")
-    expect refusal("status").contains("household.json is damaged")
-  })
-}
-
-table Use    | arguments: Str {
-  plan       | "plan"
-  hours      | "hours 3"
-  subscribed | "subscribed Flix"
-  canceled   | "canceled Flix"
-  undo       | "undo Flix"
-  pin        | "pin Flix"
-  unpin      | "unpin Flix"
-  wish       | "wish Orbit"
-  favorite   | "favorite Harbor --first"
-  drop       | "drop Harbor"
-  postpone   | "postpone Harbor 2028-03-01"
-  watched    | "watched Harbor S1E3"
-  resume     | "resume Harbor S1E2"
-  budget     | "budget 5"
-  update     | "update dearer"
-  late_list  | "update list --date 2028-01-09"
-  status     | "status"
-}
-
-test "two commands at once act as if one ran after the other" (first: Use, second: Use)
-    with scenarios {
-  with_list(() => {
-    write_file("dearer", usual_list.replace("8.00", "9.00"))
-    check_concurrent(first.arguments, second.arguments)
-  })
-}
-
-test "whatever fails, what's remembered is all old or all new" with scenarios {
-  with_list(() => check_all_or_nothing("budget 5", reads: ["status"]))
-}
-
-test "noting an episode notes the ones before it, once" with scenarios {
-  with_list(() => {
-    expect says("resume harbor S1E7") == "Your next episode of Harbor is S1E7."
-    expect says("watched harbor s2e1") == "Noted 3 episodes (3h) of Harbor, through S2E1."
-    expect says("watched Harbor S1E8") == "You had already seen Harbor S1E8."
-    expect refusal("watched Harbor S2E9") == "the list has no S2E9 of Harbor"
-    expect refusal("watched Harbour S1E1") == "the list has no show Harbour"
-    expect says("status").ends_with("Harbor  wish  seen through S2E1  7 left")
-  })
-}
-
-test "favorites come first, and a dropped show keeps its place" with scenarios {
-  with_list(() => {
-    _ = says("watched Harbor S1E2")
-    expect says("drop Harbor") == "Harbor won't be planned. Your place in it is kept."
-    expect refusal("drop Orbit") == "you aren't following Orbit"
-    expect says("wish Moss") == "Moss is a wish. It isn't in the list, so check the spelling."
-    expect says("favorite orbit") == "Orbit is a favorite."
-    _ = says("wish Fern --first")
-    expect says("status").ends_with("""
-      Shows
-        Orbit   favorite   starting at S1E1   10 left
-        Fern    wish       starting at S1E1   0 left
-        Moss    wish       starting at S1E1   0 left
-        Harbor  unplanned  seen through S1E2  14 left
-      """)
-  })
 }
 
 test "a subscription renews by itself until it's canceled" with scenarios {
@@ -179,18 +100,6 @@ test "an unknown service or an impossible renewal is refused" with scenarios {
   })
 }
 
-test "hours are learned from what's watched, and going back undoes a note" with scenarios {
-  with_list(() => {
-    expect says("hours 2.5") == "Starting from 2h 30m a week, and learning from your notes."
-    _ = says("resume Harbor S2E1")
-    expect says("status").contains("Viewing: 2h 30m a week (a guess)")
-    _ = says("watched Harbor S2E8")
-    expect says("status").contains("Viewing: 3h 52m a week (from a guess and 7 days of notes)")
-    _ = says("resume Harbor S2E2")
-    expect says("status").contains("Viewing: 2h 7m a week")
-  })
-}
-
 test "a plan needs a list and a budget" with scenarios {
   with_tool(() => {
     expect run_command("plan")
@@ -208,14 +117,6 @@ test "another folder keeps another household" with scenarios {
     expect says("--data other status").starts_with("Budget: 5.00 a month\n")
     expect read_file("other/household.json") is not none and read_file(saved_file) == before
   })
-}
-
-fn move_in() {
-  _ = says("budget 10")
-  _ = says("subscribed Max --renews 2028-02-03")
-  _ = says("subscribed Flix --renews 2028-01-15")
-  _ = says("resume Harbor S1E8")
-  _ = says("favorite Orbit")
 }
 
 test "a whole plan" with scenarios {
@@ -276,33 +177,6 @@ test "a favorite that leaves after the plan's end is still pointed out" with sce
       "service Max, 8\nshow Orbit\nS1E1-999 60m from 2026-01-01 until 2029-06-30",
     )
     expect says("plan --months 1").contains("WARNING: Orbit leaves Max after 2029-06-30, perhaps")
-  })
-}
-
-test "a favorite that vanishes from the list is still mentioned" with scenarios {
-  with_list(() => {
-    move_in()
-    _ = says("update -", "service Flix, 10")
-    expect says("plan").contains("Orbit S1E1 isn't planned: no service has it any more.")
-  })
-}
-
-test "a saved file whose parts disagree is reported as damaged" with scenarios {
-  (good, bad, problem) = each(
-    (`"offers":[{"service":"Flix"`, `"offers":[{"service":"F"`, "a service that isn't listed"),
-    (`"Max","is_renewing"`, `"M","is_renewing"`, "M renews, but isn't listed"),
-    ("2028-02-02", "9999-12-31", "Max has an impossible payment"),
-    (`"first":"2028-01-03"`, `"first":"0000-01-01"`, "Max has an impossible payment"),
-    (`"day":"2028-01-10"`, `"day":"0000-01-01"`, "Max was noted on an impossible date"),
-    ("2028-02-03", "0000-01-01", "Max was noted on an impossible date"),
-    (`"noted_on":"2028-01-10"`, `"noted_on":"0000-01-01"`, "noted on an impossible date"),
-  )
-  with_list(() => {
-    move_in()
-    _ = says("watched Orbit S1E1")
-    saved = read_file(saved_file) else panic("it was just saved")
-    write_file(saved_file, saved.replace(good, bad))
-    expect refusal("plan").ends_with(problem)
   })
 }
 
@@ -437,191 +311,6 @@ test "a subscription isn't kept for a leftover episode" with scenarios {
         Restart  Summit  on 2027-02-17  12.99 for 7h of Ledger
         Cancel   Summit  by 2027-03-16  or it charges 12.99 the next day
       """)
-  })
-}
-
-// Watches the first season in a week, and cancels until the second comes out.
-fn finish_first_season() {
-  seasons = """
-    service Summit, 12.99
-    show Ledger
-    S1E1-7 60m from 2026-01-01
-    S2E1-4 60m from 2027-01-08 until 2027-03-31
-    """
-  expect says_on("2026-10-01", "update -", seasons) == "The list has 1 service and 1 show."
-  expect says_on("2026-10-01", "budget 25") == "The budget is 25.00 a month."
-  expect says_on("2026-10-01", "subscribed Summit")
-    == "Summit charged 12.99 on 2026-10-01, and renews on 2026-11-01."
-  expect says_on("2026-10-07", "watched Ledger S1E7")
-    == "Noted 7 episodes (7h) of Ledger, through S1E7."
-  expect says_on("2026-10-07", "canceled Summit")
-    == "Summit is canceled, and is paid through 2026-10-31."
-}
-
-test "after a wait for the next season, the plan still says to restart" with scenarios {
-  with_tool(() => {
-    finish_first_season()
-    expect says_on("2027-01-08", "plan --months 1") == """
-      Plan for Fri 2027-01-08, from the list of 2026-10-01
-      Viewing: 7h a week (from a guess and 7 days of notes)
-
-      Watch next
-        Fri 2027-01-08  Ledger S2E1  1h  Summit
-        Sat 2027-01-09  Ledger S2E2  1h  Summit
-        Sun 2027-01-10  Ledger S2E3  1h  Summit
-        Mon 2027-01-11  Ledger S2E4  1h  Summit
-
-      Subscriptions
-        Restart  Summit  on 2027-01-08  12.99 for 4h of Ledger
-        Cancel   Summit  by 2027-02-07  or it charges 12.99 the next day
-
-      January 2027: 12.99 planned, of 25.00
-        Ledger  S2E1 to S2E4  4h  Summit
-
-      February 2027: 0.00 planned, of 25.00
-        Nothing to watch.
-      """
-  })
-}
-
-test "a short wait or a very long one leaves the hours alone" with scenarios {
-  day = each("2026-10-15", "2026-11-20", "9000-12-31")
-  with_tool(() => {
-    finish_first_season()
-    expect says_on(day, "status").contains("Viewing: 7h a week (from a guess and 7 days of notes)")
-  })
-}
-
-test "once the season is out and paid for, days without a note are idle" with scenarios {
-  with_tool(() => {
-    finish_first_season()
-    expect says_on("2027-01-08", "subscribed Summit")
-      == "Summit charged 12.99 on 2027-01-08, and renews on 2027-02-08."
-    viewing = "Viewing: 3h 15m a week (from a guess and 22 days of notes)"
-    expect says_on("2027-01-29", "plan").contains(viewing)
-    expect says_on("2027-01-29", "status") == """
-      Budget: 25.00 a month
-      {viewing}
-      List: updated on 2026-10-01
-
-      Services
-        Summit  12.99  renews on 2027-02-08
-
-      Shows
-        Ledger  wish  seen through S1E7  4 left
-      """
-  })
-}
-
-test "a price rise that the list reports late counts against this month's budget" with scenarios {
-  with_list(() => {
-    _ = says("budget 18")
-    _ = says("wish Orbit")
-    _ = says("subscribed Flix --date 2027-12-05")
-    _ = says("update -", usual_list.replace("10.00", "10.00\nprice 12 from 2028-01-01"))
-    expect says("plan").contains("January 2028: 12.00 paid and 0.00 planned, of 18.00")
-  })
-}
-
-test "the end of a season that has left isn't skipped once the list drops it" with scenarios {
-  rest = "service Flix, 10\nshow Harbor\nS1E1-4 60m from 2026-01-01\nS2E1-2 60m from 2026-01-01\n"
-  ending = each(
-    "S1E5-8 60m from 2026-01-01 until 2028-01-05",
-    "service Max, 8\nshow Harbor\nS1E5-8 60m from 2026-01-01",
-  )
-  with_list(() => {
-    _ = says("budget 20")
-    _ = says("update -", rest + ending)
-    _ = says("favorite Harbor")
-    for _ in 0..2 {
-      _ = says("update -", rest)
-      expect says("plan").contains("Harbor S1E5 isn't planned: no service has it any more.")
-      expect not says("plan").contains("S2E1")
-    }
-  })
-}
-
-test "a resume that's noted late doesn't take back what was watched since" with scenarios {
-  with_list(() => {
-    _ = says("watched Harbor S1E5")
-    expect refusal("resume Harbor S1E3 --date 2028-01-03")
-      == "Harbor S1E3 was noted later, on 2028-01-10. To take it back, resume on or after that day"
-    expect says("status").ends_with("Harbor  wish  seen through S1E5  11 left")
-    expect says("resume Harbor S1E3") == "Your next episode of Harbor is S1E3."
-  })
-}
-
-test "new hours leave out what was noted earlier that day, but not later" with scenarios {
-  with_list(() => {
-    _ = says("watched Harbor S2E1")
-    _ = says("hours 5")
-    expect says("status").contains("Viewing: 5h a week (a guess)")
-    _ = says("watched Harbor S2E2")
-    expect says("status").contains("Viewing: 4h a week (from a guess and 7 days of notes)")
-  })
-}
-
-// Alto has been paid for since June, when the only show was finished in a week.
-fn finish_only_show() {
-  shows = "show Yard\nS1E1-3 60m from 2026-01-01\nshow Tides\nS1E1-7 60m from 2026-01-01"
-  _ = says_on("2026-06-01", "update -", "service Alto, 10\n{shows}")
-  _ = says_on("2026-06-01", "budget 15")
-  _ = says_on("2026-06-01", "subscribed Alto")
-  _ = says_on("2026-06-07", "watched Tides S1E7")
-}
-
-test "a new wish leaves the hours alone, after months of paying with nothing to watch"
-    with scenarios {
-  with_tool(() => {
-    finish_only_show()
-    expect says_in_2027("wish Yard") == "Yard is a wish."
-    expect says_in_2027("status") == """
-      Budget: 15.00 a month
-      Viewing: 7h a week (from a guess and 7 days of notes)
-      List: updated on 2026-06-01
-
-      Services
-        Alto  10.00  renews on 2027-02-01
-
-      Shows
-        Tides  wish  seen through S1E7  0 left
-        Yard   wish  starting at S1E1   3 left
-      """
-    expect says_in_2027("plan").contains("Fri 2027-01-08  Yard S1E1  1h  Alto")
-  })
-}
-
-test "a wish in a file from before its day was saved counts on all days" with scenarios {
-  with_tool(() => {
-    finish_only_show()
-    _ = says_in_2027("wish Yard")
-    saved = read_file(saved_file) else panic("it was just saved")
-    write_file(saved_file, saved.replace(`,"wished_on":"2027-01-08"`, ""))
-    _ = says_in_2027("favorite Yard")
-    expect says_in_2027("status").contains("Viewing: 0m a week (from 56 days of notes)")
-  })
-}
-
-test "a late list doesn't replace a newer one" with scenarios {
-  without_departure = usual_list.replace(" until 2028-01-12", "")
-  with_list(() => {
-    move_in()
-    expect refusal("update - --date 2028-01-03", without_departure)
-      == "the present list is newer, from 2028-01-10"
-    expect says("plan").contains("WARNING: Orbit leaves Max after 2028-01-12")
-    _ = says("update - --date 2028-01-10", without_departure)
-    expect not says("plan").contains("WARNING")
-  })
-}
-
-test "late hours don't replace a newer guess, but a late budget does" with scenarios {
-  with_list(() => {
-    _ = says("hours 5 --date 2028-01-05")
-    expect refusal("hours 2 --date 2028-01-04") == "the present guess is newer, from 2028-01-05"
-    _ = says("hours 3 --date 2028-01-05")
-    _ = says("budget 20")
-    _ = says("budget 15 --date 2028-01-04")
-    expect says("status").starts_with("Budget: 15.00 a month\nViewing: 3h a week (a guess)")
   })
 }
 
@@ -760,23 +449,6 @@ test "the budget isn't blamed for a service that the plan starts in that month" 
   with_household(Setup { ..kidz_family, list: two_services }, () => {
     expect says_in_2027("plan --months 1") == page
   })
-}
-
-const family_list = """
-  service Kidz, 10
-  price 22 from 2027-03-01
-  show Yard
-  S1E1-20 60m from 2026-01-01
-  service Alto, 9
-  show Tides
-  S1E1-3 60m from 2026-01-01
-  service Bolt, 4
-  """
-
-const kidz_family = Setup {
-  list: family_list,
-  listed_on: "2027-01-01",
-  commands: ["budget 20", "subscribed Kidz --renews 2027-01-20", "favorite Tides", "wish Yard"],
 }
 
 fn pay_for_bolt() {
