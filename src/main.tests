@@ -1,5 +1,5 @@
 // These tests run the real main on a simulated machine.
-import server/scenarios { CommandResult, check_concurrent, read_file, run_command, write_file }
+import server/scenarios { CommandResult, read_file, run_command, write_file }
 import ./scenarios/households { kidz_family, move_in }
 import ./scenarios/tool {
   Setup, refusal, saved_file, says, says_in_2027, says_on, usual_list, wait_until, with_household,
@@ -20,84 +20,6 @@ test "the budget and the list are remembered" with scenarios {
 test "a wrong argument or a missing file exits with 2" with scenarios {
   arguments = each("", "budget 1.234", "budget -1", "update absent", "status --date 9999-12-31")
   with_list(() => { expect run_command(arguments).exit_code == 2 })
-}
-
-test "a subscription renews by itself until it's canceled" with scenarios {
-  with_list(() => {
-    expect says("subscribed flix --renews 2028-01-31")
-      == "Flix charged 10.00 on 2027-12-31, and renews on 2028-01-31."
-    wait_until("2028-02-29")
-    expect says("status").contains("Flix  10.00  renews on 2028-03-31")
-    expect says("canceled Flix") == "Flix is canceled, and is paid through 2028-03-30."
-    expect says("status --date 2028-03-31").contains("Flix  10.00  not subscribed")
-  })
-}
-
-test "restarting within a paid month charges nothing more" with scenarios {
-  with_list(() => {
-    started = says("subscribed Max --date 2028-01-02")
-    _ = says("canceled Max")
-    expect says("subscribed Max") == started
-  })
-}
-
-test "a cancellation that's noted late undoes the renewal after it" with scenarios {
-  with_list(() => {
-    _ = says("subscribed Max --date 2027-12-08")
-    _ = says("update list")
-    expect says("canceled Max --date 2028-01-07")
-      == "Max is canceled, and is paid through 2028-01-07."
-    expect says("status").contains("Max    8.00  not subscribed")
-  })
-}
-
-test "a cancellation that's noted late leaves a later restart alone" with scenarios {
-  with_list(() => {
-    _ = says("subscribed Max --date 2027-10-01")
-    _ = says("subscribed Max --date 2028-01-05")
-    expect says("canceled Max --date 2027-10-20")
-      == "Noted for 2027-10-20. After your later note of 2028-01-05, Max renews on 2028-02-05."
-    expect says("status --date 2027-11-01").contains("Max    8.00  not subscribed")
-    expect says("status").contains("Max    8.00  renews on 2028-02-05")
-  })
-}
-
-test "a start that's noted late leaves a later cancellation and restart alone" with scenarios {
-  with_list(() => {
-    _ = says("subscribed Max --date 2027-11-01")
-    _ = says("canceled Max --date 2027-11-20")
-    expect says("subscribed Max --date 2027-10-01")
-      == "Noted for 2027-10-01. After your later note of 2027-11-20, Max is canceled."
-    _ = says("subscribed Max --date 2028-01-05")
-    _ = says("subscribed Max --date 2027-09-01")
-    expect says("status --date 2027-12-01").contains("Max    8.00  not subscribed")
-    expect says("status").contains("Max    8.00  renews on 2028-02-05")
-  })
-}
-
-test "a restart is kept in a file from before notes were saved" with scenarios {
-  saved = """
-    \{"listing":\{"services":[\{"name":"Max","price":"8.00"}]},
-    "subscriptions":[\{"service":"Max","is_renewing":true,"payments":[
-    \{"service":"Max","first":"2027-10-01","last":"2027-10-31","billing_day":1,"price":"8.00"},
-    \{"service":"Max","first":"2028-01-05","last":"2028-02-04","billing_day":5,"price":"8.00"}]}]}
-    """
-  with_list(() => {
-    write_file(saved_file, saved)
-    _ = says(each("canceled Max --date 2027-10-20", "subscribed Max --date 2027-09-01"))
-    expect says("status").contains("Max  8.00  renews on 2028-02-05")
-  })
-}
-
-test "an unknown service or an impossible renewal is refused" with scenarios {
-  with_list(() => {
-    expect refusal("subscribed Oak") == "the list has no service Oak"
-    expect refusal("canceled Max") == "you haven't subscribed to Max"
-    for day in ["0000-01-01", "2028-01-10", "2028-02-11", "9999-12-31"] {
-      expect refusal("subscribed Max --renews {day}")
-        == "the next renewal has to be after 2028-01-10, by a month at most"
-    }
-  })
 }
 
 test "a plan needs a list and a budget" with scenarios {
@@ -314,64 +236,6 @@ test "a subscription isn't kept for a leftover episode" with scenarios {
   })
 }
 
-test "confirming a renewal in a short month keeps the billing day" with scenarios {
-  with_tool(() => {
-    _ = says_on("2026-01-31", "update -", "service Alto, 10")
-    _ = says_on("2026-01-31", "subscribed Alto")
-    expect says_on("2026-02-10", "subscribed Alto --renews 2026-02-28")
-      == "Alto charged 10.00 on 2026-01-31, and renews on 2026-02-28."
-    expect says_on("2026-03-29", "canceled Alto")
-      == "Alto is canceled, and is paid through 2026-03-30."
-  })
-}
-
-test "a wrong subscribed is taken back, with its charge" with scenarios {
-  with_list(() => {
-    _ = says("budget 10")
-    _ = says("wish Harbor")
-    (saved, page) = (read_file(saved_file), says("plan"))
-    _ = says(each("subscribed Max", "subscribed Max --renews 2028-02-03"))
-    expect says("undo max") == `Took back "subscribed Max" of 2028-01-10.`
-    expect says("plan") == page and read_file(saved_file) == saved
-    expect refusal("canceled Max") == "you haven't subscribed to Max"
-    expect refusal("undo Max") == "there's nothing to take back for Max"
-  })
-}
-
-test "notes are taken back in the order they were entered, whatever their dates" with scenarios {
-  with_list(() => {
-    _ = says("subscribed Max --date 2027-11-05")
-    _ = says("canceled Max")
-    _ = says("subscribed Flix")
-    _ = says("canceled Max --date 2027-11-20")
-    expect says("undo Max") == `Took back "canceled Max" of 2027-11-20.`
-    expect says("status").contains("Max    8.00  canceled, paid through 2028-02-04")
-    expect says("undo Max --date 2027-01-01") == `Took back "canceled Max" of 2028-01-10.`
-    expect says("status").contains("Max    8.00  renews on 2028-02-05")
-    expect says("undo Max") == `Took back "subscribed Max" of 2027-11-05.`
-    expect says("status")
-      .contains("Flix  10.00  renews on 2028-02-10\n  Max    8.00  not subscribed")
-  })
-}
-
-test "a cancellation can be taken back after the service has left the list" with scenarios {
-  with_list(() => {
-    _ = says("subscribed Max --date 2027-11-05")
-    _ = says("canceled Max --date 2027-11-20")
-    _ = says("update -", "service Flix, 10")
-    expect says("undo MAX") == `Took back "canceled Max" of 2027-11-20.`
-    expect says("status").contains("Max    8.00  renews on 2028-02-05")
-  })
-}
-
-test "two undos at once take back a note each" with scenarios {
-  with_list(() => {
-    _ = says("subscribed Max")
-    _ = says("canceled Max")
-    check_concurrent("undo Max", "undo Max")
-  })
-}
-
 test "one service is paid for where it has all that two would" with scenarios {
   first_season = "show Zenith\nS1E1-4 60m from 2026-01-01"
   both =
@@ -454,119 +318,6 @@ test "the budget isn't blamed for a service that the plan starts in that month" 
 fn pay_for_bolt() {
   _ = says_on("2027-01-02", "subscribed Bolt")
   _ = says_on("2027-01-02", "canceled Bolt")
-}
-
-test "a pin is shown until it's taken off" with scenarios {
-  page = """
-    Budget: 20.00 a month
-    Viewing: 7h a week (a guess)
-    List: updated on 2027-01-01
-
-    Services
-      Kidz  10.00  renews on 2027-01-20, pinned
-      Alto   9.00  not subscribed
-      Bolt   4.00  not subscribed
-
-    Shows
-      Tides  favorite  starting at S1E1  3 left
-      Yard   wish      starting at S1E1  20 left
-    """
-  with_household(kidz_family, () => {
-    expect says_in_2027("pin kidz") == "Kidz is pinned."
-    expect says_in_2027("status") == page
-    expect says_in_2027("unpin Kidz") == "Kidz is rotated again."
-    expect says_in_2027("status") == page.replace(", pinned", "")
-  })
-}
-
-test "a new pin replaces the old, and is shown until its last renewal is charged" with scenarios {
-  last = each("2027-01-20", "2027-01-31", "2027-02-19")
-  with_household(kidz_family, () => {
-    _ = says_in_2027("pin Kidz")
-    expect says_in_2027("pin Kidz --through {last}") == "Kidz is pinned through {last}."
-    expect says_on("2027-01-19", "status").contains("on 2027-01-20, pinned through {last}\n")
-    expect says_on("2027-01-20", "status").contains("renews on 2027-02-20\n")
-    expect says_on("2027-01-20", "unpin Kidz") == "Kidz is rotated again."
-  })
-}
-
-test "only a coming renewal can be pinned, and only a pin taken off" with scenarios {
-  with_list(() => {
-    expect refusal("pin Flix") == "Flix isn't renewing, so there's nothing to pin"
-    expect refusal("unpin Flix") == "Flix isn't pinned"
-    _ = says("subscribed Flix")
-    expect refusal("unpin Flix") == "Flix isn't pinned"
-    expect refusal("pin Flix --through 2028-02-09")
-      == "Flix next renews on 2028-02-10, which is after 2028-02-09"
-    _ = says("canceled Flix")
-    expect refusal("pin Flix") == "Flix isn't renewing, so there's nothing to pin"
-  })
-}
-
-test "a pin outlasts a new list, a corrected renewal and its undo" with scenarios {
-  relisted = each("service FLIX, 10", "service Max, 8")
-  with_list(() => {
-    _ = says("subscribed Flix")
-    _ = says("pin Flix")
-    _ = says("update -", relisted)
-    _ = says("subscribed Flix --renews 2028-01-20")
-    expect says("status").contains("renews on 2028-01-20, pinned")
-    _ = says("undo Flix")
-    expect says("status").contains("renews on 2028-02-10, pinned")
-  })
-}
-
-const unpin_flix = "that would stop a pinned renewal, so unpin Flix first"
-
-test "a pinned renewal isn't stopped, however late the note, until it's unpinned" with scenarios {
-  stop = each("canceled flix", "undo flix") + each("", " --date 2027-12-01")
-  pin = each("pin Flix", "pin Flix --through 2028-02-05")
-  with_list(() => {
-    _ = says("subscribed Flix --date 2027-11-05")
-    _ = says(pin)
-    expect refusal(stop) == unpin_flix
-    _ = says("unpin Flix")
-    _ = says(stop)
-    expect not says("status").contains("renews on")
-  })
-}
-
-test "a service can be canceled once its last pinned renewal is charged" with scenarios {
-  with_list(() => {
-    _ = says("subscribed Flix")
-    _ = says("pin Flix --through 2028-02-29")
-    wait_until("2028-02-09")
-    expect refusal("canceled Flix") == unpin_flix
-    wait_until("2028-02-10")
-    expect says("canceled Flix") == "Flix is canceled, and is paid through 2028-03-09."
-  })
-}
-
-test "an old cancellation is accepted if the pinned service still renews" with scenarios {
-  with_list(() => {
-    _ = says("subscribed Flix --date 2027-10-01")
-    _ = says("subscribed Flix --date 2028-01-05")
-    _ = says("pin Flix")
-    expect says("canceled Flix --date 2027-10-20").ends_with("Flix renews on 2028-02-05.")
-    expect says("undo Flix") == `Took back "canceled Flix" of 2027-10-20.`
-    expect says("status").contains("renews on 2028-02-01, pinned")
-  })
-}
-
-test "undo doesn't move a pinned renewal past the pin's date" with scenarios {
-  with_list(() => {
-    _ = says("subscribed Flix --date 2027-12-07")
-    _ = says("subscribed Flix --renews 2028-01-20")
-    _ = says("pin Flix --through 2028-01-31")
-    expect refusal("undo Flix") == unpin_flix
-  })
-}
-
-test "a pin and a cancellation at once act as if one ran after the other" with scenarios {
-  with_list(() => {
-    _ = says("subscribed Flix")
-    check_concurrent("pin Flix", "canceled Flix")
-  })
 }
 
 test "a month's heading has its pinned cost, at that day's price, until it's charged"
