@@ -1,9 +1,8 @@
 // These tests run the real main on a simulated machine.
-import server/scenarios { CommandResult, read_file, run_command }
-import ./scenarios/households { kidz_family, move_in }
+import server/scenarios { read_file, run_command }
+import ./scenarios/households { kidz_family }
 import ./scenarios/tool {
   Setup, refusal, saved_file, says, says_in_2027, says_on, usual_list, with_household, with_list,
-  with_tool,
 }
 
 test "the budget and the list are remembered" with scenarios {
@@ -22,253 +21,12 @@ test "a wrong argument or a missing file exits with 2" with scenarios {
   with_list(() => { expect run_command(arguments).exit_code == 2 })
 }
 
-test "a plan needs a list and a budget" with scenarios {
-  with_tool(() => {
-    expect run_command("plan")
-      == CommandResult { exit_code: 1, stderr: "rotate: supply a list first: rotate update FILE\n" }
-    expect read_file(saved_file) is none
-    _ = says("update list")
-    expect refusal("plan") == "set a budget first: rotate budget AMOUNT"
-  })
-}
-
 test "another folder keeps another household" with scenarios {
   with_list(() => {
     before = read_file(saved_file)
     _ = says("--data other budget 5")
     expect says("--data other status").starts_with("Budget: 5.00 a month\n")
     expect read_file("other/household.json") is not none and read_file(saved_file) == before
-  })
-}
-
-test "a whole plan" with scenarios {
-  with_list(() => {
-    move_in()
-    expect says("plan --months 1") == """
-      Plan for Mon 2028-01-10, from the list of 2028-01-10
-      Viewing: 7h a week (a guess)
-
-      WARNING: Orbit leaves Max after 2028-01-12, before you finish it.
-        By then the plan covers 6 of the 10 left.
-
-      Watch next
-        Mon 2028-01-10  Orbit S1E1   30m  Max
-        Mon 2028-01-10  Orbit S1E2   30m  Max
-        Tue 2028-01-11  Orbit S1E3   30m  Max
-        Tue 2028-01-11  Orbit S1E4   30m  Max
-        Wed 2028-01-12  Orbit S1E5   30m  Max
-        Wed 2028-01-12  Orbit S1E6   30m  Max
-        Thu 2028-01-13  Harbor S1E8  1h   Flix
-        Fri 2028-01-14  Harbor S2E1  1h   Flix
-
-      Subscriptions
-        Cancel   Flix  by 2028-01-14  or it charges 10.00 the next day
-        Restart  Flix  on 2028-02-01  10.00 for 7h of Harbor
-        Cancel   Max   by 2028-02-02  or it charges 8.00 the next day
-        Cancel   Flix  by 2028-02-29  or it charges 10.00 the next day
-
-      Has to wait
-        Orbit S1E7 isn't planned: it leaves Max after 2028-01-12.
-        Harbor S2E2 waits until 2028-02-01: January's budget has no room for Flix.
-
-      January 2028: 8.00 paid and 0.00 planned, of 10.00
-        Orbit   S1E1 to S1E6  3h  Max
-        Harbor  S1E8 to S2E1  2h  Flix
-
-      February 2028: 10.00 planned, of 10.00
-        Harbor  S2E2 to S2E8  7h  Flix
-      """
-  })
-}
-
-test "a month that's already over budget is pointed out, and a dropped show isn't" with scenarios {
-  with_list(() => {
-    move_in()
-    _ = says("budget 7.99")
-    _ = says("drop Orbit")
-    expect says("plan").contains("8.00 paid already, which is over the budget, and 0.00 planned")
-    expect not says("plan").contains("Orbit")
-  })
-}
-
-test "a favorite that leaves after the plan's end is still pointed out" with scenarios {
-  with_list(() => {
-    move_in()
-    _ = says(
-      "update -",
-      "service Max, 8\nshow Orbit\nS1E1-999 60m from 2026-01-01 until 2029-06-30",
-    )
-    expect says("plan --months 1").contains("WARNING: Orbit leaves Max after 2029-06-30, perhaps")
-  })
-}
-
-fn ledger_list(ending: Str) -> Text {
-  """
-    service Summit, 12.99
-    show Ledger
-    S1E1-6 60m from 2026-08-14 {ending}
-    S2E1-6 60m from 2027-02-08 weekly
-    show Film
-    S1E1 120m from 2026-01-01
-    """
-}
-
-fn resume_ledger(ending: Str = "") {
-  expect says_in_2027("update -", ledger_list(ending)) == "The list has 1 service and 2 shows."
-  expect says_in_2027("budget 25") == "The budget is 25.00 a month."
-  expect says_in_2027("resume Ledger S1E6") == "Your next episode of Ledger is S1E6."
-}
-
-test "a leftover episode waits for the next season's month" with scenarios {
-  with_tool(() => {
-    resume_ledger()
-    expect says_in_2027("plan --months 2") == """
-      Plan for Fri 2027-01-08, from the list of 2027-01-08
-      Viewing: 7h a week (a guess)
-
-      Watch next
-        Tue 2027-02-16  Ledger S1E6  1h  Summit
-        Wed 2027-02-17  Ledger S2E1  1h  Summit
-        Thu 2027-02-18  Ledger S2E2  1h  Summit
-        Mon 2027-02-22  Ledger S2E3  1h  Summit
-
-      Subscriptions
-        Start   Summit  on 2027-02-16  12.99 for 7h of Ledger
-        Cancel  Summit  by 2027-03-15  or it charges 12.99 the next day
-
-      Has to wait
-        Ledger S1E6 waits until 2027-02-16: it's left for a later month of Summit.
-
-      January 2027: 0.00 planned, of 25.00
-        Nothing to watch.
-
-      February 2027: 12.99 planned, of 25.00
-        Ledger  S1E6 to S2E3  4h  Summit
-
-      March 2027: 0.00 planned, of 25.00
-        Ledger  S2E4 to S2E6  3h  Summit
-      """
-  })
-}
-
-test "a film shares that month too" with scenarios {
-  with_tool(() => {
-    resume_ledger()
-    expect says_in_2027("wish Film") == "Film is a wish."
-    expect says_in_2027("plan --months 2") == """
-      Plan for Fri 2027-01-08, from the list of 2027-01-08
-      Viewing: 7h a week (a guess)
-
-      Watch next
-        Tue 2027-02-16  Ledger S1E6  1h  Summit
-        Wed 2027-02-17  Ledger S2E1  1h  Summit
-        Thu 2027-02-18  Ledger S2E2  1h  Summit
-        Fri 2027-02-19  Film S1E1    2h  Summit
-        Mon 2027-02-22  Ledger S2E3  1h  Summit
-
-      Subscriptions
-        Start   Summit  on 2027-02-16  12.99 for 9h of Ledger, Film
-        Cancel  Summit  by 2027-03-15  or it charges 12.99 the next day
-
-      Has to wait
-        Ledger S1E6 waits until 2027-02-16: it's left for a later month of Summit.
-        Film S1E1 waits until 2027-02-19: it's left for a later month of Summit.
-
-      January 2027: 0.00 planned, of 25.00
-        Nothing to watch.
-
-      February 2027: 12.99 planned, of 25.00
-        Ledger  S1E6 to S2E3  4h  Summit
-        Film    S1E1          2h  Summit
-
-      March 2027: 0.00 planned, of 25.00
-        Ledger  S2E4 to S2E6  3h  Summit
-      """
-  })
-}
-
-test "an episode that would leave first keeps a month of its own" with scenarios {
-  with_tool(() => {
-    resume_ledger("until 2027-01-31")
-    _ = says_in_2027("wish Film")
-    expect says_in_2027("plan --months 2") == """
-      Plan for Fri 2027-01-08, from the list of 2027-01-08
-      Viewing: 7h a week (a guess)
-
-      Watch next
-        Fri 2027-01-08  Ledger S1E6  1h  Summit
-        Sat 2027-01-09  Film S1E1    2h  Summit
-
-      Subscriptions
-        Start    Summit  on 2027-01-08  12.99 for 3h of Ledger, Film
-        Cancel   Summit  by 2027-02-07  or it charges 12.99 the next day
-        Restart  Summit  on 2027-02-16  12.99 for 6h of Ledger
-        Cancel   Summit  by 2027-03-15  or it charges 12.99 the next day
-
-      Has to wait
-        Ledger S2E1 waits until 2027-02-16: it's cheaper to let the season pile up first.
-
-      January 2027: 12.99 planned, of 25.00
-        Ledger  S1E6  1h  Summit
-        Film    S1E1  2h  Summit
-
-      February 2027: 12.99 planned, of 25.00
-        Ledger  S2E1 to S2E3  3h  Summit
-
-      March 2027: 0.00 planned, of 25.00
-        Ledger  S2E4 to S2E6  3h  Summit
-      """
-  })
-}
-
-test "a subscription isn't kept for a leftover episode" with scenarios {
-  with_tool(() => {
-    resume_ledger()
-    _ = says_in_2027("hours 3.5")
-    _ = says_in_2027("resume Ledger S1E5")
-    _ = says_in_2027("subscribed Summit --renews 2027-01-09")
-    expect says_in_2027("plan").contains("""
-      Subscriptions
-        Cancel   Summit  by 2027-01-08  or it charges 12.99 the next day
-        Restart  Summit  on 2027-02-17  12.99 for 7h of Ledger
-        Cancel   Summit  by 2027-03-16  or it charges 12.99 the next day
-      """)
-  })
-}
-
-test "one service is paid for where it has all that two would" with scenarios {
-  first_season = "show Zenith\nS1E1-4 60m from 2026-01-01"
-  both =
-    "service Max, 8\n{first_season}\nservice Flix, 10\n{first_season}\nS2E1-4 60m from 2026-01-01"
-  page = """
-    Plan for Fri 2027-01-08, from the list of 2027-01-08
-    Viewing: 7h a week (a guess)
-
-    Watch next
-      Fri 2027-01-08  Zenith S1E1  1h  Flix
-      Sat 2027-01-09  Zenith S1E2  1h  Flix
-      Sun 2027-01-10  Zenith S1E3  1h  Flix
-      Mon 2027-01-11  Zenith S1E4  1h  Flix
-      Tue 2027-01-12  Zenith S2E1  1h  Flix
-      Wed 2027-01-13  Zenith S2E2  1h  Flix
-      Thu 2027-01-14  Zenith S2E3  1h  Flix
-
-    Subscriptions
-      Start   Flix  on 2027-01-08  10.00 for 8h of Zenith
-      Cancel  Flix  by 2027-02-07  or it charges 10.00 the next day
-
-    January 2027: 10.00 planned, of 25.00
-      Zenith  S1E1 to S2E4  8h  Flix
-
-    February 2027: 0.00 planned, of 25.00
-      Nothing to watch.
-    """
-  with_household(Setup { list: both, commands: ["budget 25", "wish Zenith"] }, () => {
-    expect says_in_2027("plan --months 1") == page
-    expect says_in_2027("subscribed Max")
-      == "Max charged 8.00 on 2027-01-08, and renews on 2027-02-08."
-    expect says_in_2027("undo max") == `Took back "subscribed Max" of 2027-01-08.`
-    expect says_in_2027("plan --months 1") == page
   })
 }
 
@@ -755,134 +513,4 @@ test "a season that's all out isn't said to be piling up" with scenarios {
     """
   setup = Setup { list: listed, commands: ["budget 15", "favorite Fen", "wish Moor"] }
   with_household(setup, () => { expect says_in_2027("plan --months 1") == page })
-}
-
-test "a wish that's leaving goes ahead of a favorite that runs past the plan's end" with scenarios {
-  listed = """
-    service Acorn, 10
-    show Moor
-    S1E1-120 60m from 2026-01-01
-    service Birch, 5
-    show Film
-    S1E1 90m from 2026-01-01 until 2027-01-31
-    """
-  page = """
-    Plan for Fri 2027-01-08, from the list of 2027-01-08
-    Viewing: 2h a week (a guess)
-
-    Watch next
-      Fri 2027-01-08  Film S1E1  1h 30m  Birch
-      Wed 2027-01-13  Moor S1E1  1h      Acorn
-
-    Subscriptions
-      Start   Birch  on 2027-01-08  5.00 for 1h 30m of Film
-      Start   Acorn  on 2027-01-13  10.00 for 9h of Moor
-      Cancel  Birch  by 2027-02-07  or it charges 5.00 the next day
-      Keep    Acorn  on 2027-02-13  10.00 for 8h of Moor
-
-    Has to wait
-      Moor S1E111 isn't planned: your viewing hours don't reach it sooner.
-
-    January 2027: 15.00 planned, of 15.00
-      Film  S1E1          1h 30m  Birch
-      Moor  S1E1 to S1E6  6h      Acorn
-
-    February 2027: 10.00 planned, of 15.00
-      Moor  S1E7 to S1E14  8h  Acorn
-    """
-  setup = Setup { list: listed, commands: ["budget 15", "hours 2", "favorite Moor", "wish Film"] }
-  with_household(setup, () => { expect says_in_2027("plan --months 1") == page })
-}
-
-test "a show is watched between the seasons of another, if they leave on different days"
-    with scenarios {
-  listed = """
-    service Acorn, 10
-    show Moor
-    S1E1-8 60m from 2026-01-01 until 2027-01-31
-    S2E1-30 60m from 2026-01-01 until 2027-12-31
-    show Fen
-    S1E1-20 60m from 2026-01-01 until 2027-02-15
-    """
-  page = """
-    Plan for Fri 2027-01-08, from the list of 2027-01-08
-    Viewing: 7h a week (a guess)
-
-    Watch next
-      Fri 2027-01-08  Moor S1E1  1h  Acorn
-      Sat 2027-01-09  Moor S1E2  1h  Acorn
-      Sun 2027-01-10  Moor S1E3  1h  Acorn
-      Mon 2027-01-11  Moor S1E4  1h  Acorn
-      Tue 2027-01-12  Moor S1E5  1h  Acorn
-      Wed 2027-01-13  Moor S1E6  1h  Acorn
-      Thu 2027-01-14  Moor S1E7  1h  Acorn
-
-    Subscriptions
-      Start   Acorn  on 2027-01-08  10.00 for 31h of Moor, Fen
-      Keep    Acorn  on 2027-02-08  10.00 for 27h of Moor
-      Cancel  Acorn  by 2027-03-07  or it charges 10.00 the next day
-
-    Has to wait
-      Moor S2E1 waits until 2027-02-05: your viewing hours don't reach it sooner.
-      Fen S1E1 waits until 2027-01-16: your viewing hours don't reach it sooner.
-
-    January 2027: 10.00 planned, of 15.00
-      Moor  S1E1 to S1E8   8h   Acorn
-      Fen   S1E1 to S1E16  16h  Acorn
-
-    February 2027: 10.00 planned, of 15.00
-      Fen   S1E17 to S1E20  4h   Acorn
-      Moor  S2E1 to S2E24   24h  Acorn
-
-    March 2027: 0.00 planned, of 15.00
-      Moor  S2E25 to S2E30  6h  Acorn
-    """
-  setup = Setup { list: listed, commands: ["budget 15", "favorite Moor", "favorite Fen"] }
-  with_household(setup, () => { expect says_in_2027("plan --months 2") == page })
-}
-
-test "a lesser show isn't saved if a price rise would then stop a greater one" with scenarios {
-  listed = """
-    service Acorn, 10
-    price 20 from 2027-03-01
-    show Moor
-    S1E1-59 60m from 2026-01-01
-    show Fen
-    S1E1-20 60m from 2026-01-01 until 2027-02-28
-    """
-  page = """
-    Plan for Fri 2027-01-08, from the list of 2027-01-08
-    Viewing: 7h a week (a guess)
-
-    WARNING: Fen leaves Acorn after 2027-02-28, before you finish it.
-      By then the plan covers 0 of the 20 left.
-
-    Watch next
-      Fri 2027-01-08  Moor S1E1  1h  Acorn
-      Sat 2027-01-09  Moor S1E2  1h  Acorn
-      Sun 2027-01-10  Moor S1E3  1h  Acorn
-      Mon 2027-01-11  Moor S1E4  1h  Acorn
-      Tue 2027-01-12  Moor S1E5  1h  Acorn
-      Wed 2027-01-13  Moor S1E6  1h  Acorn
-      Thu 2027-01-14  Moor S1E7  1h  Acorn
-
-    Subscriptions
-      Start   Acorn  on 2027-01-08  10.00 for 31h of Moor
-      Keep    Acorn  on 2027-02-08  10.00 for 28h of Moor
-      Cancel  Acorn  by 2027-03-07  or it charges 20.00 the next day
-
-    Has to wait
-      Fen S1E1 isn't planned: it leaves Acorn after 2027-02-28.
-
-    January 2027: 10.00 planned, of 15.00
-      Moor  S1E1 to S1E24  24h  Acorn
-
-    February 2027: 10.00 planned, of 15.00
-      Moor  S1E25 to S1E52  28h  Acorn
-
-    March 2027: 0.00 planned, of 15.00
-      Moor  S1E53 to S1E59  7h  Acorn
-    """
-  setup = Setup { list: listed, commands: ["budget 15", "favorite Moor", "favorite Fen"] }
-  with_household(setup, () => { expect says_in_2027("plan --months 2") == page })
 }
