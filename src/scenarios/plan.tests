@@ -1,4 +1,4 @@
-// `plan` as a whole. The files beside this one each take a part of it.
+// `plan` as a whole. The other plan_ files each take a part of it.
 import server/scenarios { CommandResult, read_file, run_command }
 import ./households { move_in }
 import ./tool { refusal, saved_file, says, with_list, with_tool }

@@ -143,3 +143,37 @@ test "a lesser show isn't saved if a price rise would then stop a greater one" w
   setup = Setup { list: listed, commands: ["budget 15", "favorite Moor", "favorite Fen"] }
   with_household(setup, () => { expect says_in_2027("plan --months 2") == page })
 }
+
+test "a favorite that a gap in the list stops is warned about too" with scenarios {
+  listed = """
+    service Acorn, 20
+    show Moor
+    S1E1-2 60m from 2026-01-01
+    S1E4 60m from 2026-01-01 until 2028-06-30
+    """
+  page = """
+    Plan for Fri 2027-01-08, from the list of 2027-01-08
+    Viewing: 7h a week (a guess)
+
+    WARNING: Moor leaves Acorn after 2028-06-30, perhaps before you finish it.
+      Up to its end on 2028-01-31, the plan covers 2 of the 3 left.
+
+    Watch next
+      Fri 2027-01-08  Moor S1E1  1h  Acorn
+      Sat 2027-01-09  Moor S1E2  1h  Acorn
+
+    Subscriptions
+      Cancel  Acorn  by 2027-02-07  or it charges 20.00 the next day
+
+    Has to wait
+      Moor stops after S1E2: the list skips to S1E4.
+
+    January 2027: 20.00 paid already, which is over the budget, and 0.00 planned
+      Moor  S1E1 to S1E2  2h  Acorn
+
+    February 2027: 0.00 planned, of 15.00
+      Nothing to watch.
+    """
+  setup = Setup { list: listed, commands: ["budget 15", "favorite Moor", "subscribed Acorn"] }
+  with_household(setup, () => { expect says_in_2027("plan --months 1") == page })
+}

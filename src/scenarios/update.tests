@@ -59,3 +59,8 @@ test "the end of a season that has left isn't skipped once the list drops it" wi
     }
   })
 }
+
+test "a list is refused whole if an episode leaves before it comes out" with scenarios {
+  listed = "service Acorn, 12\nshow Moor\nS1E1-3 60m from 2027-01-01 weekly until 2027-01-14"
+  with_list(() => { expect refusal("update -", listed).contains("leave") })
+}
