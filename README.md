@@ -1,12 +1,25 @@
 # rotate
 
-Follows a household's progress through its shows, and says which streaming service to keep, cancel
-or restart before each renewal date. It learns how many hours you really watch, and sketches the
-coming months within your budget.
+`rotate` is a command for a household that pays for more streaming services than it watches. It follows
+your progress through your shows, and says which service to keep, cancel or restart before each renewal
+date. It learns how many hours you really watch, and sketches the coming months within your budget.
 
-Build it with `stet build`, which writes tmp/main.
+Build it with `stet build`, which writes tmp/main. This page calls that program `rotate`.
+
+## The weekly routine
+
+1. Note what you've seen, with `rotate watched SHOW EPISODE`.
+2. Bring [your list](#the-weekly-list) of releases, departures and prices up to date, and read it in
+   with `rotate update FILE`.
+3. Run `rotate plan`, which says what to watch next, what to cancel and which wish has to wait.
+4. When you act on it, say so with `rotate canceled SERVICE` or `rotate subscribed SERVICE`. A
+   subscription is taken to renew until you do.
+
+Before your first plan, you also set a budget, and say what you pay for and what you want to see.
 
 ## Try it
+
+Run these from the project's folder, once it's built. They set up a household and print its first plan.
 
     rotate() { tmp/main --data tmp/demo --date 2027-01-08 "$@"; }
     rotate update example/list.txt
@@ -60,25 +73,45 @@ The plan looks like this:
     March 2027: 11.99 planned, of 25.00
       The Cartographer  S1E1 to S1E9  8h 15m  Maple+
 
-A month isn't paid for if its episodes can all wait for the same service's next month, or for a planned
-month of another service that has them, and that one starts at most 31 days after it would end. The
-other service then starts sooner if it can. Episodes that wait are listed under "Has to wait",
-favorites too. A month is never shared if that would lose an episode, add a payment, bring a new
-warning, or have you cancel for less than a week when the budget has room to renew.
+## Commands
 
-A show that's leaving goes ahead of others if that saves it, and may be watched between another's
-seasons. A show that's only made later loses nothing by that, even past the plan's last day. But a more
-important show that could be finished isn't given up for it, as it would be if its episodes then left
-or couldn't be afforded. A lesser favorite may take from a greater one that couldn't be finished anyway.
+| Command | What it does |
+|-|-|
+| `plan` | It prints [the plan](#how-the-plan-is-made) for this month and three more, or as many as `--months N` says. |
+| `status` | It prints what's remembered. |
+| `update FILE` | It reads a new [list](#the-weekly-list), from standard input if FILE is `-`. |
+| `budget AMOUNT` | It sets the most to spend in a calendar month. |
+| `hours N` | It sets a guess at [your hours](#hours) in a week, and starts learning them afresh. |
+| `wish SHOW` | It adds a show to the plan. `--first` puts it ahead of the other wishes. |
+| `favorite SHOW` | It adds a show that matters more, and you're warned if it leaves. It takes `--first` too. |
+| `drop SHOW` | It stops planning a show, and keeps your place in it. |
+| `postpone SHOW DATE` | It [puts a show off](#postpone) until that day. |
+| `watched SHOW EPISODE` | It notes that you've [seen a show](#watched-and-resume) through that episode. |
+| `resume SHOW EPISODE` | It sets your [next episode](#watched-and-resume), without adding any hours. |
+| `subscribed SERVICE` | It notes that you pay for a service. If that didn't start today, give its next renewal with `--renews DATE`. |
+| `canceled SERVICE` | It notes that you've canceled a service. |
+| `undo SERVICE` | It [takes back](#undo) the last `subscribed` or `canceled` for a service. |
+| `pin SERVICE` | It [keeps a service's renewals](#pin-and-unpin), and budgets for them. |
+| `unpin SERVICE` | It lets a pinned service be rotated again. |
 
-Each week, note what you've `watched`, `update` the list, and read the `plan`. When you act on it,
-say so with `canceled SERVICE` or `subscribed SERVICE`, since a subscription is taken to renew until
-you do. `drop SHOW` stops planning a show, `--first` puts a wish or a favorite ahead of the others,
-and `status` prints what's remembered. To undo a wrong `watched`, `resume` at the first episode that
-you haven't seen. To note something late, give its day with `--date`. A late `subscribed` or
-`canceled` takes its place among the others, and never undoes one for a later day. A late `resume` is
-refused if it would take back an episode that you noted for a later day, and so is an `update` or
-`hours` that's dated before the present list or guess.
+Without `--date`, it's today. Without `--data`, everything is kept in $XDG_DATA_HOME/rotate, or else
+~/.local/share/rotate. The exit code is 1 for a command that's refused, and 2 for a wrong command
+line or a file that can't be read or written.
+
+### Noting something late
+
+To note something late, give its day with `--date`. A late `subscribed` or `canceled` takes its place
+among the others, and never undoes one for a later day. A late `resume` is refused if it would take back
+an episode that you noted for a later day, and so is an `update` or `hours` that's dated before the
+present list or guess.
+
+### `watched` and `resume`
+
+`watched` notes every unseen episode through the one that you name, and they count toward your hours.
+`resume` just moves your place, as when you saw the first season long ago. To undo a wrong `watched`,
+`resume` at the first episode that you haven't seen.
+
+### `undo`
 
 `undo SERVICE` takes back the `subscribed` or `canceled` that you entered last for that service,
 whatever its date. Repeat it to go further back.
@@ -87,6 +120,8 @@ whatever its date. Repeat it to go further back.
     Maple+ charged 11.99 on 2027-01-08, and renews on 2027-02-08.
     $ rotate undo maple+
     Took back "subscribed Maple+" of 2027-01-08.
+
+### `postpone`
 
 `postpone SHOW DATE` puts a wish or a favorite off. None of its episodes is planned before that day, and
 other shows may use the time and money. From then on it takes its usual turn, and is as important as
@@ -98,7 +133,9 @@ before.
 Until then, `status` and "Has to wait" say so, and any further wait is measured from that day. A new
 date replaces the old, today's date takes it off, and one that has passed is refused. `drop` forgets
 the date, and the other commands keep it. A favorite that would leave in the meantime stays put off,
-and you're warned.
+and you're warned. A `postpone` that's noted late replaces any wait from its day on.
+
+### `pin` and `unpin`
 
 `pin SERVICE` is for a service that you don't rotate. It pins all the coming renewals, or with
 `--through DATE`, those on or before that day. A new pin replaces the old, and `unpin SERVICE` takes it
@@ -122,6 +159,8 @@ a year from 2027-01-08, the list has `service Arena, 9.99`:
     $ rotate pin Arena --through 2028-01-07
     Arena is pinned through 2028-01-07.
 
+### `hours`
+
 Your hours are learned from the last 56 days that count. A day counts if a note covers it, which is
 the note's day and the six before, or if you had something to watch: a wish's or a favorite's next
 episode, on a service that was paid for that day. A show only counts from the day you wished for it,
@@ -130,11 +169,9 @@ that `postpone`. The past is judged by your present list, and without the shows 
 `update` and `drop` can change your hours. Waiting with nothing to watch doesn't lower them, but a week
 with only a little to watch still looks like a light week. `hours` starts the learning afresh.
 
-Without `--date`, it's today. Without `--data`, everything is kept in $XDG_DATA_HOME/rotate, or else
-~/.local/share/rotate. The exit code is 1 for a command that's refused, and 2 for a wrong command
-line or a file that can't be read or written.
-
 ## The weekly list
+
+The list is a text file that you keep yourself, and example/list.txt is a whole one.
 
     # A comment has a line of its own. Indentation is optional.
     service Flixly, 15.49
@@ -152,6 +189,26 @@ Episodes that have left may be dropped from the list. A show that you follow the
 so, until you `resume` past them. But if a service's season just gets shorter, with no `until` that has
 passed, that's taken as a correction, and the plan goes on to the next season.
 
+## How the plan is made
+
+Favorites come before the other wishes, and each kind is in the order that `status` shows. NOTES.md has
+the finer rules.
+
+### Sharing a month
+
+A month isn't paid for if its episodes can all wait for the same service's next month, or for a planned
+month of another service that has them, and that one starts at most 31 days after it would end. The
+other service then starts sooner if it can. Episodes that wait are listed under "Has to wait",
+favorites too. A month is never shared if that would lose an episode, add a payment, bring a new
+warning, or have you cancel for less than a week when the budget has room to renew.
+
+### Shows that are leaving
+
+A show that's leaving goes ahead of others if that saves it, and may be watched between another's
+seasons. A show that's only made later loses nothing by that, even past the plan's last day. But a more
+important show that could be finished isn't given up for it, as it would be if its episodes then left
+or couldn't be afforded. A lesser favorite may take from a greater one that couldn't be finished anyway.
+
 ## Limits
 
 - The planner follows rules of thumb, and can miss a cheaper or fuller plan, even one that would save a
@@ -168,10 +225,11 @@ passed, that's taken as a correction, and the plan goes on to the next season.
   however long the season is.
 - The search for a month to share has a limit, so with many shows and a tight fit it can miss one.
 - The reason under "Has to wait" is one of several that may apply. Your hours can be named for a show
-  that the budget stops, or for a month that's left empty to save money.
+  that the budget stops, or for a month that's left empty to save money. An episode can be said to come
+  out later on a cheaper service, though one that's over the budget has it already.
 - A `postpone` that an older version saved still lets idle days lower your hours. To mend that, enter
-  it again with its own day as `--date`, or use `hours`. A `postpone` that's noted late replaces any
-  wait from its day on. Once this version has saved your notes, older ones refuse them.
+  it again with its own day as `--date`, or use `hours`. Once this version has saved your notes,
+  older ones refuse them.
 - Seasons and episodes are numbered from 1 to 99,999, and an episode lasts from 1m to 1440m. A price or
   a budget is from 0 to 1,000,000,000, with two decimals. `hours` is from 0 to 168, with one. `--date`
   is in the years 1000 to 9000, and `--months` is from 1 to 12.
@@ -180,11 +238,20 @@ passed, that's taken as a correction, and the plan goes on to the next season.
 
 ## What's proved, and what's only tested
 
-The proofs start from what's saved, and are about the runs that don't crash. They say what a plan never
-gets wrong, and not how good it is: an empty plan would keep every proved rule. So it's only tested that
-your shows get planned, and that one that's leaving is finished in time.
+It's proved that episodes are planned in order, after their release, and only on days when their service
+is paid for. It's also proved that planned spending never takes a month over your budget, and that you're
+warned about a favorite that leaves before the plan finishes it.
 
-**The plan.** Proved:
+The proofs say what a plan never gets wrong, and not how good it is: an empty plan would keep every
+proved rule. So it's only tested that your shows get planned, that they fit your hours, and that one
+that's leaving is finished in time. Reading the list and saving your notes are only tested too.
+
+`stet prove` checks the proofs, and `stet test --scripts` runs the tests. The proofs start from what's
+saved, and are about the runs that don't crash. The sections below give the details.
+
+### The plan
+
+These are proved:
 - Each wish and favorite is planned from your place in it, with just the list's own unseen episodes.
   They're planned in order, with no gap in their numbers. Where a season ends is taken from the list.
 - Each episode is planned on a service that has released it and still has it, on a day that a saved,
@@ -199,13 +266,15 @@ your shows get planned, and that one that's leaving is finished in time.
   end, each at the list's price for its day.
 - After an `update`, no past charge counts for less than a dated price that the list gives for its day.
 
-Only tested:
+These are only tested:
 - That the plan knows of a subscription that was last charged in the previous calendar month, and is
   still running. Not paying twice for its days depends on this, and so does being told to cancel it.
 - The price of past charges otherwise, and the price and length of each planned payment.
 - Which renewals a pin covers, and that no others are set aside.
 
-**The page that `plan` prints.** Proved:
+### The page that `plan` prints
+
+These are proved:
 - If a favorite's episode leaves a service, today or later, before the plan reaches it, a warning names
   the show, the service, and that day or an earlier one.
 - "Watch next" has just the episodes of seven days, starting with the first that's planned. Each has its
@@ -226,7 +295,7 @@ Only tested:
 - You're only told to let a season pile up if its service costs something, and some of the season comes
   out there on or after the day that the episode is planned for, or the plan's last day if it isn't.
 
-Only tested:
+These are only tested:
 - The rest of "Has to wait". Those three reasons are proved to be given only as above, but another
   could be given in their place. The others, such as your hours or a release date, aren't proved. Nor
   are the words, the days that a wait begins and ends, the day whose price counts, or the line that
@@ -234,12 +303,16 @@ Only tested:
 - The columns, the viewing times, the price in a "Cancel" row, and "Start" as against "Restart".
 - The episodes under each month, the rows under "Pinned", and what `status` prints.
 
-**Sharing months, within a service or between two, and closing short breaks,** never loses an episode or
+### Sharing months and closing breaks
+
+Sharing months, within a service or between two, and closing short breaks, never loses an episode or
 raises the total, and adds no payment, no warning about a favorite, and no break of under a week that
 the budget could avoid. That's checked on every call, and a changed plan that fails isn't used. The
 checks are proved to mean this, however many months are changed.
 
-**Your hours.** Proved:
+### Your hours
+
+These are proved:
 - They're the average of just the latest 56 days that count, as described above, with the guess
   filling in up to 28.
 - Once you've had nothing to watch and noted nothing for a week, more waiting never changes them,
@@ -252,7 +325,9 @@ checks are proved to mean this, however many months are changed.
 - Idle days count, and add no minutes. If you've noted anything since your last `hours`, then 56 idle
   days in a row bring your hours to zero, once the last is a week old with no note since.
 
-**Your notes.** Proved:
+### Your notes
+
+These are proved:
 - A `subscribed` or `canceled` keeps all earlier notes, and a note for the latest day decides whether
   the service renews. If that day has several, it's only tested that the last one entered wins.
 - A day when you said that a service started stays paid for, unless a `--renews` for that day or a later
@@ -269,7 +344,7 @@ checks are proved to mean this, however many months are changed.
 - A well-formed list or guess of hours is refused just if the present one is newer, and then nothing
   changes.
 
-Only tested:
+These are only tested:
 - That the commands pass on what you typed.
 - That starts and cancellations lead to the same charges in whatever order they're noted, and that
   `undo` leaves the charges as if its note had never been made.
@@ -278,7 +353,9 @@ Only tested:
 - That `drop` forgets the day that a show is put off until, while `wish`, `favorite`, `watched` and
   `resume` keep it.
 
-**Also only tested:**
+### The rest
+
+These are only tested:
 - All of it together. Generated households run the real commands, some backdated, through the saved
   file. They then follow the printed advice, and are charged just as the page said.
 - That shows are finished in order of importance wherever there's time, that none is left unfinished
